@@ -1,0 +1,1 @@
+// Searches a maintenance manual through its viewer's index.
