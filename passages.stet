@@ -1,1 +1,3 @@
 // Searches a maintenance manual through its viewer's index.
+
+import ./layout

@@ -1,0 +1,53 @@
+// A viewer for tests, whose manual is written as a line of text.
+
+import ./viewer { Applicability, Manual, Section, Task, Viewer }
+
+// One word of a manual. `task` is none outside any task.
+pub data Word { text: Text, task: Int?, section: Int, applicability: Applicability }
+
+// Reads a manual such as "a b | c [ d ] ( e ) ~ f | g". A bar starts a task, and a tilde starts
+// text that's in no task. Square brackets hold an inapplicable section, and round ones an uncertain
+// one. Tasks are numbered from 1.
+pub fn parse_manual(text: Str) -> List<Word> {
+  var words = List<Word>(), task = 1, is_in_task = true
+  var section = 0, applicability = Applicability.applies
+  for token in text.words() {
+    match token {
+      "|" => (task, is_in_task) = (task + 1, true)
+      "~" => is_in_task = false
+      "[" => (section, applicability) = (section + 1, :inapplicable)
+      "(" => (section, applicability) = (section + 1, :uncertain)
+      "]" | ")" => (section, applicability) = (section + 1, :applies)
+      else => words.push(Word {
+        text: token,
+        task: if is_in_task { task } else { none },
+        section,
+        applicability,
+      })
+    }
+  }
+
+  words
+}
+
+pub data FakeViewer { words: List<Word> = [] }
+
+pub fn manual() -> Manual { Manual(0) }
+
+pub FakeViewer is Viewer {
+  fn next_task(self, _manual: Manual, position: Int) -> Viewer.next_task {
+    for at in position..@words.size {
+      id = @words[at].task else continue
+      start = @words.find_where(word => word.task == id) else panic("the task has a word")
+      return :task(Task { id, start, end: start + @words.count(word => word.task == id) })
+    }
+
+    :no_more
+  }
+
+  fn section_at(self, _manual: Manual, position: Int) -> Viewer.section_at {
+    here = @words[position]
+    end = @words.partition_point(word => word.section <= here.section)
+    :section(Section { end, applicability: here.applicability })
+  }
+}

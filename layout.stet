@@ -1,0 +1,77 @@
+// Divides a manual into the stretches of text that a passage has to stay inside.
+
+import ./problem { Problem }
+import ./viewer { Manual, Task, Viewer }
+
+pub type Position = Int where it >= 0
+
+// The positions from `start` up to, but not including, `end`.
+pub data Span { start: Position, end: Position } where start < end
+
+// A longest run of one task's text that has nothing inapplicable in it.
+pub data Stretch {
+  task: Int,
+  span: Span,
+  // Its uncertain sections, in order.
+  uncertain: List<Span>,
+}
+
+// One task's stretches, in order.
+pub data Layout {
+  stretches: List<Stretch>,
+  task_end: Position,
+  // Where to look for the next task. It's past `task_end` if inapplicable text goes on from there.
+  resume_at: Position,
+}
+
+// Reads the first task that ends after `position`, which mustn't start before `earliest_start`.
+pub fn read_next(manual: Manual, position: Position, earliest_start: Position) -> Layout? {
+  task = match Viewer.next_task(manual, position) {
+    :task(found) => found
+    :no_more => return none
+    :unreadable => fail Problem.unreadable
+  }
+
+  if not earliest_start <= task.start < task.end or task.end <= position { fail Problem.bad_task }
+  read_sections(manual, task)
+}
+
+fn read_sections(manual: Manual, task: Task) -> Layout {
+  require 0 <= task.start < task.end
+
+  var stretches = List<Stretch>(), uncertain = List<Span>()
+  var start = task.start, at = task.start, resume_at = task.end
+  while at < task.end {
+    :section(section) = Viewer.section_at(manual, at) else fail Problem.unreadable
+    if section.end <= at { fail Problem.bad_section }
+
+    end = min(section.end, task.end)
+    match section.applicability {
+      :applies => {}
+      :uncertain => uncertain.push(Span { start: at, end })
+      :inapplicable => {
+        if start < at {
+          stretches.push(Stretch { task: task.id, span: Span { start, end: at }, uncertain })
+        }
+
+        uncertain = []
+        start = end
+        resume_at = max(section.end, task.end)
+      }
+    }
+
+    at = end
+  }
+
+  if start < at {
+    stretches.push(Stretch { task: task.id, span: Span { start, end: at }, uncertain })
+  }
+
+  Layout { stretches, task_end: task.end, resume_at }
+}
+
+// Returns whether any of the span is in an uncertain section.
+pub fn Stretch.is_uncertain(self, span: Span) -> Bool {
+  next = @uncertain.partition_point(section => section.end <= span.start)
+  @uncertain.get(next) is some(section) and section.start < span.end
+}

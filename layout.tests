@@ -1,0 +1,56 @@
+import ./fake_viewer { FakeViewer, manual, parse_manual }
+import ./viewer { Section }
+
+with Viewer = FakeViewer {}
+
+fn layout_at(position: Position) -> Layout {
+  read_next(manual(), position, 0) else panic("the manual has such a task")
+}
+
+fn span(start: Position, end: Position) -> Span { Span { start, end } }
+
+test "inapplicable text splits a task, and uncertain text doesn't" {
+  Viewer.words = parse_manual("a ( b ) c [ d ] [ e ] ( f | g )")
+  expect layout_at(0).stretches == [
+    Stretch { task: 1, span: span(0, 3), uncertain: [span(1, 2)] },
+    Stretch { task: 1, span: span(5, 6), uncertain: [span(5, 6)] },
+  ]
+}
+
+test "a task is read from its start, wherever the search enters it" {
+  Viewer.words = parse_manual("a ~ b | c d e")
+  expect layout_at(each(1..5)).stretches == [Stretch { task: 2, span: span(2, 5), uncertain: [] }]
+  expect read_next(manual(), 5, 0) is none
+}
+
+test "the search resumes after an inapplicable section that covers several tasks" {
+  Viewer.words = parse_manual("[ a | b | c ] d")
+  expect layout_at(0) == Layout { stretches: [], task_end: 1, resume_at: 3 }
+}
+
+test "a span is uncertain if any of its words is" {
+  Viewer.words = parse_manual("a ( b ) c d ( e )")
+  stretch = layout_at(0).stretches[0]
+  expect stretch.is_uncertain(each(span(1, 2), span(0, 3), span(3, 5)))
+  expect not stretch.is_uncertain(each(span(0, 1), span(2, 4)))
+}
+
+test "a task that's empty, already passed or overlaps the last is refused" {
+  (start, end) = each((7, 7), (8, 7), (4, 5), (3, 9), (-1, 9))
+  Viewer.next_task.answer_next(:task(Task { id: 1, start, end }))
+  expect read_next(manual(), 5, 4) fails Problem.bad_task
+}
+
+test "a section that ends too soon is refused" {
+  Viewer.words = parse_manual("a b")
+  Viewer.section_at.answer_next(:section(Section { end: 0, applicability: :applies }))
+  expect read_next(manual(), 0, 0) fails Problem.bad_section
+}
+
+test "a task or a section that can't be read is an error" {
+  Viewer.words = parse_manual("a b")
+  Viewer.next_task.answer_next(:unreadable)
+  expect read_next(manual(), 0, 0) fails Problem.unreadable
+  Viewer.section_at.answer_next(:unreadable)
+  expect read_next(manual(), 0, 0) fails Problem.unreadable
+}

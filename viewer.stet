@@ -1,0 +1,24 @@
+// What the library asks of the manual viewer. Words are numbered from 0 through the whole manual,
+// and each range of positions includes its start but not its end.
+
+// The viewer's index of one manual, as it applies to one aircraft. It's only passed back.
+pub foreign type Manual
+
+// A maintenance task. Tasks don't overlap, and text that's in none of them isn't searched.
+pub data Task { id: Int, start: Int, end: Int }
+
+// Whether text applies to the aircraft. `uncertain` comes first so that it's what C gets by
+// default.
+pub type Applicability = uncertain | applies | inapplicable
+
+// Text that has one applicability, from the position that was asked for up to `end`.
+pub data Section { end: Int, applicability: Applicability }
+
+// An answer of `unreadable` fails the search.
+pub port Viewer {
+  // Returns the first task that ends after `position`.
+  next_task(manual: Manual, position: Int) -> unreadable | task(Task) | no_more
+
+  // Returns the section that holds `position`, which is inside a task. It may run past that task.
+  section_at(manual: Manual, position: Int) -> unreadable | section(Section)
+}
