@@ -1,6 +1,7 @@
 // A viewer for tests, whose manual is written as a line of text.
 
-import ./viewer { Applicability, Manual, Section, Task, Viewer }
+import fnv
+import ./viewer { Applicability, Cursor, Manual, Section, Task, Viewer }
 
 // One word of a manual. `task` is none outside any task.
 pub data Word { text: Text, task: Int?, section: Int, applicability: Applicability }
@@ -30,7 +31,21 @@ pub fn parse_manual(text: Str) -> List<Word> {
   words
 }
 
-pub data FakeViewer { words: List<Word> = [] }
+pub fn positions(start: Int, end: Int) -> List<Int> {
+  List.filled_by(max(end - start, 0), offset => start + offset)
+}
+
+pub fn word_id(text: Str) -> Int { fnv.hash_32(text) }
+
+pub data FakeCursor { handle: Cursor, word: Int, position: Int = -1, is_open: Bool = true }
+
+// It panics if a search breaks one of the promises that the port makes about cursors.
+pub shared type FakeViewer { pub words: List<Word> = [], pub cursors: List<FakeCursor> = [] }
+
+fn FakeViewer.find_open(self, handle: Cursor) -> Int {
+  @cursors.find_last_where(cursor => cursor.handle == handle and cursor.is_open)
+    else panic("the cursor isn't open")
+}
 
 pub fn manual() -> Manual { Manual(0) }
 
@@ -50,4 +65,22 @@ pub FakeViewer is Viewer {
     end = @words.partition_point(word => word.section <= here.section)
     :section(Section { end, applicability: here.applicability })
   }
+
+  fn open_cursor(edit self, _manual: Manual, word: Int) -> Viewer.open_cursor {
+    handle = Cursor(u64(@cursors.size))
+    @cursors.push(FakeCursor { handle, word })
+    :opened(handle)
+  }
+
+  fn advance(edit self, handle: Cursor, target: Int) -> Viewer.advance {
+    index = @find_open(handle)
+    FakeCursor { word, position, .. } = @cursors[index]
+    if target <= position { panic("the cursor wasn't moved forward") }
+
+    found = positions(target, @words.size).first_where(at => word_id(@words[at].text) == word)
+    @cursors[index].position = found else Int.max_value()
+    if found is some(at) { :at(at) } else { :no_more }
+  }
+
+  fn close_cursor(edit self, handle: Cursor) { @cursors[@find_open(handle)].is_open = false }
 }

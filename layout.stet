@@ -5,6 +5,9 @@ import ./viewer { Manual, Task, Viewer }
 
 pub type Position = Int where it >= 0
 
+// No task can hold this position, since a task's end is past its last word.
+pub const end_of_manual: Position = Int.max_value()
+
 // The positions from `start` up to, but not including, `end`.
 pub data Span { start: Position, end: Position } where start < end
 

@@ -4,6 +4,9 @@
 // The viewer's index of one manual, as it applies to one aircraft. It's only passed back.
 pub foreign type Manual
 
+// The viewer's place in the list of one word's positions. It's only passed back.
+pub foreign type Cursor
+
 // A maintenance task. Tasks don't overlap, and text that's in none of them isn't searched.
 pub data Task { id: Int, start: Int, end: Int }
 
@@ -21,4 +24,14 @@ pub port Viewer {
 
   // Returns the section that holds `position`, which is inside a task. It may run past that task.
   section_at(manual: Manual, position: Int) -> unreadable | section(Section)
+
+  // Makes a new cursor, before the word's first position. A word may have several open at once.
+  open_cursor(manual: Manual, word: Int) -> unreadable | opened(Cursor)
+
+  // Moves the cursor to the word's first position that's at or after `target`. The target is always
+  // past the cursor's last answer, and a cursor that had no more isn't asked again.
+  advance(cursor: Cursor, target: Int) -> unreadable | at(Int) | no_more
+
+  // Each cursor is closed once, before the search that opened it returns or fails.
+  close_cursor(cursor: Cursor)
 }
