@@ -4,9 +4,9 @@
 // that start at or after `from`, which ends first? That end never falls as `from` rises, so no part
 // has to look back.
 
-import ./layout { Position, Span, Stretch }
+import ./layout { Position, Span, Stretch, end_of_manual }
 import ./problem { Problem }
-import ./query { Query }
+import ./query { Group, Query, max_query_depth }
 import ./viewer { Manual }
 import ./word_cursor { WordCursor }
 
@@ -15,7 +15,7 @@ type Outcome =
   // The stretch has no more matches, and any later one has a word at or after this position.
   | not_before(Position)
 
-type Rule = word(WordCursor) | in_order(Parts)
+type Rule = word(WordCursor) | any_of(List<Matcher>) | near(Parts) | in_order(Parts)
 
 type Parts { max_words: Int, parts: List<Matcher> } where max_words >= 1
 
@@ -28,6 +28,12 @@ pub data Match { span: Span, highlights: List<Int> }
 
 // Checks a query and prepares to search for it. This doesn't call the viewer.
 pub fn Matcher.new(manual: Manual, query: Query) -> Matcher {
+  compile(manual, query) catch TooDeep(_) { fail Problem.query_too_deep }
+}
+
+fn compile(manual: Manual, query: Query) -> Matcher {
+  max_depth max_query_depth
+
   rule: Rule = match query {
     :word(word) => :word(WordCursor(manual, word))
     :phrase([]) => fail Problem.empty_query
@@ -36,17 +42,42 @@ pub fn Matcher.new(manual: Manual, query: Query) -> Matcher {
       max_words: words.size,
       parts: words.map(word => Matcher { rule: :word(WordCursor(manual, word)) }),
     })
+    :any_of(choices) => :any_of(compile_each(manual, choices))
+    :near(group) => :near(compile_group(manual, group))
+    :in_order(group) => :in_order(compile_group(manual, group))
   }
 
   Matcher { rule }
 }
 
+fn compile_group(manual: Manual, group: Group) -> Parts {
+  if group.max_words < 1 { fail Problem.bad_max_words }
+  Parts { max_words: group.max_words, parts: compile_each(manual, group.parts) }
+}
+
+fn compile_each(manual: Manual, queries: [Query]) -> List<Matcher> {
+  if queries.is_empty() { fail Problem.empty_query }
+  queries.map(query => compile(manual, query))
+}
+
 // Returns the first of the stretch's tightest matches that starts at or after `from`. Stretches
-// have to be searched in order, and `from` mustn't fall.
+// have to be searched in order, and `from` has to be past the start of the last match.
 pub fn Matcher.next_tightest(edit self, stretch: Stretch, from: Position) -> Match? {
-  :found(span) = @find(stretch, from) else return none
-  var highlights = List<Int>()
-  @add_highlights(edit highlights)
+  :found(first) = @find(stretch, from) else return none
+
+  // No match ends sooner than the first, so a smaller one could only start later and end with it.
+  // Looking for one moves the parts on, so each candidate's highlights are collected beforehand.
+  var span = first, highlights = List<Int>()
+  loop {
+    @add_highlights(edit highlights)
+    :found(later) = @find(stretch, span.start + 1) else break
+    if later.end != span.end { break }
+    span = later
+    highlights.clear()
+  }
+
+  highlights.sort()
+  highlights.dedup()
   Match { span, highlights }
 }
 
@@ -58,6 +89,7 @@ pub fn Matcher.skip_to(self) -> Position {
   }
 }
 
+// allow(may-not-terminate): it follows the query's own nesting, which `compile` has limited.
 fn Matcher.find(edit self, stretch: Stretch, from: Position) -> Outcome {
   still_holds = match @last {
     :found(span) => from <= span.start and span.end <= stretch.span.end
@@ -67,6 +99,8 @@ fn Matcher.find(edit self, stretch: Stretch, from: Position) -> Outcome {
   if not still_holds {
     @last = match edit @rule {
       :word(cursor) => find_word(edit cursor, stretch, from)
+      :any_of(choices) => find_any(edit choices, stretch, from)
+      :near(parts) => parts.find_near(stretch, from)
       :in_order(parts) => parts.find_in_order(stretch, from)
     }
   }
@@ -80,6 +114,44 @@ fn find_word(edit cursor: WordCursor, stretch: Stretch, from: Position) -> Outco
   :found(Span { start: position, end: position + 1 })
 }
 
+// Of the choices that end first, the one that's listed first wins.
+fn find_any(edit choices: [Matcher], stretch: Stretch, from: Position) -> Outcome {
+  var best = Outcome.not_before(end_of_manual)
+  for edit choice in choices {
+    outcome = choice.find(stretch, from)
+    if outcome.is_sooner_than(best) { best = outcome }
+  }
+
+  best
+}
+
+fn Outcome.is_sooner_than(self, other: Outcome) -> Bool {
+  match (self, other) {
+    (:found(span), :found(other_span)) => span.end < other_span.end
+    (:found(_), :not_before(_)) => true
+    (:not_before(_), :found(_)) => false
+    (:not_before(position), :not_before(other_position)) => position < other_position
+  }
+}
+
+fn Parts.find_near(edit self, stretch: Stretch, from: Position) -> Outcome {
+  var earliest = from
+  loop {
+    var start = stretch.span.end, end = earliest
+    for edit part in @parts {
+      outcome = part.find(stretch, earliest)
+      :found(span) = outcome else return outcome
+      (start, end) = (min(start, span.start), max(end, span.end))
+    }
+
+    if end - start <= @max_words { return :found(Span { start, end }) }
+
+    // No match ends sooner than this attempt did, so none that's short enough starts before here.
+    earliest = end - @max_words
+  }
+}
+
+// This is like `find_near`, except that each part is sought from the end of the one before.
 fn Parts.find_in_order(edit self, stretch: Stretch, from: Position) -> Outcome {
   var earliest = from
   loop {
@@ -91,8 +163,6 @@ fn Parts.find_in_order(edit self, stretch: Stretch, from: Position) -> Outcome {
     }
 
     if end - start <= @max_words { return :found(Span { start, end }) }
-
-    // No match ends sooner than this attempt did, so none that's short enough starts before here.
     earliest = end - @max_words
   }
 }
@@ -102,6 +172,12 @@ fn Matcher.add_highlights(self, edit highlights: List<Int>) {
   :found(span) = @last else panic("each part of a match was found")
   match @rule {
     :word(_) => highlights.push(span.start)
-    :in_order(Parts { parts, .. }) => for part in parts { part.add_highlights(edit highlights) }
+    :any_of(choices) => {
+      winner = choices.find_where(choice => choice.last == @last) else panic("a choice matched")
+      choices[winner].add_highlights(edit highlights)
+    }
+    :near(group) | :in_order(group) => {
+      for part in group.parts { part.add_highlights(edit highlights) }
+    }
   }
 }

@@ -1,10 +1,13 @@
 import ./fake_viewer { FakeViewer, manual, parse_manual, positions, word_id }
+import ./query { Group, max_query_depth }
 import ./viewer { Viewer }
 
 with Viewer = FakeViewer {}
 
 fn word(text: Str) -> Query { :word(word_id(text)) }
 fn phrase(text: Str) -> Query { :phrase(text.words().map(word_id)) }
+fn near(max_words: Int, parts: List<Query>) -> Query { :near(Group { max_words, parts }) }
+fn in_order(max_words: Int, parts: List<Query>) -> Query { :in_order(Group { max_words, parts }) }
 
 fn search_all(query: Query) -> List<Passage> { search(manual(), query) }
 
@@ -80,4 +83,60 @@ test "a cursor that can't be opened is an error" {
   expect found("nut", word("nut")) fails Problem.unreadable
 }
 
-test "an empty phrase is refused" { expect search_all(phrase("")) fails Problem.empty_query }
+test "a part name is found near a phrase, on either side of it" {
+  query = near(5, [phrase("axle nut"), phrase("torque limit")])
+  expect found("the axle nut has torque limit 40 | torque limit of axle nut", query)
+    == ["1@1 AXLE NUT has TORQUE LIMIT", "2@7 TORQUE LIMIT of AXLE NUT"]
+  expect found("axle nut has a torque limit", query) == []
+}
+
+test "only the tightest passages are returned" {
+  expect found("a a x b b a", near(Int.max_value(), [word("a"), word("b")]))
+    == ["1@1 A x B", "1@4 B A"]
+}
+
+test "nearness stops at a task's end and at inapplicable text" {
+  expect found(each("a | b", "a [ x ] b", "a ~ x | b"), near(9, [word("a"), word("b")])) == []
+}
+
+test "uncertain text between the highlights flags a passage" {
+  expect found("a ( x ) b", near(9, [word("a"), word("b")])) == ["1@0 A x B?"]
+}
+
+test "parts that are near may share a word, but parts in order may not" {
+  expect found("a x a", near(3, [word("a"), word("a")])) == ["1@0 A", "1@2 A"]
+  expect found("a x a", in_order(3, [word("a"), word("a")])) == ["1@0 A x A"]
+}
+
+test "parts in order can't change places" {
+  expect found("b a a x b", in_order(9, [word("a"), word("b")])) == ["1@2 A x B"]
+}
+
+test "a choice that contains another choice's match isn't returned" {
+  query = Query.any_of([phrase("main gear door"), word("gear"), word("mlg")])
+  expect found("main gear door mlg", query) == ["1@1 GEAR", "1@3 MLG"]
+}
+
+test "only the choice that was used is highlighted" {
+  query = in_order(9, [word("a"), :any_of([word("y"), word("x")]), word("b")])
+  expect found("a x y b", query) == ["1@0 A X y B"]
+}
+
+test "a common word is skipped to where a rare one is" {
+  expect found("{"a ".repeat(200)} b", near(2, [word("a"), word("b")])) == ["1@199 A B"]
+  expect Viewer.advance.calls.size == 4
+}
+
+test "a bad query is refused before the viewer is asked anything" {
+  empty = each(phrase(""), :any_of([]), near(1, []), in_order(1, []))
+  expect search_all(near(5, [word("a"), empty])) fails Problem.empty_query
+  expect search_all(near(each(0, Int.min_value()), [word("a")])) fails Problem.bad_max_words
+  expect Viewer.next_task never called
+}
+
+test "a query may be as deep as the limit, and no deeper" {
+  var query = phrase("a b")
+  for _ in 1..max_query_depth { query = near(2, [query]) }
+  expect found("a b", query) == ["1@0 A B"]
+  expect search_all(near(2, [query])) fails Problem.query_too_deep
+}

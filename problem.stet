@@ -1,12 +1,21 @@
 // The reasons why a search can fail.
 
-pub type Problem = unreadable | bad_task | bad_section | bad_position | empty_query
+pub type Problem =
+  | unreadable
+  | bad_task
+  | bad_section
+  | bad_position
+  | empty_query
+  | bad_max_words
+  | query_too_deep
 
 // Describes a problem in English. The text is a constant, so it needn't be freed.
 export table Problem.message(self) -> Str {
-  :unreadable   => "the viewer couldn't read its index"
-  :bad_task     => "the viewer gave a task that's empty, out of order or overlaps another"
-  :bad_section  => "the viewer gave a section that doesn't hold the position asked for"
-  :bad_position => "the viewer's cursor stopped short of its target"
-  :empty_query  => "the query has a list with nothing in it"
+  :unreadable     => "the viewer couldn't read its index"
+  :bad_task       => "the viewer gave a task that's empty, out of order or overlaps another"
+  :bad_section    => "the viewer gave a section that doesn't hold the position asked for"
+  :bad_position   => "the viewer's cursor stopped short of its target"
+  :empty_query    => "the query has a list with nothing in it"
+  :bad_max_words  => "the query has a max_words that's less than 1"
+  :query_too_deep => "the query has more levels than max_query_depth"
 }

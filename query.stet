@@ -1,6 +1,22 @@
 // What a caller can search for. Words are the viewer's own numbers, which are only passed back.
 
+// How many levels a query may have, counting a word or a phrase as one. A search takes some stack
+// for each level, and running out would end the caller's process.
+export const max_query_depth = 100
+
 pub type Query =
   | word(Int)
   // These words, one straight after another.
   | phrase(List<Int>)
+  // A match of any one of these.
+  | any_of(List<Query>)
+  // A match of each part, in any order. They may overlap.
+  | near(Group)
+  // A match of each part, each one after the end of the one before.
+  | in_order(Group)
+
+pub data Group {
+  // How long the whole match may be, counting its first word and its last.
+  max_words: Int,
+  parts: List<Query>,
+}
