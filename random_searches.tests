@@ -1,0 +1,81 @@
+// Searches random manuals for random queries. There are few words, so that matches often overlap.
+
+import random { Rng }
+import ./fake_viewer { FakeViewer, Word, manual, parse_manual, word_id }
+import ./passages { Passage, search }
+import ./plain_search { Range, all_matches, tightest_matches }
+import ./query { Group, Query }
+import ./viewer { Viewer }
+
+with Viewer = FakeViewer {}
+
+const searches_per_seed = 40
+const vocabulary: [Str; 7] = ["a", "a", "a", "b", "b", "c", "d"]
+const marks: [Str; 9] = ["|", "|", "~", "[", "(", "(", ")", ")", ")"]
+
+fn random_manual(edit rng: Rng) -> List<Word> {
+  var text = ""
+  words_per_mark = 2 + rng.below(10)
+  for _ in 0..rng.below(28) {
+    while rng.below(words_per_mark) == 0 { text.add("{marks[rng.below(marks.size)]} ") }
+    text.add("{vocabulary[rng.below(vocabulary.size)]} ")
+  }
+
+  parse_manual(text)
+}
+
+fn random_word(edit rng: Rng) -> Int { word_id(vocabulary[rng.below(vocabulary.size)]) }
+
+fn random_query(edit rng: Rng, depth: Int) -> Query {
+  if depth <= 0 {
+    if rng.below(3) > 0 { return :word(random_word(edit rng)) }
+    return :phrase(List.filled_by(1 + rng.below(3), _ => random_word(edit rng)))
+  }
+
+  parts = List.filled_by(1 + rng.below(3), _ => random_query(edit rng, rng.below(depth)))
+  max_words = if rng.below(5) == 0 { Int.max_value() } else { 1 + rng.below(9) }
+  match rng.below(3) {
+    0 => :any_of(parts)
+    1 => :near(Group { max_words, parts })
+    else => :in_order(Group { max_words, parts })
+  }
+}
+
+// Calls `check` with random manuals and queries. The viewer has each manual during its call.
+fn for_random_searches(seed: u64, check: fn([Word], Query)) {
+  var rng = random.new(seed)
+  for _ in 0..searches_per_seed {
+    words = random_manual(edit rng)
+    Viewer.words = words
+    Viewer.cursors = []
+    check(words, random_query(edit rng, 1 + rng.below(4)))
+    expect Viewer.cursors.all(cursor => not cursor.is_open)
+  }
+}
+
+fn search_all(query: Query) -> List<Passage> { search(manual(), query) }
+
+fn range_of(passage: Passage) -> Range { Range { start: passage.start, end: passage.end } }
+
+test "the passages are the plain search's tightest matches" (seed: u64) {
+  for_random_searches(seed, (words, query) => {
+    passages = search_all(query)
+    expect passages.map(range_of) == tightest_matches(words, query)
+    for passage in passages {
+      shown = words[passage.start..passage.end]
+      expect shown.all(word => word.task == passage.task)
+      expect passage.is_uncertain == shown.any(word => word.applicability == :uncertain)
+    }
+  })
+}
+
+test "a passage's highlights are inside it, and make it a match by themselves" (seed: u64) {
+  for_random_searches(seed, (words, query) => {
+    for passage in search_all(query) {
+      highlights = passage.highlights
+      expect highlights == Set.of(highlights).keys().sorted()
+      expect highlights.first() == passage.start and highlights.last() == passage.end - 1
+      expect all_matches(words, highlights, query).has(range_of(passage))
+    }
+  })
+}
