@@ -13,3 +13,10 @@
 5. Fetching in pages gives exactly the list that I'd get all at once.
 6. If the index can't be read, I get an error, and never a list with something missing.
 7. The viewer's cursors are only moved forward, and each one that's opened is closed.
+
+## Other rules
+- An exclusion's margin stops at inapplicable text, as nearness does, so a word on the far side excludes nothing.
+- Uncertain text does exclude a passage that's itself in the same uncertain section, since the two apply together or not at all.
+- Where exclusions are nested, a flag errs toward being set.
+- Highlights are the words of one match, and not every query word in the passage. Each part uses its match that ends first, and of choices that tie, the first listed.
+- Passages may overlap, though none contains another.

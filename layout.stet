@@ -75,6 +75,21 @@ fn read_sections(manual: Manual, task: Task) -> Layout {
 
 // Returns whether any of the span is in an uncertain section.
 pub fn Stretch.is_uncertain(self, span: Span) -> Bool {
-  next = @uncertain.partition_point(section => section.end <= span.start)
-  @uncertain.get(next) is some(section) and section.start < span.end
+  @uncertain.get(@count_uncertain_before(span.start)) is some(next) and next.start < span.end
+}
+
+// Widens the span as far as it can go without taking in another uncertain section.
+pub fn Stretch.certain_around(self, span: Span) -> Span {
+  before = @uncertain.get(@count_uncertain_before(span.start) - 1)
+  after = @uncertain.get(@uncertain.partition_point(section => section.start < span.end))
+  Span { start: before?.end else @span.start, end: after?.start else @span.end }
+}
+
+// Returns the first place from which `certain_around` no longer reaches back to `position`.
+pub fn Stretch.certain_until(self, position: Position) -> Position {
+  @uncertain.get(@count_uncertain_before(position))?.end else @span.end
+}
+
+fn Stretch.count_uncertain_before(self, position: Position) -> Size {
+  @uncertain.partition_point(section => section.end <= position)
 }

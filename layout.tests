@@ -54,3 +54,12 @@ test "a task or a section that can't be read is an error" {
   Viewer.section_at.answer_next(:unreadable)
   expect read_next(manual(), 0, 0) fails Problem.unreadable
 }
+
+test "a span widens up to the uncertain sections that it doesn't touch" {
+  Viewer.words = parse_manual("a ( b ) c ( d e ) f ( g ) h")
+  stretch = layout_at(0).stretches[0]
+  expect stretch.certain_around(span(2, 3)) == span(2, 3)
+  expect stretch.certain_around(span(4, 5)) == span(2, 6)
+  expect stretch.certain_around(span(1, 7)) == span(0, 8)
+  expect stretch.certain_until(2) == 5 and stretch.certain_until(7) == 8
+}

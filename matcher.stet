@@ -6,7 +6,7 @@
 
 import ./layout { Position, Span, Stretch, end_of_manual }
 import ./problem { Problem }
-import ./query { Group, Query, max_query_depth }
+import ./query { Exclusion, Group, Query, max_query_depth }
 import ./viewer { Manual }
 import ./word_cursor { WordCursor }
 
@@ -15,9 +15,21 @@ type Outcome =
   // The stretch has no more matches, and any later one has a word at or after this position.
   | not_before(Position)
 
-type Rule = word(WordCursor) | any_of(List<Matcher>) | near(Parts) | in_order(Parts)
+// How to treat a match that would be excluded if some uncertain text beside it applied. It's a
+// possible match, but not a certain one.
+pub type Standard = possible | certain
+
+type Rule =
+  | word(WordCursor)
+  | any_of(List<Matcher>)
+  | near(Parts)
+  | in_order(Parts)
+  | without(Filter)
 
 type Parts { max_words: Int, parts: List<Matcher> } where max_words >= 1
+
+type Filter { wanted: List<Matcher>, unwanted: List<Matcher>, margin: Int, standard: Standard }
+  where margin >= 0
 
 // `last` is the latest answer. It's given again for as long as it holds, because the cursors may
 // have moved past the `from` that was asked for.
@@ -27,11 +39,11 @@ pub type Matcher { rule: Rule, last: Outcome = :not_before(0) }
 pub data Match { span: Span, highlights: List<Int> }
 
 // Checks a query and prepares to search for it. This doesn't call the viewer.
-pub fn Matcher.new(manual: Manual, query: Query) -> Matcher {
-  compile(manual, query) catch TooDeep(_) { fail Problem.query_too_deep }
+pub fn Matcher.new(manual: Manual, query: Query, standard: Standard) -> Matcher {
+  compile(manual, query, standard) catch TooDeep(_) { fail Problem.query_too_deep }
 }
 
-fn compile(manual: Manual, query: Query) -> Matcher {
+fn compile(manual: Manual, query: Query, standard: Standard) -> Matcher {
   max_depth max_query_depth
 
   rule: Rule = match query {
@@ -42,22 +54,46 @@ fn compile(manual: Manual, query: Query) -> Matcher {
       max_words: words.size,
       parts: words.map(word => Matcher { rule: :word(WordCursor(manual, word)) }),
     })
-    :any_of(choices) => :any_of(compile_each(manual, choices))
-    :near(group) => :near(compile_group(manual, group))
-    :in_order(group) => :in_order(compile_group(manual, group))
+    :any_of(choices) => :any_of(compile_each(manual, choices, standard))
+    :near(group) => :near(compile_group(manual, group, standard))
+    :in_order(group) => :in_order(compile_group(manual, group, standard))
+    :without(exclusion) => :without(compile_exclusion(manual, exclusion, standard))
   }
 
   Matcher { rule }
 }
 
-fn compile_group(manual: Manual, group: Group) -> Parts {
+fn compile_group(manual: Manual, group: Group, standard: Standard) -> Parts {
   if group.max_words < 1 { fail Problem.bad_max_words }
-  Parts { max_words: group.max_words, parts: compile_each(manual, group.parts) }
+  Parts { max_words: group.max_words, parts: compile_each(manual, group.parts, standard) }
 }
 
-fn compile_each(manual: Manual, queries: [Query]) -> List<Matcher> {
+fn compile_exclusion(manual: Manual, exclusion: Exclusion, standard: Standard) -> Filter {
+  if exclusion.margin < 0 { fail Problem.bad_margin }
+
+  // It takes a certain match to rule out a possible one, and just a possible one to spoil
+  // certainty.
+  opposite = if standard is :possible { Standard.certain } else { :possible }
+  Filter {
+    wanted: compile_each(manual, exclusion.wanted, standard),
+    unwanted: compile_each(manual, exclusion.unwanted, opposite),
+    margin: exclusion.margin,
+    standard,
+  }
+}
+
+fn compile_each(manual: Manual, queries: [Query], standard: Standard) -> List<Matcher> {
   if queries.is_empty() { fail Problem.empty_query }
-  queries.map(query => compile(manual, query))
+  queries.map(query => compile(manual, query, standard))
+}
+
+pub fn Matcher.has_exclusion(self) -> Bool {
+  match @rule {
+    :word(_) => false
+    :any_of(choices) => choices.any(choice => choice.has_exclusion())
+    :near(group) | :in_order(group) => group.parts.any(part => part.has_exclusion())
+    :without(_) => true
+  }
 }
 
 // Returns the first of the stretch's tightest matches that starts at or after `from`. Stretches
@@ -81,6 +117,11 @@ pub fn Matcher.next_tightest(edit self, stretch: Stretch, from: Position) -> Mat
   Match { span, highlights }
 }
 
+// Returns whether `span` is the match that ends first, of those that start no earlier than it does.
+pub fn Matcher.finds_first(edit self, stretch: Stretch, span: Span) -> Bool {
+  @find(stretch, span.start) == :found(span)
+}
+
 // Once a stretch has no more matches, the tasks that end by this position have none either.
 pub fn Matcher.skip_to(self) -> Position {
   match @last {
@@ -102,6 +143,7 @@ fn Matcher.find(edit self, stretch: Stretch, from: Position) -> Outcome {
       :any_of(choices) => find_any(edit choices, stretch, from)
       :near(parts) => parts.find_near(stretch, from)
       :in_order(parts) => parts.find_in_order(stretch, from)
+      :without(filter) => filter.find(stretch, from)
     }
   }
 
@@ -167,12 +209,41 @@ fn Parts.find_in_order(edit self, stretch: Stretch, from: Position) -> Outcome {
   }
 }
 
+fn Filter.find(edit self, stretch: Stretch, from: Position) -> Outcome {
+  var earliest = from
+  loop {
+    outcome = find_any(edit @wanted, stretch, earliest)
+    :found(span) = outcome else return outcome
+    window = @window(stretch, span)
+    :found(unwanted) = find_any(edit @unwanted, stretch, window.start) else return outcome
+    if unwanted.end > window.end { return outcome }
+
+    // Later windows end no sooner, so this excludes each match whose window reaches back to it.
+    earliest = @out_of_reach(stretch, unwanted.start)
+  }
+}
+
+// Returns the text in which an unwanted match excludes the one at `span`.
+fn Filter.window(self, stretch: Stretch, span: Span) -> Span {
+  bounds = if @standard is :possible { stretch.certain_around(span) } else { stretch.span }
+  Span {
+    start: span.start - min(@margin, span.start - bounds.start),
+    end: span.end + min(@margin, bounds.end - span.end),
+  }
+}
+
+// Returns the first start whose window doesn't reach back to `position`.
+fn Filter.out_of_reach(self, stretch: Stretch, position: Position) -> Position {
+  bound = if @standard is :possible { stretch.certain_until(position) } else { stretch.span.end }
+  position + 1 + min(@margin, bound - position - 1)
+}
+
 // Adds the positions of the words that make up the match that was found last.
 fn Matcher.add_highlights(self, edit highlights: List<Int>) {
   :found(span) = @last else panic("each part of a match was found")
   match @rule {
     :word(_) => highlights.push(span.start)
-    :any_of(choices) => {
+    :any_of(choices) | :without(Filter { wanted: choices, .. }) => {
       winner = choices.find_where(choice => choice.last == @last) else panic("a choice matched")
       choices[winner].add_highlights(edit highlights)
     }

@@ -1,5 +1,5 @@
 import ./fake_viewer { FakeViewer, manual, parse_manual, positions, word_id }
-import ./query { Group, max_query_depth }
+import ./query { Exclusion, Group, max_query_depth }
 import ./viewer { Viewer }
 
 with Viewer = FakeViewer {}
@@ -8,6 +8,10 @@ fn word(text: Str) -> Query { :word(word_id(text)) }
 fn phrase(text: Str) -> Query { :phrase(text.words().map(word_id)) }
 fn near(max_words: Int, parts: List<Query>) -> Query { :near(Group { max_words, parts }) }
 fn in_order(max_words: Int, parts: List<Query>) -> Query { :in_order(Group { max_words, parts }) }
+
+fn without(wanted: Query, unwanted: Query, margin: Int) -> Query {
+  :without(Exclusion { wanted: [wanted], unwanted: [unwanted], margin })
+}
 
 fn search_all(query: Query) -> List<Passage> { search(manual(), query) }
 
@@ -127,10 +131,52 @@ test "a common word is skipped to where a rare one is" {
   expect Viewer.advance.calls.size == 4
 }
 
+test "a passage is excluded by an unwanted match inside it" {
+  query = without(near(9, [word("nut"), word("torque")]), word("nose"), 0)
+  expect found("nut nose torque | nose nut x torque nose", query) == ["2@4 NUT x TORQUE"]
+}
+
+test "an unwanted match has to be wholly inside the margins" {
+  text = "nose landing gear and main landing gear"
+  query = without(word("gear"), phrase("nose landing gear"), 2)
+  expect found(text, query) == ["1@6 GEAR"]
+  expect found(text, without(word("gear"), phrase("nose landing gear"), 1)).size == 2
+}
+
+test "another task and inapplicable text exclude nothing" {
+  text = each("nose | nut", "nut | nose", "[ nose ] nut", "nut [ nose ]", "nose [ x ] nut")
+  [passage] = found(text, without(word("nut"), word("nose"), Int.max_value()))
+    else panic("the passage was excluded")
+  expect passage.ends_with("NUT")
+}
+
+test "a passage that uncertain text would exclude is kept and flagged" {
+  query = without(word("nut"), word("nose"), 3)
+  expect found("( nose ) nut | nut ( x ) nose", query) == ["1@1 NUT?", "2@2 NUT?"]
+  expect found("( x ) nut", query) == ["1@1 NUT"]
+
+  // Whenever these nuts apply, so does what excludes them.
+  expect found(each("( nose nut )", "nose ( nut )"), query) == []
+}
+
+test "an unwanted match that's itself in doubt doesn't exclude" {
+  query = without(word("nut"), without(word("nose"), word("not"), 1), 1)
+  expect found("( not ) nose nut", query) == ["1@2 NUT?"]
+  expect found("not nose nut | nose nut", query) == ["1@2 NUT"]
+}
+
+test "the matches in an unwanted one's margin are jumped over" {
+  text = "nose {"nut ".repeat(200)}"
+  expect found(text, without(word("nut"), word("nose"), 199)) == ["1@200 NUT"]
+  expect Viewer.advance.calls.size == 5
+}
+
 test "a bad query is refused before the viewer is asked anything" {
   empty = each(phrase(""), :any_of([]), near(1, []), in_order(1, []))
   expect search_all(near(5, [word("a"), empty])) fails Problem.empty_query
   expect search_all(near(each(0, Int.min_value()), [word("a")])) fails Problem.bad_max_words
+  expect search_all(without(word("a"), empty, 0)) fails Problem.empty_query
+  expect search_all(without(word("a"), word("b"), -1)) fails Problem.bad_margin
   expect Viewer.next_task never called
 }
 

@@ -16,23 +16,45 @@ fn is_searchable(words: [Word], range: Range) -> Bool {
   })
 }
 
-// Returns every match, tight or not, that can be made of the words at the `usable` positions.
-pub fn all_matches(words: [Word], usable: [Int], query: Query) -> List<Range> {
+// Returns every match, tight or not, that can be made of the words at the `usable` positions. A
+// hopeful search keeps the matches that uncertain text might exclude.
+pub fn all_matches(words: [Word], usable: [Int], query: Query, is_hopeful: Bool) -> List<Range> {
   ranges = match query {
     :word(id) => phrase_matches(words, usable, [id])
     :phrase(ids) => phrase_matches(words, usable, ids)
-    :any_of(choices) => choices.flat_map(choice => all_matches(words, usable, choice))
+    :any_of(choices) => choices.flat_map(choice => all_matches(words, usable, choice, is_hopeful))
     :near(group) | :in_order(group) => {
-      var joined = all_matches(words, usable, group.parts[0])
+      var joined = all_matches(words, usable, group.parts[0], is_hopeful)
       for part in group.parts[1..] {
-        joined = join(joined, all_matches(words, usable, part), query is :in_order(_))
+        joined = join(joined, all_matches(words, usable, part, is_hopeful), query is :in_order(_))
       }
 
       joined.filter(range => range.end - range.start <= group.max_words)
     }
+    :without(exclusion) => {
+      everywhere = positions(0, words.size)
+      unwanted = all_matches(words, everywhere, :any_of(exclusion.unwanted), not is_hopeful)
+      all_matches(words, usable, :any_of(exclusion.wanted), is_hopeful).filter(range => {
+        not unwanted.any(other => excludes(words, other, range, exclusion.margin, is_hopeful))
+      })
+    }
   }
 
   Set.of(ranges).keys().filter(range => is_searchable(words, range))
+}
+
+fn excludes(words: [Word], unwanted: Range, wanted: Range, margin: Int, is_hopeful: Bool) -> Bool {
+  both = Range { start: min(unwanted.start, wanted.start), end: max(unwanted.end, wanted.end) }
+  adds_doubt = uncertain_sections(words, both) != uncertain_sections(words, wanted)
+  wanted.start - both.start <= margin
+    and both.end - wanted.end <= margin
+    and is_searchable(words, both)
+    and not (is_hopeful and adds_doubt)
+}
+
+pub fn uncertain_sections(words: [Word], range: Range) -> List<Int> {
+  uncertain = words[range.start..range.end].filter(word => word.applicability == :uncertain)
+  Set.of(uncertain.map(word => word.section)).keys()
 }
 
 fn phrase_matches(words: [Word], usable: [Int], ids: [Int]) -> List<Range> {
@@ -56,7 +78,7 @@ fn join(firsts: [Range], seconds: [Range], is_ordered: Bool) -> List<Range> {
 
 // Returns the matches that contain no other, in order.
 pub fn tightest_matches(words: [Word], query: Query) -> List<Range> {
-  matches = all_matches(words, positions(0, words.size), query)
+  matches = all_matches(words, positions(0, words.size), query, true)
   matches
     .filter(range => not matches.any(other => other != range and range.holds(other)))
     .sorted_by(range => range.start)

@@ -7,6 +7,7 @@ pub type Problem =
   | bad_position
   | empty_query
   | bad_max_words
+  | bad_margin
   | query_too_deep
 
 // Describes a problem in English. The text is a constant, so it needn't be freed.
@@ -17,5 +18,6 @@ export table Problem.message(self) -> Str {
   :bad_position   => "the viewer's cursor stopped short of its target"
   :empty_query    => "the query has a list with nothing in it"
   :bad_max_words  => "the query has a max_words that's less than 1"
+  :bad_margin     => "the query has a negative margin"
   :query_too_deep => "the query has more levels than max_query_depth"
 }

@@ -14,9 +14,20 @@ pub type Query =
   | near(Group)
   // A match of each part, each one after the end of the one before.
   | in_order(Group)
+  // A match that has no unwanted match in it or beside it.
+  | without(Exclusion)
 
 pub data Group {
   // How long the whole match may be, counting its first word and its last.
   max_words: Int,
   parts: List<Query>,
+}
+
+pub data Exclusion {
+  // A match of any one of these is wanted.
+  wanted: List<Query>,
+  // A match of any one of these excludes it, by lying wholly inside it and its margins.
+  unwanted: List<Query>,
+  // How many words to look at on each side, as far as the task's ends or any inapplicable text.
+  margin: Int,
 }

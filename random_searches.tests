@@ -1,11 +1,12 @@
 // Searches random manuals for random queries. There are few words, so that matches often overlap.
 
 import random { Rng }
-import ./fake_viewer { FakeViewer, Word, manual, parse_manual, word_id }
-import ./passages { Passage, search }
-import ./plain_search { Range, all_matches, tightest_matches }
-import ./query { Group, Query }
-import ./viewer { Viewer }
+import ./fake_viewer { FakeViewer, Word, manual, parse_manual, positions, word_id }
+import ./finder { Passage }
+import ./passages { search }
+import ./plain_search { Range, all_matches, tightest_matches, uncertain_sections }
+import ./query { Exclusion, Group, Query }
+import ./viewer { Applicability, Viewer }
 
 with Viewer = FakeViewer {}
 
@@ -34,10 +35,15 @@ fn random_query(edit rng: Rng, depth: Int) -> Query {
 
   parts = List.filled_by(1 + rng.below(3), _ => random_query(edit rng, rng.below(depth)))
   max_words = if rng.below(5) == 0 { Int.max_value() } else { 1 + rng.below(9) }
-  match rng.below(3) {
+  match rng.below(4) {
     0 => :any_of(parts)
     1 => :near(Group { max_words, parts })
-    else => :in_order(Group { max_words, parts })
+    2 => :in_order(Group { max_words, parts })
+    else => :without(Exclusion {
+      wanted: parts,
+      unwanted: List.filled_by(1 + rng.below(2), _ => random_query(edit rng, rng.below(depth))),
+      margin: if rng.below(6) == 0 { Int.max_value() } else { rng.below(5) },
+    })
   }
 }
 
@@ -61,10 +67,14 @@ test "the passages are the plain search's tightest matches" (seed: u64) {
   for_random_searches(seed, (words, query) => {
     passages = search_all(query)
     expect passages.map(range_of) == tightest_matches(words, query)
+
+    certain = all_matches(words, positions(0, words.size), query, false)
     for passage in passages {
       shown = words[passage.start..passage.end]
       expect shown.all(word => word.task == passage.task)
-      expect passage.is_uncertain == shown.any(word => word.applicability == :uncertain)
+      expect passage.is_uncertain
+        == (shown.any(word => word.applicability == :uncertain)
+          or not certain.has(range_of(passage)))
     }
   })
 }
@@ -75,7 +85,37 @@ test "a passage's highlights are inside it, and make it a match by themselves" (
       highlights = passage.highlights
       expect highlights == Set.of(highlights).keys().sorted()
       expect highlights.first() == passage.start and highlights.last() == passage.end - 1
-      expect all_matches(words, highlights, query).has(range_of(passage))
+      expect all_matches(words, highlights, query, true).has(range_of(passage))
+    }
+  })
+}
+
+// Returns each manual that this one could turn out to be, once its uncertain sections are settled.
+fn settled_manuals(words: [Word]) -> List<List<Word>> {
+  var manuals: List<List<Word>> = [copy words]
+  for section in uncertain_sections(words, Range { start: 0, end: words.size }) {
+    manuals = manuals.flat_map(
+      each_manual => [Applicability.applies, :inapplicable].map(verdict => {
+        each_manual.map(word => {
+          if word.section == section { Word { ..word, applicability: verdict } } else { copy word }
+        })
+      })
+    )
+  }
+
+  manuals
+}
+
+// This doesn't depend on how the plain search treats uncertain text, since none is left for it.
+test "however uncertain text turns out, no match was hidden and no unflagged one is wrong" (
+  seed: u64,
+) {
+  for_random_searches(seed, (words, query) => {
+    passages = search_all(query)
+    for settled in settled_manuals(words) {
+      matches = all_matches(settled, positions(0, words.size), query, true)
+      expect matches.all(range => passages.any(passage => range.holds(range_of(passage))))
+      expect passages.all(passage => passage.is_uncertain or matches.has(range_of(passage)))
     }
   })
 }

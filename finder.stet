@@ -1,0 +1,57 @@
+// Turns a query's tightest matches into passages, and decides which of them are uncertain.
+
+import ./layout { Position, Span, Stretch }
+import ./matcher { Matcher }
+import ./query { Query }
+import ./viewer { Manual }
+
+// A match that has no smaller match inside it.
+pub data Passage {
+  // The id of the task that it's in.
+  task: Int,
+  // The position of its first word.
+  start: Int,
+  // The position after its last word.
+  end: Int,
+  // The positions of the words that make it a match, in rising order.
+  highlights: List<Int>,
+  // Whether it has text that may not apply to the aircraft, or such text could exclude it.
+  is_uncertain: Bool,
+}
+
+pub type Finder {
+  possible: Matcher,
+  // Only a query with an exclusion needs this, since no other looks outside its passage.
+  certain: Matcher?,
+}
+
+// Checks a query and prepares to search for it. This doesn't call the viewer.
+pub fn Finder.new(manual: Manual, query: Query) -> Finder {
+  possible = Matcher(manual, query, :possible)
+  certain = if possible.has_exclusion() { Matcher(manual, query, :certain) } else { none }
+  Finder { possible, certain }
+}
+
+// Returns the stretch's first passage that starts at or after `from`. Stretches have to be searched
+// in order, and `from` has to be past the start of the last passage.
+pub fn Finder.next_passage(edit self, stretch: Stretch, from: Position) -> Passage? {
+  found = try @possible.next_tightest(stretch, from)
+  span = found.span
+  is_uncertain = stretch.is_uncertain(span) or @could_be_excluded(stretch, span)
+  Passage {
+    task: stretch.task,
+    start: span.start,
+    end: span.end,
+    highlights: found.highlights,
+    is_uncertain,
+  }
+}
+
+// Once a stretch has no more passages, the tasks that end by this position have none either.
+pub fn Finder.skip_to(self) -> Position { @possible.skip_to() }
+
+fn Finder.could_be_excluded(edit self, stretch: Stretch, span: Span) -> Bool {
+  if stretch.uncertain.is_empty() { return false }
+  edit certain = @certain else return false
+  not certain.finds_first(stretch, span)
+}
