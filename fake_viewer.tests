@@ -40,7 +40,11 @@ pub fn word_id(text: Str) -> Int { fnv.hash_32(text) }
 pub data FakeCursor { handle: Cursor, word: Int, position: Int = -1, is_open: Bool = true }
 
 // It panics if a search breaks one of the promises that the port makes about cursors.
-pub shared type FakeViewer { pub words: List<Word> = [], pub cursors: List<FakeCursor> = [] }
+pub shared type FakeViewer {
+  pub words: List<Word> = [],
+  pub cursors: List<FakeCursor> = [],
+  pub edition: u64 = 0,
+}
 
 fn FakeViewer.find_open(self, handle: Cursor) -> Int {
   @cursors.find_last_where(cursor => cursor.handle == handle and cursor.is_open)
@@ -50,6 +54,8 @@ fn FakeViewer.find_open(self, handle: Cursor) -> Int {
 pub fn manual() -> Manual { Manual(0) }
 
 pub FakeViewer is Viewer {
+  fn revision(self, _manual: Manual) -> u64 { @edition }
+
   fn next_task(self, _manual: Manual, position: Int) -> Viewer.next_task {
     for at in position..@words.size {
       id = @words[at].task else continue

@@ -13,7 +13,9 @@ fn without(wanted: Query, unwanted: Query, margin: Int) -> Query {
   :without(Exclusion { wanted: [wanted], unwanted: [unwanted], margin })
 }
 
-fn search_all(query: Query) -> List<Passage> { search(manual(), query) }
+fn search_all(query: Query) -> List<Passage> {
+  search(manual(), query, Int.max_value(), none).passages
+}
 
 // Searches a manual, and writes each passage as its task, its start and its words. Highlights are
 // in capitals, and an uncertain passage ends with a question mark.
@@ -185,4 +187,38 @@ test "a query may be as deep as the limit, and no deeper" {
   for _ in 1..max_query_depth { query = near(2, [query]) }
   expect found("a b", query) == ["1@0 A B"]
   expect search_all(near(2, [query])) fails Problem.query_too_deep
+}
+
+test "a page has a token only if more passages follow" {
+  Viewer.words = parse_manual("nut nut | x nut | x")
+  first = search(manual(), word("nut"), 2, none)
+  expect first.passages.map(passage => passage.start) == [0, 1]
+  second = search(manual(), word("nut"), 1, first.next)
+  expect second.passages.map(passage => passage.start) == [3] and second.next is none
+}
+
+test "an exclusion looks back past the start of its page" {
+  Viewer.words = parse_manual("a x b x c c a")
+  query = Query.any_of([word("a"), word("b"), without(word("c"), word("a"), 4)])
+  first = search(manual(), query, 1, none)
+  expect search(manual(), query, 9, first.next).passages.map(passage => passage.start) == [2, 6]
+}
+
+test "a token is refused for another query or revision, or if it's damaged" {
+  Viewer.words = parse_manual("a b a b")
+  parts: List<Query> = [word("a"), word("b")]
+  token = search(manual(), near(2, parts), 1, none).next else panic("there are three passages")
+  for other in [near(3, parts), in_order(2, parts), near(2, [word("a")]), phrase("a b")] {
+    expect search(manual(), other, 1, token) fails Problem.stale_token
+  }
+
+  damaged = Token { ..token, position: each(token.position + 1, -1) }
+  expect search(manual(), near(2, parts), 1, damaged) fails Problem.stale_token
+  expect search(manual(), near(2, parts), 1, token) succeeds
+  Viewer.edition += 1
+  expect search(manual(), near(2, parts), 1, token) fails Problem.stale_token
+}
+
+test "a page has to have room for a passage" {
+  expect search(manual(), word("a"), each(0, -1), none) fails Problem.bad_page_size
 }

@@ -9,6 +9,8 @@ pub type Problem =
   | bad_max_words
   | bad_margin
   | query_too_deep
+  | bad_page_size
+  | stale_token
 
 // Describes a problem in English. The text is a constant, so it needn't be freed.
 export table Problem.message(self) -> Str {
@@ -20,4 +22,6 @@ export table Problem.message(self) -> Str {
   :bad_max_words  => "the query has a max_words that's less than 1"
   :bad_margin     => "the query has a negative margin"
   :query_too_deep => "the query has more levels than max_query_depth"
+  :bad_page_size  => "the page size is less than 1"
+  :stale_token    => "the token isn't from this query on this revision of the manual"
 }

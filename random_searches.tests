@@ -59,7 +59,9 @@ fn for_random_searches(seed: u64, check: fn([Word], Query)) {
   }
 }
 
-fn search_all(query: Query) -> List<Passage> { search(manual(), query) }
+fn search_all(query: Query) -> List<Passage> {
+  search(manual(), query, Int.max_value(), none).passages
+}
 
 fn range_of(passage: Passage) -> Range { Range { start: passage.start, end: passage.end } }
 
@@ -87,6 +89,21 @@ test "a passage's highlights are inside it, and make it a match by themselves" (
       expect highlights.first() == passage.start and highlights.last() == passage.end - 1
       expect all_matches(words, highlights, query, true).has(range_of(passage))
     }
+  })
+}
+
+test "pages of any sizes add up to the whole list" (seed: u64) {
+  var sizes = random.new(~seed)
+  for_random_searches(seed, (_, query) => {
+    var page = search(manual(), query, 1, none), paged = copy page.passages
+    while page.next is some(token) {
+      size = 1 + sizes.below(3)
+      page = search(manual(), query, size, token)
+      expect 1 <= page.passages.size <= size and (page.passages.size == size or page.next is none)
+      paged.extend(page.passages)
+    }
+
+    expect paged == search_all(query)
   })
 }
 

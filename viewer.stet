@@ -19,6 +19,10 @@ pub data Section { end: Int, applicability: Applicability }
 
 // An answer of `unreadable` fails the search.
 pub port Viewer {
+  // Returns a number that changes whenever the index or what applies does, as it would for another
+  // aircraft. A token from before the change is then refused.
+  revision(manual: Manual) -> u64
+
   // Returns the first task that ends after `position`.
   next_task(manual: Manual, position: Int) -> unreadable | task(Task) | no_more
 
