@@ -1,0 +1,202 @@
+#include "index.h"
+
+#include <ctype.h>
+#include <stdio.h>
+#include <stdlib.h>
+#include <string.h>
+
+// ---- What the library asks of a viewer ----
+
+typedef struct {
+  const Index *index;
+  int64_t word;   // Where the word's entries begin in sorted_words, or -1.
+  int64_t entry;  // The entry that the cursor has reached.
+} Cursor;
+
+// Returns the first of sorted_words, from `low` on, that isn't before this key and position.
+static int64_t find_entry(const Index *index, int64_t low, const char *key, int64_t position) {
+  int64_t high = index->word_count;
+  while (low < high) {
+    int64_t middle = low + (high - low) / 2;
+    int order = strcmp(index->sorted_words[middle].key, key);
+    if (order < 0 || (order == 0 && index->sorted_words[middle].position < position)) low = middle + 1;
+    else high = middle;
+  }
+  return low;
+}
+
+static bool entry_has_key(const Index *index, int64_t entry, const char *key) {
+  return entry < index->word_count && strcmp(index->sorted_words[entry].key, key) == 0;
+}
+
+uint64_t passages_Viewer_revision(passages_Manual manual) { return ((const Index *)manual)->revision; }
+
+passages_NextTask passages_Viewer_next_task(passages_Manual manual, int64_t position) {
+  const Index *index = manual;
+  int64_t low = 0, high = index->task_count;
+  while (low < high) {
+    int64_t middle = low + (high - low) / 2;
+    if (index->tasks[middle].end <= position) low = middle + 1;
+    else high = middle;
+  }
+
+  if (low == index->task_count) return (passages_NextTask){.kind = passages_NextTask_no_more};
+  passages_Task task = {.id = low, .start = index->tasks[low].start, .end = index->tasks[low].end};
+  return (passages_NextTask){.kind = passages_NextTask_task, .task = task};
+}
+
+passages_SectionAt passages_Viewer_section_at(passages_Manual manual, int64_t position) {
+  const Index *index = manual;
+  int64_t low = 0, high = index->section_count;
+  while (low < high) {
+    int64_t middle = low + (high - low) / 2;
+    if (index->sections[middle].end <= position) low = middle + 1;
+    else high = middle;
+  }
+
+  return (passages_SectionAt){.kind = passages_SectionAt_section, .section = index->sections[low]};
+}
+
+passages_OpenCursor passages_Viewer_open_cursor(passages_Manual manual, int64_t word) {
+  Cursor *cursor = malloc(sizeof *cursor);
+  if (!cursor) return (passages_OpenCursor){.kind = passages_OpenCursor_unreadable};
+  *cursor = (Cursor){.index = manual, .word = word, .entry = word};
+  return (passages_OpenCursor){.kind = passages_OpenCursor_opened, .opened = cursor};
+}
+
+passages_Advance passages_Viewer_advance(passages_Cursor handle, int64_t target) {
+  Cursor *cursor = handle;
+  const Index *index = cursor->index;
+  if (cursor->word < 0) return (passages_Advance){.kind = passages_Advance_no_more};
+
+  const char *key = index->sorted_words[cursor->word].key;
+  cursor->entry = find_entry(index, cursor->entry, key, target);
+  if (!entry_has_key(index, cursor->entry, key)) return (passages_Advance){.kind = passages_Advance_no_more};
+  return (passages_Advance){.kind = passages_Advance_at, .at = index->sorted_words[cursor->entry].position};
+}
+
+void passages_Viewer_close_cursor(passages_Cursor cursor) { free(cursor); }
+
+// ---- Building the index ----
+
+static void *or_exit(void *memory) {
+  if (memory) return memory;
+  fputs("out of memory\n", stderr);
+  exit(1);
+}
+
+void *grow(void *items, size_t count, size_t item_size) {
+  bool is_full = (count & (count - 1)) == 0;  // The capacity doubles at each power of two.
+  return is_full ? or_exit(realloc(items, (count ? 2 * count : 1) * item_size)) : items;
+}
+
+static char *key_of(const char *text, size_t size) {
+  char *key = or_exit(calloc(size + 1, 1)), *end = key;
+  for (size_t i = 0; i < size; i++) {
+    unsigned char byte = text[i];
+    if (isalnum(byte) || byte >= 0x80) *end++ = tolower(byte);
+  }
+  return key;
+}
+
+static uint64_t hash_text(uint64_t hash, const char *text) {
+  do hash = (hash ^ (unsigned char)*text) * 0x100000001b3;
+  while (*text++);
+  return hash;
+}
+
+static passages_Applicability applicability_of(char *list, const char *aircraft) {
+  passages_Applicability applicability = passages_Applicability_inapplicable;
+  for (char *name = strtok(list, " "); name; name = strtok(NULL, " ")) {
+    if (strcmp(name, aircraft) == 0) return passages_Applicability_applies;
+    if (strcmp(name, "?") == 0) applicability = passages_Applicability_uncertain;
+  }
+  return applicability;
+}
+
+// A task that has no words is dropped, since the library refuses an empty one.
+static void end_task(Index *index) {
+  if (index->task_count == 0) return;
+  Task *task = &index->tasks[index->task_count - 1];
+  task->end = index->word_count;
+  if (task->start < task->end) return;
+  free(task->title);
+  index->task_count--;
+}
+
+static void add_line(Index *index, char *line, const char *aircraft) {
+  line[strcspn(line, "\r\n")] = 0;
+  if (strncmp(line, "= ", 2) == 0) {
+    end_task(index);
+    index->tasks = grow(index->tasks, index->task_count, sizeof(Task));
+    index->tasks[index->task_count++] = (Task){.title = or_exit(strdup(line + 2)), .start = index->word_count};
+    return;
+  }
+
+  passages_Applicability applicability = passages_Applicability_applies;
+  char *bracket = line[0] == '[' ? strchr(line, ']') : NULL;
+  if (bracket) {
+    *bracket = 0;
+    applicability = applicability_of(line + 1, aircraft);
+    line = bracket + 1;
+  }
+
+  for (char *text = strtok(line, " \t"); text; text = strtok(NULL, " \t")) {
+    Word word = {.text = or_exit(strdup(text)), .key = key_of(text, strlen(text)), .position = index->word_count};
+    index->words = grow(index->words, index->word_count, sizeof(Word));
+    index->words[index->word_count++] = word;
+  }
+
+  index->sections = grow(index->sections, index->section_count, sizeof(passages_Section));
+  index->sections[index->section_count++] = (passages_Section){.end = index->word_count, .applicability = applicability};
+}
+
+static int compare_words(const void *first, const void *second) {
+  const Word *a = first, *b = second;
+  int order = strcmp(a->key, b->key);
+  return order ? order : (a->position > b->position) - (a->position < b->position);
+}
+
+bool index_load(Index *index, const char *path, const char *aircraft) {
+  *index = (Index){.revision = hash_text(0xcbf29ce484222325, aircraft)};
+  FILE *file = fopen(path, "r");
+  if (!file) return false;
+
+  char *line = NULL;
+  size_t capacity = 0;
+  while (getline(&line, &capacity, file) >= 0) {
+    index->revision = hash_text(index->revision, line);
+    add_line(index, line, aircraft);
+  }
+
+  bool is_whole = feof(file);
+  free(line);
+  fclose(file);
+  end_task(index);
+
+  index->sorted_words = or_exit(calloc(index->word_count + 1, sizeof(Word)));
+  for (int64_t i = 0; i < index->word_count; i++) index->sorted_words[i] = index->words[i];
+  qsort(index->sorted_words, index->word_count, sizeof(Word), compare_words);
+  if (!is_whole) index_free(index);
+  return is_whole;
+}
+
+void index_free(Index *index) {
+  for (int64_t i = 0; i < index->word_count; i++) {
+    free(index->words[i].text);
+    free(index->words[i].key);
+  }
+  for (int64_t i = 0; i < index->task_count; i++) free(index->tasks[i].title);
+  free(index->words);
+  free(index->sorted_words);
+  free(index->tasks);
+  free(index->sections);
+}
+
+int64_t index_word_id(const Index *index, const char *text, size_t size) {
+  char *key = key_of(text, size);
+  int64_t entry = find_entry(index, 0, key, 0);
+  bool is_known = entry_has_key(index, entry, key);
+  free(key);
+  return is_known ? entry : -1;
+}

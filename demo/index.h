@@ -1,0 +1,36 @@
+// A small manual viewer's index, which is built in memory from a text file.
+//
+// In the file, a line that begins with "= " is the title of a new task. A line that begins with a
+// list such as "[K100 K200]" applies only to those aircraft, and one with "[?]" may or may not apply.
+#pragma once
+#include "passages.h"
+
+typedef struct {
+  char *text;  // As it's written, with any punctuation.
+  char *key;   // Its letters and digits, in lower case.
+  int64_t position;
+} Word;
+
+typedef struct {
+  char *title;
+  int64_t start, end;
+} Task;
+
+typedef struct {
+  Word *words;         // In the manual's order.
+  Word *sorted_words;  // By key and then by position, so each key's positions are together.
+  Task *tasks;
+  passages_Section *sections;
+  int64_t word_count, task_count, section_count;
+  uint64_t revision;
+} Index;
+
+// Returns false, with errno set, if the file can't be read.
+bool index_load(Index *index, const char *path, const char *aircraft);
+void index_free(Index *index);
+
+// Returns the number by which queries name this word, or -1 if the manual doesn't have it.
+int64_t index_word_id(const Index *index, const char *text, size_t size);
+
+// Makes room for one more item in an array that has `count`, or exits.
+void *grow(void *items, size_t count, size_t item_size);

@@ -1,0 +1,48 @@
+#!/bin/sh
+# Builds the library for C, and runs its callers. It runs in the package's folder.
+set -eu
+
+out=dist/test
+stet build --lib c passages.stet -o $out
+
+# Compiles the given C files with the library.
+link() {
+  cc -O2 -Wall -Wextra -Werror -iquote $out "$@" $out/passages_rt.c $out/libpassages.a -pthread
+}
+
+# Runs the demo on its manual. What it prints, and its exit code, have to match standard input.
+expect_demo() {
+  status=0
+  $out/search demo/manual.txt "$@" >$out/printed 2>&1 </dev/null || status=$?
+  echo "exit $status" >>$out/printed
+  diff -u - $out/printed
+}
+
+link demo/main.c demo/index.c -o $out/search
+
+expect_demo K200 '(near 8 "axle nut" "torque limit")' 2 <<'END'
+32-41-11 Main wheel installation
+  *axle* *nut* to the *torque* *limit*
+32-41-12 Nose wheel installation
+  *torque* *limit* for the nose *axle* *nut*
+-- next page --
+32-42-27 Brake installation (CHECK APPLICABILITY)
+  *axle* *nut* has a *torque* *limit*
+exit 0
+END
+
+expect_demo K100 '(without 1 (order 12 "axle nut" "torque limit" nm) (any new nose))' <<'END'
+32-41-11 Main wheel installation
+  *axle* *nut* to the *torque* *limit* of 400 *Nm.*
+exit 0
+END
+
+expect_demo K200 '(any 400 rivet)' <<'END'
+No passages match.
+exit 0
+END
+
+expect_demo K200 '(near 0 axle nut)' <<'END'
+the query has a max_words that's less than 1
+exit 1
+END
