@@ -46,3 +46,6 @@ expect_demo K200 '(near 0 axle nut)' <<'END'
 the query has a max_words that's less than 1
 exit 1
 END
+
+link test/host_tests.c -o $out/host_tests
+$out/host_tests
