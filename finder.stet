@@ -35,6 +35,14 @@ pub fn Finder.new(manual: Manual, query: Query) -> Finder {
 // Returns the stretch's first passage that starts at or after `from`. Stretches have to be searched
 // in order, and `from` has to be past the start of the last passage.
 pub fn Finder.next_passage(edit self, stretch: Stretch, from: Position) -> Passage? {
+  proved require stretch.span.start <= from
+  claim if succeeds and result is some(passage) {
+    passage.task == stretch.task
+      and from <= passage.start < passage.end <= stretch.span.end
+      and (passage.is_uncertain
+        or every at in passage.start..passage.end { not stretch.doubts(at) })
+  }
+
   found = try @possible.next_tightest(stretch, from)
   span = found.span
   is_uncertain = stretch.is_uncertain(span) or @could_be_excluded(stretch, span)
@@ -51,6 +59,8 @@ pub fn Finder.next_passage(edit self, stretch: Stretch, from: Position) -> Passa
 pub fn Finder.skip_to(self) -> Position { @possible.skip_to() }
 
 fn Finder.could_be_excluded(edit self, stretch: Stretch, span: Span) -> Bool {
+  proved require stretch.span.holds(span)
+
   if stretch.uncertain.is_empty() { return false }
   edit certain = @certain else return false
   not certain.finds_first(stretch, span)

@@ -11,12 +11,26 @@ pub const end_of_manual: Position = Int.max_value()
 // The positions from `start` up to, but not including, `end`.
 pub data Span { start: Position, end: Position } where start < end
 
+pub spec fn Span.holds(self, inner: Span) -> Bool { @start <= inner.start and inner.end <= @end }
+
 // A longest run of one task's text that has nothing inapplicable in it.
-pub data Stretch {
-  task: Int,
-  span: Span,
+pub type Stretch {
+  pub readonly task: Int,
+  pub readonly span: Span,
   // Its uncertain sections, in order.
-  uncertain: List<Span>,
+  pub readonly uncertain: List<Span>,
+}
+  claim every section in @uncertain { @span.holds(section) }
+  claim are_in_order(@uncertain)
+
+pub spec fn Stretch.doubts(self, position: Int) -> Bool {
+  any section in @uncertain { section.start <= position < section.end }
+}
+
+spec fn are_in_order(spans: [Span]) -> Bool {
+  every i in 0..spans.size {
+    every j in i + 1..spans.size { spans[i].end <= spans[j].start }
+  }
 }
 
 // One task's stretches, in order.
@@ -45,6 +59,10 @@ fn read_sections(manual: Manual, task: Task) -> Layout {
   var stretches = List<Stretch>(), uncertain = List<Span>()
   var start = task.start, at = task.start, resume_at = task.end
   while at < task.end {
+    invariant task.start <= start <= at <= task.end
+    invariant every section in uncertain { start <= section.start and section.end <= at }
+    invariant are_in_order(uncertain)
+
     :section(section) = Viewer.section_at(manual, at) else fail Problem.unreadable
     if section.end <= at { fail Problem.bad_section }
 
@@ -75,11 +93,17 @@ fn read_sections(manual: Manual, task: Task) -> Layout {
 
 // Returns whether any of the span is in an uncertain section.
 pub fn Stretch.is_uncertain(self, span: Span) -> Bool {
+  claim result
+    == any section in @uncertain { section.start < span.end and span.start < section.end }
+
   @uncertain.get(@count_uncertain_before(span.start)) is some(next) and next.start < span.end
 }
 
 // Widens the span as far as it can go without taking in another uncertain section.
 pub fn Stretch.certain_around(self, span: Span) -> Span {
+  proved require @span.holds(span)
+  claim @span.holds(result) and result.holds(span)
+
   before = @uncertain.get(@count_uncertain_before(span.start) - 1)
   after = @uncertain.get(@uncertain.partition_point(section => section.start < span.end))
   Span { start: before?.end else @span.start, end: after?.start else @span.end }
@@ -87,6 +111,8 @@ pub fn Stretch.certain_around(self, span: Span) -> Span {
 
 // Returns the first place from which `certain_around` no longer reaches back to `position`.
 pub fn Stretch.certain_until(self, position: Position) -> Position {
+  claim if position < @span.end { position < result <= @span.end }
+
   @uncertain.get(@count_uncertain_before(position))?.end else @span.end
 }
 

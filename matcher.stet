@@ -15,6 +15,10 @@ type Outcome =
   // The stretch has no more matches, and any later one has a word at or after this position.
   | not_before(Position)
 
+spec fn Outcome.is_within(self, stretch: Stretch, from: Int) -> Bool {
+  if self is :found(span) { from <= span.start and span.end <= stretch.span.end } else { true }
+}
+
 // How to treat a match that would be excluded if some uncertain text beside it applied. It's a
 // possible match, but not a certain one.
 pub type Standard = possible | certain
@@ -26,7 +30,7 @@ type Rule =
   | in_order(Parts)
   | without(Filter)
 
-type Parts { max_words: Int, parts: List<Matcher> } where max_words >= 1
+type Parts { max_words: Int, parts: List<Matcher> } where max_words >= 1 and parts.size >= 1
 
 type Filter { wanted: List<Matcher>, unwanted: List<Matcher>, margin: Int, standard: Standard }
   where margin >= 0
@@ -99,6 +103,11 @@ pub fn Matcher.has_exclusion(self) -> Bool {
 // Returns the first of the stretch's tightest matches that starts at or after `from`. Stretches
 // have to be searched in order, and `from` has to be past the start of the last match.
 pub fn Matcher.next_tightest(edit self, stretch: Stretch, from: Position) -> Match? {
+  proved require stretch.span.start <= from
+  claim if succeeds and result is some(found) {
+    from <= found.span.start and stretch.span.holds(found.span)
+  }
+
   :found(first) = @find(stretch, from) else return none
 
   // No match ends sooner than the first, so a smaller one could only start later and end with it.
@@ -119,6 +128,8 @@ pub fn Matcher.next_tightest(edit self, stretch: Stretch, from: Position) -> Mat
 
 // Returns whether `span` is the match that ends first, of those that start no earlier than it does.
 pub fn Matcher.finds_first(edit self, stretch: Stretch, span: Span) -> Bool {
+  proved require stretch.span.holds(span)
+
   @find(stretch, span.start) == :found(span)
 }
 
@@ -132,6 +143,9 @@ pub fn Matcher.skip_to(self) -> Position {
 
 // allow(may-not-terminate): it follows the query's own nesting, which `compile` has limited.
 fn Matcher.find(edit self, stretch: Stretch, from: Position) -> Outcome {
+  proved require stretch.span.start <= from
+  claim if succeeds { result.is_within(stretch, from) }
+
   still_holds = match @last {
     :found(span) => from <= span.start and span.end <= stretch.span.end
     :not_before(position) => position >= stretch.span.end
@@ -151,6 +165,8 @@ fn Matcher.find(edit self, stretch: Stretch, from: Position) -> Outcome {
 }
 
 fn find_word(edit cursor: WordCursor, stretch: Stretch, from: Position) -> Outcome {
+  claim if succeeds { result.is_within(stretch, from) }
+
   position = cursor.seek(from)
   if position >= stretch.span.end { return :not_before(position) }
   :found(Span { start: position, end: position + 1 })
@@ -158,6 +174,9 @@ fn find_word(edit cursor: WordCursor, stretch: Stretch, from: Position) -> Outco
 
 // Of the choices that end first, the one that's listed first wins.
 fn find_any(edit choices: [Matcher], stretch: Stretch, from: Position) -> Outcome {
+  proved require stretch.span.start <= from
+  claim if succeeds { result.is_within(stretch, from) }
+
   var best = Outcome.not_before(end_of_manual)
   for edit choice in choices {
     outcome = choice.find(stretch, from)
@@ -177,10 +196,18 @@ fn Outcome.is_sooner_than(self, other: Outcome) -> Bool {
 }
 
 fn Parts.find_near(edit self, stretch: Stretch, from: Position) -> Outcome {
+  proved require stretch.span.start <= from
+  claim if succeeds { result.is_within(stretch, from) }
+
   var earliest = from
   loop {
+    invariant from <= earliest
+
     var start = stretch.span.end, end = earliest
-    for edit part in @parts {
+    for done, edit part in @parts {
+      invariant done > 0 or (start == stretch.span.end and end == earliest)
+      invariant done == 0 or from <= start < end <= stretch.span.end
+
       outcome = part.find(stretch, earliest)
       :found(span) = outcome else return outcome
       (start, end) = (min(start, span.start), max(end, span.end))
@@ -195,10 +222,18 @@ fn Parts.find_near(edit self, stretch: Stretch, from: Position) -> Outcome {
 
 // This is like `find_near`, except that each part is sought from the end of the one before.
 fn Parts.find_in_order(edit self, stretch: Stretch, from: Position) -> Outcome {
+  proved require stretch.span.start <= from
+  claim if succeeds { result.is_within(stretch, from) }
+
   var earliest = from
   loop {
+    invariant from <= earliest
+
     var start = stretch.span.end, end = earliest
-    for edit part in @parts {
+    for done, edit part in @parts {
+      invariant done > 0 or (start == stretch.span.end and end == earliest)
+      invariant done == 0 or from <= start < end <= stretch.span.end
+
       outcome = part.find(stretch, end)
       :found(span) = outcome else return outcome
       (start, end) = (min(start, span.start), span.end)
@@ -210,6 +245,9 @@ fn Parts.find_in_order(edit self, stretch: Stretch, from: Position) -> Outcome {
 }
 
 fn Filter.find(edit self, stretch: Stretch, from: Position) -> Outcome {
+  proved require stretch.span.start <= from
+  claim if succeeds { result.is_within(stretch, from) }
+
   var earliest = from
   loop {
     outcome = find_any(edit @wanted, stretch, earliest)
@@ -225,6 +263,9 @@ fn Filter.find(edit self, stretch: Stretch, from: Position) -> Outcome {
 
 // Returns the text in which an unwanted match excludes the one at `span`.
 fn Filter.window(self, stretch: Stretch, span: Span) -> Span {
+  proved require stretch.span.holds(span)
+  claim stretch.span.holds(result)
+
   bounds = if @standard is :possible { stretch.certain_around(span) } else { stretch.span }
   Span {
     start: span.start - min(@margin, span.start - bounds.start),
@@ -234,6 +275,8 @@ fn Filter.window(self, stretch: Stretch, span: Span) -> Span {
 
 // Returns the first start whose window doesn't reach back to `position`.
 fn Filter.out_of_reach(self, stretch: Stretch, position: Position) -> Position {
+  proved require position < stretch.span.end
+
   bound = if @standard is :possible { stretch.certain_until(position) } else { stretch.span.end }
   position + 1 + min(@margin, bound - position - 1)
 }

@@ -1,5 +1,8 @@
 // Searches a maintenance manual through its viewer's index.
 
+// A panic would end the viewer's process, so each index and sum has to be proved safe.
+must only panic explicitly
+
 import ./finder { Finder, Passage }
 import ./layout { Position, end_of_manual }
 import ./problem { Problem }
@@ -29,7 +32,7 @@ export fn search(manual: Manual, query: Query, page_size: Int, token: Token?) ->
     for stretch in task.stretches {
       if stretch.span.end <= first { continue }
 
-      var from = max(stretch.span.start, first)
+      var from: Position = max(stretch.span.start, first)
       while finder.next_passage(stretch, from) is some(passage) {
         // The token leads straight to a passage, so the last page is never an empty one.
         if passages.size == page_size {
