@@ -1,7 +1,7 @@
 // Divides a manual into the stretches of text that a passage has to stay inside.
 
 import ./problem { Problem }
-import ./viewer { Manual, Task, Viewer }
+import ./viewer { Manual, Task, Viewer, gave_task, said }
 
 pub type Position = Int where it >= 0
 
@@ -27,6 +27,14 @@ pub spec fn Stretch.doubts(self, position: Int) -> Bool {
   any section in @uncertain { section.start <= position < section.end }
 }
 
+// Returns whether these calls said of each word in the stretch that it applies, or else that it's
+// uncertain, and the stretch records that.
+pub spec fn Stretch.agrees_with(self, calls: [CallOf<Viewer.section_at>]) -> Bool {
+  every at in @span.start..@span.end {
+    said(calls, at, :applies) or (said(calls, at, :uncertain) and @doubts(at))
+  }
+}
+
 spec fn are_in_order(spans: [Span]) -> Bool {
   every i in 0..spans.size {
     every j in i + 1..spans.size { spans[i].end <= spans[j].start }
@@ -43,6 +51,13 @@ pub data Layout {
 
 // Reads the first task that ends after `position`, which mustn't start before `earliest_start`.
 pub fn read_next(manual: Manual, position: Position, earliest_start: Position) -> Layout? {
+  claim if succeeds and result is some(layout) {
+    every stretch in layout.stretches {
+      gave_task(Viewer.next_task.calls, stretch.task, stretch.span.start, stretch.span.end)
+        and stretch.agrees_with(Viewer.section_at.calls)
+    }
+  }
+
   task = match Viewer.next_task(manual, position) {
     :task(found) => found
     :no_more => return none
@@ -55,6 +70,14 @@ pub fn read_next(manual: Manual, position: Position, earliest_start: Position) -
 
 fn read_sections(manual: Manual, task: Task) -> Layout {
   require 0 <= task.start < task.end
+  claim if succeeds {
+    every stretch in result.stretches {
+      stretch.task == task.id
+        and task.start <= stretch.span.start
+        and stretch.span.end <= task.end
+        and stretch.agrees_with(Viewer.section_at.calls)
+    }
+  }
 
   var stretches = List<Stretch>(), uncertain = List<Span>()
   var start = task.start, at = task.start, resume_at = task.end
@@ -62,6 +85,18 @@ fn read_sections(manual: Manual, task: Task) -> Layout {
     invariant task.start <= start <= at <= task.end
     invariant every section in uncertain { start <= section.start and section.end <= at }
     invariant are_in_order(uncertain)
+    invariant every stretch in stretches {
+      stretch.task == task.id
+        and task.start <= stretch.span.start
+        and stretch.span.end <= task.end
+        and stretch.agrees_with(Viewer.section_at.calls)
+    }
+
+    invariant every word in start..at {
+      said(Viewer.section_at.calls, word, :applies)
+        or (said(Viewer.section_at.calls, word, :uncertain)
+          and any section in uncertain { section.start <= word < section.end })
+    }
 
     :section(section) = Viewer.section_at(manual, at) else fail Problem.unreadable
     if section.end <= at { fail Problem.bad_section }

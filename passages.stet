@@ -8,7 +8,7 @@ import ./layout { Position, end_of_manual }
 import ./problem { Problem }
 import ./query { Query }
 import ./token { Fingerprint, Token }
-import ./viewer { Manual, Viewer }
+import ./viewer { Manual, Viewer, gave_task, said }
 
 pub data Page {
   // In the manual's order.
@@ -17,10 +17,35 @@ pub data Page {
   next: Token?,
 }
 
+// Returns whether the viewer's answers put each passage inside its task, and say that each of its
+// words applies, or else is uncertain and the passage is flagged.
+spec fn are_safe_to_show(
+  passages: [Passage],
+  tasks: [CallOf<Viewer.next_task>],
+  sections: [CallOf<Viewer.section_at>],
+) -> Bool {
+  every passage in passages {
+    passage.start < passage.end
+      and gave_task(tasks, passage.task, passage.start, passage.end)
+      and every at in passage.start..passage.end {
+        said(sections, at, :applies) or (said(sections, at, :uncertain) and passage.is_uncertain)
+      }
+  }
+}
+
 // Returns the first `page_size` passages that match the query, or with an earlier page's token, the
 // ones that follow that page. The size may differ from page to page.
 export fn search(manual: Manual, query: Query, page_size: Int, token: Token?) -> Page
     fails Problem {
+  claim if succeeds {
+    are_safe_to_show(result.passages, Viewer.next_task.calls, Viewer.section_at.calls)
+  }
+
+  // A page is never overfull, and only the last one may be short.
+  claim if succeeds {
+    result.passages.size <= page_size and (result.next is none or result.passages.size == page_size)
+  }
+
   if page_size < 1 { fail Problem.bad_page_size }
   var finder = Finder(manual, query), passages = List<Passage>()
   fingerprint = Fingerprint(Viewer.revision(manual), query)
@@ -28,12 +53,18 @@ export fn search(manual: Manual, query: Query, page_size: Int, token: Token?) ->
 
   var position = first, last_task_end: Position = 0
   while position < end_of_manual {
+    invariant are_safe_to_show(passages, Viewer.next_task.calls, Viewer.section_at.calls)
+
     task = layout.read_next(manual, position, last_task_end) else break
     for stretch in task.stretches {
+      invariant are_safe_to_show(passages, Viewer.next_task.calls, Viewer.section_at.calls)
+
       if stretch.span.end <= first { continue }
 
       var from: Position = max(stretch.span.start, first)
       while finder.next_passage(stretch, from) is some(passage) {
+        invariant are_safe_to_show(passages, Viewer.next_task.calls, Viewer.section_at.calls)
+
         // The token leads straight to a passage, so the last page is never an empty one.
         if passages.size == page_size {
           return Page { passages, next: fingerprint.token_at(passage.start) }

@@ -39,3 +39,23 @@ pub port Viewer {
   // Each cursor is closed once, before the search that opened it returns or fails.
   close_cursor(cursor: Cursor)
 }
+
+// Returns whether one of these calls gave the task `id`, and it holds all of `start` to `end`.
+pub spec fn gave_task(calls: [CallOf<Viewer.next_task>], id: Int, start: Int, end: Int) -> Bool {
+  any call in calls {
+    call.result is some(:task(task)) and task.id == id and task.start <= start and end <= task.end
+  }
+}
+
+// Returns whether one of these calls said that the word at `position` has this applicability.
+pub spec fn said(
+  calls: [CallOf<Viewer.section_at>],
+  position: Int,
+  verdict: Applicability,
+) -> Bool {
+  any call in calls {
+    call.result is some(:section(section))
+      and call.args.position <= position < section.end
+      and section.applicability == verdict
+  }
+}
