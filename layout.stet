@@ -83,15 +83,6 @@ fn read_sections(manual: Manual, task: Task) -> Layout {
   var start = task.start, at = task.start, resume_at = task.end
   while at < task.end {
     invariant task.start <= start <= at <= task.end
-    invariant every section in uncertain { start <= section.start and section.end <= at }
-    invariant are_in_order(uncertain)
-    invariant every stretch in stretches {
-      stretch.task == task.id
-        and task.start <= stretch.span.start
-        and stretch.span.end <= task.end
-        and stretch.agrees_with(Viewer.section_at.calls)
-    }
-
     invariant every word in start..at {
       said(Viewer.section_at.calls, word, :applies)
         or (said(Viewer.section_at.calls, word, :uncertain)

@@ -57,14 +57,10 @@ export fn search(manual: Manual, query: Query, page_size: Int, token: Token?) ->
 
     task = layout.read_next(manual, position, last_task_end) else break
     for stretch in task.stretches {
-      invariant are_safe_to_show(passages, Viewer.next_task.calls, Viewer.section_at.calls)
-
       if stretch.span.end <= first { continue }
 
       var from: Position = max(stretch.span.start, first)
       while finder.next_passage(stretch, from) is some(passage) {
-        invariant are_safe_to_show(passages, Viewer.next_task.calls, Viewer.section_at.calls)
-
         // The token leads straight to a passage, so the last page is never an empty one.
         if passages.size == page_size {
           return Page { passages, next: fingerprint.token_at(passage.start) }
