@@ -1,6 +1,6 @@
 import ./fake_viewer { FakeViewer, manual, parse_manual, positions, word_id }
 import ./query { Exclusion, Group, max_query_depth }
-import ./viewer { Viewer }
+import ./viewer { Task, Viewer }
 
 with Viewer = FakeViewer {}
 
@@ -84,6 +84,13 @@ test "a cursor that fails or stops short is an error, and is still closed" {
   expect Viewer.cursors.size == 1 and not Viewer.cursors[0].is_open
 }
 
+test "a task that overlaps the one before is an error" {
+  Viewer.words = parse_manual("nut nut nut")
+  Viewer.next_task.answer_next(:task(Task { id: 1, start: 0, end: 2 }))
+  Viewer.next_task.answer_next(:task(Task { id: 2, start: 1, end: 3 }))
+  expect search_all(word("nut")) fails Problem.bad_task
+}
+
 test "a cursor that can't be opened is an error" {
   Viewer.open_cursor.answer_next(:unreadable)
   expect found("nut", word("nut")) fails Problem.unreadable
@@ -159,6 +166,11 @@ test "a passage that uncertain text would exclude is kept and flagged" {
 
   // Whenever these nuts apply, so does what excludes them.
   expect found(each("( nose nut )", "nose ( nut )"), query) == []
+}
+
+test "an exclusion deep in a query can flag the passage" {
+  inner = Query.any_of([word("bolt"), without(word("nut"), word("nose"), 1)])
+  expect found("( nose ) nut torque", near(2, [word("torque"), inner])) == ["1@1 NUT TORQUE?"]
 }
 
 test "an unwanted match that's itself in doubt doesn't exclude" {

@@ -10,7 +10,7 @@ import ./viewer { Applicability, Viewer }
 
 with Viewer = FakeViewer {}
 
-const searches_per_seed = 40
+const searches_per_seed = 150
 const vocabulary: [Str; 7] = ["a", "a", "a", "b", "b", "c", "d"]
 const marks: [Str; 9] = ["|", "|", "~", "[", "(", "(", ")", ")", ")"]
 
