@@ -7,7 +7,7 @@
 
 ## Rules that must always hold
 1. A passage never runs from one task into another.
-2. A passage never includes text that doesn't apply to my aircraft, and such text never hides a passage from me.
+2. A passage never includes text that doesn't apply to my aircraft, and the words in such text never exclude one.
 3. If a passage depends on text that may or may not apply, I'm told so.
 4. No passage contains a smaller match, and every match contains a passage that I'm given.
 5. Fetching in pages gives exactly the list that I'd get all at once.

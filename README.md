@@ -68,7 +68,8 @@ bool print_torque_limits(void *manual, int64_t part, int64_t torque, int64_t lim
 
 - Inapplicable text is a wall that nothing reaches across. A passage is flagged if it has uncertain text, or if uncertain text could exclude it. NOTES.md has the finer points.
 - The library keeps nothing between calls, so threads may search at once if your functions allow it. A token is refused with another query or revision.
-- Queries nest up to 100 levels, for which 256 KB of stack is enough. A deeper one, an empty list, a bad number or an unreadable index is returned as a problem. A `kind` that doesn't exist, a query that contains itself or overflows the stack, or running out of memory aborts the process, unless the call is inside `passages_TRY`.
+- Leave a call 1 MB of stack if you can, though the tests run the deepest query in 256 KB.
+- Queries nest up to 100 levels. A deeper one, an empty list, a bad number or an unreadable index is returned as a problem. A `kind` that doesn't exist, a query that contains itself or overflows the stack, or running out of memory aborts the process, unless the call is inside `passages_TRY`.
 - Each page starts by reading its first task's sections, and may scan to the end of its last task. So small pages are cheap as long as tasks aren't huge.
 
 On a generated manual of 20 million words, finding all 530 places where a rare word is near the commonest took under 1 ms, and finding 1.6 million passages for two common words took 0.4 s.
@@ -87,4 +88,4 @@ These hold for every query and every page, whatever the viewer answers:
 - That cursors only move forward and are all closed, that a failed read fails the search, and that a search ends.
 - The C side: the demo, the large manual, threads and stack size, in test/.
 
-Two checks remain at run time, both that the parts of a match are still at hand when its highlights are collected. If one failed, it would abort the call.
+One thing is checked at run time and not proved: that the parts of a match are still at hand when its highlights are collected. If they weren't, the call would abort.

@@ -230,7 +230,7 @@ static void *check_deepest_query(void *unused) {
   return unused;
 }
 
-// README.md says that this much stack is enough.
+// README.md quotes this size.
 static void test_deepest_query_on_a_small_stack(void) {
   pthread_attr_t attributes;
   pthread_t thread;
