@@ -135,6 +135,21 @@ test "only the choice that was used is highlighted" {
   expect found("a x y b", query) == ["1@0 A X y B"]
 }
 
+test "of two choices that end together, the first listed is highlighted" {
+  (long, short) = (phrase("x y"), word("y"))
+  expect found("a x y b", in_order(9, [word("a"), :any_of([long, short]), word("b")]))
+    == ["1@0 A X Y B"]
+  expect found("a x y b", in_order(9, [word("a"), :any_of([short, long]), word("b")]))
+    == ["1@0 A x Y B"]
+}
+
+test "of two choices that match the same range, the first listed is highlighted" {
+  (ends, whole) = (near(3, [word("a"), word("b")]), phrase("a x b"))
+  (wanted, shown) = each(([ends, whole], "1@0 A x B"), ([whole, ends], "1@0 A X B"))
+  expect found("a x b", :any_of(wanted)) == [shown]
+  expect found("a x b", :without(Exclusion { wanted, unwanted: [word("z")], margin: 0 })) == [shown]
+}
+
 test "a common word is skipped to where a rare one is" {
   expect found("{"a ".repeat(200)} b", near(2, [word("a"), word("b")])) == ["1@199 A B"]
   expect Viewer.advance.calls.size == 4

@@ -8,7 +8,7 @@ pub data Range { start: Int, end: Int }
 pub fn Range.holds(self, inner: Range) -> Bool { @start <= inner.start and inner.end <= @end }
 
 // Returns whether the range is in one task, and has nothing inapplicable in it.
-fn is_searchable(words: [Word], range: Range) -> Bool {
+pub fn is_searchable(words: [Word], range: Range) -> Bool {
   words[range.start..range.end].all(word => {
     word.task is not none
       and word.task == words[range.start].task
@@ -43,7 +43,13 @@ pub fn all_matches(words: [Word], usable: [Int], query: Query, is_hopeful: Bool)
   Set.of(ranges).keys().filter(range => is_searchable(words, range))
 }
 
-fn excludes(words: [Word], unwanted: Range, wanted: Range, margin: Int, is_hopeful: Bool) -> Bool {
+pub fn excludes(
+  words: [Word],
+  unwanted: Range,
+  wanted: Range,
+  margin: Int,
+  is_hopeful: Bool,
+) -> Bool {
   both = Range { start: min(unwanted.start, wanted.start), end: max(unwanted.end, wanted.end) }
   adds_doubt = uncertain_sections(words, both) != uncertain_sections(words, wanted)
   wanted.start - both.start <= margin

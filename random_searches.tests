@@ -4,6 +4,7 @@ import random { Rng }
 import ./fake_viewer { FakeViewer, Word, manual, parse_manual, positions, word_id }
 import ./finder { Passage }
 import ./passages { search }
+import ./plain_highlights { Pick, tightest_picks }
 import ./plain_search { Range, all_matches, tightest_matches, uncertain_sections }
 import ./query { Exclusion, Group, Query }
 import ./viewer { Applicability, Viewer }
@@ -89,6 +90,16 @@ test "a passage's highlights are inside it, and make it a match by themselves" (
       expect highlights.first() == passage.start and highlights.last() == passage.end - 1
       expect all_matches(words, highlights, query, true).has(range_of(passage))
     }
+  })
+}
+
+fn pick_of(passage: Passage) -> Pick {
+  Pick { range: range_of(passage), highlights: passage.highlights }
+}
+
+test "each part highlights its match that ends first, and the first choice of a tie" (seed: u64) {
+  for_random_searches(seed, (words, query) => {
+    expect search_all(query).map(pick_of) == tightest_picks(words, query)
   })
 }
 
