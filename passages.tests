@@ -155,6 +155,34 @@ test "a common word is skipped to where a rare one is" {
   expect Viewer.advance.calls.size == 4
 }
 
+test "inside one task, every kind of query skips a common word to where a rare one is" {
+  (common, rare) = (word("a"), word("b"))
+  (query, reads) = each(
+    (phrase("a b"), 4),
+    (in_order(2, [common, rare]), 4),
+    (in_order(2, [:any_of([common, word("z")]), rare]), 5),
+    (near(2, [phrase("a b"), common]), 6),
+    (without(phrase("a b"), phrase("z a"), 5), 5),
+  )
+
+  count = each(10, 300)
+  expect found("{"a ".repeat(count)} b", query) == ["1@{count - 1} A B"]
+  expect Viewer.advance.calls.size == reads
+}
+
+test "inside one task, a phrase or an order skips the common word that follows a rare one" {
+  query = each(phrase("b a"), in_order(2, [word("b"), word("a")]))
+  filler = "a ".repeat(200)
+  expect found("{filler} b {filler}", query) == ["1@200 B A"]
+  expect Viewer.advance.calls.size == 3
+}
+
+test "an unwanted word is only read beside a wanted one" {
+  filler = "nose ".repeat(200)
+  expect found("{filler} x nut x {filler}", without(word("nut"), word("nose"), 1)) == ["1@201 NUT"]
+  expect Viewer.advance.calls.size == 3
+}
+
 test "a passage is excluded by an unwanted match inside it" {
   query = without(near(9, [word("nut"), word("torque")]), word("nose"), 0)
   expect found("nut nose torque | nose nut x torque nose", query) == ["2@4 NUT x TORQUE"]

@@ -108,6 +108,7 @@ void passages_Viewer_close_cursor(passages_Cursor cursor) {
 #define WORD(id) {.kind = passages_Query_word, .word = id}
 #define PHRASE(...) {.kind = passages_Query_phrase, .phrase = LIST(int64_t, __VA_ARGS__)}
 #define NEAR(words, ...) {.kind = passages_Query_near, .near = {words, LIST(passages_Query, __VA_ARGS__)}}
+#define IN_ORDER(words, ...) {.kind = passages_Query_in_order, .in_order = {words, LIST(passages_Query, __VA_ARGS__)}}
 #define WITHOUT(wanted, unwanted, margin) \
   {.kind = passages_Query_without, .without = {LIST(passages_Query, wanted), LIST(passages_Query, unwanted), margin}}
 
@@ -162,6 +163,14 @@ static void test_against_a_scan(const char *name, int first, int second, int64_t
   }
 
   CHECK(count == page.passages.size);
+  passages_drop_Page(&page);
+}
+
+// A search that didn't jump inside a task would read each of the common word's places there.
+static void test_order_jumps(const char *name, const passages_Query *query, int rare) {
+  View view = {0};
+  passages_Page page = timed_search(name, &view, query);
+  CHECK(page.passages.size > 0 && view.reads <= 16 * (postings_start[rare + 1] - postings_start[rare]));
   passages_drop_Page(&page);
 }
 
@@ -244,6 +253,8 @@ int main(void) {
   test_against_a_scan("two common words", 0, 1, 10, word_count / 4);
   test_against_a_scan("a common word and a rare one", 0, 4000, 10, 10000);
   test_against_a_scan("two words anywhere in a task", 300, 301, INT64_MAX, 200000);
+  test_order_jumps("a phrase that ends in a rare word", &(passages_Query)PHRASE(0, 4000), 4000);
+  test_order_jumps("a common word before a rare one", &(passages_Query)IN_ORDER(10, WORD(0), WORD(4000)), 4000);
   test_pages_on_several_threads();
   test_each_read_failing();
   test_deepest_query_on_a_small_stack();
