@@ -51,11 +51,10 @@ pub fn excludes(
   is_hopeful: Bool,
 ) -> Bool {
   both = Range { start: min(unwanted.start, wanted.start), end: max(unwanted.end, wanted.end) }
-  adds_doubt = uncertain_sections(words, both) != uncertain_sections(words, wanted)
   wanted.start - both.start <= margin
     and both.end - wanted.end <= margin
     and is_searchable(words, both)
-    and not (is_hopeful and adds_doubt)
+    and not (is_hopeful and uncertain_sections(words, both) != uncertain_sections(words, wanted))
 }
 
 pub fn uncertain_sections(words: [Word], range: Range) -> List<Int> {

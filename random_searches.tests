@@ -12,6 +12,7 @@ import ./viewer { Applicability, Viewer }
 with Viewer = FakeViewer {}
 
 const searches_per_seed = 150
+const searches_per_long_manual = 5
 const vocabulary: [Str; 7] = ["a", "a", "a", "b", "b", "c", "d"]
 const marks: [Str; 9] = ["|", "|", "~", "[", "(", "(", ")", ")", ")"]
 
@@ -21,6 +22,20 @@ fn random_manual(edit rng: Rng) -> List<Word> {
   for _ in 0..rng.below(28) {
     while rng.below(words_per_mark) == 0 { text.add("{marks[rng.below(marks.size)]} ") }
     text.add("{vocabulary[rng.below(vocabulary.size)]} ")
+  }
+
+  parse_manual(text)
+}
+
+// Returns hundreds of words, in tasks that may be long. Each word comes in runs, and the runs of
+// "x", which no query has, leave gaps to jump over.
+fn random_long_manual(edit rng: Rng) -> List<Word> {
+  var text = ""
+  runs_per_mark = 2 + rng.below(60)
+  for _ in 0..60 + rng.below(120) {
+    while rng.below(runs_per_mark) == 0 { text.add("{marks[rng.below(marks.size)]} ") }
+    word = if rng.below(4) == 0 { "x" } else { vocabulary[rng.below(vocabulary.size)] }
+    text.add("{word} ".repeat(if rng.below(8) == 0 { 1 + rng.below(30) } else { 1 }))
   }
 
   parse_manual(text)
@@ -103,19 +118,38 @@ test "each part highlights its match that ends first, and the first choice of a 
   })
 }
 
+fn search_in_pages(query: Query, edit sizes: Rng, max_size: Int) -> List<Passage> {
+  var page = search(manual(), query, 1, none), paged = copy page.passages
+  while page.next is some(token) {
+    size = 1 + sizes.below(max_size)
+    page = search(manual(), query, size, token)
+    expect 1 <= page.passages.size <= size and (page.passages.size == size or page.next is none)
+    paged.extend(page.passages)
+  }
+
+  paged
+}
+
 test "pages of any sizes add up to the whole list" (seed: u64) {
   var sizes = random.new(~seed)
   for_random_searches(seed, (_, query) => {
-    var page = search(manual(), query, 1, none), paged = copy page.passages
-    while page.next is some(token) {
-      size = 1 + sizes.below(3)
-      page = search(manual(), query, size, token)
-      expect 1 <= page.passages.size <= size and (page.passages.size == size or page.next is none)
-      paged.extend(page.passages)
-    }
-
-    expect paged == search_all(query)
+    expect search_in_pages(query, edit sizes, 3) == search_all(query)
   })
+}
+
+// These are too long to try every range, so they're compared with the plain picks.
+test "a long manual gives the plain picks, whole or in pages" (seed: u64) {
+  var rng = random.new(seed)
+  words = random_long_manual(edit rng)
+  Viewer.words = words
+  for _ in 0..searches_per_long_manual {
+    Viewer.cursors = []
+    query = random_query(edit rng, 1 + rng.below(4))
+    passages = search_all(query)
+    expect passages.map(pick_of) == tightest_picks(words, query)
+    expect search_in_pages(query, edit rng, 40) == passages
+    expect Viewer.cursors.all(cursor => not cursor.is_open)
+  }
 }
 
 // Returns each manual that this one could turn out to be, once its uncertain sections are settled.
