@@ -1,7 +1,7 @@
 // Turns a query's tightest matches into passages, and decides which of them are uncertain.
 
 import ./layout { Position, Span, Stretch }
-import ./matcher { Matcher }
+import ./matcher { Matcher, run_through }
 import ./query { Query }
 import ./viewer { Manual }
 
@@ -39,6 +39,7 @@ pub fn Finder.next_passage(edit self, stretch: Stretch, from: Position) -> Passa
   claim if succeeds and result is some(passage) {
     passage.task == stretch.task
       and from <= passage.start < passage.end <= stretch.span.end
+      and run_through(passage.highlights, passage.start, passage.end)
       and (passage.is_uncertain
         or every at in passage.start..passage.end { not stretch.doubts(at) })
   }

@@ -38,9 +38,40 @@ type Filter { wanted: List<Matcher>, unwanted: List<Matcher>, margin: Int, stand
 // `last` is the latest answer. It's given again for as long as it holds, because the cursors may
 // have moved past the `from` that was asked for.
 pub type Matcher { rule: Rule, last: Outcome = :not_before(0) }
+  claim if @last is :found(span) { @rule.explains(span) }
+
+// Returns whether the parts' latest answers make up this match, so that it can be highlighted.
+spec fn Rule.explains(self, span: Span) -> Bool {
+  match self {
+    :word(_) => span.end == span.start + 1
+    :any_of(choices) => one_found(choices, span)
+    :near(group) | :in_order(group) => together_found(group.parts, span.start, span.end)
+    :without(filter) => one_found(filter.wanted, span)
+  }
+}
+
+spec fn one_found(choices: [Matcher], span: Span) -> Bool {
+  any choice in choices { choice.last == :found(span) }
+}
+
+spec fn together_found(parts: [Matcher], start: Int, end: Int) -> Bool {
+  (every part in parts {
+    part.last is :found(span) and start <= span.start and span.end <= end
+  })
+    and (any part in parts { part.last is :found(span) and span.start == start })
+    and (any part in parts { part.last is :found(span) and span.end == end })
+}
 
 // A match that has no smaller one inside it. Its highlights are in order, with no repeats.
 pub data Match { span: Span, highlights: List<Int> }
+
+// Returns whether the highlights rise from the range's first word to its last, with no repeats.
+pub spec fn run_through(highlights: [Int], start: Int, end: Int) -> Bool {
+  highlights.has(start)
+    and highlights.has(end - 1)
+    and (every at in highlights { start <= at < end })
+    and every i in 1..highlights.size { highlights[i - 1] < highlights[i] }
+}
 
 // Checks a query and prepares to search for it. This doesn't call the viewer.
 pub fn Matcher.new(manual: Manual, query: Query, standard: Standard) -> Matcher {
@@ -105,7 +136,9 @@ pub fn Matcher.has_exclusion(self) -> Bool {
 pub fn Matcher.next_tightest(edit self, stretch: Stretch, from: Position) -> Match? {
   proved require stretch.span.start <= from
   claim if succeeds and result is some(found) {
-    from <= found.span.start and stretch.span.holds(found.span)
+    from <= found.span.start
+      and stretch.span.holds(found.span)
+      and run_through(found.highlights, found.span.start, found.span.end)
   }
 
   :found(first) = @find(stretch, from) else return none
@@ -114,6 +147,8 @@ pub fn Matcher.next_tightest(edit self, stretch: Stretch, from: Position) -> Mat
   // Looking for one moves the parts on, so each candidate's highlights are collected beforehand.
   var span = first, highlights = List<Int>()
   loop {
+    invariant @last == :found(span) and highlights.is_empty()
+
     @add_highlights(edit highlights)
     :found(later) = @find(stretch, span.start + 1) else break
     if later.end != span.end { break }
@@ -144,7 +179,7 @@ pub fn Matcher.skip_to(self) -> Position {
 // allow(may-not-terminate): it follows the query's own nesting, which `compile` has limited.
 fn Matcher.find(edit self, stretch: Stretch, from: Position) -> Outcome {
   proved require stretch.span.start <= from
-  claim if succeeds { result.is_within(stretch, from) }
+  claim if succeeds { result.is_within(stretch, from) and result == @last }
 
   still_holds = match @last {
     :found(span) => from <= span.start and span.end <= stretch.span.end
@@ -152,6 +187,8 @@ fn Matcher.find(edit self, stretch: Stretch, from: Position) -> Outcome {
   }
 
   if not still_holds {
+    // The parts are about to move on, and a failed read could leave them halfway.
+    @last = :not_before(0)
     @last = match edit @rule {
       :word(cursor) => find_word(edit cursor, stretch, from)
       :any_of(choices) => find_any(edit choices, stretch, from)
@@ -166,6 +203,7 @@ fn Matcher.find(edit self, stretch: Stretch, from: Position) -> Outcome {
 
 fn find_word(edit cursor: WordCursor, stretch: Stretch, from: Position) -> Outcome {
   claim if succeeds { result.is_within(stretch, from) }
+  claim if succeeds and result is :found(span) { span.end == span.start + 1 }
 
   position = cursor.seek(from)
   if position >= stretch.span.end { return :not_before(position) }
@@ -176,9 +214,14 @@ fn find_word(edit cursor: WordCursor, stretch: Stretch, from: Position) -> Outco
 fn find_any(edit choices: [Matcher], stretch: Stretch, from: Position) -> Outcome {
   proved require stretch.span.start <= from
   claim if succeeds { result.is_within(stretch, from) }
+  claim if succeeds and result is :found(span) { one_found(choices, span) }
 
   var best = Outcome.not_before(end_of_manual)
-  for edit choice in choices {
+  for done, edit choice in choices {
+    invariant if best is :found(_) {
+      any i in 0..done { choices[i].last == best }
+    }
+
     outcome = choice.find(stretch, from)
     if outcome.is_sooner_than(best) { best = outcome }
   }
@@ -198,6 +241,7 @@ fn Outcome.is_sooner_than(self, other: Outcome) -> Bool {
 fn Parts.find_near(edit self, stretch: Stretch, from: Position) -> Outcome {
   proved require stretch.span.start <= from
   claim if succeeds { result.is_within(stretch, from) }
+  claim if succeeds and result is :found(span) { together_found(@parts, span.start, span.end) }
 
   var earliest = from
   loop {
@@ -207,6 +251,7 @@ fn Parts.find_near(edit self, stretch: Stretch, from: Position) -> Outcome {
     for done, edit part in @parts {
       invariant done > 0 or (start == stretch.span.end and end == earliest)
       invariant done == 0 or from <= start < end <= stretch.span.end
+      invariant done == 0 or together_found(@parts[..done], start, end)
 
       outcome = part.find(stretch, earliest)
       :found(span) = outcome else return outcome
@@ -224,6 +269,7 @@ fn Parts.find_near(edit self, stretch: Stretch, from: Position) -> Outcome {
 fn Parts.find_in_order(edit self, stretch: Stretch, from: Position) -> Outcome {
   proved require stretch.span.start <= from
   claim if succeeds { result.is_within(stretch, from) }
+  claim if succeeds and result is :found(span) { together_found(@parts, span.start, span.end) }
 
   var earliest = from
   loop {
@@ -233,6 +279,7 @@ fn Parts.find_in_order(edit self, stretch: Stretch, from: Position) -> Outcome {
     for done, edit part in @parts {
       invariant done > 0 or (start == stretch.span.end and end == earliest)
       invariant done == 0 or from <= start < end <= stretch.span.end
+      invariant done == 0 or together_found(@parts[..done], start, end)
 
       outcome = part.find(stretch, end)
       :found(span) = outcome else return outcome
@@ -247,6 +294,7 @@ fn Parts.find_in_order(edit self, stretch: Stretch, from: Position) -> Outcome {
 fn Filter.find(edit self, stretch: Stretch, from: Position) -> Outcome {
   proved require stretch.span.start <= from
   claim if succeeds { result.is_within(stretch, from) }
+  claim if succeeds and result is :found(span) { one_found(@wanted, span) }
 
   var earliest = from
   loop {
@@ -283,15 +331,33 @@ fn Filter.out_of_reach(self, stretch: Stretch, position: Position) -> Position {
 
 // Adds the positions of the words that make up the match that was found last.
 fn Matcher.add_highlights(self, edit highlights: List<Int>) {
-  :found(span) = @last else panic("each part of a match was found")
+  proved require @last is :found(_)
+  claim never panics except ["deep recursion"]
+  claim if @last is :found(span) {
+    highlights.has(span.start)
+      and highlights.has(span.end - 1)
+      and every at in highlights { span.start <= at < span.end or (old highlights).has(at) }
+  }
+
+  claim every at in old highlights { highlights.has(at) }
+
+  :found(span) = @last else never
   match @rule {
     :word(_) => highlights.push(span.start)
     :any_of(choices) | :without(Filter { wanted: choices, .. }) => {
-      winner = choices.find_where(choice => choice.last == @last) else panic("a choice matched")
+      winner = choices.find_where(choice => choice.last == @last) else never
       choices[winner].add_highlights(edit highlights)
     }
     :near(group) | :in_order(group) => {
-      for part in group.parts { part.add_highlights(edit highlights) }
+      for done, part in group.parts {
+        invariant every i in 0..done {
+          group.parts[i].last is :found(inner)
+            and highlights.has(inner.start)
+            and highlights.has(inner.end - 1)
+        }
+
+        part.add_highlights(edit highlights)
+      }
     }
   }
 }

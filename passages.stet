@@ -5,6 +5,7 @@ must only panic explicitly
 
 import ./finder { Finder, Passage }
 import ./layout { Position, end_of_manual }
+import ./matcher { run_through }
 import ./problem { Problem }
 import ./query { Query }
 import ./token { Fingerprint, Token }
@@ -39,6 +40,11 @@ export fn search(manual: Manual, query: Query, page_size: Int, token: Token?) ->
     fails Problem {
   claim if succeeds {
     are_safe_to_show(result.passages, Viewer.next_task.calls, Viewer.section_at.calls)
+  }
+
+  // A passage's highlights are inside it, so none is in another task or in inapplicable text.
+  claim if succeeds {
+    every passage in result.passages { run_through(passage.highlights, passage.start, passage.end) }
   }
 
   // A page is never overfull, and only the last one may be short.
