@@ -19,6 +19,13 @@ pub data Passage {
   is_uncertain: Bool,
 }
 
+// Returns whether the passage is inside the stretch, and is flagged if it has any uncertain text.
+pub spec fn Passage.is_from(self, stretch: Stretch) -> Bool {
+  @task == stretch.task
+    and stretch.span.start <= @start < @end <= stretch.span.end
+    and (@is_uncertain or every at in @start..@end { not stretch.doubts(at) })
+}
+
 pub type Finder {
   possible: Matcher,
   // Only a query with an exclusion needs this, since no other looks outside its passage.
@@ -37,11 +44,9 @@ pub fn Finder.new(manual: Manual, query: Query) -> Finder {
 pub fn Finder.next_passage(edit self, stretch: Stretch, from: Position) -> Passage? {
   proved require stretch.span.start <= from
   claim if succeeds and result is some(passage) {
-    passage.task == stretch.task
-      and from <= passage.start < passage.end <= stretch.span.end
+    passage.is_from(stretch)
+      and from <= passage.start
       and run_through(passage.highlights, passage.start, passage.end)
-      and (passage.is_uncertain
-        or every at in passage.start..passage.end { not stretch.doubts(at) })
   }
 
   found = try @possible.next_tightest(stretch, from)

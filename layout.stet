@@ -49,6 +49,14 @@ pub data Layout {
   resume_at: Position,
 }
 
+// Returns whether the stretches follow each other, between these positions.
+pub spec fn are_between(stretches: [Stretch], start: Int, end: Int) -> Bool {
+  (every stretch in stretches { start <= stretch.span.start and stretch.span.end <= end })
+    and every j in 0..stretches.size {
+      every i in 0..j { stretches[i].span.end <= stretches[j].span.start }
+    }
+}
+
 // Reads the first task that ends after `position`, which mustn't start before `earliest_start`.
 pub fn read_next(manual: Manual, position: Position, earliest_start: Position) -> Layout? {
   claim if succeeds and result is some(layout) {
@@ -56,6 +64,12 @@ pub fn read_next(manual: Manual, position: Position, earliest_start: Position) -
       gave_task(Viewer.next_task.calls, stretch.task, stretch.span.start, stretch.span.end)
         and stretch.agrees_with(Viewer.section_at.calls)
     }
+  }
+
+  claim if succeeds and result is some(layout) {
+    are_between(layout.stretches, earliest_start, layout.task_end)
+      and earliest_start < layout.task_end <= layout.resume_at
+      and position < layout.task_end
   }
 
   task = match Viewer.next_task(manual, position) {
@@ -79,10 +93,16 @@ fn read_sections(manual: Manual, task: Task) -> Layout {
     }
   }
 
+  claim if succeeds {
+    are_between(result.stretches, task.start, task.end)
+      and task.end == result.task_end <= result.resume_at
+  }
+
   var stretches = List<Stretch>(), uncertain = List<Span>()
   var start = task.start, at = task.start, resume_at = task.end
   while at < task.end {
     invariant task.start <= start <= at <= task.end
+    invariant are_between(stretches, task.start, start)
     invariant every word in start..at {
       said(Viewer.section_at.calls, word, :applies)
         or (said(Viewer.section_at.calls, word, :uncertain)
