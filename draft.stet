@@ -3,7 +3,7 @@
 import ./finder { Finder, Passage }
 import ./layout { Layout, Position, Stretch, are_between, end_of_manual }
 import ./matcher { run_through }
-import ./viewer { Manual, Viewer, gave_task, said }
+import ./viewer { Manual, Viewer, every_read_worked, gave_task, said }
 
 pub type Draft {
   // No passage that starts before this position belongs on the page.
@@ -17,6 +17,9 @@ pub type Draft {
     @first <= passage.start and run_through(passage.highlights, passage.start, passage.end)
   }
   claim every method { @first == old @first and @page_size == old @page_size }
+  claim every method {
+    if succeeds { every_read_worked() }
+  }
 
 pub spec fn are_in_order(passages: [Passage]) -> Bool {
   every j in 0..passages.size {

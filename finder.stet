@@ -3,7 +3,7 @@
 import ./layout { Position, Span, Stretch }
 import ./matcher { Matcher, run_through }
 import ./query { Query }
-import ./viewer { Manual }
+import ./viewer { Manual, every_read_worked }
 
 // A match that has no smaller match inside it.
 pub data Passage {
@@ -31,6 +31,9 @@ pub type Finder {
   // Only a query with an exclusion needs this, since no other looks outside its passage.
   certain: Matcher?,
 }
+  claim every method {
+    if succeeds { every_read_worked() }
+  }
 
 // Checks a query and prepares to search for it. This doesn't call the viewer.
 pub fn Finder.new(manual: Manual, query: Query) -> Finder {

@@ -7,7 +7,7 @@
 import ./layout { Position, Span, Stretch, end_of_manual }
 import ./problem { Problem }
 import ./query { Exclusion, Group, Query, max_query_depth }
-import ./viewer { Manual }
+import ./viewer { Manual, every_read_worked }
 import ./word_cursor { WordCursor }
 
 type Outcome =
@@ -31,14 +31,23 @@ type Rule =
   | without(Filter)
 
 type Parts { max_words: Int, parts: List<Matcher> } where max_words >= 1 and parts.size >= 1
+  claim every method {
+    if succeeds { every_read_worked() }
+  }
 
 type Filter { wanted: List<Matcher>, unwanted: List<Matcher>, margin: Int, standard: Standard }
   where margin >= 0
+  claim every method {
+    if succeeds { every_read_worked() }
+  }
 
 // `last` is the latest answer. It's given again for as long as it holds, because the cursors may
 // have moved past the `from` that was asked for.
 pub type Matcher { rule: Rule, last: Outcome = :not_before(0) }
   claim if @last is :found(span) { @rule.explains(span) }
+  claim every method {
+    if succeeds { every_read_worked() }
+  }
 
 // Returns whether the parts' latest answers make up this match, so that it can be highlighted.
 spec fn Rule.explains(self, span: Span) -> Bool {
@@ -215,6 +224,7 @@ fn find_any(edit choices: [Matcher], stretch: Stretch, from: Position) -> Outcom
   proved require stretch.span.start <= from
   claim if succeeds { result.is_within(stretch, from) }
   claim if succeeds and result is :found(span) { one_found(choices, span) }
+  claim if succeeds { every_read_worked() }
 
   var best = Outcome.not_before(end_of_manual)
   for done, edit choice in choices {

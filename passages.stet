@@ -10,7 +10,11 @@ import ./matcher { run_through }
 import ./problem { Problem }
 import ./query { Query }
 import ./token { Fingerprint, Token }
-import ./viewer { Manual, Viewer }
+import ./viewer { Manual, Viewer, every_read_worked }
+import ./word_cursor { WordCursor }
+
+// Only `seek` moves a cursor, and it claims to move it forward.
+claim never uses Viewer.advance except [WordCursor.seek]
 
 pub data Page {
   // In the manual's order.
@@ -49,6 +53,9 @@ export fn search(manual: Manual, query: Query, page_size: Int, token: Token?) ->
   claim if succeeds {
     result.passages.size <= page_size and (result.next is none or result.passages.size == page_size)
   }
+
+  // A read that fails is never passed over.
+  claim if succeeds { every_read_worked() }
 
   if page_size < 1 { fail Problem.bad_page_size }
   var finder = Finder(manual, query)

@@ -59,3 +59,11 @@ pub spec fn said(
       and section.applicability == verdict
   }
 }
+
+// Returns whether the viewer has yet to answer that it can't read its index.
+pub spec fn every_read_worked() -> Bool {
+  Viewer.next_task never returned :unreadable
+    and Viewer.section_at never returned :unreadable
+    and Viewer.open_cursor never returned :unreadable
+    and Viewer.advance never returned :unreadable
+}

@@ -8,12 +8,27 @@ unique type OpenCursor { handle: Cursor } cleanup Viewer.close_cursor(handle)
 
 // The viewer's cursor isn't opened until it's first needed.
 pub type WordCursor { manual: Manual, word: Int, open: OpenCursor? = none, position: Int = -1 }
+  // It keeps the cursor that it opened, and never goes back.
+  claim every method {
+    @position >= old @position and (old @open is none or identical(@open, old @open))
+  }
 
 pub fn WordCursor.new(manual: Manual, word: Int) -> WordCursor { WordCursor { manual, word } }
 
 // Returns the word's first position at or after `target`, or `end_of_manual`. The cursor can't go
 // back, so a target mustn't be less than an earlier one.
 pub fn WordCursor.seek(edit self, target: Position) -> Position {
+  // `position` is the cursor's last answer, and a new target is past it. So a cursor that had no
+  // more isn't asked again.
+  claim before Viewer.advance(_, asked) { asked > old @position and not Viewer.advance called }
+  claim if succeeds {
+    every Viewer.advance(_, _) returned answer {
+      @position == if answer is :at(position) { position } else { end_of_manual }
+    }
+  }
+
+  claim if succeeds { Viewer.advance called or @position == old @position }
+
   if @position >= target { return @position }
 
   @position = match Viewer.advance(@handle(), target) {
