@@ -59,6 +59,7 @@ pub fn Draft.new(first: Position, page_size: Int) -> Draft {
 // fit, if there is one.
 pub fn Draft.fill(edit self, manual: Manual, edit finder: Finder) -> Position? {
   proved require @passages.is_empty()
+  claim terminates
   claim if succeeds {
     every passage in @passages {
       is_safe_to_show(passage, Viewer.next_task.calls, Viewer.section_at.calls)
@@ -105,7 +106,7 @@ fn Draft.add_task(edit self, task: Layout, edit finder: Finder) -> Position? {
 }
 
 fn Draft.add_stretch(edit self, stretch: Stretch, edit finder: Finder) -> Position? {
-  proved require start_before(@passages, stretch.span.start)
+  proved require start_before(@passages, stretch.span.start) and @first < stretch.span.end
   claim every passage in @passages { (old @passages).has(passage) or passage.is_from(stretch) }
   claim if succeeds and result is some(next) { @is_full_before(next) }
 

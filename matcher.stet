@@ -4,6 +4,7 @@
 // that start at or after `from`, which ends first? That end never falls as `from` rises, so no part
 // has to look back.
 
+import ./goal { Goal, parts_weigh_less, weight }
 import ./layout { Position, Span, Stretch, end_of_manual }
 import ./problem { Problem }
 import ./query { Exclusion, Group, Query, max_query_depth }
@@ -23,39 +24,70 @@ spec fn Outcome.is_within(self, stretch: Stretch, from: Int) -> Bool {
 // possible match, but not a certain one.
 pub type Standard = possible | certain
 
-type Rule =
-  | word(WordCursor)
-  | any_of(List<Matcher>)
-  | near(Parts)
-  | in_order(Parts)
-  | without(Filter)
+type Rule = word(WordCursor) | any_of(Choices) | near(Parts) | in_order(Parts) | without(Filter)
 
-type Parts { max_words: Int, parts: List<Matcher> } where max_words >= 1 and parts.size >= 1
+type Choices { choices: List<Matcher>, goal: ProofOnly<Goal> }
+  claim @goal.query is :any_of(_) and are_parts_of(@choices, @goal)
+  claim every method { @goal == old @goal }
   claim every method {
     if succeeds { every_read_worked() }
   }
 
-type Filter { wanted: List<Matcher>, unwanted: List<Matcher>, margin: Int, standard: Standard }
-  where margin >= 0
+type Parts { max_words: Int, parts: List<Matcher>, goal: ProofOnly<Goal> }
+  where max_words >= 1 and parts.size >= 1
+  claim @max_words == @goal.max_words() and are_parts_of(@parts, @goal)
+  claim every method { @goal == old @goal }
+  claim every method {
+    if succeeds { every_read_worked() }
+  }
+
+type Filter {
+  wanted: Choices,
+  unwanted: Choices,
+  margin: Int,
+  standard: Standard,
+  goal: ProofOnly<Goal>,
+} where margin >= 0
+  claim @goal.query is :without(exclusion) and @margin == exclusion.margin
+  claim @standard == @goal.standard
+  claim @wanted.goal == @goal.wanted() and @unwanted.goal == @goal.unwanted()
+  claim every method { @goal == old @goal }
   claim every method {
     if succeeds { every_read_worked() }
   }
 
 // `last` is the latest answer. It's given again for as long as it holds, because the cursors may
 // have moved past the `from` that was asked for.
-pub type Matcher { rule: Rule, last: Outcome = :not_before(0) }
+pub type Matcher { rule: Rule, last: Outcome = :not_before(0), pub readonly goal: ProofOnly<Goal> }
+  claim @rule.is_for(@goal)
   claim if @last is :found(span) { @rule.explains(span) }
+  claim every method { @goal == old @goal }
   claim every method {
     if succeeds { every_read_worked() }
   }
+
+spec fn are_parts_of(matchers: [Matcher], goal: Goal) -> Bool {
+  matchers.size == goal.parts().size
+    and every i in 0..matchers.size { matchers[i].goal == goal.part(goal.parts()[i]) }
+}
+
+spec fn Rule.is_for(self, goal: Goal) -> Bool {
+  match self {
+    :word(cursor) => goal.query == :word(cursor.word)
+    :any_of(choices) => choices.goal == goal
+    :near(parts) => parts.goal == goal and goal.query is :near(_)
+    :in_order(parts) => parts.goal == goal and goal.query is :in_order(_) | :phrase(_)
+    :without(filter) => filter.goal == goal
+  }
+}
 
 // Returns whether the parts' latest answers make up this match, so that it can be highlighted.
 spec fn Rule.explains(self, span: Span) -> Bool {
   match self {
     :word(_) => span.end == span.start + 1
-    :any_of(choices) => one_found(choices, span)
+    :any_of(any_of) => one_found(any_of.choices, span)
     :near(group) | :in_order(group) => together_found(group.parts, span.start, span.end)
-    :without(filter) => one_found(filter.wanted, span)
+    :without(filter) => one_found(filter.wanted.choices, span)
   }
 }
 
@@ -84,57 +116,92 @@ pub spec fn run_through(highlights: [Int], start: Int, end: Int) -> Bool {
 
 // Checks a query and prepares to search for it. This doesn't call the viewer.
 pub fn Matcher.new(manual: Manual, query: Query, standard: Standard) -> Matcher {
+  claim if succeeds { result.goal == Goal { query, standard } }
+
   compile(manual, query, standard) catch TooDeep(_) { fail Problem.query_too_deep }
 }
 
 fn compile(manual: Manual, query: Query, standard: Standard) -> Matcher {
   max_depth max_query_depth
+  claim if succeeds { result.goal == Goal { query, standard } }
 
+  goal: ProofOnly<Goal> = proof_only(Goal { query, standard })
   rule: Rule = match query {
     :word(word) => :word(WordCursor(manual, word))
     :phrase([]) => fail Problem.empty_query
     // A phrase is its words in order, with no room for any others.
     :phrase(words) => :in_order(Parts {
       max_words: words.size,
-      parts: words.map(word => Matcher { rule: :word(WordCursor(manual, word)) }),
+      parts: words.map(word => compile_word(manual, word, standard)),
+      goal,
     })
-    :any_of(choices) => :any_of(compile_each(manual, choices, standard))
-    :near(group) => :near(compile_group(manual, group, standard))
-    :in_order(group) => :in_order(compile_group(manual, group, standard))
+    :any_of(choices) => :any_of(compile_choices(manual, choices, standard))
+    :near(group) => :near(compile_group(manual, group, standard, goal))
+    :in_order(group) => :in_order(compile_group(manual, group, standard, goal))
     :without(exclusion) => :without(compile_exclusion(manual, exclusion, standard))
   }
 
-  Matcher { rule }
+  Matcher { rule, goal }
 }
 
-fn compile_group(manual: Manual, group: Group, standard: Standard) -> Parts {
+fn compile_word(manual: Manual, word: Int, standard: Standard) -> Matcher {
+  Matcher {
+    rule: :word(WordCursor(manual, word)),
+    goal: proof_only(Goal { query: :word(word), standard }),
+  }
+}
+
+fn compile_choices(manual: Manual, queries: List<Query>, standard: Standard) -> Choices {
+  claim if succeeds { result.goal == Goal { query: :any_of(queries), standard } }
+
+  Choices {
+    choices: compile_each(manual, queries, standard),
+    goal: proof_only(Goal { query: :any_of(queries), standard }),
+  }
+}
+
+fn compile_group(manual: Manual, group: Group, standard: Standard, goal: ProofOnly<Goal>) -> Parts {
+  proved require goal.standard == standard
+  proved require goal.query == :near(group) or goal.query == :in_order(group)
+  claim if succeeds { result.goal == goal }
+
   if group.max_words < 1 { fail Problem.bad_max_words }
-  Parts { max_words: group.max_words, parts: compile_each(manual, group.parts, standard) }
+  Parts { max_words: group.max_words, parts: compile_each(manual, group.parts, standard), goal }
 }
 
 fn compile_exclusion(manual: Manual, exclusion: Exclusion, standard: Standard) -> Filter {
+  claim if succeeds { result.goal == Goal { query: :without(exclusion), standard } }
+
   if exclusion.margin < 0 { fail Problem.bad_margin }
 
   // It takes a certain match to rule out a possible one, and just a possible one to spoil
   // certainty.
   opposite = if standard is :possible { Standard.certain } else { :possible }
   Filter {
-    wanted: compile_each(manual, exclusion.wanted, standard),
-    unwanted: compile_each(manual, exclusion.unwanted, opposite),
+    wanted: compile_choices(manual, exclusion.wanted, standard),
+    unwanted: compile_choices(manual, exclusion.unwanted, opposite),
     margin: exclusion.margin,
     standard,
+    goal: proof_only(Goal { query: :without(exclusion), standard }),
   }
 }
 
 fn compile_each(manual: Manual, queries: [Query], standard: Standard) -> List<Matcher> {
+  claim if succeeds {
+    1 <= result.size == queries.size
+      and every i in 0..queries.size { result[i].goal == Goal { query: queries[i], standard } }
+  }
+
   if queries.is_empty() { fail Problem.empty_query }
   queries.map(query => compile(manual, query, standard))
 }
 
 pub fn Matcher.has_exclusion(self) -> Bool {
+  claim terminates
+
   match @rule {
     :word(_) => false
-    :any_of(choices) => choices.any(choice => choice.has_exclusion())
+    :any_of(Choices { choices, .. }) => choices.any(choice => choice.has_exclusion())
     :near(group) | :in_order(group) => group.parts.any(part => part.has_exclusion())
     :without(_) => true
   }
@@ -143,7 +210,7 @@ pub fn Matcher.has_exclusion(self) -> Bool {
 // Returns the first of the stretch's tightest matches that starts at or after `from`. Stretches
 // have to be searched in order, and `from` has to be past the start of the last match.
 pub fn Matcher.next_tightest(edit self, stretch: Stretch, from: Position) -> Match? {
-  proved require stretch.span.start <= from
+  proved require stretch.span.start <= from <= stretch.span.end
   claim if succeeds and result is some(found) {
     from <= found.span.start
       and stretch.span.holds(found.span)
@@ -156,6 +223,7 @@ pub fn Matcher.next_tightest(edit self, stretch: Stretch, from: Position) -> Mat
   // Looking for one moves the parts on, so each candidate's highlights are collected beforehand.
   var span = first, highlights = List<Int>()
   loop {
+    decreases span.end - span.start
     invariant @last == :found(span) and highlights.is_empty()
 
     @add_highlights(edit highlights)
@@ -185,9 +253,9 @@ pub fn Matcher.skip_to(self) -> Position {
   }
 }
 
-// allow(may-not-terminate): it follows the query's own nesting, which `compile` has limited.
 fn Matcher.find(edit self, stretch: Stretch, from: Position) -> Outcome {
-  proved require stretch.span.start <= from
+  proved require stretch.span.start <= from <= stretch.span.end
+  decreases (weight(@goal.query), 1)
   claim if succeeds { result.is_within(stretch, from) and result == @last }
 
   still_holds = match @last {
@@ -200,7 +268,7 @@ fn Matcher.find(edit self, stretch: Stretch, from: Position) -> Outcome {
     @last = :not_before(0)
     @last = match edit @rule {
       :word(cursor) => find_word(edit cursor, stretch, from)
-      :any_of(choices) => find_any(edit choices, stretch, from)
+      :any_of(choices) => choices.find(stretch, from)
       :near(parts) => parts.find_near(stretch, from)
       :in_order(parts) => parts.find_in_order(stretch, from)
       :without(filter) => filter.find(stretch, from)
@@ -220,16 +288,17 @@ fn find_word(edit cursor: WordCursor, stretch: Stretch, from: Position) -> Outco
 }
 
 // Of the choices that end first, the one that's listed first wins.
-fn find_any(edit choices: [Matcher], stretch: Stretch, from: Position) -> Outcome {
-  proved require stretch.span.start <= from
+fn Choices.find(edit self, stretch: Stretch, from: Position) -> Outcome {
+  proved require stretch.span.start <= from <= stretch.span.end
+  decreases (weight(@goal.query), 0)
   claim if succeeds { result.is_within(stretch, from) }
-  claim if succeeds and result is :found(span) { one_found(choices, span) }
-  claim if succeeds { every_read_worked() }
+  claim if succeeds and result is :found(span) { one_found(@choices, span) }
 
+  proof parts_weigh_less(@goal)
   var best = Outcome.not_before(end_of_manual)
-  for done, edit choice in choices {
+  for done, edit choice in @choices {
     invariant if best is :found(_) {
-      any i in 0..done { choices[i].last == best }
+      any i in 0..done { @choices[i].last == best }
     }
 
     outcome = choice.find(stretch, from)
@@ -249,18 +318,21 @@ fn Outcome.is_sooner_than(self, other: Outcome) -> Bool {
 }
 
 fn Parts.find_near(edit self, stretch: Stretch, from: Position) -> Outcome {
-  proved require stretch.span.start <= from
+  proved require stretch.span.start <= from <= stretch.span.end
+  decreases (weight(@goal.query), 0)
   claim if succeeds { result.is_within(stretch, from) }
   claim if succeeds and result is :found(span) { together_found(@parts, span.start, span.end) }
 
+  proof parts_weigh_less(@goal)
   var earliest = from
   loop {
-    invariant from <= earliest
+    decreases stretch.span.end - earliest
+    invariant from <= earliest <= stretch.span.end
 
     var start = stretch.span.end, end = earliest
     for done, edit part in @parts {
       invariant done > 0 or (start == stretch.span.end and end == earliest)
-      invariant done == 0 or from <= start < end <= stretch.span.end
+      invariant done == 0 or earliest <= start < end <= stretch.span.end
       invariant done == 0 or together_found(@parts[..done], start, end)
 
       outcome = part.find(stretch, earliest)
@@ -277,18 +349,21 @@ fn Parts.find_near(edit self, stretch: Stretch, from: Position) -> Outcome {
 
 // This is like `find_near`, except that each part is sought from the end of the one before.
 fn Parts.find_in_order(edit self, stretch: Stretch, from: Position) -> Outcome {
-  proved require stretch.span.start <= from
+  proved require stretch.span.start <= from <= stretch.span.end
+  decreases (weight(@goal.query), 0)
   claim if succeeds { result.is_within(stretch, from) }
   claim if succeeds and result is :found(span) { together_found(@parts, span.start, span.end) }
 
+  proof parts_weigh_less(@goal)
   var earliest = from
   loop {
-    invariant from <= earliest
+    decreases stretch.span.end - earliest
+    invariant from <= earliest <= stretch.span.end
 
     var start = stretch.span.end, end = earliest
     for done, edit part in @parts {
       invariant done > 0 or (start == stretch.span.end and end == earliest)
-      invariant done == 0 or from <= start < end <= stretch.span.end
+      invariant done == 0 or earliest <= start < end <= stretch.span.end
       invariant done == 0 or together_found(@parts[..done], start, end)
 
       outcome = part.find(stretch, end)
@@ -302,16 +377,20 @@ fn Parts.find_in_order(edit self, stretch: Stretch, from: Position) -> Outcome {
 }
 
 fn Filter.find(edit self, stretch: Stretch, from: Position) -> Outcome {
-  proved require stretch.span.start <= from
+  proved require stretch.span.start <= from <= stretch.span.end
+  decreases (weight(@goal.query), 0)
   claim if succeeds { result.is_within(stretch, from) }
-  claim if succeeds and result is :found(span) { one_found(@wanted, span) }
+  claim if succeeds and result is :found(span) { one_found(@wanted.choices, span) }
 
+  proof parts_weigh_less(@goal)
   var earliest = from
   loop {
-    outcome = find_any(edit @wanted, stretch, earliest)
+    decreases stretch.span.end - earliest
+
+    outcome = @wanted.find(stretch, earliest)
     :found(span) = outcome else return outcome
     window = @window(stretch, span)
-    :found(unwanted) = find_any(edit @unwanted, stretch, window.start) else return outcome
+    :found(unwanted) = @unwanted.find(stretch, window.start) else return outcome
     if unwanted.end > window.end { return outcome }
 
     // Later windows end no sooner, so this excludes each match whose window reaches back to it.
@@ -354,7 +433,7 @@ fn Matcher.add_highlights(self, edit highlights: List<Int>) {
   :found(span) = @last else never
   match @rule {
     :word(_) => highlights.push(span.start)
-    :any_of(choices) | :without(Filter { wanted: choices, .. }) => {
+    :any_of(Choices { choices, .. }) | :without(Filter { wanted: Choices { choices, .. }, .. }) => {
       winner = choices.find_where(choice => choice.last == @last) else never
       choices[winner].add_highlights(edit highlights)
     }

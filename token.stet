@@ -17,6 +17,8 @@ pub data Token {
 pub type Fingerprint { hash: u64 }
 
 pub fn Fingerprint.new(revision: u64, query: Query) -> Fingerprint {
+  claim terminates
+
   var fingerprint = Fingerprint { hash: fnv.hash_64(revision.le_bytes()) }
   fingerprint.add_query(query)
   fingerprint

@@ -7,10 +7,17 @@ import ./viewer { Cursor, Manual, Viewer }
 unique type OpenCursor { handle: Cursor } cleanup Viewer.close_cursor(handle)
 
 // The viewer's cursor isn't opened until it's first needed.
-pub type WordCursor { manual: Manual, word: Int, open: OpenCursor? = none, position: Int = -1 }
+pub type WordCursor {
+  manual: Manual,
+  pub readonly word: Int,
+  open: OpenCursor? = none,
+  position: Int = -1,
+}
   // It keeps the cursor that it opened, and never goes back.
   claim every method {
-    @position >= old @position and (old @open is none or identical(@open, old @open))
+    @word == old @word
+      and @position >= old @position
+      and (old @open is none or identical(@open, old @open))
   }
 
 pub fn WordCursor.new(manual: Manual, word: Int) -> WordCursor { WordCursor { manual, word } }
