@@ -1,5 +1,6 @@
 // Divides a manual into the stretches of text that a passage has to stay inside.
 
+import ./contents { Contents, Index, viewer_shows }
 import ./problem { Problem }
 import ./viewer { Manual, Task, Viewer, gave_task, said }
 
@@ -35,6 +36,27 @@ pub spec fn Stretch.agrees_with(self, calls: [CallOf<Viewer.section_at>]) -> Boo
   }
 }
 
+// Returns whether the manual has this stretch, with just these uncertain sections.
+pub spec fn Stretch.is_in(self, text: Contents) -> Bool {
+  text.is_unbroken(@span.start, @span.end)
+    and text.task_at(@span.start)?.id == @task
+    and not text.go_together(@span.start - 1, @span.start)
+    and not text.go_together(@span.end - 1, @span.end)
+    and are_uncertain_sections(@uncertain, text, @span.start, @span.end)
+}
+
+// Returns whether these are the uncertain sections of a range, cut off at its ends.
+spec fn are_uncertain_sections(spans: [Span], text: Contents, start: Int, end: Int) -> Bool {
+  (every at in start..end {
+    text.is_uncertain(at) == any span in spans { span.start <= at < span.end }
+  })
+    and every span in spans {
+      every at in start..end {
+        (text.section_at(at) == text.section_at(span.start)) == (span.start <= at < span.end)
+      }
+    }
+}
+
 spec fn are_in_order(spans: [Span]) -> Bool {
   every i in 0..spans.size {
     every j in i + 1..spans.size { spans[i].end <= spans[j].start }
@@ -47,6 +69,15 @@ pub data Layout {
   task_end: Position,
   // Where to look for the next task. It's past `task_end` if inapplicable text goes on from there.
   resume_at: Position,
+}
+
+// Returns whether the manual has these stretches, and no other searchable text in this range.
+pub spec fn cover(stretches: [Stretch], text: Contents, start: Int, end: Int) -> Bool {
+  (every stretch in stretches { stretch.is_in(text) }) and every at in start..end {
+    if text.is_searchable(at) {
+      any stretch in stretches { stretch.span.start <= at < stretch.span.end }
+    }
+  }
 }
 
 // Returns whether the stretches follow each other, between these positions.
@@ -70,6 +101,18 @@ pub fn read_next(manual: Manual, position: Position, earliest_start: Position) -
     are_between(layout.stretches, earliest_start, layout.task_end)
       and earliest_start < layout.task_end <= layout.resume_at
       and position < layout.task_end
+  }
+
+  claim every index: Index {
+    if viewer_shows(index)
+        and earliest_start <= position
+        and index.text.is_task_edge(earliest_start) {
+      succeeds and match result {
+        some(layout) => cover(layout.stretches, index.text, position, layout.resume_at)
+          and index.text.is_task_edge(layout.task_end)
+        none => every at in position..end_of_manual { not index.text.is_searchable(at) }
+      }
+    }
   }
 
   task = match Viewer.next_task(manual, position) {
@@ -98,6 +141,12 @@ fn read_sections(manual: Manual, task: Task) -> Layout {
       and task.end == result.task_end <= result.resume_at
   }
 
+  claim every index: Index {
+    if viewer_shows(index) and index.text.has_task(task) {
+      succeeds and cover(result.stretches, index.text, task.start, result.resume_at)
+    }
+  }
+
   var stretches = List<Stretch>(), uncertain = List<Span>()
   var start = task.start, at = task.start, resume_at = task.end
   while at < task.end {
@@ -107,6 +156,21 @@ fn read_sections(manual: Manual, task: Task) -> Layout {
       said(Viewer.section_at.calls, word, :applies)
         or (said(Viewer.section_at.calls, word, :uncertain)
           and any section in uncertain { section.start <= word < section.end })
+    }
+
+    invariant every index: Index {
+      if viewer_shows(index) and index.text.has_task(task) {
+        cover(stretches, index.text, task.start, start)
+          and index.text.is_unbroken(start, at)
+          and not index.text.go_together(start - 1, start)
+          and are_uncertain_sections(uncertain, index.text, start, at)
+          and (every later in at..task.end {
+            every earlier in start..at {
+              index.text.section_at(earlier) != index.text.section_at(later)
+            }
+          })
+          and every after in task.end..resume_at { not index.text.is_searchable(after) }
+      }
     }
 
     :section(section) = Viewer.section_at(manual, at) else fail Problem.unreadable
