@@ -209,10 +209,24 @@ pub fn Stretch.is_uncertain(self, span: Span) -> Bool {
   @uncertain.get(@count_uncertain_before(span.start)) is some(next) and next.start < span.end
 }
 
+// Returns whether an uncertain section has its last word in this range.
+pub spec fn Stretch.has_uncertain_end(self, start: Int, end: Int) -> Bool {
+  any section in @uncertain { start < section.end <= end }
+}
+
+// Returns whether an uncertain section has its first word in this range.
+pub spec fn Stretch.has_uncertain_start(self, start: Int, end: Int) -> Bool {
+  any section in @uncertain { start <= section.start < end }
+}
+
 // Widens the span as far as it can go without taking in another uncertain section.
 pub fn Stretch.certain_around(self, span: Span) -> Span {
   proved require @span.holds(span)
   claim @span.holds(result) and result.holds(span)
+  claim every at in @span.start..@span.end {
+    (result.start <= at) == not @has_uncertain_end(at, span.start)
+      and (at < result.end) == not @has_uncertain_start(span.end, at + 1)
+  }
 
   before = @uncertain.get(@count_uncertain_before(span.start) - 1)
   after = @uncertain.get(@uncertain.partition_point(section => section.start < span.end))
@@ -222,6 +236,9 @@ pub fn Stretch.certain_around(self, span: Span) -> Span {
 // Returns the first place from which `certain_around` no longer reaches back to `position`.
 pub fn Stretch.certain_until(self, position: Position) -> Position {
   claim if position < @span.end { position < result <= @span.end }
+  claim every start in @span.start..@span.end {
+    (start < result) == not @has_uncertain_end(position, start)
+  }
 
   @uncertain.get(@count_uncertain_before(position))?.end else @span.end
 }

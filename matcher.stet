@@ -6,6 +6,7 @@
 
 import ./goal { Goal, parts_weigh_less, weight }
 import ./layout { Position, Span, Stretch, end_of_manual }
+import ./margins { reaches_ahead, reaches_back }
 import ./problem { Problem }
 import ./query { Exclusion, Group, Query, max_query_depth }
 import ./viewer { Manual, every_read_worked }
@@ -401,7 +402,11 @@ fn Filter.find(edit self, stretch: Stretch, from: Position) -> Outcome {
 // Returns the text in which an unwanted match excludes the one at `span`.
 fn Filter.window(self, stretch: Stretch, span: Span) -> Span {
   proved require stretch.span.holds(span)
-  claim stretch.span.holds(result)
+  claim stretch.span.holds(result) and result.holds(span)
+  claim every at: Int {
+    reaches_back(stretch, @standard, @margin, span.start, at) == (result.start <= at)
+      and reaches_ahead(stretch, @standard, @margin, span.end, at) == (at <= result.end)
+  }
 
   bounds = if @standard is :possible { stretch.certain_around(span) } else { stretch.span }
   Span {
@@ -412,7 +417,11 @@ fn Filter.window(self, stretch: Stretch, span: Span) -> Span {
 
 // Returns the first start whose window doesn't reach back to `position`.
 fn Filter.out_of_reach(self, stretch: Stretch, position: Position) -> Position {
-  proved require position < stretch.span.end
+  proved require stretch.span.start <= position < stretch.span.end
+  claim position < result <= stretch.span.end
+  claim every start in stretch.span.start..stretch.span.end {
+    reaches_back(stretch, @standard, @margin, start, position) == (start < result)
+  }
 
   bound = if @standard is :possible { stretch.certain_until(position) } else { stretch.span.end }
   position + 1 + min(@margin, bound - position - 1)

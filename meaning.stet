@@ -1,0 +1,112 @@
+// What a query means. These definitions are what the search is proved against, so they share no
+// code with it.
+
+import ./contents { Contents }
+import ./goal { opposite_of, weight }
+import ./layout { Span }
+import ./matcher { Standard }
+import ./query { Query }
+
+// Returns whether the span is a match, tight or not. A group's may have words to spare at its ends.
+pub spec fn matches(text: Contents, query: Query, standard: Standard, span: Span) -> Bool {
+  opaque
+
+  decreases (weight(query), 0)
+  claim if result { text.is_unbroken(span.start, span.end) }
+
+  text.is_unbroken(span.start, span.end) and match query {
+    :word(word) => span.end - span.start == 1 and text.has(word, span.start)
+    :phrase(words) => span.end - span.start == words.size
+      and every i in 0..words.size { text.has(words[i], span.start + i) }
+    :any_of(choices) => any choice in choices { matches(text, choice, standard, span) }
+    :near(group) => span.end - span.start <= group.max_words and every part in group.parts {
+      any inner: Span { span.holds(inner) and matches(text, part, standard, inner) }
+    }
+    :in_order(group) => span.end - span.start <= group.max_words
+      and has_in_order(text, group.parts, group.parts.size, standard, span.start, span.end)
+    :without(exclusion) => matches(text, :any_of(exclusion.wanted), standard, span)
+      and not any other: Span {
+        matches(text, :any_of(exclusion.unwanted), opposite_of(standard), other)
+          and sees_back(text, standard, exclusion.margin, span.start, other.start)
+          and sees_ahead(text, standard, exclusion.margin, span.end, other.end)
+      }
+  }
+}
+
+// Returns whether the range has a match of each of the first `count` parts, one after another.
+pub spec fn has_in_order(
+  text: Contents,
+  parts: [Query],
+  count: Int,
+  standard: Standard,
+  start: Int,
+  end: Int,
+) -> Bool {
+  opaque
+
+  decreases (parts.sum(part => weight(part)), max(count, 0) + 1)
+
+  part = parts.get(count - 1) else return start <= end
+  any last: Span {
+    matches(text, part, standard, last)
+      and last.end <= end
+      and has_in_order(text, parts, count - 1, standard, start, last.start)
+  }
+}
+
+// Returns whether the margin before a match that starts at `start` reaches back to `at`.
+pub spec fn sees_back(
+  text: Contents,
+  standard: Standard,
+  margin: Int,
+  start: Int,
+  at: Int,
+) -> Bool {
+  start - at <= margin and every between in at..start { counts_for(text, standard, start, between) }
+}
+
+// Returns whether the margin after a match that ends at `end` reaches up to `to`.
+pub spec fn sees_ahead(text: Contents, standard: Standard, margin: Int, end: Int, to: Int) -> Bool {
+  to - end <= margin and every between in end..to { counts_for(text, standard, end - 1, between) }
+}
+
+// Returns whether the word at `other` can count against a match that has the word at `own`. To rule
+// out a possible match, it has to apply whenever that one does.
+pub spec fn counts_for(text: Contents, standard: Standard, own: Int, other: Int) -> Bool {
+  text.go_together(own, other)
+    and (standard is :certain
+      or not text.is_uncertain(other)
+      or text.section_at(other) == text.section_at(own))
+}
+
+// Returns whether the span is a match that contains no other.
+pub spec fn is_tightest(text: Contents, query: Query, span: Span) -> Bool {
+  matches(text, query, :possible, span) and every inner: Span {
+    if span.holds(inner) and matches(text, query, :possible, inner) { inner == span }
+  }
+}
+
+// Returns whether a match has uncertain text, or such text could exclude it.
+pub spec fn is_in_doubt(text: Contents, query: Query, span: Span) -> Bool {
+  (any at in span.start..span.end { text.is_uncertain(at) })
+    or not matches(text, query, :certain, span)
+}
+
+// Every match contains one that's tightest.
+pub proof fn has_a_tightest(text: Contents, query: Query, span: Span) {
+  require matches(text, query, :possible, span)
+  decreases span.end - span.start
+  claim any inner: Span { span.holds(inner) and is_tightest(text, query, inner) }
+
+  prove every inner: Span {
+    if span.holds(inner) and inner != span and matches(text, query, :possible, inner) {
+      any least: Span { inner.holds(least) and is_tightest(text, query, least) }
+    }
+  } by {
+    has_a_tightest(text, query, inner)
+  }
+
+  prove is_tightest(text, query, span) or any inner: Span {
+    span.holds(inner) and inner != span and matches(text, query, :possible, inner)
+  }
+}
