@@ -18,6 +18,12 @@ pub spec fn Goal.parts(self) -> [Query] {
   }
 }
 
+pub spec fn Goal.part_at(self, index: Int) -> Goal { @part(@parts().get(index) else @query) }
+
+pub spec fn Goal.margin(self) -> Int {
+  if @query is :without(exclusion) { exclusion.margin } else { 0 }
+}
+
 pub spec fn Goal.max_words(self) -> Int {
   match @query {
     :phrase(words) => words.size

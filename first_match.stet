@@ -1,0 +1,350 @@
+// Why each kind of query can work out its first match from its parts' first matches.
+
+import ./contents { Contents }
+import ./goal { Goal }
+import ./layout { Position, Span, Stretch }
+import ./margins { ahead_is_the_same, back_is_the_same, reaches_ahead, reaches_back }
+import ./meaning { has_in_order, matches, sees_ahead, sees_back }
+
+pub spec fn meets(text: Contents, goal: Goal, span: Span) -> Bool {
+  matches(text, goal.query, goal.standard, span)
+}
+
+// Returns whether no match that starts at or after `from` ends before `end`.
+pub spec fn none_ends_before(text: Contents, goal: Goal, from: Int, end: Int) -> Bool {
+  every span: Span {
+    if meets(text, goal, span) and from <= span.start { end <= span.end }
+  }
+}
+
+// Returns whether no match starts from `from` up to `until`.
+pub spec fn none_starts_in(text: Contents, goal: Goal, from: Int, until: Int) -> Bool {
+  every span: Span {
+    if meets(text, goal, span) and from <= span.start { until <= span.start }
+  }
+}
+
+// A match that has a word in a stretch is all inside it.
+pub proof fn stays_in_stretch(text: Contents, stretch: Stretch, span: Span) {
+  require stretch.is_in(text), text.is_unbroken(span.start, span.end)
+  require span.start < stretch.span.end and stretch.span.start < span.end
+  claim stretch.span.holds(span)
+}
+
+// Any range inside a stretch is unbroken.
+pub proof fn is_unbroken_inside(text: Contents, stretch: Stretch, span: Span) {
+  require stretch.is_in(text), stretch.span.holds(span)
+  claim text.is_unbroken(span.start, span.end)
+}
+
+// ---- Choices ----
+
+// A choice's match is a match.
+pub proof fn a_choice_will_do(goal: Goal, choice: Int, span: Span) {
+  require goal.query is :any_of(_), 0 <= choice < goal.parts().size
+  claim every text: Contents {
+    if meets(text, goal.part_at(choice), span) { meets(text, goal, span) }
+  }
+}
+
+// No match ends sooner than all of the choices can.
+pub proof fn choices_bound_the_end(goal: Goal, from: Int, end: Int) {
+  require goal.query is :any_of(_)
+  claim every text: Contents {
+    if every i in 0..goal.parts().size { none_ends_before(text, goal.part_at(i), from, end) } {
+      none_ends_before(text, goal, from, end)
+    }
+  }
+}
+
+// ---- Nearness ----
+
+pub spec fn has_match_within(text: Contents, goal: Goal, start: Int, end: Int) -> Bool {
+  any inner: Span {
+    start <= inner.start and inner.end <= end and meets(text, goal, inner)
+  }
+}
+
+// A short enough range with a match of each part is a match.
+pub proof fn near_parts_will_do(goal: Goal, stretch: Stretch, span: Span) {
+  require goal.query is :near(_)
+  require stretch.span.holds(span), span.end - span.start <= goal.max_words()
+  claim every text: Contents {
+    if stretch.is_in(text) and every i in 0..goal.parts().size {
+      has_match_within(text, goal.part_at(i), span.start, span.end)
+    } {
+      meets(text, goal, span)
+    }
+  }
+}
+
+// No match ends sooner than any one part can.
+pub proof fn a_part_bounds_the_end(goal: Goal, part: Int, from: Int, end: Int) {
+  require goal.query is :near(_), 0 <= part < goal.parts().size
+  claim every text: Contents {
+    if none_ends_before(text, goal.part_at(part), from, end) {
+      none_ends_before(text, goal, from, end)
+    }
+  }
+}
+
+// If no match ends before `end`, none starts more than `max_words` before it. This is the jump.
+pub proof fn the_end_bounds_the_start(goal: Goal, from: Int, end: Int) {
+  require goal.query is :near(_) | :in_order(_) | :phrase(_)
+  claim every text: Contents {
+    if none_ends_before(text, goal, from, end) {
+      none_starts_in(text, goal, from, end - goal.max_words())
+    }
+  }
+}
+
+// ---- Order ----
+
+// Returns whether the range has the goal's first `count` parts in order.
+pub spec fn has_parts(text: Contents, goal: Goal, count: Int, start: Int, end: Int) -> Bool {
+  has_in_order(text, goal.parts(), count, goal.standard, start, end)
+}
+
+// Returns whether those parts can't all be found from `from` on, and end before `end`.
+pub spec fn no_parts_end_before(
+  text: Contents,
+  goal: Goal,
+  count: Int,
+  from: Int,
+  end: Int,
+) -> Bool {
+  every start: Int {
+    every sooner: Int {
+      if from <= start and has_parts(text, goal, count, start, sooner) { end <= sooner }
+    }
+  }
+}
+
+// The next part's match extends the parts so far.
+pub proof fn next_part_follows(goal: Goal, done: Int, start: Int, end: Int, span: Span) {
+  require 0 <= done < goal.parts().size, end <= span.start
+  claim every text: Contents {
+    if has_parts(text, goal, done, start, end) and meets(text, goal.part_at(done), span) {
+      has_parts(text, goal, done + 1, start, span.end)
+    }
+  } by {
+    if has_parts(text, goal, done, start, end) {
+      fits_in_more(text, goal, done, start, end, span.start)
+    }
+  }
+}
+
+proof fn fits_in_more(text: Contents, goal: Goal, count: Int, start: Int, end: Int, later: Int) {
+  require has_parts(text, goal, count, start, end), end <= later
+  claim has_parts(text, goal, count, start, later)
+}
+
+// If the parts so far can't end before `end`, the next has to be sought from there.
+pub proof fn next_part_bounds_the_end(goal: Goal, done: Int, from: Int, end: Int, next_end: Int) {
+  require goal.query is :in_order(_) | :phrase(_), 0 <= done < goal.parts().size
+  claim every text: Contents {
+    if no_parts_end_before(text, goal, done, from, end)
+        and none_ends_before(text, goal.part_at(done), end, next_end) {
+      no_parts_end_before(text, goal, done + 1, from, next_end)
+    }
+  }
+}
+
+// No match ends sooner than its first parts can.
+pub proof fn first_parts_bound_the_end(goal: Goal, count: Int, from: Int, end: Int) {
+  require goal.query is :in_order(_) | :phrase(_), 0 <= count <= goal.parts().size
+  claim every text: Contents {
+    if no_parts_end_before(text, goal, count, from, end) { none_ends_before(text, goal, from, end) }
+  } by {
+    prove every span: Span {
+      if meets(text, goal, span) { has_parts(text, goal, count, span.start, span.end) }
+    } by {
+      in_order_means(text, goal, span)
+      has_fewer_parts(text, goal, goal.parts().size, count, span.start, span.end)
+    }
+  }
+}
+
+proof fn has_fewer_parts(text: Contents, goal: Goal, count: Int, fewer: Int, start: Int, end: Int) {
+  require 0 <= fewer <= count <= goal.parts().size
+  decreases count
+  claim if has_parts(text, goal, count, start, end) { has_parts(text, goal, fewer, start, end) }
+
+  if fewer < count {
+    has_fewer_parts(text, goal, count - 1, fewer, start, end)
+    prove every last: Span {
+      if last.end <= end and has_parts(text, goal, count - 1, start, last.start) {
+        has_parts(text, goal, count - 1, start, end)
+      }
+    } by {
+      fits_in_more(text, goal, count - 1, start, last.start, end)
+    }
+  }
+}
+
+// A short enough range with all of the parts in order is a match.
+pub proof fn ordered_parts_will_do(goal: Goal, stretch: Stretch, span: Span) {
+  require goal.query is :in_order(_) | :phrase(_)
+  require stretch.span.holds(span), span.end - span.start <= goal.max_words()
+  claim every text: Contents {
+    if stretch.is_in(text) and has_parts(text, goal, goal.parts().size, span.start, span.end) {
+      meets(text, goal, span)
+    }
+  } by {
+    in_order_means(text, goal, span)
+  }
+}
+
+proof fn in_order_means(text: Contents, goal: Goal, span: Span) {
+  require goal.query is :in_order(_) | :phrase(_)
+  claim meets(text, goal, span)
+    == (text.is_unbroken(span.start, span.end)
+      and span.end - span.start <= goal.max_words()
+      and has_parts(text, goal, goal.parts().size, span.start, span.end))
+
+  if goal.query is :phrase(words) {
+    phrase_is_in_order(text, goal, words, words.size, span.start, span.end)
+  }
+}
+
+proof fn phrase_is_in_order(
+  text: Contents,
+  goal: Goal,
+  words: [Int],
+  count: Int,
+  start: Int,
+  end: Int,
+) {
+  require goal.query is :phrase(given) and given == words
+  require 0 <= count <= words.size, 0 <= start, end <= Int.max_value()
+  decreases count
+  claim if has_parts(text, goal, count, start, end) { count <= end - start }
+  claim if end - start == count and text.is_unbroken(start, end) {
+    has_parts(text, goal, count, start, end)
+      == every i in 0..count { text.has(words[i], start + i) }
+  }
+
+  unfold has_in_order(text, goal.parts(), count, goal.standard, start, end)
+  if count > 0 {
+    prove every last: Span {
+      if has_parts(text, goal, count - 1, start, last.start) { count - 1 <= last.start - start }
+    } by {
+      phrase_is_in_order(text, goal, words, count - 1, start, last.start)
+    }
+
+    if end - start == count and text.is_unbroken(start, end) {
+      phrase_is_in_order(text, goal, words, count - 1, start, end - 1)
+      prove meets(text, goal.part(goal.parts()[count - 1]), Span { start: end - 1, end })
+        == text.has(words[count - 1], end - 1)
+    }
+  }
+}
+
+// ---- Exclusions ----
+
+// Returns whether the window has just the text that the margins of a match at `span` reach.
+pub spec fn is_window(goal: Goal, stretch: Stretch, span: Span, window: Span) -> Bool {
+  every at: Int {
+    reaches_back(stretch, goal.standard, goal.margin(), span.start, at) == (window.start <= at)
+      and reaches_ahead(stretch, goal.standard, goal.margin(), span.end, at) == (at <= window.end)
+  }
+}
+
+// Every match is a wanted one.
+pub proof fn wanted_bounds_the_end(goal: Goal, from: Int, end: Int) {
+  require goal.query is :without(_)
+  claim every text: Contents {
+    if none_ends_before(text, goal.wanted(), from, end) { none_ends_before(text, goal, from, end) }
+  }
+}
+
+// A wanted match stands if no unwanted one fits in its window.
+pub proof fn a_clear_window_will_do(goal: Goal, stretch: Stretch, span: Span, window: Span) {
+  require goal.query is :without(_),
+    stretch.span.holds(span),
+    is_window(goal, stretch, span, window)
+  claim every text: Contents {
+    if stretch.is_in(text)
+        and meets(text, goal.wanted(), span)
+        and none_ends_before(text, goal.unwanted(), window.start, window.end + 1) {
+      meets(text, goal, span)
+    }
+  } by {
+    prove every other: Span {
+      if sees_back(text, goal.standard, goal.margin(), span.start, other.start)
+          and sees_ahead(text, goal.standard, goal.margin(), span.end, other.end) {
+        window.holds(other)
+      }
+    } by {
+      back_is_the_same(text, stretch, goal.standard, goal.margin(), span.start, other.start)
+      ahead_is_the_same(text, stretch, goal.standard, goal.margin(), span.end, other.end)
+    }
+  }
+}
+
+// An unwanted match in the first wanted one's window excludes each that reaches back to it.
+pub proof fn excludes_all_in_reach(
+  goal: Goal,
+  stretch: Stretch,
+  from: Int,
+  end: Int,
+  unwanted: Span,
+  until: Int,
+) {
+  require goal.query is :without(_), stretch.span.start <= from, until <= stretch.span.end
+  require reaches_ahead(stretch, goal.standard, goal.margin(), end, unwanted.end)
+  require every start in from..until {
+    reaches_back(stretch, goal.standard, goal.margin(), start, unwanted.start)
+  }
+
+  claim every text: Contents {
+    if stretch.is_in(text)
+        and none_ends_before(text, goal.wanted(), from, end)
+        and meets(text, goal.unwanted(), unwanted) {
+      none_starts_in(text, goal, from, until)
+    }
+  } by {
+    prove every span: Span {
+      if meets(text, goal, span) and from <= span.start { until <= span.start }
+    } by {
+      stays_in_stretch(text, stretch, span)
+      prove meets(text, goal.wanted(), span)
+      back_is_the_same(text, stretch, goal.standard, goal.margin(), span.start, unwanted.start)
+      ahead_is_the_same(text, stretch, goal.standard, goal.margin(), span.end, unwanted.end)
+    }
+  }
+}
+
+// Returns whether no match that starts in this range has a margin that reaches back before `at`.
+pub spec fn none_sees_before(text: Contents, goal: Goal, from: Int, end: Int, at: Int) -> Bool {
+  every start in from..end {
+    not sees_back(text, goal.standard, goal.margin(), start, at - 1)
+  }
+}
+
+// A later match's window starts no earlier, so the unwanted words' cursors needn't go back.
+pub proof fn windows_move_forward(goal: Goal, stretch: Stretch, span: Span, window: Span) {
+  require stretch.span.holds(span), window.holds(span), is_window(goal, stretch, span, window)
+  claim every text: Contents {
+    if stretch.is_in(text) {
+      none_sees_before(text, goal, span.start, stretch.span.end, window.start)
+    }
+  } by {
+    prove not reaches_back(stretch, goal.standard, goal.margin(), span.start, window.start - 1)
+    prove every start in span.start..stretch.span.end {
+      not sees_back(text, goal.standard, goal.margin(), start, window.start - 1)
+    } by {
+      back_is_the_same(text, stretch, goal.standard, goal.margin(), start, window.start - 1)
+    }
+  }
+
+  claim every text: Contents {
+    every at: Position {
+      if stretch.is_in(text) and none_sees_before(text, goal, span.start, stretch.span.end, at) {
+        at <= window.start
+      }
+    }
+  } by {
+    back_is_the_same(text, stretch, goal.standard, goal.margin(), span.start, at - 1)
+  }
+}
