@@ -70,7 +70,7 @@ pub fn Draft.fill(edit self, manual: Manual, edit finder: Finder) -> Position? {
 
   var position = @first, last_task_end: Position = 0
   while position < end_of_manual {
-    invariant start_before(@passages, last_task_end)
+    invariant start_before(@passages, last_task_end) and every_read_worked()
     invariant every passage in @passages {
       is_safe_to_show(passage, Viewer.next_task.calls, Viewer.section_at.calls)
     }

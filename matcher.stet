@@ -4,9 +4,16 @@
 // that start at or after `from`, which ends first? That end never falls as `from` rises, so no part
 // has to look back.
 
+part proofs/readiness
+
+import ./contents { Contents, Index, viewer_shows }
+import ./first_match {
+  meets, no_parts_end_before, has_parts, has_match_within, is_window, none_ends_before,
+  none_sees_before, none_starts_in,
+}
 import ./goal { Goal, parts_weigh_less, weight }
 import ./layout { Position, Span, Stretch, end_of_manual }
-import ./margins { reaches_ahead, reaches_back }
+import ./margins { reaches_back }
 import ./problem { Problem }
 import ./query { Exclusion, Group, Query, max_query_depth }
 import ./viewer { Manual, every_read_worked }
@@ -19,6 +26,28 @@ type Outcome =
 
 spec fn Outcome.is_within(self, stretch: Stretch, from: Int) -> Bool {
   if self is :found(span) { from <= span.start and span.end <= stretch.span.end } else { true }
+}
+
+// Returns the soonest that a match can end, going by this answer.
+spec fn Outcome.least_end(self) -> Int {
+  match self {
+    :found(span) => span.end
+    :not_before(position) => position + 1
+  }
+}
+
+// Returns whether this is the right answer to the question.
+spec fn Outcome.answers(self, text: Contents, goal: Goal, question: Ask) -> Bool {
+  none_ends_before(text, goal, question.from, @least_end()) and match self {
+    :found(span) =>
+      meets(text, goal, span) and question.from <= span.start and span.end <= question.end
+    :not_before(position) => question.end <= position
+  }
+}
+
+// Returns whether the viewer has answered truly of an index that has this stretch.
+pub spec fn is_true_of(index: Index, stretch: Stretch) -> Bool {
+  viewer_shows(index) and stretch.is_in(index.text)
 }
 
 // How to treat a match that would be excluded if some uncertain text beside it applied. It's a
@@ -48,6 +77,8 @@ type Filter {
   margin: Int,
   standard: Standard,
   goal: ProofOnly<Goal>,
+  // The latest question that was put to `unwanted`.
+  looked: ProofOnly<Ask> = proof_only(Ask { start: 0, end: 0, from: 0 }),
 } where margin >= 0
   claim @goal.query is :without(exclusion) and @margin == exclusion.margin
   claim @standard == @goal.standard
@@ -59,7 +90,13 @@ type Filter {
 
 // `last` is the latest answer. It's given again for as long as it holds, because the cursors may
 // have moved past the `from` that was asked for.
-pub type Matcher { rule: Rule, last: Outcome = :not_before(0), pub readonly goal: ProofOnly<Goal> }
+pub type Matcher {
+  rule: Rule,
+  last: Outcome = :not_before(0),
+  pub readonly goal: ProofOnly<Goal>,
+  // The question that `last` was worked out for.
+  pub readonly asked: ProofOnly<Ask> = proof_only(Ask { start: 0, end: 0, from: 0 }),
+}
   claim @rule.is_for(@goal)
   claim if @last is :found(span) { @rule.explains(span) }
   claim every method { @goal == old @goal }
@@ -258,6 +295,13 @@ fn Matcher.find(edit self, stretch: Stretch, from: Position) -> Outcome {
   proved require stretch.span.start <= from <= stretch.span.end
   decreases (weight(@goal.query), 1)
   claim if succeeds { result.is_within(stretch, from) and result == @last }
+  claim every index: Index {
+    if is_true_of(index, stretch) and (old self).is_ready(index, ask(stretch, from)) {
+      succeeds
+        and result.answers(index.text, @goal, ask(stretch, from))
+        and @is_ready(index, ask(stretch, from))
+    }
+  }
 
   still_holds = match @last {
     :found(span) => from <= span.start and span.end <= stretch.span.end
@@ -266,9 +310,11 @@ fn Matcher.find(edit self, stretch: Stretch, from: Position) -> Outcome {
 
   if not still_holds {
     // The parts are about to move on, and a failed read could leave them halfway.
+    proof stays_ready(@rule, @last.resumption(@asked), ask(stretch, from))
+    @asked = proof_only(ask(stretch, from))
     @last = :not_before(0)
     @last = match edit @rule {
-      :word(cursor) => find_word(edit cursor, stretch, from)
+      :word(cursor) => find_word(edit cursor, stretch, from, @goal)
       :any_of(choices) => choices.find(stretch, from)
       :near(parts) => parts.find_near(stretch, from)
       :in_order(parts) => parts.find_in_order(stretch, from)
@@ -279,9 +325,23 @@ fn Matcher.find(edit self, stretch: Stretch, from: Position) -> Outcome {
   @last
 }
 
-fn find_word(edit cursor: WordCursor, stretch: Stretch, from: Position) -> Outcome {
+fn find_word(
+  edit cursor: WordCursor,
+  stretch: Stretch,
+  from: Position,
+  goal: ProofOnly<Goal>,
+) -> Outcome {
+  proved require stretch.span.start <= from <= stretch.span.end and goal.query == :word(cursor.word)
   claim if succeeds { result.is_within(stretch, from) }
   claim if succeeds and result is :found(span) { span.end == span.start + 1 }
+  claim cursor.word == old cursor.word
+  claim every index: Index {
+    if is_true_of(index, stretch) and (old cursor).is_ready(index, from) {
+      succeeds
+        and result.answers(index.text, goal, ask(stretch, from))
+        and cursor.is_ready(index, from)
+    }
+  }
 
   position = cursor.seek(from)
   if position >= stretch.span.end { return :not_before(position) }
@@ -294,6 +354,13 @@ fn Choices.find(edit self, stretch: Stretch, from: Position) -> Outcome {
   decreases (weight(@goal.query), 0)
   claim if succeeds { result.is_within(stretch, from) }
   claim if succeeds and result is :found(span) { one_found(@choices, span) }
+  claim every index: Index {
+    if is_true_of(index, stretch) and are_ready(old @choices, index, ask(stretch, from)) {
+      succeeds
+        and result.answers(index.text, @goal, ask(stretch, from))
+        and are_ready(@choices, index, ask(stretch, from))
+    }
+  }
 
   proof parts_weigh_less(@goal)
   var best = Outcome.not_before(end_of_manual)
@@ -302,10 +369,25 @@ fn Choices.find(edit self, stretch: Stretch, from: Position) -> Outcome {
       any i in 0..done { @choices[i].last == best }
     }
 
+    invariant every index: Index {
+      if is_true_of(index, stretch) and are_ready(old @choices, index, ask(stretch, from)) {
+        are_ready(@choices, index, ask(stretch, from))
+          and (every i in 0..done {
+            none_ends_before(index.text, @goal.part_at(i), from, best.least_end())
+          })
+          and match best {
+            :found(span) => meets(index.text, @goal, span)
+            :not_before(position) => stretch.span.end <= position
+          }
+      }
+    }
+
     outcome = choice.find(stretch, from)
+    proof if outcome is :found(span) { first_match.a_choice_will_do(@goal, done, span) }
     if outcome.is_sooner_than(best) { best = outcome }
   }
 
+  proof first_match.choices_bound_the_end(@goal, from, best.least_end())
   best
 }
 
@@ -319,31 +401,56 @@ fn Outcome.is_sooner_than(self, other: Outcome) -> Bool {
 }
 
 fn Parts.find_near(edit self, stretch: Stretch, from: Position) -> Outcome {
-  proved require stretch.span.start <= from <= stretch.span.end
+  proved require stretch.span.start <= from <= stretch.span.end and @goal.query is :near(_)
   decreases (weight(@goal.query), 0)
   claim if succeeds { result.is_within(stretch, from) }
   claim if succeeds and result is :found(span) { together_found(@parts, span.start, span.end) }
+  claim every index: Index {
+    if is_true_of(index, stretch) and are_ready(old @parts, index, ask(stretch, from)) {
+      succeeds
+        and result.answers(index.text, @goal, ask(stretch, from))
+        and are_ready(@parts, index, result.resumption(ask(stretch, from)))
+    }
+  }
 
   proof parts_weigh_less(@goal)
   var earliest = from
   loop {
     decreases stretch.span.end - earliest
     invariant from <= earliest <= stretch.span.end
+    invariant every index: Index {
+      if is_true_of(index, stretch) and are_ready(old @parts, index, ask(stretch, from)) {
+        are_ready(@parts, index, ask(stretch, earliest))
+          and none_starts_in(index.text, @goal, from, earliest)
+      }
+    }
 
     var start = stretch.span.end, end = earliest
     for done, edit part in @parts {
       invariant done > 0 or (start == stretch.span.end and end == earliest)
       invariant done == 0 or earliest <= start < end <= stretch.span.end
       invariant done == 0 or together_found(@parts[..done], start, end)
+      invariant every index: Index {
+        if is_true_of(index, stretch) and are_ready(old @parts, index, ask(stretch, from)) {
+          are_ready(@parts, index, ask(stretch, earliest))
+            and none_ends_before(index.text, @goal, earliest, end)
+            and every i in 0..done { has_match_within(index.text, @goal.part_at(i), start, end) }
+        }
+      }
 
       outcome = part.find(stretch, earliest)
+      proof first_match.a_part_bounds_the_end(@goal, done, earliest, outcome.least_end())
       :found(span) = outcome else return outcome
       (start, end) = (min(start, span.start), max(end, span.end))
     }
 
-    if end - start <= @max_words { return :found(Span { start, end }) }
+    if end - start <= @max_words {
+      proof first_match.near_parts_will_do(@goal, stretch, Span { start, end })
+      return :found(Span { start, end })
+    }
 
     // No match ends sooner than this attempt did, so none that's short enough starts before here.
+    proof first_match.the_end_bounds_the_start(@goal, earliest, end)
     earliest = end - @max_words
   }
 }
@@ -351,28 +458,69 @@ fn Parts.find_near(edit self, stretch: Stretch, from: Position) -> Outcome {
 // This is like `find_near`, except that each part is sought from the end of the one before.
 fn Parts.find_in_order(edit self, stretch: Stretch, from: Position) -> Outcome {
   proved require stretch.span.start <= from <= stretch.span.end
+  proved require @goal.query is :in_order(_) | :phrase(_)
   decreases (weight(@goal.query), 0)
   claim if succeeds { result.is_within(stretch, from) }
   claim if succeeds and result is :found(span) { together_found(@parts, span.start, span.end) }
+  claim every index: Index {
+    if is_true_of(index, stretch) and are_ready_in_order(old @parts, index, ask(stretch, from)) {
+      succeeds
+        and result.answers(index.text, @goal, ask(stretch, from))
+        and are_ready_in_order(@parts, index, result.resumption(ask(stretch, from)))
+    }
+  }
 
   proof parts_weigh_less(@goal)
   var earliest = from
   loop {
     decreases stretch.span.end - earliest
     invariant from <= earliest <= stretch.span.end
+    invariant every index: Index {
+      if is_true_of(index, stretch) and are_ready_in_order(old @parts, index, ask(stretch, from)) {
+        are_ready_in_order(@parts, index, ask(stretch, earliest))
+          and none_starts_in(index.text, @goal, from, earliest)
+      }
+    }
 
     var start = stretch.span.end, end = earliest
     for done, edit part in @parts {
       invariant done > 0 or (start == stretch.span.end and end == earliest)
       invariant done == 0 or earliest <= start < end <= stretch.span.end
       invariant done == 0 or together_found(@parts[..done], start, end)
+      invariant done == 0 or @parts[done - 1].last.least_end() == end
+      invariant every index: Index {
+        if is_true_of(index, stretch)
+            and are_ready_in_order(old @parts, index, ask(stretch, from)) {
+          are_ready_in_order(@parts, index, ask(stretch, earliest))
+            and no_parts_end_before(index.text, @goal, done, earliest, end)
+            and (done == 0 or has_parts(index.text, @goal, done, start, end))
+        }
+      }
 
       outcome = part.find(stretch, end)
+      proof {
+        first_match.next_part_bounds_the_end(@goal, done, earliest, end, outcome.least_end())
+        first_match.first_parts_bound_the_end(@goal, done + 1, earliest, outcome.least_end())
+      }
+
       :found(span) = outcome else return outcome
+      proof first_match.next_part_follows(
+        @goal,
+        done,
+        min(start, span.start),
+        if done == 0 { span.start } else { end },
+        span,
+      )
       (start, end) = (min(start, span.start), span.end)
     }
 
-    if end - start <= @max_words { return :found(Span { start, end }) }
+    proof first_match.first_parts_bound_the_end(@goal, @parts.size, earliest, end)
+    if end - start <= @max_words {
+      proof first_match.ordered_parts_will_do(@goal, stretch, Span { start, end })
+      return :found(Span { start, end })
+    }
+
+    proof first_match.the_end_bounds_the_start(@goal, earliest, end)
     earliest = end - @max_words
   }
 }
@@ -382,20 +530,43 @@ fn Filter.find(edit self, stretch: Stretch, from: Position) -> Outcome {
   decreases (weight(@goal.query), 0)
   claim if succeeds { result.is_within(stretch, from) }
   claim if succeeds and result is :found(span) { one_found(@wanted.choices, span) }
+  claim every index: Index {
+    if is_true_of(index, stretch) and (old self).is_ready(index, ask(stretch, from)) {
+      succeeds
+        and result.answers(index.text, @goal, ask(stretch, from))
+        and @is_ready(index, result.resumption(ask(stretch, from)))
+    }
+  }
 
   proof parts_weigh_less(@goal)
   var earliest = from
   loop {
     decreases stretch.span.end - earliest
+    invariant from <= earliest <= stretch.span.end
+    invariant every index: Index {
+      if is_true_of(index, stretch) and (old self).is_ready(index, ask(stretch, from)) {
+        @is_ready(index, ask(stretch, earliest))
+          and none_starts_in(index.text, @goal, from, earliest)
+      }
+    }
 
     outcome = @wanted.find(stretch, earliest)
+    proof first_match.wanted_bounds_the_end(@goal, earliest, outcome.least_end())
     :found(span) = outcome else return outcome
     window = @window(stretch, span)
+    proof {
+      first_match.windows_move_forward(@goal, stretch, span, window)
+      first_match.a_clear_window_will_do(@goal, stretch, span, window)
+    }
+
+    @looked = proof_only(ask(stretch, window.start))
     :found(unwanted) = @unwanted.find(stretch, window.start) else return outcome
     if unwanted.end > window.end { return outcome }
 
     // Later windows end no sooner, so this excludes each match whose window reaches back to it.
-    earliest = @out_of_reach(stretch, unwanted.start)
+    next = @out_of_reach(stretch, unwanted.start)
+    proof first_match.excludes_all_in_reach(@goal, stretch, earliest, span.end, unwanted, next)
+    earliest = next
   }
 }
 
@@ -403,10 +574,7 @@ fn Filter.find(edit self, stretch: Stretch, from: Position) -> Outcome {
 fn Filter.window(self, stretch: Stretch, span: Span) -> Span {
   proved require stretch.span.holds(span)
   claim stretch.span.holds(result) and result.holds(span)
-  claim every at: Int {
-    reaches_back(stretch, @standard, @margin, span.start, at) == (result.start <= at)
-      and reaches_ahead(stretch, @standard, @margin, span.end, at) == (at <= result.end)
-  }
+  claim is_window(@goal, stretch, span, result)
 
   bounds = if @standard is :possible { stretch.certain_around(span) } else { stretch.span }
   Span {

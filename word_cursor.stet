@@ -1,5 +1,6 @@
 // One of the viewer's cursors. This is the only module that opens, moves or closes them.
 
+import ./contents { Index, viewer_shows }
 import ./layout { Position, end_of_manual }
 import ./problem { Problem }
 import ./viewer { Cursor, Manual, Viewer }
@@ -20,7 +21,26 @@ pub type WordCursor {
       and (old @open is none or identical(@open, old @open))
   }
 
-pub fn WordCursor.new(manual: Manual, word: Int) -> WordCursor { WordCursor { manual, word } }
+// Returns whether `position` is the word's first from `target` on, or it has none and that's the
+// end.
+pub spec fn is_next(index: Index, word: Int, target: Int, position: Int) -> Bool {
+  target <= position
+    and index.text.lacks(word, target, position)
+    and (position == end_of_manual or index.text.has(word, position))
+}
+
+// Returns whether the cursor is on its own word, and has passed none of its places from `target`
+// on.
+pub spec fn WordCursor.is_ready(self, index: Index, target: Int) -> Bool {
+  (@position < target or is_next(index, @word, target, @position))
+    and if @open is some(open) { index.cursors.get(open.handle) == @word } else { true }
+}
+
+pub fn WordCursor.new(manual: Manual, word: Int) -> WordCursor {
+  claim result.word == word and every index: Index { result.is_ready(index, 0) }
+
+  WordCursor { manual, word }
+}
 
 // Returns the word's first position at or after `target`, or `end_of_manual`. The cursor can't go
 // back, so a target mustn't be less than an earlier one.
@@ -35,6 +55,12 @@ pub fn WordCursor.seek(edit self, target: Position) -> Position {
   }
 
   claim if succeeds { Viewer.advance called or @position == old @position }
+
+  claim every index: Index {
+    if viewer_shows(index) and (old self).is_ready(index, target) {
+      succeeds and is_next(index, @word, target, result) and @is_ready(index, target)
+    }
+  }
 
   if @position >= target { return @position }
 

@@ -1,0 +1,78 @@
+// What a Matcher has to know between questions, for its next answer to be right.
+
+part of matcher
+
+// A question that's put to a Matcher: the stretch's ends, and the position to search from.
+pub spec data Ask { start: Int, end: Int, from: Int } where start <= from <= end
+
+pub spec fn ask(stretch: Stretch, from: Int) -> Ask {
+  Ask { start: stretch.span.start, end: stretch.span.end, from: stretch.span.start }.moved_to(from)
+}
+
+spec fn Ask.moved_to(self, position: Int) -> Ask {
+  Ask { start: @start, end: @end, from: max(@from, min(position, @end)) }
+}
+
+// Returns whether the later question is no further back in this stretch, or is in a later one.
+pub spec fn Ask.precedes(self, later: Ask) -> Bool {
+  (@start == later.start and @end == later.end and @from <= later.from) or @end <= later.start
+}
+
+// Returns whether the matcher will give the right answer to this question, or to a later one.
+pub spec fn Matcher.is_ready(self, index: Index, question: Ask) -> Bool {
+  @is_sound(index) and @asked.precedes(question)
+}
+
+// Returns whether the last answer was right, and the parts haven't moved past it.
+pub spec fn Matcher.is_sound(self, index: Index) -> Bool {
+  opaque
+
+  claim if result { @last.answers(index.text, @goal, @asked) }
+
+  @last.answers(index.text, @goal, @asked) and @rule.is_ready(index, @last.resumption(@asked))
+}
+
+// Returns the earliest question that this answer could leave to the parts.
+spec fn Outcome.resumption(self, asked: Ask) -> Ask {
+  asked.moved_to(if self is :found(span) { span.start } else { asked.end })
+}
+
+spec fn Rule.is_ready(self, index: Index, question: Ask) -> Bool {
+  match self {
+    :word(cursor) => cursor.is_ready(index, question.from)
+    :any_of(choices) => are_ready(choices.choices, index, question)
+    :near(group) => are_ready(group.parts, index, question)
+    :in_order(group) => are_ready_in_order(group.parts, index, question)
+    :without(filter) => filter.is_ready(index, question)
+  }
+}
+
+spec fn are_ready(matchers: [Matcher], index: Index, question: Ask) -> Bool {
+  every matcher in matchers { matcher.is_ready(index, question) }
+}
+
+// A part is next asked from where the one before it ends, and that end never falls.
+spec fn are_ready_in_order(parts: [Matcher], index: Index, question: Ask) -> Bool {
+  every i in 0..parts.size {
+    parts[i].is_ready(
+      index,
+      if i == 0 { question } else { question.moved_to(parts[i - 1].last.least_end()) },
+    )
+  }
+}
+
+// The unwanted parts are asked from where a margin begins, which may be before the question's
+// start.
+spec fn Filter.is_ready(self, index: Index, question: Ask) -> Bool {
+  are_ready(@wanted.choices, index, question)
+    and are_ready(@unwanted.choices, index, @looked)
+    and @looked.precedes(question)
+    and (@looked.end <= question.start
+      or none_sees_before(index.text, @goal, question.from, question.end, @looked.from))
+}
+
+proof fn stays_ready(rule: Rule, question: Ask, later: Ask) {
+  claim every index: Index {
+    if rule.is_ready(index, question) and question.precedes(later) { rule.is_ready(index, later) }
+  }
+}
