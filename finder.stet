@@ -1,7 +1,12 @@
 // Turns a query's tightest matches into passages, and decides which of them are uncertain.
 
+import ./certainty { has_an_exclusion }
+import ./contents { Contents, Index }
+import ./first_match { none_ends_before }
+import ./goal { Goal }
 import ./layout { Position, Span, Stretch }
-import ./matcher { Matcher, run_through }
+import ./matcher { Ask, Matcher, ask, ask_before, is_true_of, run_through }
+import ./meaning { is_in_doubt, is_tightest, matches }
 import ./query { Query }
 import ./viewer { Manual, every_read_worked }
 
@@ -26,17 +31,46 @@ pub spec fn Passage.is_from(self, stretch: Stretch) -> Bool {
     and (@is_uncertain or every at in @start..@end { not stretch.doubts(at) })
 }
 
+// Returns whether the passage is a tightest match, with its task's id, and is flagged just if it's
+// in doubt.
+pub spec fn Passage.is_right(self, text: Contents, query: Query) -> Bool {
+  0 <= @start < @end
+    and is_tightest(text, query, Span { start: @start, end: @end })
+    and text.task_at(@start)?.id == @task
+    and @is_uncertain == is_in_doubt(text, query, Span { start: @start, end: @end })
+}
+
 pub type Finder {
   possible: Matcher,
   // Only a query with an exclusion needs this, since no other looks outside its passage.
   certain: Matcher?,
 }
+  claim @possible.goal.standard is :possible
+  claim match @certain {
+    some(certain) => certain.goal == Goal { query: @possible.goal.query, standard: :certain }
+    none => not has_an_exclusion(@possible.goal.query)
+  }
+  claim every method { @goal() == old @goal() }
   claim every method {
     if succeeds { every_read_worked() }
   }
 
+pub spec fn Finder.goal(self) -> Goal { @possible.goal }
+
+pub spec fn Finder.is_ready(self, index: Index, question: Ask) -> Bool {
+  @possible.is_ready(index, question) and is_ready_if_there(@certain, index, question)
+}
+
+spec fn is_ready_if_there(matcher: Matcher?, index: Index, question: Ask) -> Bool {
+  if matcher is some(present) { present.is_ready(index, question) } else { true }
+}
+
 // Checks a query and prepares to search for it. This doesn't call the viewer.
 pub fn Finder.new(manual: Manual, query: Query) -> Finder {
+  claim if succeeds {
+    result.goal().query == query and every index: Index { result.is_ready(index, ask_before(0)) }
+  }
+
   possible = Matcher(manual, query, :possible)
   certain = if possible.has_exclusion() { Matcher(manual, query, :certain) } else { none }
   Finder { possible, certain }
@@ -50,6 +84,18 @@ pub fn Finder.next_passage(edit self, stretch: Stretch, from: Position) -> Passa
     passage.is_from(stretch)
       and from <= passage.start
       and run_through(passage.highlights, passage.start, passage.end)
+  }
+
+  claim every index: Index {
+    if is_true_of(index, stretch) and (old self).is_ready(index, ask(stretch, from)) {
+      succeeds and match result {
+        some(passage) => passage.is_right(index.text, @goal().query)
+          and none_ends_before(index.text, @goal(), from, passage.end)
+          and @is_ready(index, ask(stretch, passage.start + 1))
+        none => none_ends_before(index.text, @goal(), from, stretch.span.end + 1)
+          and @is_ready(index, ask(stretch, from))
+      }
+    }
   }
 
   found = try @possible.next_tightest(stretch, from)
@@ -69,7 +115,18 @@ pub fn Finder.skip_to(self) -> Position { @possible.skip_to() }
 
 fn Finder.could_be_excluded(edit self, stretch: Stretch, span: Span) -> Bool {
   proved require stretch.span.holds(span)
+  claim identical(@possible, old @possible)
+  claim every index: Index {
+    if is_true_of(index, stretch)
+        and is_tightest(index.text, @goal().query, span)
+        and is_ready_if_there(old @certain, index, ask(stretch, span.start)) {
+      succeeds
+        and result == not matches(index.text, @goal().query, :certain, span)
+        and is_ready_if_there(@certain, index, ask(stretch, span.start))
+    }
+  }
 
+  proof certainty.compare_standards(@goal().query, stretch)
   if stretch.uncertain.is_empty() { return false }
   edit certain = @certain else return false
   not certain.finds_first(stretch, span)

@@ -6,6 +6,7 @@
 
 part proofs/readiness
 
+import ./certainty { has_an_exclusion }
 import ./contents { Contents, Index, viewer_shows }
 import ./first_match {
   meets, no_parts_end_before, has_parts, has_match_within, is_window, none_ends_before,
@@ -14,6 +15,7 @@ import ./first_match {
 import ./goal { Goal, parts_weigh_less, weight }
 import ./layout { Position, Span, Stretch, end_of_manual }
 import ./margins { reaches_back }
+import ./meaning { is_tightest }
 import ./problem { Problem }
 import ./query { Exclusion, Group, Query, max_query_depth }
 import ./viewer { Manual, every_read_worked }
@@ -78,7 +80,7 @@ type Filter {
   standard: Standard,
   goal: ProofOnly<Goal>,
   // The latest question that was put to `unwanted`.
-  looked: ProofOnly<Ask> = proof_only(Ask { start: 0, end: 0, from: 0 }),
+  looked: ProofOnly<Ask> = proof_only(no_question()),
 } where margin >= 0
   claim @goal.query is :without(exclusion) and @margin == exclusion.margin
   claim @standard == @goal.standard
@@ -95,7 +97,7 @@ pub type Matcher {
   last: Outcome = :not_before(0),
   pub readonly goal: ProofOnly<Goal>,
   // The question that `last` was worked out for.
-  pub readonly asked: ProofOnly<Ask> = proof_only(Ask { start: 0, end: 0, from: 0 }),
+  pub readonly asked: ProofOnly<Ask> = proof_only(no_question()),
 }
   claim @rule.is_for(@goal)
   claim if @last is :found(span) { @rule.explains(span) }
@@ -154,14 +156,14 @@ pub spec fn run_through(highlights: [Int], start: Int, end: Int) -> Bool {
 
 // Checks a query and prepares to search for it. This doesn't call the viewer.
 pub fn Matcher.new(manual: Manual, query: Query, standard: Standard) -> Matcher {
-  claim if succeeds { result.goal == Goal { query, standard } }
+  claim if succeeds { result.is_new_for(Goal { query, standard }) }
 
   compile(manual, query, standard) catch TooDeep(_) { fail Problem.query_too_deep }
 }
 
 fn compile(manual: Manual, query: Query, standard: Standard) -> Matcher {
   max_depth max_query_depth
-  claim if succeeds { result.goal == Goal { query, standard } }
+  claim if succeeds { result.is_new_for(Goal { query, standard }) }
 
   goal: ProofOnly<Goal> = proof_only(Goal { query, standard })
   rule: Rule = match query {
@@ -183,6 +185,8 @@ fn compile(manual: Manual, query: Query, standard: Standard) -> Matcher {
 }
 
 fn compile_word(manual: Manual, word: Int, standard: Standard) -> Matcher {
+  claim result.is_new_for(Goal { query: :word(word), standard })
+
   Matcher {
     rule: :word(WordCursor(manual, word)),
     goal: proof_only(Goal { query: :word(word), standard }),
@@ -190,7 +194,9 @@ fn compile_word(manual: Manual, word: Int, standard: Standard) -> Matcher {
 }
 
 fn compile_choices(manual: Manual, queries: List<Query>, standard: Standard) -> Choices {
-  claim if succeeds { result.goal == Goal { query: :any_of(queries), standard } }
+  claim if succeeds {
+    result.goal == Goal { query: :any_of(queries), standard } and are_new(result.choices)
+  }
 
   Choices {
     choices: compile_each(manual, queries, standard),
@@ -201,14 +207,19 @@ fn compile_choices(manual: Manual, queries: List<Query>, standard: Standard) -> 
 fn compile_group(manual: Manual, group: Group, standard: Standard, goal: ProofOnly<Goal>) -> Parts {
   proved require goal.standard == standard
   proved require goal.query == :near(group) or goal.query == :in_order(group)
-  claim if succeeds { result.goal == goal }
+  claim if succeeds { result.goal == goal and are_new(result.parts) }
 
   if group.max_words < 1 { fail Problem.bad_max_words }
   Parts { max_words: group.max_words, parts: compile_each(manual, group.parts, standard), goal }
 }
 
 fn compile_exclusion(manual: Manual, exclusion: Exclusion, standard: Standard) -> Filter {
-  claim if succeeds { result.goal == Goal { query: :without(exclusion), standard } }
+  claim if succeeds {
+    result.goal == Goal { query: :without(exclusion), standard }
+      and result.looked == no_question()
+      and are_new(result.wanted.choices)
+      and are_new(result.unwanted.choices)
+  }
 
   if exclusion.margin < 0 { fail Problem.bad_margin }
 
@@ -227,7 +238,7 @@ fn compile_exclusion(manual: Manual, exclusion: Exclusion, standard: Standard) -
 fn compile_each(manual: Manual, queries: [Query], standard: Standard) -> List<Matcher> {
   claim if succeeds {
     1 <= result.size == queries.size
-      and every i in 0..queries.size { result[i].goal == Goal { query: queries[i], standard } }
+      and every i in 0..queries.size { result[i].is_new_for(Goal { query: queries[i], standard }) }
   }
 
   if queries.is_empty() { fail Problem.empty_query }
@@ -236,6 +247,7 @@ fn compile_each(manual: Manual, queries: [Query], standard: Standard) -> List<Ma
 
 pub fn Matcher.has_exclusion(self) -> Bool {
   claim terminates
+  claim result == has_an_exclusion(@goal.query)
 
   match @rule {
     :word(_) => false
@@ -248,11 +260,23 @@ pub fn Matcher.has_exclusion(self) -> Bool {
 // Returns the first of the stretch's tightest matches that starts at or after `from`. Stretches
 // have to be searched in order, and `from` has to be past the start of the last match.
 pub fn Matcher.next_tightest(edit self, stretch: Stretch, from: Position) -> Match? {
-  proved require stretch.span.start <= from <= stretch.span.end
+  proved require stretch.span.start <= from <= stretch.span.end and @goal.standard is :possible
   claim if succeeds and result is some(found) {
     from <= found.span.start
       and stretch.span.holds(found.span)
       and run_through(found.highlights, found.span.start, found.span.end)
+  }
+
+  claim every index: Index {
+    if is_true_of(index, stretch) and (old self).is_ready(index, ask(stretch, from)) {
+      succeeds and match result {
+        some(found) => is_tightest(index.text, @goal.query, found.span)
+          and none_ends_before(index.text, @goal, from, found.span.end)
+          and @is_ready(index, ask(stretch, found.span.start + 1))
+        none => none_ends_before(index.text, @goal, from, stretch.span.end + 1)
+          and @is_ready(index, ask(stretch, from))
+      }
+    }
   }
 
   :found(first) = @find(stretch, from) else return none
@@ -263,6 +287,12 @@ pub fn Matcher.next_tightest(edit self, stretch: Stretch, from: Position) -> Mat
   loop {
     decreases span.end - span.start
     invariant @last == :found(span) and highlights.is_empty()
+    invariant from <= span.start and span.end == first.end
+    invariant every index: Index {
+      if is_true_of(index, stretch) and (old self).is_ready(index, ask(stretch, from)) {
+        meets(index.text, @goal, span) and @is_ready(index, ask(stretch, span.start))
+      }
+    }
 
     @add_highlights(edit highlights)
     :found(later) = @find(stretch, span.start + 1) else break
@@ -279,12 +309,29 @@ pub fn Matcher.next_tightest(edit self, stretch: Stretch, from: Position) -> Mat
 // Returns whether `span` is the match that ends first, of those that start no earlier than it does.
 pub fn Matcher.finds_first(edit self, stretch: Stretch, span: Span) -> Bool {
   proved require stretch.span.holds(span)
+  claim every index: Index {
+    if is_true_of(index, stretch) and (old self).is_ready(index, ask(stretch, span.start)) {
+      succeeds
+        and @is_ready(index, ask(stretch, span.start))
+        and if result {
+          meets(index.text, @goal, span)
+        } else {
+          not meets(index.text, @goal, span) or any inner: Span {
+            span.holds(inner) and inner != span and meets(index.text, @goal, inner)
+          }
+        }
+    }
+  }
 
   @find(stretch, span.start) == :found(span)
 }
 
 // Once a stretch has no more matches, the tasks that end by this position have none either.
 pub fn Matcher.skip_to(self) -> Position {
+  claim every index: Index {
+    if @is_sound(index) { none_ends_before(index.text, @goal, @asked.from, result + 1) }
+  }
+
   match @last {
     :found(_) => 0
     :not_before(position) => position

@@ -45,6 +45,7 @@ pub spec fn has_in_order(
   opaque
 
   decreases (parts.sum(part => weight(part)), max(count, 0) + 1)
+  claim if result { start <= end }
 
   part = parts.get(count - 1) else return start <= end
   any last: Span {

@@ -9,6 +9,13 @@ pub spec fn ask(stretch: Stretch, from: Int) -> Ask {
   Ask { start: stretch.span.start, end: stretch.span.end, from: stretch.span.start }.moved_to(from)
 }
 
+// Returns a question that precedes all those about stretches from this position on.
+pub spec fn ask_before(position: Int) -> Ask {
+  Ask { start: position, end: position, from: position }
+}
+
+spec fn no_question() -> Ask { ask_before(0) }
+
 spec fn Ask.moved_to(self, position: Int) -> Ask {
   Ask { start: @start, end: @end, from: max(@from, min(position, @end)) }
 }
@@ -21,6 +28,15 @@ pub spec fn Ask.precedes(self, later: Ask) -> Bool {
 // Returns whether the matcher will give the right answer to this question, or to a later one.
 pub spec fn Matcher.is_ready(self, index: Index, question: Ask) -> Bool {
   @is_sound(index) and @asked.precedes(question)
+}
+
+// Returns whether the matcher is for this goal, and is ready for any question about any manual.
+pub spec fn Matcher.is_new_for(self, goal: Goal) -> Bool {
+  @goal == goal and every index: Index { @is_ready(index, no_question()) }
+}
+
+spec fn are_new(matchers: [Matcher]) -> Bool {
+  every matcher in matchers { matcher.is_new_for(matcher.goal) }
 }
 
 // Returns whether the last answer was right, and the parts haven't moved past it.
