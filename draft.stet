@@ -1,8 +1,13 @@
 // A page's passages, as they're collected from one task after another.
 
+import ./contents { Contents, Index, viewer_shows }
 import ./finder { Finder, Passage }
-import ./layout { Layout, Position, Stretch, are_between, end_of_manual }
-import ./matcher { run_through }
+import ./first_match { none_ends_before, start_in }
+import ./goal { Goal }
+import ./layout { Layout, Position, Span, Stretch, are_between, end_of_manual }
+import ./matcher { ask, ask_before, is_true_of, run_through }
+import ./meaning { is_tightest }
+import ./query { Query }
 import ./viewer { Manual, Viewer, every_read_worked, gave_task, said }
 
 pub type Draft {
@@ -45,8 +50,37 @@ pub spec fn is_safe_to_show(
     }
 }
 
+// Returns whether the passages are all right, and include each tightest match that starts in a
+// range.
+pub spec fn lists_all(
+  passages: [Passage],
+  text: Contents,
+  query: Query,
+  from: Int,
+  until: Int,
+) -> Bool {
+  (every passage in passages { passage.is_right(text, query) }) and every span: Span {
+    if from <= span.start < until and is_tightest(text, query, span) {
+      any passage in passages { passage.start == span.start and passage.end == span.end }
+    }
+  }
+}
+
+pub spec fn has_passage_at(text: Contents, query: Query, start: Int) -> Bool {
+  any span: Span { span.start == start and is_tightest(text, query, span) }
+}
+
 spec fn Draft.is_full_before(self, position: Int) -> Bool {
   @passages.size == @page_size and start_before(@passages, position)
+}
+
+spec fn Draft.is_right_until(self, text: Contents, goal: Goal, position: Int) -> Bool {
+  lists_all(@passages, text, goal.query, @first, position)
+}
+
+// Returns whether the page has each passage before the one that starts at `next`.
+spec fn Draft.stops_at(self, text: Contents, goal: Goal, next: Int) -> Bool {
+  @is_right_until(text, goal, next) and has_passage_at(text, goal.query, next)
 }
 
 pub fn Draft.new(first: Position, page_size: Int) -> Draft {
@@ -58,6 +92,8 @@ pub fn Draft.new(first: Position, page_size: Int) -> Draft {
 // Collects the page. Like the methods below, it returns the start of the first passage that doesn't
 // fit, if there is one.
 pub fn Draft.fill(edit self, manual: Manual, edit finder: Finder) -> Position? {
+  spec goal = (old finder).goal()
+
   proved require @passages.is_empty()
   claim terminates
   claim if succeeds {
@@ -67,16 +103,41 @@ pub fn Draft.fill(edit self, manual: Manual, edit finder: Finder) -> Position? {
   }
 
   claim if succeeds and result is some(next) { @is_full_before(next) }
+  claim every index: Index {
+    if viewer_shows(index) and (old finder).is_ready(index, ask_before(0)) {
+      succeeds and match result {
+        some(next) => @stops_at(index.text, goal, next)
+        none => @is_right_until(index.text, goal, end_of_manual)
+      }
+    }
+  }
 
   var position = @first, last_task_end: Position = 0
   while position < end_of_manual {
     invariant start_before(@passages, last_task_end) and every_read_worked()
+    invariant finder.goal() == goal and last_task_end <= position
     invariant every passage in @passages {
       is_safe_to_show(passage, Viewer.next_task.calls, Viewer.section_at.calls)
     }
 
+    invariant every index: Index {
+      if viewer_shows(index) and (old finder).is_ready(index, ask_before(0)) {
+        finder.is_ready(index, ask_before(last_task_end))
+          and index.text.is_task_edge(last_task_end)
+          and @is_right_until(index.text, goal, last_task_end)
+          and none_ends_before(index.text, goal, max(@first, last_task_end), position + 1)
+      }
+    }
+
     task = layout.read_next(manual, position, last_task_end) else break
-    if @add_task(task, edit finder) is some(next) { return next }
+    proof first_match.matches_are_in_stretches(
+      goal,
+      task.stretches,
+      max(@first, last_task_end),
+      position,
+      task.resume_at,
+    )
+    if @add_task(task, proof_only(last_task_end), edit finder) is some(next) { return next }
     last_task_end = task.task_end
     position = max(task.resume_at, finder.skip_to())
   }
@@ -84,20 +145,45 @@ pub fn Draft.fill(edit self, manual: Manual, edit finder: Finder) -> Position? {
   none
 }
 
-fn Draft.add_task(edit self, task: Layout, edit finder: Finder) -> Position? {
-  proved require are_between(task.stretches, 0, task.task_end)
-  proved require every stretch in task.stretches { start_before(@passages, stretch.span.start) }
+// `done` is where the tasks before this one end.
+fn Draft.add_task(edit self, task: Layout, done: ProofOnly<Int>, edit finder: Finder) -> Position? {
+  spec goal = (old finder).goal()
+
+  proved require are_between(task.stretches, done, task.task_end) and 0 <= done <= task.task_end
+  proved require start_before(@passages, done)
+  claim finder.goal() == goal
   claim every passage in @passages {
     (old @passages).has(passage) or any stretch in task.stretches { passage.is_from(stretch) }
   }
 
   claim if succeeds and result is some(next) { @is_full_before(next) }
+  claim every index: Index {
+    if viewer_shows(index)
+        and start_in(task.stretches, index.text, goal, max(@first, done), task.task_end)
+        and (old finder).is_ready(index, ask_before(done))
+        and (old self).is_right_until(index.text, goal, done) {
+      succeeds and match result {
+        some(next) => @stops_at(index.text, goal, next)
+        none => @is_right_until(index.text, goal, task.task_end)
+          and finder.is_ready(index, ask_before(task.task_end))
+      }
+    }
+  }
 
-  for done, stretch in task.stretches {
-    invariant every i in done..task.stretches.size {
-      start_before(@passages, task.stretches[i].span.start)
+  spec var reached = done
+  for at, stretch in task.stretches {
+    invariant reached == if at == 0 { done } else { task.stretches[at - 1].span.end }
+    invariant start_before(@passages, reached) and finder.goal() == goal
+    invariant every index: Index {
+      if viewer_shows(index)
+          and start_in(task.stretches, index.text, goal, max(@first, done), task.task_end)
+          and (old finder).is_ready(index, ask_before(done))
+          and (old self).is_right_until(index.text, goal, done) {
+        @is_right_until(index.text, goal, reached) and finder.is_ready(index, ask_before(reached))
+      }
     }
 
+    spec reached = stretch.span.end
     if stretch.span.end <= @first { continue }
     if @add_stretch(stretch, edit finder) is some(next) { return next }
   }
@@ -106,13 +192,34 @@ fn Draft.add_task(edit self, task: Layout, edit finder: Finder) -> Position? {
 }
 
 fn Draft.add_stretch(edit self, stretch: Stretch, edit finder: Finder) -> Position? {
+  spec goal = (old finder).goal()
+
   proved require start_before(@passages, stretch.span.start) and @first < stretch.span.end
+  claim finder.goal() == goal
   claim every passage in @passages { (old @passages).has(passage) or passage.is_from(stretch) }
   claim if succeeds and result is some(next) { @is_full_before(next) }
+  claim every index: Index {
+    if is_true_of(index, stretch)
+        and (old finder).is_ready(index, ask_before(stretch.span.start))
+        and (old self).is_right_until(index.text, goal, stretch.span.start) {
+      succeeds and match result {
+        some(next) => @stops_at(index.text, goal, next)
+        none => @is_right_until(index.text, goal, stretch.span.end)
+          and finder.is_ready(index, ask_before(stretch.span.end))
+      }
+    }
+  }
 
   var from: Position = max(stretch.span.start, @first)
   while finder.next_passage(stretch, from) is some(passage) {
-    invariant start_before(@passages, from) and @first <= from
+    invariant start_before(@passages, from) and @first <= from and finder.goal() == goal
+    invariant every index: Index {
+      if is_true_of(index, stretch)
+          and (old finder).is_ready(index, ask_before(stretch.span.start))
+          and (old self).is_right_until(index.text, goal, stretch.span.start) {
+        @is_right_until(index.text, goal, from) and finder.is_ready(index, ask(stretch, from))
+      }
+    }
 
     // The token leads straight to a passage, so the last page is never an empty one.
     if @passages.size == @page_size { return Position(passage.start) }
@@ -120,5 +227,6 @@ fn Draft.add_stretch(edit self, stretch: Stretch, edit finder: Finder) -> Positi
     @passages.push(passage)
   }
 
+  proof first_match.none_is_left(goal, stretch, from)
   none
 }

@@ -111,7 +111,17 @@ pub fn Finder.next_passage(edit self, stretch: Stretch, from: Position) -> Passa
 }
 
 // Once a stretch has no more passages, the tasks that end by this position have none either.
-pub fn Finder.skip_to(self) -> Position { @possible.skip_to() }
+pub fn Finder.skip_to(self) -> Position {
+  claim every index: Index {
+    every done: Int {
+      if @is_ready(index, ask_before(done)) {
+        none_ends_before(index.text, @goal(), done, result + 1)
+      }
+    }
+  }
+
+  @possible.skip_to()
+}
 
 fn Finder.could_be_excluded(edit self, stretch: Stretch, span: Span) -> Bool {
   proved require stretch.span.holds(span)

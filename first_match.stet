@@ -2,7 +2,7 @@
 
 import ./contents { Contents }
 import ./goal { Goal }
-import ./layout { Position, Span, Stretch }
+import ./layout { Position, Span, Stretch, cover }
 import ./margins { ahead_is_the_same, back_is_the_same, reaches_ahead, reaches_back }
 import ./meaning { has_in_order, matches, sees_ahead, sees_back }
 
@@ -31,10 +31,61 @@ pub proof fn stays_in_stretch(text: Contents, stretch: Stretch, span: Span) {
   claim stretch.span.holds(span)
 }
 
-// Any range inside a stretch is unbroken.
-pub proof fn is_unbroken_inside(text: Contents, stretch: Stretch, span: Span) {
-  require stretch.is_in(text), stretch.span.holds(span)
-  claim text.is_unbroken(span.start, span.end)
+// If no more matches end in a stretch, no more start in it.
+pub proof fn none_is_left(goal: Goal, stretch: Stretch, from: Int) {
+  require stretch.span.start <= from
+  claim every text: Contents {
+    if stretch.is_in(text) and none_ends_before(text, goal, from, stretch.span.end + 1) {
+      none_starts_in(text, goal, from, stretch.span.end)
+    }
+  }
+}
+
+// Returns whether the manual has these stretches, and each match that starts in a range is in one.
+pub spec fn start_in(
+  stretches: [Stretch],
+  text: Contents,
+  goal: Goal,
+  from: Int,
+  until: Int,
+) -> Bool {
+  (every stretch in stretches { stretch.is_in(text) }) and every span: Span {
+    if from <= span.start < until and meets(text, goal, span) {
+      any stretch in stretches { stretch.span.holds(span) }
+    }
+  }
+}
+
+// The stretches from `position` on have all the matches that end after it.
+pub proof fn matches_are_in_stretches(
+  goal: Goal,
+  stretches: [Stretch],
+  from: Int,
+  position: Int,
+  until: Int,
+) {
+  require position < until
+  claim every text: Contents {
+    if cover(stretches, text, position, until)
+        and none_ends_before(text, goal, from, position + 1) {
+      start_in(stretches, text, goal, from, until)
+    }
+  } by {
+    prove every span: Span {
+      if from <= span.start < until and meets(text, goal, span) {
+        any stretch in stretches { stretch.span.holds(span) }
+      }
+    } by {
+      prove text.is_searchable(max(position, span.start))
+      prove every stretch in stretches {
+        if stretch.span.start <= max(position, span.start) < stretch.span.end {
+          stretch.span.holds(span)
+        }
+      } by {
+        stays_in_stretch(text, stretch, span)
+      }
+    }
+  }
 }
 
 // ---- Choices ----

@@ -3,9 +3,10 @@
 // A panic would end the viewer's process, so each index and sum has to be proved safe.
 must only panic explicitly
 
-import ./draft { Draft, are_in_order, is_safe_to_show, start_before }
+import ./contents { Contents, Index, viewer_shows }
+import ./draft { Draft, are_in_order, has_passage_at, is_safe_to_show, lists_all, start_before }
 import ./finder { Finder, Passage }
-import ./layout { Position }
+import ./layout { Position, end_of_manual }
 import ./matcher { run_through }
 import ./problem { Problem }
 import ./query { Query }
@@ -21,6 +22,11 @@ pub data Page {
   passages: List<Passage>,
   // It's there only if more passages follow.
   next: Token?,
+}
+
+pub spec fn Page.is_right(self, text: Contents, query: Query, token: Token?) -> Bool {
+  lists_all(@passages, text, query, token?.position else 0, @next?.position else end_of_manual)
+    and if @next is some(next) { has_passage_at(text, query, next.position) } else { true }
 }
 
 // Returns the first `page_size` passages that match the query, or with an earlier page's token, the
@@ -52,6 +58,12 @@ export fn search(manual: Manual, query: Query, page_size: Int, token: Token?) ->
   // A page is never overfull, and only the last one may be short.
   claim if succeeds {
     result.passages.size <= page_size and (result.next is none or result.passages.size == page_size)
+  }
+
+  // If the viewer answers truly, the page has just the tightest matches from the token's position
+  // up to the next one's, which is where another starts.
+  claim every index: Index {
+    if succeeds and viewer_shows(index) { result.is_right(index.text, query, token) }
   }
 
   // A read that fails is never passed over.
