@@ -4,7 +4,7 @@
 must only panic explicitly
 
 import ./contents { Contents, Index, viewer_shows }
-import ./draft { Draft, are_in_order, has_passage_at, is_safe_to_show, lists_all, start_before }
+import ./draft { Draft, are_in_order, has_passage_at, is_safe_to_show, lists_all }
 import ./finder { Finder, Passage }
 import ./layout { Position, end_of_manual }
 import ./matcher { run_through }
@@ -24,9 +24,23 @@ pub data Page {
   next: Token?,
 }
 
+// Returns the position at which the next page starts.
+pub spec fn Page.end(self) -> Int { @next?.position else end_of_manual }
+
+// Returns whether the passages rise in order, from the token's position up to the next page.
+pub spec fn Page.follows(self, token: Token?) -> Bool {
+  start = token?.position else 0
+  start <= @end()
+    and are_in_order(@passages)
+    and every passage in @passages { start <= passage.start < @end() }
+}
+
+// Returns whether the page has just the tightest matches from the token's position up to the next
+// page, which isn't empty.
 pub spec fn Page.is_right(self, text: Contents, query: Query, token: Token?) -> Bool {
-  lists_all(@passages, text, query, token?.position else 0, @next?.position else end_of_manual)
-    and if @next is some(next) { has_passage_at(text, query, next.position) } else { true }
+  @follows(token)
+    and lists_all(@passages, text, query, token?.position else 0, @end())
+    and (@next is none or has_passage_at(text, query, @end()))
 }
 
 // Returns the first `page_size` passages that match the query, or with an earlier page's token, the
@@ -45,23 +59,14 @@ export fn search(manual: Manual, query: Query, page_size: Int, token: Token?) ->
   }
 
   // The passages are in order, and none is given twice, on this page or on one that follows.
-  claim if succeeds {
-    are_in_order(result.passages)
-      and (every passage in result.passages { (token?.position else 0) <= passage.start })
-      and if result.next is some(next) {
-        start_before(result.passages, next.position)
-      } else {
-        true
-      }
-  }
+  claim if succeeds { result.follows(token) }
 
   // A page is never overfull, and only the last one may be short.
   claim if succeeds {
     result.passages.size <= page_size and (result.next is none or result.passages.size == page_size)
   }
 
-  // If the viewer answers truly, the page has just the tightest matches from the token's position
-  // up to the next one's, which is where another starts.
+  // If the viewer answers truly, the passages are exactly the query's tightest matches.
   claim every index: Index {
     if succeeds and viewer_shows(index) { result.is_right(index.text, query, token) }
   }

@@ -1,0 +1,107 @@
+// What follows, from the claims on `search`, about several calls of it.
+
+import ./contents { Contents }
+import ./draft { are_in_order, lists_all }
+import ./finder { Passage }
+import ./layout { Span, end_of_manual }
+import ./meaning { has_a_tightest, matches }
+import ./passages { Page }
+import ./query { Query }
+import ./token { Token }
+
+// Pages of any sizes add up to the passages that one page would have. Highlights aren't compared.
+pub proof fn pages_add_up(text: Contents, query: Query, pages: [Page], whole: Page) {
+  require whole.is_right(text, query, none) and whole.next is none
+  require are_fetched_in_turn(pages, text, query) and pages[pages.size - 1].next is none
+  claim are_alike(pages.flat_map(page => page.passages), whole.passages)
+
+  pages_join(text, query, pages)
+  only_one_list(text, query, pages.flat_map(page => page.passages), whole.passages, end_of_manual)
+}
+
+// Every match contains a passage of the whole list.
+pub proof fn no_match_is_missed(text: Contents, query: Query, whole: Page, span: Span) {
+  require whole.is_right(text, query, none) and whole.next is none
+  require matches(text, query, :possible, span)
+  claim any passage in whole.passages { span.start <= passage.start and passage.end <= span.end }
+
+  has_a_tightest(text, query, span)
+}
+
+// Returns whether each page is what `search` claims to give for the token of the page before it.
+spec fn are_fetched_in_turn(pages: [Page], text: Contents, query: Query) -> Bool {
+  pages.size >= 1 and pages[0].is_right(text, query, none) and every i in 1..pages.size {
+    pages[i - 1].next is not none and pages[i].is_right(text, query, pages[i - 1].next)
+  }
+}
+
+spec fn are_alike(some_passages: [Passage], others: [Passage]) -> Bool {
+  some_passages.size == others.size
+    and every i in 0..others.size { is_like(some_passages[i], others[i]) }
+}
+
+spec fn is_like(passage: Passage, other: Passage) -> Bool {
+  passage.task == other.task
+    and passage.start == other.start
+    and passage.end == other.end
+    and passage.is_uncertain == other.is_uncertain
+}
+
+spec fn is_the_list(passages: [Passage], text: Contents, query: Query, until: Int) -> Bool {
+  lists_all(passages, text, query, 0, until)
+    and are_in_order(passages)
+    and every passage in passages { passage.start < until }
+}
+
+proof fn pages_join(text: Contents, query: Query, pages: [Page]) {
+  require are_fetched_in_turn(pages, text, query)
+  decreases pages.size
+  claim is_the_list(pages.flat_map(page => page.passages), text, query, pages[pages.size - 1].end())
+
+  last = pages[pages.size - 1]
+  earlier = pages[..pages.size - 1]
+  prove pages.flat_map(page => page.passages)
+    == earlier.flat_map(page => page.passages) + last.passages
+  if pages.size > 1 {
+    pages_join(text, query, earlier)
+    page_extends(
+      text,
+      query,
+      earlier.flat_map(page => page.passages),
+      pages[pages.size - 2].next,
+      last,
+    )
+  }
+}
+
+proof fn page_extends(text: Contents, query: Query, earlier: [Passage], token: Token?, page: Page) {
+  require is_the_list(earlier, text, query, token?.position else 0),
+    page.is_right(text, query, token)
+  claim is_the_list(earlier + page.passages, text, query, page.end())
+}
+
+proof fn only_one_list(text: Contents, query: Query, one: [Passage], other: [Passage], until: Int) {
+  require is_the_list(one, text, query, until), is_the_list(other, text, query, until)
+  decreases one.size
+  claim are_alike(one, other)
+
+  if one.last() is some(last) { has_its_like(text, query, other, until, last) }
+  if other.last() is some(last) { has_its_like(text, query, one, until, last) }
+  if one.last() is some(last) and other.last() is some(other_last) {
+    prove is_like(last, other_last)
+    only_one_list(text, query, one[..one.size - 1], other[..other.size - 1], last.start)
+  }
+}
+
+proof fn has_its_like(
+  text: Contents,
+  query: Query,
+  passages: [Passage],
+  until: Int,
+  passage: Passage,
+) {
+  require is_the_list(passages, text, query, until),
+    passage.is_right(text, query),
+    passage.start < until
+  claim any other in passages { is_like(passage, other) }
+}
