@@ -7,7 +7,8 @@ import ./goal { Goal }
 import ./layout { Position, Span, Stretch }
 import ./matcher { Ask, Matcher, ask, ask_before, is_true_of, run_through }
 import ./meaning { is_in_doubt, is_tightest, matches }
-import ./query { Query }
+import ./problem { Problem }
+import ./query { Query, is_well_formed }
 import ./viewer { Manual, every_read_worked }
 
 // A match that has no smaller match inside it.
@@ -67,6 +68,7 @@ spec fn is_ready_if_there(matcher: Matcher?, index: Index, question: Ask) -> Boo
 
 // Checks a query and prepares to search for it. This doesn't call the viewer.
 pub fn Finder.new(manual: Manual, query: Query) -> Finder {
+  claim if is_well_formed(query) { succeeds or fails Problem.query_too_deep }
   claim if succeeds {
     result.goal().query == query and every index: Index { result.is_ready(index, ask_before(0)) }
   }

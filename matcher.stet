@@ -17,7 +17,7 @@ import ./layout { Position, Span, Stretch, end_of_manual }
 import ./margins { reaches_back }
 import ./meaning { is_tightest }
 import ./problem { Problem }
-import ./query { Exclusion, Group, Query, max_query_depth }
+import ./query { Exclusion, Group, Query, are_well_formed, is_well_formed, max_query_depth }
 import ./viewer { Manual, every_read_worked }
 import ./word_cursor { WordCursor }
 
@@ -156,6 +156,7 @@ pub spec fn run_through(highlights: [Int], start: Int, end: Int) -> Bool {
 
 // Checks a query and prepares to search for it. This doesn't call the viewer.
 pub fn Matcher.new(manual: Manual, query: Query, standard: Standard) -> Matcher {
+  claim if is_well_formed(query) { succeeds or fails Problem.query_too_deep }
   claim if succeeds { result.is_new_for(Goal { query, standard }) }
 
   compile(manual, query, standard) catch TooDeep(_) { fail Problem.query_too_deep }
@@ -163,6 +164,7 @@ pub fn Matcher.new(manual: Manual, query: Query, standard: Standard) -> Matcher 
 
 fn compile(manual: Manual, query: Query, standard: Standard) -> Matcher {
   max_depth max_query_depth
+  claim if is_well_formed(query) { succeeds or fails TooDeep }
   claim if succeeds { result.is_new_for(Goal { query, standard }) }
 
   goal: ProofOnly<Goal> = proof_only(Goal { query, standard })
@@ -194,6 +196,7 @@ fn compile_word(manual: Manual, word: Int, standard: Standard) -> Matcher {
 }
 
 fn compile_choices(manual: Manual, queries: List<Query>, standard: Standard) -> Choices {
+  claim if are_well_formed(queries) { succeeds or fails TooDeep }
   claim if succeeds {
     result.goal == Goal { query: :any_of(queries), standard } and are_new(result.choices)
   }
@@ -207,6 +210,7 @@ fn compile_choices(manual: Manual, queries: List<Query>, standard: Standard) -> 
 fn compile_group(manual: Manual, group: Group, standard: Standard, goal: ProofOnly<Goal>) -> Parts {
   proved require goal.standard == standard
   proved require goal.query == :near(group) or goal.query == :in_order(group)
+  claim if is_well_formed(goal.query) { succeeds or fails TooDeep }
   claim if succeeds { result.goal == goal and are_new(result.parts) }
 
   if group.max_words < 1 { fail Problem.bad_max_words }
@@ -214,6 +218,7 @@ fn compile_group(manual: Manual, group: Group, standard: Standard, goal: ProofOn
 }
 
 fn compile_exclusion(manual: Manual, exclusion: Exclusion, standard: Standard) -> Filter {
+  claim if is_well_formed(:without(exclusion)) { succeeds or fails TooDeep }
   claim if succeeds {
     result.goal == Goal { query: :without(exclusion), standard }
       and result.looked == no_question()
@@ -236,6 +241,7 @@ fn compile_exclusion(manual: Manual, exclusion: Exclusion, standard: Standard) -
 }
 
 fn compile_each(manual: Manual, queries: [Query], standard: Standard) -> List<Matcher> {
+  claim if are_well_formed(queries) { succeeds or fails TooDeep }
   claim if succeeds {
     1 <= result.size == queries.size
       and every i in 0..queries.size { result[i].is_new_for(Goal { query: queries[i], standard }) }

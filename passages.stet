@@ -9,7 +9,7 @@ import ./finder { Finder, Passage }
 import ./layout { Position, end_of_manual }
 import ./matcher { run_through }
 import ./problem { Problem }
-import ./query { Query }
+import ./query { Query, is_well_formed }
 import ./token { Fingerprint, Token }
 import ./viewer { Manual, Viewer, every_read_worked }
 import ./word_cursor { WordCursor }
@@ -43,6 +43,13 @@ pub spec fn Page.is_right(self, text: Contents, query: Query, token: Token?) -> 
     and (@next is none or has_passage_at(text, query, @end()))
 }
 
+// Returns whether the token, if there is one, is for this query and the viewer's revision.
+spec fn is_current(token: Token?, query: Query) -> Bool {
+  every Viewer.revision(_) returned revision {
+    if token is some(given) { Fingerprint(revision, query).accepts(given) }
+  }
+}
+
 // Returns the first `page_size` passages that match the query, or with an earlier page's token, the
 // ones that follow that page. The size may differ from page to page.
 export fn search(manual: Manual, query: Query, page_size: Int, token: Token?) -> Page
@@ -70,6 +77,19 @@ export fn search(manual: Manual, query: Query, page_size: Int, token: Token?) ->
   claim every index: Index {
     if succeeds and viewer_shows(index) { result.is_right(index.text, query, token) }
   }
+
+  // A good request is only refused if its query is too deep.
+  claim every index: Index {
+    if viewer_shows(index)
+        and is_well_formed(query)
+        and page_size >= 1
+        and is_current(token, query) {
+      succeeds or fails Problem.query_too_deep
+    }
+  }
+
+  // Only this search's tokens are taken, and the one that it gives is such a token.
+  claim if succeeds { is_current(token, query) and is_current(result.next, query) }
 
   // A read that fails is never passed over.
   claim if succeeds { every_read_worked() }

@@ -31,3 +31,20 @@ pub data Exclusion {
   // How many words to look at on each side, as far as the task's ends or any inapplicable text.
   margin: Int,
 }
+
+// Returns whether a query has no empty list and no bad number. It may still be too deep.
+pub spec fn is_well_formed(query: Query) -> Bool {
+  match query {
+    :word(_) => true
+    :phrase(words) => not words.is_empty()
+    :any_of(choices) => are_well_formed(choices)
+    :near(group) | :in_order(group) => group.max_words >= 1 and are_well_formed(group.parts)
+    :without(exclusion) => exclusion.margin >= 0
+      and are_well_formed(exclusion.wanted)
+      and are_well_formed(exclusion.unwanted)
+  }
+}
+
+pub spec fn are_well_formed(queries: [Query]) -> Bool {
+  not queries.is_empty() and every query in queries { is_well_formed(query) }
+}

@@ -28,6 +28,11 @@ pub fn Fingerprint.token_at(self, position: Int) -> Token {
   Token { position, check: mix(@hash, position) }
 }
 
+// Returns whether this search could have given the token.
+pub spec fn Fingerprint.accepts(self, token: Token) -> Bool {
+  token.position >= 0 and token == @token_at(token.position)
+}
+
 // Returns where a token says to continue, if it's one of this search's.
 pub fn Fingerprint.position_of(self, token: Token) -> Position {
   if token.position < 0 or token != @token_at(token.position) { fail Problem.stale_token }
