@@ -1,13 +1,14 @@
 // Searches random manuals for random queries. There are few words, so that matches often overlap.
 
 import random { Rng }
-import ./fake_viewer { FakeViewer, Word, manual, parse_manual, positions, word_id }
+import ./contents { Contents, Index, viewer_shows }
+import ./fake_viewer { FakeCursor, FakeViewer, Word, manual, parse_manual, positions, word_id }
 import ./finder { Passage }
 import ./passages { search }
 import ./plain_highlights { Pick, tightest_picks }
 import ./plain_search { Range, all_matches, tightest_matches, uncertain_sections }
 import ./query { Exclusion, Group, Query }
-import ./viewer { Applicability, Viewer }
+import ./viewer { Applicability, Cursor, Section, Task, Viewer }
 
 with Viewer = FakeViewer {}
 
@@ -180,4 +181,46 @@ test "however uncertain text turns out, no match was hidden and no unflagged one
       expect passages.all(passage => passage.is_uncertain or matches.has(range_of(passage)))
     }
   })
+}
+
+spec fn contents_of(words: [Word]) -> Contents {
+  Contents {
+    words: words.map(here => contents.Word {
+      ids: [word_id(here.text)],
+      task: here.task.map(id => Task {
+        id,
+        start: words.find_where(word => word.task == id) else 0,
+        end: (words.find_last_where(word => word.task == id) else 0) + 1,
+      }),
+      section: Section {
+        end: words.count(word => word.section <= here.section),
+        applicability: here.applicability,
+      },
+    }),
+  }
+}
+
+spec fn index_of(words: [Word], cursors: [FakeCursor]) -> Index {
+  var words_by_cursor = SpecMap<Cursor, Int>()
+  for cursor in cursors {
+    words_by_cursor = words_by_cursor.with_entry(cursor.handle, cursor.word)
+  }
+
+  Index { text: contents_of(words), cursors: words_by_cursor }
+}
+
+// Makes one random search, and returns its manual and the cursors that it opened.
+fn search_at_random(seed: u64) -> (List<Word>, List<FakeCursor>) {
+  tested claim succeeds and viewer_shows(index_of(result.0, result.1))
+
+  var rng = random.new(seed)
+  Viewer.words = random_manual(edit rng)
+  Viewer.cursors = []
+  _ = search_all(random_query(edit rng, 1 + rng.below(4)))
+  (copy Viewer.words, copy Viewer.cursors)
+}
+
+// If no viewer could meet the condition of the proofs, they would say nothing.
+test "an honest viewer answers truly, as the proofs assume" (seed: u64) {
+  expect search_at_random(seed) succeeds
 }
