@@ -68,7 +68,7 @@ spec fn is_ready_if_there(matcher: Matcher?, index: Index, question: Ask) -> Boo
 
 // Checks a query and prepares to search for it. This doesn't call the viewer.
 pub fn Finder.new(manual: Manual, query: Query) -> Finder {
-  claim if is_well_formed(query) { succeeds or fails Problem.query_too_deep }
+  claim if is_well_formed(query) { succeeds or fails Problem.query_too_deep } else { fails }
   claim if succeeds {
     result.goal().query == query and every index: Index { result.is_ready(index, ask_before(0)) }
   }

@@ -156,7 +156,7 @@ pub spec fn run_through(highlights: [Int], start: Int, end: Int) -> Bool {
 
 // Checks a query and prepares to search for it. This doesn't call the viewer.
 pub fn Matcher.new(manual: Manual, query: Query, standard: Standard) -> Matcher {
-  claim if is_well_formed(query) { succeeds or fails Problem.query_too_deep }
+  claim if is_well_formed(query) { succeeds or fails Problem.query_too_deep } else { fails }
   claim if succeeds { result.is_new_for(Goal { query, standard }) }
 
   compile(manual, query, standard) catch TooDeep(_) { fail Problem.query_too_deep }
@@ -164,7 +164,7 @@ pub fn Matcher.new(manual: Manual, query: Query, standard: Standard) -> Matcher 
 
 fn compile(manual: Manual, query: Query, standard: Standard) -> Matcher {
   max_depth max_query_depth
-  claim if is_well_formed(query) { succeeds or fails TooDeep }
+  claim if is_well_formed(query) { succeeds or fails TooDeep } else { fails }
   claim if succeeds { result.is_new_for(Goal { query, standard }) }
 
   goal: ProofOnly<Goal> = proof_only(Goal { query, standard })
@@ -196,7 +196,7 @@ fn compile_word(manual: Manual, word: Int, standard: Standard) -> Matcher {
 }
 
 fn compile_choices(manual: Manual, queries: List<Query>, standard: Standard) -> Choices {
-  claim if are_well_formed(queries) { succeeds or fails TooDeep }
+  claim if are_well_formed(queries) { succeeds or fails TooDeep } else { fails }
   claim if succeeds {
     result.goal == Goal { query: :any_of(queries), standard } and are_new(result.choices)
   }
@@ -210,7 +210,7 @@ fn compile_choices(manual: Manual, queries: List<Query>, standard: Standard) -> 
 fn compile_group(manual: Manual, group: Group, standard: Standard, goal: ProofOnly<Goal>) -> Parts {
   proved require goal.standard == standard
   proved require goal.query == :near(group) or goal.query == :in_order(group)
-  claim if is_well_formed(goal.query) { succeeds or fails TooDeep }
+  claim if is_well_formed(goal.query) { succeeds or fails TooDeep } else { fails }
   claim if succeeds { result.goal == goal and are_new(result.parts) }
 
   if group.max_words < 1 { fail Problem.bad_max_words }
@@ -218,7 +218,7 @@ fn compile_group(manual: Manual, group: Group, standard: Standard, goal: ProofOn
 }
 
 fn compile_exclusion(manual: Manual, exclusion: Exclusion, standard: Standard) -> Filter {
-  claim if is_well_formed(:without(exclusion)) { succeeds or fails TooDeep }
+  claim if is_well_formed(:without(exclusion)) { succeeds or fails TooDeep } else { fails }
   claim if succeeds {
     result.goal == Goal { query: :without(exclusion), standard }
       and result.looked == no_question()
@@ -241,7 +241,7 @@ fn compile_exclusion(manual: Manual, exclusion: Exclusion, standard: Standard) -
 }
 
 fn compile_each(manual: Manual, queries: [Query], standard: Standard) -> List<Matcher> {
-  claim if are_well_formed(queries) { succeeds or fails TooDeep }
+  claim if are_well_formed(queries) { succeeds or fails TooDeep } else { fails }
   claim if succeeds {
     1 <= result.size == queries.size
       and every i in 0..queries.size { result[i].is_new_for(Goal { query: queries[i], standard }) }

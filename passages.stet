@@ -88,8 +88,13 @@ export fn search(manual: Manual, query: Query, page_size: Int, token: Token?) ->
     }
   }
 
+  // A bad request is always refused.
+  claim if succeeds { is_well_formed(query) and page_size >= 1 }
+
   // Only this search's tokens are taken, and the one that it gives is such a token.
-  claim if succeeds { is_current(token, query) and is_current(result.next, query) }
+  claim if succeeds {
+    Viewer.revision returned _ and is_current(token, query) and is_current(result.next, query)
+  }
 
   // A read that fails is never passed over.
   claim if succeeds { every_read_worked() }
