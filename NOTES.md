@@ -13,6 +13,8 @@
 5. Fetching in pages gives exactly the list that I'd get all at once.
 6. If the index can't be read, I get an error, and never a list with something missing.
 7. The viewer's cursors are only moved forward, and each one that's opened is closed.
+8. Passages come in the manual's order, each just once, and their highlights lie inside them.
+9. A search ends, whatever the viewer answers.
 
 ## Other rules
 - An exclusion's margin stops at inapplicable text, as nearness does, so a word on the far side excludes nothing.

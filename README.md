@@ -75,17 +75,39 @@ bool print_torque_limits(void *manual, int64_t part, int64_t torque, int64_t lim
 On a generated manual of 20 million words, finding all 530 places where a rare word is near the commonest took under 1 ms, and finding 1.6 million passages for two common words took 0.4 s.
 
 ## What's proved
-These hold for every query and every page, whatever the viewer answers:
+The main claims are on `search`, in passages.stet.
+
+**Whatever the viewer answers,** these hold for every query and every page:
 - Each passage lies inside a task that the viewer gave, and has that task's id.
 - The viewer said of each word in a passage that it applies, or else that it's uncertain, and then the passage is flagged.
+- Highlights lie inside their passage, rise in order, and include its first and last words. Collecting them always finds the match's parts.
+- Passages rise in order, from the token's position up to the next token's, so none is given twice.
 - A page has no more passages than were asked for, and one with a token has exactly that many.
+- If a read fails, so does the search. An empty list, a bad number or a bad page size is refused.
+- A cursor is only asked for a position past its last answer, and isn't asked again once it has no more.
+- Collecting a page comes to an end, as long as your functions return.
 - No index is out of range, and no arithmetic overflows.
 
+**If the viewer answers truly,** so do these:
+- Each passage is a match, and contains no smaller one. A page has every such match up to its token, and a token is given only if another follows.
+- A passage is flagged just if it has uncertain text, or such text could exclude it by the rules in NOTES.md.
+- Every match contains a passage of the whole list.
+- Pages of any sizes add up to the whole list, with the same tasks, positions and flags. That their highlights are the same is only tested.
+- A good request is never refused, unless as too deep. That this takes more than 100 levels is only tested.
+
+meaning.stet defines a match, and contents.stet a true answer. In short, all of the answers describe one unchanging manual, no read fails, and one search's cursors on different words have different handles. Nothing proves that your viewer does that.
+
 ## What's only tested
-- That the passages are exactly the tightest matches, with the right highlights. Random nested queries are compared with a plain search that tries every range of words.
-- That uncertain text never hides a match, and that a passage it could exclude is flagged. The tests settle the uncertain sections in every possible way.
-- That pages of any sizes add up to the whole list, and that another search's token is refused.
-- That cursors only move forward and are all closed, that a failed read fails the search, and that a search ends.
+- Which words are highlighted between a passage's first and last, including which of two tied choices is used. Random searches are compared with a plain way to choose them, on manuals of up to hundreds of words.
+- That meaning.stet says what's intended. Random nested queries are compared with a separate plain search, which tries every range of words.
+- That however uncertain text turns out, no match was hidden and no unflagged passage is wrong. The tests settle the uncertain sections in every possible way.
+- That a viewer can answer truly. The tests' own does.
+- That a search jumps, over tasks and inside them. The tests count its reads for each kind of query.
+- That a token is refused if it's damaged, or from another query or revision. It's proved that its check is always compared, but that's a 64-bit hash, so two searches could share one.
+- That each cursor is closed once, even if the search fails.
+- That checking a query and freeing its cursors come to an end.
 - The C side: the demo, the large manual, threads and stack size, in test/.
 
-One thing is checked at run time and not proved: that the parts of a match are still at hand when its highlights are collected. If they weren't, the call would abort.
+## What's checked at run time
+- A task that's empty or out of order, a section that ends too soon, or a cursor that stops short is returned as a problem. Other false answers, such as a cursor that skips a position, aren't noticed.
+- Running out of stack or memory aborts the call, as described above.
