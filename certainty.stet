@@ -4,7 +4,7 @@ import ./contents { Contents }
 import ./goal { weight }
 import ./layout { Span, Stretch, end_of_manual }
 import ./matcher { Standard }
-import ./meaning { has_in_order, matches, sees_ahead, sees_back }
+import ./meaning { has_in_order, matches }
 import ./query { Query }
 
 pub spec fn has_an_exclusion(query: Query) -> Bool {
@@ -100,17 +100,6 @@ proof fn possible_is_certain(text: Contents, query: Query, stretch: Stretch) {
   if query is :without(exclusion) {
     possible_is_certain(text, :any_of(exclusion.wanted), stretch)
     possible_is_certain(text, :any_of(exclusion.unwanted), stretch)
-    prove every span: Span {
-      every other: Span {
-        if stretch.span.holds(span)
-            and sees_back(text, :certain, exclusion.margin, span.start, other.start)
-            and sees_ahead(text, :certain, exclusion.margin, span.end, other.end) {
-          stretch.span.holds(other)
-            and sees_back(text, :possible, exclusion.margin, span.start, other.start)
-            and sees_ahead(text, :possible, exclusion.margin, span.end, other.end)
-        }
-      }
-    }
   }
 }
 

@@ -24,13 +24,6 @@ pub spec fn none_starts_in(text: Contents, goal: Goal, from: Int, until: Int) ->
   }
 }
 
-// A match that has a word in a stretch is all inside it.
-pub proof fn stays_in_stretch(text: Contents, stretch: Stretch, span: Span) {
-  require stretch.is_in(text), text.is_unbroken(span.start, span.end)
-  require span.start < stretch.span.end and stretch.span.start < span.end
-  claim stretch.span.holds(span)
-}
-
 // If no more matches end in a stretch, no more start in it.
 pub proof fn none_is_left(goal: Goal, stretch: Stretch, from: Int) {
   require stretch.span.start <= from
@@ -69,21 +62,6 @@ pub proof fn matches_are_in_stretches(
     if cover(stretches, text, position, until)
         and none_ends_before(text, goal, from, position + 1) {
       start_in(stretches, text, goal, from, until)
-    }
-  } by {
-    prove every span: Span {
-      if from <= span.start < until and meets(text, goal, span) {
-        any stretch in stretches { stretch.span.holds(span) }
-      }
-    } by {
-      prove text.is_searchable(max(position, span.start))
-      prove every stretch in stretches {
-        if stretch.span.start <= max(position, span.start) < stretch.span.end {
-          stretch.span.holds(span)
-        }
-      } by {
-        stays_in_stretch(text, stretch, span)
-      }
     }
   }
 }
@@ -178,16 +156,7 @@ pub proof fn next_part_follows(goal: Goal, done: Int, start: Int, end: Int, span
     if has_parts(text, goal, done, start, end) and meets(text, goal.part_at(done), span) {
       has_parts(text, goal, done + 1, start, span.end)
     }
-  } by {
-    if has_parts(text, goal, done, start, end) {
-      fits_in_more(text, goal, done, start, end, span.start)
-    }
   }
-}
-
-proof fn fits_in_more(text: Contents, goal: Goal, count: Int, start: Int, end: Int, later: Int) {
-  require has_parts(text, goal, count, start, end), end <= later
-  claim has_parts(text, goal, count, start, later)
 }
 
 // If the parts so far can't end before `end`, the next has to be sought from there.
@@ -221,16 +190,7 @@ proof fn has_fewer_parts(text: Contents, goal: Goal, count: Int, fewer: Int, sta
   decreases count
   claim if has_parts(text, goal, count, start, end) { has_parts(text, goal, fewer, start, end) }
 
-  if fewer < count {
-    has_fewer_parts(text, goal, count - 1, fewer, start, end)
-    prove every last: Span {
-      if last.end <= end and has_parts(text, goal, count - 1, start, last.start) {
-        has_parts(text, goal, count - 1, start, end)
-      }
-    } by {
-      fits_in_more(text, goal, count - 1, start, last.start, end)
-    }
-  }
+  if fewer < count { has_fewer_parts(text, goal, count - 1, fewer, start, end) }
 }
 
 // A short enough range with all of the parts in order is a match.
@@ -275,7 +235,6 @@ proof fn phrase_is_in_order(
       == every i in 0..count { text.has(words[i], start + i) }
   }
 
-  unfold has_in_order(text, goal.parts(), count, goal.standard, start, end)
   if count > 0 {
     prove every last: Span {
       if has_parts(text, goal, count - 1, start, last.start) { count - 1 <= last.start - start }
@@ -327,7 +286,10 @@ pub proof fn a_clear_window_will_do(goal: Goal, stretch: Stretch, span: Span, wi
         window.holds(other)
       }
     } by {
+      // The window starts where the margin before the match does.
       back_is_the_same(text, stretch, goal.standard, goal.margin(), span.start, other.start)
+
+      // It ends where the margin after the match does.
       ahead_is_the_same(text, stretch, goal.standard, goal.margin(), span.end, other.end)
     }
   }
@@ -354,15 +316,6 @@ pub proof fn excludes_all_in_reach(
         and meets(text, goal.unwanted(), unwanted) {
       none_starts_in(text, goal, from, until)
     }
-  } by {
-    prove every span: Span {
-      if meets(text, goal, span) and from <= span.start { until <= span.start }
-    } by {
-      stays_in_stretch(text, stretch, span)
-      prove meets(text, goal.wanted(), span)
-      back_is_the_same(text, stretch, goal.standard, goal.margin(), span.start, unwanted.start)
-      ahead_is_the_same(text, stretch, goal.standard, goal.margin(), span.end, unwanted.end)
-    }
   }
 }
 
@@ -384,8 +337,6 @@ pub proof fn windows_move_forward(goal: Goal, stretch: Stretch, span: Span, wind
     prove not reaches_back(stretch, goal.standard, goal.margin(), span.start, window.start - 1)
     prove every start in span.start..stretch.span.end {
       not sees_back(text, goal.standard, goal.margin(), start, window.start - 1)
-    } by {
-      back_is_the_same(text, stretch, goal.standard, goal.margin(), start, window.start - 1)
     }
   }
 
@@ -395,7 +346,5 @@ pub proof fn windows_move_forward(goal: Goal, stretch: Stretch, span: Span, wind
         at <= window.start
       }
     }
-  } by {
-    back_is_the_same(text, stretch, goal.standard, goal.margin(), span.start, at - 1)
   }
 }

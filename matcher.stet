@@ -591,7 +591,6 @@ fn Filter.find(edit self, stretch: Stretch, from: Position) -> Outcome {
     }
   }
 
-  proof parts_weigh_less(@goal)
   var earliest = from
   loop {
     decreases stretch.span.end - earliest

@@ -106,8 +106,4 @@ pub proof fn has_a_tightest(text: Contents, query: Query, span: Span) {
   } by {
     has_a_tightest(text, query, inner)
   }
-
-  prove is_tightest(text, query, span) or any inner: Span {
-    span.holds(inner) and inner != span and matches(text, query, :possible, inner)
-  }
 }

@@ -58,26 +58,8 @@ proof fn pages_join(text: Contents, query: Query, pages: [Page]) {
   decreases pages.size
   claim is_the_list(pages.flat_map(page => page.passages), text, query, pages[pages.size - 1].end())
 
-  last = pages[pages.size - 1]
   earlier = pages[..pages.size - 1]
-  prove pages.flat_map(page => page.passages)
-    == earlier.flat_map(page => page.passages) + last.passages
-  if pages.size > 1 {
-    pages_join(text, query, earlier)
-    page_extends(
-      text,
-      query,
-      earlier.flat_map(page => page.passages),
-      pages[pages.size - 2].next,
-      last,
-    )
-  }
-}
-
-proof fn page_extends(text: Contents, query: Query, earlier: [Passage], token: Token?, page: Page) {
-  require is_the_list(earlier, text, query, token?.position else 0),
-    page.is_right(text, query, token)
-  claim is_the_list(earlier + page.passages, text, query, page.end())
+  if pages.size > 1 { pages_join(text, query, earlier) }
 }
 
 proof fn only_one_list(text: Contents, query: Query, one: [Passage], other: [Passage], until: Int) {
@@ -86,9 +68,10 @@ proof fn only_one_list(text: Contents, query: Query, one: [Passage], other: [Pas
   claim are_alike(one, other)
 
   if one.last() is some(last) { has_its_like(text, query, other, until, last) }
+
+  // Each list has the other's last passage, so they end with the same one.
   if other.last() is some(last) { has_its_like(text, query, one, until, last) }
   if one.last() is some(last) and other.last() is some(other_last) {
-    prove is_like(last, other_last)
     only_one_list(text, query, one[..one.size - 1], other[..other.size - 1], last.start)
   }
 }
