@@ -66,6 +66,19 @@ test "tasks that lack one of the words are jumped over" {
   expect Viewer.next_task.calls.size == 2 and Viewer.advance.calls.size == 3
 }
 
+test "tasks that lack a rare word are jumped over, even if a part before it never matches there" {
+  common = each(phrase("torque limit"), without(word("torque"), word("x"), 1))
+  query = each(near(9, [common, word("nut")]), in_order(9, [common, word("nut")]))
+  filler = "torque x limit | ".repeat(100)
+  expect found("{filler} torque limit nut", query).size == 1
+  expect Viewer.next_task.calls.size == 2
+}
+
+test "tasks that lack a word are jumped over, even if each is an inapplicable section" {
+  expect found("{"[ x ] | ".repeat(100)} nut", word("nut")) == ["101@100 NUT"]
+  expect Viewer.next_task.calls.size == 2
+}
+
 test "inapplicable text is jumped over" {
   expect found("[ {"nut | ".repeat(100)} ] nut", word("nut")) == ["101@100 NUT"]
   expect Viewer.next_task.calls.size == 2 and Viewer.advance.calls.size == 2

@@ -174,6 +174,20 @@ static void test_order_jumps(const char *name, const passages_Query *query, int 
   passages_drop_Page(&page);
 }
 
+// The phrase's words are in nearly every task, but seldom together. Even if it's listed first, it
+// should only be sought in the tasks that have the rare word.
+static void test_either_order_jumps(void) {
+  passages_Query phrase = PHRASE(0, 1, 2, 3), rare = WORD(4000);
+  View rare_first = {0}, phrase_first = {0};
+  passages_Page one = timed_search("a rare word near a phrase", &rare_first, &(passages_Query)NEAR(500, rare, phrase));
+  passages_Page other =
+      timed_search("a phrase near a rare word", &phrase_first, &(passages_Query)NEAR(500, phrase, rare));
+  CHECK(one.passages.size > 0 && other.passages.size == one.passages.size);
+  CHECK(phrase_first.reads <= 3 * rare_first.reads);
+  passages_drop_Page(&one);
+  passages_drop_Page(&other);
+}
+
 typedef struct {
   const passages_Page *whole;
   int64_t page_size, offset;
@@ -255,6 +269,7 @@ int main(void) {
   test_against_a_scan("two words anywhere in a task", 300, 301, INT64_MAX, 200000);
   test_order_jumps("a phrase that ends in a rare word", &(passages_Query)PHRASE(0, 4000), 4000);
   test_order_jumps("a common word before a rare one", &(passages_Query)IN_ORDER(10, WORD(0), WORD(4000)), 4000);
+  test_either_order_jumps();
   test_pages_on_several_threads();
   test_each_read_failing();
   test_deepest_query_on_a_small_stack();
