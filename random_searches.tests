@@ -153,6 +153,31 @@ test "a long manual gives the plain picks, whole or in pages" (seed: u64) {
   }
 }
 
+// Returns whether the text has the words that a match needs, however they're placed.
+fn has_needed_words(text: [Word], query: Query) -> Bool {
+  match query {
+    :word(id) => text.any(word => word_id(word.text) == id)
+    :phrase(ids) => ids.all(id => has_needed_words(text, :word(id)))
+    :any_of(choices) => choices.any(choice => has_needed_words(text, choice))
+    :near(group) | :in_order(group) => group.parts.all(part => has_needed_words(text, part))
+    :without(exclusion) => has_needed_words(text, :any_of(exclusion.wanted))
+  }
+}
+
+test "after each task, a search jumps until it has met the words that a match needs" (seed: u64) {
+  for_random_searches(seed, (words, query) => {
+    earlier_reads = Viewer.next_task.calls.size
+    _ = search_all(query)
+    tasks = Viewer.next_task.calls[earlier_reads..].filter_map(call => {
+      if call.result is some(:task(task)) { task } else { none }
+    })
+
+    for i in 1..tasks.size {
+      expect has_needed_words(words[tasks[i - 1].end..tasks[i].end], query)
+    }
+  })
+}
+
 // Returns each manual that this one could turn out to be, once its uncertain sections are settled.
 fn settled_manuals(words: [Word]) -> List<List<Word>> {
   var manuals: List<List<Word>> = [copy words]
