@@ -70,6 +70,7 @@ bool print_torque_limits(void *manual, int64_t part, int64_t torque, int64_t lim
 - The library keeps nothing between calls, so threads may search at once if your functions allow it. A token is refused with another query or revision.
 - Leave a call 1 MB of stack if you can, though the tests run the deepest query in 256 KB.
 - Queries nest up to 100 levels. A deeper one, an empty list, a bad number or an unreadable index is returned as a problem. A `kind` that doesn't exist, a query that contains itself or overflows the stack, or running out of memory aborts the process, unless the call is inside `passages_TRY`.
+- After each task, a search jumps to where it has met all the words that a match needs, so the order of a query's parts matters little. Inside a task, a part that's listed first may be scanned to the task's end.
 - Each page starts by reading its first task's sections, and may scan to the end of its last task. So small pages are cheap as long as tasks aren't huge.
 
 On a generated manual of 20 million words, finding all 530 places where a rare word is near the commonest took under 1 ms, and finding 1.6 million passages for two common words took 0.4 s.
@@ -102,7 +103,7 @@ meaning.stet defines a match, and contents.stet a true answer. In short, all of 
 - That meaning.stet says what's intended. Random nested queries are compared with a separate plain search, which tries every range of words.
 - That however uncertain text turns out, no match was hidden and no unflagged passage is wrong. The tests settle the uncertain sections in every possible way.
 - That a viewer can answer truly. The tests' own does.
-- That a search jumps, over tasks and inside them. The tests count its reads for each kind of query.
+- That a search jumps, over tasks and inside them. The tests count its reads for each kind of query, and check which tasks random searches read.
 - That a token is refused if it's damaged, or from another query or revision. It's proved that its check is always compared, but that's a 64-bit hash, so two searches could share one.
 - That each cursor is closed once, even if the search fails.
 - That checking a query and freeing its cursors come to an end.

@@ -139,7 +139,7 @@ pub fn Draft.fill(edit self, manual: Manual, edit finder: Finder) -> Position? {
     )
     if @add_task(task, proof_only(last_task_end), edit finder) is some(next) { return next }
     last_task_end = task.task_end
-    position = max(task.resume_at, finder.skip_to())
+    position = max(task.resume_at, finder.skip(task.task_end))
   }
 
   none

@@ -1,7 +1,7 @@
 // Turns a query's tightest matches into passages, and decides which of them are uncertain.
 
 import ./certainty { has_an_exclusion }
-import ./contents { Contents, Index }
+import ./contents { Contents, Index, viewer_shows }
 import ./first_match { none_ends_before }
 import ./goal { Goal }
 import ./layout { Position, Span, Stretch }
@@ -112,17 +112,18 @@ pub fn Finder.next_passage(edit self, stretch: Stretch, from: Position) -> Passa
   }
 }
 
-// Once a stretch has no more passages, the tasks that end by this position have none either.
-pub fn Finder.skip_to(self) -> Position {
+// Once the tasks up to `done` have been searched, returns a position such that those which end by
+// it have no passages.
+pub fn Finder.skip(edit self, done: Position) -> Position {
   claim every index: Index {
-    every done: Int {
-      if @is_ready(index, ask_before(done)) {
-        none_ends_before(index.text, @goal(), done, result + 1)
-      }
+    if viewer_shows(index) and (old self).is_ready(index, ask_before(done)) {
+      succeeds
+        and none_ends_before(index.text, @goal(), done, result + 1)
+        and @is_ready(index, ask_before(done))
     }
   }
 
-  @possible.skip_to()
+  @possible.skip(done)
 }
 
 fn Finder.could_be_excluded(edit self, stretch: Stretch, span: Span) -> Bool {

@@ -86,7 +86,7 @@ pub proof fn choices_bound_the_end(goal: Goal, from: Int, end: Int) {
   }
 }
 
-// ---- Nearness ----
+// ---- Nearness, and what it shares with order ----
 
 pub spec fn has_match_within(text: Contents, goal: Goal, start: Int, end: Int) -> Bool {
   any inner: Span {
@@ -109,10 +109,21 @@ pub proof fn near_parts_will_do(goal: Goal, stretch: Stretch, span: Span) {
 
 // No match ends sooner than any one part can.
 pub proof fn a_part_bounds_the_end(goal: Goal, part: Int, from: Int, end: Int) {
-  require goal.query is :near(_), 0 <= part < goal.parts().size
+  require goal.query is :near(_) | :in_order(_) | :phrase(_), 0 <= part < goal.parts().size
   claim every text: Contents {
     if none_ends_before(text, goal.part_at(part), from, end) {
       none_ends_before(text, goal, from, end)
+    }
+  } by {
+    if goal.query is not :near(_) {
+      prove every span: Span {
+        if meets(text, goal, span) {
+          has_match_within(text, goal.part_at(part), span.start, span.end)
+        }
+      } by {
+        in_order_means(text, goal, span)
+        has_fewer_parts(text, goal, goal.parts().size, part + 1, span.start, span.end)
+      }
     }
   }
 }

@@ -332,16 +332,92 @@ pub fn Matcher.finds_first(edit self, stretch: Stretch, span: Span) -> Bool {
   @find(stretch, span.start) == :found(span)
 }
 
-// Once a stretch has no more matches, the tasks that end by this position have none either.
-pub fn Matcher.skip_to(self) -> Position {
+// Returns the first position, from `from` on, by which the manual has had the words that a match
+// needs. The stretches before `from` have to be done with. Each cursor moves at most once, so a
+// rare word makes this a long jump wherever it is in the query.
+pub fn Matcher.skip(edit self, from: Position) -> Position {
+  decreases (weight(@goal.query), 1)
   claim every index: Index {
-    if @is_sound(index) { none_ends_before(index.text, @goal, @asked.from, result + 1) }
+    if viewer_shows(index) and (old self).is_ready(index, ask_before(from)) {
+      succeeds
+        and from <= result
+        and none_ends_before(index.text, @goal, from, result + 1)
+        and @is_ready(index, ask_before(from))
+    }
   }
 
-  match @last {
-    :found(_) => 0
-    :not_before(position) => position
+  proof stays_ready(@rule, @last.resumption(@asked), ask_before(from))
+  @asked = proof_only(ask_before(from))
+  @last = :not_before(0)
+  position = match edit @rule {
+    :word(cursor) => cursor.seek(from)
+    :any_of(choices) => choices.skip(from)
+    :near(parts) | :in_order(parts) => parts.skip(from)
+    :without(filter) => filter.wanted.skip(from)
   }
+
+  @last = :not_before(position)
+  position
+}
+
+fn Choices.skip(edit self, from: Position) -> Position {
+  decreases (weight(@goal.query), 0)
+  claim every index: Index {
+    if viewer_shows(index) and are_ready(old @choices, index, ask_before(from)) {
+      succeeds
+        and from <= result
+        and none_ends_before(index.text, @goal, from, result + 1)
+        and are_ready(@choices, index, ask_before(from))
+    }
+  }
+
+  proof parts_weigh_less(@goal)
+  var nearest: Position = end_of_manual
+  for done, edit choice in @choices {
+    invariant every index: Index {
+      if viewer_shows(index) and are_ready(old @choices, index, ask_before(from)) {
+        are_ready(@choices, index, ask_before(from)) and from <= nearest and every i in 0..done {
+          none_ends_before(index.text, @goal.part_at(i), from, nearest + 1)
+        }
+      }
+    }
+
+    nearest = min(nearest, choice.skip(from))
+  }
+
+  proof first_match.choices_bound_the_end(@goal, from, nearest + 1)
+  nearest
+}
+
+fn Parts.skip(edit self, from: Position) -> Position {
+  proved require @goal.query is :near(_) | :in_order(_) | :phrase(_)
+  decreases (weight(@goal.query), 0)
+  claim every index: Index {
+    if viewer_shows(index) and are_ready(old @parts, index, ask_before(from)) {
+      succeeds
+        and from <= result
+        and none_ends_before(index.text, @goal, from, result + 1)
+        and are_ready(@parts, index, ask_before(from))
+    }
+  }
+
+  proof parts_weigh_less(@goal)
+  var furthest = from
+  for done, edit part in @parts {
+    invariant every index: Index {
+      if viewer_shows(index) and are_ready(old @parts, index, ask_before(from)) {
+        are_ready(@parts, index, ask_before(from))
+          and none_ends_before(index.text, @goal, from, furthest + 1)
+      }
+    }
+
+    position = part.skip(from)
+    proof first_match.a_part_bounds_the_end(@goal, done, from, position + 1)
+    furthest = max(furthest, position)
+    if furthest == end_of_manual { break }
+  }
+
+  furthest
 }
 
 fn Matcher.find(edit self, stretch: Stretch, from: Position) -> Outcome {

@@ -63,7 +63,7 @@ test "tasks that lack one of the words are jumped over" {
   filler = "limit | ".repeat(100)
   expect found("{filler} torque limit | {filler}", phrase("torque limit"))
     == ["101@100 TORQUE LIMIT"]
-  expect Viewer.next_task.calls.size == 2 and Viewer.advance.calls.size == 3
+  expect Viewer.next_task.calls.size == 2 and Viewer.advance.calls.size == 4
 }
 
 test "tasks that lack a rare word are jumped over, even if a part before it never matches there" {
@@ -81,7 +81,7 @@ test "tasks that lack a word are jumped over, even if each is an inapplicable se
 
 test "inapplicable text is jumped over" {
   expect found("[ {"nut | ".repeat(100)} ] nut", word("nut")) == ["101@100 NUT"]
-  expect Viewer.next_task.calls.size == 2 and Viewer.advance.calls.size == 2
+  expect Viewer.next_task.calls.size == 2 and Viewer.advance.calls.size == 3
 }
 
 test "a cursor that fails or stops short is an error, and is still closed" {
