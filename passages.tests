@@ -104,6 +104,12 @@ test "a task that overlaps the one before is an error" {
   expect search_all(word("nut")) fails Problem.bad_task
 }
 
+test "a task with no words is passed over" {
+  Viewer.words = parse_manual("~ nut deleted | nut")
+  Viewer.next_task.answer_next(:task(Task { id: 1, start: 2, end: 2 }))
+  expect search_all(word("nut")).map(passage => (passage.task, passage.start)) == [(2, 2)]
+}
+
 test "a cursor that can't be opened is an error" {
   Viewer.open_cursor.answer_next(:unreadable)
   expect found("nut", word("nut")) fails Problem.unreadable
