@@ -14,9 +14,9 @@ pub spec fn Contents.has(self, id: Int, at: Int) -> Bool {
 
 pub spec fn Contents.task_at(self, at: Int) -> Task? { @words.get(at)?.task }
 
-// Returns whether the task has just the words from its start to its end.
+// Returns whether the task has just the words from its start to its end, which may be none.
 pub spec fn Contents.has_task(self, task: Task) -> Bool {
-  0 <= task.start < task.end <= @words.size
+  0 <= task.start <= task.end <= @words.size
     and every at in 0..@words.size { (@task_at(at) == task) == (task.start <= at < task.end) }
 }
 
