@@ -110,5 +110,5 @@ meaning.stet defines a match, and contents.stet a true answer. In short, all of 
 - The C side: the demo, the large manual, threads and stack size, in test/.
 
 ## What's checked at run time
-- A task that's empty or out of order, a section that ends too soon, or a cursor that stops short is returned as a problem. Other false answers, such as a cursor that skips a position, aren't noticed.
+- A task that ends before it starts or is out of order, a section that ends too soon, or a cursor that stops short is returned as a problem. Other false answers, such as a cursor that skips a position, aren't noticed.
 - Running out of stack or memory aborts the call, as described above.

@@ -99,7 +99,7 @@ pub fn read_next(manual: Manual, position: Position, earliest_start: Position) -
 
   claim if succeeds and result is some(layout) {
     are_between(layout.stretches, earliest_start, layout.task_end)
-      and earliest_start < layout.task_end <= layout.resume_at
+      and earliest_start <= layout.task_end <= layout.resume_at
       and position < layout.task_end
   }
 
@@ -121,12 +121,12 @@ pub fn read_next(manual: Manual, position: Position, earliest_start: Position) -
     :unreadable => fail Problem.unreadable
   }
 
-  if not earliest_start <= task.start < task.end or task.end <= position { fail Problem.bad_task }
+  if not earliest_start <= task.start <= task.end or task.end <= position { fail Problem.bad_task }
   read_sections(manual, task)
 }
 
 fn read_sections(manual: Manual, task: Task) -> Layout {
-  require 0 <= task.start < task.end
+  require 0 <= task.start <= task.end
   claim if succeeds {
     every stretch in result.stretches {
       stretch.task == task.id
@@ -142,7 +142,7 @@ fn read_sections(manual: Manual, task: Task) -> Layout {
   }
 
   claim every index: Index {
-    if viewer_shows(index) and index.text.has_task(task) {
+    if viewer_shows(index) and index.text.has_task(task) and index.text.is_task_edge(task.start) {
       succeeds and cover(result.stretches, index.text, task.start, result.resume_at)
     }
   }
@@ -159,7 +159,7 @@ fn read_sections(manual: Manual, task: Task) -> Layout {
     }
 
     invariant every index: Index {
-      if viewer_shows(index) and index.text.has_task(task) {
+      if viewer_shows(index) and index.text.has_task(task) and index.text.is_task_edge(task.start) {
         cover(stretches, index.text, task.start, start)
           and index.text.is_unbroken(start, at)
           and not index.text.go_together(start - 1, start)

@@ -35,8 +35,8 @@ test "a span is uncertain if any of its words is" {
   expect not stretch.is_uncertain(each(span(0, 1), span(2, 4)))
 }
 
-test "a task that's empty, already passed or overlaps the last is refused" {
-  (start, end) = each((7, 7), (8, 7), (4, 5), (3, 9), (-1, 9))
+test "a task that's backward, already passed or overlaps the last is refused" {
+  (start, end) = each((5, 5), (8, 7), (4, 5), (3, 9), (-1, 9))
   Viewer.next_task.answer_next(:task(Task { id: 1, start, end }))
   expect read_next(manual(), 5, 4) fails Problem.bad_task
 }

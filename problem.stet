@@ -15,7 +15,7 @@ pub type Problem =
 // Describes a problem in English. The text is a constant, so it needn't be freed.
 export table Problem.message(self) -> Str {
   :unreadable     => "the viewer couldn't read its index"
-  :bad_task       => "the viewer gave a task that's empty, out of order or overlaps another"
+  :bad_task       => "the viewer gave a task that's backward, out of order or overlaps another"
   :bad_section    => "the viewer gave a section that doesn't hold the position asked for"
   :bad_position   => "the viewer's cursor stopped short of its target"
   :empty_query    => "the query has a list with nothing in it"

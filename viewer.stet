@@ -7,7 +7,8 @@ pub foreign type Manual
 // The viewer's place in the list of one word's positions. It's only passed back.
 pub foreign type Cursor
 
-// A maintenance task. Tasks don't overlap, and text that's in none of them isn't searched.
+// A maintenance task, which may have no words. Tasks don't overlap, and text that's in none of them
+// isn't searched.
 pub data Task { id: Int, start: Int, end: Int }
 
 // Whether text applies to the aircraft. `uncertain` comes first so that it's what C gets by

@@ -114,14 +114,8 @@ static passages_Applicability applicability_of(char *list, const char *aircraft)
   return applicability;
 }
 
-// A task that has no words is dropped, since the library refuses an empty one.
 static void end_task(Index *index) {
-  if (index->task_count == 0) return;
-  Task *task = &index->tasks[index->task_count - 1];
-  task->end = index->word_count;
-  if (task->start < task->end) return;
-  free(task->title);
-  index->task_count--;
+  if (index->task_count > 0) index->tasks[index->task_count - 1].end = index->word_count;
 }
 
 static void add_line(Index *index, char *line, const char *aircraft) {

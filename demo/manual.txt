@@ -1,5 +1,7 @@
 This manual is made up. Don't use its figures on an aircraft.
 
+= 32-41-10 Deleted
+
 = 32-41-11 Main wheel installation
 Put the wheel on the axle, and install the axle nut.
 [K100] Tighten the axle nut to the torque limit of 400 Nm.
