@@ -10,15 +10,17 @@ link() {
   cc -O2 -Wall -Wextra -Werror -iquote $out "$@" $out/passages_rt.c $out/libpassages.a -pthread
 }
 
-# Runs the demo on its manual. What it prints, and its exit code, have to match standard input.
+# Runs the demo on $manual. What it prints, and its exit code, have to match standard input.
 expect_demo() {
   status=0
-  $out/search demo/manual.txt "$@" >$out/printed 2>&1 </dev/null || status=$?
+  $out/search $manual "$@" >$out/printed 2>&1 </dev/null || status=$?
   echo "exit $status" >>$out/printed
   diff -u - $out/printed
 }
 
 link demo/main.c demo/index.c -o $out/search
+
+manual=demo/manual.txt
 
 expect_demo K200 '(near 8 "axle nut" "torque limit")' 2 <<'END'
 32-41-11 Main wheel installation
@@ -45,6 +47,15 @@ END
 expect_demo K200 '(near 0 axle nut)' <<'END'
 the query has a max_words that's less than 1
 exit 1
+END
+
+manual=$out/manual.txt
+
+printf '= Wheel\n  [K100] Torque 400\n[K200, K300] Torque 450\n' >$manual
+expect_demo K200 '(near 2 torque (any 400 450))' <<'END'
+Wheel
+  *Torque* *450*
+exit 0
 END
 
 link test/host_tests.c -o $out/host_tests
