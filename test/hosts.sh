@@ -58,5 +58,31 @@ Wheel
 exit 0
 END
 
+# However the file is laid out, the same text applies, and is in the same tasks.
+for byte_order_mark in '' '\357\273\277'; do
+  for indent in '' '  ' '\t'; do
+    for between in ' ' '\t' ',' ', '; do
+      for line_end in '\n' '\r\n'; do
+        {
+          printf "$byte_order_mark"
+          for line in '= Wheel' "[K100${between}K300] Torque 400" "[K100${between}K200] Torque 450" \
+            "[K200${between}K300] Torque 460" 'Torque' '= Brake' "[?${between}K100] 400 Torque 450"; do
+            printf "$indent$line$line_end"
+          done
+        } >$manual
+        expect_demo K200 '(order 2 torque (any 400 450 460))' <<'END'
+Wheel
+  *Torque* *450*
+Wheel
+  *Torque* *460*
+Brake (CHECK APPLICABILITY)
+  *Torque* *450*
+exit 0
+END
+      done
+    done
+  done
+done
+
 link test/host_tests.c -o $out/host_tests
 $out/host_tests
