@@ -107,7 +107,7 @@ static uint64_t hash_text(uint64_t hash, const char *text) {
 
 static passages_Applicability applicability_of(char *list, const char *aircraft) {
   passages_Applicability applicability = passages_Applicability_inapplicable;
-  for (char *name = strtok(list, " "); name; name = strtok(NULL, " ")) {
+  for (char *name = strtok(list, " \t,"); name; name = strtok(NULL, " \t,")) {
     if (strcmp(name, aircraft) == 0) return passages_Applicability_applies;
     if (strcmp(name, "?") == 0) applicability = passages_Applicability_uncertain;
   }
@@ -120,6 +120,9 @@ static void end_task(Index *index) {
 
 static void add_line(Index *index, char *line, const char *aircraft) {
   line[strcspn(line, "\r\n")] = 0;
+  if (strncmp(line, "\xef\xbb\xbf", 3) == 0) line += 3;  // A byte order mark.
+  line += strspn(line, " \t");
+
   if (strncmp(line, "= ", 2) == 0) {
     end_task(index);
     index->tasks = grow(index->tasks, index->task_count, sizeof(Task));

@@ -2,6 +2,7 @@
 //
 // In the file, a line that begins with "= " is the title of a new task. A line that begins with a
 // list such as "[K100 K200]" applies only to those aircraft, and one with "[?]" may or may not apply.
+// Any line may be indented, and a list may have commas.
 #pragma once
 #include "passages.h"
 
