@@ -49,6 +49,11 @@ the query has a max_words that's less than 1
 exit 1
 END
 
+# Passages that can't be written are an error. Here standard output is closed.
+status=0
+$out/search $manual K200 nut >&- 2>$out/printed || status=$?
+[ $status = 1 ] && [ -s $out/printed ] || { echo "a failed write went unreported"; exit 1; }
+
 manual=$out/manual.txt
 
 printf '= Wheel\n  [K100] Torque 400\n[K200, K300] Torque 450\n' >$manual
