@@ -155,6 +155,11 @@ int main(int count, char **args) {
   if (text[strspn(text, " \t\n")]) refuse("unexpected text after the query");
 
   bool succeeded = print_pages(&index, &query, page_size);
+  if (fflush(stdout) != 0 || ferror(stdout)) {
+    fputs("couldn't write the passages\n", stderr);
+    succeeded = false;
+  }
+
   free_query(query);
   index_free(&index);
   return succeeded ? 0 : 1;
