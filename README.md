@@ -22,10 +22,12 @@ Number the manual's words from 0, and define these six functions. out/passages.h
 |-|-|
 | `revision(manual)` | Returns a number that changes when the index or the aircraft does |
 | `next_task(manual, position)` | Returns the first task that ends after the position |
-| `section_at(manual, position)` | Says whether the text there applies, doesn't or is uncertain, and where that ends |
+| `section_at(manual, position)` | Says whether the section there applies, doesn't or is uncertain, and where it ends |
 | `open_cursor(manual, word)` | Starts a new cursor on a word's positions |
 | `advance(cursor, target)` | Moves it forward to the first one at or after the target |
 | `close_cursor(cursor)` | Frees it |
+
+Keep uncertain sections apart if they have different conditions. The library takes each to apply as a whole or not at all, so joining two could hide a passage.
 
 Then build a query from your own word numbers, and fetch its pages.
 

@@ -230,6 +230,11 @@ test "a passage that uncertain text would exclude is kept and flagged" {
   expect found(each("( nose nut )", "nose ( nut )"), query) == []
 }
 
+test "an uncertain section doesn't exclude a passage in the one beside it" {
+  query = without(word("nut"), word("nose"), 3)
+  expect found("( nose ) ( nut ) | ( nut ) ( nose )", query) == ["1@1 NUT?", "2@2 NUT?"]
+}
+
 test "an exclusion deep in a query can flag the passage" {
   inner = Query.any_of([word("bolt"), without(word("nut"), word("nose"), 1)])
   expect found("( nose ) nut torque", near(2, [word("torque"), inner])) == ["1@1 NUT TORQUE?"]

@@ -15,7 +15,9 @@ pub data Task { id: Int, start: Int, end: Int }
 // default.
 pub type Applicability = uncertain | applies | inapplicable
 
-// Text that has one applicability, from the position that was asked for up to `end`.
+// Text that has one applicability, from the position that was asked for up to `end`. An uncertain
+// section has to apply as a whole or not at all, so never join two that have different conditions.
+// A word in one could then exclude a passage in the other, with no flag.
 pub data Section { end: Int, applicability: Applicability }
 
 // An answer of `unreadable` fails the search.
