@@ -268,6 +268,23 @@ test "a query may be as deep as the limit, and no deeper" {
   expect search_all(near(2, [query])) fails Problem.query_too_deep
 }
 
+type Nesting = choice | ordered | wanted | unwanted
+
+table nested(query: Query, nesting: Nesting) -> Query {
+  _ | :choice   => :any_of([query])
+  _ | :ordered  => in_order(2, [query])
+  _ | :wanted   => without(query, word("z"), 1)
+  _ | :unwanted => without(word("a"), query, 1)
+}
+
+test "each way of nesting a query counts as one level" {
+  nesting = each(Nesting.all)
+  var query = word("a")
+  for _ in 1..max_query_depth { query = nested(query, nesting) }
+  expect found("a", query) succeeds
+  expect search_all(nested(query, nesting)) fails Problem.query_too_deep
+}
+
 test "a page has a token only if more passages follow" {
   Viewer.words = parse_manual("nut nut | x nut | x")
   first = search(manual(), word("nut"), 2, none)
