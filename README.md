@@ -16,7 +16,7 @@ That searches a made-up manual for the aircraft K200, and prints:
       *axle* *nut* has a *torque* *limit*
 
 ## Calling it
-Number the manual's words from 0, and define these six functions. out/passages.h has the details, and demo/index.c is a viewer to start from.
+Number the manual's words from 0, and define these six functions. out/passages.h has the details, and demo/index.c is a viewer to start from. It ignores punctuation, even inside a word, so to it 4.5 and 45 are the same.
 
 | `passages_Viewer_…` | What it does |
 |-|-|
@@ -69,11 +69,12 @@ bool print_torque_limits(void *manual, int64_t part, int64_t torque, int64_t lim
 | `without` | A `wanted` query, unless an `unwanted` one lies wholly inside it and the `margin` words on each side |
 
 - Inapplicable text is a wall that nothing reaches across. A passage is flagged if it has uncertain text, or if uncertain text could exclude it. NOTES.md has the finer points.
-- The library keeps nothing between calls, so threads may search at once if your functions allow it. A token is refused with another query or revision.
+- The library keeps nothing between calls, so threads may search at once if your functions allow it. A token is refused with another query or revision. The revision is read once in each call, so don't change the index or the aircraft during one.
 - Leave a call 1 MB of stack if you can, though the tests run the deepest query in 256 KB.
-- Queries nest up to 100 levels. A deeper one, an empty list, a bad number or an unreadable index is returned as a problem. A `kind` that doesn't exist, a query that contains itself or overflows the stack, or running out of memory aborts the process, unless the call is inside `passages_TRY`.
+- Queries nest up to 100 levels. A deeper one, an empty list, a bad number or an unreadable index is returned as a problem. A `kind` that doesn't exist, a query that contains itself or is thousands of levels deep, or running out of memory aborts the process, unless the call is inside `passages_TRY`.
 - After each task, a search jumps to where it has met all the words that a match needs, so the order of a query's parts matters little. Inside a task, a part that's listed first may be scanned to the task's end.
 - Each page starts by reading its first task's sections, and may scan to the end of its last task. So small pages are cheap as long as tasks aren't huge.
+- Each passage takes a look at every choice of an `any_of`. With 1,000 choices, that's about 10 microseconds a passage.
 
 On a generated manual of 20 million words, finding all 530 places where a rare word is near the commonest took under 1 ms, and finding 1.6 million passages for two common words took 0.4 s.
 
@@ -98,7 +99,7 @@ The main claims are on `search`, in passages.stet.
 - Pages of any sizes add up to the whole list, with the same tasks, positions and flags. That their highlights are the same is only tested.
 - A good request is never refused, unless as too deep. That this takes more than 100 levels is only tested.
 
-meaning.stet defines a match, and contents.stet a true answer. In short, all of the answers describe one unchanging manual, no read fails, and one search's cursors on different words have different handles. Nothing proves that your viewer does that.
+meaning.stet defines a match, and contents.stet a true answer. In short, all of the answers describe one unchanging manual, a section has the same end wherever in it the library asks, no read fails, and one search's cursors on different words have different handles. Nothing proves that your viewer does that, or that its uncertain sections each apply as a whole.
 
 ## What's only tested
 - Which words are highlighted between a passage's first and last, including which of two tied choices is used. Random searches are compared with a plain way to choose them, on manuals of up to hundreds of words.
