@@ -371,7 +371,6 @@ fn Choices.skip(edit self, from: Position) -> Position {
     }
   }
 
-  proof parts_weigh_less(@goal)
   var nearest: Position = end_of_manual
   for done, edit choice in @choices {
     invariant every index: Index {
@@ -385,7 +384,6 @@ fn Choices.skip(edit self, from: Position) -> Position {
     nearest = min(nearest, choice.skip(from))
   }
 
-  proof first_match.choices_bound_the_end(@goal, from, nearest + 1)
   nearest
 }
 
@@ -401,16 +399,8 @@ fn Parts.skip(edit self, from: Position) -> Position {
     }
   }
 
-  proof parts_weigh_less(@goal)
   var furthest = from
   for done, edit part in @parts {
-    invariant every index: Index {
-      if viewer_shows(index) and are_ready(old @parts, index, ask_before(from)) {
-        are_ready(@parts, index, ask_before(from))
-          and none_ends_before(index.text, @goal, from, furthest + 1)
-      }
-    }
-
     position = part.skip(from)
     proof first_match.a_part_bounds_the_end(@goal, done, from, position + 1)
     furthest = max(furthest, position)

@@ -67,9 +67,8 @@ proof fn only_one_list(text: Contents, query: Query, one: [Passage], other: [Pas
   decreases one.size
   claim are_alike(one, other)
 
-  if one.last() is some(last) { has_its_like(text, query, other, until, last) }
-
   // Each list has the other's last passage, so they end with the same one.
+  if one.last() is some(last) { has_its_like(text, query, other, until, last) }
   if other.last() is some(last) { has_its_like(text, query, one, until, last) }
   if one.last() is some(last) and other.last() is some(other_last) {
     only_one_list(text, query, one[..one.size - 1], other[..other.size - 1], last.start)
