@@ -138,6 +138,12 @@ pub fn Draft.fill(edit self, manual: Manual, edit finder: Finder) -> Position? {
       task.resume_at,
     )
     if @add_task(task, proof_only(last_task_end), edit finder) is some(next) { return next }
+
+    // The prover finds this by itself, but takes three times as long.
+    prove every passage in @passages {
+      is_safe_to_show(passage, Viewer.next_task.calls, Viewer.section_at.calls)
+    }
+
     last_task_end = task.task_end
     position = max(task.resume_at, finder.skip(task.task_end))
   }
