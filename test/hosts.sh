@@ -18,6 +18,11 @@ expect_demo() {
   diff -u - $out/printed
 }
 
+# The query has to find just this word, in the task "Wheel".
+expect_word() {
+  printf 'Wheel\n  *%s*\nexit 0\n' "$2" | expect_demo K200 "$1"
+}
+
 link demo/main.c demo/index.c -o $out/search
 
 manual=demo/manual.txt
@@ -88,6 +93,17 @@ END
     done
   done
 done
+
+printf '= Wheel\nTighten to 4.5 Nm, use a 1/2 socket, leave .5 mm, then go to 45.\n' >$manual
+expect_word 45 45.
+expect_word 4.5 4.5
+expect_word 1/2 1/2
+expect_word .5 .5
+expect_word nm Nm,
+expect_demo K200 '(any 12 5)' <<'END'
+No passages match.
+exit 0
+END
 
 link test/host_tests.c -o $out/host_tests
 $out/host_tests
