@@ -105,5 +105,30 @@ No passages match.
 exit 0
 END
 
+# Figures that differ only in their marks are different words, whatever the marks are. Punctuation
+# around a figure makes no difference, and nor does any inside another word.
+marks=$(awk 'BEGIN { for (c = 33; c < 127; c++) printf "%c\n", c }' | grep -v '[[:alnum:]]')
+set -f
+figures="12 .12 123 1.23 12.3 1.2.3 m12 m.12 1+/-2 1\"-2 1–2"
+for mark in $marks; do figures="$figures 1${mark}2 1$mark${mark}2 1$mark.2.3"; done
+for layout in '%s' '%s.' '(%s),' '-%s"'; do
+  { echo '= Wheel'; printf " and $layout" $figures; } >$manual
+  for figure in $figures; do
+    written=$(printf -- "$layout" "$figure")
+    expect_word "(any $figure)" "$written"
+    expect_word "\"$figure,\"" "$written"
+  done
+done
+
+for mark in $marks; do
+  printf '= Wheel\n%s\n' "o${mark}ring 5${mark}mm" >$manual
+  expect_word oring "o${mark}ring"
+  expect_word 5mm "5${mark}mm"
+done
+set +f
+
+# A figure isn't split into a count of words and a word.
+$out/search $manual K200 '(near 4.5 mm)' 2>&1 | grep -qx 'expected a number' || { echo "4.5 was split"; exit 1; }
+
 link test/host_tests.c -o $out/host_tests
 $out/host_tests
