@@ -15,8 +15,10 @@ That searches a made-up manual for the aircraft K200, and prints:
     32-42-27 Brake installation (CHECK APPLICABILITY)
       *axle* *nut* has a *torque* *limit*
 
+In the demo, any marks between two digits, and a point just before a digit, are part of the word, in the manual and in a query. So 45, 4.5, .45 and 4/5 are all different, and 10+/-2 isn't 102. Other punctuation is ignored, so nm finds "Nm," and 5 finds "-5".
+
 ## Calling it
-Number the manual's words from 0, and define these six functions. out/passages.h has the details, and demo/index.c is a viewer to start from. It ignores punctuation, even inside a word, so to it 4.5 and 45 are the same.
+Number the manual's words from 0, and define these six functions. out/passages.h has the details, and demo/index.c is a viewer to start from.
 
 | `passages_Viewer_…` | What it does |
 |-|-|

@@ -90,12 +90,23 @@ void *grow(void *items, size_t count, size_t item_size) {
   return is_full ? or_exit(realloc(items, (count ? 2 * count : 1) * item_size)) : items;
 }
 
-static char *key_of(const char *text, size_t size) {
-  char *key = or_exit(calloc(size + 1, 1)), *end = key;
-  for (size_t i = 0; i < size; i++) {
-    unsigned char byte = text[i];
-    if (isalnum(byte) || byte >= 0x80) *end++ = tolower(byte);
+size_t figure_size(const char *text) {
+  size_t size = 0, next = text[0] == '.';
+  while (isdigit((unsigned char)text[next])) {
+    size = ++next;
+    while (ispunct((unsigned char)text[next])) next++;
   }
+  return size;
+}
+
+static char *key_of(const char *text, size_t size) {
+  char *key = or_exit(strndup(text, size)), *end = key;
+  for (size_t i = 0, figure_end = 0; key[i]; i++) {
+    unsigned char byte = key[i];
+    if (i >= figure_end) figure_end = i + figure_size(key + i);
+    if (i < figure_end || isalnum(byte) || byte >= 0x80) *end++ = tolower(byte);
+  }
+  *end = 0;
   return key;
 }
 

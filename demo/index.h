@@ -8,7 +8,7 @@
 
 typedef struct {
   char *text;  // As it's written, with any punctuation.
-  char *key;   // Its letters and digits, in lower case.
+  char *key;   // Its letters in lower case, and its figures with their marks.
   int64_t position;
 } Word;
 
@@ -32,6 +32,9 @@ void index_free(Index *index);
 
 // Returns the number by which queries name this word, or -1 if the manual doesn't have it.
 int64_t index_word_id(const Index *index, const char *text, size_t size);
+
+// Returns the size of the figure that the text starts with, such as 4.5, 1/2, .5 or 10+/-2, or else 0.
+size_t figure_size(const char *text);
 
 // Makes room for one more item in an array that has `count`, or exits.
 void *grow(void *items, size_t count, size_t item_size);

@@ -34,13 +34,18 @@ static int64_t read_number(const char **text) {
   char *end;
   errno = 0;
   int64_t number = strtoll(*text, &end, 10);
-  if (end == *text || errno) refuse("expected a number");
+  if (end == *text || errno || figure_size(end - 1) > 1) refuse("expected a number");
   *text = end;
   return number;
 }
 
+// A delimiter that's inside a figure doesn't end the word.
 static int64_t read_word(const Index *index, const char **text, const char *delimiters) {
-  size_t size = strcspn(*text, delimiters);
+  size_t size = 0;
+  while ((*text)[size] && !strchr(delimiters, (*text)[size])) {
+    size_t figure = figure_size(*text + size);
+    size += figure ? figure : 1;
+  }
   if (size == 0) refuse("expected a word");
   *text += size;
   return index_word_id(index, *text - size, size);
