@@ -54,6 +54,18 @@ test "a phrase neither uses nor steps over inapplicable text" {
   expect found(text, phrase("torque limit")) == []
 }
 
+test "another aircraft's paragraph doesn't hide mine" {
+  Viewer.words = parse_manual("install axle nut [ torque limit 400 ] torque limit 450")
+  parts: List<Query> = [phrase("axle nut"), phrase("torque limit")]
+  expect search_all(near(4, parts)).map(passage => passage.highlights) == [[1, 2, 6, 7]]
+  expect search_all(near(3, parts)) == []
+}
+
+test "another aircraft's words don't shield a passage from an exclusion" {
+  text = each("nose [ a b ] nut", "nut [ a b ] nose")
+  expect found(text, without(word("nut"), word("nose"), 1)) == []
+}
+
 test "a passage with uncertain text is flagged" {
   expect found("torque ( limit ) torque limit ( x )", phrase("torque limit"))
     == ["1@0 TORQUE LIMIT?", "1@2 TORQUE LIMIT"]
