@@ -25,7 +25,23 @@ fn random_manual(edit rng: Rng) -> List<Word> {
     text.add("{vocabulary[rng.below(vocabulary.size)]} ")
   }
 
-  parse_manual(text)
+  with_asides(parse_manual(text), edit rng)
+}
+
+// Makes some single words inapplicable, so that many matches have such text inside or beside them.
+// Each divides its section in two.
+fn with_asides(take words: List<Word>, edit rng: Rng) -> List<Word> {
+  if rng.below(2) == 0 { return words }
+  var added_sections = 0
+  for edit word in words {
+    is_aside = rng.below(6) == 0
+    word.section += added_sections + if is_aside { 1 } else { 0 }
+    if is_aside {
+      (word.applicability, added_sections) = (:inapplicable, added_sections + 2)
+    }
+  }
+
+  words
 }
 
 // Returns hundreds of words, in tasks that may be long. Each word comes in runs, and the runs of
@@ -39,7 +55,7 @@ fn random_long_manual(edit rng: Rng) -> List<Word> {
     text.add("{word} ".repeat(if rng.below(8) == 0 { 1 + rng.below(30) } else { 1 }))
   }
 
-  parse_manual(text)
+  with_asides(parse_manual(text), edit rng)
 }
 
 fn random_word(edit rng: Rng) -> Int { word_id(vocabulary[rng.below(vocabulary.size)]) }
@@ -135,6 +151,29 @@ test "pages of any sizes add up to the whole list" (seed: u64) {
   var sizes = random.new(~seed)
   for_random_searches(seed, (_, query) => {
     expect search_in_pages(query, edit sizes, 3) == search_all(query)
+  })
+}
+
+// Returns the manual as it would be printed for this aircraft alone.
+fn printed(words: [Word]) -> List<Word> {
+  words.filter(word => word.applicability != :inapplicable)
+}
+
+// Renumbers a passage's words as they are in the printed manual.
+fn as_printed(words: [Word], passage: Passage) -> Passage {
+  Passage {
+    ..passage,
+    start: printed(words[..passage.start]).size,
+    end: printed(words[..passage.end]).size,
+    highlights: passage.highlights.map(at => printed(words[..at]).size),
+  }
+}
+
+test "a manual gives what it would if it were printed without its inapplicable text" (seed: u64) {
+  for_random_searches(seed, (words, query) => {
+    passages = search_all(query)
+    Viewer.words = printed(words)
+    expect passages.map(passage => as_printed(words, passage)) == search_all(query)
   })
 }
 
