@@ -33,9 +33,24 @@ Keep uncertain sections apart if they have different conditions. The library tak
 
 Then build a query from your own word numbers, and fetch its pages.
 
+**Never show a passage without removing its `left_out` ranges.** A passage may reach across text that's for another aircraft, and that text may have the wrong figure. The demo prints `[...]` in place of each range, as this example does.
+
 ```c
 #include <stdio.h>
 #include "passages.h"
+
+void print_words(void *manual, int64_t start, int64_t end);  // Your own.
+
+static void print_passage(void *manual, const passages_Passage *passage) {
+  int64_t at = passage->start;
+  for (size_t i = 0; i < passage->left_out.size; i++) {  // DON'T SHOW THESE. They're for other aircraft.
+    print_words(manual, at, passage->left_out.data[i].start);
+    printf(" [...] ");
+    at = passage->left_out.data[i].end;
+  }
+  print_words(manual, at, passage->end);
+  puts(passage->is_uncertain ? " (check applicability)" : "");
+}
 
 bool print_torque_limits(void *manual, int64_t part, int64_t torque, int64_t limit) {
   int64_t words[] = {torque, limit};
@@ -49,11 +64,7 @@ bool print_torque_limits(void *manual, int64_t part, int64_t torque, int64_t lim
   do {
     passages_PageOrProblem result = passages_search(manual, &query, 20, token);
     if (result.kind == passages_PageOrProblem_failed) return false;  // result.failed says why.
-    for (size_t i = 0; i < result.ok.passages.size; i++) {
-      const passages_Passage *found = &result.ok.passages.data[i];
-      printf("task %lld, word %lld%s\n", (long long)found->task, (long long)found->start,
-             found->is_uncertain ? " (check applicability)" : "");
-    }
+    for (size_t i = 0; i < result.ok.passages.size; i++) print_passage(manual, &result.ok.passages.data[i]);
     token = result.ok.next;
     passages_drop_Page(&result.ok);
   } while (token.is_some);
@@ -70,7 +81,8 @@ bool print_torque_limits(void *manual, int64_t part, int64_t torque, int64_t lim
 | `in_order` | The same, but each after the end of the one before. With no words to spare, it's a phrase whose parts can have choices |
 | `without` | A `wanted` query, unless an `unwanted` one lies wholly inside it and the `margin` words on each side |
 
-- Inapplicable text is a wall that nothing reaches across. A passage is flagged if it has uncertain text, or if uncertain text could exclude it. NOTES.md has the finer points.
+- Each task is searched as if its inapplicable words had been deleted. They match nothing, exclude nothing, don't count toward `max_words` or a margin, and don't break a phrase. Positions are still the manual's own, and nothing reaches past a task's ends.
+- A passage is flagged if it has uncertain text, or if uncertain text could exclude it. NOTES.md has the finer points.
 - The library keeps nothing between calls, so threads may search at once if your functions allow it. A token is refused with another query or revision. The revision is read once in each call, so don't change the index or the aircraft during one.
 - Leave a call 1 MB of stack if you can, though the tests run the deepest query in 256 KB.
 - Queries nest up to 100 levels. A deeper one, an empty list, a bad number or an unreadable index is returned as a problem. A `kind` that doesn't exist, a query that contains itself or is thousands of levels deep, or running out of memory aborts the process, unless the call is inside `passages_TRY`.

@@ -37,15 +37,34 @@ pub spec fn Contents.is_searchable(self, at: Int) -> Bool {
     and section.applicability is not :inapplicable
 }
 
-// Returns whether both words are in one task, and neither is inapplicable.
-pub spec fn Contents.go_together(self, first: Int, second: Int) -> Bool {
-  @is_searchable(first) and @is_searchable(second) and @task_at(first) == @task_at(second)
+pub spec fn Contents.share_a_task(self, first: Int, second: Int) -> Bool {
+  @task_at(first) is not none and @task_at(first) == @task_at(second)
 }
 
-// Returns whether the range is in one task, and has nothing inapplicable in it.
-pub spec fn Contents.is_unbroken(self, start: Int, end: Int) -> Bool {
-  every at in start..end { @go_together(start, at) }
+pub spec fn Contents.is_in_one_task(self, start: Int, end: Int) -> Bool {
+  every at in start..end { @share_a_task(start, at) }
 }
+
+// Returns whether the range is in one task, and neither starts nor ends on an inapplicable word.
+pub spec fn Contents.can_have_match(self, start: Int, end: Int) -> Bool {
+  @is_in_one_task(start, end) and @is_searchable(start) and @is_searchable(end - 1)
+}
+
+// Returns how many searchable words come before this position.
+pub spec fn Contents.rank(self, at: Int) -> Int {
+  opaque
+
+  decreases max(at, 0)
+
+  if at <= 0 {
+    0
+  } else {
+    @rank(at - 1) + if @is_searchable(at - 1) { 1 } else { 0 }
+  }
+}
+
+// Returns how many searchable words the range has. It isn't positive for a backward range.
+pub spec fn Contents.count(self, start: Int, end: Int) -> Int { @rank(end) - @rank(start) }
 
 // ---- True answers ----
 

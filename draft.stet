@@ -2,13 +2,14 @@
 
 import ./contents { Contents, Index, viewer_shows }
 import ./finder { Finder, Passage }
-import ./first_match { none_ends_before, start_in }
+import ./first_match { none_ends_before }
+import ./gaps { covers }
 import ./goal { Goal }
-import ./layout { Layout, Position, Span, Stretch, are_between, end_of_manual }
-import ./matcher { ask, ask_before, is_true_of, run_through }
+import ./layout { Position, Span, Stretch, end_of_manual }
+import ./matcher { ask, ask_before, is_true_of }
 import ./meaning { is_tightest }
 import ./query { Query }
-import ./viewer { Manual, Viewer, every_read_worked, gave_task, said }
+import ./viewer { Manual, Viewer, allowed, every_read_worked, gave_task }
 
 pub type Draft {
   // No passage that starts before this position belongs on the page.
@@ -18,9 +19,7 @@ pub type Draft {
 }
   claim @passages.size <= @page_size
   claim are_in_order(@passages)
-  claim every passage in @passages {
-    @first <= passage.start and run_through(passage.highlights, passage.start, passage.end)
-  }
+  claim every passage in @passages { @first <= passage.start and passage.is_tidy() }
   claim every method { @first == old @first and @page_size == old @page_size }
   claim every method {
     if succeeds { every_read_worked() }
@@ -36,8 +35,9 @@ pub spec fn start_before(passages: [Passage], position: Int) -> Bool {
   every passage in passages { passage.start < position }
 }
 
-// Returns whether the viewer's answers put the passage inside its task, and say that each of its
-// words applies, or else is uncertain and the passage is flagged.
+// Returns whether the viewer's answers put the passage inside its task, and say that each word
+// it leaves out is inapplicable, and that each other applies, or else is uncertain and it's
+// flagged.
 pub spec fn is_safe_to_show(
   passage: Passage,
   tasks: [CallOf<Viewer.next_task>],
@@ -46,7 +46,7 @@ pub spec fn is_safe_to_show(
   passage.start < passage.end
     and gave_task(tasks, passage.task, passage.start, passage.end)
     and every at in passage.start..passage.end {
-      said(sections, at, :applies) or (said(sections, at, :uncertain) and passage.is_uncertain)
+      allowed(sections, at, covers(passage.left_out, at), passage.is_uncertain)
     }
 }
 
@@ -89,7 +89,7 @@ pub fn Draft.new(first: Position, page_size: Int) -> Draft {
   Draft { first, page_size }
 }
 
-// Collects the page. Like the methods below, it returns the start of the first passage that doesn't
+// Collects the page. Like `add_stretch`, it returns the start of the first passage that doesn't
 // fit, if there is one.
 pub fn Draft.fill(edit self, manual: Manual, edit finder: Finder) -> Position? {
   spec goal = (old finder).goal()
@@ -130,14 +130,9 @@ pub fn Draft.fill(edit self, manual: Manual, edit finder: Finder) -> Position? {
     }
 
     task = layout.read_next(manual, position, last_task_end) else break
-    proof first_match.matches_are_in_stretches(
-      goal,
-      task.stretches,
-      max(@first, last_task_end),
-      position,
-      task.resume_at,
-    )
-    if @add_task(task, proof_only(last_task_end), edit finder) is some(next) { return next }
+    if task.stretch is some(stretch) and @add_stretch(stretch, edit finder) is some(next) {
+      return next
+    }
 
     // The prover finds this by itself, but takes three times as long.
     prove every passage in @passages {
@@ -146,52 +141,6 @@ pub fn Draft.fill(edit self, manual: Manual, edit finder: Finder) -> Position? {
 
     last_task_end = task.task_end
     position = max(task.resume_at, finder.skip(task.task_end))
-  }
-
-  none
-}
-
-// `done` is where the tasks before this one end.
-fn Draft.add_task(edit self, task: Layout, done: ProofOnly<Int>, edit finder: Finder) -> Position? {
-  spec goal = (old finder).goal()
-
-  proved require are_between(task.stretches, done, task.task_end) and 0 <= done <= task.task_end
-  proved require start_before(@passages, done)
-  claim finder.goal() == goal
-  claim every passage in @passages {
-    (old @passages).has(passage) or any stretch in task.stretches { passage.is_from(stretch) }
-  }
-
-  claim if succeeds and result is some(next) { @is_full_before(next) }
-  claim every index: Index {
-    if viewer_shows(index)
-        and start_in(task.stretches, index.text, goal, max(@first, done), task.task_end)
-        and (old finder).is_ready(index, ask_before(done))
-        and (old self).is_right_until(index.text, goal, done) {
-      succeeds and match result {
-        some(next) => @stops_at(index.text, goal, next)
-        none => @is_right_until(index.text, goal, task.task_end)
-          and finder.is_ready(index, ask_before(task.task_end))
-      }
-    }
-  }
-
-  spec var reached = done
-  for at, stretch in task.stretches {
-    invariant reached == if at == 0 { done } else { task.stretches[at - 1].span.end }
-    invariant start_before(@passages, reached) and finder.goal() == goal
-    invariant every index: Index {
-      if viewer_shows(index)
-          and start_in(task.stretches, index.text, goal, max(@first, done), task.task_end)
-          and (old finder).is_ready(index, ask_before(done))
-          and (old self).is_right_until(index.text, goal, done) {
-        @is_right_until(index.text, goal, reached) and finder.is_ready(index, ask_before(reached))
-      }
-    }
-
-    spec reached = stretch.span.end
-    if stretch.span.end <= @first { continue }
-    if @add_stretch(stretch, edit finder) is some(next) { return next }
   }
 
   none

@@ -3,6 +3,7 @@
 import ./certainty { has_an_exclusion }
 import ./contents { Contents, Index, viewer_shows }
 import ./first_match { none_ends_before }
+import ./gaps { are_apart, covers }
 import ./goal { Goal }
 import ./layout { Position, Span, Stretch }
 import ./matcher { Ask, Matcher, ask, ask_before, is_true_of, run_through }
@@ -12,6 +13,9 @@ import ./query { Query, is_well_formed }
 import ./viewer { Manual, every_read_worked }
 
 // A match that has no smaller match inside it.
+//
+// WARNING: The text from `start` to `end` may include another aircraft's figures. Never show it
+// without removing the ranges in `left_out`.
 pub data Passage {
   // The id of the task that it's in.
   task: Int,
@@ -23,21 +27,35 @@ pub data Passage {
   highlights: List<Int>,
   // Whether it has text that may not apply to the aircraft, or such text could exclude it.
   is_uncertain: Bool,
+  // The ranges that you MUST NOT SHOW. They're just the passage's inapplicable words, in order,
+  // with touching ranges joined. Most passages have none.
+  left_out: List<Span>,
 }
 
-// Returns whether the passage is inside the stretch, and is flagged if it has any uncertain text.
+// Returns whether the highlights run from the passage's first word to its last, and the ranges to
+// leave out lie between them.
+pub spec fn Passage.is_tidy(self) -> Bool {
+  run_through(@highlights, @start, @end)
+    and are_apart(@left_out, @start, @end)
+    and every at in @highlights { not covers(@left_out, at) }
+}
+
+// Returns whether the passage is inside the stretch, leaves out just its gaps, and is flagged if it
+// has any uncertain text.
 pub spec fn Passage.is_from(self, stretch: Stretch) -> Bool {
   @task == stretch.task
     and stretch.span.start <= @start < @end <= stretch.span.end
+    and (every at in @start..@end { covers(@left_out, at) == stretch.gaps.has(at) })
     and (@is_uncertain or every at in @start..@end { not stretch.doubts(at) })
 }
 
-// Returns whether the passage is a tightest match, with its task's id, and is flagged just if it's
-// in doubt.
+// Returns whether the passage is a tightest match, with its task's id, leaves out just its
+// inapplicable words, and is flagged just if it's in doubt.
 pub spec fn Passage.is_right(self, text: Contents, query: Query) -> Bool {
   0 <= @start < @end
     and is_tightest(text, query, Span { start: @start, end: @end })
     and text.task_at(@start)?.id == @task
+    and (every at in @start..@end { covers(@left_out, at) == not text.is_searchable(at) })
     and @is_uncertain == is_in_doubt(text, query, Span { start: @start, end: @end })
 }
 
@@ -83,9 +101,7 @@ pub fn Finder.new(manual: Manual, query: Query) -> Finder {
 pub fn Finder.next_passage(edit self, stretch: Stretch, from: Position) -> Passage? {
   proved require stretch.span.start <= from <= stretch.span.end
   claim if succeeds and result is some(passage) {
-    passage.is_from(stretch)
-      and from <= passage.start
-      and run_through(passage.highlights, passage.start, passage.end)
+    passage.is_from(stretch) and from <= passage.start and passage.is_tidy()
   }
 
   claim every index: Index {
@@ -109,6 +125,7 @@ pub fn Finder.next_passage(edit self, stretch: Stretch, from: Position) -> Passa
     end: span.end,
     highlights: found.highlights,
     is_uncertain,
+    left_out: stretch.gaps.inside(span),
   }
 }
 

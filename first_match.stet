@@ -2,7 +2,7 @@
 
 import ./contents { Contents }
 import ./goal { Goal }
-import ./layout { Position, Span, Stretch, cover }
+import ./layout { Position, Span, Stretch }
 import ./margins { ahead_is_the_same, back_is_the_same, reaches_ahead, reaches_back }
 import ./meaning { has_in_order, matches, sees_ahead, sees_back }
 
@@ -30,38 +30,6 @@ pub proof fn none_is_left(goal: Goal, stretch: Stretch, from: Int) {
   claim every text: Contents {
     if stretch.is_in(text) and none_ends_before(text, goal, from, stretch.span.end + 1) {
       none_starts_in(text, goal, from, stretch.span.end)
-    }
-  }
-}
-
-// Returns whether the manual has these stretches, and each match that starts in a range is in one.
-pub spec fn start_in(
-  stretches: [Stretch],
-  text: Contents,
-  goal: Goal,
-  from: Int,
-  until: Int,
-) -> Bool {
-  (every stretch in stretches { stretch.is_in(text) }) and every span: Span {
-    if from <= span.start < until and meets(text, goal, span) {
-      any stretch in stretches { stretch.span.holds(span) }
-    }
-  }
-}
-
-// The stretches from `position` on have all the matches that end after it.
-pub proof fn matches_are_in_stretches(
-  goal: Goal,
-  stretches: [Stretch],
-  from: Int,
-  position: Int,
-  until: Int,
-) {
-  require position < until
-  claim every text: Contents {
-    if cover(stretches, text, position, until)
-        and none_ends_before(text, goal, from, position + 1) {
-      start_in(stretches, text, goal, from, until)
     }
   }
 }
@@ -97,7 +65,7 @@ pub spec fn has_match_within(text: Contents, goal: Goal, start: Int, end: Int) -
 // A short enough range with a match of each part is a match.
 pub proof fn near_parts_will_do(goal: Goal, stretch: Stretch, span: Span) {
   require goal.query is :near(_)
-  require stretch.span.holds(span), span.end - span.start <= goal.max_words()
+  require stretch.span.holds(span), stretch.gaps.count(span.start, span.end) <= goal.max_words()
   claim every text: Contents {
     if stretch.is_in(text) and every i in 0..goal.parts().size {
       has_match_within(text, goal.part_at(i), span.start, span.end)
@@ -207,7 +175,7 @@ proof fn has_fewer_parts(text: Contents, goal: Goal, count: Int, fewer: Int, sta
 // A short enough range with all of the parts in order is a match.
 pub proof fn ordered_parts_will_do(goal: Goal, stretch: Stretch, span: Span) {
   require goal.query is :in_order(_) | :phrase(_)
-  require stretch.span.holds(span), span.end - span.start <= goal.max_words()
+  require stretch.span.holds(span), stretch.gaps.count(span.start, span.end) <= goal.max_words()
   claim every text: Contents {
     if stretch.is_in(text) and has_parts(text, goal, goal.parts().size, span.start, span.end) {
       meets(text, goal, span)
@@ -220,7 +188,7 @@ pub proof fn ordered_parts_will_do(goal: Goal, stretch: Stretch, span: Span) {
 proof fn in_order_means(text: Contents, goal: Goal, span: Span) {
   require goal.query is :in_order(_) | :phrase(_)
   claim meets(text, goal, span)
-    == (text.is_unbroken(span.start, span.end)
+    == (text.is_in_one_task(span.start, span.end)
       and span.end - span.start <= goal.max_words()
       and has_parts(text, goal, goal.parts().size, span.start, span.end))
 
@@ -241,7 +209,7 @@ proof fn phrase_is_in_order(
   require 0 <= count <= words.size, 0 <= start, end <= Int.max_value()
   decreases count
   claim if has_parts(text, goal, count, start, end) { count <= end - start }
-  claim if end - start == count and text.is_unbroken(start, end) {
+  claim if end - start == count and text.is_in_one_task(start, end) {
     has_parts(text, goal, count, start, end)
       == every i in 0..count { text.has(words[i], start + i) }
   }
@@ -253,7 +221,7 @@ proof fn phrase_is_in_order(
       phrase_is_in_order(text, goal, words, count - 1, start, last.start)
     }
 
-    if end - start == count and text.is_unbroken(start, end) {
+    if end - start == count and text.is_in_one_task(start, end) {
       phrase_is_in_order(text, goal, words, count - 1, start, end - 1)
       prove meets(text, goal.part(goal.parts()[count - 1]), Span { start: end - 1, end })
         == text.has(words[count - 1], end - 1)

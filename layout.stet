@@ -1,8 +1,9 @@
-// Divides a manual into the stretches of text that a passage has to stay inside.
+// Reads a manual a task at a time, and notes which of each task's text may not apply.
 
 import ./contents { Contents, Index, viewer_shows }
+import ./gaps { Gaps, covers }
 import ./problem { Problem }
-import ./viewer { Manual, Task, Viewer, gave_task, said }
+import ./viewer { Manual, Task, Viewer, allowed, gave_task }
 
 pub type Position = Int where it >= 0
 
@@ -14,13 +15,18 @@ pub data Span { start: Position, end: Position } where start < end
 
 pub spec fn Span.holds(self, inner: Span) -> Bool { @start <= inner.start and inner.end <= @end }
 
-// A longest run of one task's text that has nothing inapplicable in it.
+// The text of one task, which a passage has to stay inside.
 pub type Stretch {
   pub readonly task: Int,
   pub readonly span: Span,
+  // Its inapplicable text.
+  pub readonly gaps: Gaps,
   // Its uncertain sections, in order.
   pub readonly uncertain: List<Span>,
 }
+  claim every at: Int {
+    if @gaps.has(at) { @span.start <= at < @span.end }
+  }
   claim every section in @uncertain { @span.holds(section) }
   claim are_in_order(@uncertain)
 
@@ -28,20 +34,19 @@ pub spec fn Stretch.doubts(self, position: Int) -> Bool {
   any section in @uncertain { section.start <= position < section.end }
 }
 
-// Returns whether these calls said of each word in the stretch that it applies, or else that it's
-// uncertain, and the stretch records that.
+// Returns whether these calls said that each word in a gap is inapplicable, and of each other word
+// that it applies, or else that it's uncertain and the stretch records that.
 pub spec fn Stretch.agrees_with(self, calls: [CallOf<Viewer.section_at>]) -> Bool {
-  every at in @span.start..@span.end {
-    said(calls, at, :applies) or (said(calls, at, :uncertain) and @doubts(at))
-  }
+  every at in @span.start..@span.end { allowed(calls, at, @gaps.has(at), @doubts(at)) }
 }
 
-// Returns whether the manual has this stretch, with just these uncertain sections.
+// Returns whether the manual has this stretch, with just these gaps and uncertain sections.
 pub spec fn Stretch.is_in(self, text: Contents) -> Bool {
-  text.is_unbroken(@span.start, @span.end)
+  text.is_in_one_task(@span.start, @span.end)
     and text.task_at(@span.start)?.id == @task
-    and not text.go_together(@span.start - 1, @span.start)
-    and not text.go_together(@span.end - 1, @span.end)
+    and text.is_task_edge(@span.start)
+    and text.is_task_edge(@span.end)
+    and (every at in @span.start..@span.end { text.is_searchable(at) == not @gaps.has(at) })
     and are_uncertain_sections(@uncertain, text, @span.start, @span.end)
 }
 
@@ -63,44 +68,42 @@ spec fn are_in_order(spans: [Span]) -> Bool {
   }
 }
 
-// One task's stretches, in order.
+// What there is to search in one task.
 pub data Layout {
-  stretches: List<Stretch>,
+  // It's none if every word of the task is inapplicable.
+  stretch: Stretch?,
   task_end: Position,
   // Where to look for the next task. It's past `task_end` if inapplicable text goes on from there.
   resume_at: Position,
 }
 
-// Returns whether the manual has these stretches, and no other searchable text in this range.
-pub spec fn cover(stretches: [Stretch], text: Contents, start: Int, end: Int) -> Bool {
-  (every stretch in stretches { stretch.is_in(text) }) and every at in start..end {
+// Returns whether the manual has this stretch, and no other searchable text from `start` up to
+// where the search resumes.
+pub spec fn Layout.covers(self, text: Contents, start: Int) -> Bool {
+  (if @stretch is some(stretch) { stretch.is_in(text) }) and every at in start..@resume_at {
     if text.is_searchable(at) {
-      any stretch in stretches { stretch.span.start <= at < stretch.span.end }
+      @stretch is some(stretch) and stretch.span.start <= at < @task_end
     }
   }
 }
 
-// Returns whether the stretches follow each other, between these positions.
-pub spec fn are_between(stretches: [Stretch], start: Int, end: Int) -> Bool {
-  (every stretch in stretches { start <= stretch.span.start and stretch.span.end <= end })
-    and every j in 0..stretches.size {
-      every i in 0..j { stretches[i].span.end <= stretches[j].span.start }
+// Returns whether the stretch, if there is one, ends with its task and starts no sooner than this.
+pub spec fn Layout.follows(self, start: Int) -> Bool {
+  start <= @task_end <= @resume_at
+    and if @stretch is some(stretch) {
+      start <= stretch.span.start and stretch.span.end == @task_end
     }
 }
 
 // Reads the first task that ends after `position`, which mustn't start before `earliest_start`.
 pub fn read_next(manual: Manual, position: Position, earliest_start: Position) -> Layout? {
-  claim if succeeds and result is some(layout) {
-    every stretch in layout.stretches {
-      gave_task(Viewer.next_task.calls, stretch.task, stretch.span.start, stretch.span.end)
-        and stretch.agrees_with(Viewer.section_at.calls)
-    }
+  claim if succeeds and result is some(layout) and layout.stretch is some(stretch) {
+    gave_task(Viewer.next_task.calls, stretch.task, stretch.span.start, stretch.span.end)
+      and stretch.agrees_with(Viewer.section_at.calls)
   }
 
   claim if succeeds and result is some(layout) {
-    are_between(layout.stretches, earliest_start, layout.task_end)
-      and earliest_start <= layout.task_end <= layout.resume_at
-      and position < layout.task_end
+    layout.follows(earliest_start) and position < layout.task_end
   }
 
   claim every index: Index {
@@ -108,8 +111,8 @@ pub fn read_next(manual: Manual, position: Position, earliest_start: Position) -
         and earliest_start <= position
         and index.text.is_task_edge(earliest_start) {
       succeeds and match result {
-        some(layout) => cover(layout.stretches, index.text, position, layout.resume_at)
-          and index.text.is_task_edge(layout.task_end)
+        some(layout) =>
+          layout.covers(index.text, position) and index.text.is_task_edge(layout.task_end)
         none => every at in position..end_of_manual { not index.text.is_searchable(at) }
       }
     }
@@ -127,45 +130,35 @@ pub fn read_next(manual: Manual, position: Position, earliest_start: Position) -
 
 fn read_sections(manual: Manual, task: Task) -> Layout {
   require 0 <= task.start <= task.end
-  claim if succeeds {
-    every stretch in result.stretches {
-      stretch.task == task.id
-        and task.start <= stretch.span.start
-        and stretch.span.end <= task.end
-        and stretch.agrees_with(Viewer.section_at.calls)
-    }
+  claim if succeeds and result.stretch is some(stretch) {
+    stretch.task == task.id and stretch.agrees_with(Viewer.section_at.calls)
   }
 
-  claim if succeeds {
-    are_between(result.stretches, task.start, task.end)
-      and task.end == result.task_end <= result.resume_at
-  }
-
+  claim if succeeds { result.follows(task.start) and result.task_end == task.end }
   claim every index: Index {
     if viewer_shows(index) and index.text.has_task(task) and index.text.is_task_edge(task.start) {
-      succeeds and cover(result.stretches, index.text, task.start, result.resume_at)
+      succeeds and result.covers(index.text, task.start)
     }
   }
 
-  var stretches = List<Stretch>(), uncertain = List<Span>()
-  var start = task.start, at = task.start, resume_at = task.end
+  var gaps = Gaps(), uncertain = List<Span>()
+  var at = task.start, resume_at = task.end
   while at < task.end {
-    invariant task.start <= start <= at <= task.end
-    invariant are_between(stretches, task.start, start)
-    invariant every word in start..at {
-      said(Viewer.section_at.calls, word, :applies)
-        or (said(Viewer.section_at.calls, word, :uncertain)
-          and any section in uncertain { section.start <= word < section.end })
+    invariant task.start <= at <= task.end
+    invariant every word: Int {
+      if gaps.has(word) { task.start <= word < at }
+    }
+
+    invariant every word in task.start..at {
+      allowed(Viewer.section_at.calls, word, gaps.has(word), covers(uncertain, word))
     }
 
     invariant every index: Index {
       if viewer_shows(index) and index.text.has_task(task) and index.text.is_task_edge(task.start) {
-        cover(stretches, index.text, task.start, start)
-          and index.text.is_unbroken(start, at)
-          and not index.text.go_together(start - 1, start)
-          and are_uncertain_sections(uncertain, index.text, start, at)
+        (every word in task.start..at { index.text.is_searchable(word) == not gaps.has(word) })
+          and are_uncertain_sections(uncertain, index.text, task.start, at)
           and (every later in at..task.end {
-            every earlier in start..at {
+            every earlier in task.start..at {
               index.text.section_at(earlier) != index.text.section_at(later)
             }
           })
@@ -181,12 +174,7 @@ fn read_sections(manual: Manual, task: Task) -> Layout {
       :applies => {}
       :uncertain => uncertain.push(Span { start: at, end })
       :inapplicable => {
-        if start < at {
-          stretches.push(Stretch { task: task.id, span: Span { start, end: at }, uncertain })
-        }
-
-        uncertain = []
-        start = end
+        gaps.add(Span { start: at, end })
         resume_at = max(section.end, task.end)
       }
     }
@@ -194,11 +182,17 @@ fn read_sections(manual: Manual, task: Task) -> Layout {
     at = end
   }
 
-  if start < at {
-    stretches.push(Stretch { task: task.id, span: Span { start, end: at }, uncertain })
+  first_word = gaps.end_of(task.start) else task.start
+  if first_word >= task.end {
+    return Layout { stretch: none, task_end: task.end, resume_at }
   }
 
-  Layout { stretches, task_end: task.end, resume_at }
+  span = Span { start: task.start, end: task.end }
+  Layout {
+    stretch: Stretch { task: task.id, span, gaps, uncertain },
+    task_end: task.end,
+    resume_at,
+  }
 }
 
 // Returns whether any of the span is in an uncertain section.

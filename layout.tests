@@ -9,28 +9,33 @@ fn layout_at(position: Position) -> Layout {
 
 fn span(start: Position, end: Position) -> Span { Span { start, end } }
 
-test "inapplicable text splits a task, and uncertain text doesn't" {
+fn stretch_at(position: Position) -> Stretch {
+  layout_at(position).stretch else panic("the task has a word to search")
+}
+
+test "a task's inapplicable text and its uncertain sections are noted" {
   Viewer.words = parse_manual("a ( b ) c [ d ] [ e ] ( f | g )")
-  expect layout_at(0).stretches == [
-    Stretch { task: 1, span: span(0, 3), uncertain: [span(1, 2)] },
-    Stretch { task: 1, span: span(5, 6), uncertain: [span(5, 6)] },
-  ]
+  stretch = stretch_at(0)
+  expect stretch.task == 1 and stretch.span == span(0, 6)
+  expect stretch.gaps.inside(stretch.span) == [span(3, 5)]
+  expect stretch.uncertain == [span(1, 2), span(5, 6)]
 }
 
 test "a task is read from its start, wherever the search enters it" {
   Viewer.words = parse_manual("a ~ b | c d e")
-  expect layout_at(each(1..5)).stretches == [Stretch { task: 2, span: span(2, 5), uncertain: [] }]
+  expect stretch_at(each(1..5))
+    == Stretch { task: 2, span: span(2, 5), gaps: Gaps(), uncertain: [] }
   expect read_next(manual(), 5, 0) is none
 }
 
 test "the search resumes after an inapplicable section that covers several tasks" {
   Viewer.words = parse_manual("[ a | b | c ] d")
-  expect layout_at(0) == Layout { stretches: [], task_end: 1, resume_at: 3 }
+  expect layout_at(0) == Layout { stretch: none, task_end: 1, resume_at: 3 }
 }
 
 test "a span is uncertain if any of its words is" {
   Viewer.words = parse_manual("a ( b ) c d ( e )")
-  stretch = layout_at(0).stretches[0]
+  stretch = stretch_at(0)
   expect stretch.is_uncertain(each(span(1, 2), span(0, 3), span(3, 5)))
   expect not stretch.is_uncertain(each(span(0, 1), span(2, 4)))
 }
@@ -57,7 +62,7 @@ test "a task or a section that can't be read is an error" {
 
 test "a span widens up to the uncertain sections that it doesn't touch" {
   Viewer.words = parse_manual("a ( b ) c ( d e ) f ( g ) h")
-  stretch = layout_at(0).stretches[0]
+  stretch = stretch_at(0)
   expect stretch.certain_around(span(2, 3)) == span(2, 3)
   expect stretch.certain_around(span(4, 5)) == span(2, 6)
   expect stretch.certain_around(span(1, 7)) == span(0, 8)

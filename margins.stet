@@ -13,7 +13,7 @@ pub spec fn reaches_back(
   at: Int,
 ) -> Bool {
   stretch.span.start <= at
-    and start - at <= margin
+    and stretch.gaps.count(at, start) <= margin
     and (standard is :certain or not stretch.has_uncertain_end(at, start))
 }
 
@@ -25,7 +25,7 @@ pub spec fn reaches_ahead(
   to: Int,
 ) -> Bool {
   to <= stretch.span.end
-    and to - end <= margin
+    and stretch.gaps.count(end, to) <= margin
     and (standard is :certain or not stretch.has_uncertain_start(end, to))
 }
 

@@ -462,7 +462,7 @@ fn find_word(
     }
   }
 
-  position = cursor.seek(from)
+  position = cursor.seek_in(stretch, from)
   if position >= stretch.span.end { return :not_before(position) }
   :found(Span { start: position, end: position + 1 })
 }
@@ -563,14 +563,15 @@ fn Parts.find_near(edit self, stretch: Stretch, from: Position) -> Outcome {
       (start, end) = (min(start, span.start), max(end, span.end))
     }
 
-    if end - start <= @max_words {
+    reach = stretch.gaps.reach_back(end, @max_words, start)
+    if reach == start {
       proof first_match.near_parts_will_do(@goal, stretch, Span { start, end })
       return :found(Span { start, end })
     }
 
     // No match ends sooner than this attempt did, so none that's short enough starts before here.
     proof first_match.the_end_bounds_the_start(@goal, earliest, end)
-    earliest = end - @max_words
+    earliest = reach
   }
 }
 
@@ -634,13 +635,14 @@ fn Parts.find_in_order(edit self, stretch: Stretch, from: Position) -> Outcome {
     }
 
     proof first_match.first_parts_bound_the_end(@goal, @parts.size, earliest, end)
-    if end - start <= @max_words {
+    reach = stretch.gaps.reach_back(end, @max_words, start)
+    if reach == start {
       proof first_match.ordered_parts_will_do(@goal, stretch, Span { start, end })
       return :found(Span { start, end })
     }
 
     proof first_match.the_end_bounds_the_start(@goal, earliest, end)
-    earliest = end - @max_words
+    earliest = reach
   }
 }
 
@@ -696,8 +698,8 @@ fn Filter.window(self, stretch: Stretch, span: Span) -> Span {
 
   bounds = if @standard is :possible { stretch.certain_around(span) } else { stretch.span }
   Span {
-    start: span.start - min(@margin, span.start - bounds.start),
-    end: span.end + min(@margin, bounds.end - span.end),
+    start: stretch.gaps.reach_back(span.start, @margin, bounds.start),
+    end: stretch.gaps.reach_ahead(span.end, @margin, bounds.end),
   }
 }
 
@@ -710,7 +712,7 @@ fn Filter.out_of_reach(self, stretch: Stretch, position: Position) -> Position {
   }
 
   bound = if @standard is :possible { stretch.certain_until(position) } else { stretch.span.end }
-  position + 1 + min(@margin, bound - position - 1)
+  stretch.gaps.reach_ahead(position, @margin, bound - 1) + 1
 }
 
 // Adds the positions of the words that make up the match that was found last.

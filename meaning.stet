@@ -12,17 +12,17 @@ pub spec fn matches(text: Contents, query: Query, standard: Standard, span: Span
   opaque
 
   decreases (weight(query), 0)
-  claim if result { text.is_unbroken(span.start, span.end) }
+  claim if result { text.can_have_match(span.start, span.end) }
 
-  text.is_unbroken(span.start, span.end) and match query {
+  words_long = text.count(span.start, span.end)
+  text.can_have_match(span.start, span.end) and match query {
     :word(word) => span.end - span.start == 1 and text.has(word, span.start)
-    :phrase(words) => span.end - span.start == words.size
-      and every i in 0..words.size { text.has(words[i], span.start + i) }
+    :phrase(words) => words_long == words.size and spells(text, words, span.start, span.end)
     :any_of(choices) => any choice in choices { matches(text, choice, standard, span) }
-    :near(group) => span.end - span.start <= group.max_words and every part in group.parts {
+    :near(group) => words_long <= group.max_words and every part in group.parts {
       any inner: Span { span.holds(inner) and matches(text, part, standard, inner) }
     }
-    :in_order(group) => span.end - span.start <= group.max_words
+    :in_order(group) => words_long <= group.max_words
       and has_in_order(text, group.parts, group.parts.size, standard, span.start, span.end)
     :without(exclusion) => matches(text, :any_of(exclusion.wanted), standard, span)
       and not any other: Span {
@@ -30,6 +30,15 @@ pub spec fn matches(text: Contents, query: Query, standard: Standard, span: Span
           and sees_back(text, standard, exclusion.margin, span.start, other.start)
           and sees_ahead(text, standard, exclusion.margin, span.end, other.end)
       }
+  }
+}
+
+// Returns whether the range's searchable words are the first ones of this phrase.
+pub spec fn spells(text: Contents, words: [Int], start: Int, end: Int) -> Bool {
+  every at in start..end {
+    if text.is_searchable(at) {
+      words.get(text.count(start, at)) is some(word) and text.has(word, at)
+    }
   }
 }
 
@@ -63,18 +72,20 @@ pub spec fn sees_back(
   start: Int,
   at: Int,
 ) -> Bool {
-  start - at <= margin and every between in at..start { counts_for(text, standard, start, between) }
+  text.count(at, start) <= margin
+    and every between in at..start { counts_for(text, standard, start, between) }
 }
 
 // Returns whether the margin after a match that ends at `end` reaches up to `to`.
 pub spec fn sees_ahead(text: Contents, standard: Standard, margin: Int, end: Int, to: Int) -> Bool {
-  to - end <= margin and every between in end..to { counts_for(text, standard, end - 1, between) }
+  text.count(end, to) <= margin
+    and every between in end..to { counts_for(text, standard, end - 1, between) }
 }
 
-// Returns whether the word at `other` can count against a match that has the word at `own`. To rule
-// out a possible match, it has to apply whenever that one does.
+// Returns whether the margin of a match that has the word at `own` can take in the word at `other`.
+// To rule out a possible match, an uncertain word has to apply whenever that one does.
 pub spec fn counts_for(text: Contents, standard: Standard, own: Int, other: Int) -> Bool {
-  text.go_together(own, other)
+  text.share_a_task(own, other)
     and (standard is :certain
       or not text.is_uncertain(other)
       or text.section_at(other) == text.section_at(own))

@@ -7,7 +7,6 @@ import ./contents { Contents, Index, viewer_shows }
 import ./draft { Draft, are_in_order, has_passage_at, is_safe_to_show, lists_all }
 import ./finder { Finder, Passage }
 import ./layout { Position, end_of_manual }
-import ./matcher { run_through }
 import ./problem { Problem }
 import ./query { Query, is_well_formed }
 import ./token { Fingerprint, Token }
@@ -52,6 +51,9 @@ spec fn is_current(token: Token?, query: Query) -> Bool {
 
 // Returns the first `page_size` passages that match the query, or with an earlier page's token, the
 // ones that follow that page. The size may differ from page to page.
+//
+// Each task is searched as if its inapplicable words had been deleted, so a passage may reach
+// across them. YOU MUST LEAVE OUT each passage's `left_out` ranges when you show it.
 export fn search(manual: Manual, query: Query, page_size: Int, token: Token?) -> Page
     fails Problem {
   claim if succeeds {
@@ -60,9 +62,10 @@ export fn search(manual: Manual, query: Query, page_size: Int, token: Token?) ->
     }
   }
 
-  // A passage's highlights are inside it, so none is in another task or in inapplicable text.
+  // A passage's highlights are inside it and aren't left out, so none is in another task or in
+  // inapplicable text.
   claim if succeeds {
-    every passage in result.passages { run_through(passage.highlights, passage.start, passage.end) }
+    every passage in result.passages { passage.is_tidy() }
   }
 
   // The passages are in order, and none is given twice, on this page or on one that follows.

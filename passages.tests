@@ -1,4 +1,4 @@
-import ./fake_viewer { FakeViewer, manual, parse_manual, positions, word_id }
+import ./fake_viewer { FakeViewer, manual, parse_manual, word_id }
 import ./query { Exclusion, Group, max_query_depth }
 import ./viewer { Task, Viewer }
 
@@ -18,16 +18,21 @@ fn search_all(query: Query) -> List<Passage> {
 }
 
 // Searches a manual, and writes each passage as its task, its start and its words. Highlights are
-// in capitals, and an uncertain passage ends with a question mark.
+// in capitals, each range to leave out is in brackets, and an uncertain passage ends with a
+// question mark.
 fn found(text: Str, query: Query) -> List<Text> {
   words = parse_manual(text)
   Viewer.words = words
   search_all(query).map(passage => {
-    shown = positions(passage.start, passage.end).map(at => {
-      if passage.highlights.has(at) { words[at].text.upper_ascii() } else { copy words[at].text }
-    })
+    var shown = words.map(word => word.text)
+    for at in passage.highlights { shown[at] = shown[at].upper_ascii() }
+    for range in passage.left_out {
+      shown[range.start].insert(0, "[")
+      shown[range.end - 1].add("]")
+    }
 
-    "{passage.task}@{passage.start} {shown.join(" ")}{if passage.is_uncertain { "?" } else { "" }}"
+    flag = if passage.is_uncertain { "?" } else { "" }
+    "{passage.task}@{passage.start} {shown[passage.start..passage.end].join(" ")}{flag}"
   })
 }
 
@@ -49,21 +54,55 @@ test "a phrase doesn't cross from one task into another" {
   expect found("torque | limit torque limit", phrase("torque limit")) == ["2@2 TORQUE LIMIT"]
 }
 
-test "a phrase neither uses nor steps over inapplicable text" {
-  text = each("[ torque limit ]", "torque [ limit ]", "torque [ old ] limit")
-  expect found(text, phrase("torque limit")) == []
+test "a phrase doesn't use inapplicable text" {
+  expect found(each("[ torque limit ]", "torque [ limit ]"), phrase("torque limit")) == []
+}
+
+test "a phrase steps over inapplicable text, and touching sections are left out as one" {
+  expect found("torque [ a ] [ b ] limit [ c ] value", phrase("torque limit value"))
+    == ["1@0 TORQUE [a b] LIMIT [c] VALUE"]
 }
 
 test "another aircraft's paragraph doesn't hide mine" {
-  Viewer.words = parse_manual("install axle nut [ torque limit 400 ] torque limit 450")
+  text = "install axle nut [ torque limit 400 ] torque limit 450"
   parts: List<Query> = [phrase("axle nut"), phrase("torque limit")]
-  expect search_all(near(4, parts)).map(passage => passage.highlights) == [[1, 2, 6, 7]]
-  expect search_all(near(3, parts)) == []
+  expect found(text, near(4, parts)) == ["1@1 AXLE NUT [torque limit 400] TORQUE LIMIT"]
+  expect found(text, near(3, parts)) == []
+}
+
+test "uncertain words are counted, and aren't left out" {
+  (text, parts) = ("nut ( a b ) [ c ] limit", [word("nut"), word("limit")])
+  expect found(text, near(4, parts)) == ["1@0 NUT a b [c] LIMIT?"]
+  expect found(text, near(3, parts)) == []
+}
+
+test "overlapping passages each leave out their own ranges, whole or in pages" {
+  query = near(2, [word("nut"), word("limit")])
+  expect found("nut [ nut limit ] limit [ a ] nut", query)
+    == ["1@0 NUT [nut limit] LIMIT", "1@3 LIMIT [a] NUT"]
+  first = search(manual(), query, 1, none)
+  second = search(manual(), query, 1, first.next)
+  expect first.passages + second.passages == search_all(query) and second.next is none
+}
+
+test "a word's places in an inapplicable section aren't visited one by one" {
+  filler = "nut limit ".repeat(each(2, 200))
+  (query, reads) = each(
+    (phrase("nut limit"), 5),
+    (near(2, [word("nut"), word("limit")]), 5),
+    (without(word("nut"), phrase("limit limit"), 9), 6),
+  )
+
+  expect found("nut [ {filler} ] limit", query).size == 1
+  expect Viewer.advance.calls.size == reads
 }
 
 test "another aircraft's words don't shield a passage from an exclusion" {
   text = each("nose [ a b ] nut", "nut [ a b ] nose")
-  expect found(text, without(word("nut"), word("nose"), 1)) == []
+  query = without(word("nut"), word("nose"), 1)
+  expect found(text, query) == []
+  expect found("[ nose ] nut", query) == ["1@1 NUT"]
+  expect found("nose a [ b ] nut", query) == ["1@3 NUT"]
 }
 
 test "a passage with uncertain text is flagged" {
@@ -139,8 +178,9 @@ test "only the tightest passages are returned" {
     == ["1@1 A x B", "1@4 B A"]
 }
 
-test "nearness stops at a task's end and at inapplicable text" {
-  expect found(each("a | b", "a [ x ] b", "a ~ x | b"), near(9, [word("a"), word("b")])) == []
+test "nearness stops at a task's end" {
+  text = each("a | b", "a [ x | y ] b", "a ~ x | b")
+  expect found(text, near(9, [word("a"), word("b")])) == []
 }
 
 test "uncertain text between the highlights flags a passage" {
@@ -227,7 +267,7 @@ test "an unwanted match has to be wholly inside the margins" {
 }
 
 test "another task and inapplicable text exclude nothing" {
-  text = each("nose | nut", "nut | nose", "[ nose ] nut", "nut [ nose ]", "nose [ x ] nut")
+  text = each("nose | nut", "nut | nose", "[ nose ] nut", "nut [ nose ]", "nose [ x | y ] nut")
   [passage] = found(text, without(word("nut"), word("nose"), Int.max_value()))
     else panic("the passage was excluded")
   expect passage.ends_with("NUT")

@@ -1,8 +1,9 @@
 // A plain way to choose highlights, as NOTES.md describes it. For each part of a query it lists the
-// match to use from every position, so it needs no cursors and makes no jumps.
+// match to use from every position, so it needs no cursors and makes no jumps. Like the plain
+// search, it's given a manual with no inapplicable words.
 
 import ./fake_viewer { Word, positions, word_id }
-import ./plain_search { Range, excludes, is_searchable }
+import ./plain_search { Range, excludes, is_in_one_task }
 import ./query { Query }
 
 // A match, and the positions of the words that make it one.
@@ -23,7 +24,7 @@ pub fn tightest_picks(words: [Word], query: Query) -> List<Pick> {
 fn picks_from_each_position(words: [Word], query: Query, is_hopeful: Bool) -> List<Pick?> {
   var picks = attempts(words, query, is_hopeful)
   for from in reverse 0..words.size {
-    if not (picks[from] is some(pick) and is_searchable(words, pick.range)) {
+    if not (picks[from] is some(pick) and is_in_one_task(words, pick.range)) {
       picks[from] = picks[from + 1]
     }
   }

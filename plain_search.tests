@@ -1,4 +1,5 @@
 // A slow and obvious search, which tries every range of words. It shares no code with the library.
+// It's given a manual as it would be printed for one aircraft, with no inapplicable words.
 
 import ./fake_viewer { Word, positions, word_id }
 import ./query { Query }
@@ -7,12 +8,9 @@ pub data Range { start: Int, end: Int }
 
 pub fn Range.holds(self, inner: Range) -> Bool { @start <= inner.start and inner.end <= @end }
 
-// Returns whether the range is in one task, and has nothing inapplicable in it.
-pub fn is_searchable(words: [Word], range: Range) -> Bool {
+pub fn is_in_one_task(words: [Word], range: Range) -> Bool {
   words[range.start..range.end].all(word => {
-    word.task is not none
-      and word.task == words[range.start].task
-      and word.applicability != :inapplicable
+    word.task is not none and word.task == words[range.start].task
   })
 }
 
@@ -40,7 +38,7 @@ pub fn all_matches(words: [Word], usable: [Int], query: Query, is_hopeful: Bool)
     }
   }
 
-  Set.of(ranges).keys().filter(range => is_searchable(words, range))
+  Set.of(ranges).keys().filter(range => is_in_one_task(words, range))
 }
 
 pub fn excludes(
@@ -53,7 +51,7 @@ pub fn excludes(
   both = Range { start: min(unwanted.start, wanted.start), end: max(unwanted.end, wanted.end) }
   wanted.start - both.start <= margin
     and both.end - wanted.end <= margin
-    and is_searchable(words, both)
+    and is_in_one_task(words, both)
     and not (is_hopeful and uncertain_sections(words, both) != uncertain_sections(words, wanted))
 }
 

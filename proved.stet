@@ -3,6 +3,7 @@
 import ./contents { Contents }
 import ./draft { are_in_order, lists_all }
 import ./finder { Passage }
+import ./gaps { covers }
 import ./layout { Span, end_of_manual }
 import ./meaning { has_a_tightest, matches }
 import ./passages { Page }
@@ -45,6 +46,9 @@ spec fn is_like(passage: Passage, other: Passage) -> Bool {
     and passage.start == other.start
     and passage.end == other.end
     and passage.is_uncertain == other.is_uncertain
+    and every at in passage.start..passage.end {
+      covers(passage.left_out, at) == covers(other.left_out, at)
+    }
 }
 
 spec fn is_the_list(passages: [Passage], text: Contents, query: Query, until: Int) -> Bool {

@@ -6,7 +6,7 @@ export const max_query_depth = 100
 
 pub type Query =
   | word(Int)
-  // These words, one straight after another.
+  // These words, with nothing between them but inapplicable text.
   | phrase(List<Int>)
   // A match of any one of these.
   | any_of(List<Query>)
@@ -18,7 +18,7 @@ pub type Query =
   | without(Exclusion)
 
 pub data Group {
-  // How long the whole match may be, counting its first word and its last.
+  // How long the whole match may be, counting its first word and its last but no inapplicable ones.
   max_words: Int,
   parts: List<Query>,
 }
@@ -28,7 +28,8 @@ pub data Exclusion {
   wanted: List<Query>,
   // A match of any one of these excludes it, by lying wholly inside it and its margins.
   unwanted: List<Query>,
-  // How many words to look at on each side, as far as the task's ends or any inapplicable text.
+  // How many words to look at on each side, as far as the task's ends. Inapplicable words
+  // aren't counted.
   margin: Int,
 }
 

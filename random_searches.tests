@@ -96,11 +96,39 @@ fn search_all(query: Query) -> List<Passage> {
   search(manual(), query, Int.max_value(), none).passages
 }
 
+// Returns the manual as it would be printed for this aircraft alone.
+fn printed(words: [Word]) -> List<Word> {
+  words.filter(word => word.applicability != :inapplicable)
+}
+
+// Searches the viewer's manual, and numbers the passages' words as the printed one does.
+fn search_as_printed(query: Query) -> List<Passage> {
+  var numbers: List<Int> = [0]
+  for at, word in Viewer.words {
+    numbers.push(numbers[at] + if word.applicability == :inapplicable { 0 } else { 1 })
+  }
+
+  search_all(query).map(passage => Passage {
+    ..passage,
+    start: numbers[passage.start],
+    end: numbers[passage.end],
+    highlights: passage.highlights.map(at => numbers[at]),
+    left_out: [],
+  })
+}
+
+// This is like `for_random_searches`, but gives `check` the printed manual and the passages in it.
+fn for_printed_searches(seed: u64, check: fn([Word], Query, [Passage])) {
+  for_random_searches(
+    seed,
+    (words, query) => check(printed(words), query, search_as_printed(query)),
+  )
+}
+
 fn range_of(passage: Passage) -> Range { Range { start: passage.start, end: passage.end } }
 
 test "the passages are the plain search's tightest matches" (seed: u64) {
-  for_random_searches(seed, (words, query) => {
-    passages = search_all(query)
+  for_printed_searches(seed, (words, query, passages) => {
     expect passages.map(range_of) == tightest_matches(words, query)
 
     certain = all_matches(words, positions(0, words.size), query, false)
@@ -115,8 +143,8 @@ test "the passages are the plain search's tightest matches" (seed: u64) {
 }
 
 test "a passage's highlights are inside it, and make it a match by themselves" (seed: u64) {
-  for_random_searches(seed, (words, query) => {
-    for passage in search_all(query) {
+  for_printed_searches(seed, (words, query, passages) => {
+    for passage in passages {
       highlights = passage.highlights
       expect highlights == Set.of(highlights).keys().sorted()
       expect highlights.first() == passage.start and highlights.last() == passage.end - 1
@@ -130,8 +158,8 @@ fn pick_of(passage: Passage) -> Pick {
 }
 
 test "each part highlights its match that ends first, and the first choice of a tie" (seed: u64) {
-  for_random_searches(seed, (words, query) => {
-    expect search_all(query).map(pick_of) == tightest_picks(words, query)
+  for_printed_searches(seed, (words, query, passages) => {
+    expect passages.map(pick_of) == tightest_picks(words, query)
   })
 }
 
@@ -154,26 +182,26 @@ test "pages of any sizes add up to the whole list" (seed: u64) {
   })
 }
 
-// Returns the manual as it would be printed for this aircraft alone.
-fn printed(words: [Word]) -> List<Word> {
-  words.filter(word => word.applicability != :inapplicable)
-}
-
-// Renumbers a passage's words as they are in the printed manual.
-fn as_printed(words: [Word], passage: Passage) -> Passage {
-  Passage {
-    ..passage,
-    start: printed(words[..passage.start]).size,
-    end: printed(words[..passage.end]).size,
-    highlights: passage.highlights.map(at => printed(words[..at]).size),
-  }
-}
-
 test "a manual gives what it would if it were printed without its inapplicable text" (seed: u64) {
   for_random_searches(seed, (words, query) => {
-    passages = search_all(query)
+    passages = search_as_printed(query)
     Viewer.words = printed(words)
-    expect passages.map(passage => as_printed(words, passage)) == search_all(query)
+    expect passages == search_all(query)
+  })
+}
+
+test "a passage leaves out just its inapplicable words, and none of its highlights" (seed: u64) {
+  for_random_searches(seed, (words, query) => {
+    for passage in search_all(query) {
+      inside = positions(passage.start, passage.end)
+      left_out = passage.left_out.flat_map(range => positions(range.start, range.end))
+      expect inside.all(at => words[at].task == passage.task)
+      expect left_out == inside.filter(at => words[at].applicability == :inapplicable)
+      expect passage.left_out.all(range => not left_out.has(range.end))
+      expect passage.highlights.all(at => not left_out.has(at))
+      expect passage.highlights.first() == passage.start
+        and passage.highlights.last() == passage.end - 1
+    }
   })
 }
 
@@ -185,9 +213,8 @@ test "a long manual gives the plain picks, whole or in pages" (seed: u64) {
   for _ in 0..searches_per_long_manual {
     Viewer.cursors = []
     query = random_query(edit rng, 1 + rng.below(4))
-    passages = search_all(query)
-    expect passages.map(pick_of) == tightest_picks(words, query)
-    expect search_in_pages(query, edit rng, 40) == passages
+    expect search_as_printed(query).map(pick_of) == tightest_picks(printed(words), query)
+    expect search_in_pages(query, edit rng, 40) == search_all(query)
     expect Viewer.cursors.all(cursor => not cursor.is_open)
   }
 }
@@ -233,14 +260,21 @@ fn settled_manuals(words: [Word]) -> List<List<Word>> {
   manuals
 }
 
+// Puts the inapplicable words outside any task, so that no match closes up over them.
+fn walled(words: [Word]) -> List<Word> {
+  words.map(word => Word {
+    ..word,
+    task: if word.applicability == :inapplicable { none } else { word.task },
+  })
+}
+
 // This doesn't depend on how the plain search treats uncertain text, since none is left for it.
 test "however uncertain text turns out, no match was hidden and no unflagged one is wrong" (
   seed: u64,
 ) {
-  for_random_searches(seed, (words, query) => {
-    passages = search_all(query)
+  for_printed_searches(seed, (words, query, passages) => {
     for settled in settled_manuals(words) {
-      matches = all_matches(settled, positions(0, words.size), query, true)
+      matches = all_matches(walled(settled), positions(0, words.size), query, true)
       expect matches.all(range => passages.any(passage => range.holds(range_of(passage))))
       expect passages.all(passage => passage.is_uncertain or matches.has(range_of(passage)))
     }

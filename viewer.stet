@@ -51,16 +51,24 @@ pub spec fn gave_task(calls: [CallOf<Viewer.next_task>], id: Int, start: Int, en
 }
 
 // Returns whether one of these calls said that the word at `position` has this applicability.
-pub spec fn said(
-  calls: [CallOf<Viewer.section_at>],
-  position: Int,
-  verdict: Applicability,
-) -> Bool {
+spec fn said(calls: [CallOf<Viewer.section_at>], position: Int, verdict: Applicability) -> Bool {
   any call in calls {
     call.result is some(:section(section))
       and call.args.position <= position < section.end
       and section.applicability == verdict
   }
+}
+
+// Returns whether these calls said of a word that's left out that it's inapplicable, or of one
+// that's shown that it applies, or else that it's uncertain if it's flagged.
+pub spec fn allowed(
+  calls: [CallOf<Viewer.section_at>],
+  position: Int,
+  is_left_out: Bool,
+  is_flagged: Bool,
+) -> Bool {
+  if is_left_out { return said(calls, position, :inapplicable) }
+  said(calls, position, :applies) or (said(calls, position, :uncertain) and is_flagged)
 }
 
 // Returns whether the viewer has yet to answer that it can't read its index.

@@ -1,7 +1,7 @@
 // One of the viewer's cursors. This is the only module that opens, moves or closes them.
 
 import ./contents { Index, viewer_shows }
-import ./layout { Position, end_of_manual }
+import ./layout { Position, Stretch, end_of_manual }
 import ./problem { Problem }
 import ./viewer { Cursor, Manual, Viewer }
 
@@ -21,16 +21,18 @@ pub type WordCursor {
       and (old @open is none or identical(@open, old @open))
   }
 
-// Returns whether `position` is the word's first from `target` on, or it has none and that's the
-// end.
+// Returns whether `position` is one of the word's places or the end, and the word has no searchable
+// place from `target` up to it.
 pub spec fn is_next(index: Index, word: Int, target: Int, position: Int) -> Bool {
   target <= position
-    and index.text.lacks(word, target, position)
+    and (every at in target..position {
+      not (index.text.has(word, at) and index.text.is_searchable(at))
+    })
     and (position == end_of_manual or index.text.has(word, position))
 }
 
-// Returns whether the cursor is on its own word, and has passed none of its places from `target`
-// on.
+// Returns whether the cursor is on its own word, and has passed none of its searchable places from
+// `target` on.
 pub spec fn WordCursor.is_ready(self, index: Index, target: Int) -> Bool {
   (@position < target or is_next(index, @word, target, @position))
     and if @open is some(open) { index.cursors.get(open.handle) == @word } else { true }
@@ -71,6 +73,25 @@ pub fn WordCursor.seek(edit self, target: Position) -> Position {
   }
 
   @position
+}
+
+// This is like `seek`, but jumps over each of the stretch's gaps that it lands in.
+pub fn WordCursor.seek_in(edit self, stretch: Stretch, target: Position) -> Position {
+  claim if succeeds { target <= result and not stretch.gaps.has(result) }
+  claim every index: Index {
+    if viewer_shows(index) and stretch.is_in(index.text) and (old self).is_ready(index, target) {
+      succeeds and is_next(index, @word, target, result) and @is_ready(index, target)
+    }
+  }
+
+  var position = @seek(target)
+  while stretch.gaps.end_of(position) is some(end) {
+    decreases end_of_manual - position
+
+    position = @seek(end)
+  }
+
+  position
 }
 
 fn WordCursor.handle(edit self) -> Cursor {

@@ -114,8 +114,14 @@ static void free_query(passages_Query query) {
 
 static void print_passage(const Index *index, const passages_Passage *passage) {
   printf("%s%s\n ", index->tasks[passage->task].title, passage->is_uncertain ? " (CHECK APPLICABILITY)" : "");
-  size_t next = 0;
+  size_t next = 0, next_gap = 0;
   for (int64_t at = passage->start; at < passage->end; at++) {
+    // This text is for another aircraft. The word after it is always part of the passage.
+    if (next_gap < passage->left_out.size && passage->left_out.data[next_gap].start == at) {
+      fputs(" [...]", stdout);
+      at = passage->left_out.data[next_gap++].end;
+    }
+
     bool is_highlight = next < passage->highlights.size && passage->highlights.data[next] == at;
     printf(is_highlight ? " *%s*" : " %s", index->words[at].text);
     next += is_highlight;

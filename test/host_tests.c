@@ -137,6 +137,11 @@ static void check_same(const passages_Passage *passage, const passages_Passage *
   for (size_t i = 0; i < moved->highlights.size; i++) {
     CHECK(moved->highlights.data[i] - offset == passage->highlights.data[i]);
   }
+  CHECK(moved->left_out.size == passage->left_out.size);
+  for (size_t i = 0; i < moved->left_out.size; i++) {
+    CHECK(moved->left_out.data[i].start - offset == passage->left_out.data[i].start);
+    CHECK(moved->left_out.data[i].end - offset == passage->left_out.data[i].end);
+  }
 }
 
 // ---- Tests ----
@@ -148,18 +153,28 @@ static void test_against_a_scan(const char *name, int first, int second, int64_t
   CHECK(page.passages.size > 0 && view.reads <= max_reads);
 
   size_t count = 0;
-  int64_t previous = -1, last_uncertain = -1;
+  int64_t previous = -1, last_uncertain = -1, words_since = 0;
+  passages_Span gaps[task_size];  // The inapplicable text since `previous`.
+  size_t gap_count = 0;
   for (int64_t at = 0; at < word_count; at++) {
     passages_Applicability applicability = applicability_at(at);
-    if (at % task_size == 0 || applicability == passages_Applicability_inapplicable) previous = -1;
+    if (at % task_size == 0) previous = -1, gap_count = 0;
     if (applicability == passages_Applicability_uncertain) last_uncertain = at;
-    if (applicability == passages_Applicability_inapplicable || (text[at] != first && text[at] != second)) continue;
-    if (previous >= 0 && text[previous] != text[at] && at - previous < max_words) {
-      passages_Passage expected = {at / task_size, previous, at + 1, LIST(int64_t, previous, at), last_uncertain >= previous};
+    if (applicability == passages_Applicability_inapplicable) {
+      if (gap_count == 0 || gaps[gap_count - 1].end != at) gaps[gap_count++].start = at;
+      gaps[gap_count - 1].end = at + 1;
+      continue;
+    }
+
+    words_since++;
+    if (text[at] != first && text[at] != second) continue;
+    if (previous >= 0 && text[previous] != text[at] && words_since < max_words) {
+      passages_Passage expected = {
+          at / task_size, previous, at + 1, LIST(int64_t, previous, at), last_uncertain >= previous, {gaps, gap_count, 0}};
       CHECK(count < page.passages.size);
       check_same(&expected, &page.passages.data[count++], 0);
     }
-    previous = at;
+    previous = at, words_since = 0, gap_count = 0;
   }
 
   CHECK(count == page.passages.size);

@@ -61,6 +61,25 @@ $out/search $manual K200 nut >&- 2>$out/printed || status=$?
 
 manual=$out/manual.txt
 
+cat >$manual <<'END'
+= 32-41-11 Main wheel installation
+Install the axle nut.
+[K100] Tighten it to the torque limit of 400 Nm.
+[K200] Tighten it to the torque limit of 450 Nm.
+END
+expect_demo K200 '(near 8 "axle nut" "torque limit")' <<'END'
+32-41-11 Main wheel installation
+  *axle* *nut.* [...] Tighten it to the *torque* *limit*
+exit 0
+END
+
+printf '= Wheel\nTorque\n[K100] 400\n[K300] 460\nlimit\n[K100] dry\nvalue\n' >$manual
+expect_demo K200 '"torque limit value"' <<'END'
+Wheel
+  *Torque* [...] *limit* [...] *value*
+exit 0
+END
+
 printf '= Wheel\n  [K100] Torque 400\n[K200, K300] Torque 450\n' >$manual
 expect_demo K200 '(near 2 torque (any 400 450))' <<'END'
 Wheel
