@@ -282,6 +282,37 @@ test "a passage that uncertain text would exclude is kept and flagged" {
   expect found(each("( nose nut )", "nose ( nut )"), query) == []
 }
 
+test "a passage is flagged if it could be excluded once uncertain text is gone" {
+  expect found("nose ( a b ) nut", without(word("nut"), word("nose"), 1)) == ["1@3 NUT?"]
+  expect found("nut ( a b ) nose", without(word("nut"), word("nose"), 1)) == ["1@0 NUT?"]
+  expect found("nose ( a ) wheel nut", without(word("nut"), phrase("nose wheel"), 2))
+    == ["1@3 NUT?"]
+}
+
+test "that flag needs uncertain text in a margin, and an unwanted word that's in the task" {
+  expect found("[ nose ] ( a b ) nut", without(word("nut"), word("nose"), 9)) == ["1@3 NUT"]
+  expect found("nose | ( a b ) nut | nose", without(word("nut"), word("nose"), 9)) == ["2@3 NUT"]
+  expect found("nose ( a ) b nut", without(word("nut"), word("nose"), 1)) == ["1@3 NUT"]
+}
+
+test "a match that needs uncertain text to be gone isn't given" {
+  expect found("torque ( a ) limit", phrase("torque limit")) == []
+  expect found(
+    "nut ( nose ) limit",
+    without(near(9, [word("nut"), word("limit")]), word("nose"), 0),
+  ) == []
+  expect found(
+    "not ( a b ) nose nut",
+    without(word("nut"), without(word("nose"), word("not"), 1), 1),
+  ) == []
+}
+
+test "uncertain text beside an exclusion that's three deep can flag the passage" {
+  var query = word("d")
+  for wanted in ["c", "b", "a"] { query = without(word(wanted), query, 1) }
+  expect found("d ( x ) c b a", query) == ["1@4 A?"]
+}
+
 test "an uncertain section doesn't exclude a passage in the one beside it" {
   query = without(word("nut"), word("nose"), 3)
   expect found("( nose ) ( nut ) | ( nut ) ( nose )", query) == ["1@1 NUT?", "2@2 NUT?"]

@@ -101,13 +101,19 @@ fn printed(words: [Word]) -> List<Word> {
   words.filter(word => word.applicability != :inapplicable)
 }
 
-// Searches the viewer's manual, and numbers the passages' words as the printed one does.
-fn search_as_printed(query: Query) -> List<Passage> {
+// Returns what each position, and the manual's end, would be in the printed manual.
+fn printed_positions(words: [Word]) -> List<Int> {
   var numbers: List<Int> = [0]
-  for at, word in Viewer.words {
+  for at, word in words {
     numbers.push(numbers[at] + if word.applicability == :inapplicable { 0 } else { 1 })
   }
 
+  numbers
+}
+
+// Searches the viewer's manual, and numbers the passages' words as the printed one does.
+fn search_as_printed(query: Query) -> List<Passage> {
+  numbers = printed_positions(Viewer.words)
   search_all(query).map(passage => Passage {
     ..passage,
     start: numbers[passage.start],
@@ -268,15 +274,27 @@ fn walled(words: [Word]) -> List<Word> {
   })
 }
 
-// This doesn't depend on how the plain search treats uncertain text, since none is left for it.
-test "however uncertain text turns out, no match was hidden and no unflagged one is wrong" (
-  seed: u64,
-) {
+// These don't depend on how the plain search treats uncertain text, since none is left for it.
+test "however uncertain text turns out, no match was hidden unless it closes up" (seed: u64) {
   for_printed_searches(seed, (words, query, passages) => {
     for settled in settled_manuals(words) {
       matches = all_matches(walled(settled), positions(0, words.size), query, true)
       expect matches.all(range => passages.any(passage => range.holds(range_of(passage))))
-      expect passages.all(passage => passage.is_uncertain or matches.has(range_of(passage)))
+    }
+  })
+}
+
+test "however uncertain text turns out, a passage with no flag is still a match" (seed: u64) {
+  for_printed_searches(seed, (words, query, passages) => {
+    unflagged = passages.filter(passage => not passage.is_uncertain)
+    if unflagged.is_empty() { return }
+    for settled in settled_manuals(words) {
+      (kept, numbers) = (printed(settled), printed_positions(settled))
+      matches = all_matches(kept, positions(0, kept.size), query, true)
+      expect unflagged.all(passage => matches.has(Range {
+        start: numbers[passage.start],
+        end: numbers[passage.end],
+      }))
     }
   })
 }
