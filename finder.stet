@@ -62,11 +62,11 @@ pub spec fn Passage.is_right(self, text: Contents, query: Query) -> Bool {
 pub type Finder {
   possible: Matcher,
   // Only a query with an exclusion needs this, since no other looks outside its passage.
-  certain: Matcher?,
+  assured: Matcher?,
 }
   claim @possible.goal.standard is :possible
-  claim match @certain {
-    some(certain) => certain.goal == Goal { query: @possible.goal.query, standard: :certain }
+  claim match @assured {
+    some(assured) => assured.goal == Goal { query: @possible.goal.query, standard: :assured }
     none => not has_an_exclusion(@possible.goal.query)
   }
   claim every method { @goal() == old @goal() }
@@ -77,7 +77,7 @@ pub type Finder {
 pub spec fn Finder.goal(self) -> Goal { @possible.goal }
 
 pub spec fn Finder.is_ready(self, index: Index, question: Ask) -> Bool {
-  @possible.is_ready(index, question) and is_ready_if_there(@certain, index, question)
+  @possible.is_ready(index, question) and is_ready_if_there(@assured, index, question)
 }
 
 spec fn is_ready_if_there(matcher: Matcher?, index: Index, question: Ask) -> Bool {
@@ -92,8 +92,8 @@ pub fn Finder.new(manual: Manual, query: Query) -> Finder {
   }
 
   possible = Matcher(manual, query, :possible)
-  certain = if possible.has_exclusion() { Matcher(manual, query, :certain) } else { none }
-  Finder { possible, certain }
+  assured = if possible.has_exclusion() { Matcher(manual, query, :assured) } else { none }
+  Finder { possible, assured }
 }
 
 // Returns the stretch's first passage that starts at or after `from`. Stretches have to be searched
@@ -118,7 +118,7 @@ pub fn Finder.next_passage(edit self, stretch: Stretch, from: Position) -> Passa
 
   found = try @possible.next_tightest(stretch, from)
   span = found.span
-  is_uncertain = stretch.is_uncertain(span) or @could_be_excluded(stretch, span)
+  is_uncertain = stretch.uncertain_word_in(span) is not none or @could_be_excluded(stretch, span)
   Passage {
     task: stretch.task,
     start: span.start,
@@ -149,15 +149,15 @@ fn Finder.could_be_excluded(edit self, stretch: Stretch, span: Span) -> Bool {
   claim every index: Index {
     if is_true_of(index, stretch)
         and is_tightest(index.text, @goal().query, span)
-        and is_ready_if_there(old @certain, index, ask(stretch, span.start)) {
+        and is_ready_if_there(old @assured, index, ask(stretch, span.start)) {
       succeeds
-        and result == not matches(index.text, @goal().query, :certain, span)
-        and is_ready_if_there(@certain, index, ask(stretch, span.start))
+        and result == not matches(index.text, @goal().query, :assured, span)
+        and is_ready_if_there(@assured, index, ask(stretch, span.start))
     }
   }
 
   proof certainty.compare_standards(@goal().query, stretch)
   if stretch.uncertain.is_empty() { return false }
-  edit certain = @certain else return false
-  not certain.finds_first(stretch, span)
+  edit assured = @assured else return false
+  not assured.finds_first(stretch, span)
 }

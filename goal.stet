@@ -43,7 +43,12 @@ pub spec fn Goal.unwanted(self) -> Goal {
 }
 
 pub spec fn opposite_of(standard: Standard) -> Standard {
-  if standard is :possible { :certain } else { :possible }
+  match standard {
+    :assured => :conceivable
+    :certain => :possible
+    :possible => :certain
+    :conceivable => :assured
+  }
 }
 
 // Returns a number that's greater for a query than for any of its parts.

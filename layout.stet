@@ -195,12 +195,15 @@ fn read_sections(manual: Manual, task: Task) -> Layout {
   }
 }
 
-// Returns whether any of the span is in an uncertain section.
-pub fn Stretch.is_uncertain(self, span: Span) -> Bool {
-  claim result
-    == any section in @uncertain { section.start < span.end and span.start < section.end }
+// Returns the position of one of the span's uncertain words, if it has any.
+pub fn Stretch.uncertain_word_in(self, span: Span) -> Position? {
+  claim match result {
+    some(at) => span.start <= at < span.end and @doubts(at)
+    none => every at in span.start..span.end { not @doubts(at) }
+  }
 
-  @uncertain.get(@count_uncertain_before(span.start)) is some(next) and next.start < span.end
+  next = try @uncertain.get(@count_uncertain_before(span.start))
+  if next.start < span.end { min(next.end, span.end) - 1 } else { none }
 }
 
 // Returns whether an uncertain section has its last word in this range.

@@ -36,8 +36,9 @@ test "the search resumes after an inapplicable section that covers several tasks
 test "a span is uncertain if any of its words is" {
   Viewer.words = parse_manual("a ( b ) c d ( e )")
   stretch = stretch_at(0)
-  expect stretch.is_uncertain(each(span(1, 2), span(0, 3), span(3, 5)))
-  expect not stretch.is_uncertain(each(span(0, 1), span(2, 4)))
+  expect stretch.uncertain_word_in(each(span(1, 2), span(0, 3))) == 1
+  expect stretch.uncertain_word_in(span(3, 5)) == 4
+  expect stretch.uncertain_word_in(each(span(0, 1), span(2, 4))) is none
 }
 
 test "a task that's backward, already passed or overlaps the last is refused" {

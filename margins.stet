@@ -14,7 +14,7 @@ pub spec fn reaches_back(
 ) -> Bool {
   stretch.span.start <= at
     and stretch.gaps.count(at, start) <= margin
-    and (standard is :certain or not stretch.has_uncertain_end(at, start))
+    and (standard is :assured | :certain or not stretch.has_uncertain_end(at, start))
 }
 
 pub spec fn reaches_ahead(
@@ -26,7 +26,7 @@ pub spec fn reaches_ahead(
 ) -> Bool {
   to <= stretch.span.end
     and stretch.gaps.count(end, to) <= margin
-    and (standard is :certain or not stretch.has_uncertain_start(end, to))
+    and (standard is :assured | :certain or not stretch.has_uncertain_start(end, to))
 }
 
 pub proof fn back_is_the_same(

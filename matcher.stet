@@ -14,6 +14,7 @@ import ./first_match {
 }
 import ./goal { Goal, parts_weigh_less, weight }
 import ./layout { Position, Span, Stretch, end_of_manual }
+import ./lookout { Lookout }
 import ./margins { reaches_back }
 import ./meaning { is_tightest }
 import ./problem { Problem }
@@ -52,9 +53,29 @@ pub spec fn is_true_of(index: Index, stretch: Stretch) -> Bool {
   viewer_shows(index) and stretch.is_in(index.text)
 }
 
-// How to treat a match that would be excluded if some uncertain text beside it applied. It's a
-// possible match, but not a certain one.
-pub type Standard = possible | certain
+// How to treat a match whose exclusion depends on uncertain text. Each standard accepts all that
+// the one before it does. A search gives the possible matches, and flags those that aren't assured.
+pub type Standard =
+  // It's certain, and no uncertain text could exclude it by turning out inapplicable and closing
+  // up.
+  | assured
+  // It isn't excluded even if the uncertain text beside it applies.
+  | certain
+  // It isn't excluded by a certain match, in text that applies whenever its own does.
+  | possible
+  // The same, but by an assured match.
+  | conceivable
+
+// Returns the standard for unwanted matches. The less it takes to be wanted, the more it takes to
+// be unwanted.
+table Standard.opposite(self) -> Standard {
+  :assured     => :conceivable
+  :certain     => :possible
+  :possible    => :certain
+  :conceivable => :assured
+}
+
+fn Standard.is_hopeful(self) -> Bool { self is :possible | :conceivable }
 
 type Rule = word(WordCursor) | any_of(Choices) | near(Parts) | in_order(Parts) | without(Filter)
 
@@ -76,6 +97,8 @@ type Parts { max_words: Int, parts: List<Matcher>, goal: ProofOnly<Goal> }
 type Filter {
   wanted: Choices,
   unwanted: Choices,
+  // It looks for the unwanted words. Only the assured standard needs it.
+  lookout: Lookout?,
   margin: Int,
   standard: Standard,
   goal: ProofOnly<Goal>,
@@ -85,6 +108,10 @@ type Filter {
   claim @goal.query is :without(exclusion) and @margin == exclusion.margin
   claim @standard == @goal.standard
   claim @wanted.goal == @goal.wanted() and @unwanted.goal == @goal.unwanted()
+  claim match @lookout {
+    some(lookout) => @standard is :assured and lookout.query == @goal.unwanted().query
+    none => @standard is not :assured
+  }
   claim every method { @goal == old @goal }
   claim every method {
     if succeeds { every_read_worked() }
@@ -224,16 +251,14 @@ fn compile_exclusion(manual: Manual, exclusion: Exclusion, standard: Standard) -
       and result.looked == no_question()
       and are_new(result.wanted.choices)
       and are_new(result.unwanted.choices)
+      and every index: Index { result.looks_out_from(index, 0) }
   }
 
   if exclusion.margin < 0 { fail Problem.bad_margin }
-
-  // It takes a certain match to rule out a possible one, and just a possible one to spoil
-  // certainty.
-  opposite = if standard is :possible { Standard.certain } else { :possible }
   Filter {
     wanted: compile_choices(manual, exclusion.wanted, standard),
-    unwanted: compile_choices(manual, exclusion.unwanted, opposite),
+    unwanted: compile_choices(manual, exclusion.unwanted, standard.opposite()),
+    lookout: if standard is :assured { Lookout(manual, :any_of(exclusion.unwanted)) } else { none },
     margin: exclusion.margin,
     standard,
     goal: proof_only(Goal { query: :without(exclusion), standard }),
@@ -679,9 +704,7 @@ fn Filter.find(edit self, stretch: Stretch, from: Position) -> Outcome {
       first_match.a_clear_window_will_do(@goal, stretch, span, window)
     }
 
-    @looked = proof_only(ask(stretch, window.start))
-    :found(unwanted) = @unwanted.find(stretch, window.start) else return outcome
-    if unwanted.end > window.end { return outcome }
+    unwanted = @find_obstacle(stretch, window) else return outcome
 
     // Later windows end no sooner, so this excludes each match whose window reaches back to it.
     next = @out_of_reach(stretch, unwanted.start)
@@ -690,13 +713,30 @@ fn Filter.find(edit self, stretch: Stretch, from: Position) -> Outcome {
   }
 }
 
+// Returns an unwanted match in the window, or for the assured standard, an uncertain word that
+// could make way for one.
+fn Filter.find_obstacle(edit self, stretch: Stretch, window: Span) -> Span? {
+  proved require stretch.span.holds(window)
+  decreases (weight(@goal.unwanted().query), 2)
+
+  @looked = proof_only(ask(stretch, window.start))
+  if edit @lookout is some(lookout)
+      and stretch.uncertain_word_in(window) is some(at)
+      and lookout.sees_a_word(stretch) {
+    return Span { start: at, end: at + 1 }
+  }
+
+  :found(unwanted) = @unwanted.find(stretch, window.start) else return none
+  if unwanted.end <= window.end { unwanted } else { none }
+}
+
 // Returns the text in which an unwanted match excludes the one at `span`.
 fn Filter.window(self, stretch: Stretch, span: Span) -> Span {
   proved require stretch.span.holds(span)
   claim stretch.span.holds(result) and result.holds(span)
   claim is_window(@goal, stretch, span, result)
 
-  bounds = if @standard is :possible { stretch.certain_around(span) } else { stretch.span }
+  bounds = if @standard.is_hopeful() { stretch.certain_around(span) } else { stretch.span }
   Span {
     start: stretch.gaps.reach_back(span.start, @margin, bounds.start),
     end: stretch.gaps.reach_ahead(span.end, @margin, bounds.end),
@@ -711,7 +751,7 @@ fn Filter.out_of_reach(self, stretch: Stretch, position: Position) -> Position {
     reaches_back(stretch, @standard, @margin, start, position) == (start < result)
   }
 
-  bound = if @standard is :possible { stretch.certain_until(position) } else { stretch.span.end }
+  bound = if @standard.is_hopeful() { stretch.certain_until(position) } else { stretch.span.end }
   stretch.gaps.reach_ahead(position, @margin, bound - 1) + 1
 }
 

@@ -26,10 +26,39 @@ pub spec fn matches(text: Contents, query: Query, standard: Standard, span: Span
       and has_in_order(text, group.parts, group.parts.size, standard, span.start, span.end)
     :without(exclusion) => matches(text, :any_of(exclusion.wanted), standard, span)
       and not any other: Span {
-        matches(text, :any_of(exclusion.unwanted), opposite_of(standard), other)
+        (matches(text, :any_of(exclusion.unwanted), opposite_of(standard), other)
+            or (standard is :assured and could_close_up(text, :any_of(exclusion.unwanted), other)))
           and sees_back(text, standard, exclusion.margin, span.start, other.start)
           and sees_ahead(text, standard, exclusion.margin, span.end, other.end)
       }
+  }
+}
+
+// Returns whether the span is an uncertain word in a task that has a word of the unwanted query. If
+// it turned out inapplicable, that might bring an unwanted match nearer, or complete one.
+pub spec fn could_close_up(text: Contents, unwanted: Query, span: Span) -> Bool {
+  span.end - span.start == 1
+    and text.is_uncertain(span.start)
+    and has_a_word_of(text, unwanted, span.start)
+}
+
+// Returns whether the task at this position has a searchable word that the query can use.
+pub spec fn has_a_word_of(text: Contents, query: Query, position: Int) -> Bool {
+  any at: Int {
+    text.share_a_task(position, at)
+      and text.is_searchable(at)
+      and any word: Int { text.has(word, at) and can_use(query, word) }
+  }
+}
+
+// Returns whether a match of the query could highlight this word.
+pub spec fn can_use(query: Query, word: Int) -> Bool {
+  match query {
+    :word(own) => own == word
+    :phrase(words) => words.has(word)
+    :any_of(choices) => any choice in choices { can_use(choice, word) }
+    :near(group) | :in_order(group) => any part in group.parts { can_use(part, word) }
+    :without(exclusion) => any choice in exclusion.wanted { can_use(choice, word) }
   }
 }
 
@@ -86,7 +115,7 @@ pub spec fn sees_ahead(text: Contents, standard: Standard, margin: Int, end: Int
 // To rule out a possible match, an uncertain word has to apply whenever that one does.
 pub spec fn counts_for(text: Contents, standard: Standard, own: Int, other: Int) -> Bool {
   text.share_a_task(own, other)
-    and (standard is :certain
+    and (standard is :assured | :certain
       or not text.is_uncertain(other)
       or text.section_at(other) == text.section_at(own))
 }
@@ -101,7 +130,7 @@ pub spec fn is_tightest(text: Contents, query: Query, span: Span) -> Bool {
 // Returns whether a match has uncertain text, or such text could exclude it.
 pub spec fn is_in_doubt(text: Contents, query: Query, span: Span) -> Bool {
   (any at in span.start..span.end { text.is_uncertain(at) })
-    or not matches(text, query, :certain, span)
+    or not matches(text, query, :assured, span)
 }
 
 // Every match contains one that's tightest.

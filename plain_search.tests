@@ -2,7 +2,7 @@
 // It's given a manual as it would be printed for one aircraft, with no inapplicable words.
 
 import ./fake_viewer { Word, positions, word_id }
-import ./query { Query }
+import ./query { Exclusion, Query }
 
 pub data Range { start: Int, end: Int }
 
@@ -15,30 +15,60 @@ pub fn is_in_one_task(words: [Word], range: Range) -> Bool {
 }
 
 // Returns every match, tight or not, that can be made of the words at the `usable` positions. A
-// hopeful search keeps the matches that uncertain text might exclude.
-pub fn all_matches(words: [Word], usable: [Int], query: Query, is_hopeful: Bool) -> List<Range> {
+// hopeful search keeps the matches that uncertain text might exclude. A wary one allows that such
+// text might also close up.
+pub fn all_matches(
+  words: [Word],
+  usable: [Int],
+  query: Query,
+  is_hopeful: Bool,
+  is_wary: Bool = false,
+) -> List<Range> {
   ranges = match query {
     :word(id) => phrase_matches(words, usable, [id])
     :phrase(ids) => phrase_matches(words, usable, ids)
-    :any_of(choices) => choices.flat_map(choice => all_matches(words, usable, choice, is_hopeful))
+    :any_of(choices) =>
+      choices.flat_map(choice => all_matches(words, usable, choice, is_hopeful, is_wary))
     :near(group) | :in_order(group) => {
-      var joined = all_matches(words, usable, group.parts[0], is_hopeful)
+      var joined = all_matches(words, usable, group.parts[0], is_hopeful, is_wary)
       for part in group.parts[1..] {
-        joined = join(joined, all_matches(words, usable, part, is_hopeful), query is :in_order(_))
+        joined =
+          join(joined, all_matches(words, usable, part, is_hopeful, is_wary), query is :in_order(_))
       }
 
       joined.filter(range => range.end - range.start <= group.max_words)
     }
     :without(exclusion) => {
       everywhere = positions(0, words.size)
-      unwanted = all_matches(words, everywhere, :any_of(exclusion.unwanted), not is_hopeful)
-      all_matches(words, usable, :any_of(exclusion.wanted), is_hopeful).filter(range => {
+      unwanted =
+        all_matches(words, everywhere, :any_of(exclusion.unwanted), not is_hopeful, is_wary)
+      all_matches(words, usable, :any_of(exclusion.wanted), is_hopeful, is_wary).filter(range => {
         not unwanted.any(other => excludes(words, other, range, exclusion.margin, is_hopeful))
+          and not (is_wary and not is_hopeful and is_at_risk(words, range, exclusion))
       })
     }
   }
 
   Set.of(ranges).keys().filter(range => is_in_one_task(words, range))
+}
+
+// Returns whether the range or a margin has uncertain text, and the task has an unwanted word.
+fn is_at_risk(words: [Word], range: Range, exclusion: Exclusion) -> Bool {
+  task = positions(0, words.size).filter(at => words[at].task == words[range.start].task)
+  nearby =
+    task.filter(at => range.start - at <= exclusion.margin and at - range.end < exclusion.margin)
+  nearby.any(at => words[at].applicability == :uncertain)
+    and task.any(at => seeks(:any_of(exclusion.unwanted), word_id(words[at].text)))
+}
+
+fn seeks(query: Query, id: Int) -> Bool {
+  match query {
+    :word(own) => own == id
+    :phrase(ids) => ids.has(id)
+    :any_of(choices) => choices.any(choice => seeks(choice, id))
+    :near(group) | :in_order(group) => group.parts.any(part => seeks(part, id))
+    :without(exclusion) => seeks(:any_of(exclusion.wanted), id)
+  }
 }
 
 pub fn excludes(

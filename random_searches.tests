@@ -137,13 +137,13 @@ test "the passages are the plain search's tightest matches" (seed: u64) {
   for_printed_searches(seed, (words, query, passages) => {
     expect passages.map(range_of) == tightest_matches(words, query)
 
-    certain = all_matches(words, positions(0, words.size), query, false)
+    assured = all_matches(words, positions(0, words.size), query, false, is_wary: true)
     for passage in passages {
       shown = words[passage.start..passage.end]
       expect shown.all(word => word.task == passage.task)
       expect passage.is_uncertain
         == (shown.any(word => word.applicability == :uncertain)
-          or not certain.has(range_of(passage)))
+          or not assured.has(range_of(passage)))
     }
   })
 }

@@ -82,9 +82,14 @@ spec fn are_ready_in_order(parts: [Matcher], index: Index, question: Ask) -> Boo
 spec fn Filter.is_ready(self, index: Index, question: Ask) -> Bool {
   are_ready(@wanted.choices, index, question)
     and are_ready(@unwanted.choices, index, @looked)
+    and @looks_out_from(index, question.start)
     and @looked.precedes(question)
     and (@looked.end <= question.start
       or none_sees_before(index.text, @goal, question.from, question.end, @looked.from))
+}
+
+spec fn Filter.looks_out_from(self, index: Index, position: Int) -> Bool {
+  if @lookout is some(lookout) { lookout.is_ready(index, position) } else { true }
 }
 
 proof fn stays_ready(rule: Rule, question: Ask, later: Ask) {
