@@ -81,6 +81,7 @@ pub fn Gaps.end_of(self, at: Position) -> Position? {
     none => not @has(at)
   }
 
+  if @gaps.is_empty() { return none }
   gap = try @gaps.get(@gaps.partition_point(gap => gap.span.end <= at))
   if gap.span.start <= at { gap.span.end } else { none }
 }
@@ -92,29 +93,32 @@ pub fn Gaps.inside(self, span: Span) -> List<Span> {
       and every at in span.start..span.end { covers(result, at) == @has(at) }
   }
 
+  if @gaps.is_empty() { return [] }
   first = @gaps.partition_point(gap => gap.span.start < span.start)
   end = @gaps.partition_point(gap => gap.span.start < span.end)
   @gaps[first..end].map(gap => gap.span)
 }
 
 // Goes back from `end` as far as it can without passing `limit` or more than this many words.
-pub fn Gaps.reach_back(self, end: Position, words: Int, limit: Position) -> Position {
+pub inline fn Gaps.reach_back(self, end: Position, words: Int, limit: Position) -> Position {
   proved require words >= 0 and limit <= end
   claim limit <= result <= end
   claim every at: Int { (result <= at) == (limit <= at and @count(at, end) <= words) }
 
+  if @gaps.is_empty() { return end - min(words, end - limit) }
   rank = @rank_of(end)
   if rank - @rank_of(limit) <= words { limit } else { @word_at(rank - words - 1) + 1 }
 }
 
 // Goes on from `start` as far as it can without passing `limit` or more than this many words.
-pub fn Gaps.reach_ahead(self, start: Position, words: Int, limit: Position) -> Position {
+pub inline fn Gaps.reach_ahead(self, start: Position, words: Int, limit: Position) -> Position {
   proved require words >= 0 and start <= limit
   claim start <= result <= limit
   claim every at: Int {
     (at <= result) == (at <= limit and @count(start, at) <= words)
   }
 
+  if @gaps.is_empty() { return start + min(words, limit - start) }
   rank = @rank_of(start)
   if @rank_of(limit) - rank <= words { limit } else { @word_at(rank + words) }
 }

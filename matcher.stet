@@ -435,7 +435,8 @@ fn Parts.skip(edit self, from: Position) -> Position {
   furthest
 }
 
-fn Matcher.find(edit self, stretch: Stretch, from: Position) -> Outcome {
+// It's inline so that finding a word, or giving the last answer again, takes no recursive call.
+inline fn Matcher.find(edit self, stretch: Stretch, from: Position) -> Outcome {
   proved require stretch.span.start <= from <= stretch.span.end
   decreases (weight(@goal.query), 1)
   claim if succeeds { result.is_within(stretch, from) and result == @last }
@@ -469,7 +470,7 @@ fn Matcher.find(edit self, stretch: Stretch, from: Position) -> Outcome {
   @last
 }
 
-fn find_word(
+inline fn find_word(
   edit cursor: WordCursor,
   stretch: Stretch,
   from: Position,

@@ -76,7 +76,7 @@ pub fn WordCursor.seek(edit self, target: Position) -> Position {
 }
 
 // This is like `seek`, but jumps over each of the stretch's gaps that it lands in.
-pub fn WordCursor.seek_in(edit self, stretch: Stretch, target: Position) -> Position {
+pub inline fn WordCursor.seek_in(edit self, stretch: Stretch, target: Position) -> Position {
   claim if succeeds { target <= result and not stretch.gaps.has(result) }
   claim every index: Index {
     if viewer_shows(index) and stretch.is_in(index.text) and (old self).is_ready(index, target) {
