@@ -1,7 +1,7 @@
-// How certain matches and possible ones compare.
+// How the matches by one standard compare with those by another.
 
 import ./contents { Contents }
-import ./goal { weight }
+import ./goal { opposite_of, weight }
 import ./layout { Span, Stretch, end_of_manual }
 import ./matcher { Standard }
 import ./meaning { has_in_order, matches }
@@ -31,75 +31,81 @@ pub spec fn carries_over(
 
 pub spec fn everywhere() -> Span { Span { start: 0, end: end_of_manual } }
 
-// A certain match is a possible one, and only an exclusion beside uncertain text makes them differ.
+// An assured match is a possible one, and only an exclusion beside uncertain text makes them
+// differ.
 pub proof fn compare_standards(query: Query, stretch: Stretch) {
-  claim every text: Contents { carries_over(text, query, :certain, :possible, everywhere()) } by {
-    certain_is_possible(text, query)
+  claim every text: Contents { carries_over(text, query, :assured, :possible, everywhere()) } by {
+    looser_accepts_more(text, query, :assured, :possible)
   }
 
   claim every text: Contents {
     if stretch.is_in(text) and (stretch.uncertain.is_empty() or not has_an_exclusion(query)) {
-      carries_over(text, query, :possible, :certain, stretch.span)
+      carries_over(text, query, :possible, :assured, stretch.span)
     }
   } by {
-    possible_is_certain(text, query, stretch)
+    standards_agree(text, query, :possible, :assured, stretch)
   }
 }
 
-proof fn certain_is_possible(text: Contents, query: Query) {
+proof fn looser_accepts_more(text: Contents, query: Query, one: Standard, other: Standard) {
+  require Int(one) <= Int(other)
   decreases weight(query)
-  claim carries_over(text, query, :certain, :possible, everywhere())
+  claim carries_over(text, query, one, other, everywhere())
 
   if query is :any_of(choices) {
-    prove every choice in choices {
-      carries_over(text, choice, :certain, :possible, everywhere())
-    } by {
-      certain_is_possible(text, choice)
+    prove every choice in choices { carries_over(text, choice, one, other, everywhere()) } by {
+      looser_accepts_more(text, choice, one, other)
     }
   }
 
   if query is :near(group) | :in_order(group) {
-    prove every part in group.parts {
-      carries_over(text, part, :certain, :possible, everywhere())
-    } by {
-      certain_is_possible(text, part)
+    prove every part in group.parts { carries_over(text, part, one, other, everywhere()) } by {
+      looser_accepts_more(text, part, one, other)
     }
 
-    order_carries_over(text, group.parts, group.parts.size, :certain, :possible, everywhere())
+    order_carries_over(text, group.parts, group.parts.size, one, other, everywhere())
   }
 
   if query is :without(exclusion) {
-    certain_is_possible(text, :any_of(exclusion.wanted))
-    certain_is_possible(text, :any_of(exclusion.unwanted))
+    looser_accepts_more(text, :any_of(exclusion.wanted), one, other)
+    looser_accepts_more(text, :any_of(exclusion.unwanted), opposite_of(other), opposite_of(one))
   }
 }
 
-proof fn possible_is_certain(text: Contents, query: Query, stretch: Stretch) {
+proof fn standards_agree(
+  text: Contents,
+  query: Query,
+  one: Standard,
+  other: Standard,
+  stretch: Stretch,
+) {
   require stretch.is_in(text), stretch.uncertain.is_empty() or not has_an_exclusion(query)
   decreases weight(query)
-  claim carries_over(text, query, :possible, :certain, stretch.span)
+  claim carries_over(text, query, one, other, stretch.span)
 
   if query is :any_of(choices) {
-    prove every choice in choices {
-      carries_over(text, choice, :possible, :certain, stretch.span)
-    } by {
-      possible_is_certain(text, choice, stretch)
+    prove every choice in choices { carries_over(text, choice, one, other, stretch.span) } by {
+      standards_agree(text, choice, one, other, stretch)
     }
   }
 
   if query is :near(group) | :in_order(group) {
-    prove every part in group.parts {
-      carries_over(text, part, :possible, :certain, stretch.span)
-    } by {
-      possible_is_certain(text, part, stretch)
+    prove every part in group.parts { carries_over(text, part, one, other, stretch.span) } by {
+      standards_agree(text, part, one, other, stretch)
     }
 
-    order_carries_over(text, group.parts, group.parts.size, :possible, :certain, stretch.span)
+    order_carries_over(text, group.parts, group.parts.size, one, other, stretch.span)
   }
 
   if query is :without(exclusion) {
-    possible_is_certain(text, :any_of(exclusion.wanted), stretch)
-    possible_is_certain(text, :any_of(exclusion.unwanted), stretch)
+    standards_agree(text, :any_of(exclusion.wanted), one, other, stretch)
+    standards_agree(
+      text,
+      :any_of(exclusion.unwanted),
+      opposite_of(other),
+      opposite_of(one),
+      stretch,
+    )
   }
 }
 

@@ -66,6 +66,16 @@ pub spec fn Contents.rank(self, at: Int) -> Int {
 // Returns how many searchable words the range has. It isn't positive for a backward range.
 pub spec fn Contents.count(self, start: Int, end: Int) -> Int { @rank(end) - @rank(start) }
 
+pub proof fn rank_rises(text: Contents, earlier: Int, later: Int) {
+  about text.rank(earlier), text.rank(later)
+
+  decreases max(later - earlier, 0)
+
+  claim if earlier <= later { text.count(earlier, later) >= 0 }
+
+  if earlier < later { rank_rises(text, earlier, later - 1) }
+}
+
 // ---- True answers ----
 
 // A manual's contents, and the word that each of one search's cursors is on.

@@ -94,7 +94,7 @@ pub fn Draft.new(first: Position, page_size: Int) -> Draft {
 pub fn Draft.fill(edit self, manual: Manual, edit finder: Finder) -> Position? {
   spec goal = (old finder).goal()
 
-  proved require @passages.is_empty()
+  proved require @passages.is_empty() and finder.is_done_by(0)
   claim terminates
   claim if succeeds {
     every passage in @passages {
@@ -115,7 +115,10 @@ pub fn Draft.fill(edit self, manual: Manual, edit finder: Finder) -> Position? {
   var position = @first, last_task_end: Position = 0
   while position < end_of_manual {
     invariant start_before(@passages, last_task_end) and every_read_worked()
-    invariant finder.goal() == goal and last_task_end <= position
+    invariant finder.goal() == goal
+      and finder.is_done_by(last_task_end)
+      and @first <= position
+      and last_task_end <= position
     invariant every passage in @passages {
       is_safe_to_show(passage, Viewer.next_task.calls, Viewer.section_at.calls)
     }
@@ -150,7 +153,9 @@ fn Draft.add_stretch(edit self, stretch: Stretch, edit finder: Finder) -> Positi
   spec goal = (old finder).goal()
 
   proved require start_before(@passages, stretch.span.start) and @first < stretch.span.end
+  proved require finder.is_done_by(stretch.span.start)
   claim finder.goal() == goal
+  claim if succeeds and result is none { finder.is_done_by(stretch.span.end) }
   claim every passage in @passages { (old @passages).has(passage) or passage.is_from(stretch) }
   claim if succeeds and result is some(next) { @is_full_before(next) }
   claim every index: Index {
@@ -168,6 +173,7 @@ fn Draft.add_stretch(edit self, stretch: Stretch, edit finder: Finder) -> Positi
   var from: Position = max(stretch.span.start, @first)
   while finder.next_passage(stretch, from) is some(passage) {
     invariant start_before(@passages, from) and @first <= from and finder.goal() == goal
+    invariant finder.keeps_to(stretch)
     invariant every index: Index {
       if is_true_of(index, stretch)
           and (old finder).is_ready(index, ask_before(stretch.span.start))

@@ -80,6 +80,10 @@ pub spec fn Finder.is_ready(self, index: Index, question: Ask) -> Bool {
   @possible.is_ready(index, question) and is_ready_if_there(@assured, index, question)
 }
 
+pub spec fn Finder.keeps_to(self, stretch: Stretch) -> Bool { @possible.keeps_to(stretch) }
+
+pub spec fn Finder.is_done_by(self, position: Int) -> Bool { @possible.is_done_by(position) }
+
 spec fn is_ready_if_there(matcher: Matcher?, index: Index, question: Ask) -> Bool {
   if matcher is some(present) { present.is_ready(index, question) } else { true }
 }
@@ -88,7 +92,9 @@ spec fn is_ready_if_there(matcher: Matcher?, index: Index, question: Ask) -> Boo
 pub fn Finder.new(manual: Manual, query: Query) -> Finder {
   claim if is_well_formed(query) { succeeds or fails Problem.query_too_deep } else { fails }
   claim if succeeds {
-    result.goal().query == query and every index: Index { result.is_ready(index, ask_before(0)) }
+    result.goal().query == query
+      and result.is_done_by(0)
+      and every index: Index { result.is_ready(index, ask_before(0)) }
   }
 
   possible = Matcher(manual, query, :possible)
@@ -99,7 +105,8 @@ pub fn Finder.new(manual: Manual, query: Query) -> Finder {
 // Returns the stretch's first passage that starts at or after `from`. Stretches have to be searched
 // in order, and `from` has to be past the start of the last passage.
 pub fn Finder.next_passage(edit self, stretch: Stretch, from: Position) -> Passage? {
-  proved require stretch.span.start <= from <= stretch.span.end
+  proved require stretch.span.start <= from <= stretch.span.end and @keeps_to(stretch)
+  claim if succeeds { @keeps_to(stretch) and @is_done_by(stretch.span.end) }
   claim if succeeds and result is some(passage) {
     passage.is_from(stretch) and from <= passage.start and passage.is_tidy()
   }
@@ -116,7 +123,9 @@ pub fn Finder.next_passage(edit self, stretch: Stretch, from: Position) -> Passa
     }
   }
 
-  found = try @possible.next_tightest(stretch, from)
+  next = @possible.next_tightest(stretch, from)
+  proof @possible.moves_on(stretch)
+  found = try next
   span = found.span
   is_uncertain = stretch.uncertain_word_in(span) is not none or @could_be_excluded(stretch, span)
   Passage {
@@ -132,6 +141,7 @@ pub fn Finder.next_passage(edit self, stretch: Stretch, from: Position) -> Passa
 // Once the tasks up to `done` have been searched, returns a position such that those which end by
 // it have no passages.
 pub fn Finder.skip(edit self, done: Position) -> Position {
+  claim if succeeds and (old self).is_done_by(done) { @is_done_by(done) }
   claim every index: Index {
     if viewer_shows(index) and (old self).is_ready(index, ask_before(done)) {
       succeeds

@@ -2,9 +2,9 @@
 
 import ./contents { Contents }
 import ./goal { Goal }
-import ./layout { Position, Span, Stretch }
+import ./layout { Position, Span, Stretch, counts_agree }
 import ./margins { ahead_is_the_same, back_is_the_same, reaches_ahead, reaches_back }
-import ./meaning { has_in_order, matches, sees_ahead, sees_back }
+import ./meaning { could_close_up, has_in_order, matches, sees_ahead, sees_back, spells }
 
 pub spec fn meets(text: Contents, goal: Goal, span: Span) -> Bool {
   matches(text, goal.query, goal.standard, span)
@@ -67,11 +67,16 @@ pub proof fn near_parts_will_do(goal: Goal, stretch: Stretch, span: Span) {
   require goal.query is :near(_)
   require stretch.span.holds(span), stretch.gaps.count(span.start, span.end) <= goal.max_words()
   claim every text: Contents {
-    if stretch.is_in(text) and every i in 0..goal.parts().size {
-      has_match_within(text, goal.part_at(i), span.start, span.end)
-    } {
+    if stretch.is_in(text)
+        and text.is_searchable(span.start)
+        and text.is_searchable(span.end - 1)
+        and every i in 0..goal.parts().size {
+          has_match_within(text, goal.part_at(i), span.start, span.end)
+        } {
       meets(text, goal, span)
     }
+  } by {
+    counts_agree(text, stretch, span.start, span.end)
   }
 }
 
@@ -97,12 +102,22 @@ pub proof fn a_part_bounds_the_end(goal: Goal, part: Int, from: Int, end: Int) {
 }
 
 // If no match ends before `end`, none starts more than `max_words` before it. This is the jump.
-pub proof fn the_end_bounds_the_start(goal: Goal, from: Int, end: Int) {
+pub proof fn the_end_bounds_the_start(
+  goal: Goal,
+  stretch: Stretch,
+  from: Int,
+  end: Int,
+  reach: Int,
+) {
   require goal.query is :near(_) | :in_order(_) | :phrase(_)
+  require stretch.span.start < reach <= end <= stretch.span.end
+  require stretch.gaps.count(reach - 1, end) > goal.max_words()
   claim every text: Contents {
-    if none_ends_before(text, goal, from, end) {
-      none_starts_in(text, goal, from, end - goal.max_words())
+    if stretch.is_in(text) and none_ends_before(text, goal, from, end) {
+      none_starts_in(text, goal, from, reach)
     }
+  } by {
+    counts_agree(text, stretch, reach - 1, end)
   }
 }
 
@@ -177,10 +192,14 @@ pub proof fn ordered_parts_will_do(goal: Goal, stretch: Stretch, span: Span) {
   require goal.query is :in_order(_) | :phrase(_)
   require stretch.span.holds(span), stretch.gaps.count(span.start, span.end) <= goal.max_words()
   claim every text: Contents {
-    if stretch.is_in(text) and has_parts(text, goal, goal.parts().size, span.start, span.end) {
+    if stretch.is_in(text)
+        and text.is_searchable(span.start)
+        and text.is_searchable(span.end - 1)
+        and has_parts(text, goal, goal.parts().size, span.start, span.end) {
       meets(text, goal, span)
     }
   } by {
+    counts_agree(text, stretch, span.start, span.end)
     in_order_means(text, goal, span)
   }
 }
@@ -188,8 +207,8 @@ pub proof fn ordered_parts_will_do(goal: Goal, stretch: Stretch, span: Span) {
 proof fn in_order_means(text: Contents, goal: Goal, span: Span) {
   require goal.query is :in_order(_) | :phrase(_)
   claim meets(text, goal, span)
-    == (text.is_in_one_task(span.start, span.end)
-      and span.end - span.start <= goal.max_words()
+    == (text.can_have_match(span.start, span.end)
+      and text.count(span.start, span.end) <= goal.max_words()
       and has_parts(text, goal, goal.parts().size, span.start, span.end))
 
   if goal.query is :phrase(words) {
@@ -207,24 +226,31 @@ proof fn phrase_is_in_order(
 ) {
   require goal.query is :phrase(given) and given == words
   require 0 <= count <= words.size, 0 <= start, end <= Int.max_value()
-  decreases count
-  claim if has_parts(text, goal, count, start, end) { count <= end - start }
-  claim if end - start == count and text.is_in_one_task(start, end) {
-    has_parts(text, goal, count, start, end)
-      == every i in 0..count { text.has(words[i], start + i) }
+  decreases (count, max(end - start, 0))
+  claim if has_parts(text, goal, count, start, end) { count <= text.count(start, end) }
+  claim if start <= end and text.count(start, end) == count {
+    has_parts(text, goal, count, start, end) == spells(text, words, start, end)
   }
 
   if count > 0 {
     prove every last: Span {
-      if has_parts(text, goal, count - 1, start, last.start) { count - 1 <= last.start - start }
+      if has_parts(text, goal, count - 1, start, last.start) and text.is_searchable(last.start) {
+        count <= text.count(start, last.start + 1)
+      }
     } by {
       phrase_is_in_order(text, goal, words, count - 1, start, last.start)
     }
+  }
 
-    if end - start == count and text.is_in_one_task(start, end) {
+  if start < end and text.count(start, end) == count {
+    if text.is_searchable(end - 1) {
+      prove count == text.count(start, end - 1) + 1
       phrase_is_in_order(text, goal, words, count - 1, start, end - 1)
       prove meets(text, goal.part(goal.parts()[count - 1]), Span { start: end - 1, end })
         == text.has(words[count - 1], end - 1)
+    } else {
+      prove count == text.count(start, end - 1)
+      phrase_is_in_order(text, goal, words, count, start, end - 1)
     }
   }
 }
@@ -239,6 +265,18 @@ pub spec fn is_window(goal: Goal, stretch: Stretch, span: Span, window: Span) ->
   }
 }
 
+// Returns whether the span rules out each wanted match whose margins take it in.
+pub spec fn is_obstacle(text: Contents, goal: Goal, span: Span) -> Bool {
+  meets(text, goal.unwanted(), span)
+    or (goal.standard is :assured and could_close_up(text, goal.unwanted().query, span))
+}
+
+pub spec fn is_clear(text: Contents, goal: Goal, window: Span) -> Bool {
+  every span: Span {
+    if window.holds(span) { not is_obstacle(text, goal, span) }
+  }
+}
+
 // Every match is a wanted one.
 pub proof fn wanted_bounds_the_end(goal: Goal, from: Int, end: Int) {
   require goal.query is :without(_)
@@ -247,15 +285,14 @@ pub proof fn wanted_bounds_the_end(goal: Goal, from: Int, end: Int) {
   }
 }
 
-// A wanted match stands if no unwanted one fits in its window.
+// A wanted match stands if its window has no obstacle.
 pub proof fn a_clear_window_will_do(goal: Goal, stretch: Stretch, span: Span, window: Span) {
   require goal.query is :without(_),
+    goal.margin() >= 0,
     stretch.span.holds(span),
     is_window(goal, stretch, span, window)
   claim every text: Contents {
-    if stretch.is_in(text)
-        and meets(text, goal.wanted(), span)
-        and none_ends_before(text, goal.unwanted(), window.start, window.end + 1) {
+    if stretch.is_in(text) and meets(text, goal.wanted(), span) and is_clear(text, goal, window) {
       meets(text, goal, span)
     }
   } by {
@@ -274,7 +311,7 @@ pub proof fn a_clear_window_will_do(goal: Goal, stretch: Stretch, span: Span, wi
   }
 }
 
-// An unwanted match in the first wanted one's window excludes each that reaches back to it.
+// An obstacle in the first wanted one's window excludes each that reaches back to it.
 pub proof fn excludes_all_in_reach(
   goal: Goal,
   stretch: Stretch,
@@ -283,7 +320,10 @@ pub proof fn excludes_all_in_reach(
   unwanted: Span,
   until: Int,
 ) {
-  require goal.query is :without(_), stretch.span.start <= from, until <= stretch.span.end
+  require goal.query is :without(_),
+    goal.margin() >= 0,
+    stretch.span.start <= from,
+    until <= stretch.span.end
   require reaches_ahead(stretch, goal.standard, goal.margin(), end, unwanted.end)
   require every start in from..until {
     reaches_back(stretch, goal.standard, goal.margin(), start, unwanted.start)
@@ -292,8 +332,19 @@ pub proof fn excludes_all_in_reach(
   claim every text: Contents {
     if stretch.is_in(text)
         and none_ends_before(text, goal.wanted(), from, end)
-        and meets(text, goal.unwanted(), unwanted) {
+        and is_obstacle(text, goal, unwanted) {
       none_starts_in(text, goal, from, until)
+    }
+  } by {
+    prove every span: Span {
+      if from <= span.start < until and meets(text, goal.wanted(), span) {
+        sees_back(text, goal.standard, goal.margin(), span.start, unwanted.start)
+          and sees_ahead(text, goal.standard, goal.margin(), span.end, unwanted.end)
+      }
+    } by {
+      prove end <= span.end <= stretch.span.end
+      back_is_the_same(text, stretch, goal.standard, goal.margin(), span.start, unwanted.start)
+      ahead_is_the_same(text, stretch, goal.standard, goal.margin(), span.end, unwanted.end)
     }
   }
 }
@@ -307,7 +358,10 @@ pub spec fn none_sees_before(text: Contents, goal: Goal, from: Int, end: Int, at
 
 // A later match's window starts no earlier, so the unwanted words' cursors needn't go back.
 pub proof fn windows_move_forward(goal: Goal, stretch: Stretch, span: Span, window: Span) {
-  require stretch.span.holds(span), window.holds(span), is_window(goal, stretch, span, window)
+  require goal.margin() >= 0,
+    stretch.span.holds(span),
+    window.holds(span),
+    is_window(goal, stretch, span, window)
   claim every text: Contents {
     if stretch.is_in(text) {
       none_sees_before(text, goal, span.start, stretch.span.end, window.start)
@@ -325,5 +379,7 @@ pub proof fn windows_move_forward(goal: Goal, stretch: Stretch, span: Span, wind
         at <= window.start
       }
     }
+  } by {
+    back_is_the_same(text, stretch, goal.standard, goal.margin(), span.start, at - 1)
   }
 }

@@ -44,10 +44,22 @@ pub spec fn Stretch.agrees_with(self, calls: [CallOf<Viewer.section_at>]) -> Boo
 pub spec fn Stretch.is_in(self, text: Contents) -> Bool {
   text.is_in_one_task(@span.start, @span.end)
     and text.task_at(@span.start)?.id == @task
-    and text.is_task_edge(@span.start)
-    and text.is_task_edge(@span.end)
+    and (every at: Int {
+      if text.share_a_task(@span.start, at) { @span.start <= at < @span.end }
+    })
     and (every at in @span.start..@span.end { text.is_searchable(at) == not @gaps.has(at) })
     and are_uncertain_sections(@uncertain, text, @span.start, @span.end)
+}
+
+// A stretch's gaps give the same counts as the manual.
+pub proof fn counts_agree(text: Contents, stretch: Stretch, start: Int, end: Int) {
+  require stretch.is_in(text)
+  decreases max(end - start, 0)
+  claim if stretch.span.start <= start <= end <= stretch.span.end {
+    text.count(start, end) == stretch.gaps.count(start, end)
+  }
+
+  if start < end { counts_agree(text, stretch, start, end - 1) }
 }
 
 // Returns whether these are the uncertain sections of a range, cut off at its ends.

@@ -1,7 +1,7 @@
 // Proves that an exclusion's margins can be worked out from a stretch alone.
 
 import ./contents { Contents }
-import ./layout { Stretch }
+import ./layout { Stretch, counts_agree }
 import ./matcher { Standard }
 import ./meaning { sees_ahead, sees_back }
 
@@ -37,9 +37,11 @@ pub proof fn back_is_the_same(
   start: Int,
   at: Int,
 ) {
-  require stretch.is_in(text), stretch.span.start <= start < stretch.span.end
+  require stretch.is_in(text), stretch.span.start <= start < stretch.span.end, margin >= 0
   claim sees_back(text, standard, margin, start, at)
     == reaches_back(stretch, standard, margin, start, at)
+
+  counts_agree(text, stretch, at, start)
 }
 
 pub proof fn ahead_is_the_same(
@@ -50,7 +52,9 @@ pub proof fn ahead_is_the_same(
   end: Int,
   to: Int,
 ) {
-  require stretch.is_in(text), stretch.span.start < end <= stretch.span.end
+  require stretch.is_in(text), stretch.span.start < end <= stretch.span.end, margin >= 0
   claim sees_ahead(text, standard, margin, end, to)
     == reaches_ahead(stretch, standard, margin, end, to)
+
+  counts_agree(text, stretch, end, to)
 }

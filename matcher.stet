@@ -4,13 +4,13 @@
 // that start at or after `from`, which ends first? That end never falls as `from` rises, so no part
 // has to look back.
 
-part proofs/readiness
+part proofs/readiness, proofs/kept_words
 
 import ./certainty { has_an_exclusion }
 import ./contents { Contents, Index, viewer_shows }
 import ./first_match {
-  meets, no_parts_end_before, has_parts, has_match_within, is_window, none_ends_before,
-  none_sees_before, none_starts_in,
+  meets, no_parts_end_before, has_parts, has_match_within, is_clear, is_obstacle, is_window,
+  none_ends_before, none_sees_before, none_starts_in,
 }
 import ./goal { Goal, parts_weigh_less, weight }
 import ./layout { Position, Span, Stretch, end_of_manual }
@@ -298,6 +298,13 @@ pub fn Matcher.next_tightest(edit self, stretch: Stretch, from: Position) -> Mat
       and run_through(found.highlights, found.span.start, found.span.end)
   }
 
+  claim if succeeds and (old self).keeps_to(stretch) {
+    @keeps_to(stretch)
+      and if result is some(found) {
+        every at in found.highlights { not stretch.gaps.has(at) }
+      }
+  }
+
   claim every index: Index {
     if is_true_of(index, stretch) and (old self).is_ready(index, ask(stretch, from)) {
       succeeds and match result {
@@ -319,6 +326,7 @@ pub fn Matcher.next_tightest(edit self, stretch: Stretch, from: Position) -> Mat
     decreases span.end - span.start
     invariant @last == :found(span) and highlights.is_empty()
     invariant from <= span.start and span.end == first.end
+    invariant if (old self).keeps_to(stretch) { @keeps_to(stretch) }
     invariant every index: Index {
       if is_true_of(index, stretch) and (old self).is_ready(index, ask(stretch, from)) {
         meets(index.text, @goal, span) and @is_ready(index, ask(stretch, span.start))
@@ -362,6 +370,7 @@ pub fn Matcher.finds_first(edit self, stretch: Stretch, span: Span) -> Bool {
 // rare word makes this a long jump wherever it is in the query.
 pub fn Matcher.skip(edit self, from: Position) -> Position {
   decreases (weight(@goal.query), 1)
+  claim if succeeds and (old self).is_done_by(from) { @is_done_by(from) }
   claim every index: Index {
     if viewer_shows(index) and (old self).is_ready(index, ask_before(from)) {
       succeeds
@@ -387,6 +396,7 @@ pub fn Matcher.skip(edit self, from: Position) -> Position {
 
 fn Choices.skip(edit self, from: Position) -> Position {
   decreases (weight(@goal.query), 0)
+  claim if succeeds and are_done_by(old @choices, from) { are_done_by(@choices, from) }
   claim every index: Index {
     if viewer_shows(index) and are_ready(old @choices, index, ask_before(from)) {
       succeeds
@@ -398,6 +408,7 @@ fn Choices.skip(edit self, from: Position) -> Position {
 
   var nearest: Position = end_of_manual
   for done, edit choice in @choices {
+    invariant if are_done_by(old @choices, from) { are_done_by(@choices, from) }
     invariant every index: Index {
       if viewer_shows(index) and are_ready(old @choices, index, ask_before(from)) {
         are_ready(@choices, index, ask_before(from)) and from <= nearest and every i in 0..done {
@@ -415,6 +426,7 @@ fn Choices.skip(edit self, from: Position) -> Position {
 fn Parts.skip(edit self, from: Position) -> Position {
   proved require @goal.query is :near(_) | :in_order(_) | :phrase(_)
   decreases (weight(@goal.query), 0)
+  claim if succeeds and are_done_by(old @parts, from) { are_done_by(@parts, from) }
   claim every index: Index {
     if viewer_shows(index) and are_ready(old @parts, index, ask_before(from)) {
       succeeds
@@ -440,6 +452,7 @@ inline fn Matcher.find(edit self, stretch: Stretch, from: Position) -> Outcome {
   proved require stretch.span.start <= from <= stretch.span.end
   decreases (weight(@goal.query), 1)
   claim if succeeds { result.is_within(stretch, from) and result == @last }
+  claim if succeeds and (old self).keeps_to(stretch) { @keeps_to(stretch) }
   claim every index: Index {
     if is_true_of(index, stretch) and (old self).is_ready(index, ask(stretch, from)) {
       succeeds
@@ -478,7 +491,10 @@ inline fn find_word(
 ) -> Outcome {
   proved require stretch.span.start <= from <= stretch.span.end and goal.query == :word(cursor.word)
   claim if succeeds { result.is_within(stretch, from) }
-  claim if succeeds and result is :found(span) { span.end == span.start + 1 }
+  claim if succeeds and result is :found(span) {
+    span.end == span.start + 1 and not stretch.gaps.has(span.start)
+  }
+
   claim cursor.word == old cursor.word
   claim every index: Index {
     if is_true_of(index, stretch) and (old cursor).is_ready(index, from) {
@@ -499,6 +515,7 @@ fn Choices.find(edit self, stretch: Stretch, from: Position) -> Outcome {
   decreases (weight(@goal.query), 0)
   claim if succeeds { result.is_within(stretch, from) }
   claim if succeeds and result is :found(span) { one_found(@choices, span) }
+  claim if succeeds and all_keep_to(old @choices, stretch) { all_keep_to(@choices, stretch) }
   claim every index: Index {
     if is_true_of(index, stretch) and are_ready(old @choices, index, ask(stretch, from)) {
       succeeds
@@ -514,6 +531,7 @@ fn Choices.find(edit self, stretch: Stretch, from: Position) -> Outcome {
       any i in 0..done { @choices[i].last == best }
     }
 
+    invariant if all_keep_to(old @choices, stretch) { all_keep_to(@choices, stretch) }
     invariant every index: Index {
       if is_true_of(index, stretch) and are_ready(old @choices, index, ask(stretch, from)) {
         are_ready(@choices, index, ask(stretch, from))
@@ -550,6 +568,7 @@ fn Parts.find_near(edit self, stretch: Stretch, from: Position) -> Outcome {
   decreases (weight(@goal.query), 0)
   claim if succeeds { result.is_within(stretch, from) }
   claim if succeeds and result is :found(span) { together_found(@parts, span.start, span.end) }
+  claim if succeeds and all_keep_to(old @parts, stretch) { all_keep_to(@parts, stretch) }
   claim every index: Index {
     if is_true_of(index, stretch) and are_ready(old @parts, index, ask(stretch, from)) {
       succeeds
@@ -563,6 +582,7 @@ fn Parts.find_near(edit self, stretch: Stretch, from: Position) -> Outcome {
   loop {
     decreases stretch.span.end - earliest
     invariant from <= earliest <= stretch.span.end
+    invariant if all_keep_to(old @parts, stretch) { all_keep_to(@parts, stretch) }
     invariant every index: Index {
       if is_true_of(index, stretch) and are_ready(old @parts, index, ask(stretch, from)) {
         are_ready(@parts, index, ask(stretch, earliest))
@@ -575,10 +595,13 @@ fn Parts.find_near(edit self, stretch: Stretch, from: Position) -> Outcome {
       invariant done > 0 or (start == stretch.span.end and end == earliest)
       invariant done == 0 or earliest <= start < end <= stretch.span.end
       invariant done == 0 or together_found(@parts[..done], start, end)
+      invariant if all_keep_to(old @parts, stretch) { all_keep_to(@parts, stretch) }
       invariant every index: Index {
         if is_true_of(index, stretch) and are_ready(old @parts, index, ask(stretch, from)) {
           are_ready(@parts, index, ask(stretch, earliest))
             and none_ends_before(index.text, @goal, earliest, end)
+            and (done == 0
+              or (index.text.is_searchable(start) and index.text.is_searchable(end - 1)))
             and every i in 0..done { has_match_within(index.text, @goal.part_at(i), start, end) }
         }
       }
@@ -596,7 +619,7 @@ fn Parts.find_near(edit self, stretch: Stretch, from: Position) -> Outcome {
     }
 
     // No match ends sooner than this attempt did, so none that's short enough starts before here.
-    proof first_match.the_end_bounds_the_start(@goal, earliest, end)
+    proof first_match.the_end_bounds_the_start(@goal, stretch, earliest, end, reach)
     earliest = reach
   }
 }
@@ -608,6 +631,7 @@ fn Parts.find_in_order(edit self, stretch: Stretch, from: Position) -> Outcome {
   decreases (weight(@goal.query), 0)
   claim if succeeds { result.is_within(stretch, from) }
   claim if succeeds and result is :found(span) { together_found(@parts, span.start, span.end) }
+  claim if succeeds and all_keep_to(old @parts, stretch) { all_keep_to(@parts, stretch) }
   claim every index: Index {
     if is_true_of(index, stretch) and are_ready_in_order(old @parts, index, ask(stretch, from)) {
       succeeds
@@ -621,6 +645,7 @@ fn Parts.find_in_order(edit self, stretch: Stretch, from: Position) -> Outcome {
   loop {
     decreases stretch.span.end - earliest
     invariant from <= earliest <= stretch.span.end
+    invariant if all_keep_to(old @parts, stretch) { all_keep_to(@parts, stretch) }
     invariant every index: Index {
       if is_true_of(index, stretch) and are_ready_in_order(old @parts, index, ask(stretch, from)) {
         are_ready_in_order(@parts, index, ask(stretch, earliest))
@@ -634,12 +659,15 @@ fn Parts.find_in_order(edit self, stretch: Stretch, from: Position) -> Outcome {
       invariant done == 0 or earliest <= start < end <= stretch.span.end
       invariant done == 0 or together_found(@parts[..done], start, end)
       invariant done == 0 or @parts[done - 1].last.least_end() == end
+      invariant if all_keep_to(old @parts, stretch) { all_keep_to(@parts, stretch) }
       invariant every index: Index {
         if is_true_of(index, stretch)
             and are_ready_in_order(old @parts, index, ask(stretch, from)) {
           are_ready_in_order(@parts, index, ask(stretch, earliest))
             and no_parts_end_before(index.text, @goal, done, earliest, end)
             and (done == 0 or has_parts(index.text, @goal, done, start, end))
+            and (done == 0
+              or (index.text.is_searchable(start) and index.text.is_searchable(end - 1)))
         }
       }
 
@@ -667,7 +695,7 @@ fn Parts.find_in_order(edit self, stretch: Stretch, from: Position) -> Outcome {
       return :found(Span { start, end })
     }
 
-    proof first_match.the_end_bounds_the_start(@goal, earliest, end)
+    proof first_match.the_end_bounds_the_start(@goal, stretch, earliest, end, reach)
     earliest = reach
   }
 }
@@ -677,6 +705,10 @@ fn Filter.find(edit self, stretch: Stretch, from: Position) -> Outcome {
   decreases (weight(@goal.query), 0)
   claim if succeeds { result.is_within(stretch, from) }
   claim if succeeds and result is :found(span) { one_found(@wanted.choices, span) }
+  claim if succeeds and all_keep_to(old @wanted.choices, stretch) {
+    all_keep_to(@wanted.choices, stretch)
+  }
+
   claim every index: Index {
     if is_true_of(index, stretch) and (old self).is_ready(index, ask(stretch, from)) {
       succeeds
@@ -689,6 +721,7 @@ fn Filter.find(edit self, stretch: Stretch, from: Position) -> Outcome {
   loop {
     decreases stretch.span.end - earliest
     invariant from <= earliest <= stretch.span.end
+    invariant if all_keep_to(old @wanted.choices, stretch) { all_keep_to(@wanted.choices, stretch) }
     invariant every index: Index {
       if is_true_of(index, stretch) and (old self).is_ready(index, ask(stretch, from)) {
         @is_ready(index, ask(stretch, earliest))
@@ -719,6 +752,21 @@ fn Filter.find(edit self, stretch: Stretch, from: Position) -> Outcome {
 fn Filter.find_obstacle(edit self, stretch: Stretch, window: Span) -> Span? {
   proved require stretch.span.holds(window)
   decreases (weight(@goal.unwanted().query), 2)
+  claim identical(@wanted, old @wanted) and @looked == ask(stretch, window.start)
+  claim if succeeds and result is some(span) { window.holds(span) }
+  claim every index: Index {
+    if is_true_of(index, stretch)
+        and are_ready(old @unwanted.choices, index, ask(stretch, window.start))
+        and (old self).looks_out_from(index, stretch.span.start) {
+      succeeds
+        and are_ready(@unwanted.choices, index, @looked)
+        and @looks_out_from(index, stretch.span.start)
+        and match result {
+          some(span) => is_obstacle(index.text, @goal, span)
+          none => is_clear(index.text, @goal, window)
+        }
+    }
+  }
 
   @looked = proof_only(ask(stretch, window.start))
   if edit @lookout is some(lookout)
@@ -767,6 +815,11 @@ fn Matcher.add_highlights(self, edit highlights: List<Int>) {
   }
 
   claim every at in old highlights { highlights.has(at) }
+  claim every stretch: Stretch {
+    if @keeps_to(stretch) {
+      every at in highlights { (old highlights).has(at) or not stretch.gaps.has(at) }
+    }
+  }
 
   :found(span) = @last else never
   match @rule {

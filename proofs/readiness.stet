@@ -32,7 +32,7 @@ pub spec fn Matcher.is_ready(self, index: Index, question: Ask) -> Bool {
 
 // Returns whether the matcher is for this goal, and is ready for any question about any manual.
 pub spec fn Matcher.is_new_for(self, goal: Goal) -> Bool {
-  @goal == goal and every index: Index { @is_ready(index, no_question()) }
+  @goal == goal and @is_done_by(0) and every index: Index { @is_ready(index, no_question()) }
 }
 
 spec fn are_new(matchers: [Matcher]) -> Bool {
