@@ -98,8 +98,9 @@ The main claims are on `search`, in passages.stet.
 
 **Whatever the viewer answers,** these hold for every query and every page:
 - Each passage lies inside a task that the viewer gave, and has that task's id.
-- The viewer said of each word in a passage that it applies, or else that it's uncertain, and then the passage is flagged.
-- Highlights lie inside their passage, rise in order, and include its first and last words. Collecting them always finds the match's parts.
+- The viewer said of each word in a passage's `left_out` ranges that it's inapplicable. It said of each of the passage's other words that it applies, or else that it's uncertain, and then the passage is flagged.
+- Those ranges are in order between the passage's first and last words, and none touches the next.
+- Highlights lie inside their passage and outside those ranges, rise in order, and include its first and last words. Collecting them always finds the match's parts.
 - Passages rise in order, from the token's position up to the next token's, so none is given twice.
 - A page has no more passages than were asked for, and one with a token has exactly that many.
 - If a read fails, so does the search. An empty list, a bad number or a bad page size is refused.
@@ -108,10 +109,12 @@ The main claims are on `search`, in passages.stet.
 - No index is out of range, and no arithmetic overflows.
 
 **If the viewer answers truly,** so do these:
-- Each passage is a match, and contains no smaller one. A page has every such match up to its token, and a token is given only if another follows.
-- A passage is flagged just if it has uncertain text, or such text could exclude it by the rules in NOTES.md.
-- Every match contains a passage of the whole list.
-- Pages of any sizes add up to the whole list, with the same tasks, positions and flags. That their highlights are the same is only tested.
+- Each passage is a match, with inapplicable words not counted, and contains no smaller one. A page has every such match up to its token, and a token is given only if another follows.
+- A passage's `left_out` ranges cover every inapplicable word in it, and no other.
+- A passage is flagged just if it has uncertain text, or such text could exclude it by the rules above and in NOTES.md.
+- However the uncertain text turns out, a passage with no flag is still a match.
+- Every match, with uncertain words counted as present, contains a passage of the whole list.
+- Pages of any sizes add up to the whole list, with the same tasks, positions, flags and words to leave out. That their highlights are the same is only tested.
 - A good request is never refused, unless as too deep. That this takes more than 100 levels is only tested.
 
 meaning.stet defines a match, and contents.stet a true answer. In short, all of the answers describe one unchanging manual, a section has the same end wherever in it the library asks, no read fails, and one search's cursors on different words have different handles. Nothing proves that your viewer does that, or that its uncertain sections each apply as a whole.
@@ -119,9 +122,10 @@ meaning.stet defines a match, and contents.stet a true answer. In short, all of 
 ## What's only tested
 - Which words are highlighted between a passage's first and last, including which of two tied choices is used. Random searches are compared with a plain way to choose them, on manuals of up to hundreds of words.
 - That meaning.stet says what's intended. Random nested queries are compared with a separate plain search, which tries every range of words.
-- That however uncertain text turns out, no match was hidden and no unflagged passage is wrong. The tests settle the uncertain sections in every possible way.
+- That a manual gives the same passages, highlights and flags as a copy with its inapplicable words deleted. Random searches are run on both.
+- That however uncertain text turns out, no match was hidden, apart from those that need it to close up. The tests settle the uncertain sections in every possible way.
 - That a viewer can answer truly. The tests' own does.
-- That a search jumps, over tasks and inside them. The tests count its reads for each kind of query, and check which tasks random searches read.
+- That a search jumps, over tasks, inside them and over inapplicable sections. The tests count its reads for each kind of query, and check which tasks random searches read.
 - That a token is refused if it's damaged, or from another query or revision. It's proved that its check is always compared, but that's a 64-bit hash, so two searches could share one.
 - That each cursor is closed once, even if the search fails.
 - That checking a query and freeing its cursors come to an end.

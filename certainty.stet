@@ -16,16 +16,20 @@ pub spec fn has_an_exclusion(query: Query) -> Bool {
   }
 }
 
-// Returns whether each match in this area by one standard is a match by the other.
+// Returns whether each match in this area by one standard is a match in the other text by the
+// other.
 pub spec fn carries_over(
   text: Contents,
+  other_text: Contents,
   query: Query,
   one: Standard,
   other: Standard,
   area: Span,
 ) -> Bool {
   every span: Span {
-    if area.holds(span) and matches(text, query, one, span) { matches(text, query, other, span) }
+    if area.holds(span) and matches(text, query, one, span) {
+      matches(other_text, query, other, span)
+    }
   }
 }
 
@@ -34,13 +38,15 @@ pub spec fn everywhere() -> Span { Span { start: 0, end: end_of_manual } }
 // An assured match is a possible one, and only an exclusion beside uncertain text makes them
 // differ.
 pub proof fn compare_standards(query: Query, stretch: Stretch) {
-  claim every text: Contents { carries_over(text, query, :assured, :possible, everywhere()) } by {
+  claim every text: Contents {
+    carries_over(text, text, query, :assured, :possible, everywhere())
+  } by {
     looser_accepts_more(text, query, :assured, :possible)
   }
 
   claim every text: Contents {
     if stretch.is_in(text) and (stretch.uncertain.is_empty() or not has_an_exclusion(query)) {
-      carries_over(text, query, :possible, :assured, stretch.span)
+      carries_over(text, text, query, :possible, :assured, stretch.span)
     }
   } by {
     standards_agree(text, query, :possible, :assured, stretch)
@@ -50,20 +56,24 @@ pub proof fn compare_standards(query: Query, stretch: Stretch) {
 proof fn looser_accepts_more(text: Contents, query: Query, one: Standard, other: Standard) {
   require Int(one) <= Int(other)
   decreases weight(query)
-  claim carries_over(text, query, one, other, everywhere())
+  claim carries_over(text, text, query, one, other, everywhere())
 
   if query is :any_of(choices) {
-    prove every choice in choices { carries_over(text, choice, one, other, everywhere()) } by {
+    prove every choice in choices {
+      carries_over(text, text, choice, one, other, everywhere())
+    } by {
       looser_accepts_more(text, choice, one, other)
     }
   }
 
   if query is :near(group) | :in_order(group) {
-    prove every part in group.parts { carries_over(text, part, one, other, everywhere()) } by {
+    prove every part in group.parts {
+      carries_over(text, text, part, one, other, everywhere())
+    } by {
       looser_accepts_more(text, part, one, other)
     }
 
-    order_carries_over(text, group.parts, group.parts.size, one, other, everywhere())
+    order_carries_over(text, text, group.parts, group.parts.size, one, other, everywhere())
   }
 
   if query is :without(exclusion) {
@@ -81,20 +91,24 @@ proof fn standards_agree(
 ) {
   require stretch.is_in(text), stretch.uncertain.is_empty() or not has_an_exclusion(query)
   decreases weight(query)
-  claim carries_over(text, query, one, other, stretch.span)
+  claim carries_over(text, text, query, one, other, stretch.span)
 
   if query is :any_of(choices) {
-    prove every choice in choices { carries_over(text, choice, one, other, stretch.span) } by {
+    prove every choice in choices {
+      carries_over(text, text, choice, one, other, stretch.span)
+    } by {
       standards_agree(text, choice, one, other, stretch)
     }
   }
 
   if query is :near(group) | :in_order(group) {
-    prove every part in group.parts { carries_over(text, part, one, other, stretch.span) } by {
+    prove every part in group.parts {
+      carries_over(text, text, part, one, other, stretch.span)
+    } by {
       standards_agree(text, part, one, other, stretch)
     }
 
-    order_carries_over(text, group.parts, group.parts.size, one, other, stretch.span)
+    order_carries_over(text, text, group.parts, group.parts.size, one, other, stretch.span)
   }
 
   if query is :without(exclusion) {
@@ -109,23 +123,26 @@ proof fn standards_agree(
   }
 }
 
-proof fn order_carries_over(
+pub proof fn order_carries_over(
   text: Contents,
+  other_text: Contents,
   parts: [Query],
   count: Int,
   one: Standard,
   other: Standard,
   area: Span,
 ) {
-  require every part in parts { carries_over(text, part, one, other, area) }
+  require every part in parts { carries_over(text, other_text, part, one, other, area) }
   decreases max(count, 0)
   claim every start in area.start..=area.end {
     every end in area.start..=area.end {
       if has_in_order(text, parts, count, one, start, end) {
-        has_in_order(text, parts, count, other, start, end)
+        has_in_order(other_text, parts, count, other, start, end)
       }
     }
   }
 
-  if count > 0 { order_carries_over(text, parts, count - 1, one, other, area) }
+  if count > 0 {
+    order_carries_over(text, other_text, parts, count - 1, one, other, area)
+  }
 }

@@ -7,7 +7,8 @@ import ./gaps { covers }
 import ./layout { Span, end_of_manual }
 import ./meaning { has_a_tightest, matches }
 import ./passages { Page }
-import ./query { Query }
+import ./query { Query, is_well_formed }
+import ./settling { can_become, is_foreseen }
 import ./token { Token }
 
 // Pages of any sizes add up to the passages that one page would have. Highlights aren't compared.
@@ -27,6 +28,15 @@ pub proof fn no_match_is_missed(text: Contents, query: Query, whole: Page, span:
   claim any passage in whole.passages { span.start <= passage.start and passage.end <= span.end }
 
   has_a_tightest(text, query, span)
+}
+
+// However the uncertain text turns out, a passage with no flag is still a match.
+pub proof fn unflagged_is_sure(text: Contents, settled: Contents, query: Query, passage: Passage) {
+  require is_well_formed(query), passage.is_right(text, query), not passage.is_uncertain
+  require can_become(text, settled)
+  claim matches(settled, query, :possible, Span { start: passage.start, end: passage.end })
+
+  is_foreseen(text, settled, query, :possible, Span { start: passage.start, end: passage.end })
 }
 
 // Returns whether each page is what `search` claims to give for the token of the page before it.
