@@ -75,8 +75,6 @@ pub proof fn near_parts_will_do(goal: Goal, stretch: Stretch, span: Span) {
         } {
       meets(text, goal, span)
     }
-  } by {
-    counts_agree(text, stretch, span.start, span.end)
   }
 }
 
@@ -199,7 +197,6 @@ pub proof fn ordered_parts_will_do(goal: Goal, stretch: Stretch, span: Span) {
       meets(text, goal, span)
     }
   } by {
-    counts_agree(text, stretch, span.start, span.end)
     in_order_means(text, goal, span)
   }
 }
@@ -244,12 +241,10 @@ proof fn phrase_is_in_order(
 
   if start < end and text.count(start, end) == count {
     if text.is_searchable(end - 1) {
-      prove count == text.count(start, end - 1) + 1
       phrase_is_in_order(text, goal, words, count - 1, start, end - 1)
       prove meets(text, goal.part(goal.parts()[count - 1]), Span { start: end - 1, end })
         == text.has(words[count - 1], end - 1)
     } else {
-      prove count == text.count(start, end - 1)
       phrase_is_in_order(text, goal, words, count, start, end - 1)
     }
   }
@@ -342,7 +337,6 @@ pub proof fn excludes_all_in_reach(
           and sees_ahead(text, goal.standard, goal.margin(), span.end, unwanted.end)
       }
     } by {
-      prove end <= span.end <= stretch.span.end
       back_is_the_same(text, stretch, goal.standard, goal.margin(), span.start, unwanted.start)
       ahead_is_the_same(text, stretch, goal.standard, goal.margin(), span.end, unwanted.end)
     }

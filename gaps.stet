@@ -180,6 +180,5 @@ proof fn rank_after(all: Gaps, passed: Int, at: Int) {
     rank_after(all, passed - 1, at)
   } else if at > 0 {
     rank_after(all, passed, at - 1)
-    prove all.has(at - 1) == (passed > 0 and at <= all.gaps[passed - 1].span.end)
   }
 }

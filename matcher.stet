@@ -408,7 +408,6 @@ fn Choices.skip(edit self, from: Position) -> Position {
 
   var nearest: Position = end_of_manual
   for done, edit choice in @choices {
-    invariant if are_done_by(old @choices, from) { are_done_by(@choices, from) }
     invariant every index: Index {
       if viewer_shows(index) and are_ready(old @choices, index, ask_before(from)) {
         are_ready(@choices, index, ask_before(from)) and from <= nearest and every i in 0..done {

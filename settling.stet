@@ -39,6 +39,7 @@ pub proof fn is_foreseen(
   prove every start in area.start..=area.end {
     every end in start..=area.end { text.count(start, end) == settled.count(start, end) }
   } by {
+    // Nothing in the area closes up, so its matches keep their lengths.
     counts_stay(text, settled, start, end)
   }
 
@@ -102,7 +103,6 @@ pub proof fn is_foreseen(
         }
       }
     } by {
-      prove is_known(text, hull(span, other).start, hull(span, other).end)
       margins_stay(text, settled, :conceivable, standard, margin, span, other)
       is_foreseen(text, settled, unwanted, opposite_of(standard), hull(span, other))
     }
@@ -180,9 +180,6 @@ proof fn margins_are_known(
   require settled.is_searchable(other.start), settled.is_searchable(other.end - 1)
   claim is_known(text, hull(span, other).start, hull(span, other).end)
 
-  prove settled.count(other.start, other.start + 1) == 1
-    and settled.count(other.end - 1, other.end) == 1
-
   known_before(text, settled, margin, span, other.start)
   known_after(text, settled, margin, span, other.end)
 }
@@ -197,8 +194,6 @@ proof fn known_before(text: Contents, settled: Contents, margin: Int, span: Span
   if at < span.start {
     known_before(text, settled, margin, span, at + 1)
     counts_stay(text, settled, at + 1, span.start)
-    prove text.count(at, at + 1) <= 1
-    prove takes_in(text, :assured, margin, span, Span { start: at, end: at + 1 })
   }
 }
 
@@ -216,7 +211,6 @@ proof fn known_after(text: Contents, settled: Contents, margin: Int, span: Span,
     known_after(text, settled, margin, span, to - 1)
     counts_stay(text, settled, span.end, to - 1)
     prove text.count(to - 1, to) <= 1
-    prove takes_in(text, :assured, margin, span, Span { start: to - 1, end: to })
   }
 }
 
@@ -236,7 +230,6 @@ proof fn uses_a_word(text: Contents, query: Query, standard: Standard, span: Spa
 
   if query is :near(group) | :in_order(group) {
     part = group.parts[group.parts.size - 1]
-    prove any inner: Span { span.holds(inner) and matches(text, part, standard, inner) }
     prove every inner: Span {
       if span.holds(inner) and matches(text, part, standard, inner) {
         has_a_word_of(text, query, span.start)

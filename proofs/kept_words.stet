@@ -50,8 +50,6 @@ proof fn keeps_to_later(matcher: Matcher, stretch: Stretch, later: Stretch) {
   decreases weight(matcher.goal.query)
   claim if matcher.keeps_to(stretch) { matcher.keeps_to(later) }
 
-  parts_weigh_less(matcher.goal)
-  if matcher.rule is :without(filter) { parts_weigh_less(filter.wanted.goal) }
   parts: [Matcher] = match matcher.rule {
     :word(_) => []
     :any_of(choices) => choices.choices
