@@ -83,7 +83,7 @@ bool print_torque_limits(void *manual, int64_t part, int64_t torque, int64_t lim
 
 - Each task is searched as if its inapplicable words had been deleted. They match nothing, exclude nothing, don't count toward `max_words` or a margin, and don't break a phrase. Positions are still the manual's own, and nothing reaches past a task's ends.
 - A passage is flagged if it has uncertain text, or if uncertain text could exclude it, either by applying or by turning out inapplicable and closing up. The second errs toward a flag: it's enough that a margin has uncertain text, and that the task has one of the unwanted words outside its inapplicable text. NOTES.md has the finer points.
-- **A match that would only exist if an uncertain section were gone isn't given, and nothing warns of it.** Uncertain words count as present, so "torque limit" isn't found if an uncertain word comes between the two. Nor is a passage that reaches across an uncertain section which has an unwanted match.
+- **Otherwise, a match that would only exist if an uncertain section were gone isn't given, and nothing warns of it.** Uncertain words count as present, so "torque limit" isn't found if an uncertain word comes between the two. Nor is a passage that reaches across an uncertain section which has an unwanted match, or one that's excluded only because uncertain words keep an exclusion inside the unwanted query out of range.
 - The library keeps nothing between calls, so threads may search at once if your functions allow it. A token is refused with another query or revision. The revision is read once in each call, so don't change the index or the aircraft during one.
 - Leave a call 1 MB of stack if you can, though the tests run the deepest query in 256 KB.
 - Queries nest up to 100 levels. A deeper one, an empty list, a bad number or an unreadable index is returned as a problem. A `kind` that doesn't exist, a query that contains itself or is thousands of levels deep, or running out of memory aborts the process, unless the call is inside `passages_TRY`.
@@ -91,7 +91,7 @@ bool print_torque_limits(void *manual, int64_t part, int64_t torque, int64_t lim
 - Each page starts by reading its first task's sections, and may scan to the end of its last task. So small pages are cheap as long as tasks aren't huge.
 - Each passage takes a look at every choice of an `any_of`. With 1,000 choices, that's about 10 microseconds a passage.
 
-On a generated manual of 20 million words, finding all 530 places where a rare word is near the commonest took under 1 ms, and finding 1.6 million passages for two common words took 0.4 s.
+On a generated manual of 20 million words, finding all 534 places where a rare word is near the commonest took under 1 ms, and finding 1.6 million passages for two common words took 0.4 s.
 
 ## What's proved
 The main claims are on `search`, in passages.stet.
