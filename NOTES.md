@@ -1,7 +1,7 @@
 # Notes
 
 ## Open questions for the owner
-- **Should an uncertain section in the middle of a passage exclude it?** With round brackets for uncertain text, take nut near limit, without nose, in `nut ( nose ) limit`. That gives nothing, as before, since the passage has words of the same section, and the match would only exist if the section were gone. But it now would exist, and the mechanic gets no warning. The same goes for nut without (nose without not), with margins of 1, in `not ( a b ) nose nut`. The alternative is to give such passages, flagged.
+None.
 
 ## Rules that must always hold
 1. A passage never runs from one task into another.
@@ -15,6 +15,11 @@
 9. A search ends, whatever the viewer answers.
 10. I get the passages, highlights and flags that I'd get if my aircraft's manual had been printed without the inapplicable text.
 11. However the uncertain sections turn out, a passage with no flag is still a match.
+12. In pages or all at once, the excerpts' passages are exactly the search's list, each lies inside its excerpt, and no word is in two excerpts.
+13. Once an excerpt's ranges are left out, what remains is in one task, has no inapplicable word, and has no uncertain word that isn't listed.
+14. Unless an excerpt's end is cut, I see the whole of each sentence that a passage touches, however the uncertain sections outside that passage turn out.
+
+Rules 5, 6, 7 and 9 hold for excerpts too.
 
 ## Other rules
 - Uncertain text flags a passage and doesn't exclude it, unless the passage has words of that same section.
@@ -22,3 +27,4 @@
 - Where an exclusion is inside another query, a flag errs toward being set, and a flagged passage may be one that wouldn't match however the uncertain text turned out.
 - Highlights are the words of one match, and not every query word in the passage. Each part uses its match that ends first, and of choices that tie, the first listed.
 - Passages may overlap, though none contains another.
+- An excerpt that starts or ends just at a sentence's edge isn't cut there, even if that took all of the reach. Nor is one that gets to a passage's edge only because another passage was widened that far.
