@@ -4,11 +4,17 @@ import fnv
 import ./viewer { Applicability, Cursor, Manual, Section, Task, Viewer }
 
 // One word of a manual. `task` is none outside any task.
-pub data Word { text: Text, task: Int?, section: Int, applicability: Applicability }
+pub data Word { text: Text, has_mark: Bool, task: Int?, section: Int, applicability: Applicability }
+
+pub const sentence_mark = -1
+
+fn Word.has_id(self, id: Int) -> Bool {
+  if id == sentence_mark { @has_mark } else { word_id(@text) == id }
+}
 
 // Reads a manual such as "a b | c [ d ] ( e ) ~ f | g". A bar starts a task, and a tilde starts
 // text that's in no task. Square brackets hold an inapplicable section, and round ones an uncertain
-// one. Tasks are numbered from 1.
+// one. Tasks are numbered from 1. A word that ends with a full stop also has the sentence mark.
 pub fn parse_manual(text: Str) -> List<Word> {
   var words = List<Word>(), task = 1, is_in_task = true
   var section = 0, applicability = Applicability.applies
@@ -20,7 +26,8 @@ pub fn parse_manual(text: Str) -> List<Word> {
       "(" => (section, applicability) = (section + 1, :uncertain)
       "]" | ")" => (section, applicability) = (section + 1, :applies)
       else => words.push(Word {
-        text: token,
+        text: token.trim_suffix("."),
+        has_mark: token.ends_with("."),
         task: if is_in_task { task } else { none },
         section,
         applicability,
@@ -83,7 +90,7 @@ pub FakeViewer is Viewer {
     FakeCursor { word, position, .. } = @cursors[index]
     if target <= position { panic("the cursor wasn't moved forward") }
 
-    found = positions(target, @words.size).first_where(at => word_id(@words[at].text) == word)
+    found = positions(target, @words.size).first_where(at => @words[at].has_id(word))
     @cursors[index].position = found else Int.max_value()
     if found is some(at) { :at(at) } else { :no_more }
   }

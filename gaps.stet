@@ -86,6 +86,17 @@ pub fn Gaps.end_of(self, at: Position) -> Position? {
   if gap.span.start <= at { gap.span.end } else { none }
 }
 
+// Returns the start of the gap that has this position, if one does.
+fn Gaps.start_of(self, at: Position) -> Position? {
+  gap = try @gaps.get(@gaps.partition_point(gap => gap.span.end <= at))
+  if gap.span.start <= at { gap.span.start } else { none }
+}
+
+// Takes any gap off each end of a span, which has to have a word outside them.
+pub fn Gaps.trim(self, span: Span) -> Span {
+  Span { start: @end_of(span.start) else span.start, end: @start_of(span.end - 1) else span.end }
+}
+
 // Returns the gaps between the span's first word and its last.
 pub fn Gaps.inside(self, span: Span) -> List<Span> {
   claim if not @has(span.start) and not @has(span.end - 1) {

@@ -17,6 +17,11 @@ test "gaps that touch are joined" {
   expect gaps.end_of(each(2, 3)) == 4 and gaps.end_of(each(1, 4, 8)) is none
 }
 
+test "a span is trimmed to its first and last words outside the gaps" {
+  gaps = gaps_of([true, true, false, true, false, true, true])
+  expect gaps.trim(span(each(0..=2), each(5..=7))) == span(2, 5)
+}
+
 test "a reach goes as far as a plain count of words allows" (flags: [Bool; 10]) {
   gaps = gaps_of(flags)
   for end in 0..=flags.size {

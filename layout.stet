@@ -242,6 +242,14 @@ pub fn Stretch.certain_around(self, span: Span) -> Span {
   Span { start: before?.end else @span.start, end: after?.start else @span.end }
 }
 
+// Widens the span by up to this many words on each side, not counting those in gaps.
+pub fn Stretch.within_reach(self, span: Span, reach: Int) -> Span {
+  Span {
+    start: @gaps.reach_back(span.start, reach, @span.start),
+    end: @gaps.reach_ahead(span.end, reach, @span.end),
+  }
+}
+
 // Returns the first place from which `certain_around` no longer reaches back to `position`.
 pub fn Stretch.certain_until(self, position: Position) -> Position {
   claim if position < @span.end { position < result <= @span.end }
