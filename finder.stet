@@ -32,6 +32,8 @@ pub data Passage {
   left_out: List<Span>,
 }
 
+pub fn Passage.span(self) -> Span { Span { start: @start, end: @end } }
+
 // Returns whether the highlights run from the passage's first word to its last, and the ranges to
 // leave out lie between them.
 pub spec fn Passage.is_tidy(self) -> Bool {

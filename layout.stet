@@ -15,6 +15,11 @@ pub data Span { start: Position, end: Position } where start < end
 
 pub spec fn Span.holds(self, inner: Span) -> Bool { @start <= inner.start and inner.end <= @end }
 
+// Returns the least span that holds both.
+pub fn Span.joined(self, other: Span) -> Span {
+  Span { start: min(@start, other.start), end: max(@end, other.end) }
+}
+
 // The text of one task, which a passage has to stay inside.
 pub type Stretch {
   pub readonly task: Int,
@@ -216,6 +221,16 @@ pub fn Stretch.uncertain_word_in(self, span: Span) -> Position? {
 
   next = try @uncertain.get(@count_uncertain_before(span.start))
   if next.start < span.end { min(next.end, span.end) - 1 } else { none }
+}
+
+// Returns the span's part of each uncertain section that it has words of.
+pub fn Stretch.uncertain_inside(self, span: Span) -> List<Span> {
+  first = @count_uncertain_before(span.start)
+  end = @uncertain.partition_point(section => section.start < span.end)
+  @uncertain[first..end].map(section => Span {
+    start: max(section.start, span.start),
+    end: min(section.end, span.end),
+  })
 }
 
 // Returns whether an uncertain section has its last word in this range.
