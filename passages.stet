@@ -5,6 +5,8 @@ must only panic explicitly
 
 import ./contents { Contents, Index, viewer_shows }
 import ./draft { Draft, are_in_order, has_passage_at, is_safe_to_show, lists_all }
+import ./excerpt { Excerpt }
+import ./excerpt_draft { ExcerptDraft }
 import ./finder { Finder, Passage }
 import ./layout { Position, end_of_manual }
 import ./problem { Problem }
@@ -110,4 +112,36 @@ export fn search(manual: Manual, query: Query, page_size: Int, token: Token?) ->
   var page = Draft(first, page_size)
   next = page.fill(manual, edit finder)
   Page { passages: page.passages, next: next.map(start => fingerprint.token_at(start)) }
+}
+
+pub data ExcerptPage {
+  // In the manual's order. No word is in two.
+  excerpts: List<Excerpt>,
+  // It's there only if more excerpts follow.
+  next: Token?,
+}
+
+// This is like `search`, but widens each passage to the edges of the sentences that it touches, by
+// at most `reach` words a side, and joins those that then share a word. `mark` is a word under
+// which the viewer also indexes each sentence's last word. `page_size` counts excerpts.
+//
+// An excerpt may reach across inapplicable words. YOU MUST LEAVE OUT each excerpt's `left_out`
+// ranges when you show it.
+export fn search_excerpts(
+  manual: Manual,
+  query: Query,
+  mark: Int,
+  reach: Int,
+  page_size: Int,
+  token: Token?,
+) -> ExcerptPage fails Problem {
+  if page_size < 1 { fail Problem.bad_page_size }
+  if reach < 0 { fail Problem.bad_reach }
+  var finder = Finder(manual, query), cursor = WordCursor(manual, mark)
+  fingerprint = Fingerprint(Viewer.revision(manual), query).for_excerpts(mark, reach)
+  first: Position = if token is some(given) { fingerprint.position_of(given) } else { 0 }
+
+  var page = ExcerptDraft(first, page_size, reach)
+  next = page.fill(manual, edit finder, edit cursor)
+  ExcerptPage { excerpts: page.excerpts, next: next.map(start => fingerprint.token_at(start)) }
 }

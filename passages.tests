@@ -1,6 +1,7 @@
-import ./fake_viewer { FakeViewer, manual, parse_manual, word_id }
+import ./fake_viewer { FakeCursor, FakeViewer, manual, parse_manual, sentence_mark, word_id }
+import ./layout { Span }
 import ./query { Exclusion, Group, max_query_depth }
-import ./viewer { Task, Viewer }
+import ./viewer { Cursor, Task, Viewer }
 
 with Viewer = FakeViewer {}
 
@@ -400,4 +401,179 @@ test "a token is refused for another query or revision, or if it's damaged" {
 
 test "a page has to have room for a passage" {
   expect search(manual(), word("a"), each(0, -1), none) fails Problem.bad_page_size
+}
+
+// ---- Excerpts ----
+
+fn excerpt_page(query: Query, reach: Int, page_size: Int, token: Token? = none) -> ExcerptPage {
+  search_excerpts(manual(), query, sentence_mark, reach, page_size, token)
+}
+
+fn excerpts_in(text: Str, query: Query, reach: Int) -> List<Excerpt> {
+  Viewer.words = parse_manual(text)
+  excerpt_page(query, reach, Int.max_value()).excerpts
+}
+
+// Writes an excerpt's range, with a tilde at a cut end. Then come its ranges to leave out in square
+// brackets, its uncertain ones in round brackets, and a question mark if it's flagged.
+fn outline(excerpt: Excerpt) -> Text {
+  var shown = "{excerpt.start}-{excerpt.end}"
+  if excerpt.is_start_cut { shown.insert(0, "~") }
+  if excerpt.is_end_cut { shown.add("~") }
+  for range in excerpt.left_out { shown.add(" [{range.start}-{range.end}]") }
+  for range in excerpt.uncertain { shown.add(" ({range.start}-{range.end})") }
+  if excerpt.is_uncertain { shown.add("?") }
+  shown
+}
+
+fn outlines(text: Str, query: Query, reach: Int) -> List<Text> {
+  excerpts_in(text, query, reach).map(outline)
+}
+
+fn ranges_of(excerpt: Excerpt) -> List<(Int, Int)> {
+  excerpt.passages.map(passage => (passage.start, passage.end))
+}
+
+test "an excerpt is a passage's sentence, and is cut where the reach falls short" {
+  text = "a b. do not tighten nut to limit 450 nm. c d."
+  query = near(3, [word("nut"), word("limit")])
+  [excerpt] = excerpts_in(text, query, each(3, Int.max_value())) else panic("there's one passage")
+  expect outline(excerpt) == "2-10" and excerpt.task == 1
+  expect ranges_of(excerpt) == [(5, 8)] and excerpt.highlights == [5, 7]
+  expect outlines(text, query, 2) == ["~3-10"]
+  expect outlines(text, query, 0) == ["~5-8~"]
+  expect search_excerpts(manual(), query, word_id("z"), 9, 1, none).excerpts.map(outline)
+    == ["0-12"]
+}
+
+test "an excerpt steps over inapplicable words and their marks, and stays in its task" {
+  text = "a | [ b. ] nut limit [ 400 nm. ] 450 nm [ c ] | d."
+  expect outlines(text, phrase("nut limit"), each(2, 9)) == ["2-8 [4-6]"]
+  expect outlines(text, phrase("nut limit"), 1) == ["2-7~ [4-6]"]
+}
+
+test "an excerpt goes on past other uncertain sections' marks, and lists each section" {
+  [excerpt] = excerpts_in("nut limit ( 400 nm. ) ( 450 nm. ) lock it. e.", phrase("nut limit"), 9)
+    else panic("there's one passage")
+  expect outline(excerpt) == "0-8 (2-4) (4-6)?" and not excerpt.passages[0].is_uncertain
+}
+
+test "an excerpt stops at the marks in its passage's own uncertain section" {
+  expect outlines("a. ( b. nut limit 430. c. ) d.", phrase("nut limit"), 9) == ["2-5 (2-5)?"]
+}
+
+test "a flagged passage flags its excerpt" {
+  expect outlines("nut. ( nose )", without(word("nut"), word("nose"), 1), 9) == ["0-1?"]
+}
+
+test "widened passages that share a word are one excerpt, and those that touch are two" {
+  reach = each(1, 9)
+  excerpts = excerpts_in("nut a nut b. nut c.", word("nut"), reach)
+  expect excerpts.map(outline) == ["0-4", "4-6"]
+  expect ranges_of(excerpts[0]) == [(0, 1), (2, 3)] and excerpts[0].highlights == [0, 2]
+
+  first = excerpt_page(word("nut"), reach, 1)
+  second = excerpt_page(word("nut"), reach, 1, first.next)
+  expect first.excerpts == excerpts[..1] and first.next is not none
+  expect second.excerpts == excerpts[1..] and second.next is none
+}
+
+test "overlapping passages are one excerpt, which has each highlight once" {
+  [excerpt] = excerpts_in("a. nut limit nut. b.", near(2, [word("nut"), word("limit")]), 0)
+    else panic("the passages overlap")
+  expect outline(excerpt) == "1-4"
+  expect ranges_of(excerpt) == [(1, 3), (2, 4)] and excerpt.highlights == [1, 2, 3]
+}
+
+test "a later passage may join excerpts that were apart, even in pages of one" {
+  text = "a. ( nut b. nut c. ) nut d."
+  whole = excerpts_in(text, word("nut"), 9)
+  expect whole.map(outline) == ["1-7 (1-5)?"] and whole[0].passages.size == 3
+  expect excerpt_page(word("nut"), 9, 1) == ExcerptPage { excerpts: whole, next: none }
+
+  short = excerpts_in(text, word("nut"), 1)
+  expect short.map(outline) == ["1-3 (1-3)?", "~3-7 (3-5)?"] and short[1].passages.size == 2
+}
+
+test "an end is cut if any passage's sentence goes on, though the nearest one's doesn't" {
+  expect outlines("nut ( nut. a ) b.", word("nut"), 1) == ["0-2~ (1-2)?"]
+}
+
+test "an excerpt's token is refused with another reach or mark, and by the other call" {
+  Viewer.words = parse_manual("nut a nut b. nut c.")
+  nut = word("nut")
+  token = excerpt_page(nut, 1, 1).next else panic("there are two excerpts")
+  expect excerpt_page(nut, 9, 1, token) fails Problem.stale_token
+  expect search_excerpts(manual(), nut, word_id("b"), 1, 1, token) fails Problem.stale_token
+  expect search(manual(), nut, 1, token) fails Problem.stale_token
+  expect excerpt_page(
+    nut,
+    1,
+    1,
+    search(manual(), nut, each(1, 2), none).next,
+  ) fails Problem.stale_token
+}
+
+test "an excerpt's token is refused for another query or revision, or if it's damaged" {
+  Viewer.words = parse_manual("nut a nut b. nut c.")
+  token = excerpt_page(word("nut"), 1, 1).next else panic("there are two excerpts")
+  expect excerpt_page(phrase("nut"), 1, 1, token) fails Problem.stale_token
+  expect excerpt_page(word("nut"), 1, 1, Token { ..token, position: 2 }) fails Problem.stale_token
+  Viewer.edition += 1
+  expect excerpt_page(word("nut"), 1, 1, token) fails Problem.stale_token
+}
+
+test "a bad request for excerpts is refused before the viewer is asked anything" {
+  expect excerpt_page(word("nut"), each(-1, Int.min_value()), 1) fails Problem.bad_reach
+  expect excerpt_page(word("nut"), 1, 0) fails Problem.bad_page_size
+  expect excerpt_page(phrase(""), 1, 1) fails Problem.empty_query
+  expect Viewer.next_task never called
+}
+
+test "a mark's cursor that can't be opened is an error, and the others are closed" {
+  // The query's cursor is opened first.
+  Viewer.cursors = [FakeCursor { handle: Cursor(7), word: word_id("nut") }]
+  Viewer.open_cursor.answer_next(:opened(Cursor(7)))
+  Viewer.open_cursor.answer_next(:unreadable)
+  expect excerpts_in("nut a.", word("nut"), 1) fails Problem.unreadable
+  expect Viewer.open_cursor.calls[1].args.word == sentence_mark and not Viewer.cursors[0].is_open
+}
+
+test "a mark's cursor that fails or stops short is an error, and is still closed" {
+  (answer, problem) =
+    each((Viewer.advance.unreadable, Problem.unreadable), (:at(-1), :bad_position))
+
+  // The query's cursor finds its passage, and looks for a smaller one, before a mark is read.
+  Viewer.advance.answer_next(:at(0))
+  Viewer.advance.answer_next(:no_more)
+  Viewer.advance.answer_next(answer)
+  expect excerpts_in("nut a.", word("nut"), 1) fails failure and failure == problem
+  expect Viewer.cursors.map(cursor => (cursor.word, cursor.is_open))
+    == [(word_id("nut"), false), (sentence_mark, false)]
+}
+
+test "the marks of tasks that have no passage aren't read, whatever the reach" {
+  filler = "limit. a. nut. b. | ".repeat(each(2, 50))
+  expect excerpts_in(
+    "{filler} a. nut limit b. | {filler}",
+    phrase("nut limit"),
+    Int.max_value(),
+  ).size == 1
+  cursor =
+    Viewer.cursors.first_where(cursor => cursor.word == sentence_mark) else panic("a mark was read")
+  expect Viewer.advance.calls.count(call => call.args.cursor == cursor.handle) == 2
+}
+
+test "excerpts jump over tasks and inside them" {
+  (tasks, sentences) = ("limit. | ".repeat(100), "limit. ".repeat(100))
+  text = "{tasks} {sentences} nut limit. {sentences} | {tasks}"
+  expect outlines(text, phrase("nut limit"), 2) == ["200-202"]
+  expect Viewer.next_task.calls.size == 2 and Viewer.advance.calls.size == 8
+}
+
+test "a page of excerpts stops once no later passage can join it" {
+  (sentence, reach) = each(("nut a. ", Int.max_value()), ("nut a b ", 1), ("( nut a b. ) ", 1))
+  Viewer.words = parse_manual(sentence.repeat(100))
+  expect excerpt_page(word("nut"), reach, 2).excerpts.size == 2
+  expect Viewer.advance.calls.size <= 8
 }

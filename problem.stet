@@ -11,6 +11,7 @@ pub type Problem =
   | query_too_deep
   | bad_page_size
   | stale_token
+  | bad_reach
 
 // Describes a problem in English. The text is a constant, so it needn't be freed.
 export table Problem.message(self) -> Str {
@@ -24,4 +25,5 @@ export table Problem.message(self) -> Str {
   :query_too_deep => "the query has more levels than max_query_depth"
   :bad_page_size  => "the page size is less than 1"
   :stale_token    => "the token isn't from this query on this revision of the manual"
+  :bad_reach      => "the reach is negative"
 }

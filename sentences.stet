@@ -60,6 +60,11 @@ pub fn Marks.sentences_of(self, stretch: Stretch, passage: Span) -> Span {
   })
 }
 
+// Returns a position that no later passage is widened past, once this one has been widened.
+pub fn Marks.floor(self, stretch: Stretch, passage: Span, reach: Int) -> Position {
+  max(stretch.within_reach(passage, reach).start, between(@certain, stretch, passage).start)
+}
+
 // Widens the passage to the nearest of these marks on each side, or else to the stretch's ends.
 fn between(marks: [Position], stretch: Stretch, passage: Span) -> Span {
   before = marks.get(marks.partition_point(mark => mark < passage.start) - 1)

@@ -24,6 +24,12 @@ pub fn Fingerprint.new(revision: u64, query: Query) -> Fingerprint {
   fingerprint
 }
 
+// Identifies the same query's excerpts. A query's numbers say where they end, so these can't be
+// taken for part of a longer one.
+pub fn Fingerprint.for_excerpts(self, mark: Int, reach: Int) -> Fingerprint {
+  Fingerprint { hash: mix(mix(@hash, mark), reach) }
+}
+
 pub fn Fingerprint.token_at(self, position: Int) -> Token {
   Token { position, check: mix(@hash, position) }
 }
