@@ -46,7 +46,7 @@ fn with_asides(take words: List<Word>, edit rng: Rng) -> List<Word> {
 
 // Returns hundreds of words, in tasks that may be long. Each word comes in runs, and the runs of
 // "x", which no query has, leave gaps to jump over.
-fn random_long_manual(edit rng: Rng) -> List<Word> {
+pub fn random_long_manual(edit rng: Rng) -> List<Word> {
   var text = ""
   runs_per_mark = 2 + rng.below(60)
   for _ in 0..60 + rng.below(120) {
@@ -60,7 +60,7 @@ fn random_long_manual(edit rng: Rng) -> List<Word> {
 
 fn random_word(edit rng: Rng) -> Int { word_id(vocabulary[rng.below(vocabulary.size)]) }
 
-fn random_query(edit rng: Rng, depth: Int) -> Query {
+pub fn random_query(edit rng: Rng, depth: Int) -> Query {
   if depth <= 0 {
     if rng.below(3) > 0 { return :word(random_word(edit rng)) }
     return :phrase(List.filled_by(1 + rng.below(3), _ => random_word(edit rng)))
@@ -81,7 +81,7 @@ fn random_query(edit rng: Rng, depth: Int) -> Query {
 }
 
 // Calls `check` with random manuals and queries. The viewer has each manual during its call.
-fn for_random_searches(seed: u64, check: fn([Word], Query)) {
+pub fn for_random_searches(seed: u64, check: fn([Word], Query)) {
   var rng = random.new(seed)
   for _ in 0..searches_per_seed {
     words = random_manual(edit rng)
@@ -92,17 +92,17 @@ fn for_random_searches(seed: u64, check: fn([Word], Query)) {
   }
 }
 
-fn search_all(query: Query) -> List<Passage> {
+pub fn search_all(query: Query) -> List<Passage> {
   search(manual(), query, Int.max_value(), none).passages
 }
 
 // Returns the manual as it would be printed for this aircraft alone.
-fn printed(words: [Word]) -> List<Word> {
+pub fn printed(words: [Word]) -> List<Word> {
   words.filter(word => word.applicability != :inapplicable)
 }
 
 // Returns what each position, and the manual's end, would be in the printed manual.
-fn printed_positions(words: [Word]) -> List<Int> {
+pub fn printed_positions(words: [Word]) -> List<Int> {
   var numbers: List<Int> = [0]
   for at, word in words {
     numbers.push(numbers[at] + if word.applicability == :inapplicable { 0 } else { 1 })
@@ -251,7 +251,7 @@ test "after each task, a search jumps until it has met the words that a match ne
 }
 
 // Returns each manual that this one could turn out to be, once its uncertain sections are settled.
-fn settled_manuals(words: [Word]) -> List<List<Word>> {
+pub fn settled_manuals(words: [Word]) -> List<List<Word>> {
   var manuals: List<List<Word>> = [copy words]
   for section in uncertain_sections(words, Range { start: 0, end: words.size }) {
     manuals = manuals.flat_map(
