@@ -1,5 +1,5 @@
 # passages
-A library that a C manual viewer calls to search for phrases, nearby words and exclusions. The viewer keeps the index. The library moves its cursors forward, jumps over what can't match, and returns the tightest passages, each inside one maintenance task, with the words to highlight.
+A library that a C manual viewer calls to search for phrases, nearby words and exclusions. The viewer keeps the index. The library moves its cursors forward, jumps over what can't match, and returns the tightest passages, each inside one maintenance task, with the words to highlight. A second call widens them into excerpts that a mechanic can read.
 
 ## Try it
     stet release passages.stet --lib c -o out
@@ -16,6 +16,23 @@ That searches a made-up manual for the aircraft K200, and prints:
       *axle* *nut* has a *torque* *limit*
 
 In the demo, any marks between two digits, and a point just before a digit, are part of the word, in the manual and in a query. So 45, 4.5, .45 and 4/5 are all different, and 10+/-2 isn't 102. Other punctuation is ignored, so nm finds "Nm," and 5 finds "-5".
+
+For excerpts, begin the arguments with `--excerpts REACH`:
+
+    out/search --excerpts 4 demo/manual.txt K200 '(near 8 "axle nut" "torque limit")'
+
+The demo prints `...` at a cut end, and `[?` and `?]` around each uncertain range:
+
+    32-41-11 Main wheel installation
+      Tighten the *axle* *nut* to the *torque* *limit* of 450 Nm.
+    32-41-12 Nose wheel installation
+      The *torque* *limit* for the nose *axle* *nut* is 210 Nm.
+    32-42-27 Brake installation (CHECK APPLICABILITY)
+      ... [? bulletin 17, a new *axle* *nut* has a *torque* *limit* of 430 Nm. ?]
+
+In the demo, a sentence ends at a word whose last character is `.`, `!` or `?`, if that word ends its line or the next begins with A to Z. So "max. 450 Nm" stays in one sentence. The rule has limits:
+- **An abbreviation ends a sentence if it ends a line or comes before a capital,** as in "Ref. Task 12", or "max." with its figure on the next line. The excerpt then stops early, and isn't shown as cut.
+- A sentence runs on into the next if its stop is inside a quote or a bracket, or it has none, as a heading may not. It also does if the next one is on the same line and begins with a digit, a bracket, or a small or accented letter. The excerpt is then longer than it need be.
 
 ## Calling it
 Number the manual's words from 0, and define these six functions. out/passages.h has the details, and demo/index.c is a viewer to start from.
@@ -92,6 +109,56 @@ bool print_torque_limits(void *manual, int64_t part, int64_t torque, int64_t lim
 - Each passage takes a look at every choice of an `any_of`. With 1,000 choices, that's about 10 microseconds a passage.
 
 On a generated manual of 20 million words, finding all 534 places where a rare word is near the commonest took under 1 ms, and finding 1.6 million passages for two common words took 0.4 s.
+
+## Excerpts
+`search_excerpts` takes what a search takes, and also a sentence mark and a reach. The mark is a word number of your choice, under which you also index each sentence's last word. You define no more functions.
+
+**Never show an excerpt without removing its `left_out` ranges.** Show too which words are uncertain, and where it's cut, since the rest of a sentence may be "Do not".
+
+```c
+static bool is_in(const passages_SpanList *ranges, size_t next, int64_t at) {
+  return next < ranges->size && ranges->data[next].start <= at;
+}
+
+static void print_excerpt(void *manual, const passages_Excerpt *excerpt) {
+  if (excerpt->is_start_cut) printf("... ");
+  size_t gap = 0, doubt = 0;
+  for (int64_t at = excerpt->start; at < excerpt->end; at++) {
+    if (is_in(&excerpt->left_out, gap, at)) {  // DON'T SHOW THESE. They're for other aircraft.
+      printf("[...] ");
+      at = excerpt->left_out.data[gap++].end;
+    }
+
+    bool is_uncertain = is_in(&excerpt->uncertain, doubt, at);
+    if (is_uncertain && excerpt->uncertain.data[doubt].start == at) printf("[? ");
+    print_words(manual, at, at + 1);
+    printf(" ");
+    if (is_uncertain && excerpt->uncertain.data[doubt].end == at + 1) printf("?] "), doubt++;
+  }
+  if (excerpt->is_end_cut) printf("... ");
+  puts(excerpt->is_uncertain ? "(check applicability)" : "");
+}
+
+bool print_excerpts(void *manual, const passages_Query *query, int64_t sentence_mark) {
+  int64_t reach = 30, page_size = 20;
+  passages_TokenOrNone token = {.is_some = false};
+  do {
+    passages_ExcerptPageOrProblem result = passages_search_excerpts(manual, query, sentence_mark, reach, page_size, token);
+    if (result.kind == passages_ExcerptPageOrProblem_failed) return false;  // result.failed says why.
+    for (size_t i = 0; i < result.ok.excerpts.size; i++) print_excerpt(manual, &result.ok.excerpts.data[i]);
+    token = result.ok.next;
+    passages_drop_ExcerptPage(&result.ok);
+  } while (token.is_some);
+  return true;
+}
+```
+
+- Each passage is widened on both sides to the edges of the sentences that it touches, by at most `reach` words a side. A task's ends are edges too, and are the only ones if the mark occurs nowhere.
+- Inapplicable words are as if deleted, with their marks, and an excerpt never starts or ends on one. Uncertain words count toward the reach. A mark in an uncertain section is an edge only for a passage that has words of that section.
+- Widened passages that share a word become one excerpt, however long the chain, so the reach doesn't limit an excerpt's length. Those that only touch stay apart.
+- An excerpt has its passages just as a search gives them, all their highlights in one rising list, and one uncertain range for each uncertain section. It's flagged if it has such a range or a flagged passage. An end is cut unless the excerpt reaches a sentence's edge on that side for each of its passages.
+- The page size counts excerpts. Otherwise pages, failures and cursors are as for a search. A token is also refused with another mark or reach, or by the other call, and a negative reach is a problem.
+- It jumps as a search does, and reads marks only within reach of a passage. With a reach as long as a task, each page reads its first task's marks from the start. A page goes on until no later passage could join its last excerpt, which may be the end of that task.
 
 ## What's proved
 The main claims are on `search`, in passages.stet.

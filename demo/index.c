@@ -9,7 +9,7 @@
 
 typedef struct {
   const Index *index;
-  int64_t word;   // Where the word's entries begin in sorted_words, or -1.
+  int64_t word;   // Where the word's entries begin in sorted_words, or -1, or sentence_mark.
   int64_t entry;  // The entry that the cursor has reached.
 } Cursor;
 
@@ -64,9 +64,22 @@ passages_OpenCursor passages_Viewer_open_cursor(passages_Manual manual, int64_t 
   return (passages_OpenCursor){.kind = passages_OpenCursor_opened, .opened = cursor};
 }
 
+static passages_Advance next_sentence_end(const Index *index, int64_t target) {
+  int64_t low = 0, high = index->sentence_count;
+  while (low < high) {
+    int64_t middle = low + (high - low) / 2;
+    if (index->sentence_ends[middle] < target) low = middle + 1;
+    else high = middle;
+  }
+
+  if (low == index->sentence_count) return (passages_Advance){.kind = passages_Advance_no_more};
+  return (passages_Advance){.kind = passages_Advance_at, .at = index->sentence_ends[low]};
+}
+
 passages_Advance passages_Viewer_advance(passages_Cursor handle, int64_t target) {
   Cursor *cursor = handle;
   const Index *index = cursor->index;
+  if (cursor->word == sentence_mark) return next_sentence_end(index, target);
   if (cursor->word < 0) return (passages_Advance){.kind = passages_Advance_no_more};
 
   const char *key = index->sorted_words[cursor->word].key;
@@ -129,6 +142,11 @@ static void end_task(Index *index) {
   if (index->task_count > 0) index->tasks[index->task_count - 1].end = index->word_count;
 }
 
+// `next` is the next word on the same line, or NULL.
+static bool ends_sentence(const char *text, const char *next) {
+  return (!next || ('A' <= next[0] && next[0] <= 'Z')) && strchr(".!?", text[strlen(text) - 1]);
+}
+
 static void add_line(Index *index, char *line, const char *aircraft) {
   line[strcspn(line, "\r\n")] = 0;
   if (strncmp(line, "\xef\xbb\xbf", 3) == 0) line += 3;  // A byte order mark.
@@ -149,7 +167,13 @@ static void add_line(Index *index, char *line, const char *aircraft) {
     line = bracket + 1;
   }
 
-  for (char *text = strtok(line, " \t"); text; text = strtok(NULL, " \t")) {
+  for (char *text = strtok(line, " \t"), *next; text; text = next) {
+    next = strtok(NULL, " \t");
+    if (ends_sentence(text, next)) {
+      index->sentence_ends = grow(index->sentence_ends, index->sentence_count, sizeof(int64_t));
+      index->sentence_ends[index->sentence_count++] = index->word_count;
+    }
+
     Word word = {.text = or_exit(strdup(text)), .key = key_of(text, strlen(text)), .position = index->word_count};
     index->words = grow(index->words, index->word_count, sizeof(Word));
     index->words[index->word_count++] = word;
@@ -199,6 +223,7 @@ void index_free(Index *index) {
   free(index->sorted_words);
   free(index->tasks);
   free(index->sections);
+  free(index->sentence_ends);
 }
 
 int64_t index_word_id(const Index *index, const char *text, size_t size) {

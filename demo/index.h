@@ -3,8 +3,14 @@
 // In the file, a line that begins with "= " is the title of a new task. A line that begins with a
 // list such as "[K100 K200]" applies only to those aircraft, and one with "[?]" may or may not apply.
 // Any line may be indented, and a list may have commas.
+//
+// A sentence ends at a word whose last character is ".", "!" or "?", if that word ends its line or the
+// next begins with A to Z.
 #pragma once
 #include "passages.h"
+
+// The word number under which each sentence's last word is also indexed. No other word has it.
+enum { sentence_mark = -2 };
 
 typedef struct {
   char *text;  // As it's written, with any punctuation.
@@ -22,7 +28,8 @@ typedef struct {
   Word *sorted_words;  // By key and then by position, so each key's positions are together.
   Task *tasks;
   passages_Section *sections;
-  int64_t word_count, task_count, section_count;
+  int64_t *sentence_ends;  // The position of each sentence's last word, in order.
+  int64_t word_count, task_count, section_count, sentence_count;
   uint64_t revision;
 } Index;
 

@@ -1,4 +1,4 @@
-// Searches a manual from the command line, and prints the passages a page at a time.
+// Searches a manual from the command line, and prints the passages or excerpts a page at a time.
 #include <ctype.h>
 #include <errno.h>
 #include <stdio.h>
@@ -8,7 +8,7 @@
 #include "index.h"
 
 static const char usage[] =
-    "usage: search MANUAL AIRCRAFT QUERY [PAGE_SIZE]\n"
+    "usage: search [--excerpts REACH] MANUAL AIRCRAFT QUERY [PAGE_SIZE]\n"
     "A query is a word, a \"quoted phrase\", or one of these:\n"
     "  (any QUERY...)\n"
     "  (near MAX_WORDS QUERY...)\n"
@@ -36,6 +36,12 @@ static int64_t read_number(const char **text) {
   int64_t number = strtoll(*text, &end, 10);
   if (end == *text || errno || figure_size(end - 1) > 1) refuse("expected a number");
   *text = end;
+  return number;
+}
+
+static int64_t number_argument(const char *text) {
+  int64_t number = read_number(&text);
+  if (*text) refuse("expected a number");
   return number;
 }
 
@@ -112,32 +118,50 @@ static void free_query(passages_Query query) {
 
 // ---- Searching ----
 
-static void print_passage(const Index *index, const passages_Passage *passage) {
-  printf("%s%s\n ", index->tasks[passage->task].title, passage->is_uncertain ? " (CHECK APPLICABILITY)" : "");
-  size_t next = 0, next_gap = 0;
-  for (int64_t at = passage->start; at < passage->end; at++) {
-    // This text is for another aircraft. The word after it is always part of the passage.
-    if (next_gap < passage->left_out.size && passage->left_out.data[next_gap].start == at) {
+static void print_excerpt(const Index *index, const passages_Excerpt *excerpt) {
+  printf("%s%s\n ", index->tasks[excerpt->task].title, excerpt->is_uncertain ? " (CHECK APPLICABILITY)" : "");
+  if (excerpt->is_start_cut) fputs(" ...", stdout);
+  size_t next = 0, next_gap = 0, next_doubt = 0;
+  for (int64_t at = excerpt->start; at < excerpt->end; at++) {
+    // This text is for another aircraft. The word after it is always part of the excerpt.
+    if (next_gap < excerpt->left_out.size && excerpt->left_out.data[next_gap].start == at) {
       fputs(" [...]", stdout);
-      at = passage->left_out.data[next_gap++].end;
+      at = excerpt->left_out.data[next_gap++].end;
     }
 
-    bool is_highlight = next < passage->highlights.size && passage->highlights.data[next] == at;
+    const passages_Span *doubt = next_doubt < excerpt->uncertain.size ? &excerpt->uncertain.data[next_doubt] : NULL;
+    if (doubt && doubt->start == at) fputs(" [?", stdout);
+
+    bool is_highlight = next < excerpt->highlights.size && excerpt->highlights.data[next] == at;
     printf(is_highlight ? " *%s*" : " %s", index->words[at].text);
     next += is_highlight;
+
+    if (doubt && doubt->end == at + 1) {
+      fputs(" ?]", stdout);
+      next_doubt++;
+    }
   }
-  putchar('\n');
+  puts(excerpt->is_end_cut ? " ..." : "");
+}
+
+// A passage is printed like an excerpt that has no cut ends or uncertain ranges.
+static void print_passage(const Index *index, const passages_Passage *passage) {
+  print_excerpt(index, &(passages_Excerpt){.task = passage->task, .start = passage->start, .end = passage->end,
+                                           .highlights = passage->highlights, .left_out = passage->left_out,
+                                           .is_uncertain = passage->is_uncertain});
+}
+
+static bool report(passages_Problem problem) {
+  passages_Str message = passages_Problem_message(problem);
+  fprintf(stderr, "%.*s\n", (int)message.size, message.data);
+  return false;
 }
 
 static bool print_pages(Index *index, const passages_Query *query, int64_t page_size) {
   passages_TokenOrNone token = {.is_some = false};
   do {
     passages_PageOrProblem result = passages_search(index, query, page_size, token);
-    if (result.kind == passages_PageOrProblem_failed) {
-      passages_Str message = passages_Problem_message(result.failed);
-      fprintf(stderr, "%.*s\n", (int)message.size, message.data);
-      return false;
-    }
+    if (result.kind == passages_PageOrProblem_failed) return report(result.failed);
 
     passages_PassageList found = result.ok.passages;
     if (found.size == 0) puts("No passages match.");
@@ -149,11 +173,32 @@ static bool print_pages(Index *index, const passages_Query *query, int64_t page_
   return true;
 }
 
+static bool print_excerpt_pages(Index *index, const passages_Query *query, int64_t reach, int64_t page_size) {
+  passages_TokenOrNone token = {.is_some = false};
+  do {
+    passages_ExcerptPageOrProblem result = passages_search_excerpts(index, query, sentence_mark, reach, page_size, token);
+    if (result.kind == passages_ExcerptPageOrProblem_failed) return report(result.failed);
+
+    passages_ExcerptList found = result.ok.excerpts;
+    if (found.size == 0) puts("No passages match.");
+    for (size_t i = 0; i < found.size; i++) print_excerpt(index, &found.data[i]);
+    token = result.ok.next;
+    passages_drop_ExcerptPage(&result.ok);
+    if (token.is_some) puts("-- next page --");
+  } while (token.is_some);
+  return true;
+}
+
 int main(int count, char **args) {
+  bool wants_excerpts = count > 1 && strcmp(args[1], "--excerpts") == 0;
+  int64_t reach = 0;
+  if (wants_excerpts) {
+    reach = number_argument(count > 2 ? args[2] : "");
+    count -= 2, args += 2;
+  }
+
   if (count < 4 || count > 5) refuse("expected three or four arguments");
-  const char *size_text = count == 5 ? args[4] : "10";
-  int64_t page_size = read_number(&size_text);
-  if (*size_text) refuse("expected a number");
+  int64_t page_size = count == 5 ? number_argument(args[4]) : 10;
 
   Index index;
   if (!index_load(&index, args[1], args[2])) {
@@ -165,7 +210,8 @@ int main(int count, char **args) {
   passages_Query query = read_query(&index, &text, 1);
   if (text[strspn(text, " \t\n")]) refuse("unexpected text after the query");
 
-  bool succeeded = print_pages(&index, &query, page_size);
+  bool succeeded =
+      wants_excerpts ? print_excerpt_pages(&index, &query, reach, page_size) : print_pages(&index, &query, page_size);
   if (fflush(stdout) != 0 || ferror(stdout)) {
     fputs("couldn't write the passages\n", stderr);
     succeeded = false;

@@ -10,10 +10,12 @@ link() {
   cc -O2 -Wall -Wextra -Werror -iquote $out "$@" $out/passages_rt.c $out/libpassages.a -pthread
 }
 
-# Runs the demo on $manual. What it prints, and its exit code, have to match standard input.
+# Runs the demo on $manual, with any $options. What it prints, and its exit code, have to match
+# standard input.
+options=
 expect_demo() {
   status=0
-  $out/search $manual "$@" >$out/printed 2>&1 </dev/null || status=$?
+  $out/search $options $manual "$@" >$out/printed 2>&1 </dev/null || status=$?
   echo "exit $status" >>$out/printed
   diff -u - $out/printed
 }
@@ -148,6 +150,88 @@ set +f
 
 # A figure isn't split into a count of words and a word.
 $out/search $manual K200 '(near 4.5 mm)' 2>&1 | grep -qx 'expected a number' || { echo "4.5 was split"; exit 1; }
+
+# ---- Excerpts ----
+
+manual=demo/manual.txt
+options='--excerpts 4'
+expect_demo K200 '(near 8 "axle nut" "torque limit")' <<'END'
+32-41-11 Main wheel installation
+  Tighten the *axle* *nut* to the *torque* *limit* of 450 Nm.
+32-41-12 Nose wheel installation
+  The *torque* *limit* for the nose *axle* *nut* is 210 Nm.
+32-42-27 Brake installation (CHECK APPLICABILITY)
+  ... [? bulletin 17, a new *axle* *nut* has a *torque* *limit* of 430 Nm. ?]
+exit 0
+END
+
+manual=$out/manual.txt
+cat >$manual <<'END'
+= 32-41-11 Main wheel installation
+Clean the threads. Install the axle nut.
+[K100] Tighten it to the torque limit of 400 Nm.
+[K200] Tighten it to the torque limit of max. 450 Nm. Lock it.
+= 32-42-27 Brake installation
+The axle nut has a torque limit of
+[?] 430 Nm.
+[?] 440 Nm.
+Lock it with a new cotter pin.
+END
+options='--excerpts 7'
+expect_demo K200 '(near 8 "axle nut" "torque limit")' <<'END'
+32-41-11 Main wheel installation
+  Install the *axle* *nut.* [...] Tighten it to the *torque* *limit* of max. 450 Nm.
+32-42-27 Brake installation (CHECK APPLICABILITY)
+  The *axle* *nut* has a *torque* *limit* of [? 430 Nm. ?] [? 440 Nm. ?] Lock it ...
+exit 0
+END
+
+options='--excerpts 1'
+expect_demo K200 '(any 450 lock)' 2 <<'END'
+32-41-11 Main wheel installation
+  ... max. *450* Nm.
+32-41-11 Main wheel installation
+  *Lock* it.
+-- next page --
+32-42-27 Brake installation (CHECK APPLICABILITY)
+  ... [? Nm. ?] *Lock* it ...
+exit 0
+END
+
+# A word that the manual doesn't have isn't taken for the sentence mark.
+expect_demo K200 '(any rivet . -2)' <<'END'
+No passages match.
+exit 0
+END
+
+options='--excerpts -1'
+expect_demo K200 nut <<'END'
+the reach is negative
+exit 1
+END
+
+for arguments in '' "7" "$manual K200 nut" "7x $manual K200 nut" "7 $manual K200 nut 1 1"; do
+  status=0
+  $out/search --excerpts $arguments >/dev/null 2>&1 || status=$?
+  [ $status = 2 ] || { echo "--excerpts $arguments wasn't refused"; exit 1; }
+done
+
+# Searches these lines for "nut", and expects this excerpt.
+options='--excerpts 9223372036854775807'
+expect_excerpt() {
+  printf "= Wheel\n$1\n" >$manual
+  printf 'Wheel%s\n  %s\nexit 0\n' "${3-}" "$2" | expect_demo K200 nut
+}
+
+for stop in . ! '?'; do
+  expect_excerpt "Stop$stop A nut$stop Zero it" "A *nut$stop*"
+  expect_excerpt "Stop$stop \t\r\na nut$stop\nzero it" "a *nut$stop*"
+  expect_excerpt "Stop$stop a nut$stop 4 Nm$stop (Zero$stop Élan$stop @ it" \
+    "Stop$stop a *nut$stop* 4 Nm$stop (Zero$stop Élan$stop @ it"
+done
+expect_excerpt 'Stop: A nut.)\nZero; It' 'Stop: A *nut.)* Zero; It'
+expect_excerpt 'A nut\n[?] dry\n[K100] wet.\n[?] oiled\n[K100] old' 'A *nut* [? dry ?] [...] [? oiled ?]' \
+  ' (CHECK APPLICABILITY)'
 
 link test/host_tests.c -o $out/host_tests
 $out/host_tests
