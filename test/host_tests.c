@@ -252,6 +252,105 @@ static void test_each_read_failing(void) {
   }
 }
 
+// ---- Excerpts ----
+
+// About one word in 14 is this one, so it serves as the sentence mark.
+enum { mark = 1 };
+
+static passages_ExcerptPage excerpts(View *view, const passages_Query *query, int64_t reach, int64_t size,
+                                     passages_TokenOrNone token) {
+  passages_ExcerptPageOrProblem result = passages_search_excerpts(view, query, mark, reach, size, token);
+  CHECK(result.kind == passages_ExcerptPageOrProblem_ok && view->open_cursors == 0);
+  return result.ok;
+}
+
+static bool is_edge(int64_t at, const passages_Passage *passage) {
+  bool is_own = passage->start / section_size <= at / section_size && at / section_size <= (passage->end - 1) / section_size;
+  return text[at] == mark && (applicability_at(at) == passages_Applicability_applies || is_own);
+}
+
+// Steps from a passage's first or last word, and returns the last word that it's widened to.
+static int64_t widen(const passages_Passage *passage, int step, int64_t reach) {
+  int64_t last = step < 0 ? passage->start : passage->end - 1;
+  for (int64_t at = last + step; reach > 0 && at >= 0 && at / task_size == passage->task; at += step) {
+    if (applicability_at(at) == passages_Applicability_inapplicable) continue;
+    if (is_edge(step < 0 ? at : last, passage)) break;
+    last = at, reach--;
+  }
+  return last;
+}
+
+typedef struct {
+  const passages_Query *query;
+  const passages_Page *whole;
+  int64_t reach, page_size, offset, reads;
+} Excerpting;
+
+// The excerpts have to hold the search's passages, and end where a scan from each of those does.
+static void *check_excerpts(void *argument) {
+  Excerpting *job = argument;
+  View view = {.offset = job->offset};
+  passages_TokenOrNone token = from_the_start;
+  size_t count = 0;
+  int64_t previous_end = 0;
+  do {
+    passages_ExcerptPage page = excerpts(&view, job->query, job->reach, job->page_size, token);
+    for (size_t i = 0; i < page.excerpts.size; i++) {
+      const passages_Excerpt *excerpt = &page.excerpts.data[i];
+      int64_t first = INT64_MAX, last = -1;
+      bool is_start_cut = false, is_end_cut = false;
+      for (size_t j = 0; j < excerpt->passages.size; j++) {
+        CHECK(count < job->whole->passages.size);
+        const passages_Passage *passage = &job->whole->passages.data[count++];
+        check_same(passage, &excerpt->passages.data[j], job->offset);
+        int64_t back = widen(passage, -1, job->reach), ahead = widen(passage, 1, job->reach);
+        first = back < first ? back : first, last = ahead > last ? ahead : last;
+        is_start_cut |= widen(passage, -1, INT64_MAX) < excerpt->start - job->offset;
+        is_end_cut |= widen(passage, 1, INT64_MAX) >= excerpt->end - job->offset;
+      }
+      CHECK(previous_end <= first && excerpt->start - job->offset == first && excerpt->end - job->offset == last + 1);
+      CHECK(excerpt->is_start_cut == is_start_cut && excerpt->is_end_cut == is_end_cut);
+      previous_end = last + 1;
+    }
+    token = page.next;
+    passages_drop_ExcerptPage(&page);
+  } while (token.is_some);
+
+  CHECK(count == job->whole->passages.size);
+  job->reads = view.reads;
+  return NULL;
+}
+
+// The last thread's manual ends at the largest position that there is.
+static void test_excerpts_on_several_threads(const passages_Query *query) {
+  View view = {0};
+  passages_Page whole = search(&view, query, INT64_MAX, from_the_start);
+  Excerpting jobs[] = {{query, &whole, 10, INT64_MAX, 0, 0}, {query, &whole, 0, 99, 0, 0}, {query, &whole, 3, 10, 1, 0},
+                       {query, &whole, INT64_MAX, 7, INT64_MAX - word_count, 0}};
+  pthread_t threads[4];
+  for (int i = 0; i < 4; i++) CHECK(pthread_create(&threads[i], NULL, check_excerpts, &jobs[i]) == 0);
+  for (int i = 0; i < 4; i++) CHECK(pthread_join(threads[i], NULL) == 0);
+
+  // Only a few marks are within 10 words of a passage.
+  CHECK(jobs[0].reads <= view.reads + 5 * (int64_t)whole.passages.size);
+  passages_drop_Page(&whole);
+}
+
+static void test_each_excerpt_read_failing(void) {
+  View counted = {0};
+  passages_ExcerptPage page = excerpts(&counted, &nested, 30, 20, from_the_start);
+  passages_drop_ExcerptPage(&page);
+
+  for (int64_t read = 1; read <= counted.reads; read++) {
+    View view = {.failing_read = read};
+    passages_ExcerptPageOrProblem result = passages_search_excerpts(&view, &nested, mark, 30, 20, from_the_start);
+    CHECK(result.kind == passages_ExcerptPageOrProblem_failed && result.failed == passages_Problem_unreadable);
+    CHECK(view.open_cursors == 0);
+  }
+}
+
+// ---- Stack ----
+
 static void *check_deepest_query(void *unused) {
   static passages_Query levels[passages_max_query_depth + 1] = {WORD(4000)}, unwanted = WORD(4001);
   for (int i = 1; i <= passages_max_query_depth; i++) {
@@ -262,6 +361,10 @@ static void *check_deepest_query(void *unused) {
   passages_Page page = search(&(View){0}, &levels[passages_max_query_depth - 1], 100, from_the_start);
   CHECK(page.passages.size == 100);
   passages_drop_Page(&page);
+
+  passages_ExcerptPage widened = excerpts(&(View){0}, &levels[passages_max_query_depth - 1], 9, 100, from_the_start);
+  CHECK(widened.excerpts.size == 100);
+  passages_drop_ExcerptPage(&widened);
 
   passages_PageOrProblem result = passages_search(&(View){0}, &levels[passages_max_query_depth], 1, from_the_start);
   CHECK(result.kind == passages_PageOrProblem_failed && result.failed == passages_Problem_query_too_deep);
@@ -287,5 +390,9 @@ int main(void) {
   test_either_order_jumps();
   test_pages_on_several_threads();
   test_each_read_failing();
+  test_excerpts_on_several_threads(&nested);
+  test_excerpts_on_several_threads(&(passages_Query)NEAR(10, WORD(0), WORD(2)));
+  test_excerpts_on_several_threads(&(passages_Query)NEAR(10, WORD(0), WORD(4000)));
+  test_each_excerpt_read_failing();
   test_deepest_query_on_a_small_stack();
 }
