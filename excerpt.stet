@@ -1,8 +1,11 @@
-// Joins a task's widened passages into excerpts.
+// What the viewer is given to show for a chain of widened passages.
 
+import ./chain { Chain }
 import ./finder { Passage }
-import ./layout { Position, Span, Stretch }
+import ./gaps { are_apart, covers }
+import ./layout { Span, Stretch, are_in_order }
 import ./sentences { Marks }
+import ./viewer { Viewer, allowed, gave_task }
 
 // One or more passages, with the text around them up to their sentences' edges.
 //
@@ -33,28 +36,65 @@ pub data Excerpt {
   is_end_cut: Bool,
 }
 
-// Makes the excerpt that has these passages, whose widened spans add up to this one.
-pub fn Excerpt.new(
-  stretch: Stretch,
-  marks: Marks,
-  span: Span,
-  take passages: List<Passage>,
-) -> Excerpt {
-  var highlights = List<Int>(), whole = span
-  for passage in passages {
-    highlights.extend(passage.highlights)
+// Returns whether the excerpt's passages and ranges are inside it, and its highlights and flag
+// follow from those.
+pub spec fn Excerpt.is_tidy(self) -> Bool {
+  not @passages.is_empty()
+    and (every passage in @passages {
+      passage.task == @task and @start <= passage.start < passage.end <= @end and passage.is_tidy()
+    })
+    and (every at: Int {
+      @highlights.has(at) == any passage in @passages { passage.highlights.has(at) }
+    })
+    and (every i in 1..@highlights.size { @highlights[i - 1] < @highlights[i] })
+    and are_apart(@left_out, @start, @end)
+    and are_in_order(@uncertain)
+    and (every range in @uncertain { @start <= range.start and range.end <= @end })
+    and @is_uncertain == (@uncertain.size > 0 or any passage in @passages { passage.is_uncertain })
+}
+
+// Returns whether the excerpt is inside the stretch, and lists just its gaps and uncertain words.
+pub spec fn Excerpt.is_from(self, stretch: Stretch) -> Bool {
+  @task == stretch.task
+    and stretch.span.start <= @start < @end <= stretch.span.end
+    and every at in @start..@end {
+      covers(@left_out, at) == stretch.gaps.has(at) and covers(@uncertain, at) == stretch.doubts(at)
+    }
+}
+
+// Returns whether the viewer's answers put the excerpt inside its task, and say that each word it
+// leaves out is inapplicable, and that each other applies, or else is uncertain and is listed.
+pub spec fn Excerpt.is_safe_to_show(
+  self,
+  tasks: [CallOf<Viewer.next_task>],
+  sections: [CallOf<Viewer.section_at>],
+) -> Bool {
+  @start < @end and gave_task(tasks, @task, @start, @end) and every at in @start..@end {
+    allowed(sections, at, covers(@left_out, at), covers(@uncertain, at))
+  }
+}
+
+// Makes the chain's excerpt, once all of its passages have been widened.
+pub fn Excerpt.new(stretch: Stretch, marks: Marks, take chain: Chain) -> Excerpt {
+  proved require marks.are_from(stretch) and chain.is_from(stretch)
+  claim result.start == (old chain).span.start and result.end == (old chain).span.end
+  claim result.passages == (old chain).passages
+  claim result.is_from(stretch) and result.is_tidy()
+
+  span = chain.span
+  var whole = span
+  for passage in chain.passages {
     whole = whole.joined(marks.sentences_of(stretch, passage.span()))
   }
 
-  highlights.sort()
-  highlights.dedup()
+  highlights = highlights_of(chain.passages)
   uncertain = stretch.uncertain_inside(span)
-  is_uncertain = not uncertain.is_empty() or passages.any(passage => passage.is_uncertain)
+  is_uncertain = not uncertain.is_empty() or chain.passages.any(passage => passage.is_uncertain)
   Excerpt {
     task: stretch.task,
     start: span.start,
     end: span.end,
-    passages,
+    passages: take chain.passages,
     highlights,
     left_out: stretch.gaps.inside(span),
     uncertain,
@@ -64,25 +104,15 @@ pub fn Excerpt.new(
   }
 }
 
-// Passages whose widened spans are linked by shared words, and the span that those add up to.
-pub data Chain { span: Span, passages: List<Passage> }
-
-// Adds the next passage. Its widened span may reach back over several chains, since a mark that was
-// an edge for them may not be one for it.
-pub fn link(edit chains: List<Chain>, take passage: Passage, widened: Span) {
-  first = chains.partition_point(chain => chain.span.end <= widened.start)
-  if first == chains.size {
-    chains.push(Chain { span: widened, passages: [passage] })
-    return
+fn highlights_of(passages: [Passage]) -> List<Int> {
+  claim every at: Int {
+    result.has(at) == any passage in passages { passage.highlights.has(at) }
   }
 
-  later = chains.split_off(first + 1)
-  edit chain = chains[first]
-  for other in take later {
-    chain.span = chain.span.joined(other.span)
-    chain.passages.append(other.passages)
-  }
+  claim every i in 1..result.size { result[i - 1] < result[i] }
 
-  chain.span = chain.span.joined(widened)
-  chain.passages.push(passage)
+  var highlights = passages.flat_map(passage => passage.highlights)
+  highlights.sort()
+  highlights.dedup()
+  highlights
 }

@@ -1,10 +1,12 @@
 // A page's excerpts, as they're collected from one task after another.
 
-import ./excerpt { Chain, Excerpt, link }
-import ./finder { Finder }
+import ./chain { Chain, are_from, are_separate, link, passages_in, split_at }
+import ./draft { are_in_order, start_before }
+import ./excerpt { Excerpt }
+import ./finder { Finder, Passage }
 import ./layout { Position, Stretch, end_of_manual }
 import ./sentences { Marks }
-import ./viewer { Manual }
+import ./viewer { Manual, Viewer, every_read_worked }
 import ./word_cursor { WordCursor }
 
 pub type ExcerptDraft {
@@ -13,6 +15,35 @@ pub type ExcerptDraft {
   pub readonly page_size: Int,
   pub readonly reach: Int,
   pub readonly excerpts: List<Excerpt> = [],
+}
+  claim @reach >= 0 and @excerpts.size <= @page_size
+  claim share_no_word(@excerpts) and every excerpt in @excerpts { excerpt.is_tidy() }
+  claim are_in_order(passages_of(@excerpts))
+  claim every passage in passages_of(@excerpts) { @first <= passage.start }
+  claim every method {
+    @first == old @first and @page_size == old @page_size and @reach == old @reach
+  }
+  claim every method {
+    if succeeds { every_read_worked() }
+  }
+
+pub spec fn passages_of(excerpts: [Excerpt]) -> [Passage] {
+  excerpts.flat_map(excerpt => excerpt.passages)
+}
+
+// Returns whether each excerpt ends before the next one starts.
+pub spec fn share_no_word(excerpts: [Excerpt]) -> Bool {
+  every j in 0..excerpts.size {
+    every i in 0..j { excerpts[i].end <= excerpts[j].start }
+  }
+}
+
+pub spec fn end_by(excerpts: [Excerpt], position: Int) -> Bool {
+  every excerpt in excerpts { excerpt.end <= position }
+}
+
+spec fn ExcerptDraft.is_full_before(self, position: Int) -> Bool {
+  @excerpts.size == @page_size and end_by(@excerpts, position) and @first <= position
 }
 
 pub fn ExcerptDraft.new(first: Position, page_size: Int, reach: Int) -> ExcerptDraft {
@@ -29,12 +60,35 @@ pub fn ExcerptDraft.fill(
   edit finder: Finder,
   edit cursor: WordCursor,
 ) -> Position? {
+  proved require @excerpts.is_empty() and finder.is_done_by(0)
+  claim terminates
+  claim if succeeds {
+    every excerpt in @excerpts {
+      excerpt.is_safe_to_show(Viewer.next_task.calls, Viewer.section_at.calls)
+    }
+  }
+
+  claim if succeeds and result is some(next) { @is_full_before(next) }
+
   var position = @first, last_task_end: Position = 0
   while position < end_of_manual {
+    invariant every_read_worked()
+    invariant end_by(@excerpts, last_task_end)
+    invariant finder.is_done_by(last_task_end) and @first <= position and last_task_end <= position
+    invariant every excerpt in @excerpts {
+      excerpt.is_safe_to_show(Viewer.next_task.calls, Viewer.section_at.calls)
+    }
+
     task = layout.read_next(manual, position, last_task_end) else break
     if task.stretch is some(stretch)
         and @add_stretch(stretch, edit finder, edit cursor) is some(next) {
       return next
+    }
+
+    prove every_read_worked()
+    prove end_by(@excerpts, task.task_end)
+    prove every excerpt in @excerpts {
+      excerpt.is_safe_to_show(Viewer.next_task.calls, Viewer.section_at.calls)
     }
 
     last_task_end = task.task_end
@@ -50,28 +104,97 @@ fn ExcerptDraft.add_stretch(
   edit finder: Finder,
   edit cursor: WordCursor,
 ) -> Position? {
-  room = @page_size - @excerpts.size
-  var marks = Marks(), chains = List<Chain>()
-  var from: Position = max(stretch.span.start, @first)
-  while finder.next_passage(stretch, from) is some(passage) {
-    span = passage.span()
-    if room == 0 { return span.start }
+  proved require end_by(@excerpts, stretch.span.start) and @first < stretch.span.end
+  proved require finder.is_done_by(stretch.span.start)
+  claim if succeeds and result is none { finder.is_done_by(stretch.span.end) }
+  claim terminates
+  claim if succeeds and result is none { end_by(@excerpts, stretch.span.end) }
+  claim every excerpt in @excerpts { (old @excerpts).has(excerpt) or excerpt.is_from(stretch) }
+  claim if succeeds and result is some(next) { @is_full_before(next) }
 
+  room = @page_size - @excerpts.size
+  var marks = Marks()
+  var chains = @find_chains(stretch, room, edit finder, edit cursor, edit marks)
+  next = chains.get(room).map(chain => Position(chain.passages[0].start))
+  prove if room < chains.size { passages_in(chains).has(chains[room].passages[0]) }
+  proof split_at(chains, min(room, chains.size))
+  chains.truncate(room)
+  @add_chains(stretch, marks, chains)
+  next
+}
+
+// Returns the stretch's chains. If there are more than `room`, the rest may be unfinished or
+// missing, but there's at least one.
+fn ExcerptDraft.find_chains(
+  self,
+  stretch: Stretch,
+  room: Int,
+  edit finder: Finder,
+  edit cursor: WordCursor,
+  edit marks: Marks,
+) -> List<Chain> {
+  proved require @first < stretch.span.end and finder.is_done_by(stretch.span.start)
+  proved require marks.are_from(stretch) and room >= 0
+  claim terminates
+  claim if succeeds {
+    marks.are_from(stretch)
+      and finder.is_done_by(stretch.span.end)
+      and are_from(result, stretch)
+      and are_separate(result)
+      and are_in_order(passages_in(result))
+      and every passage in passages_in(result) { @first <= passage.start }
+  }
+
+  var chains = List<Chain>(), from: Position = max(stretch.span.start, @first)
+  while finder.next_passage(stretch, from) is some(passage) {
+    decreases stretch.span.end - from
+    invariant finder.keeps_to(stretch) and marks.are_from(stretch) and every_read_worked()
+    invariant are_from(chains, stretch) and are_separate(chains)
+    invariant @first <= from and stretch.span.start <= from <= stretch.span.end
+    invariant are_in_order(passages_in(chains))
+    invariant every earlier in passages_in(chains) { @first <= earlier.start < from }
+
+    span = passage.span()
     from = span.start + 1
-    link(edit chains, passage, marks.widen(edit cursor, stretch, span, @reach))
+    widened = marks.widen(edit cursor, stretch, span, @reach)
+    link(edit chains, Chain { span: widened, passages: [passage] })
 
     // One chain too many isn't enough to end the page, since a later passage may still link it to
     // the last one that fits.
-    if chains.size > room and chains[room - 1].span.end <= marks.floor(stretch, span, @reach) {
+    if chains.size > room
+        and (room == 0 or chains[room - 1].span.end <= marks.floor(stretch, span, @reach)) {
       break
     }
   }
 
-  next = chains.get(room).map(chain => Position(chain.passages[0].start))
-  chains.truncate(room)
-  for chain in take chains {
-    @excerpts.push(Excerpt(stretch, marks, chain.span, take chain.passages))
+  chains
+}
+
+fn ExcerptDraft.add_chains(edit self, stretch: Stretch, marks: Marks, take chains: List<Chain>) {
+  proved require marks.are_from(stretch) and are_from(chains, stretch) and are_separate(chains)
+  proved require end_by(@excerpts, stretch.span.start)
+    and @excerpts.size + chains.size <= @page_size
+  proved require are_in_order(passages_in(chains))
+  proved require every passage in passages_in(chains) { @first <= passage.start }
+  claim passages_of(@excerpts) == passages_of(old @excerpts) + passages_in(old chains)
+  claim @excerpts.size == (old @excerpts).size + (old chains).size
+  claim (old @excerpts).is_prefix_of(@excerpts) and every i in 0..(old chains).size {
+    excerpt = @excerpts[(old @excerpts).size + i]
+    excerpt.is_from(stretch) and excerpt.end == (old chains)[i].span.end
   }
 
-  next
+  for done, chain in take chains {
+    invariant passages_of(@excerpts)
+      == passages_of(old @excerpts) + passages_in((old chains)[..done])
+    invariant @excerpts.size == (old @excerpts).size + done
+    invariant (old @excerpts).is_prefix_of(@excerpts) and every i in 0..done {
+      excerpt = @excerpts[(old @excerpts).size + i]
+      excerpt.is_from(stretch)
+        and excerpt.is_tidy()
+        and excerpt.start == (old chains)[i].span.start
+        and excerpt.end == (old chains)[i].span.end
+    }
+
+    @excerpts.push(Excerpt(stretch, marks, chain))
+  }
 }

@@ -32,7 +32,11 @@ pub data Passage {
   left_out: List<Span>,
 }
 
-pub fn Passage.span(self) -> Span { Span { start: @start, end: @end } }
+pub fn Passage.span(self) -> Span {
+  proved require 0 <= @start < @end
+
+  Span { start: @start, end: @end }
+}
 
 // Returns whether the highlights run from the passage's first word to its last, and the ranges to
 // leave out lie between them.

@@ -88,12 +88,23 @@ pub fn Gaps.end_of(self, at: Position) -> Position? {
 
 // Returns the start of the gap that has this position, if one does.
 fn Gaps.start_of(self, at: Position) -> Position? {
+  claim match result {
+    some(start) => start <= at
+      and not @has(start - 1)
+      and every inside in start..=at { @has(inside) }
+    none => not @has(at)
+  }
+
   gap = try @gaps.get(@gaps.partition_point(gap => gap.span.end <= at))
   if gap.span.start <= at { gap.span.start } else { none }
 }
 
 // Takes any gap off each end of a span, which has to have a word outside them.
 pub fn Gaps.trim(self, span: Span) -> Span {
+  proved require any at in span.start..span.end { not @has(at) }
+  claim span.holds(result) and not @has(result.start) and not @has(result.end - 1)
+  claim every at in span.start..span.end { @has(at) or result.start <= at < result.end }
+
   Span { start: @end_of(span.start) else span.start, end: @start_of(span.end - 1) else span.end }
 }
 

@@ -3,7 +3,7 @@
 import ./contents { Contents, Index, viewer_shows }
 import ./gaps { Gaps, covers }
 import ./problem { Problem }
-import ./viewer { Manual, Task, Viewer, allowed, gave_task }
+import ./viewer { Manual, Task, Viewer, allowed, every_read_worked, gave_task }
 
 pub type Position = Int where it >= 0
 
@@ -37,6 +37,11 @@ pub type Stretch {
 
 pub spec fn Stretch.doubts(self, position: Int) -> Bool {
   any section in @uncertain { section.start <= position < section.end }
+}
+
+// Returns whether the span is in the stretch, and neither starts nor ends in a gap.
+pub spec fn Stretch.can_show(self, span: Span) -> Bool {
+  @span.holds(span) and not @gaps.has(span.start) and not @gaps.has(span.end - 1)
 }
 
 // Returns whether these calls said that each word in a gap is inapplicable, and of each other word
@@ -79,7 +84,7 @@ spec fn are_uncertain_sections(spans: [Span], text: Contents, start: Int, end: I
     }
 }
 
-spec fn are_in_order(spans: [Span]) -> Bool {
+pub spec fn are_in_order(spans: [Span]) -> Bool {
   every i in 0..spans.size {
     every j in i + 1..spans.size { spans[i].end <= spans[j].start }
   }
@@ -114,6 +119,7 @@ pub spec fn Layout.follows(self, start: Int) -> Bool {
 
 // Reads the first task that ends after `position`, which mustn't start before `earliest_start`.
 pub fn read_next(manual: Manual, position: Position, earliest_start: Position) -> Layout? {
+  claim if succeeds { every_read_worked() }
   claim if succeeds and result is some(layout) and layout.stretch is some(stretch) {
     gave_task(Viewer.next_task.calls, stretch.task, stretch.span.start, stretch.span.end)
       and stretch.agrees_with(Viewer.section_at.calls)
@@ -225,6 +231,9 @@ pub fn Stretch.uncertain_word_in(self, span: Span) -> Position? {
 
 // Returns the span's part of each uncertain section that it has words of.
 pub fn Stretch.uncertain_inside(self, span: Span) -> List<Span> {
+  claim are_in_order(result) and every range in result { span.holds(range) }
+  claim every at in span.start..span.end { covers(result, at) == @doubts(at) }
+
   first = @count_uncertain_before(span.start)
   end = @uncertain.partition_point(section => section.start < span.end)
   @uncertain[first..end].map(section => Span {
@@ -259,6 +268,9 @@ pub fn Stretch.certain_around(self, span: Span) -> Span {
 
 // Widens the span by up to this many words on each side, not counting those in gaps.
 pub fn Stretch.within_reach(self, span: Span, reach: Int) -> Span {
+  proved require @span.holds(span) and reach >= 0
+  claim @span.holds(result) and result.holds(span)
+
   Span {
     start: @gaps.reach_back(span.start, reach, @span.start),
     end: @gaps.reach_ahead(span.end, reach, @span.end),

@@ -6,7 +6,7 @@ must only panic explicitly
 import ./contents { Contents, Index, viewer_shows }
 import ./draft { Draft, are_in_order, has_passage_at, is_safe_to_show, lists_all }
 import ./excerpt { Excerpt }
-import ./excerpt_draft { ExcerptDraft }
+import ./excerpt_draft { ExcerptDraft, end_by, passages_of, share_no_word }
 import ./finder { Finder, Passage }
 import ./layout { Position, end_of_manual }
 import ./problem { Problem }
@@ -121,6 +121,29 @@ pub data ExcerptPage {
   next: Token?,
 }
 
+// Returns the position at which the next page's passages start.
+pub spec fn ExcerptPage.end(self) -> Int { @next?.position else end_of_manual }
+
+// Returns whether the excerpts share no word and end by the next page, and their passages rise in
+// order from the token's position.
+pub spec fn ExcerptPage.follows(self, token: Token?) -> Bool {
+  start = token?.position else 0
+  start <= @end()
+    and share_no_word(@excerpts)
+    and end_by(@excerpts, @end())
+    and are_in_order(passages_of(@excerpts))
+    and every passage in passages_of(@excerpts) { start <= passage.start < @end() }
+}
+
+// Returns whether the token, if there is one, is for these excerpts and the viewer's revision.
+spec fn is_current_for_excerpts(token: Token?, query: Query, mark: Int, reach: Int) -> Bool {
+  every Viewer.revision(_) returned revision {
+    if token is some(given) {
+      Fingerprint(revision, query).for_excerpts(mark, reach).accepts(given)
+    }
+  }
+}
+
 // This is like `search`, but widens each passage to the edges of the sentences that it touches, by
 // at most `reach` words a side, and joins those that then share a word. `mark` is a word under
 // which the viewer also indexes each sentence's last word. `page_size` counts excerpts.
@@ -135,6 +158,33 @@ export fn search_excerpts(
   page_size: Int,
   token: Token?,
 ) -> ExcerptPage fails Problem {
+  claim if succeeds {
+    every excerpt in result.excerpts {
+      excerpt.is_safe_to_show(Viewer.next_task.calls, Viewer.section_at.calls) and excerpt.is_tidy()
+    }
+  }
+
+  // The excerpts and their passages are in order, and no passage is given twice.
+  claim if succeeds { result.follows(token) }
+
+  // A page is never overfull, and only the last one may be short.
+  claim if succeeds {
+    result.excerpts.size <= page_size and (result.next is none or result.excerpts.size == page_size)
+  }
+
+  // A bad request is always refused.
+  claim if succeeds { is_well_formed(query) and page_size >= 1 and reach >= 0 }
+
+  // Only this request's tokens are taken, and the one that it gives is such a token.
+  claim if succeeds {
+    Viewer.revision returned _
+      and is_current_for_excerpts(token, query, mark, reach)
+      and is_current_for_excerpts(result.next, query, mark, reach)
+  }
+
+  // A read that fails is never passed over.
+  claim if succeeds { every_read_worked() }
+
   if page_size < 1 { fail Problem.bad_page_size }
   if reach < 0 { fail Problem.bad_reach }
   var finder = Finder(manual, query), cursor = WordCursor(manual, mark)
