@@ -1,9 +1,10 @@
 // What the viewer is given to show for a chain of widened passages.
 
 import ./chain { Chain }
+import ./contents { Contents }
 import ./finder { Passage }
 import ./gaps { are_apart, covers }
-import ./layout { Span, Stretch, are_in_order }
+import ./layout { Span, Stretch, are_in_order, are_uncertain_sections }
 import ./sentences { Marks }
 import ./viewer { Viewer, allowed, gave_task }
 
@@ -74,12 +75,24 @@ pub spec fn Excerpt.is_safe_to_show(
   }
 }
 
+// Returns whether the excerpt is in one task, with that task's id, and its ranges are just its
+// inapplicable words and its part of each uncertain section.
+pub spec fn Excerpt.is_in(self, text: Contents) -> Bool {
+  text.is_in_one_task(@start, @end)
+    and text.task_at(@start)?.id == @task
+    and (every at in @start..@end { covers(@left_out, at) == not text.is_searchable(at) })
+    and are_uncertain_sections(@uncertain, text, @start, @end)
+}
+
 // Makes the chain's excerpt, once all of its passages have been widened.
 pub fn Excerpt.new(stretch: Stretch, marks: Marks, take chain: Chain) -> Excerpt {
   proved require marks.are_from(stretch) and chain.is_from(stretch)
   claim result.start == (old chain).span.start and result.end == (old chain).span.end
   claim result.passages == (old chain).passages
   claim result.is_from(stretch) and result.is_tidy()
+  claim every text: Contents {
+    if stretch.is_in(text) { result.is_in(text) }
+  }
 
   span = chain.span
   var whole = span

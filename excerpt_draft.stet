@@ -1,9 +1,13 @@
 // A page's excerpts, as they're collected from one task after another.
 
 import ./chain { Chain, are_from, are_separate, link, passages_in, split_at }
-import ./draft { are_in_order, start_before }
+import ./contents { Contents, Index, viewer_shows }
+import ./draft { are_in_order, has_passage_at, lists_all }
 import ./excerpt { Excerpt }
 import ./finder { Finder, Passage }
+import ./first_match { none_ends_before }
+import ./goal { Goal }
+import ./matcher { ask, ask_before, is_true_of }
 import ./layout { Position, Stretch, end_of_manual }
 import ./sentences { Marks }
 import ./viewer { Manual, Viewer, every_read_worked }
@@ -46,6 +50,16 @@ spec fn ExcerptDraft.is_full_before(self, position: Int) -> Bool {
   @excerpts.size == @page_size and end_by(@excerpts, position) and @first <= position
 }
 
+spec fn ExcerptDraft.is_right_until(self, text: Contents, goal: Goal, position: Int) -> Bool {
+  lists_all(passages_of(@excerpts), text, goal.query, @first, position)
+    and every excerpt in @excerpts { excerpt.is_in(text) }
+}
+
+// Returns whether the page has each passage before the one that starts at `next`.
+spec fn ExcerptDraft.stops_at(self, text: Contents, goal: Goal, next: Int) -> Bool {
+  @is_right_until(text, goal, next) and has_passage_at(text, goal.query, next)
+}
+
 pub fn ExcerptDraft.new(first: Position, page_size: Int, reach: Int) -> ExcerptDraft {
   require page_size >= 1 and reach >= 0
 
@@ -60,6 +74,8 @@ pub fn ExcerptDraft.fill(
   edit finder: Finder,
   edit cursor: WordCursor,
 ) -> Position? {
+  spec goal = (old finder).goal()
+
   proved require @excerpts.is_empty() and finder.is_done_by(0)
   claim terminates
   claim if succeeds {
@@ -69,6 +85,16 @@ pub fn ExcerptDraft.fill(
   }
 
   claim if succeeds and result is some(next) { @is_full_before(next) }
+  claim every index: Index {
+    if viewer_shows(index)
+        and (old finder).is_ready(index, ask_before(0))
+        and (old cursor).is_ready(index, 0) {
+      succeeds and match result {
+        some(next) => @stops_at(index.text, goal, next)
+        none => @is_right_until(index.text, goal, end_of_manual)
+      }
+    }
+  }
 
   var position = @first, last_task_end: Position = 0
   while position < end_of_manual {
@@ -77,6 +103,19 @@ pub fn ExcerptDraft.fill(
     invariant finder.is_done_by(last_task_end) and @first <= position and last_task_end <= position
     invariant every excerpt in @excerpts {
       excerpt.is_safe_to_show(Viewer.next_task.calls, Viewer.section_at.calls)
+    }
+
+    invariant finder.goal() == goal and cursor.word == old cursor.word
+    invariant every index: Index {
+      if viewer_shows(index)
+          and (old finder).is_ready(index, ask_before(0))
+          and (old cursor).is_ready(index, 0) {
+        finder.is_ready(index, ask_before(last_task_end))
+          and cursor.is_ready(index, last_task_end)
+          and index.text.is_task_edge(last_task_end)
+          and @is_right_until(index.text, goal, last_task_end)
+          and none_ends_before(index.text, goal, max(@first, last_task_end), position + 1)
+      }
     }
 
     task = layout.read_next(manual, position, last_task_end) else break
@@ -104,6 +143,8 @@ fn ExcerptDraft.add_stretch(
   edit finder: Finder,
   edit cursor: WordCursor,
 ) -> Position? {
+  spec goal = (old finder).goal()
+
   proved require end_by(@excerpts, stretch.span.start) and @first < stretch.span.end
   proved require finder.is_done_by(stretch.span.start)
   claim if succeeds and result is none { finder.is_done_by(stretch.span.end) }
@@ -111,6 +152,20 @@ fn ExcerptDraft.add_stretch(
   claim if succeeds and result is none { end_by(@excerpts, stretch.span.end) }
   claim every excerpt in @excerpts { (old @excerpts).has(excerpt) or excerpt.is_from(stretch) }
   claim if succeeds and result is some(next) { @is_full_before(next) }
+  claim finder.goal() == goal and cursor.word == old cursor.word
+  claim every index: Index {
+    if is_true_of(index, stretch)
+        and (old finder).is_ready(index, ask_before(stretch.span.start))
+        and (old cursor).is_ready(index, stretch.span.start)
+        and (old self).is_right_until(index.text, goal, stretch.span.start) {
+      succeeds and match result {
+        some(next) => @stops_at(index.text, goal, next)
+        none => @is_right_until(index.text, goal, stretch.span.end)
+          and finder.is_ready(index, ask_before(stretch.span.end))
+          and cursor.is_ready(index, stretch.span.end)
+      }
+    }
+  }
 
   room = @page_size - @excerpts.size
   var marks = Marks()
@@ -133,16 +188,38 @@ fn ExcerptDraft.find_chains(
   edit cursor: WordCursor,
   edit marks: Marks,
 ) -> List<Chain> {
+  spec goal = (old finder).goal()
+  spec start = max(stretch.span.start, @first)
+
   proved require @first < stretch.span.end and finder.is_done_by(stretch.span.start)
   proved require marks.are_from(stretch) and room >= 0
   claim terminates
   claim if succeeds {
-    marks.are_from(stretch)
+    every_read_worked()
+      and marks.are_from(stretch)
       and finder.is_done_by(stretch.span.end)
       and are_from(result, stretch)
       and are_separate(result)
       and are_in_order(passages_in(result))
       and every passage in passages_in(result) { @first <= passage.start }
+  }
+
+  claim finder.goal() == goal and cursor.word == old cursor.word
+  claim every index: Index {
+    if is_true_of(index, stretch)
+        and (old finder).is_ready(index, ask_before(stretch.span.start))
+        and (old marks).are_ready(index, stretch, old cursor) {
+      succeeds
+        and marks.are_ready(index, stretch, cursor)
+        and finder.is_ready(index, ask_before(stretch.span.end))
+        and lists_all(
+          passages_in(result),
+          index.text,
+          goal.query,
+          start,
+          if room < result.size { result[room].passages[0].start } else { stretch.span.end },
+        )
+    }
   }
 
   var chains = List<Chain>(), from: Position = max(stretch.span.start, @first)
@@ -153,6 +230,16 @@ fn ExcerptDraft.find_chains(
     invariant @first <= from and stretch.span.start <= from <= stretch.span.end
     invariant are_in_order(passages_in(chains))
     invariant every earlier in passages_in(chains) { @first <= earlier.start < from }
+    invariant finder.goal() == goal and cursor.word == old cursor.word
+    invariant every index: Index {
+      if is_true_of(index, stretch)
+          and (old finder).is_ready(index, ask_before(stretch.span.start))
+          and (old marks).are_ready(index, stretch, old cursor) {
+        lists_all(passages_in(chains), index.text, goal.query, start, from)
+          and finder.is_ready(index, ask(stretch, from))
+          and marks.are_ready(index, stretch, cursor)
+      }
+    }
 
     span = passage.span()
     from = span.start + 1
@@ -163,10 +250,12 @@ fn ExcerptDraft.find_chains(
     // the last one that fits.
     if chains.size > room
         and (room == 0 or chains[room - 1].span.end <= marks.floor(stretch, span, @reach)) {
-      break
+      prove passages_in(chains).has(chains[room].passages[0])
+      return chains
     }
   }
 
+  proof first_match.none_is_left(goal, stretch, from)
   chains
 }
 
@@ -183,7 +272,19 @@ fn ExcerptDraft.add_chains(edit self, stretch: Stretch, marks: Marks, take chain
     excerpt.is_from(stretch) and excerpt.end == (old chains)[i].span.end
   }
 
+  claim every text: Contents {
+    if stretch.is_in(text) and (every excerpt in old @excerpts { excerpt.is_in(text) }) {
+      every excerpt in @excerpts { excerpt.is_in(text) }
+    }
+  }
+
   for done, chain in take chains {
+    invariant every text: Contents {
+      if stretch.is_in(text) and (every excerpt in old @excerpts { excerpt.is_in(text) }) {
+        every excerpt in @excerpts { excerpt.is_in(text) }
+      }
+    }
+
     invariant passages_of(@excerpts)
       == passages_of(old @excerpts) + passages_in((old chains)[..done])
     invariant @excerpts.size == (old @excerpts).size + done

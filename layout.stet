@@ -73,7 +73,7 @@ pub proof fn counts_agree(text: Contents, stretch: Stretch, start: Int, end: Int
 }
 
 // Returns whether these are the uncertain sections of a range, cut off at its ends.
-spec fn are_uncertain_sections(spans: [Span], text: Contents, start: Int, end: Int) -> Bool {
+pub spec fn are_uncertain_sections(spans: [Span], text: Contents, start: Int, end: Int) -> Bool {
   (every at in start..end {
     text.is_uncertain(at) == any span in spans { span.start <= at < span.end }
   })
@@ -233,6 +233,11 @@ pub fn Stretch.uncertain_word_in(self, span: Span) -> Position? {
 pub fn Stretch.uncertain_inside(self, span: Span) -> List<Span> {
   claim are_in_order(result) and every range in result { span.holds(range) }
   claim every at in span.start..span.end { covers(result, at) == @doubts(at) }
+  claim every text: Contents {
+    if @is_in(text) and @span.holds(span) {
+      are_uncertain_sections(result, text, span.start, span.end)
+    }
+  }
 
   first = @count_uncertain_before(span.start)
   end = @uncertain.partition_point(section => section.start < span.end)

@@ -135,6 +135,15 @@ pub spec fn ExcerptPage.follows(self, token: Token?) -> Bool {
     and every passage in passages_of(@excerpts) { start <= passage.start < @end() }
 }
 
+// Returns whether the excerpts are true to the manual, and their passages are just the tightest
+// matches from the token's position up to the next page, which isn't empty.
+pub spec fn ExcerptPage.is_right(self, text: Contents, query: Query, token: Token?) -> Bool {
+  @follows(token)
+    and lists_all(passages_of(@excerpts), text, query, token?.position else 0, @end())
+    and (@next is none or has_passage_at(text, query, @end()))
+    and every excerpt in @excerpts { excerpt.is_in(text) }
+}
+
 // Returns whether the token, if there is one, is for these excerpts and the viewer's revision.
 spec fn is_current_for_excerpts(token: Token?, query: Query, mark: Int, reach: Int) -> Bool {
   every Viewer.revision(_) returned revision {
@@ -170,6 +179,22 @@ export fn search_excerpts(
   // A page is never overfull, and only the last one may be short.
   claim if succeeds {
     result.excerpts.size <= page_size and (result.next is none or result.excerpts.size == page_size)
+  }
+
+  // If the viewer answers truly, the passages are exactly the query's tightest matches.
+  claim every index: Index {
+    if succeeds and viewer_shows(index) { result.is_right(index.text, query, token) }
+  }
+
+  // A good request is only refused if its query is too deep.
+  claim every index: Index {
+    if viewer_shows(index)
+        and is_well_formed(query)
+        and page_size >= 1
+        and reach >= 0
+        and is_current_for_excerpts(token, query, mark, reach) {
+      succeeds or fails Problem.query_too_deep
+    }
   }
 
   // A bad request is always refused.

@@ -1,12 +1,13 @@
-// What follows, from the claims on `search`, about several calls of it.
+// What follows, from the claims on `search` and `search_excerpts`, about several calls of them.
 
 import ./contents { Contents }
 import ./draft { are_in_order, lists_all }
+import ./excerpt_draft { passages_of }
 import ./finder { Passage }
 import ./gaps { covers }
 import ./layout { Span, end_of_manual }
 import ./meaning { has_a_tightest, matches }
-import ./passages { Page }
+import ./passages { ExcerptPage, Page }
 import ./query { Query, is_well_formed }
 import ./settling { can_become, is_foreseen }
 import ./token { Token }
@@ -39,8 +40,36 @@ pub proof fn unflagged_is_sure(text: Contents, settled: Contents, query: Query, 
   is_foreseen(text, settled, query, :possible, Span { start: passage.start, end: passage.end })
 }
 
+// Pages of excerpts, of any sizes, have the passages that a search has. Highlights aren't compared.
+pub proof fn excerpts_have_the_list(
+  text: Contents,
+  query: Query,
+  pages: [ExcerptPage],
+  whole: Page,
+) {
+  require whole.is_right(text, query, none) and whole.next is none
+  require excerpts_follow_on(pages, text, query) and pages[pages.size - 1].next is none
+  claim are_alike(pages.flat_map(page => passages_of(page.excerpts)), whole.passages)
+
+  excerpt_pages_join(text, query, pages)
+  only_one_list(
+    text,
+    query,
+    pages.flat_map(page => passages_of(page.excerpts)),
+    whole.passages,
+    end_of_manual,
+  )
+}
+
 // Returns whether each page is what `search` claims to give for the token of the page before it.
 spec fn are_fetched_in_turn(pages: [Page], text: Contents, query: Query) -> Bool {
+  pages.size >= 1 and pages[0].is_right(text, query, none) and every i in 1..pages.size {
+    pages[i - 1].next is not none and pages[i].is_right(text, query, pages[i - 1].next)
+  }
+}
+
+// The same, for `search_excerpts`.
+spec fn excerpts_follow_on(pages: [ExcerptPage], text: Contents, query: Query) -> Bool {
   pages.size >= 1 and pages[0].is_right(text, query, none) and every i in 1..pages.size {
     pages[i - 1].next is not none and pages[i].is_right(text, query, pages[i - 1].next)
   }
@@ -74,6 +103,19 @@ proof fn pages_join(text: Contents, query: Query, pages: [Page]) {
 
   earlier = pages[..pages.size - 1]
   if pages.size > 1 { pages_join(text, query, earlier) }
+}
+
+proof fn excerpt_pages_join(text: Contents, query: Query, pages: [ExcerptPage]) {
+  require excerpts_follow_on(pages, text, query)
+  decreases pages.size
+  claim is_the_list(
+    pages.flat_map(page => passages_of(page.excerpts)),
+    text,
+    query,
+    pages[pages.size - 1].end(),
+  )
+
+  if pages.size > 1 { excerpt_pages_join(text, query, pages[..pages.size - 1]) }
 }
 
 proof fn only_one_list(text: Contents, query: Query, one: [Passage], other: [Passage], until: Int) {

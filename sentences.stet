@@ -1,5 +1,7 @@
 // Finds the sentences that a passage touches, from the marks on their last words.
 
+import ./contents { Index }
+import ./matcher { is_true_of }
 import ./layout { Position, Span, Stretch }
 import ./viewer { every_read_worked }
 import ./word_cursor { WordCursor }
@@ -30,6 +32,11 @@ pub spec fn Marks.are_from(self, stretch: Stretch) -> Bool {
   }) and every mark in @certain { @all.has(mark) and not stretch.doubts(mark) }
 }
 
+// Returns whether the cursor can go on from where reading stopped.
+pub spec fn Marks.are_ready(self, index: Index, stretch: Stretch, cursor: WordCursor) -> Bool {
+  @unread <= stretch.span.end and cursor.is_ready(index, max(@unread, stretch.span.start))
+}
+
 pub fn Marks.new() -> Marks {
   claim every stretch: Stretch { result.are_from(stretch) }
 
@@ -54,6 +61,13 @@ pub fn Marks.widen(
       and every_read_worked()
   }
 
+  claim cursor.word == old cursor.word
+  claim every index: Index {
+    if is_true_of(index, stretch) and (old self).are_ready(index, stretch, old cursor) {
+      succeeds and @are_ready(index, stretch, cursor)
+    }
+  }
+
   limits = stretch.within_reach(passage, reach)
 
   // A mark on the word before the limit makes the limit a sentence's start.
@@ -61,6 +75,12 @@ pub fn Marks.widen(
   while @unread < limits.end and (@certain.last() else -1) < passage.end - 1 {
     decreases limits.end - @unread
     invariant @are_from(stretch) and every_read_worked()
+    invariant cursor.word == old cursor.word and stretch.span.start <= @unread
+    invariant every index: Index {
+      if is_true_of(index, stretch) and (old self).are_ready(index, stretch, old cursor) {
+        @are_ready(index, stretch, cursor)
+      }
+    }
 
     mark = cursor.seek_in(stretch, @unread)
     if mark >= limits.end { break }
