@@ -1,7 +1,12 @@
 // Links a stretch's widened passages where they share a word.
 
+import ./contents { Contents }
+import ./draft { lists_all }
 import ./finder { Passage }
 import ./layout { Span, Stretch }
+import ./meaning { is_tightest }
+import ./query { Query }
+import ./widening { Widening }
 
 // Passages whose widened spans are linked by shared words, and the span that those add up to.
 pub data Chain { span: Span, passages: List<Passage> }
@@ -21,6 +26,19 @@ pub spec fn are_from(chains: [Chain], stretch: Stretch) -> Bool {
   every chain in chains { chain.is_from(stretch) }
 }
 
+pub spec fn Chain.is_widened(self, text: Contents, rule: Widening) -> Bool {
+  rule.spans(text, @passages, @span.start, @span.end)
+}
+
+pub spec fn are_widened(chains: [Chain], text: Contents, rule: Widening) -> Bool {
+  every chain in chains { chain.is_widened(text, rule) }
+}
+
+// Returns whether no later passage could be linked to any of these chains.
+pub spec fn are_finished(chains: [Chain], text: Contents, rule: Widening, query: Query) -> Bool {
+  every chain in chains { rule.divides_at(text, query, chain.span.end) }
+}
+
 // Returns whether the chains are in order, and share no word.
 pub spec fn are_separate(chains: [Chain]) -> Bool {
   every j in 0..chains.size {
@@ -35,6 +53,34 @@ pub proof fn split_at(chains: [Chain], count: Int) {
   claim passages_in(chains) == passages_in(chains[..count]) + passages_in(chains[count..])
 }
 
+// If the chains have each passage up to `until`, those that end by the later passages' floor are
+// finished.
+pub proof fn finish_by(
+  chains: [Chain],
+  count: Int,
+  stretch: Stretch,
+  rule: Widening,
+  query: Query,
+  from: Int,
+  until: Int,
+  floor: Int,
+) {
+  require are_from(chains, stretch), are_separate(chains), 0 <= count <= chains.size
+  require every passage in passages_in(chains) { from <= passage.start }
+  require count == 0 or chains[count - 1].span.end <= floor
+  claim every text: Contents {
+    if are_widened(chains, text, rule)
+        and lists_all(passages_in(chains), text, query, from, until)
+        and rule.has_floor(text, until, floor) {
+      are_finished(chains[..count], text, rule, query)
+    }
+  } by {
+    prove every i in 0..count { from <= chains[i].span.end } by {
+      prove passages_in(chains).has(chains[i].passages[0])
+    }
+  }
+}
+
 // Adds the next passage's chain. It may reach back over several others, since a mark that was an
 // edge for their passages may not be one for it.
 pub fn link(edit chains: List<Chain>, take next: Chain) {
@@ -43,6 +89,14 @@ pub fn link(edit chains: List<Chain>, take next: Chain) {
   claim passages_in(chains) == passages_in(old chains) + (old next).passages
   claim every stretch: Stretch {
     if are_from(old chains, stretch) and (old next).is_from(stretch) { are_from(chains, stretch) }
+  }
+
+  claim every text: Contents {
+    every rule: Widening {
+      if are_widened(old chains, text, rule) and (old next).is_widened(text, rule) {
+        are_widened(chains, text, rule)
+      }
+    }
   }
 
   first = chains.partition_point(chain => chain.span.end <= next.span.start)
@@ -55,6 +109,12 @@ pub fn link(edit chains: List<Chain>, take next: Chain) {
       if are_from(all, stretch) { chains[first].is_from(stretch) }
     }
 
+    invariant every text: Contents {
+      every rule: Widening {
+        if are_widened(all, text, rule) { chains[first].is_widened(text, rule) }
+      }
+    }
+
     chains[first].absorb(later)
   }
 }
@@ -64,6 +124,14 @@ fn Chain.absorb(edit self, take later: Chain) {
   claim @passages == old @passages + (old later).passages
   claim every stretch: Stretch {
     if (old self).is_from(stretch) and (old later).is_from(stretch) { @is_from(stretch) }
+  }
+
+  claim every text: Contents {
+    every rule: Widening {
+      if (old self).is_widened(text, rule) and (old later).is_widened(text, rule) {
+        @is_widened(text, rule)
+      }
+    }
   }
 
   @span = @span.joined(later.span)

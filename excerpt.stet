@@ -7,6 +7,8 @@ import ./gaps { are_apart, covers }
 import ./layout { Span, Stretch, are_in_order, are_uncertain_sections }
 import ./sentences { Marks }
 import ./viewer { Viewer, allowed, gave_task }
+import ./widening { Widening }
+import ./query { Query }
 
 // One or more passages, with the text around them up to their sentences' edges.
 //
@@ -84,6 +86,28 @@ pub spec fn Excerpt.is_in(self, text: Contents) -> Bool {
     and are_uncertain_sections(@uncertain, text, @start, @end)
 }
 
+// Returns whether each end that isn't cut takes in all of each passage's sentences.
+pub spec fn Excerpt.has_sentences(self, text: Contents, rule: Widening) -> Bool {
+  every passage in @passages {
+    every at: Int {
+      if rule.is_in_sentences(text, passage.start, passage.end, at) {
+        (@is_start_cut or @start <= at) and (@is_end_cut or at < @end)
+      }
+    }
+  }
+}
+
+// Returns whether the excerpt is true to the manual, is as wide as its widened passages, and shares
+// no word with a later one.
+pub spec fn Excerpt.is_right(self, text: Contents, query: Query, rule: Widening) -> Bool {
+  opaque
+
+  @is_in(text)
+    and @has_sentences(text, rule)
+    and rule.spans(text, @passages, @start, @end)
+    and rule.divides_at(text, query, @end)
+}
+
 // Makes the chain's excerpt, once all of its passages have been widened.
 pub fn Excerpt.new(stretch: Stretch, marks: Marks, take chain: Chain) -> Excerpt {
   proved require marks.are_from(stretch) and chain.is_from(stretch)
@@ -94,9 +118,29 @@ pub fn Excerpt.new(stretch: Stretch, marks: Marks, take chain: Chain) -> Excerpt
     if stretch.is_in(text) { result.is_in(text) }
   }
 
+  claim every text: Contents {
+    every rule: Widening {
+      if stretch.is_in(text) and marks.are_in(text, rule.mark) { result.has_sentences(text, rule) }
+    }
+  }
+
   span = chain.span
   var whole = span
-  for passage in chain.passages {
+  for done, passage in chain.passages {
+    invariant every text: Contents {
+      every rule: Widening {
+        if stretch.is_in(text) and marks.are_in(text, rule.mark) {
+          every earlier in chain.passages[..done] {
+            every at: Int {
+              if rule.is_in_sentences(text, earlier.start, earlier.end, at) {
+                whole.start <= at < whole.end
+              }
+            }
+          }
+        }
+      }
+    }
+
     whole = whole.joined(marks.sentences_of(stretch, passage.span()))
   }
 

@@ -1,6 +1,8 @@
 // A page's excerpts, as they're collected from one task after another.
 
-import ./chain { Chain, are_from, are_separate, link, passages_in, split_at }
+import ./chain {
+  Chain, are_finished, are_from, are_separate, are_widened, finish_by, link, passages_in, split_at,
+}
 import ./contents { Contents, Index, viewer_shows }
 import ./draft { are_in_order, has_passage_at, lists_all }
 import ./excerpt { Excerpt }
@@ -11,6 +13,8 @@ import ./matcher { ask, ask_before, is_true_of }
 import ./layout { Position, Stretch, end_of_manual }
 import ./sentences { Marks }
 import ./viewer { Manual, Viewer, every_read_worked }
+import ./widening { Widening, a_task_is_a_floor }
+import ./query { Query }
 import ./word_cursor { WordCursor }
 
 pub type ExcerptDraft {
@@ -46,18 +50,28 @@ pub spec fn end_by(excerpts: [Excerpt], position: Int) -> Bool {
   every excerpt in excerpts { excerpt.end <= position }
 }
 
+pub spec fn are_right(excerpts: [Excerpt], text: Contents, query: Query, rule: Widening) -> Bool {
+  every excerpt in excerpts { excerpt.is_right(text, query, rule) }
+}
+
 spec fn ExcerptDraft.is_full_before(self, position: Int) -> Bool {
   @excerpts.size == @page_size and end_by(@excerpts, position) and @first <= position
 }
 
-spec fn ExcerptDraft.is_right_until(self, text: Contents, goal: Goal, position: Int) -> Bool {
+spec fn ExcerptDraft.is_right_until(
+  self,
+  text: Contents,
+  goal: Goal,
+  rule: Widening,
+  position: Int,
+) -> Bool {
   lists_all(passages_of(@excerpts), text, goal.query, @first, position)
-    and every excerpt in @excerpts { excerpt.is_in(text) }
+    and are_right(@excerpts, text, goal.query, rule)
 }
 
 // Returns whether the page has each passage before the one that starts at `next`.
-spec fn ExcerptDraft.stops_at(self, text: Contents, goal: Goal, next: Int) -> Bool {
-  @is_right_until(text, goal, next) and has_passage_at(text, goal.query, next)
+spec fn ExcerptDraft.stops_at(self, text: Contents, goal: Goal, rule: Widening, next: Int) -> Bool {
+  @is_right_until(text, goal, rule, next) and has_passage_at(text, goal.query, next)
 }
 
 pub fn ExcerptDraft.new(first: Position, page_size: Int, reach: Int) -> ExcerptDraft {
@@ -75,6 +89,7 @@ pub fn ExcerptDraft.fill(
   edit cursor: WordCursor,
 ) -> Position? {
   spec goal = (old finder).goal()
+  spec rule = Widening { mark: old cursor.word, reach: old @reach }
 
   proved require @excerpts.is_empty() and finder.is_done_by(0)
   claim terminates
@@ -90,8 +105,8 @@ pub fn ExcerptDraft.fill(
         and (old finder).is_ready(index, ask_before(0))
         and (old cursor).is_ready(index, 0) {
       succeeds and match result {
-        some(next) => @stops_at(index.text, goal, next)
-        none => @is_right_until(index.text, goal, end_of_manual)
+        some(next) => @stops_at(index.text, goal, rule, next)
+        none => @is_right_until(index.text, goal, rule, end_of_manual)
       }
     }
   }
@@ -113,7 +128,7 @@ pub fn ExcerptDraft.fill(
         finder.is_ready(index, ask_before(last_task_end))
           and cursor.is_ready(index, last_task_end)
           and index.text.is_task_edge(last_task_end)
-          and @is_right_until(index.text, goal, last_task_end)
+          and @is_right_until(index.text, goal, rule, last_task_end)
           and none_ends_before(index.text, goal, max(@first, last_task_end), position + 1)
       }
     }
@@ -144,6 +159,7 @@ fn ExcerptDraft.add_stretch(
   edit cursor: WordCursor,
 ) -> Position? {
   spec goal = (old finder).goal()
+  spec rule = Widening { mark: old cursor.word, reach: old @reach }
 
   proved require end_by(@excerpts, stretch.span.start) and @first < stretch.span.end
   proved require finder.is_done_by(stretch.span.start)
@@ -157,10 +173,10 @@ fn ExcerptDraft.add_stretch(
     if is_true_of(index, stretch)
         and (old finder).is_ready(index, ask_before(stretch.span.start))
         and (old cursor).is_ready(index, stretch.span.start)
-        and (old self).is_right_until(index.text, goal, stretch.span.start) {
+        and (old self).is_right_until(index.text, goal, rule, stretch.span.start) {
       succeeds and match result {
-        some(next) => @stops_at(index.text, goal, next)
-        none => @is_right_until(index.text, goal, stretch.span.end)
+        some(next) => @stops_at(index.text, goal, rule, next)
+        none => @is_right_until(index.text, goal, rule, stretch.span.end)
           and finder.is_ready(index, ask_before(stretch.span.end))
           and cursor.is_ready(index, stretch.span.end)
       }
@@ -173,7 +189,16 @@ fn ExcerptDraft.add_stretch(
   next = chains.get(room).map(chain => Position(chain.passages[0].start))
   prove if room < chains.size { passages_in(chains).has(chains[room].passages[0]) }
   proof split_at(chains, min(room, chains.size))
+  spec all = chains
+  spec until = next else stretch.span.end
+  prove every passage in passages_in(all[min(room, all.size)..]) { until <= passage.start }
   chains.truncate(room)
+  prove every text: Contents {
+    if lists_all(passages_in(all), text, goal.query, max(stretch.span.start, @first), until) {
+      lists_all(passages_in(chains), text, goal.query, max(stretch.span.start, @first), until)
+    }
+  }
+
   @add_chains(stretch, marks, chains)
   next
 }
@@ -189,6 +214,7 @@ fn ExcerptDraft.find_chains(
   edit marks: Marks,
 ) -> List<Chain> {
   spec goal = (old finder).goal()
+  spec rule = Widening { mark: old cursor.word, reach: @reach }
   spec start = max(stretch.span.start, @first)
 
   proved require @first < stretch.span.end and finder.is_done_by(stretch.span.start)
@@ -208,9 +234,12 @@ fn ExcerptDraft.find_chains(
   claim every index: Index {
     if is_true_of(index, stretch)
         and (old finder).is_ready(index, ask_before(stretch.span.start))
-        and (old marks).are_ready(index, stretch, old cursor) {
+        and (old marks).are_ready(index, stretch, old cursor, @reach, start) {
       succeeds
-        and marks.are_ready(index, stretch, cursor)
+        and marks.are_in(index.text, rule.mark)
+        and cursor.is_ready(index, stretch.span.end)
+        and are_widened(result, index.text, rule)
+        and are_finished(result[..min(room, result.size)], index.text, rule, goal.query)
         and finder.is_ready(index, ask_before(stretch.span.end))
         and lists_all(
           passages_in(result),
@@ -234,10 +263,11 @@ fn ExcerptDraft.find_chains(
     invariant every index: Index {
       if is_true_of(index, stretch)
           and (old finder).is_ready(index, ask_before(stretch.span.start))
-          and (old marks).are_ready(index, stretch, old cursor) {
+          and (old marks).are_ready(index, stretch, old cursor, @reach, start) {
         lists_all(passages_in(chains), index.text, goal.query, start, from)
           and finder.is_ready(index, ask(stretch, from))
-          and marks.are_ready(index, stretch, cursor)
+          and marks.are_ready(index, stretch, cursor, @reach, from)
+          and are_widened(chains, index.text, rule)
       }
     }
 
@@ -248,14 +278,27 @@ fn ExcerptDraft.find_chains(
 
     // One chain too many isn't enough to end the page, since a later passage may still link it to
     // the last one that fits.
-    if chains.size > room
-        and (room == 0 or chains[room - 1].span.end <= marks.floor(stretch, span, @reach)) {
+    if chains.size <= room { continue }
+    floor = marks.floor(stretch, span, @reach)
+    if room == 0 or chains[room - 1].span.end <= floor {
       prove passages_in(chains).has(chains[room].passages[0])
+      proof finish_by(chains, room, stretch, rule, goal.query, start, from, floor)
       return chains
     }
   }
 
   proof first_match.none_is_left(goal, stretch, from)
+  proof a_task_is_a_floor(rule, stretch)
+  proof finish_by(
+    chains,
+    min(room, chains.size),
+    stretch,
+    rule,
+    goal.query,
+    start,
+    stretch.span.end,
+    stretch.span.end,
+  )
   chains
 }
 
@@ -273,15 +316,31 @@ fn ExcerptDraft.add_chains(edit self, stretch: Stretch, marks: Marks, take chain
   }
 
   claim every text: Contents {
-    if stretch.is_in(text) and (every excerpt in old @excerpts { excerpt.is_in(text) }) {
-      every excerpt in @excerpts { excerpt.is_in(text) }
+    every query: Query {
+      every rule: Widening {
+        if stretch.is_in(text)
+            and marks.are_in(text, rule.mark)
+            and are_widened(old chains, text, rule)
+            and are_finished(old chains, text, rule, query)
+            and are_right(old @excerpts, text, query, rule) {
+          are_right(@excerpts, text, query, rule)
+        }
+      }
     }
   }
 
   for done, chain in take chains {
     invariant every text: Contents {
-      if stretch.is_in(text) and (every excerpt in old @excerpts { excerpt.is_in(text) }) {
-        every excerpt in @excerpts { excerpt.is_in(text) }
+      every query: Query {
+        every rule: Widening {
+          if stretch.is_in(text)
+              and marks.are_in(text, rule.mark)
+              and are_widened(old chains, text, rule)
+              and are_finished(old chains, text, rule, query)
+              and are_right(old @excerpts, text, query, rule) {
+            are_right(@excerpts, text, query, rule)
+          }
+        }
       }
     }
 

@@ -271,10 +271,18 @@ pub fn Stretch.certain_around(self, span: Span) -> Span {
   Span { start: before?.end else @span.start, end: after?.start else @span.end }
 }
 
+// Returns whether `limits` is as far as this many words go on each side of the span.
+pub spec fn Stretch.is_reach(self, limits: Span, span: Span, reach: Int) -> Bool {
+  @span.holds(limits) and limits.holds(span) and every at in @span.start..=@span.end {
+    (limits.start <= at) == (@gaps.count(at, span.start) <= reach)
+      and (at <= limits.end) == (@gaps.count(span.end, at) <= reach)
+  }
+}
+
 // Widens the span by up to this many words on each side, not counting those in gaps.
 pub fn Stretch.within_reach(self, span: Span, reach: Int) -> Span {
   proved require @span.holds(span) and reach >= 0
-  claim @span.holds(result) and result.holds(span)
+  claim @is_reach(result, span, reach)
 
   Span {
     start: @gaps.reach_back(span.start, reach, @span.start),

@@ -6,13 +6,14 @@ must only panic explicitly
 import ./contents { Contents, Index, viewer_shows }
 import ./draft { Draft, are_in_order, has_passage_at, is_safe_to_show, lists_all }
 import ./excerpt { Excerpt }
-import ./excerpt_draft { ExcerptDraft, end_by, passages_of, share_no_word }
+import ./excerpt_draft { ExcerptDraft, are_right, end_by, passages_of, share_no_word }
 import ./finder { Finder, Passage }
 import ./layout { Position, end_of_manual }
 import ./problem { Problem }
 import ./query { Query, is_well_formed }
 import ./token { Fingerprint, Token }
 import ./viewer { Manual, Viewer, every_read_worked }
+import ./widening { Widening }
 import ./word_cursor { WordCursor }
 
 // Only `seek` moves a cursor, and it claims to move it forward.
@@ -137,11 +138,17 @@ pub spec fn ExcerptPage.follows(self, token: Token?) -> Bool {
 
 // Returns whether the excerpts are true to the manual, and their passages are just the tightest
 // matches from the token's position up to the next page, which isn't empty.
-pub spec fn ExcerptPage.is_right(self, text: Contents, query: Query, token: Token?) -> Bool {
+pub spec fn ExcerptPage.is_right(
+  self,
+  text: Contents,
+  query: Query,
+  rule: Widening,
+  token: Token?,
+) -> Bool {
   @follows(token)
     and lists_all(passages_of(@excerpts), text, query, token?.position else 0, @end())
     and (@next is none or has_passage_at(text, query, @end()))
-    and every excerpt in @excerpts { excerpt.is_in(text) }
+    and are_right(@excerpts, text, query, rule)
 }
 
 // Returns whether the token, if there is one, is for these excerpts and the viewer's revision.
@@ -181,9 +188,12 @@ export fn search_excerpts(
     result.excerpts.size <= page_size and (result.next is none or result.excerpts.size == page_size)
   }
 
-  // If the viewer answers truly, the passages are exactly the query's tightest matches.
+  // If the viewer answers truly, the passages are exactly the query's tightest matches, and each
+  // excerpt is as wide as it should be.
   claim every index: Index {
-    if succeeds and viewer_shows(index) { result.is_right(index.text, query, token) }
+    if succeeds and viewer_shows(index) {
+      result.is_right(index.text, query, Widening { mark, reach }, token)
+    }
   }
 
   // A good request is only refused if its query is too deep.

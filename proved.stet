@@ -11,6 +11,7 @@ import ./passages { ExcerptPage, Page }
 import ./query { Query, is_well_formed }
 import ./settling { can_become, is_foreseen }
 import ./token { Token }
+import ./widening { Widening }
 
 // Pages of any sizes add up to the passages that one page would have. Highlights aren't compared.
 pub proof fn pages_add_up(text: Contents, query: Query, pages: [Page], whole: Page) {
@@ -44,14 +45,15 @@ pub proof fn unflagged_is_sure(text: Contents, settled: Contents, query: Query, 
 pub proof fn excerpts_have_the_list(
   text: Contents,
   query: Query,
+  rule: Widening,
   pages: [ExcerptPage],
   whole: Page,
 ) {
   require whole.is_right(text, query, none) and whole.next is none
-  require excerpts_follow_on(pages, text, query) and pages[pages.size - 1].next is none
+  require excerpts_follow_on(pages, text, query, rule) and pages[pages.size - 1].next is none
   claim are_alike(pages.flat_map(page => passages_of(page.excerpts)), whole.passages)
 
-  excerpt_pages_join(text, query, pages)
+  excerpt_pages_join(text, query, rule, pages)
   only_one_list(
     text,
     query,
@@ -69,9 +71,14 @@ spec fn are_fetched_in_turn(pages: [Page], text: Contents, query: Query) -> Bool
 }
 
 // The same, for `search_excerpts`.
-spec fn excerpts_follow_on(pages: [ExcerptPage], text: Contents, query: Query) -> Bool {
-  pages.size >= 1 and pages[0].is_right(text, query, none) and every i in 1..pages.size {
-    pages[i - 1].next is not none and pages[i].is_right(text, query, pages[i - 1].next)
+spec fn excerpts_follow_on(
+  pages: [ExcerptPage],
+  text: Contents,
+  query: Query,
+  rule: Widening,
+) -> Bool {
+  pages.size >= 1 and pages[0].is_right(text, query, rule, none) and every i in 1..pages.size {
+    pages[i - 1].next is not none and pages[i].is_right(text, query, rule, pages[i - 1].next)
   }
 }
 
@@ -105,8 +112,8 @@ proof fn pages_join(text: Contents, query: Query, pages: [Page]) {
   if pages.size > 1 { pages_join(text, query, earlier) }
 }
 
-proof fn excerpt_pages_join(text: Contents, query: Query, pages: [ExcerptPage]) {
-  require excerpts_follow_on(pages, text, query)
+proof fn excerpt_pages_join(text: Contents, query: Query, rule: Widening, pages: [ExcerptPage]) {
+  require excerpts_follow_on(pages, text, query, rule)
   decreases pages.size
   claim is_the_list(
     pages.flat_map(page => passages_of(page.excerpts)),
@@ -115,7 +122,9 @@ proof fn excerpt_pages_join(text: Contents, query: Query, pages: [ExcerptPage]) 
     pages[pages.size - 1].end(),
   )
 
-  if pages.size > 1 { excerpt_pages_join(text, query, pages[..pages.size - 1]) }
+  if pages.size > 1 {
+    excerpt_pages_join(text, query, rule, pages[..pages.size - 1])
+  }
 }
 
 proof fn only_one_list(text: Contents, query: Query, one: [Passage], other: [Passage], until: Int) {

@@ -1,9 +1,12 @@
 // Finds the sentences that a passage touches, from the marks on their last words.
 
-import ./contents { Index }
+part proofs/edges
+
+import ./contents { Contents, Index }
 import ./matcher { is_true_of }
-import ./layout { Position, Span, Stretch }
+import ./layout { Position, Span, Stretch, counts_agree }
 import ./viewer { every_read_worked }
+import ./widening { Widening }
 import ./word_cursor { WordCursor }
 
 // The marks that have been read in one stretch, in order. They're kept because the cursor can't go
@@ -32,9 +35,42 @@ pub spec fn Marks.are_from(self, stretch: Stretch) -> Bool {
   }) and every mark in @certain { @all.has(mark) and not stretch.doubts(mark) }
 }
 
-// Returns whether the cursor can go on from where reading stopped.
-pub spec fn Marks.are_ready(self, index: Index, stretch: Stretch, cursor: WordCursor) -> Bool {
-  @unread <= stretch.span.end and cursor.is_ready(index, max(@unread, stretch.span.start))
+// Returns whether the manual has each of the marks.
+pub spec fn Marks.are_in(self, text: Contents, mark: Int) -> Bool {
+  every at in @all { text.has(mark, at) }
+}
+
+// Returns whether the cursor can go on from where reading stopped, and no mark was passed over that
+// matters to a passage from this position on.
+pub spec fn Marks.are_ready(
+  self,
+  index: Index,
+  stretch: Stretch,
+  cursor: WordCursor,
+  reach: Int,
+  from: Int,
+) -> Bool {
+  @unread <= stretch.span.end
+    and cursor.is_ready(index, max(@unread, stretch.span.start))
+    and @are_in(index.text, cursor.word)
+    and @have_all(index.text, stretch, Widening { mark: cursor.word, reach }, from)
+}
+
+spec fn Marks.have_all(self, text: Contents, stretch: Stretch, rule: Widening, from: Int) -> Bool {
+  every at in stretch.span.start..@unread {
+    if text.has(rule.mark, at)
+        and not stretch.gaps.has(at)
+        and stretch.gaps.count(at + 1, from) <= rule.reach {
+      @all.has(at)
+    }
+  }
+}
+
+// Returns whether reading has got to the passage's reach, or to a mark that's surely an edge for
+// it.
+spec fn Marks.go_past(self, stretch: Stretch, passage: Span, reach: Int) -> Bool {
+  (any mark in @certain { passage.end - 1 <= mark })
+    or every at in @unread..stretch.span.end { stretch.gaps.count(passage.end, at + 1) > reach }
 }
 
 pub fn Marks.new() -> Marks {
@@ -52,6 +88,8 @@ pub fn Marks.widen(
   passage: Span,
   reach: Int,
 ) -> Span {
+  spec rule = Widening { mark: old cursor.word, reach }
+
   proved require stretch.can_show(passage) and reach >= 0 and @are_from(stretch)
   claim terminates
   claim if succeeds {
@@ -61,37 +99,66 @@ pub fn Marks.widen(
       and every_read_worked()
   }
 
-  claim cursor.word == old cursor.word
+  claim cursor.word == rule.mark
   claim every index: Index {
-    if is_true_of(index, stretch) and (old self).are_ready(index, stretch, old cursor) {
-      succeeds and @are_ready(index, stretch, cursor)
+    if is_true_of(index, stretch)
+        and (old self).are_ready(index, stretch, old cursor, reach, passage.start) {
+      succeeds and @are_ready(index, stretch, cursor, reach, passage.start) and every at: Int {
+        rule.takes_in(index.text, passage.start, passage.end, at)
+          == (result.start <= at < result.end and not stretch.gaps.has(at))
+      }
     }
   }
 
   limits = stretch.within_reach(passage, reach)
+  @read(edit cursor, stretch, passage, limits, proof_only(reach))
+  sentences = @sentences_of(stretch, passage)
+  proof is_exact(self, stretch, rule, passage, limits, sentences)
+  stretch.gaps.trim(Span {
+    start: max(sentences.start, limits.start),
+    end: min(sentences.end, limits.end),
+  })
+}
+
+fn Marks.read(
+  edit self,
+  edit cursor: WordCursor,
+  stretch: Stretch,
+  passage: Span,
+  limits: Span,
+  reach: ProofOnly<Int>,
+) {
+  proved require stretch.is_reach(limits, passage, reach) and @are_from(stretch)
+  claim terminates
+  claim if succeeds {
+    @are_from(stretch) and every_read_worked() and @go_past(stretch, passage, reach)
+  }
+
+  claim cursor.word == old cursor.word
+  claim every index: Index {
+    if is_true_of(index, stretch)
+        and (old self).are_ready(index, stretch, old cursor, reach, passage.start) {
+      succeeds and @are_ready(index, stretch, cursor, reach, passage.start)
+    }
+  }
 
   // A mark on the word before the limit makes the limit a sentence's start.
   @unread = max(@unread, max(limits.start - 1, stretch.span.start))
   while @unread < limits.end and (@certain.last() else -1) < passage.end - 1 {
     decreases limits.end - @unread
-    invariant @are_from(stretch) and every_read_worked()
+    invariant @are_from(stretch)
+    invariant every_read_worked()
     invariant cursor.word == old cursor.word and stretch.span.start <= @unread
     invariant every index: Index {
-      if is_true_of(index, stretch) and (old self).are_ready(index, stretch, old cursor) {
-        @are_ready(index, stretch, cursor)
+      if is_true_of(index, stretch)
+          and (old self).are_ready(index, stretch, old cursor, reach, passage.start) {
+        @are_ready(index, stretch, cursor, reach, passage.start)
       }
     }
 
     mark = cursor.seek_in(stretch, @unread)
-    if mark >= limits.end { break }
-    @add(stretch, mark)
+    if mark < limits.end { @add(stretch, mark) } else { @unread = limits.end }
   }
-
-  sentences = @sentences_of(stretch, passage)
-  stretch.gaps.trim(Span {
-    start: max(sentences.start, limits.start),
-    end: min(sentences.end, limits.end),
-  })
 }
 
 fn Marks.add(edit self, stretch: Stretch, mark: Position) {
@@ -108,23 +175,55 @@ fn Marks.add(edit self, stretch: Stretch, mark: Position) {
 pub fn Marks.sentences_of(self, stretch: Stretch, passage: Span) -> Span {
   proved require stretch.can_show(passage) and @are_from(stretch)
   claim stretch.can_show(result) and result.holds(passage)
+  claim @give(stretch, passage, result)
+  claim every text: Contents {
+    every rule: Widening {
+      if stretch.is_in(text) and @are_in(text, rule.mark) {
+        every at: Int {
+          if rule.is_in_sentences(text, passage.start, passage.end, at) {
+            result.start <= at < result.end
+          }
+        }
+      }
+    }
+  }
+
+  proof edges_agree(stretch, passage)
+  stretch.gaps.trim(@edges_around(stretch, passage))
+}
+
+fn Marks.edges_around(self, stretch: Stretch, passage: Span) -> Span {
+  proved require stretch.span.holds(passage) and @are_from(stretch)
+  claim stretch.span.holds(result) and result.holds(passage)
+  claim result.start == stretch.span.start or @has_edge(stretch, passage, result.start - 1)
+  claim result.end == stretch.span.end or @has_edge(stretch, passage, result.end - 1)
+  claim every at in result.start..passage.start { not @has_edge(stretch, passage, at) }
+  claim every at in passage.end - 1..result.end - 1 { not @has_edge(stretch, passage, at) }
 
   nearest = between(@all, stretch, passage)
-  if stretch.uncertain.is_empty() { return stretch.gaps.trim(nearest) }
+  if stretch.uncertain.is_empty() { return nearest }
 
   // A mark in another uncertain section may not be there, so the sentence may go on.
   sure = stretch.certain_around(passage)
   widest = between(@certain, stretch, passage)
-  stretch.gaps.trim(Span {
+  Span {
     start: if nearest.start > sure.start { nearest.start } else { widest.start },
     end: if nearest.end <= sure.end { nearest.end } else { widest.end },
-  })
+  }
 }
 
 // Returns a position that no later passage is widened past, once this one has been widened.
 pub fn Marks.floor(self, stretch: Stretch, passage: Span, reach: Int) -> Position {
   proved require stretch.span.holds(passage) and reach >= 0 and @are_from(stretch)
+  claim every text: Contents {
+    every mark: Int {
+      if stretch.is_in(text) and @are_in(text, mark) {
+        Widening { mark, reach }.has_floor(text, passage.start, result)
+      }
+    }
+  }
 
+  proof all_counts_agree(stretch)
   max(stretch.within_reach(passage, reach).start, between(@certain, stretch, passage).start)
 }
 

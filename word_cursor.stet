@@ -3,7 +3,7 @@
 import ./contents { Index, viewer_shows }
 import ./layout { Position, Stretch, end_of_manual }
 import ./problem { Problem }
-import ./viewer { Cursor, Manual, Viewer }
+import ./viewer { Cursor, Manual, Viewer, every_read_worked }
 
 unique type OpenCursor { handle: Cursor } cleanup Viewer.close_cursor(handle)
 
@@ -78,6 +78,7 @@ pub fn WordCursor.seek(edit self, target: Position) -> Position {
 // This is like `seek`, but jumps over each of the stretch's gaps that it lands in.
 pub inline fn WordCursor.seek_in(edit self, stretch: Stretch, target: Position) -> Position {
   claim if succeeds { target <= result and not stretch.gaps.has(result) }
+  claim if succeeds { every_read_worked() }
   claim every index: Index {
     if viewer_shows(index) and stretch.is_in(index.text) and (old self).is_ready(index, target) {
       succeeds and is_next(index, @word, target, result) and @is_ready(index, target)
@@ -87,6 +88,7 @@ pub inline fn WordCursor.seek_in(edit self, stretch: Stretch, target: Position) 
   var position = @seek(target)
   while stretch.gaps.end_of(position) is some(end) {
     decreases end_of_manual - position
+    invariant every_read_worked()
 
     position = @seek(end)
   }
