@@ -2,6 +2,7 @@
 
 import ./contents { Contents }
 import ./draft { are_in_order, lists_all }
+import ./excerpt { Excerpt }
 import ./excerpt_draft { passages_of }
 import ./finder { Passage }
 import ./gaps { covers }
@@ -61,6 +62,78 @@ pub proof fn excerpts_have_the_list(
     whole.passages,
     end_of_manual,
   )
+}
+
+// No word is in two excerpts, even on different pages. `search_excerpts` claims that of one page.
+pub proof fn pages_share_no_word(
+  text: Contents,
+  query: Query,
+  rule: Widening,
+  pages: [ExcerptPage],
+  earlier: Int,
+  later: Int,
+) {
+  require excerpts_follow_on(pages, text, query, rule), 0 <= earlier < later < pages.size
+  claim every one in pages[earlier].excerpts {
+    every other in pages[later].excerpts { one.end <= other.start }
+  }
+
+  page_ends_rise(text, query, rule, pages, earlier, later - 1)
+  prove every one in pages[earlier].excerpts {
+    every other in pages[later].excerpts { one.end <= other.start }
+  } by {
+    prove every passage in other.passages { passages_of(pages[later].excerpts).has(passage) }
+    stays_clear(text, query, rule, one, other)
+  }
+}
+
+// However the uncertain sections outside a passage turn out, its excerpt shows each word of its
+// sentences, except beyond a cut end.
+pub proof fn uncut_is_whole(
+  text: Contents,
+  settled: Contents,
+  query: Query,
+  rule: Widening,
+  excerpt: Excerpt,
+  passage: Passage,
+  at: Int,
+) {
+  require excerpt.is_right(text, query, rule),
+    excerpt.passages.has(passage),
+    can_become(text, settled)
+  require 0 <= passage.start < passage.end, 0 <= at < end_of_manual
+  require Int.min_value() <= rule.mark <= Int.max_value()
+
+  // The passage's own uncertain sections apply.
+  require every own in passage.start..passage.end {
+    every word: Int {
+      if text.is_uncertain(word)
+          and text.section_at(word) == text.section_at(own)
+          and text.is_searchable(word) {
+        settled.is_searchable(word)
+      }
+    }
+  }
+
+  // The word applies, and no sentence ends between it and the passage.
+  require settled.is_searchable(at),
+    settled.is_in_one_task(min(at, passage.start), max(at + 1, passage.end))
+  require every word: Int {
+    if at <= word < passage.start or passage.end - 1 <= word < at {
+      not (settled.has(rule.mark, word) and settled.is_searchable(word))
+    }
+  }
+
+  claim (excerpt.is_start_cut or excerpt.start <= at) and (excerpt.is_end_cut or at < excerpt.end)
+  claim if excerpt.start <= at < excerpt.end { not covers(excerpt.left_out, at) }
+
+  prove every word: Int {
+    if rule.is_edge(text, passage.start, passage.end, word) {
+      settled.has(rule.mark, word) and settled.is_searchable(word)
+    }
+  }
+
+  prove rule.is_in_sentences(text, passage.start, passage.end, at)
 }
 
 // Returns whether each page is what `search` claims to give for the token of the page before it.
@@ -125,6 +198,34 @@ proof fn excerpt_pages_join(text: Contents, query: Query, rule: Widening, pages:
   if pages.size > 1 {
     excerpt_pages_join(text, query, rule, pages[..pages.size - 1])
   }
+}
+
+proof fn page_ends_rise(
+  text: Contents,
+  query: Query,
+  rule: Widening,
+  pages: [ExcerptPage],
+  earlier: Int,
+  later: Int,
+) {
+  require excerpts_follow_on(pages, text, query, rule), 0 <= earlier <= later < pages.size
+  decreases later
+  claim pages[earlier].end() <= pages[later].end()
+
+  if earlier < later { page_ends_rise(text, query, rule, pages, earlier, later - 1) }
+}
+
+// An excerpt starts on a word that one of its passages is widened to.
+proof fn stays_clear(text: Contents, query: Query, rule: Widening, one: Excerpt, other: Excerpt) {
+  require one.is_right(text, query, rule), other.is_right(text, query, rule)
+  require every passage in other.passages {
+    one.end <= passage.start and passage.is_right(text, query)
+  }
+
+  claim one.end <= other.start
+
+  prove rule.divides_at(text, query, one.end)
+    and rule.spans(text, other.passages, other.start, other.end)
 }
 
 proof fn only_one_list(text: Contents, query: Query, one: [Passage], other: [Passage], until: Int) {
