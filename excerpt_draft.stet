@@ -254,10 +254,8 @@ fn ExcerptDraft.find_chains(
   var chains = List<Chain>(), from: Position = max(stretch.span.start, @first)
   while finder.next_passage(stretch, from) is some(passage) {
     decreases stretch.span.end - from
-    invariant finder.keeps_to(stretch) and marks.are_from(stretch) and every_read_worked()
     invariant are_from(chains, stretch) and are_separate(chains)
     invariant @first <= from and stretch.span.start <= from <= stretch.span.end
-    invariant are_in_order(passages_in(chains))
     invariant every earlier in passages_in(chains) { @first <= earlier.start < from }
     invariant finder.goal() == goal and cursor.word == old cursor.word
     invariant every index: Index {
@@ -330,20 +328,6 @@ fn ExcerptDraft.add_chains(edit self, stretch: Stretch, marks: Marks, take chain
   }
 
   for done, chain in take chains {
-    invariant every text: Contents {
-      every query: Query {
-        every rule: Widening {
-          if stretch.is_in(text)
-              and marks.are_in(text, rule.mark)
-              and are_widened(old chains, text, rule)
-              and are_finished(old chains, text, rule, query)
-              and are_right(old @excerpts, text, query, rule) {
-            are_right(@excerpts, text, query, rule)
-          }
-        }
-      }
-    }
-
     invariant passages_of(@excerpts)
       == passages_of(old @excerpts) + passages_in((old chains)[..done])
     invariant @excerpts.size == (old @excerpts).size + done

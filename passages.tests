@@ -1,5 +1,4 @@
 import ./fake_viewer { FakeCursor, FakeViewer, manual, parse_manual, sentence_mark, word_id }
-import ./layout { Span }
 import ./query { Exclusion, Group, max_query_depth }
 import ./viewer { Cursor, Task, Viewer }
 

@@ -127,12 +127,6 @@ pub proof fn uncut_is_whole(
   claim (excerpt.is_start_cut or excerpt.start <= at) and (excerpt.is_end_cut or at < excerpt.end)
   claim if excerpt.start <= at < excerpt.end { not covers(excerpt.left_out, at) }
 
-  prove every word: Int {
-    if rule.is_edge(text, passage.start, passage.end, word) {
-      settled.has(rule.mark, word) and settled.is_searchable(word)
-    }
-  }
-
   prove rule.is_in_sentences(text, passage.start, passage.end, at)
 }
 
@@ -223,9 +217,6 @@ proof fn stays_clear(text: Contents, query: Query, rule: Widening, one: Excerpt,
   }
 
   claim one.end <= other.start
-
-  prove rule.divides_at(text, query, one.end)
-    and rule.spans(text, other.passages, other.start, other.end)
 }
 
 proof fn only_one_list(text: Contents, query: Query, one: [Passage], other: [Passage], until: Int) {

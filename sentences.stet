@@ -146,15 +146,6 @@ fn Marks.read(
   @unread = max(@unread, max(limits.start - 1, stretch.span.start))
   while @unread < limits.end and (@certain.last() else -1) < passage.end - 1 {
     decreases limits.end - @unread
-    invariant @are_from(stretch)
-    invariant every_read_worked()
-    invariant cursor.word == old cursor.word and stretch.span.start <= @unread
-    invariant every index: Index {
-      if is_true_of(index, stretch)
-          and (old self).are_ready(index, stretch, old cursor, reach, passage.start) {
-        @are_ready(index, stretch, cursor, reach, passage.start)
-      }
-    }
 
     mark = cursor.seek_in(stretch, @unread)
     if mark < limits.end { @add(stretch, mark) } else { @unread = limits.end }

@@ -88,7 +88,6 @@ pub inline fn WordCursor.seek_in(edit self, stretch: Stretch, target: Position) 
   var position = @seek(target)
   while stretch.gaps.end_of(position) is some(end) {
     decreases end_of_manual - position
-    invariant every_read_worked()
 
     position = @seek(end)
   }

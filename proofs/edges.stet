@@ -50,8 +50,6 @@ proof fn all_counts_agree(stretch: Stretch) {
         if stretch.is_in(text) { text.count(start, end) == stretch.gaps.count(start, end) }
       }
     }
-  } by {
-    counts_agree(text, stretch, start, end)
   }
 }
 
