@@ -110,7 +110,7 @@ pub fn Finder.new(manual: Manual, query: Query) -> Finder {
 
 // Returns the stretch's first passage that starts at or after `from`. Stretches have to be searched
 // in order, and `from` has to be past the start of the last passage.
-pub fn Finder.next_passage(edit self, stretch: Stretch, from: Position) -> Passage? {
+pub inline fn Finder.next_passage(edit self, stretch: Stretch, from: Position) -> Passage? {
   proved require stretch.span.start <= from <= stretch.span.end and @keeps_to(stretch)
   claim if succeeds { @keeps_to(stretch) and @is_done_by(stretch.span.end) }
   claim if succeeds and result is some(passage) {

@@ -109,7 +109,7 @@ pub fn Gaps.trim(self, span: Span) -> Span {
 }
 
 // Returns the gaps between the span's first word and its last.
-pub fn Gaps.inside(self, span: Span) -> List<Span> {
+pub inline fn Gaps.inside(self, span: Span) -> List<Span> {
   claim if not @has(span.start) and not @has(span.end - 1) {
     are_apart(result, span.start, span.end)
       and every at in span.start..span.end { covers(result, at) == @has(at) }
