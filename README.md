@@ -158,12 +158,14 @@ bool print_excerpts(void *manual, const passages_Query *query, int64_t sentence_
 - Widened passages that share a word become one excerpt, however long the chain, so the reach doesn't limit an excerpt's length. Those that only touch stay apart.
 - An excerpt has its passages just as a search gives them, all their highlights in one rising list, and one uncertain range for each uncertain section. It's flagged if it has such a range or a flagged passage. An end is cut unless the excerpt reaches a sentence's edge on that side for each of its passages.
 - The page size counts excerpts. Otherwise pages, failures and cursors are as for a search. A token is also refused with another mark or reach, or by the other call, and a negative reach is a problem.
-- It jumps as a search does, and reads marks only within reach of a passage. With a reach as long as a task, each page reads its first task's marks from the start. A page goes on until no later passage could join its last excerpt, which may be the end of that task.
+- It jumps as a search does, and asks for marks only within a passage's reach, and at the word before that. With a reach as long as a task, each page reads its first task's marks from the start. A page goes on until no later passage could join its last excerpt, which may be the end of that task.
+
+On the generated manual, excerpts with a reach of 10 took about three times as long as the search for two common words, and still about 1 ms for the rare one.
 
 ## What's proved
-The main claims are on `search`, in passages.stet.
+The main claims are on `search` and `search_excerpts`, in passages.stet, and what follows from them is in proved.stet.
 
-**Whatever the viewer answers,** these hold for every query and every page:
+**Whatever the viewer answers,** these hold for every query and every page of a search:
 - Each passage lies inside a task that the viewer gave, and has that task's id.
 - The viewer said of each word in a passage's `left_out` ranges that it's inapplicable. It said of each of the passage's other words that it applies, or else that it's uncertain, and then the passage is flagged.
 - Those ranges are in order between the passage's first and last words, and none touches the next.
@@ -184,16 +186,31 @@ The main claims are on `search`, in passages.stet.
 - Pages of any sizes add up to the whole list, with the same tasks, positions, flags and words to leave out. That their highlights are the same is only tested.
 - A good request is never refused, unless as too deep. That this takes more than 100 levels is only tested.
 
-meaning.stet defines a match, and contents.stet a true answer. In short, all of the answers describe one unchanging manual, a section has the same end wherever in it the library asks, no read fails, and one search's cursors on different words have different handles. Nothing proves that your viewer does that, or that its uncertain sections each apply as a whole.
+**For excerpts, whatever the viewer answers:**
+- Each lies inside a task that the viewer gave, and has that task's id. The viewer said of each word in its `left_out` ranges that it's inapplicable, and it neither starts nor ends in one. It said of each other word that it applies, or else that it's uncertain, and then the word is in an uncertain range.
+- Each has a passage, and its passages and ranges lie inside it, in order. Its highlights are just its passages', in rising order and each once. It's flagged just if it has an uncertain range or a flagged passage.
+- A page's excerpts are in order and share no word, and no passage is given twice.
+- What's said above of page sizes, failed reads, bad requests, cursors, coming to an end and overflow holds too, and a negative reach is refused.
+
+**For excerpts, if the viewer answers truly:**
+- In pages of any sizes, their passages are the search's whole list, with the same tasks, positions, flags and words to leave out. That their highlights are the same is only tested.
+- No word is in two excerpts, even on different pages.
+- An excerpt runs from the first word that one of its passages is widened to, to the last. So widened passages that share a word are in one excerpt. That no others are joined is only tested.
+- Its `left_out` ranges cover just its inapplicable words, and its uncertain ranges are just its part of each uncertain section.
+- Except beyond a cut end, it shows the whole of each sentence that a passage touches, however the uncertain sections outside that passage turn out. That an end is cut only when it has to be is only tested.
+- A good request is never refused, unless as too deep.
+
+meaning.stet defines a match, widening.stet a widened passage, and contents.stet a true answer. In short, all of the answers describe one unchanging manual, a section has the same end wherever in it the library asks, no read fails, and one search's cursors on different words have different handles. Nothing proves that your viewer does that, that its uncertain sections each apply as a whole, or that its marks are where sentences really end.
 
 ## What's only tested
 - Which words are highlighted between a passage's first and last, including which of two tied choices is used. Random searches are compared with a plain way to choose them, on manuals of up to hundreds of words.
 - That meaning.stet says what's intended. Random nested queries are compared with a separate plain search, which tries every range of words.
 - That a manual gives the same passages, highlights and flags as a copy with its inapplicable words deleted. Random searches are run on both.
 - That however uncertain text turns out, no match was hidden, apart from those that need it to close up. The tests settle the uncertain sections in every possible way.
+- That excerpts are joined and cut only where they should be, and that widening.stet says what's intended. Random excerpts are compared, whole and in pages, with plain ones that are made a word at a time.
 - That a viewer can answer truly. The tests' own does.
-- That a search jumps, over tasks, inside them and over inapplicable sections. The tests count its reads for each kind of query, and check which tasks random searches read.
-- That a token is refused if it's damaged, or from another query or revision. It's proved that its check is always compared, but that's a 64-bit hash, so two searches could share one.
+- That a search jumps, over tasks, inside them and over inapplicable sections. The tests count its reads for each kind of query, and check which tasks random searches read. They also check that excerpts read the same tasks, and ask for marks only in those with a passage.
+- That a token is refused if it's damaged, or from another query, revision, mark, reach or call. It's proved that its check is always compared, but that's a 64-bit hash, so two searches could share one.
 - That each cursor is closed once, even if the search fails.
 - That checking a query and freeing its cursors come to an end.
 - The C side: the demo, the large manual, threads and stack size, in test/.

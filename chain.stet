@@ -4,7 +4,6 @@ import ./contents { Contents }
 import ./draft { lists_all }
 import ./finder { Passage }
 import ./layout { Span, Stretch }
-import ./meaning { is_tightest }
 import ./query { Query }
 import ./widening { Widening }
 

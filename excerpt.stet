@@ -5,10 +5,10 @@ import ./contents { Contents }
 import ./finder { Passage }
 import ./gaps { are_apart, covers }
 import ./layout { Span, Stretch, are_in_order, are_uncertain_sections }
+import ./query { Query }
 import ./sentences { Marks }
 import ./viewer { Viewer, allowed, gave_task }
 import ./widening { Widening }
-import ./query { Query }
 
 // One or more passages, with the text around them up to their sentences' edges.
 //

@@ -9,12 +9,12 @@ import ./excerpt { Excerpt }
 import ./finder { Finder, Passage }
 import ./first_match { none_ends_before }
 import ./goal { Goal }
-import ./matcher { ask, ask_before, is_true_of }
 import ./layout { Position, Stretch, end_of_manual }
+import ./matcher { ask, ask_before, is_true_of }
+import ./query { Query }
 import ./sentences { Marks }
 import ./viewer { Manual, Viewer, every_read_worked }
 import ./widening { Widening, a_task_is_a_floor }
-import ./query { Query }
 import ./word_cursor { WordCursor }
 
 pub type ExcerptDraft {
@@ -163,9 +163,11 @@ fn ExcerptDraft.add_stretch(
 
   proved require end_by(@excerpts, stretch.span.start) and @first < stretch.span.end
   proved require finder.is_done_by(stretch.span.start)
-  claim if succeeds and result is none { finder.is_done_by(stretch.span.end) }
   claim terminates
-  claim if succeeds and result is none { end_by(@excerpts, stretch.span.end) }
+  claim if succeeds and result is none {
+    finder.is_done_by(stretch.span.end) and end_by(@excerpts, stretch.span.end)
+  }
+
   claim every excerpt in @excerpts { (old @excerpts).has(excerpt) or excerpt.is_from(stretch) }
   claim if succeeds and result is some(next) { @is_full_before(next) }
   claim finder.goal() == goal and cursor.word == old cursor.word
@@ -203,8 +205,8 @@ fn ExcerptDraft.add_stretch(
   next
 }
 
-// Returns the stretch's chains. If there are more than `room`, the rest may be unfinished or
-// missing, but there's at least one.
+// Returns the stretch's chains. It stops early once `room` of them are finished and another has
+// begun, so any after those only show where the next page starts.
 fn ExcerptDraft.find_chains(
   self,
   stretch: Stretch,
@@ -273,10 +275,10 @@ fn ExcerptDraft.find_chains(
     from = span.start + 1
     widened = marks.widen(edit cursor, stretch, span, @reach)
     link(edit chains, Chain { span: widened, passages: [passage] })
+    if chains.size <= room { continue }
 
     // One chain too many isn't enough to end the page, since a later passage may still link it to
     // the last one that fits.
-    if chains.size <= room { continue }
     floor = marks.floor(stretch, span, @reach)
     if room == 0 or chains[room - 1].span.end <= floor {
       prove passages_in(chains).has(chains[room].passages[0])

@@ -3,8 +3,8 @@
 part proofs/edges
 
 import ./contents { Contents, Index }
-import ./matcher { is_true_of }
 import ./layout { Position, Span, Stretch, counts_agree }
+import ./matcher { is_true_of }
 import ./viewer { every_read_worked }
 import ./widening { Widening }
 import ./word_cursor { WordCursor }
@@ -120,6 +120,7 @@ pub fn Marks.widen(
   })
 }
 
+// Reads the marks inside `limits`, up to the first that ends the passage's sentence for certain.
 fn Marks.read(
   edit self,
   edit cursor: WordCursor,
@@ -203,7 +204,7 @@ fn Marks.edges_around(self, stretch: Stretch, passage: Span) -> Span {
   }
 }
 
-// Returns a position that no later passage is widened past, once this one has been widened.
+// Returns a position that no later passage is widened back past.
 pub fn Marks.floor(self, stretch: Stretch, passage: Span, reach: Int) -> Position {
   proved require stretch.span.holds(passage) and reach >= 0 and @are_from(stretch)
   claim every text: Contents {
