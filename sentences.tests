@@ -1,19 +1,25 @@
-import ./fake_viewer { FakeViewer, manual, parse_manual, sentence_mark }
+import ./fake_viewer { FakeViewer, manual, parse_manual, positions, sentence_mark }
 import ./layout { read_next }
 import ./viewer { Viewer }
 
 with Viewer = FakeViewer {}
 
-// Widens each "nut" in one task of a manual, and returns the words that each then has.
+// Widens each "nut" that a search would find in the first nut's task, and returns the words that
+// each then has.
 fn widened(text: Str, reach: Int) -> List<Text> {
   words = parse_manual(text)
   Viewer.words = words
-  first = words.find_where(word => word.text == "nut") else panic("the manual has a nut")
+  nuts = positions(0, words.size).filter(at => {
+    words[at].text == "nut"
+      and words[at].task is not none
+      and words[at].applicability != :inapplicable
+  })
+
+  first = nuts.first() else return []
   stretch = read_next(manual(), first, 0)?.stretch else panic("the nut is in a task")
 
   var marks = Marks(), cursor = WordCursor(manual(), sentence_mark), shown = List<Text>()
-  for at, word in words {
-    if word.text != "nut" { continue }
+  for at in nuts.filter(at => words[at].task == stretch.task) {
     span = marks.widen(edit cursor, stretch, Span { start: at, end: at + 1 }, reach)
     shown.push(words[span.start..span.end].map(inside => inside.text).join(" "))
   }
