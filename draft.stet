@@ -171,14 +171,15 @@ fn Draft.add_stretch(edit self, stretch: Stretch, edit finder: Finder) -> Positi
   }
 
   var from: Position = max(stretch.span.start, @first)
-  while finder.next_passage(stretch, from) is some(passage) {
+  while finder.next_passage(stretch, from, stretch.span.end) is some(passage) {
     invariant start_before(@passages, from) and @first <= from and finder.goal() == goal
     invariant finder.keeps_to(stretch)
     invariant every index: Index {
       if is_true_of(index, stretch)
           and (old finder).is_ready(index, ask_before(stretch.span.start))
           and (old self).is_right_until(index.text, goal, stretch.span.start) {
-        @is_right_until(index.text, goal, from) and finder.is_ready(index, ask(stretch, from))
+        @is_right_until(index.text, goal, from)
+          and finder.is_ready(index, ask(stretch, from, stretch.span.end))
       }
     }
 

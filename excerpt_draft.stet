@@ -254,7 +254,7 @@ fn ExcerptDraft.find_chains(
   }
 
   var chains = List<Chain>(), from: Position = max(stretch.span.start, @first)
-  while finder.next_passage(stretch, from) is some(passage) {
+  while finder.next_passage(stretch, from, stretch.span.end) is some(passage) {
     decreases stretch.span.end - from
     invariant are_from(chains, stretch) and are_separate(chains)
     invariant @first <= from and stretch.span.start <= from <= stretch.span.end
@@ -265,7 +265,7 @@ fn ExcerptDraft.find_chains(
           and (old finder).is_ready(index, ask_before(stretch.span.start))
           and (old marks).are_ready(index, stretch, old cursor, @reach, start) {
         lists_all(passages_in(chains), index.text, goal.query, start, from)
-          and finder.is_ready(index, ask(stretch, from))
+          and finder.is_ready(index, ask(stretch, from, stretch.span.end))
           and marks.are_ready(index, stretch, cursor, @reach, from)
           and are_widened(chains, index.text, rule)
       }

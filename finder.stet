@@ -108,32 +108,42 @@ pub fn Finder.new(manual: Manual, query: Query) -> Finder {
   Finder { possible, assured }
 }
 
-// Returns the stretch's first passage that starts at or after `from`. Stretches have to be searched
-// in order, and `from` has to be past the start of the last passage.
-pub inline fn Finder.next_passage(edit self, stretch: Stretch, from: Position) -> Passage? {
-  proved require stretch.span.start <= from <= stretch.span.end and @keeps_to(stretch)
+// Returns the stretch's first passage that starts at or after `from`, if it ends by `until`.
+// Stretches have to be searched in order, each with one `until`, and `from` has to be past the
+// start of the last passage.
+pub inline fn Finder.next_passage(
+  edit self,
+  stretch: Stretch,
+  from: Position,
+  until: Position,
+) -> Passage? {
+  proved require stretch.can_search(from, until) and @keeps_to(stretch)
   claim if succeeds { @keeps_to(stretch) and @is_done_by(stretch.span.end) }
   claim if succeeds and result is some(passage) {
-    passage.is_from(stretch) and from <= passage.start and passage.is_tidy()
+    passage.is_from(stretch)
+      and from <= passage.start
+      and passage.end <= until
+      and passage.is_tidy()
   }
 
   claim every index: Index {
-    if is_true_of(index, stretch) and (old self).is_ready(index, ask(stretch, from)) {
+    if is_true_of(index, stretch) and (old self).is_ready(index, ask(stretch, from, until)) {
       succeeds and match result {
         some(passage) => passage.is_right(index.text, @goal().query)
           and none_ends_before(index.text, @goal(), from, passage.end)
-          and @is_ready(index, ask(stretch, passage.start + 1))
-        none => none_ends_before(index.text, @goal(), from, stretch.span.end + 1)
-          and @is_ready(index, ask(stretch, from))
+          and @is_ready(index, ask(stretch, passage.start + 1, until))
+        none => none_ends_before(index.text, @goal(), from, until + 1)
+          and @is_ready(index, ask(stretch, from, until))
       }
     }
   }
 
-  next = @possible.next_tightest(stretch, from)
+  next = @possible.next_tightest(stretch, from, until)
   proof @possible.moves_on(stretch)
   found = try next
   span = found.span
-  is_uncertain = stretch.uncertain_word_in(span) is not none or @could_be_excluded(stretch, span)
+  is_uncertain =
+    stretch.uncertain_word_in(span) is not none or @could_be_excluded(stretch, span, until)
   Passage {
     task: stretch.task,
     start: span.start,
@@ -159,21 +169,21 @@ pub fn Finder.skip(edit self, done: Position) -> Position {
   @possible.skip(done)
 }
 
-fn Finder.could_be_excluded(edit self, stretch: Stretch, span: Span) -> Bool {
-  proved require stretch.span.holds(span)
+fn Finder.could_be_excluded(edit self, stretch: Stretch, span: Span, until: Position) -> Bool {
+  proved require stretch.can_search(span.start, until) and span.end <= until
   claim identical(@possible, old @possible)
   claim every index: Index {
     if is_true_of(index, stretch)
         and is_tightest(index.text, @goal().query, span)
-        and is_ready_if_there(old @assured, index, ask(stretch, span.start)) {
+        and is_ready_if_there(old @assured, index, ask(stretch, span.start, until)) {
       succeeds
         and result == not matches(index.text, @goal().query, :assured, span)
-        and is_ready_if_there(@assured, index, ask(stretch, span.start))
+        and is_ready_if_there(@assured, index, ask(stretch, span.start, until))
     }
   }
 
   proof certainty.compare_standards(@goal().query, stretch)
   if stretch.uncertain.is_empty() { return false }
   edit assured = @assured else return false
-  not assured.finds_first(stretch, span)
+  not assured.finds_first(stretch, span, until)
 }

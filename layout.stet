@@ -44,6 +44,11 @@ pub spec fn Stretch.can_show(self, span: Span) -> Bool {
   @span.holds(span) and not @gaps.has(span.start) and not @gaps.has(span.end - 1)
 }
 
+// Returns whether a search from one position until another would stay in the stretch.
+pub spec fn Stretch.can_search(self, from: Int, until: Int) -> Bool {
+  @span.start <= from <= @span.end and @span.start <= until <= @span.end
+}
+
 // Returns whether these calls said that each word in a gap is inapplicable, and of each other word
 // that it applies, or else that it's uncertain and the stretch records that.
 pub spec fn Stretch.agrees_with(self, calls: [CallOf<Viewer.section_at>]) -> Bool {

@@ -1,8 +1,8 @@
 // Finds a query's matches with cursors that only move forward.
 //
 // Each part of a query has a Matcher, which answers one question: of the matches in this stretch
-// that start at or after `from`, which ends first? That end never falls as `from` rises, so no part
-// has to look back.
+// that start at or after `from` and end by `until`, which ends first? That end never falls as
+// `from` rises, so no part has to look back. A Matcher's `until` is the same all through a stretch.
 
 part proofs/readiness, proofs/kept_words
 
@@ -24,11 +24,11 @@ import ./word_cursor { WordCursor }
 
 type Outcome =
   | found(Span)
-  // The stretch has no more matches, and any later one has a word at or after this position.
+  // No more matches end by `until`, and any later one has a word at or after this position.
   | not_before(Position)
 
-spec fn Outcome.is_within(self, stretch: Stretch, from: Int) -> Bool {
-  if self is :found(span) { from <= span.start and span.end <= stretch.span.end } else { true }
+spec fn Outcome.is_within(self, from: Int, until: Int) -> Bool {
+  if self is :found(span) { from <= span.start and span.end <= until } else { true }
 }
 
 // Returns the soonest that a match can end, going by this answer.
@@ -43,8 +43,8 @@ spec fn Outcome.least_end(self) -> Int {
 spec fn Outcome.answers(self, text: Contents, goal: Goal, question: Ask) -> Bool {
   none_ends_before(text, goal, question.from, @least_end()) and match self {
     :found(span) =>
-      meets(text, goal, span) and question.from <= span.start and span.end <= question.end
-    :not_before(position) => question.end <= position
+      meets(text, goal, span) and question.from <= span.start and span.end <= question.until
+    :not_before(position) => question.until <= position
   }
 }
 
@@ -288,13 +288,19 @@ pub fn Matcher.has_exclusion(self) -> Bool {
   }
 }
 
-// Returns the first of the stretch's tightest matches that starts at or after `from`. Stretches
-// have to be searched in order, and `from` has to be past the start of the last match.
-pub fn Matcher.next_tightest(edit self, stretch: Stretch, from: Position) -> Match? {
-  proved require stretch.span.start <= from <= stretch.span.end and @goal.standard is :possible
+// Returns the first of the stretch's tightest matches that starts at or after `from`, if it ends by
+// `until`. Stretches have to be searched in order, and `from` has to be past the start of the last
+// match.
+pub fn Matcher.next_tightest(
+  edit self,
+  stretch: Stretch,
+  from: Position,
+  until: Position,
+) -> Match? {
+  proved require stretch.can_search(from, until) and @goal.standard is :possible
   claim if succeeds and result is some(found) {
     from <= found.span.start
-      and stretch.span.holds(found.span)
+      and found.span.end <= until
       and run_through(found.highlights, found.span.start, found.span.end)
   }
 
@@ -306,18 +312,18 @@ pub fn Matcher.next_tightest(edit self, stretch: Stretch, from: Position) -> Mat
   }
 
   claim every index: Index {
-    if is_true_of(index, stretch) and (old self).is_ready(index, ask(stretch, from)) {
+    if is_true_of(index, stretch) and (old self).is_ready(index, ask(stretch, from, until)) {
       succeeds and match result {
         some(found) => is_tightest(index.text, @goal.query, found.span)
           and none_ends_before(index.text, @goal, from, found.span.end)
-          and @is_ready(index, ask(stretch, found.span.start + 1))
-        none => none_ends_before(index.text, @goal, from, stretch.span.end + 1)
-          and @is_ready(index, ask(stretch, from))
+          and @is_ready(index, ask(stretch, found.span.start + 1, until))
+        none => none_ends_before(index.text, @goal, from, until + 1)
+          and @is_ready(index, ask(stretch, from, until))
       }
     }
   }
 
-  :found(first) = @find(stretch, from) else return none
+  :found(first) = @find(stretch, from, until) else return none
 
   // No match ends sooner than the first, so a smaller one could only start later and end with it.
   // Looking for one moves the parts on, so each candidate's highlights are collected beforehand.
@@ -328,13 +334,13 @@ pub fn Matcher.next_tightest(edit self, stretch: Stretch, from: Position) -> Mat
     invariant from <= span.start and span.end == first.end
     invariant if (old self).keeps_to(stretch) { @keeps_to(stretch) }
     invariant every index: Index {
-      if is_true_of(index, stretch) and (old self).is_ready(index, ask(stretch, from)) {
-        meets(index.text, @goal, span) and @is_ready(index, ask(stretch, span.start))
+      if is_true_of(index, stretch) and (old self).is_ready(index, ask(stretch, from, until)) {
+        meets(index.text, @goal, span) and @is_ready(index, ask(stretch, span.start, until))
       }
     }
 
     @add_highlights(edit highlights)
-    :found(later) = @find(stretch, span.start + 1) else break
+    :found(later) = @find(stretch, span.start + 1, until) else break
     if later.end != span.end { break }
     span = later
     highlights.clear()
@@ -346,12 +352,12 @@ pub fn Matcher.next_tightest(edit self, stretch: Stretch, from: Position) -> Mat
 }
 
 // Returns whether `span` is the match that ends first, of those that start no earlier than it does.
-pub fn Matcher.finds_first(edit self, stretch: Stretch, span: Span) -> Bool {
-  proved require stretch.span.holds(span)
+pub fn Matcher.finds_first(edit self, stretch: Stretch, span: Span, until: Position) -> Bool {
+  proved require stretch.can_search(span.start, until) and span.end <= until
   claim every index: Index {
-    if is_true_of(index, stretch) and (old self).is_ready(index, ask(stretch, span.start)) {
+    if is_true_of(index, stretch) and (old self).is_ready(index, ask(stretch, span.start, until)) {
       succeeds
-        and @is_ready(index, ask(stretch, span.start))
+        and @is_ready(index, ask(stretch, span.start, until))
         and if result {
           meets(index.text, @goal, span)
         } else {
@@ -362,7 +368,7 @@ pub fn Matcher.finds_first(edit self, stretch: Stretch, span: Span) -> Bool {
     }
   }
 
-  @find(stretch, span.start) == :found(span)
+  @find(stretch, span.start, until) == :found(span)
 }
 
 // Returns the first position, from `from` on, by which the manual has had the words that a match
@@ -447,35 +453,35 @@ fn Parts.skip(edit self, from: Position) -> Position {
 }
 
 // It's inline so that finding a word, or giving the last answer again, takes no recursive call.
-inline fn Matcher.find(edit self, stretch: Stretch, from: Position) -> Outcome {
-  proved require stretch.span.start <= from <= stretch.span.end
+inline fn Matcher.find(edit self, stretch: Stretch, from: Position, until: Position) -> Outcome {
+  proved require stretch.can_search(from, until)
   decreases (weight(@goal.query), 1)
-  claim if succeeds { result.is_within(stretch, from) and result == @last }
+  claim if succeeds { result.is_within(from, until) and result == @last }
   claim if succeeds and (old self).keeps_to(stretch) { @keeps_to(stretch) }
   claim every index: Index {
-    if is_true_of(index, stretch) and (old self).is_ready(index, ask(stretch, from)) {
+    if is_true_of(index, stretch) and (old self).is_ready(index, ask(stretch, from, until)) {
       succeeds
-        and result.answers(index.text, @goal, ask(stretch, from))
-        and @is_ready(index, ask(stretch, from))
+        and result.answers(index.text, @goal, ask(stretch, from, until))
+        and @is_ready(index, ask(stretch, from, until))
     }
   }
 
   still_holds = match @last {
-    :found(span) => from <= span.start and span.end <= stretch.span.end
-    :not_before(position) => position >= stretch.span.end
+    :found(span) => from <= span.start and span.end <= until
+    :not_before(position) => position >= until
   }
 
   if not still_holds {
     // The parts are about to move on, and a failed read could leave them halfway.
-    proof stays_ready(@rule, @last.resumption(@asked), ask(stretch, from))
-    @asked = proof_only(ask(stretch, from))
+    proof stays_ready(@rule, @last.resumption(@asked), ask(stretch, from, until))
+    @asked = proof_only(ask(stretch, from, until))
     @last = :not_before(0)
     @last = match edit @rule {
-      :word(cursor) => find_word(edit cursor, stretch, from, @goal)
-      :any_of(choices) => choices.find(stretch, from)
-      :near(parts) => parts.find_near(stretch, from)
-      :in_order(parts) => parts.find_in_order(stretch, from)
-      :without(filter) => filter.find(stretch, from)
+      :word(cursor) => find_word(edit cursor, stretch, from, until, @goal)
+      :any_of(choices) => choices.find(stretch, from, until)
+      :near(parts) => parts.find_near(stretch, from, until)
+      :in_order(parts) => parts.find_in_order(stretch, from, until)
+      :without(filter) => filter.find(stretch, from, until)
     }
   }
 
@@ -486,10 +492,11 @@ inline fn find_word(
   edit cursor: WordCursor,
   stretch: Stretch,
   from: Position,
+  until: Position,
   goal: ProofOnly<Goal>,
 ) -> Outcome {
-  proved require stretch.span.start <= from <= stretch.span.end and goal.query == :word(cursor.word)
-  claim if succeeds { result.is_within(stretch, from) }
+  proved require stretch.can_search(from, until) and goal.query == :word(cursor.word)
+  claim if succeeds { result.is_within(from, until) }
   claim if succeeds and result is :found(span) {
     span.end == span.start + 1 and not stretch.gaps.has(span.start)
   }
@@ -498,28 +505,28 @@ inline fn find_word(
   claim every index: Index {
     if is_true_of(index, stretch) and (old cursor).is_ready(index, from) {
       succeeds
-        and result.answers(index.text, goal, ask(stretch, from))
+        and result.answers(index.text, goal, ask(stretch, from, until))
         and cursor.is_ready(index, from)
     }
   }
 
   position = cursor.seek_in(stretch, from)
-  if position >= stretch.span.end { return :not_before(position) }
+  if position >= until { return :not_before(position) }
   :found(Span { start: position, end: position + 1 })
 }
 
 // Of the choices that end first, the one that's listed first wins.
-fn Choices.find(edit self, stretch: Stretch, from: Position) -> Outcome {
-  proved require stretch.span.start <= from <= stretch.span.end
+fn Choices.find(edit self, stretch: Stretch, from: Position, until: Position) -> Outcome {
+  proved require stretch.can_search(from, until)
   decreases (weight(@goal.query), 0)
-  claim if succeeds { result.is_within(stretch, from) }
+  claim if succeeds { result.is_within(from, until) }
   claim if succeeds and result is :found(span) { one_found(@choices, span) }
   claim if succeeds and all_keep_to(old @choices, stretch) { all_keep_to(@choices, stretch) }
   claim every index: Index {
-    if is_true_of(index, stretch) and are_ready(old @choices, index, ask(stretch, from)) {
+    if is_true_of(index, stretch) and are_ready(old @choices, index, ask(stretch, from, until)) {
       succeeds
-        and result.answers(index.text, @goal, ask(stretch, from))
-        and are_ready(@choices, index, ask(stretch, from))
+        and result.answers(index.text, @goal, ask(stretch, from, until))
+        and are_ready(@choices, index, ask(stretch, from, until))
     }
   }
 
@@ -532,19 +539,19 @@ fn Choices.find(edit self, stretch: Stretch, from: Position) -> Outcome {
 
     invariant if all_keep_to(old @choices, stretch) { all_keep_to(@choices, stretch) }
     invariant every index: Index {
-      if is_true_of(index, stretch) and are_ready(old @choices, index, ask(stretch, from)) {
-        are_ready(@choices, index, ask(stretch, from))
+      if is_true_of(index, stretch) and are_ready(old @choices, index, ask(stretch, from, until)) {
+        are_ready(@choices, index, ask(stretch, from, until))
           and (every i in 0..done {
             none_ends_before(index.text, @goal.part_at(i), from, best.least_end())
           })
           and match best {
             :found(span) => meets(index.text, @goal, span)
-            :not_before(position) => stretch.span.end <= position
+            :not_before(position) => until <= position
           }
       }
     }
 
-    outcome = choice.find(stretch, from)
+    outcome = choice.find(stretch, from, until)
     proof if outcome is :found(span) { first_match.a_choice_will_do(@goal, done, span) }
     if outcome.is_sooner_than(best) { best = outcome }
   }
@@ -562,17 +569,17 @@ fn Outcome.is_sooner_than(self, other: Outcome) -> Bool {
   }
 }
 
-fn Parts.find_near(edit self, stretch: Stretch, from: Position) -> Outcome {
-  proved require stretch.span.start <= from <= stretch.span.end and @goal.query is :near(_)
+fn Parts.find_near(edit self, stretch: Stretch, from: Position, until: Position) -> Outcome {
+  proved require stretch.can_search(from, until) and @goal.query is :near(_)
   decreases (weight(@goal.query), 0)
-  claim if succeeds { result.is_within(stretch, from) }
+  claim if succeeds { result.is_within(from, until) }
   claim if succeeds and result is :found(span) { together_found(@parts, span.start, span.end) }
   claim if succeeds and all_keep_to(old @parts, stretch) { all_keep_to(@parts, stretch) }
   claim every index: Index {
-    if is_true_of(index, stretch) and are_ready(old @parts, index, ask(stretch, from)) {
+    if is_true_of(index, stretch) and are_ready(old @parts, index, ask(stretch, from, until)) {
       succeeds
-        and result.answers(index.text, @goal, ask(stretch, from))
-        and are_ready(@parts, index, result.resumption(ask(stretch, from)))
+        and result.answers(index.text, @goal, ask(stretch, from, until))
+        and are_ready(@parts, index, result.resumption(ask(stretch, from, until)))
     }
   }
 
@@ -583,8 +590,8 @@ fn Parts.find_near(edit self, stretch: Stretch, from: Position) -> Outcome {
     invariant from <= earliest <= stretch.span.end
     invariant if all_keep_to(old @parts, stretch) { all_keep_to(@parts, stretch) }
     invariant every index: Index {
-      if is_true_of(index, stretch) and are_ready(old @parts, index, ask(stretch, from)) {
-        are_ready(@parts, index, ask(stretch, earliest))
+      if is_true_of(index, stretch) and are_ready(old @parts, index, ask(stretch, from, until)) {
+        are_ready(@parts, index, ask(stretch, earliest, until))
           and none_starts_in(index.text, @goal, from, earliest)
       }
     }
@@ -592,12 +599,12 @@ fn Parts.find_near(edit self, stretch: Stretch, from: Position) -> Outcome {
     var start = stretch.span.end, end = earliest
     for done, edit part in @parts {
       invariant done > 0 or (start == stretch.span.end and end == earliest)
-      invariant done == 0 or earliest <= start < end <= stretch.span.end
+      invariant done == 0 or earliest <= start < end <= until
       invariant done == 0 or together_found(@parts[..done], start, end)
       invariant if all_keep_to(old @parts, stretch) { all_keep_to(@parts, stretch) }
       invariant every index: Index {
-        if is_true_of(index, stretch) and are_ready(old @parts, index, ask(stretch, from)) {
-          are_ready(@parts, index, ask(stretch, earliest))
+        if is_true_of(index, stretch) and are_ready(old @parts, index, ask(stretch, from, until)) {
+          are_ready(@parts, index, ask(stretch, earliest, until))
             and none_ends_before(index.text, @goal, earliest, end)
             and (done == 0
               or (index.text.is_searchable(start) and index.text.is_searchable(end - 1)))
@@ -605,7 +612,7 @@ fn Parts.find_near(edit self, stretch: Stretch, from: Position) -> Outcome {
         }
       }
 
-      outcome = part.find(stretch, earliest)
+      outcome = part.find(stretch, earliest, until)
       proof first_match.a_part_bounds_the_end(@goal, done, earliest, outcome.least_end())
       :found(span) = outcome else return outcome
       (start, end) = (min(start, span.start), max(end, span.end))
@@ -624,18 +631,19 @@ fn Parts.find_near(edit self, stretch: Stretch, from: Position) -> Outcome {
 }
 
 // This is like `find_near`, except that each part is sought from the end of the one before.
-fn Parts.find_in_order(edit self, stretch: Stretch, from: Position) -> Outcome {
-  proved require stretch.span.start <= from <= stretch.span.end
+fn Parts.find_in_order(edit self, stretch: Stretch, from: Position, until: Position) -> Outcome {
+  proved require stretch.can_search(from, until)
   proved require @goal.query is :in_order(_) | :phrase(_)
   decreases (weight(@goal.query), 0)
-  claim if succeeds { result.is_within(stretch, from) }
+  claim if succeeds { result.is_within(from, until) }
   claim if succeeds and result is :found(span) { together_found(@parts, span.start, span.end) }
   claim if succeeds and all_keep_to(old @parts, stretch) { all_keep_to(@parts, stretch) }
   claim every index: Index {
-    if is_true_of(index, stretch) and are_ready_in_order(old @parts, index, ask(stretch, from)) {
+    if is_true_of(index, stretch)
+        and are_ready_in_order(old @parts, index, ask(stretch, from, until)) {
       succeeds
-        and result.answers(index.text, @goal, ask(stretch, from))
-        and are_ready_in_order(@parts, index, result.resumption(ask(stretch, from)))
+        and result.answers(index.text, @goal, ask(stretch, from, until))
+        and are_ready_in_order(@parts, index, result.resumption(ask(stretch, from, until)))
     }
   }
 
@@ -646,8 +654,9 @@ fn Parts.find_in_order(edit self, stretch: Stretch, from: Position) -> Outcome {
     invariant from <= earliest <= stretch.span.end
     invariant if all_keep_to(old @parts, stretch) { all_keep_to(@parts, stretch) }
     invariant every index: Index {
-      if is_true_of(index, stretch) and are_ready_in_order(old @parts, index, ask(stretch, from)) {
-        are_ready_in_order(@parts, index, ask(stretch, earliest))
+      if is_true_of(index, stretch)
+          and are_ready_in_order(old @parts, index, ask(stretch, from, until)) {
+        are_ready_in_order(@parts, index, ask(stretch, earliest, until))
           and none_starts_in(index.text, @goal, from, earliest)
       }
     }
@@ -655,14 +664,14 @@ fn Parts.find_in_order(edit self, stretch: Stretch, from: Position) -> Outcome {
     var start = stretch.span.end, end = earliest
     for done, edit part in @parts {
       invariant done > 0 or (start == stretch.span.end and end == earliest)
-      invariant done == 0 or earliest <= start < end <= stretch.span.end
+      invariant done == 0 or earliest <= start < end <= until
       invariant done == 0 or together_found(@parts[..done], start, end)
       invariant done == 0 or @parts[done - 1].last.least_end() == end
       invariant if all_keep_to(old @parts, stretch) { all_keep_to(@parts, stretch) }
       invariant every index: Index {
         if is_true_of(index, stretch)
-            and are_ready_in_order(old @parts, index, ask(stretch, from)) {
-          are_ready_in_order(@parts, index, ask(stretch, earliest))
+            and are_ready_in_order(old @parts, index, ask(stretch, from, until)) {
+          are_ready_in_order(@parts, index, ask(stretch, earliest, until))
             and no_parts_end_before(index.text, @goal, done, earliest, end)
             and (done == 0 or has_parts(index.text, @goal, done, start, end))
             and (done == 0
@@ -670,7 +679,7 @@ fn Parts.find_in_order(edit self, stretch: Stretch, from: Position) -> Outcome {
         }
       }
 
-      outcome = part.find(stretch, end)
+      outcome = part.find(stretch, end, until)
       proof {
         first_match.next_part_bounds_the_end(@goal, done, earliest, end, outcome.least_end())
         first_match.first_parts_bound_the_end(@goal, done + 1, earliest, outcome.least_end())
@@ -699,20 +708,20 @@ fn Parts.find_in_order(edit self, stretch: Stretch, from: Position) -> Outcome {
   }
 }
 
-fn Filter.find(edit self, stretch: Stretch, from: Position) -> Outcome {
-  proved require stretch.span.start <= from <= stretch.span.end
+fn Filter.find(edit self, stretch: Stretch, from: Position, until: Position) -> Outcome {
+  proved require stretch.can_search(from, until)
   decreases (weight(@goal.query), 0)
-  claim if succeeds { result.is_within(stretch, from) }
+  claim if succeeds { result.is_within(from, until) }
   claim if succeeds and result is :found(span) { one_found(@wanted.choices, span) }
   claim if succeeds and all_keep_to(old @wanted.choices, stretch) {
     all_keep_to(@wanted.choices, stretch)
   }
 
   claim every index: Index {
-    if is_true_of(index, stretch) and (old self).is_ready(index, ask(stretch, from)) {
+    if is_true_of(index, stretch) and (old self).is_ready(index, ask(stretch, from, until)) {
       succeeds
-        and result.answers(index.text, @goal, ask(stretch, from))
-        and @is_ready(index, result.resumption(ask(stretch, from)))
+        and result.answers(index.text, @goal, ask(stretch, from, until))
+        and @is_ready(index, result.resumption(ask(stretch, from, until)))
     }
   }
 
@@ -722,22 +731,22 @@ fn Filter.find(edit self, stretch: Stretch, from: Position) -> Outcome {
     invariant from <= earliest <= stretch.span.end
     invariant if all_keep_to(old @wanted.choices, stretch) { all_keep_to(@wanted.choices, stretch) }
     invariant every index: Index {
-      if is_true_of(index, stretch) and (old self).is_ready(index, ask(stretch, from)) {
-        @is_ready(index, ask(stretch, earliest))
+      if is_true_of(index, stretch) and (old self).is_ready(index, ask(stretch, from, until)) {
+        @is_ready(index, ask(stretch, earliest, until))
           and none_starts_in(index.text, @goal, from, earliest)
       }
     }
 
-    outcome = @wanted.find(stretch, earliest)
+    outcome = @wanted.find(stretch, earliest, until)
     proof first_match.wanted_bounds_the_end(@goal, earliest, outcome.least_end())
     :found(span) = outcome else return outcome
-    window = @window(stretch, span)
+    (window, horizon) = (@window(stretch, span), @horizon(stretch, until))
     proof {
       first_match.windows_move_forward(@goal, stretch, span, window)
       first_match.a_clear_window_will_do(@goal, stretch, span, window)
     }
 
-    unwanted = @find_obstacle(stretch, window) else return outcome
+    unwanted = @find_obstacle(stretch, window, horizon) else return outcome
 
     // Later windows end no sooner, so this excludes each match whose window reaches back to it.
     next = @out_of_reach(stretch, unwanted.start)
@@ -748,14 +757,14 @@ fn Filter.find(edit self, stretch: Stretch, from: Position) -> Outcome {
 
 // Returns an unwanted match in the window, or for the assured standard, an uncertain word that
 // could make way for one.
-fn Filter.find_obstacle(edit self, stretch: Stretch, window: Span) -> Span? {
-  proved require stretch.span.holds(window)
+fn Filter.find_obstacle(edit self, stretch: Stretch, window: Span, until: Position) -> Span? {
+  proved require stretch.can_search(window.start, until) and window.end <= until
   decreases (weight(@goal.unwanted().query), 2)
-  claim identical(@wanted, old @wanted) and @looked == ask(stretch, window.start)
+  claim identical(@wanted, old @wanted) and @looked == ask(stretch, window.start, until)
   claim if succeeds and result is some(span) { window.holds(span) }
   claim every index: Index {
     if is_true_of(index, stretch)
-        and are_ready(old @unwanted.choices, index, ask(stretch, window.start))
+        and are_ready(old @unwanted.choices, index, ask(stretch, window.start, until))
         and (old self).looks_out_from(index, stretch.span.start) {
       succeeds
         and are_ready(@unwanted.choices, index, @looked)
@@ -767,14 +776,14 @@ fn Filter.find_obstacle(edit self, stretch: Stretch, window: Span) -> Span? {
     }
   }
 
-  @looked = proof_only(ask(stretch, window.start))
+  @looked = proof_only(ask(stretch, window.start, until))
   if edit @lookout is some(lookout)
       and stretch.uncertain_word_in(window) is some(at)
       and lookout.sees_a_word(stretch) {
     return Span { start: at, end: at + 1 }
   }
 
-  :found(unwanted) = @unwanted.find(stretch, window.start) else return none
+  :found(unwanted) = @unwanted.find(stretch, window.start, until) else return none
   if unwanted.end <= window.end { unwanted } else { none }
 }
 
@@ -789,6 +798,17 @@ fn Filter.window(self, stretch: Stretch, span: Span) -> Span {
     start: stretch.gaps.reach_back(span.start, @margin, bounds.start),
     end: stretch.gaps.reach_ahead(span.end, @margin, bounds.end),
   }
+}
+
+// Returns how far the window of a match that ends by `until` can reach.
+fn Filter.horizon(self, stretch: Stretch, until: Position) -> Position {
+  proved require stretch.span.start <= until <= stretch.span.end
+  claim until <= result <= stretch.span.end
+  claim every at in stretch.span.start..=stretch.span.end {
+    (at <= result) == (stretch.gaps.count(until, at) <= @margin)
+  }
+
+  stretch.gaps.reach_ahead(until, @margin, stretch.span.end)
 }
 
 // Returns the first start whose window doesn't reach back to `position`.

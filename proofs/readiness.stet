@@ -2,27 +2,30 @@
 
 part of matcher
 
-// A question that's put to a Matcher: the stretch's ends, and the position to search from.
-pub spec data Ask { start: Int, end: Int, from: Int } where start <= from <= end
+// A question that's put to a Matcher: the stretch's ends, and the positions to search between.
+pub spec data Ask { start: Int, end: Int, from: Int, until: Int }
+  where start <= from <= end and until <= end
 
-pub spec fn ask(stretch: Stretch, from: Int) -> Ask {
-  Ask { start: stretch.span.start, end: stretch.span.end, from: stretch.span.start }.moved_to(from)
+pub spec fn ask(stretch: Stretch, from: Int, until: Int) -> Ask {
+  Span { start, end } = stretch.span
+  Ask { start, end, from: start, until: min(until, end) }.moved_to(from)
 }
 
 // Returns a question that precedes all those about stretches from this position on.
 pub spec fn ask_before(position: Int) -> Ask {
-  Ask { start: position, end: position, from: position }
+  Ask { start: position, end: position, from: position, until: position }
 }
 
 spec fn no_question() -> Ask { ask_before(0) }
 
 spec fn Ask.moved_to(self, position: Int) -> Ask {
-  Ask { start: @start, end: @end, from: max(@from, min(position, @end)) }
+  Ask { start: @start, end: @end, from: max(@from, min(position, @end)), until: @until }
 }
 
 // Returns whether the later question is no further back in this stretch, or is in a later one.
 pub spec fn Ask.precedes(self, later: Ask) -> Bool {
-  (@start == later.start and @end == later.end and @from <= later.from) or @end <= later.start
+  (@start == later.start and @end == later.end and @until == later.until and @from <= later.from)
+    or @end <= later.start
 }
 
 // Returns whether the matcher will give the right answer to this question, or to a later one.
@@ -78,14 +81,24 @@ spec fn are_ready_in_order(parts: [Matcher], index: Index, question: Ask) -> Boo
 }
 
 // The unwanted parts are asked from where a margin begins, which may be before the question's
-// start.
+// start, until a margin past its end.
 spec fn Filter.is_ready(self, index: Index, question: Ask) -> Bool {
   are_ready(@wanted.choices, index, question)
     and are_ready(@unwanted.choices, index, @looked)
     and @looks_out_from(index, question.start)
-    and @looked.precedes(question)
     and (@looked.end <= question.start
-      or none_sees_before(index.text, @goal, question.from, question.end, @looked.from))
+      or (@looked.start == question.start
+        and @looked.end == question.end
+        and @looked.from <= question.from
+        and is_horizon(index.text, @margin, question.until, question.end, @looked.until)
+        and none_sees_before(index.text, @goal, question.from, question.end, @looked.from)))
+}
+
+// Returns whether `at` is as far as a margin reaches after `until`, in a stretch with this end.
+spec fn is_horizon(text: Contents, margin: Int, until: Int, end: Int, at: Int) -> Bool {
+  until <= at <= end
+    and text.count(until, at) <= margin
+    and (at == end or text.count(until, at + 1) > margin)
 }
 
 spec fn Filter.looks_out_from(self, index: Index, position: Int) -> Bool {
