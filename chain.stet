@@ -5,6 +5,7 @@ import ./draft { lists_all }
 import ./finder { Passage }
 import ./layout { Span, Stretch }
 import ./query { Query }
+import ./range { whole_manual }
 import ./widening { Widening }
 
 // Passages whose widened spans are linked by shared words, and the span that those add up to.
@@ -69,7 +70,7 @@ pub proof fn finish_by(
   require count == 0 or chains[count - 1].span.end <= floor
   claim every text: Contents {
     if are_widened(chains, text, rule)
-        and lists_all(passages_in(chains), text, query, from, until)
+        and lists_all(passages_in(chains), text, query, whole_manual, from, until)
         and rule.has_floor(text, until, floor) {
       are_finished(chains[..count], text, rule, query)
     }

@@ -9,18 +9,25 @@ import ./layout { Position, Span, Stretch, end_of_manual }
 import ./matcher { ask, ask_before, is_true_of }
 import ./meaning { is_tightest }
 import ./query { Query }
+import ./range { Range }
 import ./viewer { Manual, Viewer, allowed, every_read_worked, gave_task }
 
 pub type Draft {
+  pub readonly range: Range,
   // No passage that starts before this position belongs on the page.
   pub readonly first: Position,
   pub readonly page_size: Int,
   pub readonly passages: List<Passage> = [],
 }
+  claim @range.is_well_formed() and @range.start <= @first
   claim @passages.size <= @page_size
   claim are_in_order(@passages)
-  claim every passage in @passages { @first <= passage.start and passage.is_tidy() }
-  claim every method { @first == old @first and @page_size == old @page_size }
+  claim every passage in @passages {
+    @first <= passage.start and passage.end <= @range.end and passage.is_tidy()
+  }
+  claim every method {
+    @range == old @range and @first == old @first and @page_size == old @page_size
+  }
   claim every method {
     if succeeds { every_read_worked() }
   }
@@ -50,24 +57,32 @@ pub spec fn is_safe_to_show(
     }
 }
 
-// Returns whether the passages are all right, and include each tightest match that starts in a
-// range.
+// Returns whether the passages are all right and in the range, and include each of its tightest
+// matches that starts from `from` up to `until`.
 pub spec fn lists_all(
   passages: [Passage],
   text: Contents,
   query: Query,
+  range: Range,
   from: Int,
   until: Int,
 ) -> Bool {
-  (every passage in passages { passage.is_right(text, query) }) and every span: Span {
-    if from <= span.start < until and is_tightest(text, query, span) {
-      any passage in passages { passage.start == span.start and passage.end == span.end }
+  (every passage in passages {
+    passage.is_right(text, query) and range.holds(passage.start, passage.end)
+  })
+    and every span: Span {
+      if from <= span.start < until
+          and range.holds(span.start, span.end)
+          and is_tightest(text, query, span) {
+        any passage in passages { passage.start == span.start and passage.end == span.end }
+      }
     }
-  }
 }
 
-pub spec fn has_passage_at(text: Contents, query: Query, start: Int) -> Bool {
-  any span: Span { span.start == start and is_tightest(text, query, span) }
+pub spec fn has_passage_at(text: Contents, query: Query, range: Range, start: Int) -> Bool {
+  any span: Span {
+    span.start == start and range.holds(span.start, span.end) and is_tightest(text, query, span)
+  }
 }
 
 spec fn Draft.is_full_before(self, position: Int) -> Bool {
@@ -75,18 +90,19 @@ spec fn Draft.is_full_before(self, position: Int) -> Bool {
 }
 
 spec fn Draft.is_right_until(self, text: Contents, goal: Goal, position: Int) -> Bool {
-  lists_all(@passages, text, goal.query, @first, position)
+  lists_all(@passages, text, goal.query, @range, @first, position)
 }
 
 // Returns whether the page has each passage before the one that starts at `next`.
 spec fn Draft.stops_at(self, text: Contents, goal: Goal, next: Int) -> Bool {
-  @is_right_until(text, goal, next) and has_passage_at(text, goal.query, next)
+  @is_right_until(text, goal, next) and has_passage_at(text, goal.query, @range, next)
 }
 
-pub fn Draft.new(first: Position, page_size: Int) -> Draft {
-  require page_size >= 1
+// Begins a page at `from`, or at the range's start if that's later.
+pub fn Draft.new(range: Range, from: Position, page_size: Int) -> Draft {
+  require page_size >= 1 and 0 <= range.start <= range.end
 
-  Draft { first, page_size }
+  Draft { range, first: max(from, range.start), page_size }
 }
 
 // Collects the page. Like `add_stretch`, it returns the start of the first passage that doesn't
@@ -113,7 +129,7 @@ pub fn Draft.fill(edit self, manual: Manual, edit finder: Finder) -> Position? {
   }
 
   var position = @first, last_task_end: Position = 0
-  while position < end_of_manual {
+  while position < @range.end {
     invariant start_before(@passages, last_task_end) and every_read_worked()
     invariant finder.goal() == goal
       and finder.is_done_by(last_task_end)
@@ -132,7 +148,7 @@ pub fn Draft.fill(edit self, manual: Manual, edit finder: Finder) -> Position? {
       }
     }
 
-    task = layout.read_next(manual, position, last_task_end) else break
+    task = layout.read_next(manual, position, last_task_end, @range.end) else break
     if task.stretch is some(stretch) and @add_stretch(stretch, edit finder) is some(next) {
       return next
     }
@@ -142,6 +158,7 @@ pub fn Draft.fill(edit self, manual: Manual, edit finder: Finder) -> Position? {
       is_safe_to_show(passage, Viewer.next_task.calls, Viewer.section_at.calls)
     }
 
+    if task.resume_at >= @range.end { break }
     last_task_end = task.task_end
     position = max(task.resume_at, finder.skip(task.task_end))
   }
@@ -153,7 +170,7 @@ fn Draft.add_stretch(edit self, stretch: Stretch, edit finder: Finder) -> Positi
   spec goal = (old finder).goal()
 
   proved require start_before(@passages, stretch.span.start) and @first < stretch.span.end
-  proved require finder.is_done_by(stretch.span.start)
+  proved require finder.is_done_by(stretch.span.start) and stretch.span.start < @range.end
   claim finder.goal() == goal
   claim if succeeds and result is none { finder.is_done_by(stretch.span.end) }
   claim every passage in @passages { (old @passages).has(passage) or passage.is_from(stretch) }
@@ -171,7 +188,8 @@ fn Draft.add_stretch(edit self, stretch: Stretch, edit finder: Finder) -> Positi
   }
 
   var from: Position = max(stretch.span.start, @first)
-  while finder.next_passage(stretch, from, stretch.span.end) is some(passage) {
+  until: Position = min(stretch.span.end, @range.end)
+  while finder.next_passage(stretch, from, until) is some(passage) {
     invariant start_before(@passages, from) and @first <= from and finder.goal() == goal
     invariant finder.keeps_to(stretch)
     invariant every index: Index {
@@ -179,7 +197,7 @@ fn Draft.add_stretch(edit self, stretch: Stretch, edit finder: Finder) -> Positi
           and (old finder).is_ready(index, ask_before(stretch.span.start))
           and (old self).is_right_until(index.text, goal, stretch.span.start) {
         @is_right_until(index.text, goal, from)
-          and finder.is_ready(index, ask(stretch, from, stretch.span.end))
+          and finder.is_ready(index, ask(stretch, from, until))
       }
     }
 
@@ -189,6 +207,6 @@ fn Draft.add_stretch(edit self, stretch: Stretch, edit finder: Finder) -> Positi
     @passages.push(passage)
   }
 
-  proof first_match.none_is_left(goal, stretch, from)
+  proof first_match.none_is_left(goal, stretch, from, @range.end)
   none
 }

@@ -12,6 +12,7 @@ import ./goal { Goal }
 import ./layout { Position, Stretch, end_of_manual }
 import ./matcher { ask, ask_before, is_true_of }
 import ./query { Query }
+import ./range { whole_manual }
 import ./sentences { Marks }
 import ./viewer { Manual, Viewer, every_read_worked }
 import ./widening { Widening, a_task_is_a_floor }
@@ -65,13 +66,13 @@ spec fn ExcerptDraft.is_right_until(
   rule: Widening,
   position: Int,
 ) -> Bool {
-  lists_all(passages_of(@excerpts), text, goal.query, @first, position)
+  lists_all(passages_of(@excerpts), text, goal.query, whole_manual, @first, position)
     and are_right(@excerpts, text, goal.query, rule)
 }
 
 // Returns whether the page has each passage before the one that starts at `next`.
 spec fn ExcerptDraft.stops_at(self, text: Contents, goal: Goal, rule: Widening, next: Int) -> Bool {
-  @is_right_until(text, goal, rule, next) and has_passage_at(text, goal.query, next)
+  @is_right_until(text, goal, rule, next) and has_passage_at(text, goal.query, whole_manual, next)
 }
 
 pub fn ExcerptDraft.new(first: Position, page_size: Int, reach: Int) -> ExcerptDraft {
@@ -196,8 +197,22 @@ fn ExcerptDraft.add_stretch(
   prove every passage in passages_in(all[min(room, all.size)..]) { until <= passage.start }
   chains.truncate(room)
   prove every text: Contents {
-    if lists_all(passages_in(all), text, goal.query, max(stretch.span.start, @first), until) {
-      lists_all(passages_in(chains), text, goal.query, max(stretch.span.start, @first), until)
+    if lists_all(
+      passages_in(all),
+      text,
+      goal.query,
+      whole_manual,
+      max(stretch.span.start, @first),
+      until,
+    ) {
+      lists_all(
+        passages_in(chains),
+        text,
+        goal.query,
+        whole_manual,
+        max(stretch.span.start, @first),
+        until,
+      )
     }
   }
 
@@ -247,6 +262,7 @@ fn ExcerptDraft.find_chains(
           passages_in(result),
           index.text,
           goal.query,
+          whole_manual,
           start,
           if room < result.size { result[room].passages[0].start } else { stretch.span.end },
         )
@@ -264,7 +280,7 @@ fn ExcerptDraft.find_chains(
       if is_true_of(index, stretch)
           and (old finder).is_ready(index, ask_before(stretch.span.start))
           and (old marks).are_ready(index, stretch, old cursor, @reach, start) {
-        lists_all(passages_in(chains), index.text, goal.query, start, from)
+        lists_all(passages_in(chains), index.text, goal.query, whole_manual, start, from)
           and finder.is_ready(index, ask(stretch, from, stretch.span.end))
           and marks.are_ready(index, stretch, cursor, @reach, from)
           and are_widened(chains, index.text, rule)
@@ -287,7 +303,7 @@ fn ExcerptDraft.find_chains(
     }
   }
 
-  proof first_match.none_is_left(goal, stretch, from)
+  proof first_match.none_is_left(goal, stretch, from, end_of_manual)
   proof a_task_is_a_floor(rule, stretch)
   proof finish_by(
     chains,

@@ -24,12 +24,15 @@ pub spec fn none_starts_in(text: Contents, goal: Goal, from: Int, until: Int) ->
   }
 }
 
-// If no more matches end in a stretch, no more start in it.
-pub proof fn none_is_left(goal: Goal, stretch: Stretch, from: Int) {
+// If no more matches end in a stretch by `until`, any more that start in it end after that.
+pub proof fn none_is_left(goal: Goal, stretch: Stretch, from: Int, until: Int) {
   require stretch.span.start <= from
   claim every text: Contents {
-    if stretch.is_in(text) and none_ends_before(text, goal, from, stretch.span.end + 1) {
-      none_starts_in(text, goal, from, stretch.span.end)
+    if stretch.is_in(text)
+        and none_ends_before(text, goal, from, min(stretch.span.end, until) + 1) {
+      every span: Span {
+        if meets(text, goal, span) and from <= span.start < stretch.span.end { until < span.end }
+      }
     }
   }
 }

@@ -122,12 +122,19 @@ pub spec fn Layout.follows(self, start: Int) -> Bool {
     }
 }
 
-// Reads the first task that ends after `position`, which mustn't start before `earliest_start`.
-pub fn read_next(manual: Manual, position: Position, earliest_start: Position) -> Layout? {
+// Reads the first task that ends after `position`, which mustn't start before `earliest_start`. If
+// it doesn't start before `until`, it returns none, and reads no sections.
+pub fn read_next(
+  manual: Manual,
+  position: Position,
+  earliest_start: Position,
+  until: Int = end_of_manual,
+) -> Layout? {
   claim if succeeds { every_read_worked() }
   claim if succeeds and result is some(layout) and layout.stretch is some(stretch) {
     gave_task(Viewer.next_task.calls, stretch.task, stretch.span.start, stretch.span.end)
       and stretch.agrees_with(Viewer.section_at.calls)
+      and stretch.span.start < until
   }
 
   claim if succeeds and result is some(layout) {
@@ -141,7 +148,7 @@ pub fn read_next(manual: Manual, position: Position, earliest_start: Position) -
       succeeds and match result {
         some(layout) =>
           layout.covers(index.text, position) and index.text.is_task_edge(layout.task_end)
-        none => every at in position..end_of_manual { not index.text.is_searchable(at) }
+        none => every at in position..until { not index.text.is_searchable(at) }
       }
     }
   }
@@ -153,13 +160,16 @@ pub fn read_next(manual: Manual, position: Position, earliest_start: Position) -
   }
 
   if not earliest_start <= task.start <= task.end or task.end <= position { fail Problem.bad_task }
+  if task.start >= until { return none }
   read_sections(manual, task)
 }
 
 fn read_sections(manual: Manual, task: Task) -> Layout {
   require 0 <= task.start <= task.end
   claim if succeeds and result.stretch is some(stretch) {
-    stretch.task == task.id and stretch.agrees_with(Viewer.section_at.calls)
+    stretch.task == task.id
+      and stretch.span.start == task.start
+      and stretch.agrees_with(Viewer.section_at.calls)
   }
 
   claim if succeeds { result.follows(task.start) and result.task_end == task.end }

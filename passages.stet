@@ -11,6 +11,7 @@ import ./finder { Finder, Passage }
 import ./layout { Position, end_of_manual }
 import ./problem { Problem }
 import ./query { Query, is_well_formed }
+import ./range { Range, whole_manual }
 import ./token { Fingerprint, Token }
 import ./viewer { Manual, Viewer, every_read_worked }
 import ./widening { Widening }
@@ -37,18 +38,18 @@ pub spec fn Page.follows(self, token: Token?) -> Bool {
     and every passage in @passages { start <= passage.start < @end() }
 }
 
-// Returns whether the page has just the tightest matches from the token's position up to the next
-// page, which isn't empty.
-pub spec fn Page.is_right(self, text: Contents, query: Query, token: Token?) -> Bool {
+// Returns whether the page has just the range's tightest matches from the token's position up to
+// the next page, which isn't empty.
+pub spec fn Page.is_right(self, text: Contents, query: Query, range: Range, token: Token?) -> Bool {
   @follows(token)
-    and lists_all(@passages, text, query, token?.position else 0, @end())
-    and (@next is none or has_passage_at(text, query, @end()))
+    and lists_all(@passages, text, query, range, token?.position else 0, @end())
+    and (@next is none or has_passage_at(text, query, range, @end()))
 }
 
-// Returns whether the token, if there is one, is for this query and the viewer's revision.
-spec fn is_current(token: Token?, query: Query) -> Bool {
+// Returns whether the token, if there is one, is for this search and the viewer's revision.
+spec fn is_current(token: Token?, query: Query, range: Range?) -> Bool {
   every Viewer.revision(_) returned revision {
-    if token is some(given) { Fingerprint(revision, query).accepts(given) }
+    if token is some(given) { Fingerprint(revision, query).in_range(range).accepts(given) }
   }
 }
 
@@ -81,7 +82,7 @@ export fn search(manual: Manual, query: Query, page_size: Int, token: Token?) ->
 
   // If the viewer answers truly, the passages are exactly the query's tightest matches.
   claim every index: Index {
-    if succeeds and viewer_shows(index) { result.is_right(index.text, query, token) }
+    if succeeds and viewer_shows(index) { result.is_right(index.text, query, whole_manual, token) }
   }
 
   // A good request is only refused if its query is too deep.
@@ -89,7 +90,7 @@ export fn search(manual: Manual, query: Query, page_size: Int, token: Token?) ->
     if viewer_shows(index)
         and is_well_formed(query)
         and page_size >= 1
-        and is_current(token, query) {
+        and is_current(token, query, none) {
       succeeds or fails Problem.query_too_deep
     }
   }
@@ -99,18 +100,94 @@ export fn search(manual: Manual, query: Query, page_size: Int, token: Token?) ->
 
   // Only this search's tokens are taken, and the one that it gives is such a token.
   claim if succeeds {
-    Viewer.revision returned _ and is_current(token, query) and is_current(result.next, query)
+    Viewer.revision returned _
+      and is_current(token, query, none)
+      and is_current(result.next, query, none)
   }
 
   // A read that fails is never passed over.
   claim if succeeds { every_read_worked() }
 
+  fetch_page(manual, query, none, page_size, token)
+}
+
+// This is like `search`, but gives just those of its passages that lie wholly inside the range.
+// Text outside the range can still exclude or flag them. A token is only good for the same range.
+//
+// YOU MUST LEAVE OUT each passage's `left_out` ranges when you show it.
+export fn search_in_range(
+  manual: Manual,
+  query: Query,
+  range: Range,
+  page_size: Int,
+  token: Token?,
+) -> Page fails Problem {
+  // No passage has a word outside the range.
+  claim if succeeds {
+    every passage in result.passages { range.start <= passage.start and passage.end <= range.end }
+  }
+
+  // The rest are the claims of `search`, for this range.
+  claim if succeeds {
+    every passage in result.passages {
+      is_safe_to_show(passage, Viewer.next_task.calls, Viewer.section_at.calls)
+    }
+  }
+
+  claim if succeeds {
+    every passage in result.passages { passage.is_tidy() }
+  }
+
+  claim if succeeds { result.follows(token) }
+
+  claim if succeeds {
+    result.passages.size <= page_size and (result.next is none or result.passages.size == page_size)
+  }
+
+  claim every index: Index {
+    if succeeds and viewer_shows(index) { result.is_right(index.text, query, range, token) }
+  }
+
+  claim every index: Index {
+    if viewer_shows(index)
+        and is_well_formed(query)
+        and page_size >= 1
+        and range.is_well_formed()
+        and is_current(token, query, range) {
+      succeeds or fails Problem.query_too_deep
+    }
+  }
+
+  claim if succeeds {
+    is_well_formed(query) and page_size >= 1 and range.is_well_formed()
+  }
+
+  claim if succeeds {
+    Viewer.revision returned _
+      and is_current(token, query, range)
+      and is_current(result.next, query, range)
+  }
+
+  claim if succeeds { every_read_worked() }
+
+  fetch_page(manual, query, range, page_size, token)
+}
+
+fn fetch_page(
+  manual: Manual,
+  query: Query,
+  given_range: Range?,
+  page_size: Int,
+  token: Token?,
+) -> Page {
+  range = given_range else whole_manual
+  if not 0 <= range.start <= range.end { fail Problem.bad_range }
   if page_size < 1 { fail Problem.bad_page_size }
   var finder = Finder(manual, query)
-  fingerprint = Fingerprint(Viewer.revision(manual), query)
-  first: Position = if token is some(given) { fingerprint.position_of(given) } else { 0 }
+  fingerprint = Fingerprint(Viewer.revision(manual), query).in_range(given_range)
+  from: Position = if token is some(given) { fingerprint.position_of(given) } else { 0 }
 
-  var page = Draft(first, page_size)
+  var page = Draft(range, from, page_size)
   next = page.fill(manual, edit finder)
   Page { passages: page.passages, next: next.map(start => fingerprint.token_at(start)) }
 }
@@ -146,8 +223,8 @@ pub spec fn ExcerptPage.is_right(
   token: Token?,
 ) -> Bool {
   @follows(token)
-    and lists_all(passages_of(@excerpts), text, query, token?.position else 0, @end())
-    and (@next is none or has_passage_at(text, query, @end()))
+    and lists_all(passages_of(@excerpts), text, query, whole_manual, token?.position else 0, @end())
+    and (@next is none or has_passage_at(text, query, whole_manual, @end()))
     and are_right(@excerpts, text, query, rule)
 }
 

@@ -576,3 +576,87 @@ test "a page of excerpts stops once no later passage can join it" {
   expect excerpt_page(word("nut"), reach, 2).excerpts.size == 2
   expect Viewer.advance.calls.size <= 8
 }
+
+// ---- Ranges ----
+
+const three_tasks = "nut a. nut b. | nut c. | nut d."
+
+fn range(start: Int, end: Int) -> Range { Range { start, end } }
+
+fn page_in(
+  query: Query,
+  part: Range,
+  page_size: Int = Int.max_value(),
+  token: Token? = none,
+) -> Page {
+  search_in_range(manual(), query, part, page_size, token)
+}
+
+fn spans_of(page: Page) -> List<(Int, Int)> {
+  page.passages.map(passage => (passage.start, passage.end))
+}
+
+test "a range gives its own passages, and a token only if more follow inside it" {
+  Viewer.words = parse_manual(three_tasks)
+  whole = page_in(word("nut"), range(2, 6))
+  expect spans_of(whole) == [(2, 3), (4, 5)] and whole.next is none
+
+  first = page_in(word("nut"), range(2, 6), 1)
+  second = page_in(word("nut"), range(2, 6), 1, first.next)
+  expect first.passages == whole.passages[..1] and first.next is not none
+  expect second.passages == whole.passages[1..] and second.next is none
+}
+
+test "a passage has to be wholly inside the range" {
+  Viewer.words = parse_manual("nut a limit b nut c limit")
+  query = near(3, [word("nut"), word("limit")])
+  whole = page_in(query, range(0, Int.max_value()))
+  expect spans_of(whole) == [(0, 3), (2, 5), (4, 7)] and whole.passages == search_all(query)
+
+  part = page_in(query, each(range(1, 6), range(2, 5)), 1)
+  expect spans_of(part) == [(2, 5)] and part.next is none
+  expect page_in(query, range(3, 6)) == Page { passages: [], next: none }
+}
+
+test "text outside the range still excludes a passage, or flags it" {
+  query = without(word("nut"), word("nose"), 1)
+  Viewer.words = parse_manual(each("nose nut x", "x nut nose"))
+  expect page_in(query, range(1, 2)).passages == []
+  Viewer.words = parse_manual(each("( nose ) nut x", "x nut ( x ) x x nose"))
+  expect page_in(query, range(1, 2)).passages.map(passage => passage.is_uncertain) == [true]
+}
+
+test "a range that's empty or past the manual's end has no passages" {
+  Viewer.words = parse_manual(three_tasks)
+  part = each(range(4, 4), range(50, 60), range(Int.max_value(), Int.max_value()))
+  expect page_in(word("nut"), part) == Page { passages: [], next: none }
+}
+
+test "a bad range is refused before the viewer is asked anything" {
+  part = each(range(-1, 4), range(5, 4), range(-1, -1), range(0, Int.min_value()))
+  expect page_in(word("nut"), part) fails Problem.bad_range
+  expect Viewer.revision never called
+}
+
+test "a token is refused with another range, or with none" {
+  Viewer.words = parse_manual(three_tasks)
+  nut = word("nut")
+  token = page_in(nut, range(2, 6), 1).next else panic("there are two passages")
+  expect page_in(
+    nut,
+    each(range(2, 8), range(0, 6), range(4, 4)),
+    1,
+    token,
+  ) fails Problem.stale_token
+  expect search(manual(), nut, 1, token) fails Problem.stale_token
+  expect search_excerpts(manual(), nut, 2, 6, 1, token) fails Problem.stale_token
+
+  unranged = search(manual(), nut, 1, none).next
+  expect page_in(nut, each(range(2, 6), whole_manual), 1, unranged) fails Problem.stale_token
+}
+
+test "the sections of a task that starts after the range aren't read" {
+  Viewer.words = parse_manual("nut ~ x x | nut")
+  expect page_in(word("nut"), range(1, each(2, 3))).passages == []
+  expect Viewer.section_at never called
+}

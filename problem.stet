@@ -12,6 +12,7 @@ pub type Problem =
   | bad_page_size
   | stale_token
   | bad_reach
+  | bad_range
 
 // Describes a problem in English. The text is a constant, so it needn't be freed.
 export table Problem.message(self) -> Str {
@@ -26,4 +27,5 @@ export table Problem.message(self) -> Str {
   :bad_page_size  => "the page size is less than 1"
   :stale_token    => "the token isn't from this query on this revision of the manual"
   :bad_reach      => "the reach is negative"
+  :bad_range      => "the range has a negative start, or ends before it starts"
 }

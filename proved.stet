@@ -10,13 +10,14 @@ import ./layout { Span, end_of_manual }
 import ./meaning { has_a_tightest, matches }
 import ./passages { ExcerptPage, Page }
 import ./query { Query, is_well_formed }
+import ./range { whole_manual }
 import ./settling { can_become, is_foreseen }
 import ./token { Token }
 import ./widening { Widening }
 
 // Pages of any sizes add up to the passages that one page would have. Highlights aren't compared.
 pub proof fn pages_add_up(text: Contents, query: Query, pages: [Page], whole: Page) {
-  require whole.is_right(text, query, none) and whole.next is none
+  require whole.is_right(text, query, whole_manual, none) and whole.next is none
   require are_fetched_in_turn(pages, text, query) and pages[pages.size - 1].next is none
   claim are_alike(pages.flat_map(page => page.passages), whole.passages)
 
@@ -26,7 +27,7 @@ pub proof fn pages_add_up(text: Contents, query: Query, pages: [Page], whole: Pa
 
 // Every match contains a passage of the whole list.
 pub proof fn no_match_is_missed(text: Contents, query: Query, whole: Page, span: Span) {
-  require whole.is_right(text, query, none) and whole.next is none
+  require whole.is_right(text, query, whole_manual, none) and whole.next is none
   require matches(text, query, :possible, span)
   claim any passage in whole.passages { span.start <= passage.start and passage.end <= span.end }
 
@@ -50,7 +51,7 @@ pub proof fn excerpts_have_the_list(
   pages: [ExcerptPage],
   whole: Page,
 ) {
-  require whole.is_right(text, query, none) and whole.next is none
+  require whole.is_right(text, query, whole_manual, none) and whole.next is none
   require excerpts_follow_on(pages, text, query, rule) and pages[pages.size - 1].next is none
   claim are_alike(pages.flat_map(page => passages_of(page.excerpts)), whole.passages)
 
@@ -132,9 +133,12 @@ pub proof fn uncut_is_whole(
 
 // Returns whether each page is what `search` claims to give for the token of the page before it.
 spec fn are_fetched_in_turn(pages: [Page], text: Contents, query: Query) -> Bool {
-  pages.size >= 1 and pages[0].is_right(text, query, none) and every i in 1..pages.size {
-    pages[i - 1].next is not none and pages[i].is_right(text, query, pages[i - 1].next)
-  }
+  pages.size >= 1
+    and pages[0].is_right(text, query, whole_manual, none)
+    and every i in 1..pages.size {
+      pages[i - 1].next is not none
+        and pages[i].is_right(text, query, whole_manual, pages[i - 1].next)
+    }
 }
 
 // The same, for `search_excerpts`.
@@ -165,7 +169,7 @@ spec fn is_like(passage: Passage, other: Passage) -> Bool {
 }
 
 spec fn is_the_list(passages: [Passage], text: Contents, query: Query, until: Int) -> Bool {
-  lists_all(passages, text, query, 0, until)
+  lists_all(passages, text, query, whole_manual, 0, until)
     and are_in_order(passages)
     and every passage in passages { passage.start < until }
 }

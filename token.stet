@@ -5,6 +5,7 @@ import fnv
 import ./layout { Position }
 import ./problem { Problem }
 import ./query { Query }
+import ./range { Range }
 
 // Where the next page starts. It's plain data, which may be stored, and used more than once.
 pub data Token {
@@ -28,6 +29,13 @@ pub fn Fingerprint.new(revision: u64, query: Query) -> Fingerprint {
 // taken for part of a longer one.
 pub fn Fingerprint.for_excerpts(self, mark: Int, reach: Int) -> Fingerprint {
   Fingerprint { hash: mix(mix(@hash, mark), reach) }
+}
+
+// Identifies the same request in a range. It adds three numbers, so that they can't be taken for a
+// mark and a reach.
+pub fn Fingerprint.in_range(self, range: Range?) -> Fingerprint {
+  Range { start, end } = range else return self
+  Fingerprint { hash: mix(mix(mix(@hash, 0), start), end) }
 }
 
 pub fn Fingerprint.token_at(self, position: Int) -> Token {
