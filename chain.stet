@@ -5,7 +5,7 @@ import ./draft { lists_all }
 import ./finder { Passage }
 import ./layout { Span, Stretch }
 import ./query { Query }
-import ./range { whole_manual }
+import ./range { Range }
 import ./widening { Widening }
 
 // Passages whose widened spans are linked by shared words, and the span that those add up to.
@@ -24,6 +24,10 @@ pub spec fn Chain.is_from(self, stretch: Stretch) -> Bool {
 
 pub spec fn are_from(chains: [Chain], stretch: Stretch) -> Bool {
   every chain in chains { chain.is_from(stretch) }
+}
+
+pub spec fn are_inside(chains: [Chain], range: Range) -> Bool {
+  every chain in chains { range.holds(chain.span.start, chain.span.end) }
 }
 
 pub spec fn Chain.is_widened(self, text: Contents, rule: Widening) -> Bool {
@@ -70,7 +74,7 @@ pub proof fn finish_by(
   require count == 0 or chains[count - 1].span.end <= floor
   claim every text: Contents {
     if are_widened(chains, text, rule)
-        and lists_all(passages_in(chains), text, query, whole_manual, from, until)
+        and lists_all(passages_in(chains), text, query, rule.range, from, until)
         and rule.has_floor(text, until, floor) {
       are_finished(chains[..count], text, rule, query)
     }
@@ -91,6 +95,10 @@ pub fn link(edit chains: List<Chain>, take next: Chain) {
     if are_from(old chains, stretch) and (old next).is_from(stretch) { are_from(chains, stretch) }
   }
 
+  claim every range: Range {
+    if are_inside(old chains + [old next], range) { are_inside(chains, range) }
+  }
+
   claim every text: Contents {
     every rule: Widening {
       if are_widened(old chains, text, rule) and (old next).is_widened(text, rule) {
@@ -107,6 +115,10 @@ pub fn link(edit chains: List<Chain>, take next: Chain) {
     invariant passages_in(chains) == passages_in(all[..first + 1 + done])
     invariant every stretch: Stretch {
       if are_from(all, stretch) { chains[first].is_from(stretch) }
+    }
+
+    invariant every range: Range {
+      if are_inside(all, range) { are_inside(chains, range) }
     }
 
     invariant every text: Contents {

@@ -1,7 +1,8 @@
 // A page's excerpts, as they're collected from one task after another.
 
 import ./chain {
-  Chain, are_finished, are_from, are_separate, are_widened, finish_by, link, passages_in, split_at,
+  Chain, are_finished, are_from, are_inside, are_separate, are_widened, finish_by, link,
+  passages_in, split_at,
 }
 import ./contents { Contents, Index, viewer_shows }
 import ./draft { are_in_order, has_passage_at, lists_all }
@@ -12,25 +13,31 @@ import ./goal { Goal }
 import ./layout { Position, Stretch, end_of_manual }
 import ./matcher { ask, ask_before, is_true_of }
 import ./query { Query }
-import ./range { whole_manual }
+import ./range { Range }
 import ./sentences { Marks }
 import ./viewer { Manual, Viewer, every_read_worked }
 import ./widening { Widening, a_task_is_a_floor }
 import ./word_cursor { WordCursor }
 
 pub type ExcerptDraft {
+  pub readonly range: Range,
   // No passage that starts before this position belongs on the page.
   pub readonly first: Position,
   pub readonly page_size: Int,
   pub readonly reach: Int,
   pub readonly excerpts: List<Excerpt> = [],
 }
+  claim @range.is_well_formed() and @range.start <= @first
+  claim every excerpt in @excerpts { @range.holds(excerpt.start, excerpt.end) }
   claim @reach >= 0 and @excerpts.size <= @page_size
   claim share_no_word(@excerpts) and every excerpt in @excerpts { excerpt.is_tidy() }
   claim are_in_order(passages_of(@excerpts))
   claim every passage in passages_of(@excerpts) { @first <= passage.start }
   claim every method {
-    @first == old @first and @page_size == old @page_size and @reach == old @reach
+    @range == old @range
+      and @first == old @first
+      and @page_size == old @page_size
+      and @reach == old @reach
   }
   claim every method {
     if succeeds { every_read_worked() }
@@ -66,19 +73,20 @@ spec fn ExcerptDraft.is_right_until(
   rule: Widening,
   position: Int,
 ) -> Bool {
-  lists_all(passages_of(@excerpts), text, goal.query, whole_manual, @first, position)
+  lists_all(passages_of(@excerpts), text, goal.query, @range, @first, position)
     and are_right(@excerpts, text, goal.query, rule)
 }
 
 // Returns whether the page has each passage before the one that starts at `next`.
 spec fn ExcerptDraft.stops_at(self, text: Contents, goal: Goal, rule: Widening, next: Int) -> Bool {
-  @is_right_until(text, goal, rule, next) and has_passage_at(text, goal.query, whole_manual, next)
+  @is_right_until(text, goal, rule, next) and has_passage_at(text, goal.query, @range, next)
 }
 
-pub fn ExcerptDraft.new(first: Position, page_size: Int, reach: Int) -> ExcerptDraft {
-  require page_size >= 1 and reach >= 0
+// Begins a page at `from`, or at the range's start if that's later.
+pub fn ExcerptDraft.new(range: Range, from: Position, page_size: Int, reach: Int) -> ExcerptDraft {
+  require page_size >= 1 and reach >= 0 and 0 <= range.start <= range.end
 
-  ExcerptDraft { first, page_size, reach }
+  ExcerptDraft { range, first: max(from, range.start), page_size, reach }
 }
 
 // Collects the page, with a cursor on the sentence mark. Like `add_stretch`, it returns the start
@@ -90,7 +98,7 @@ pub fn ExcerptDraft.fill(
   edit cursor: WordCursor,
 ) -> Position? {
   spec goal = (old finder).goal()
-  spec rule = Widening { mark: old cursor.word, reach: old @reach }
+  spec rule = Widening { mark: old cursor.word, reach: old @reach, range: old @range }
 
   proved require @excerpts.is_empty() and finder.is_done_by(0)
   claim terminates
@@ -113,7 +121,7 @@ pub fn ExcerptDraft.fill(
   }
 
   var position = @first, last_task_end: Position = 0
-  while position < end_of_manual {
+  while position < @range.end {
     invariant every_read_worked()
     invariant end_by(@excerpts, last_task_end)
     invariant finder.is_done_by(last_task_end) and @first <= position and last_task_end <= position
@@ -134,7 +142,7 @@ pub fn ExcerptDraft.fill(
       }
     }
 
-    task = layout.read_next(manual, position, last_task_end) else break
+    task = layout.read_next(manual, position, last_task_end, @range.end) else break
     if task.stretch is some(stretch)
         and @add_stretch(stretch, edit finder, edit cursor) is some(next) {
       return next
@@ -146,6 +154,7 @@ pub fn ExcerptDraft.fill(
       excerpt.is_safe_to_show(Viewer.next_task.calls, Viewer.section_at.calls)
     }
 
+    if task.resume_at >= @range.end { break }
     last_task_end = task.task_end
     position = max(task.resume_at, finder.skip(task.task_end))
   }
@@ -160,10 +169,10 @@ fn ExcerptDraft.add_stretch(
   edit cursor: WordCursor,
 ) -> Position? {
   spec goal = (old finder).goal()
-  spec rule = Widening { mark: old cursor.word, reach: old @reach }
+  spec rule = Widening { mark: old cursor.word, reach: old @reach, range: old @range }
 
   proved require end_by(@excerpts, stretch.span.start) and @first < stretch.span.end
-  proved require finder.is_done_by(stretch.span.start)
+  proved require finder.is_done_by(stretch.span.start) and stretch.span.start < @range.end
   claim terminates
   claim if succeeds and result is none {
     finder.is_done_by(stretch.span.end) and end_by(@excerpts, stretch.span.end)
@@ -201,7 +210,7 @@ fn ExcerptDraft.add_stretch(
       passages_in(all),
       text,
       goal.query,
-      whole_manual,
+      @range,
       max(stretch.span.start, @first),
       until,
     ) {
@@ -209,7 +218,7 @@ fn ExcerptDraft.add_stretch(
         passages_in(chains),
         text,
         goal.query,
-        whole_manual,
+        @range,
         max(stretch.span.start, @first),
         until,
       )
@@ -231,17 +240,18 @@ fn ExcerptDraft.find_chains(
   edit marks: Marks,
 ) -> List<Chain> {
   spec goal = (old finder).goal()
-  spec rule = Widening { mark: old cursor.word, reach: @reach }
+  spec rule = Widening { mark: old cursor.word, reach: @reach, range: @range }
   spec start = max(stretch.span.start, @first)
 
   proved require @first < stretch.span.end and finder.is_done_by(stretch.span.start)
-  proved require marks.are_from(stretch) and room >= 0
+  proved require marks.are_from(stretch) and room >= 0 and stretch.span.start < @range.end
   claim terminates
   claim if succeeds {
     every_read_worked()
       and marks.are_from(stretch)
       and finder.is_done_by(stretch.span.end)
       and are_from(result, stretch)
+      and are_inside(result, @range)
       and are_separate(result)
       and are_in_order(passages_in(result))
       and every passage in passages_in(result) { @first <= passage.start }
@@ -251,7 +261,7 @@ fn ExcerptDraft.find_chains(
   claim every index: Index {
     if is_true_of(index, stretch)
         and (old finder).is_ready(index, ask_before(stretch.span.start))
-        and (old marks).are_ready(index, stretch, old cursor, @reach, start) {
+        and (old marks).are_ready(index, stretch, old cursor, @reach, @range, start) {
       succeeds
         and marks.are_in(index.text, rule.mark)
         and cursor.is_ready(index, stretch.span.end)
@@ -262,7 +272,7 @@ fn ExcerptDraft.find_chains(
           passages_in(result),
           index.text,
           goal.query,
-          whole_manual,
+          @range,
           start,
           if room < result.size { result[room].passages[0].start } else { stretch.span.end },
         )
@@ -270,32 +280,33 @@ fn ExcerptDraft.find_chains(
   }
 
   var chains = List<Chain>(), from: Position = max(stretch.span.start, @first)
-  while finder.next_passage(stretch, from, stretch.span.end) is some(passage) {
+  until: Position = min(stretch.span.end, @range.end)
+  while finder.next_passage(stretch, from, until) is some(passage) {
     decreases stretch.span.end - from
-    invariant are_from(chains, stretch) and are_separate(chains)
+    invariant are_from(chains, stretch) and are_inside(chains, @range) and are_separate(chains)
     invariant @first <= from and stretch.span.start <= from <= stretch.span.end
     invariant every earlier in passages_in(chains) { @first <= earlier.start < from }
     invariant finder.goal() == goal and cursor.word == old cursor.word
     invariant every index: Index {
       if is_true_of(index, stretch)
           and (old finder).is_ready(index, ask_before(stretch.span.start))
-          and (old marks).are_ready(index, stretch, old cursor, @reach, start) {
-        lists_all(passages_in(chains), index.text, goal.query, whole_manual, start, from)
-          and finder.is_ready(index, ask(stretch, from, stretch.span.end))
-          and marks.are_ready(index, stretch, cursor, @reach, from)
+          and (old marks).are_ready(index, stretch, old cursor, @reach, @range, start) {
+        lists_all(passages_in(chains), index.text, goal.query, @range, start, from)
+          and finder.is_ready(index, ask(stretch, from, until))
+          and marks.are_ready(index, stretch, cursor, @reach, @range, from)
           and are_widened(chains, index.text, rule)
       }
     }
 
     span = passage.span()
     from = span.start + 1
-    widened = marks.widen(edit cursor, stretch, span, @reach)
+    widened = marks.widen(edit cursor, stretch, span, @reach, @range)
     link(edit chains, Chain { span: widened, passages: [passage] })
     if chains.size <= room { continue }
 
     // One chain too many isn't enough to end the page, since a later passage may still link it to
     // the last one that fits.
-    floor = marks.floor(stretch, span, @reach)
+    floor = marks.floor(stretch, span, @reach, @range)
     if room == 0 or chains[room - 1].span.end <= floor {
       prove passages_in(chains).has(chains[room].passages[0])
       proof finish_by(chains, room, stretch, rule, goal.query, start, from, floor)
@@ -303,7 +314,7 @@ fn ExcerptDraft.find_chains(
     }
   }
 
-  proof first_match.none_is_left(goal, stretch, from, end_of_manual)
+  proof first_match.none_is_left(goal, stretch, from, @range.end)
   proof a_task_is_a_floor(rule, stretch)
   proof finish_by(
     chains,
@@ -322,7 +333,7 @@ fn ExcerptDraft.add_chains(edit self, stretch: Stretch, marks: Marks, take chain
   proved require marks.are_from(stretch) and are_from(chains, stretch) and are_separate(chains)
   proved require end_by(@excerpts, stretch.span.start)
     and @excerpts.size + chains.size <= @page_size
-  proved require are_in_order(passages_in(chains))
+  proved require are_in_order(passages_in(chains)) and are_inside(chains, @range)
   proved require every passage in passages_in(chains) { @first <= passage.start }
   claim passages_of(@excerpts) == passages_of(old @excerpts) + passages_in(old chains)
   claim @excerpts.size == (old @excerpts).size + (old chains).size

@@ -3,6 +3,7 @@
 import ./contents { Contents, Index, viewer_shows }
 import ./gaps { Gaps, covers }
 import ./problem { Problem }
+import ./range { Range }
 import ./viewer { Manual, Task, Viewer, allowed, every_read_worked, gave_task }
 
 pub type Position = Int where it >= 0
@@ -286,22 +287,26 @@ pub fn Stretch.certain_around(self, span: Span) -> Span {
   Span { start: before?.end else @span.start, end: after?.start else @span.end }
 }
 
-// Returns whether `limits` is as far as this many words go on each side of the span.
-pub spec fn Stretch.is_reach(self, limits: Span, span: Span, reach: Int) -> Bool {
+// Returns whether `limits` is as far as this many words of the range go on each side of the span.
+pub spec fn Stretch.is_reach(self, limits: Span, span: Span, reach: Int, range: Range) -> Bool {
   @span.holds(limits) and limits.holds(span) and every at in @span.start..=@span.end {
-    (limits.start <= at) == (@gaps.count(at, span.start) <= reach)
-      and (at <= limits.end) == (@gaps.count(span.end, at) <= reach)
+    (limits.start <= at)
+        == (@gaps.count(at, span.start) <= reach and @gaps.count(at, range.start) <= 0)
+      and (at <= limits.end) == (@gaps.count(span.end, at) <= reach and at <= range.end)
   }
 }
 
-// Widens the span by up to this many words on each side, not counting those in gaps.
-pub fn Stretch.within_reach(self, span: Span, reach: Int) -> Span {
-  proved require @span.holds(span) and reach >= 0
-  claim @is_reach(result, span, reach)
+// Widens the span by up to this many of the range's words on each side, not counting those in gaps.
+// It takes in any gap before the first, even outside the range, so that the word before isn't in
+// one.
+pub fn Stretch.within_reach(self, span: Span, reach: Int, range: Range) -> Span {
+  proved require @span.holds(span) and range.holds(span.start, span.end) and reach >= 0
+  claim @is_reach(result, span, reach, range)
 
+  start = @gaps.reach_back(span.start, reach, @span.start)
   Span {
-    start: @gaps.reach_back(span.start, reach, @span.start),
-    end: @gaps.reach_ahead(span.end, reach, @span.end),
+    start: if start < range.start { @gaps.reach_back(range.start, 0, start) } else { start },
+    end: @gaps.reach_ahead(span.end, reach, min(@span.end, range.end)),
   }
 }
 

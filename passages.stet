@@ -173,6 +173,12 @@ export fn search_in_range(
   fetch_page(manual, query, range, page_size, token)
 }
 
+fn range_to_search(given: Range?) -> Range {
+  range = given else return whole_manual
+  if not 0 <= range.start <= range.end { fail Problem.bad_range }
+  range
+}
+
 fn fetch_page(
   manual: Manual,
   query: Query,
@@ -180,8 +186,7 @@ fn fetch_page(
   page_size: Int,
   token: Token?,
 ) -> Page {
-  range = given_range else whole_manual
-  if not 0 <= range.start <= range.end { fail Problem.bad_range }
+  range = range_to_search(given_range)
   if page_size < 1 { fail Problem.bad_page_size }
   var finder = Finder(manual, query)
   fingerprint = Fingerprint(Viewer.revision(manual), query).in_range(given_range)
@@ -213,8 +218,8 @@ pub spec fn ExcerptPage.follows(self, token: Token?) -> Bool {
     and every passage in passages_of(@excerpts) { start <= passage.start < @end() }
 }
 
-// Returns whether the excerpts are true to the manual, and their passages are just the tightest
-// matches from the token's position up to the next page, which isn't empty.
+// Returns whether the excerpts are true to the manual, and their passages are just the range's
+// tightest matches from the token's position up to the next page, which isn't empty.
 pub spec fn ExcerptPage.is_right(
   self,
   text: Contents,
@@ -223,16 +228,22 @@ pub spec fn ExcerptPage.is_right(
   token: Token?,
 ) -> Bool {
   @follows(token)
-    and lists_all(passages_of(@excerpts), text, query, whole_manual, token?.position else 0, @end())
-    and (@next is none or has_passage_at(text, query, whole_manual, @end()))
+    and lists_all(passages_of(@excerpts), text, query, rule.range, token?.position else 0, @end())
+    and (@next is none or has_passage_at(text, query, rule.range, @end()))
     and are_right(@excerpts, text, query, rule)
 }
 
 // Returns whether the token, if there is one, is for these excerpts and the viewer's revision.
-spec fn is_current_for_excerpts(token: Token?, query: Query, mark: Int, reach: Int) -> Bool {
+spec fn is_current_for_excerpts(
+  token: Token?,
+  query: Query,
+  range: Range?,
+  mark: Int,
+  reach: Int,
+) -> Bool {
   every Viewer.revision(_) returned revision {
     if token is some(given) {
-      Fingerprint(revision, query).for_excerpts(mark, reach).accepts(given)
+      Fingerprint(revision, query).in_range(range).for_excerpts(mark, reach).accepts(given)
     }
   }
 }
@@ -269,7 +280,7 @@ export fn search_excerpts(
   // excerpt is as wide as it should be.
   claim every index: Index {
     if succeeds and viewer_shows(index) {
-      result.is_right(index.text, query, Widening { mark, reach }, token)
+      result.is_right(index.text, query, Widening { mark, reach, range: whole_manual }, token)
     }
   }
 
@@ -279,7 +290,7 @@ export fn search_excerpts(
         and is_well_formed(query)
         and page_size >= 1
         and reach >= 0
-        and is_current_for_excerpts(token, query, mark, reach) {
+        and is_current_for_excerpts(token, query, none, mark, reach) {
       succeeds or fails Problem.query_too_deep
     }
   }
@@ -290,20 +301,97 @@ export fn search_excerpts(
   // Only this request's tokens are taken, and the one that it gives is such a token.
   claim if succeeds {
     Viewer.revision returned _
-      and is_current_for_excerpts(token, query, mark, reach)
-      and is_current_for_excerpts(result.next, query, mark, reach)
+      and is_current_for_excerpts(token, query, none, mark, reach)
+      and is_current_for_excerpts(result.next, query, none, mark, reach)
   }
 
   // A read that fails is never passed over.
   claim if succeeds { every_read_worked() }
 
+  fetch_excerpts(manual, query, none, mark, reach, page_size, token)
+}
+
+// This is like `search_excerpts`, but uses only the passages that `search_in_range` gives, and
+// doesn't widen them past the range's ends. If a sentence goes on there, the excerpt is cut.
+//
+// YOU MUST LEAVE OUT each excerpt's `left_out` ranges when you show it.
+export fn search_excerpts_in_range(
+  manual: Manual,
+  query: Query,
+  range: Range,
+  mark: Int,
+  reach: Int,
+  page_size: Int,
+  token: Token?,
+) -> ExcerptPage fails Problem {
+  // No excerpt has a word outside the range.
+  claim if succeeds {
+    every excerpt in result.excerpts { range.start <= excerpt.start and excerpt.end <= range.end }
+  }
+
+  // The rest are the claims of `search_excerpts`, for this range.
+  claim if succeeds {
+    every excerpt in result.excerpts {
+      excerpt.is_safe_to_show(Viewer.next_task.calls, Viewer.section_at.calls) and excerpt.is_tidy()
+    }
+  }
+
+  claim if succeeds { result.follows(token) }
+
+  claim if succeeds {
+    result.excerpts.size <= page_size and (result.next is none or result.excerpts.size == page_size)
+  }
+
+  claim every index: Index {
+    if succeeds and viewer_shows(index) {
+      result.is_right(index.text, query, Widening { mark, reach, range }, token)
+    }
+  }
+
+  claim every index: Index {
+    if viewer_shows(index)
+        and is_well_formed(query)
+        and page_size >= 1
+        and reach >= 0
+        and range.is_well_formed()
+        and is_current_for_excerpts(token, query, range, mark, reach) {
+      succeeds or fails Problem.query_too_deep
+    }
+  }
+
+  claim if succeeds {
+    is_well_formed(query) and page_size >= 1 and reach >= 0 and range.is_well_formed()
+  }
+
+  claim if succeeds {
+    Viewer.revision returned _
+      and is_current_for_excerpts(token, query, range, mark, reach)
+      and is_current_for_excerpts(result.next, query, range, mark, reach)
+  }
+
+  claim if succeeds { every_read_worked() }
+
+  fetch_excerpts(manual, query, range, mark, reach, page_size, token)
+}
+
+fn fetch_excerpts(
+  manual: Manual,
+  query: Query,
+  given_range: Range?,
+  mark: Int,
+  reach: Int,
+  page_size: Int,
+  token: Token?,
+) -> ExcerptPage {
+  range = range_to_search(given_range)
   if page_size < 1 { fail Problem.bad_page_size }
   if reach < 0 { fail Problem.bad_reach }
   var finder = Finder(manual, query), cursor = WordCursor(manual, mark)
-  fingerprint = Fingerprint(Viewer.revision(manual), query).for_excerpts(mark, reach)
-  first: Position = if token is some(given) { fingerprint.position_of(given) } else { 0 }
+  fingerprint =
+    Fingerprint(Viewer.revision(manual), query).in_range(given_range).for_excerpts(mark, reach)
+  from: Position = if token is some(given) { fingerprint.position_of(given) } else { 0 }
 
-  var page = ExcerptDraft(first, page_size, reach)
+  var page = ExcerptDraft(range, from, page_size, reach)
   next = page.fill(manual, edit finder, edit cursor)
   ExcerptPage { excerpts: page.excerpts, next: next.map(start => fingerprint.token_at(start)) }
 }

@@ -660,3 +660,95 @@ test "the sections of a task that starts after the range aren't read" {
   expect page_in(word("nut"), range(1, each(2, 3))).passages == []
   expect Viewer.section_at never called
 }
+
+// ---- Excerpts in a range ----
+
+fn excerpt_page_in(
+  query: Query,
+  part: Range,
+  page_size: Int = Int.max_value(),
+  token: Token? = none,
+) -> ExcerptPage {
+  search_excerpts_in_range(manual(), query, part, sentence_mark, 9, page_size, token)
+}
+
+fn outlines_in(text: Str, query: Query, part: Range) -> List<Text> {
+  Viewer.words = parse_manual(text)
+  excerpt_page_in(query, part).excerpts.map(outline)
+}
+
+test "a range gives its own excerpts, and a token only if more follow inside it" {
+  Viewer.words = parse_manual(three_tasks)
+  whole = excerpt_page_in(word("nut"), range(2, 6))
+  expect whole.excerpts.map(outline) == ["2-4", "4-6"] and whole.next is none
+
+  first = excerpt_page_in(word("nut"), range(2, 6), 1)
+  second = excerpt_page_in(word("nut"), range(2, 6), 1, first.next)
+  expect first.excerpts == whole.excerpts[..1] and first.next is not none
+  expect second.excerpts == whole.excerpts[1..] and second.next is none
+}
+
+test "a range's excerpts list their inapplicable and uncertain words" {
+  text = "a. nut [ 400 ] limit 450. ( nut limit 430. ) | nut limit."
+  expect outlines_in(text, phrase("nut limit"), range(1, 8)) == ["1-5 [2-3]", "5-8 (5-8)?"]
+}
+
+test "a passage that's partly outside the range adds nothing to an excerpt" {
+  query = near(4, [word("nut"), word("limit")])
+  [whole] = excerpts_in("nut a. b limit c. d nut e.", query, 9) else panic("the passages overlap")
+  expect outline(whole) == "0-8" and whole.passages.size == 2
+
+  [front] = excerpt_page_in(query, range(0, 5)).excerpts else panic("there's one passage")
+  expect outline(front) == "0-5" and ranges_of(front) == [(0, 4)] and front.highlights == [0, 3]
+  [back] = excerpt_page_in(query, range(2, 8)).excerpts else panic("there's one passage")
+  expect outline(back) == "2-8" and ranges_of(back) == [(3, 7)]
+}
+
+test "an excerpt is cut where the range ends inside its sentence" {
+  text = "a. do not tighten nut when hot. b."
+  expect outlines_in(text, word("nut"), range(3, 7)) == ["~3-7"]
+  expect outlines_in(text, word("nut"), range(1, 5)) == ["1-5~"]
+  expect outlines_in(text, word("nut"), range(1, 7)) == ["1-7"]
+  expect outlines_in("( a. ) nut ( b. ) c.", word("nut"), range(1, 3)) == ["~1-3~ (2-3)?"]
+}
+
+test "inapplicable words at a range's ends aren't shown, and don't hide a sentence's edge" {
+  part = range(each(1..=3), each(5..=7))
+  expect outlines_in("a. [ x x ] nut b [ x x ] | c", word("nut"), part) == ["3-5"]
+  expect outlines_in("a [ x x. ] nut b [ x. x ] c", word("nut"), part) == ["~3-5~"]
+}
+
+test "marks are read only in the range, and at the word before it" {
+  filler = "( x. ) ".repeat(100)
+  Viewer.words = parse_manual("{filler} a. nut b {filler}")
+  page = search_excerpts_in_range(
+    manual(),
+    word("nut"),
+    range(101, 103),
+    sentence_mark,
+    Int.max_value(),
+    1,
+    none,
+  )
+  expect page.excerpts.map(outline) == ["101-103~"]
+  expect Viewer.advance.calls.all(call => 100 <= call.args.target <= 103)
+}
+
+test "a range that's empty or past the manual's end has no excerpts, and a bad one is refused" {
+  Viewer.words = parse_manual(three_tasks)
+  expect excerpt_page_in(word("nut"), each(range(4, 4), range(50, 60)))
+    == ExcerptPage { excerpts: [], next: none }
+  expect excerpt_page_in(word("nut"), each(range(-1, 4), range(5, 4))) fails Problem.bad_range
+}
+
+test "an excerpt's token is refused with another range, with none, and by a search" {
+  Viewer.words = parse_manual(three_tasks)
+  nut = word("nut")
+  token = excerpt_page_in(nut, range(2, 6), 1).next else panic("there are two excerpts")
+  expect excerpt_page_in(nut, each(range(2, 8), range(0, 6)), 1, token) fails Problem.stale_token
+  expect excerpt_page(nut, 9, 1, token) fails Problem.stale_token
+  expect page_in(nut, range(2, 6), 1, token) fails Problem.stale_token
+
+  other = each(excerpt_page(nut, 9, 1).next, page_in(nut, range(2, 6), 1).next)
+  expect excerpt_page_in(nut, range(2, 6), 1, other) fails Problem.stale_token
+}

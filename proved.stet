@@ -1,4 +1,5 @@
-// What follows, from the claims on `search` and `search_excerpts`, about several calls of them.
+// What follows, from the claims in passages.stet, about several calls. A call with no range is
+// one whose range is `whole_manual`.
 
 import ./contents { Contents }
 import ./draft { are_in_order, lists_all }
@@ -10,25 +11,38 @@ import ./layout { Span, end_of_manual }
 import ./meaning { has_a_tightest, matches }
 import ./passages { ExcerptPage, Page }
 import ./query { Query, is_well_formed }
-import ./range { whole_manual }
+import ./range { Range }
 import ./settling { can_become, is_foreseen }
 import ./token { Token }
 import ./widening { Widening }
 
 // Pages of any sizes add up to the passages that one page would have. Highlights aren't compared.
-pub proof fn pages_add_up(text: Contents, query: Query, pages: [Page], whole: Page) {
-  require whole.is_right(text, query, whole_manual, none) and whole.next is none
-  require are_fetched_in_turn(pages, text, query) and pages[pages.size - 1].next is none
+pub proof fn pages_add_up(text: Contents, query: Query, range: Range, pages: [Page], whole: Page) {
+  require whole.is_right(text, query, range, none) and whole.next is none
+  require are_fetched_in_turn(pages, text, query, range) and pages[pages.size - 1].next is none
   claim are_alike(pages.flat_map(page => page.passages), whole.passages)
 
-  pages_join(text, query, pages)
-  only_one_list(text, query, pages.flat_map(page => page.passages), whole.passages, end_of_manual)
+  pages_join(text, query, range, pages)
+  only_one_list(
+    text,
+    query,
+    range,
+    pages.flat_map(page => page.passages),
+    whole.passages,
+    end_of_manual,
+  )
 }
 
-// Every match contains a passage of the whole list.
-pub proof fn no_match_is_missed(text: Contents, query: Query, whole: Page, span: Span) {
-  require whole.is_right(text, query, whole_manual, none) and whole.next is none
-  require matches(text, query, :possible, span)
+// Every match in the range contains a passage of the whole list.
+pub proof fn no_match_is_missed(
+  text: Contents,
+  query: Query,
+  range: Range,
+  whole: Page,
+  span: Span,
+) {
+  require whole.is_right(text, query, range, none) and whole.next is none
+  require matches(text, query, :possible, span) and range.holds(span.start, span.end)
   claim any passage in whole.passages { span.start <= passage.start and passage.end <= span.end }
 
   has_a_tightest(text, query, span)
@@ -51,7 +65,7 @@ pub proof fn excerpts_have_the_list(
   pages: [ExcerptPage],
   whole: Page,
 ) {
-  require whole.is_right(text, query, whole_manual, none) and whole.next is none
+  require whole.is_right(text, query, rule.range, none) and whole.next is none
   require excerpts_follow_on(pages, text, query, rule) and pages[pages.size - 1].next is none
   claim are_alike(pages.flat_map(page => passages_of(page.excerpts)), whole.passages)
 
@@ -59,6 +73,7 @@ pub proof fn excerpts_have_the_list(
   only_one_list(
     text,
     query,
+    rule.range,
     pages.flat_map(page => passages_of(page.excerpts)),
     whole.passages,
     end_of_manual,
@@ -132,13 +147,10 @@ pub proof fn uncut_is_whole(
 }
 
 // Returns whether each page is what `search` claims to give for the token of the page before it.
-spec fn are_fetched_in_turn(pages: [Page], text: Contents, query: Query) -> Bool {
-  pages.size >= 1
-    and pages[0].is_right(text, query, whole_manual, none)
-    and every i in 1..pages.size {
-      pages[i - 1].next is not none
-        and pages[i].is_right(text, query, whole_manual, pages[i - 1].next)
-    }
+spec fn are_fetched_in_turn(pages: [Page], text: Contents, query: Query, range: Range) -> Bool {
+  pages.size >= 1 and pages[0].is_right(text, query, range, none) and every i in 1..pages.size {
+    pages[i - 1].next is not none and pages[i].is_right(text, query, range, pages[i - 1].next)
+  }
 }
 
 // The same, for `search_excerpts`.
@@ -168,19 +180,31 @@ spec fn is_like(passage: Passage, other: Passage) -> Bool {
     }
 }
 
-spec fn is_the_list(passages: [Passage], text: Contents, query: Query, until: Int) -> Bool {
-  lists_all(passages, text, query, whole_manual, 0, until)
+spec fn is_the_list(
+  passages: [Passage],
+  text: Contents,
+  query: Query,
+  range: Range,
+  until: Int,
+) -> Bool {
+  lists_all(passages, text, query, range, 0, until)
     and are_in_order(passages)
     and every passage in passages { passage.start < until }
 }
 
-proof fn pages_join(text: Contents, query: Query, pages: [Page]) {
-  require are_fetched_in_turn(pages, text, query)
+proof fn pages_join(text: Contents, query: Query, range: Range, pages: [Page]) {
+  require are_fetched_in_turn(pages, text, query, range)
   decreases pages.size
-  claim is_the_list(pages.flat_map(page => page.passages), text, query, pages[pages.size - 1].end())
+  claim is_the_list(
+    pages.flat_map(page => page.passages),
+    text,
+    query,
+    range,
+    pages[pages.size - 1].end(),
+  )
 
   earlier = pages[..pages.size - 1]
-  if pages.size > 1 { pages_join(text, query, earlier) }
+  if pages.size > 1 { pages_join(text, query, range, earlier) }
 }
 
 proof fn excerpt_pages_join(text: Contents, query: Query, rule: Widening, pages: [ExcerptPage]) {
@@ -190,6 +214,7 @@ proof fn excerpt_pages_join(text: Contents, query: Query, rule: Widening, pages:
     pages.flat_map(page => passages_of(page.excerpts)),
     text,
     query,
+    rule.range,
     pages[pages.size - 1].end(),
   )
 
@@ -217,34 +242,45 @@ proof fn page_ends_rise(
 proof fn stays_clear(text: Contents, query: Query, rule: Widening, one: Excerpt, other: Excerpt) {
   require one.is_right(text, query, rule), other.is_right(text, query, rule)
   require every passage in other.passages {
-    one.end <= passage.start and passage.is_right(text, query)
+    one.end <= passage.start
+      and passage.is_right(text, query)
+      and rule.range.holds(passage.start, passage.end)
   }
 
   claim one.end <= other.start
 }
 
-proof fn only_one_list(text: Contents, query: Query, one: [Passage], other: [Passage], until: Int) {
-  require is_the_list(one, text, query, until), is_the_list(other, text, query, until)
+proof fn only_one_list(
+  text: Contents,
+  query: Query,
+  range: Range,
+  one: [Passage],
+  other: [Passage],
+  until: Int,
+) {
+  require is_the_list(one, text, query, range, until), is_the_list(other, text, query, range, until)
   decreases one.size
   claim are_alike(one, other)
 
   // Each list has the other's last passage, so they end with the same one.
-  if one.last() is some(last) { has_its_like(text, query, other, until, last) }
-  if other.last() is some(last) { has_its_like(text, query, one, until, last) }
+  if one.last() is some(last) { has_its_like(text, query, range, other, until, last) }
+  if other.last() is some(last) { has_its_like(text, query, range, one, until, last) }
   if one.last() is some(last) and other.last() is some(other_last) {
-    only_one_list(text, query, one[..one.size - 1], other[..other.size - 1], last.start)
+    only_one_list(text, query, range, one[..one.size - 1], other[..other.size - 1], last.start)
   }
 }
 
 proof fn has_its_like(
   text: Contents,
   query: Query,
+  range: Range,
   passages: [Passage],
   until: Int,
   passage: Passage,
 ) {
-  require is_the_list(passages, text, query, until),
+  require is_the_list(passages, text, query, range, until),
     passage.is_right(text, query),
+    range.holds(passage.start, passage.end),
     passage.start < until
   claim any other in passages { is_like(passage, other) }
 }

@@ -5,6 +5,7 @@ part proofs/edges
 import ./contents { Contents, Index }
 import ./layout { Position, Span, Stretch, counts_agree }
 import ./matcher { is_true_of }
+import ./range { Range }
 import ./viewer { every_read_worked }
 import ./widening { Widening }
 import ./word_cursor { WordCursor }
@@ -48,29 +49,33 @@ pub spec fn Marks.are_ready(
   stretch: Stretch,
   cursor: WordCursor,
   reach: Int,
+  range: Range,
   from: Int,
 ) -> Bool {
   @unread <= stretch.span.end
     and cursor.is_ready(index, max(@unread, stretch.span.start))
     and @are_in(index.text, cursor.word)
-    and @have_all(index.text, stretch, Widening { mark: cursor.word, reach }, from)
+    and @have_all(index.text, stretch, Widening { mark: cursor.word, reach, range }, from)
 }
 
 spec fn Marks.have_all(self, text: Contents, stretch: Stretch, rule: Widening, from: Int) -> Bool {
   every at in stretch.span.start..@unread {
     if text.has(rule.mark, at)
         and not stretch.gaps.has(at)
+        and rule.range.start <= at
         and stretch.gaps.count(at + 1, from) <= rule.reach {
       @all.has(at)
     }
   }
 }
 
-// Returns whether reading has got to the passage's reach, or to a mark that's surely an edge for
-// it.
-spec fn Marks.go_past(self, stretch: Stretch, passage: Span, reach: Int) -> Bool {
+// Returns whether reading has got to the passage's reach or the range's end, or to a mark that's
+// surely an edge for it.
+spec fn Marks.go_past(self, stretch: Stretch, passage: Span, reach: Int, range: Range) -> Bool {
   (any mark in @certain { passage.end - 1 <= mark })
-    or every at in @unread..stretch.span.end { stretch.gaps.count(passage.end, at + 1) > reach }
+    or every at in @unread..min(stretch.span.end, range.end) {
+      stretch.gaps.count(passage.end, at + 1) > reach
+    }
 }
 
 pub fn Marks.new() -> Marks {
@@ -80,38 +85,43 @@ pub fn Marks.new() -> Marks {
 }
 
 // Reads the marks that say how far a passage is widened, and returns it widened. Passages have to
-// come in order.
+// come in order. The range's ends stop it, as the reach does, but aren't sentences' edges.
 pub fn Marks.widen(
   edit self,
   edit cursor: WordCursor,
   stretch: Stretch,
   passage: Span,
   reach: Int,
+  range: Range,
 ) -> Span {
-  spec rule = Widening { mark: old cursor.word, reach }
+  spec rule = Widening { mark: old cursor.word, reach, range }
 
   proved require stretch.can_show(passage) and reach >= 0 and @are_from(stretch)
+  proved require range.holds(passage.start, passage.end)
   claim terminates
   claim if succeeds {
     @are_from(stretch)
       and stretch.can_show(result)
       and result.holds(passage)
+      and range.holds(result.start, result.end)
       and every_read_worked()
   }
 
   claim cursor.word == rule.mark
   claim every index: Index {
     if is_true_of(index, stretch)
-        and (old self).are_ready(index, stretch, old cursor, reach, passage.start) {
-      succeeds and @are_ready(index, stretch, cursor, reach, passage.start) and every at: Int {
-        rule.takes_in(index.text, passage.start, passage.end, at)
-          == (result.start <= at < result.end and not stretch.gaps.has(at))
-      }
+        and (old self).are_ready(index, stretch, old cursor, reach, range, passage.start) {
+      succeeds
+        and @are_ready(index, stretch, cursor, reach, range, passage.start)
+        and every at: Int {
+          rule.takes_in(index.text, passage.start, passage.end, at)
+            == (result.start <= at < result.end and not stretch.gaps.has(at))
+        }
     }
   }
 
-  limits = stretch.within_reach(passage, reach)
-  @read(edit cursor, stretch, passage, limits, proof_only(reach))
+  limits = stretch.within_reach(passage, reach, range)
+  @read(edit cursor, stretch, passage, limits, proof_only(reach), proof_only(range))
   sentences = @sentences_of(stretch, passage)
   proof is_exact(self, stretch, rule, passage, limits, sentences)
   stretch.gaps.trim(Span {
@@ -128,18 +138,19 @@ fn Marks.read(
   passage: Span,
   limits: Span,
   reach: ProofOnly<Int>,
+  range: ProofOnly<Range>,
 ) {
-  proved require stretch.is_reach(limits, passage, reach) and @are_from(stretch)
+  proved require stretch.is_reach(limits, passage, reach, range) and @are_from(stretch)
   claim terminates
   claim if succeeds {
-    @are_from(stretch) and every_read_worked() and @go_past(stretch, passage, reach)
+    @are_from(stretch) and every_read_worked() and @go_past(stretch, passage, reach, range)
   }
 
   claim cursor.word == old cursor.word
   claim every index: Index {
     if is_true_of(index, stretch)
-        and (old self).are_ready(index, stretch, old cursor, reach, passage.start) {
-      succeeds and @are_ready(index, stretch, cursor, reach, passage.start)
+        and (old self).are_ready(index, stretch, old cursor, reach, range, passage.start) {
+      succeeds and @are_ready(index, stretch, cursor, reach, range, passage.start)
     }
   }
 
@@ -205,18 +216,19 @@ fn Marks.edges_around(self, stretch: Stretch, passage: Span) -> Span {
 }
 
 // Returns a position that no later passage is widened back past.
-pub fn Marks.floor(self, stretch: Stretch, passage: Span, reach: Int) -> Position {
+pub fn Marks.floor(self, stretch: Stretch, passage: Span, reach: Int, range: Range) -> Position {
   proved require stretch.span.holds(passage) and reach >= 0 and @are_from(stretch)
+  proved require range.holds(passage.start, passage.end)
   claim every text: Contents {
     every mark: Int {
       if stretch.is_in(text) and @are_in(text, mark) {
-        Widening { mark, reach }.has_floor(text, passage.start, result)
+        Widening { mark, reach, range }.has_floor(text, passage.start, result)
       }
     }
   }
 
   proof all_counts_agree(stretch)
-  max(stretch.within_reach(passage, reach).start, between(@certain, stretch, passage).start)
+  max(stretch.within_reach(passage, reach, range).start, between(@certain, stretch, passage).start)
 }
 
 // Widens the passage to the nearest of these marks on each side, or else to the stretch's ends.

@@ -1,5 +1,6 @@
 import ./fake_viewer { FakeViewer, manual, parse_manual, positions, sentence_mark }
 import ./layout { read_next }
+import ./range { whole_manual }
 import ./viewer { Viewer }
 
 with Viewer = FakeViewer {}
@@ -20,7 +21,7 @@ fn widened(text: Str, reach: Int) -> List<Text> {
 
   var marks = Marks(), cursor = WordCursor(manual(), sentence_mark), shown = List<Text>()
   for at in nuts.filter(at => words[at].task == stretch.task) {
-    span = marks.widen(edit cursor, stretch, Span { start: at, end: at + 1 }, reach)
+    span = marks.widen(edit cursor, stretch, Span { start: at, end: at + 1 }, reach, whole_manual)
     shown.push(words[span.start..span.end].map(inside => inside.text).join(" "))
   }
 

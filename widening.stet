@@ -6,8 +6,9 @@ import ./finder { Passage }
 import ./layout { Span, Stretch }
 import ./meaning { is_tightest }
 import ./query { Query }
+import ./range { Range }
 
-pub spec data Widening { mark: Int, reach: Int }
+pub spec data Widening { mark: Int, reach: Int, range: Range }
 
 // Returns whether a sentence ends with the word at `at` whenever this passage applies.
 pub spec fn Widening.is_edge(self, text: Contents, start: Int, end: Int, at: Int) -> Bool {
@@ -32,6 +33,7 @@ pub spec fn Widening.takes_in(self, text: Contents, start: Int, end: Int, at: In
   opaque
 
   @is_in_sentences(text, start, end, at)
+    and @range.holds(at, at + 1)
     and text.count(at, start) <= @reach
     and text.count(end, at + 1) <= @reach
 }
@@ -69,11 +71,13 @@ pub proof fn a_task_is_a_floor(rule: Widening, stretch: Stretch) {
   }
 }
 
-// Returns whether no passage after this position is widened to a word before it.
+// Returns whether none of the range's passages after this position is widened to a word before
+// it.
 pub spec fn Widening.divides_at(self, text: Contents, query: Query, position: Int) -> Bool {
   every later: Span {
     every at: Int {
       if position <= later.start
+          and @range.holds(later.start, later.end)
           and is_tightest(text, query, later)
           and @takes_in(text, later.start, later.end, at) {
         position <= at

@@ -64,8 +64,8 @@ proof fn is_exact(
   require stretch.can_show(passage),
     marks.are_from(stretch),
     marks.give(stretch, passage, sentences)
-  require marks.go_past(stretch, passage, rule.reach), rule.reach >= 0
-  require stretch.is_reach(limits, passage, rule.reach), stretch.span.holds(sentences)
+  require marks.go_past(stretch, passage, rule.reach, rule.range), rule.reach >= 0
+  require stretch.is_reach(limits, passage, rule.reach, rule.range), stretch.span.holds(sentences)
   claim every text: Contents {
     every at: Int {
       if stretch.is_in(text)
