@@ -5,6 +5,7 @@ import ./excerpt { Excerpt }
 import ./fake_viewer { Word, positions }
 import ./finder { Passage }
 import ./layout { Span }
+import ./range { Range, whole_manual }
 
 // Returns the positions of the words that the passage's sentences have, or with a reach, of those
 // that the passage is widened to.
@@ -25,9 +26,18 @@ pub fn sentence_words(words: [Word], passage: Passage, reach: Int = Int.max_valu
   copy kept[low..high + 1]
 }
 
-pub fn plain_excerpts(words: [Word], passages: [Passage], reach: Int) -> List<Excerpt> {
+// The passages have to be inside the range.
+pub fn plain_excerpts(
+  words: [Word],
+  passages: [Passage],
+  reach: Int,
+  range: Range = whole_manual,
+) -> List<Excerpt> {
   // Each passage starts in a group of its own, and two groups are joined if they share a word.
-  widened = passages.map(passage => sentence_words(words, passage, reach))
+  widened = passages.map(passage => {
+    sentence_words(words, passage, reach).filter(at => range.start <= at < range.end)
+  })
+
   var groups = positions(0, passages.size), owners = Map<Int, Int>()
   for i, own_words in widened {
     for at in own_words {

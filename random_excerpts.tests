@@ -17,18 +17,18 @@ with Viewer = FakeViewer {}
 
 const requests_per_long_manual = 3
 
-fn with_marks(words: [Word], edit rng: Rng) -> List<Word> {
+pub fn with_marks(words: [Word], edit rng: Rng) -> List<Word> {
   words_per_sentence = 1 + rng.below(8)
   words.map(word => Word { ..word, has_mark: rng.below(words_per_sentence) == 0 })
 }
 
-fn random_reach(edit rng: Rng) -> Int {
+pub fn random_reach(edit rng: Rng) -> Int {
   if rng.below(5) == 0 { Int.max_value() } else { rng.below(7) }
 }
 
 // Calls `check` with random manuals, queries and reaches. The viewer has each manual during its
 // call.
-fn for_random_requests(seed: u64, check: fn([Word], Query, Int)) {
+pub fn for_random_requests(seed: u64, check: fn([Word], Query, Int)) {
   var rng = random.new(~seed)
   for_random_searches(seed, (unmarked, query) => {
     words = with_marks(unmarked, edit rng)
@@ -37,7 +37,7 @@ fn for_random_requests(seed: u64, check: fn([Word], Query, Int)) {
   })
 }
 
-fn all_excerpts(query: Query, reach: Int) -> List<Excerpt> {
+pub fn all_excerpts(query: Query, reach: Int) -> List<Excerpt> {
   search_excerpts(manual(), query, sentence_mark, reach, Int.max_value(), none).excerpts
 }
 
