@@ -349,6 +349,40 @@ static void test_each_excerpt_read_failing(void) {
   }
 }
 
+// ---- Ranges ----
+
+// Ranges of every size, with ends anywhere in a task, have to give the whole list's passages that are inside them.
+static void test_ranges(const passages_Query *query, int64_t offset) {
+  passages_Page whole = search(&(View){0}, query, INT64_MAX, from_the_start);
+  for (int64_t size = word_count; size > 0; size /= 3) {
+    int64_t start = (word_count - size) / 2, end = start + size;
+    passages_Range range = {offset + start, offset + end};
+    View view = {.offset = offset};
+    passages_PageOrProblem found = passages_search_in_range(&view, query, &range, INT64_MAX, from_the_start);
+    passages_ExcerptPageOrProblem shown =
+        passages_search_excerpts_in_range(&view, query, &range, mark, INT64_MAX, INT64_MAX, from_the_start);
+    CHECK(found.kind == passages_PageOrProblem_ok && shown.kind == passages_ExcerptPageOrProblem_ok);
+    CHECK(view.open_cursors == 0 && view.reads <= 100 + size);
+
+    size_t count = 0;
+    for (size_t i = 0; i < whole.passages.size; i++) {
+      if (whole.passages.data[i].start < start || whole.passages.data[i].end > end) continue;
+      CHECK(count < found.ok.passages.size);
+      check_same(&whole.passages.data[i], &found.ok.passages.data[count++], offset);
+    }
+    CHECK(count == found.ok.passages.size);
+
+    for (size_t i = 0; i < shown.ok.excerpts.size; i++) {
+      CHECK(range.start <= shown.ok.excerpts.data[i].start && shown.ok.excerpts.data[i].end <= range.end);
+      count -= shown.ok.excerpts.data[i].passages.size;
+    }
+    CHECK(count == 0);
+    passages_drop_Page(&found.ok);
+    passages_drop_ExcerptPage(&shown.ok);
+  }
+  passages_drop_Page(&whole);
+}
+
 // ---- Stack ----
 
 static void *check_deepest_query(void *unused) {
@@ -394,5 +428,7 @@ int main(void) {
   test_excerpts_on_several_threads(&(passages_Query)NEAR(10, WORD(0), WORD(2)));
   test_excerpts_on_several_threads(&(passages_Query)NEAR(10, WORD(0), WORD(4000)));
   test_each_excerpt_read_failing();
+  test_ranges(&nested, INT64_MAX - word_count);
+  test_ranges(&(passages_Query)NEAR(10, WORD(0), WORD(2)), 0);
   test_deepest_query_on_a_small_stack();
 }

@@ -235,3 +235,6 @@ expect_excerpt 'A nut\n[?] dry\n[K100] wet.\n[?] oiled\n[K100] old' 'A *nut* [? 
 
 link test/host_tests.c -o $out/host_tests
 $out/host_tests
+
+link test/range_tests.c -o $out/range_tests
+$out/range_tests
