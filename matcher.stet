@@ -808,6 +808,8 @@ fn Filter.horizon(self, stretch: Stretch, until: Position) -> Position {
     (at <= result) == (stretch.gaps.count(until, at) <= @margin)
   }
 
+  // Most stretches are searched to their ends, so this saves counting words for each match.
+  if until == stretch.span.end { return until }
   stretch.gaps.reach_ahead(until, @margin, stretch.span.end)
 }
 
