@@ -78,6 +78,16 @@ pub proof fn counts_agree(text: Contents, stretch: Stretch, start: Int, end: Int
   if start < end { counts_agree(text, stretch, start, end - 1) }
 }
 
+pub proof fn all_counts_agree(stretch: Stretch) {
+  claim every text: Contents {
+    every start in stretch.span.start..=stretch.span.end {
+      every end in start..=stretch.span.end {
+        if stretch.is_in(text) { text.count(start, end) == stretch.gaps.count(start, end) }
+      }
+    }
+  }
+}
+
 // Returns whether these are the uncertain sections of a range, cut off at its ends.
 pub spec fn are_uncertain_sections(spans: [Span], text: Contents, start: Int, end: Int) -> Bool {
   (every at in start..end {
@@ -302,6 +312,10 @@ pub spec fn Stretch.is_reach(self, limits: Span, span: Span, reach: Int, range: 
 pub fn Stretch.within_reach(self, span: Span, reach: Int, range: Range) -> Span {
   proved require @span.holds(span) and range.holds(span.start, span.end) and reach >= 0
   claim @is_reach(result, span, reach, range)
+  claim result.end <= range.end
+  claim every at in result.start..range.start { @gaps.has(at) } by {
+    prove @gaps.count(at, at + 1) <= 0
+  }
 
   start = @gaps.reach_back(span.start, reach, @span.start)
   Span {

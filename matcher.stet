@@ -13,7 +13,7 @@ import ./first_match {
   none_ends_before, none_sees_before, none_starts_in,
 }
 import ./goal { Goal, parts_weigh_less, weight }
-import ./layout { Position, Span, Stretch, end_of_manual }
+import ./layout { Position, Span, Stretch, all_counts_agree, end_of_manual }
 import ./lookout { Lookout }
 import ./margins { reaches_back }
 import ./meaning { is_tightest }
@@ -804,6 +804,16 @@ fn Filter.window(self, stretch: Stretch, span: Span) -> Span {
 fn Filter.horizon(self, stretch: Stretch, until: Position) -> Position {
   proved require stretch.span.start <= until <= stretch.span.end
   claim until <= result <= stretch.span.end
+  claim every text: Contents {
+    if stretch.is_in(text) {
+      every at: Int {
+        is_horizon(text, @margin, until, stretch.span.end, at) == (at == result)
+      }
+    }
+  } by {
+    all_counts_agree(stretch)
+  }
+
   claim every at in stretch.span.start..=stretch.span.end {
     (at <= result) == (stretch.gaps.count(until, at) <= @margin)
   }

@@ -3,7 +3,7 @@
 part proofs/edges
 
 import ./contents { Contents, Index }
-import ./layout { Position, Span, Stretch, counts_agree }
+import ./layout { Position, Span, Stretch, all_counts_agree, counts_agree }
 import ./matcher { is_true_of }
 import ./range { Range }
 import ./viewer { every_read_worked }

@@ -43,16 +43,6 @@ proof fn edges_agree(stretch: Stretch, passage: Span) {
   }
 }
 
-proof fn all_counts_agree(stretch: Stretch) {
-  claim every text: Contents {
-    every start in stretch.span.start..=stretch.span.end {
-      every end in start..=stretch.span.end {
-        if stretch.is_in(text) { text.count(start, end) == stretch.gaps.count(start, end) }
-      }
-    }
-  }
-}
-
 proof fn is_exact(
   marks: Marks,
   stretch: Stretch,
