@@ -11,7 +11,7 @@ import ./layout { Span, end_of_manual }
 import ./meaning { has_a_tightest, matches }
 import ./passages { ExcerptPage, Page }
 import ./query { Query, is_well_formed }
-import ./range { Range }
+import ./range { Range, whole_manual }
 import ./settling { can_become, is_foreseen }
 import ./token { Token }
 import ./widening { Widening }
@@ -31,6 +31,42 @@ pub proof fn pages_add_up(text: Contents, query: Query, range: Range, pages: [Pa
     whole.passages,
     end_of_manual,
   )
+}
+
+// A range has just those of the whole manual's passages that lie inside it. Highlights aren't
+// compared.
+pub proof fn a_range_only_chooses(
+  text: Contents,
+  query: Query,
+  range: Range,
+  part: Page,
+  whole: Page,
+) {
+  require part.is_right(text, query, range, none) and part.next is none
+  require whole.is_right(text, query, whole_manual, none) and whole.next is none
+  claim are_alike(
+    part.passages,
+    whole.passages.filter(passage => range.holds(passage.start, passage.end)),
+  )
+
+  inside = whole.passages.filter(passage => range.holds(passage.start, passage.end))
+  only_one_list(text, query, range, part.passages, inside, end_of_manual)
+}
+
+// A range that covers the manual has all of its passages. Highlights aren't compared.
+pub proof fn a_full_range_has_all(
+  text: Contents,
+  query: Query,
+  range: Range,
+  part: Page,
+  whole: Page,
+) {
+  require range.start == 0 and range.end >= text.words.size
+  require part.is_right(text, query, range, none) and part.next is none
+  require whole.is_right(text, query, whole_manual, none) and whole.next is none
+  claim are_alike(part.passages, whole.passages)
+
+  only_one_list(text, query, range, part.passages, whole.passages, end_of_manual)
 }
 
 // Every match in the range contains a passage of the whole list.
