@@ -313,9 +313,7 @@ pub fn Stretch.within_reach(self, span: Span, reach: Int, range: Range) -> Span 
   proved require @span.holds(span) and range.holds(span.start, span.end) and reach >= 0
   claim @is_reach(result, span, reach, range)
   claim result.end <= range.end
-  claim every at in result.start..range.start { @gaps.has(at) } by {
-    prove @gaps.count(at, at + 1) <= 0
-  }
+  claim every at in result.start..range.start { @gaps.has(at) }
 
   start = @gaps.reach_back(span.start, reach, @span.start)
   Span {
