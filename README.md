@@ -1,5 +1,5 @@
 # passages
-A library that a C manual viewer calls to search for phrases, nearby words and exclusions. The viewer keeps the index. The library moves its cursors forward, jumps over what can't match, and returns the tightest passages, each inside one maintenance task, with the words to highlight. A second call widens them into excerpts that a mechanic can read.
+A library that a C manual viewer calls to search for phrases, nearby words and exclusions. The viewer keeps the index. The library moves its cursors forward, jumps over what can't match, and returns the tightest passages, each inside one maintenance task, with the words to highlight. A second call widens them into excerpts that a mechanic can read. Either can be kept to a range of positions.
 
 ## Try it
     stet release passages.stet --lib c -o out
@@ -162,17 +162,44 @@ bool print_excerpts(void *manual, const passages_Query *query, int64_t sentence_
 
 On the generated manual, excerpts with a reach of 10 took about three times as long as the search for two common words, and still about 1 ms for the rare one.
 
+## Searching part of a manual
+`search_in_range` and `search_excerpts_in_range` also take a range of positions, after the query. It includes its start but not its end, and may cover many tasks or part of one.
+
+```c
+bool print_chapter_passages(void *manual, const passages_Query *query, int64_t chapter_start, int64_t chapter_end) {
+  passages_Range range = {.start = chapter_start, .end = chapter_end};
+  passages_TokenOrNone token = {.is_some = false};
+  do {
+    passages_PageOrProblem result = passages_search_in_range(manual, query, &range, 20, token);
+    if (result.kind == passages_PageOrProblem_failed) return false;  // result.failed says why.
+    for (size_t i = 0; i < result.ok.passages.size; i++) print_passage(manual, &result.ok.passages.data[i]);
+    token = result.ok.next;
+    passages_drop_Page(&result.ok);
+  } while (token.is_some);
+  return true;
+}
+```
+
+For excerpts, call `passages_search_excerpts_in_range(manual, query, &range, sentence_mark, reach, page_size, token)`.
+
+- You get just those of the search's passages that lie wholly inside the range. Text outside it can still exclude or flag them.
+- Excerpts are made from those passages alone, and widening stops at the range's ends. If a sentence goes on past one, the excerpt is cut there.
+- A page has a token only if more follows inside the range. The token is refused with another range, or with none.
+- A negative start, or an end before the start, is the problem `bad_range`. A range that's empty or past the manual's end gives an empty page.
+- It jumps to the range's start and stops at its end, even inside a task. Beyond them, it only searches an exclusion's margins, and looks up the mark on the word before the range, and whether the task has an unwanted word at all. But it reads all the sections of a task that it starts or ends in, so a huge task still costs something for each of its sections.
+
 ## What's proved
-The main claims are on `search` and `search_excerpts`, in passages.stet, and what follows from them is in proved.stet.
+The main claims are on the four calls in passages.stet, and what follows from them is in proved.stet. They hold with a range too, and there "match" and "the whole list" mean those that lie inside it.
 
 **Whatever the viewer answers,** these hold for every query and every page of a search:
 - Each passage lies inside a task that the viewer gave, and has that task's id.
+- No passage has a word outside the range.
 - The viewer said of each word in a passage's `left_out` ranges that it's inapplicable. It said of each of the passage's other words that it applies, or else that it's uncertain, and then the passage is flagged.
 - Those ranges are in order between the passage's first and last words, and none touches the next.
 - Highlights lie inside their passage and outside those ranges, rise in order, and include its first and last words. Collecting them always finds the match's parts.
 - Passages rise in order, from the token's position up to the next token's, so none is given twice.
 - A page has no more passages than were asked for, and one with a token has exactly that many.
-- If a read fails, so does the search. An empty list, a bad number or a bad page size is refused.
+- If a read fails, so does the search. An empty list, a bad number, a bad page size or a bad range is refused.
 - A cursor is only asked for a position past its last answer, and isn't asked again once it has no more.
 - Collecting a page comes to an end, as long as your functions return.
 - No index is out of range, and no arithmetic overflows.
@@ -184,10 +211,12 @@ The main claims are on `search` and `search_excerpts`, in passages.stet, and wha
 - However the uncertain text turns out, a passage with no flag is still a match.
 - Every match, with uncertain words counted as present, contains a passage of the whole list.
 - Pages of any sizes add up to the whole list, with the same tasks, positions, flags and words to leave out. That their highlights are the same is only tested.
+- A range has just the whole manual's passages that lie inside it, and one that covers the manual has them all. Here too, that their highlights are the same is only tested.
 - A good request is never refused, unless as too deep. That this takes more than 100 levels is only tested.
 
 **For excerpts, whatever the viewer answers:**
 - Each lies inside a task that the viewer gave, and has that task's id. The viewer said of each word in its `left_out` ranges that it's inapplicable, and it neither starts nor ends in one. It said of each other word that it applies, or else that it's uncertain, and then the word is in an uncertain range.
+- None has a word outside the range.
 - Each has a passage, and its passages and ranges lie inside it, in order. Its highlights are just its passages', in rising order and each once. It's flagged just if it has an uncertain range or a flagged passage.
 - A page's excerpts are in order and share no word, and no passage is given twice.
 - What's said above of page sizes, failed reads, bad requests, cursors, coming to an end and overflow holds too, and a negative reach is refused.
@@ -208,9 +237,11 @@ meaning.stet defines a match, widening.stet a widened passage, and contents.stet
 - That a manual gives the same passages, highlights and flags as a copy with its inapplicable words deleted. Random searches are run on both.
 - That however uncertain text turns out, no match was hidden, apart from those that need it to close up. The tests settle the uncertain sections in every possible way.
 - That excerpts are joined and cut only where they should be, and that widening.stet says what's intended. Random excerpts are compared, whole and in pages, with plain ones that are made a word at a time.
+- That a range which covers the manual gives the very same excerpts as no range. Random ranges of every size are also compared with the plain excerpts.
+- That a search jumps to its range and stops at the end. The tests count the viewer's calls for two words out of 100,000 tasks, and out of one task of that length, and check which tasks random ranges read.
 - That a viewer can answer truly. The tests' own does.
 - That a search jumps, over tasks, inside them and over inapplicable sections. The tests count its reads for each kind of query, and check which tasks random searches read. They also check that excerpts read the same tasks, and ask for marks only in those with a passage.
-- That a token is refused if it's damaged, or from another query, revision, mark, reach or call. It's proved that its check is always compared, but that's a 64-bit hash, so two searches could share one.
+- That a token is refused if it's damaged, or from another query, revision, range, mark, reach or call. It's proved that its check is always compared, but that's a 64-bit hash, so two searches could share one.
 - That each cursor is closed once, even if the search fails.
 - That checking a query and freeing its cursors come to an end.
 - The C side: the demo, the large manual, threads and stack size, in test/.
