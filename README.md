@@ -189,47 +189,48 @@ For excerpts, call `passages_search_excerpts_in_range(manual, query, &range, sen
 - It jumps to the range's start and stops at its end, even inside a task. Beyond them, it only searches an exclusion's margins, and looks up the mark on the word before the range, and whether the task has an unwanted word at all. But it reads all the sections of a task that it starts or ends in, so a huge task still costs something for each of its sections.
 
 ## What's proved
-The main claims are on the four calls in passages.stet, and what follows from them is in proved.stet. They hold with a range too, and there "match" and "the whole list" mean those that lie inside it.
+These are about the library's four calls, and not the demo. With a range, "match" and "the whole list" mean those that lie inside it. The main claims are in passages.stet, and what follows from them is in proved.stet.
 
-**Whatever the viewer answers,** these hold for every query and every page of a search:
-- Each passage lies inside a task that the viewer gave, and has that task's id.
-- No passage has a word outside the range.
-- The viewer said of each word in a passage's `left_out` ranges that it's inapplicable. It said of each of the passage's other words that it applies, or else that it's uncertain, and then the passage is flagged.
-- Those ranges are in order between the passage's first and last words, and none touches the next.
-- Highlights lie inside their passage and outside those ranges, rise in order, and include its first and last words. Collecting them always finds the match's parts.
-- Passages rise in order, from the token's position up to the next token's, so none is given twice.
-- A page has no more passages than were asked for, and one with a token has exactly that many.
-- If a read fails, so does the search. An empty list, a bad number, a bad page size or a bad range is refused.
+Some depend on your viewer **answering truly**. That means that its answers all describe one unchanging manual, a section has the same end wherever in it the library asks, no read fails, and one search's cursors on different words have different handles. Nothing proves that your viewer does that, that its uncertain sections each apply as a whole, or that its marks are where sentences really end.
+
+Where passages are said below to be the same, that's proved of their tasks, positions, flags and words to leave out. That their highlights are the same is only tested.
+
+**For all four calls, whatever the viewer answers:**
+- Each result, whether a passage or an excerpt, lies inside the range, and inside a task that the viewer gave. It has that task's id.
+- The viewer said that each word in a result's `left_out` ranges is inapplicable. It said that each other word applies, or else that it's uncertain, and then the result is flagged.
+- Those ranges are in order between the result's first and last words, and none touches the next.
+- Passages come in the manual's order, and none is given twice, even on different pages.
+- A passage's highlights are in order, lie inside it and outside its `left_out` ranges, and include its first and last words.
+- A page has no more than was asked for, and one with a token has exactly that many.
+- If a read fails, so does the call. An empty list in a query, or a bad `max_words`, margin, page size, range or reach, is refused.
 - A cursor is only asked for a position past its last answer, and isn't asked again once it has no more.
 - Collecting a page comes to an end, as long as your functions return.
 - No index is out of range, and no arithmetic overflows.
 
-**If the viewer answers truly,** so do these:
-- Each passage is a match, with inapplicable words not counted, and contains no smaller one. A page has every such match up to its token, and a token is given only if another follows.
-- A passage's `left_out` ranges cover every inapplicable word in it, and no other.
-- A passage is flagged just if it has uncertain text, or such text could exclude it by the rules above and in NOTES.md.
+**For passages, if the viewer answers truly:**
+- Each passage is a match, with inapplicable words not counted, and contains no smaller one. **For a flagged passage, it's only proved that it may be a match.** If uncertain text lies between it and an unwanted match, it can be given even though it's excluded however that text turns out (see REVIEWS.md).
 - However the uncertain text turns out, a passage with no flag is still a match.
-- Every match, with uncertain words counted as present, contains a passage of the whole list.
-- Pages of any sizes add up to the whole list, with the same tasks, positions, flags and words to leave out. That their highlights are the same is only tested.
-- A range has just the whole manual's passages that lie inside it, and one that covers the manual has them all. Here too, that their highlights are the same is only tested.
-- A good request is never refused, unless as too deep. That this takes more than 100 levels is only tested.
+- Every match, with uncertain words counted as present, contains a passage of the whole list. That leaves out a match that needs an uncertain section gone.
+- A passage's `left_out` ranges cover every inapplicable word in it, and no other.
+- A passage is flagged if it has uncertain text, or such text could exclude it. Otherwise it's flagged only where "Calling it" and NOTES.md say that a flag errs toward being set.
+- Pages of any sizes add up to the same passages as one large page, and a page has a token only if another passage follows.
+- A range has the same passages as the whole manual has inside it. One that covers the manual has them all.
+- A good request, for passages or excerpts, is never refused unless its query is too deep. That 100 levels are allowed is only tested.
 
 **For excerpts, whatever the viewer answers:**
-- Each lies inside a task that the viewer gave, and has that task's id. The viewer said of each word in its `left_out` ranges that it's inapplicable, and it neither starts nor ends in one. It said of each other word that it applies, or else that it's uncertain, and then the word is in an uncertain range.
-- None has a word outside the range.
-- Each has a passage, and its passages and ranges lie inside it, in order. Its highlights are just its passages', in rising order and each once. It's flagged just if it has an uncertain range or a flagged passage.
-- A page's excerpts are in order and share no word, and no passage is given twice.
-- What's said above of page sizes, failed reads, bad requests, cursors, coming to an end and overflow holds too, and a negative reach is refused.
+- Each has a passage, and its passages and ranges lie inside it, in order. Its highlights are just its passages', in order and each once.
+- Each word that it shows is in an uncertain range, unless the viewer said that it applies. It's flagged just if it has such a range or a flagged passage.
+- A page's excerpts are in order, and share no word.
 
 **For excerpts, if the viewer answers truly:**
-- In pages of any sizes, their passages are the search's whole list, with the same tasks, positions, flags and words to leave out. That their highlights are the same is only tested.
+- In pages of any sizes, they have the same passages as the search.
 - No word is in two excerpts, even on different pages.
-- An excerpt runs from the first word that one of its passages is widened to, to the last. So widened passages that share a word are in one excerpt. That no others are joined is only tested.
+- An excerpt takes in all of its widened passages, and goes no further at either end. So widened passages that share a word are in one excerpt.
 - Its `left_out` ranges cover just its inapplicable words, and its uncertain ranges are just its part of each uncertain section.
-- Except beyond a cut end, it shows the whole of each sentence that a passage touches, however the uncertain sections outside that passage turn out. That an end is cut only when it has to be is only tested.
-- A good request is never refused, unless as too deep.
+- Except beyond a cut end, it shows the whole of each sentence that a passage touches, however the uncertain sections outside that passage turn out.
+- Only tested: that excerpts are joined and cut no more than they have to be, and that they're the same in pages as all at once.
 
-meaning.stet defines a match, widening.stet a widened passage, and contents.stet a true answer. In short, all of the answers describe one unchanging manual, a section has the same end wherever in it the library asks, no read fails, and one search's cursors on different words have different handles. Nothing proves that your viewer does that, that its uncertain sections each apply as a whole, or that its marks are where sentences really end.
+meaning.stet defines a match, widening.stet a widened passage, and contents.stet a true answer.
 
 ## What's only tested
 - Which words are highlighted between a passage's first and last, including which of two tied choices is used. Random searches are compared with a plain way to choose them, on manuals of up to hundreds of words.
@@ -248,4 +249,4 @@ meaning.stet defines a match, widening.stet a widened passage, and contents.stet
 
 ## What's checked at run time
 - A task that ends before it starts or is out of order, a section that ends too soon, or a cursor that stops short is returned as a problem. Other false answers, such as a cursor that skips a position, aren't noticed.
-- Running out of stack or memory aborts the call, as described above.
+- Running out of stack or memory aborts the call, as described above. So does a section whose applicability isn't one of the three.
