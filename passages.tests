@@ -282,6 +282,39 @@ test "a passage that uncertain text would exclude is kept and flagged" {
   expect found(each("( nose nut )", "nose ( nut )"), query) == []
 }
 
+test "an unwanted match excludes a passage across uncertain text, in all four calls" {
+  nose = word("nose")
+  (text, unwanted, margin, nut_at) = each(
+    ("nose ( a ) nut", nose, 2, 2),
+    ("nut ( a ) nose", nose, 2, 0),
+    ("nose ( nose ) nut", nose, 2, 2),
+    ("nut ( nose ) nose", nose, 2, 0),
+    ("nose ( a ) ( nut )", nose, 2, 2),
+    ("nose ( a ) [ b ] ( c ) nut", nose, 3, 4),
+    ("nose wheel ( a ) nut", phrase("nose wheel"), 3, 3),
+  )
+
+  query = without(word("nut"), unwanted, margin)
+  expect found(text, query) == []
+  expect outlines(text, query, 9) == []
+  expect page_in(query, range(nut_at, nut_at + 1)).passages == []
+  expect outlines_in(text, query, range(nut_at, nut_at + 1)) == []
+}
+
+test "uncertain text counts toward a margin, and an unwanted match that has some only flags" {
+  (nut, nose) = (word("nut"), word("nose"))
+  expect found("nose ( a ) nut", without(nut, nose, 1)) == ["1@2 NUT?"]
+  expect found("( nose ) a nut", without(nut, nose, 9)) == ["1@2 NUT?"]
+  expect found("nose | ( a ) nut", without(nut, nose, 9)) == ["2@2 NUT"]
+  expect found("nose ( a ) wheel nut", without(nut, near(3, [nose, word("wheel")]), 9))
+    == ["1@3 NUT?"]
+}
+
+test "a nested exclusion also reaches across uncertain text" {
+  query = Query.any_of([phrase("axle nut"), without(word("nut"), word("nose"), 5)])
+  expect found("nose ( a ) axle nut", query) == ["1@2 AXLE NUT"]
+}
+
 test "a passage is flagged if it could be excluded once uncertain text is gone" {
   expect found("nose ( a b ) nut", without(word("nut"), word("nose"), 1)) == ["1@3 NUT?"]
   expect found("nut ( a b ) nose", without(word("nut"), word("nose"), 1)) == ["1@0 NUT?"]
