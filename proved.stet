@@ -10,9 +10,9 @@ import ./gaps { covers }
 import ./layout { Span, end_of_manual }
 import ./meaning { has_a_tightest, matches }
 import ./passages { ExcerptPage, Page }
-import ./query { Query, is_well_formed }
+import ./query { Exclusion, Query, is_well_formed }
 import ./range { Range, whole_manual }
-import ./settling { can_become, is_foreseen }
+import ./settling { can_become, is_foreseen, is_known }
 import ./token { Token }
 import ./widening { Widening }
 
@@ -91,6 +91,22 @@ pub proof fn unflagged_is_sure(text: Contents, settled: Contents, query: Query, 
   claim matches(settled, query, :possible, Span { start: passage.start, end: passage.end })
 
   is_foreseen(text, settled, query, :possible, Span { start: passage.start, end: passage.end })
+}
+
+// No passage, even a flagged one, has an unwanted match with no uncertain text within its margin,
+// whatever lies between them in the task.
+pub proof fn sure_text_excludes(
+  text: Contents,
+  exclusion: Exclusion,
+  passage: Passage,
+  unwanted: Span,
+) {
+  require passage.is_right(text, :without(exclusion))
+  require matches(text, :any_of(exclusion.unwanted), :certain, unwanted)
+  require is_known(text, unwanted.start, unwanted.end)
+  require text.is_in_one_task(min(passage.start, unwanted.start), max(passage.end, unwanted.end))
+  claim text.count(unwanted.start, passage.start) > exclusion.margin
+    or text.count(passage.end, unwanted.end) > exclusion.margin
 }
 
 // Pages of excerpts, of any sizes, have the passages that a search has. Highlights aren't compared.

@@ -299,6 +299,23 @@ test "however uncertain text turns out, a passage with no flag is still a match"
   })
 }
 
+// This needs no model, since a passage with no flag is a match however uncertain text turns out.
+test "no passage has an unflagged passage of its unwanted query within its margin" (seed: u64) {
+  var rng = random.new(~seed)
+  for_random_searches(seed, (_, wanted) => {
+    (unwanted, margin) = (random_query(edit rng, rng.below(3)), rng.below(12))
+    sure = search_as_printed(unwanted).filter(other => not other.is_uncertain)
+    query = Query.without(Exclusion { wanted: [wanted], unwanted: [unwanted], margin })
+    for passage in search_as_printed(query) {
+      expect sure.all(other => {
+        other.task != passage.task
+          or passage.start - other.start > margin
+          or other.end - passage.end > margin
+      })
+    }
+  })
+}
+
 spec fn contents_of(words: [Word]) -> Contents {
   Contents {
     words: words.map(here => contents.Word {
