@@ -20,11 +20,12 @@
 14. Unless an excerpt's end is cut, I see the whole of each sentence that a passage touches, however the uncertain sections outside that passage turn out.
 15. Nothing that I'm given has a word outside my range, in pages or all at once.
 16. A range that covers the whole manual gives the same passages and excerpts as no range.
+17. Within the margin, an unwanted match with no uncertain text excludes a passage, whatever lies between them in the task.
 
 Rules 5, 6, 7 and 9 hold for excerpts too.
 
 ## Other rules
-- Uncertain text flags a passage and doesn't exclude it, unless the passage has words of that same section.
+- An unwanted match that's itself in doubt, because uncertain text could exclude it inside the unwanted query, flags a passage and doesn't exclude it.
 - The flag for text that may close up looks for any word that an unwanted match could use. So a word that only an exclusion inside the unwanted query names doesn't count.
 - Where an exclusion is inside another query, a flag errs toward being set, and a flagged passage may be one that wouldn't match however the uncertain text turned out.
 - Highlights are the words of one match, and not every query word in the passage. Each part uses its match that ends first, and of choices that tie, the first listed.

@@ -99,6 +99,7 @@ bool print_torque_limits(void *manual, int64_t part, int64_t torque, int64_t lim
 | `without` | A `wanted` query, unless an `unwanted` one lies wholly inside it and the `margin` words on each side |
 
 - Each task is searched as if its inapplicable words had been deleted. They match nothing, exclude nothing, don't count toward `max_words` or a margin, and don't break a phrase. Positions are still the manual's own, and nothing reaches past a task's ends.
+- Uncertain text between a passage and an unwanted match counts toward the margin, and doesn't stop the exclusion, even a nested one. **But an unwanted match that has or reaches across an uncertain section only flags a passage, unless the passage has words of that section.** That's so even if it would exclude the passage either way, as nose near wheel would with an uncertain word between the two.
 - A passage is flagged if it has uncertain text, or if uncertain text could exclude it, either by applying or by turning out inapplicable and closing up. The second errs toward a flag: it's enough that a margin has uncertain text, and that the task has one of the unwanted words outside its inapplicable text. NOTES.md has the finer points.
 - **Otherwise, a match that would only exist if an uncertain section were gone isn't given, and nothing warns of it.** Uncertain words count as present, so "torque limit" isn't found if an uncertain word comes between the two. Nor is a passage that reaches across an uncertain section which has an unwanted match, or one that's excluded only because uncertain words keep an exclusion inside the unwanted query out of range.
 - The library keeps nothing between calls, so threads may search at once if your functions allow it. A token is refused with another query or revision. The revision is read once in each call, so don't change the index or the aircraft during one.
@@ -208,7 +209,8 @@ Where passages are said below to be the same, that's proved of their tasks, posi
 - No index is out of range, and no arithmetic overflows.
 
 **For passages, if the viewer answers truly:**
-- Each passage is a match, with inapplicable words not counted, and contains no smaller one. **For a flagged passage, it's only proved that it may be a match.** If uncertain text lies between it and an unwanted match, it can be given even though it's excluded however that text turns out (see REVIEWS.md).
+- Each passage is a match, with inapplicable words not counted, and contains no smaller one. **For a flagged passage, it's only proved that it may be a match.** It can be given even though it's excluded however the uncertain text turns out, as when the unwanted match reaches across that text.
+- No passage of a `without` has an unwanted match with no uncertain text within its margin, whatever lies between them in the task. That leaves out an unwanted match that uncertain text could itself exclude. A nested `without` keeps the same rule for its own matches.
 - However the uncertain text turns out, a passage with no flag is still a match.
 - Every match, with uncertain words counted as present, contains a passage of the whole list. That leaves out a match that needs an uncertain section gone.
 - A passage's `left_out` ranges cover every inapplicable word in it, and no other.
@@ -241,7 +243,7 @@ meaning.stet defines a match, widening.stet a widened passage, and contents.stet
 - That a range which covers the manual gives the very same excerpts as no range. Random ranges of every size are also compared with the plain excerpts.
 - That a search jumps to its range and stops at the end. The tests count the viewer's calls for two words out of 100,000 tasks, and out of one task of that length, and check which tasks random ranges read.
 - That a viewer can answer truly. The tests' own does.
-- That a search jumps, over tasks, inside them and over inapplicable sections. The tests count its reads for each kind of query, and check which tasks random searches read. They also check that excerpts read the same tasks, and ask for marks only in those with a passage.
+- That a search jumps, over tasks, inside them, over inapplicable sections and over an uncertain section's unwanted matches. The tests count its reads for each kind of query, and check which tasks random searches read. They also check that excerpts read the same tasks, and ask for marks only in those with a passage.
 - That a token is refused if it's damaged, or from another query, revision, range, mark, reach or call. It's proved that its check is always compared, but that's a 64-bit hash, so two searches could share one.
 - That each cursor is closed once, even if the search fails.
 - That checking a query and freeing its cursors come to an end.

@@ -2,9 +2,9 @@
 
 import ./contents { Contents }
 import ./goal { Goal }
-import ./layout { Position, Span, Stretch, counts_agree }
-import ./margins { ahead_is_the_same, back_is_the_same, reaches_ahead, reaches_back }
-import ./meaning { could_close_up, has_in_order, matches, sees_ahead, sees_back, spells }
+import ./layout { Span, Stretch, counts_agree }
+import ./margins { reach_is_the_same, reaches, reaches_ahead, reaches_back }
+import ./meaning { could_close_up, counts_against, has_in_order, matches, spells }
 
 pub spec fn meets(text: Contents, goal: Goal, span: Span) -> Bool {
   matches(text, goal.query, goal.standard, span)
@@ -258,20 +258,27 @@ proof fn phrase_is_in_order(
 // Returns whether the window has just the text that the margins of a match at `span` reach.
 pub spec fn is_window(goal: Goal, stretch: Stretch, span: Span, window: Span) -> Bool {
   every at: Int {
-    reaches_back(stretch, goal.standard, goal.margin(), span.start, at) == (window.start <= at)
-      and reaches_ahead(stretch, goal.standard, goal.margin(), span.end, at) == (at <= window.end)
+    reaches_back(stretch, goal.margin(), span.start, at) == (window.start <= at)
+      and reaches_ahead(stretch, goal.margin(), span.end, at) == (at <= window.end)
   }
 }
 
-// Returns whether the span rules out each wanted match whose margins take it in.
+// Returns whether the span rules out each wanted match that it counts against.
 pub spec fn is_obstacle(text: Contents, goal: Goal, span: Span) -> Bool {
   meets(text, goal.unwanted(), span)
     or (goal.standard is :assured and could_close_up(text, goal.unwanted().query, span))
 }
 
-pub spec fn is_clear(text: Contents, goal: Goal, window: Span) -> Bool {
-  every span: Span {
-    if window.holds(span) { not is_obstacle(text, goal, span) }
+// Returns whether an obstacle at `other` would exclude the wanted match at `span`.
+pub spec fn excludes(text: Contents, goal: Goal, span: Span, other: Span) -> Bool {
+  opaque
+
+  counts_against(text, goal.standard, goal.margin(), span, other)
+}
+
+pub spec fn is_clear(text: Contents, goal: Goal, span: Span) -> Bool {
+  every other: Span {
+    if is_obstacle(text, goal, other) { not excludes(text, goal, span, other) }
   }
 }
 
@@ -283,38 +290,49 @@ pub proof fn wanted_bounds_the_end(goal: Goal, from: Int, end: Int) {
   }
 }
 
-// A wanted match stands if its window has no obstacle.
-pub proof fn a_clear_window_will_do(goal: Goal, stretch: Stretch, span: Span, window: Span) {
-  require goal.query is :without(_),
-    goal.margin() >= 0,
-    stretch.span.holds(span),
-    is_window(goal, stretch, span, window)
+// A wanted match stands if no obstacle excludes it.
+pub proof fn a_clear_match_will_do(goal: Goal, span: Span) {
+  require goal.query is :without(_)
   claim every text: Contents {
-    if stretch.is_in(text) and meets(text, goal.wanted(), span) and is_clear(text, goal, window) {
-      meets(text, goal, span)
-    }
+    if meets(text, goal.wanted(), span) and is_clear(text, goal, span) { meets(text, goal, span) }
   } by {
     prove every other: Span {
-      if sees_back(text, goal.standard, goal.margin(), span.start, other.start)
-          and sees_ahead(text, goal.standard, goal.margin(), span.end, other.end) {
-        window.holds(other)
+      if counts_against(text, goal.standard, goal.margin(), span, other) {
+        excludes(text, goal, span, other)
       }
-    } by {
-      // The window starts where the margin before the match does.
-      back_is_the_same(text, stretch, goal.standard, goal.margin(), span.start, other.start)
-
-      // It ends where the margin after the match does.
-      ahead_is_the_same(text, stretch, goal.standard, goal.margin(), span.end, other.end)
     }
   }
 }
 
-// An obstacle in the first wanted one's window excludes each that reaches back to it.
+// Only what's in a match's window can exclude it.
+pub proof fn excludes_from_window(goal: Goal, stretch: Stretch, span: Span, window: Span) {
+  require goal.margin() >= 0, stretch.span.holds(span), is_window(goal, stretch, span, window)
+  claim every text: Contents {
+    every other: Span {
+      if stretch.is_in(text) and excludes(text, goal, span, other) {
+        window.holds(other)
+          and (goal.standard is :assured | :certain or stretch.has_sections_of(span, other))
+      }
+    }
+  } by {
+    reach_is_the_same(text, stretch, goal.standard, goal.margin(), span, other)
+  }
+}
+
+// Returns whether a match that starts here is early enough for the unwanted one to exclude it.
+pub spec fn starts_in_reach(goal: Goal, stretch: Stretch, start: Int, unwanted: Span) -> Bool {
+  reaches_back(stretch, goal.margin(), start, unwanted.start)
+    and (goal.standard is :assured | :certain or every section in stretch.uncertain {
+      if section.overlaps(unwanted) { start < section.end }
+    })
+}
+
+// An obstacle to the first wanted match excludes each that starts in its reach.
 pub proof fn excludes_all_in_reach(
   goal: Goal,
   stretch: Stretch,
   from: Int,
-  end: Int,
+  first: Span,
   unwanted: Span,
   until: Int,
 ) {
@@ -322,61 +340,23 @@ pub proof fn excludes_all_in_reach(
     goal.margin() >= 0,
     stretch.span.start <= from,
     until <= stretch.span.end
-  require reaches_ahead(stretch, goal.standard, goal.margin(), end, unwanted.end)
-  require every start in from..until {
-    reaches_back(stretch, goal.standard, goal.margin(), start, unwanted.start)
-  }
+  require reaches(stretch, goal.standard, goal.margin(), first, unwanted)
+  require every start in from..until { starts_in_reach(goal, stretch, start, unwanted) }
 
   claim every text: Contents {
     if stretch.is_in(text)
-        and none_ends_before(text, goal.wanted(), from, end)
+        and none_ends_before(text, goal.wanted(), from, first.end)
         and is_obstacle(text, goal, unwanted) {
       none_starts_in(text, goal, from, until)
     }
   } by {
     prove every span: Span {
       if from <= span.start < until and meets(text, goal.wanted(), span) {
-        sees_back(text, goal.standard, goal.margin(), span.start, unwanted.start)
-          and sees_ahead(text, goal.standard, goal.margin(), span.end, unwanted.end)
+        counts_against(text, goal.standard, goal.margin(), span, unwanted)
       }
     } by {
-      back_is_the_same(text, stretch, goal.standard, goal.margin(), span.start, unwanted.start)
-      ahead_is_the_same(text, stretch, goal.standard, goal.margin(), span.end, unwanted.end)
+      prove starts_in_reach(goal, stretch, span.start, unwanted)
+      reach_is_the_same(text, stretch, goal.standard, goal.margin(), span, unwanted)
     }
-  }
-}
-
-// Returns whether no match that starts in this range has a margin that reaches back before `at`.
-pub spec fn none_sees_before(text: Contents, goal: Goal, from: Int, end: Int, at: Int) -> Bool {
-  every start in from..end {
-    not sees_back(text, goal.standard, goal.margin(), start, at - 1)
-  }
-}
-
-// A later match's window starts no earlier, so the unwanted words' cursors needn't go back.
-pub proof fn windows_move_forward(goal: Goal, stretch: Stretch, span: Span, window: Span) {
-  require goal.margin() >= 0,
-    stretch.span.holds(span),
-    window.holds(span),
-    is_window(goal, stretch, span, window)
-  claim every text: Contents {
-    if stretch.is_in(text) {
-      none_sees_before(text, goal, span.start, stretch.span.end, window.start)
-    }
-  } by {
-    prove not reaches_back(stretch, goal.standard, goal.margin(), span.start, window.start - 1)
-    prove every start in span.start..stretch.span.end {
-      not sees_back(text, goal.standard, goal.margin(), start, window.start - 1)
-    }
-  }
-
-  claim every text: Contents {
-    every at: Position {
-      if stretch.is_in(text) and none_sees_before(text, goal, span.start, stretch.span.end, at) {
-        at <= window.start
-      }
-    }
-  } by {
-    back_is_the_same(text, stretch, goal.standard, goal.margin(), span.start, at - 1)
   }
 }

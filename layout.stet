@@ -16,6 +16,8 @@ pub data Span { start: Position, end: Position } where start < end
 
 pub spec fn Span.holds(self, inner: Span) -> Bool { @start <= inner.start and inner.end <= @end }
 
+pub spec fn Span.overlaps(self, other: Span) -> Bool { @start < other.end and other.start < @end }
+
 // Returns the least span that holds both.
 pub fn Span.joined(self, other: Span) -> Span {
   Span { start: min(@start, other.start), end: max(@end, other.end) }
@@ -251,8 +253,8 @@ pub fn Stretch.uncertain_word_in(self, span: Span) -> Position? {
     none => every at in span.start..span.end { not @doubts(at) }
   }
 
-  next = try @uncertain.get(@count_uncertain_before(span.start))
-  if next.start < span.end { min(next.end, span.end) - 1 } else { none }
+  section = try @first_uncertain_in(span)
+  min(section.end, span.end) - 1
 }
 
 // Returns the span's part of each uncertain section that it has words of.
@@ -283,18 +285,29 @@ pub spec fn Stretch.has_uncertain_start(self, start: Int, end: Int) -> Bool {
   any section in @uncertain { start <= section.start < end }
 }
 
+// Returns whether `sure` is as far as the span can go without taking in another uncertain section.
+pub spec fn Stretch.is_certain_around(self, sure: Span, span: Span) -> Bool {
+  @span.holds(sure) and sure.holds(span) and every at in @span.start..@span.end {
+    (sure.start <= at) == not @has_uncertain_end(at, span.start)
+      and (at < sure.end) == not @has_uncertain_start(span.end, at + 1)
+  }
+}
+
 // Widens the span as far as it can go without taking in another uncertain section.
 pub fn Stretch.certain_around(self, span: Span) -> Span {
   proved require @span.holds(span)
-  claim @span.holds(result) and result.holds(span)
-  claim every at in @span.start..@span.end {
-    (result.start <= at) == not @has_uncertain_end(at, span.start)
-      and (at < result.end) == not @has_uncertain_start(span.end, at + 1)
-  }
+  claim @is_certain_around(result, span)
 
   before = @uncertain.get(@count_uncertain_before(span.start) - 1)
   after = @uncertain.get(@uncertain.partition_point(section => section.start < span.end))
   Span { start: before?.end else @span.start, end: after?.start else @span.end }
+}
+
+// Returns whether `span` has words of each uncertain section that `other` does.
+pub spec fn Stretch.has_sections_of(self, span: Span, other: Span) -> Bool {
+  every section in @uncertain {
+    if section.overlaps(other) { section.overlaps(span) }
+  }
 }
 
 // Returns whether `limits` is as far as this many words of the range go on each side of the span.
@@ -322,14 +335,15 @@ pub fn Stretch.within_reach(self, span: Span, reach: Int, range: Range) -> Span 
   }
 }
 
-// Returns the first place from which `certain_around` no longer reaches back to `position`.
-pub fn Stretch.certain_until(self, position: Position) -> Position {
-  claim if position < @span.end { position < result <= @span.end }
-  claim every start in @span.start..@span.end {
-    (start < result) == not @has_uncertain_end(position, start)
+// Returns the whole of the first uncertain section that the span has words of.
+pub fn Stretch.first_uncertain_in(self, span: Span) -> Span? {
+  claim if result is some(first) { @uncertain.has(first) and first.overlaps(span) }
+  claim every section in @uncertain {
+    if section.overlaps(span) { result is some(first) and first.end <= section.end }
   }
 
-  @uncertain.get(@count_uncertain_before(position))?.end else @span.end
+  next = try @uncertain.get(@count_uncertain_before(span.start))
+  if next.start < span.end { next } else { none }
 }
 
 fn Stretch.count_uncertain_before(self, position: Position) -> Size {

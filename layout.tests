@@ -67,5 +67,11 @@ test "a span widens up to the uncertain sections that it doesn't touch" {
   expect stretch.certain_around(span(2, 3)) == span(2, 3)
   expect stretch.certain_around(span(4, 5)) == span(2, 6)
   expect stretch.certain_around(span(1, 7)) == span(0, 8)
-  expect stretch.certain_until(2) == 5 and stretch.certain_until(7) == 8
+}
+
+test "a span's first uncertain section is given whole" {
+  Viewer.words = parse_manual("a ( b ) c ( d e ) f ( g ) h")
+  stretch = stretch_at(0)
+  expect stretch.first_uncertain_in(each(span(2, 4), span(4, 8))) == span(3, 5)
+  expect stretch.first_uncertain_in(each(span(2, 3), span(7, 8))) is none
 }

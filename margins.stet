@@ -1,60 +1,83 @@
 // Proves that an exclusion's margins can be worked out from a stretch alone.
 
 import ./contents { Contents }
-import ./layout { Stretch, counts_agree }
+import ./layout { Span, Stretch, counts_agree }
 import ./matcher { Standard }
-import ./meaning { sees_ahead, sees_back }
+import ./meaning { applies_with, counts_against, sees_ahead, sees_back }
 
-pub spec fn reaches_back(
+pub spec fn reaches_back(stretch: Stretch, margin: Int, start: Int, at: Int) -> Bool {
+  stretch.span.start <= at and stretch.gaps.count(at, start) <= margin
+}
+
+pub spec fn reaches_ahead(stretch: Stretch, margin: Int, end: Int, to: Int) -> Bool {
+  to <= stretch.span.end and stretch.gaps.count(end, to) <= margin
+}
+
+// This is `counts_against`, for a match in the stretch.
+pub spec fn reaches(
   stretch: Stretch,
   standard: Standard,
   margin: Int,
-  start: Int,
-  at: Int,
+  span: Span,
+  other: Span,
 ) -> Bool {
-  stretch.span.start <= at
-    and stretch.gaps.count(at, start) <= margin
-    and (standard is :assured | :certain or not stretch.has_uncertain_end(at, start))
+  reaches_back(stretch, margin, span.start, other.start)
+    and reaches_ahead(stretch, margin, span.end, other.end)
+    and (standard is :assured | :certain or stretch.has_sections_of(span, other))
 }
 
-pub spec fn reaches_ahead(
-  stretch: Stretch,
-  standard: Standard,
-  margin: Int,
-  end: Int,
-  to: Int,
-) -> Bool {
-  to <= stretch.span.end
-    and stretch.gaps.count(end, to) <= margin
-    and (standard is :assured | :certain or not stretch.has_uncertain_start(end, to))
-}
-
-pub proof fn back_is_the_same(
+pub proof fn reach_is_the_same(
   text: Contents,
   stretch: Stretch,
   standard: Standard,
   margin: Int,
-  start: Int,
-  at: Int,
+  span: Span,
+  other: Span,
 ) {
+  require stretch.is_in(text), stretch.span.holds(span), margin >= 0
+  claim counts_against(text, standard, margin, span, other)
+    == reaches(stretch, standard, margin, span, other)
+
+  back_is_the_same(text, stretch, margin, span.start, other.start)
+  ahead_is_the_same(text, stretch, margin, span.end, other.end)
+  if stretch.span.holds(other) { sections_are_the_same(text, stretch, span, other) }
+}
+
+proof fn back_is_the_same(text: Contents, stretch: Stretch, margin: Int, start: Int, at: Int) {
   require stretch.is_in(text), stretch.span.start <= start < stretch.span.end, margin >= 0
-  claim sees_back(text, standard, margin, start, at)
-    == reaches_back(stretch, standard, margin, start, at)
+  claim sees_back(text, margin, start, at) == reaches_back(stretch, margin, start, at)
 
   counts_agree(text, stretch, at, start)
 }
 
-pub proof fn ahead_is_the_same(
-  text: Contents,
-  stretch: Stretch,
-  standard: Standard,
-  margin: Int,
-  end: Int,
-  to: Int,
-) {
+proof fn ahead_is_the_same(text: Contents, stretch: Stretch, margin: Int, end: Int, to: Int) {
   require stretch.is_in(text), stretch.span.start < end <= stretch.span.end, margin >= 0
-  claim sees_ahead(text, standard, margin, end, to)
-    == reaches_ahead(stretch, standard, margin, end, to)
+  claim sees_ahead(text, margin, end, to) == reaches_ahead(stretch, margin, end, to)
 
   counts_agree(text, stretch, end, to)
+}
+
+proof fn sections_are_the_same(text: Contents, stretch: Stretch, span: Span, other: Span) {
+  require stretch.is_in(text), stretch.span.holds(span), stretch.span.holds(other)
+  claim applies_with(text, span, other) == stretch.has_sections_of(span, other)
+}
+
+// The certain text around a span has no uncertain section but the span's own. Any other span that
+// has an uncertain section, and goes beyond that text, has one on that side which isn't.
+pub proof fn has_only_own_sections(stretch: Stretch, span: Span, sure: Span, other: Span) {
+  require stretch.is_certain_around(sure, span), stretch.span.holds(other)
+
+  spec has_doubt = any section in stretch.uncertain { section.overlaps(other) }
+  claim if sure.holds(other) { stretch.has_sections_of(span, other) }
+  claim if has_doubt and other.start < sure.start {
+    any section in stretch.uncertain { section.overlaps(other) and section.end <= span.start }
+  }
+
+  claim if has_doubt and sure.end < other.end {
+    any section in stretch.uncertain { section.overlaps(other) and span.end <= section.start }
+  }
+
+  prove (sure.start <= other.start) == not stretch.has_uncertain_end(other.start, span.start)
+  spec last = other.end - 1
+  prove (last < sure.end) == not stretch.has_uncertain_start(span.end, last + 1)
 }

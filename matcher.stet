@@ -6,16 +6,17 @@
 
 part proofs/readiness, proofs/kept_words
 
+import ./backlog { Backlog }
 import ./certainty { has_an_exclusion }
 import ./contents { Contents, Index, viewer_shows }
 import ./first_match {
   meets, no_parts_end_before, has_parts, has_match_within, is_clear, is_obstacle, is_window,
-  none_ends_before, none_sees_before, none_starts_in,
+  none_ends_before, none_starts_in, starts_in_reach,
 }
 import ./goal { Goal, parts_weigh_less, weight }
 import ./layout { Position, Span, Stretch, all_counts_agree, end_of_manual }
 import ./lookout { Lookout }
-import ./margins { reaches_back }
+import ./margins { reaches }
 import ./meaning { is_tightest }
 import ./problem { Problem }
 import ./query { Exclusion, Group, Query, are_well_formed, is_well_formed, max_query_depth }
@@ -61,7 +62,7 @@ pub type Standard =
   | assured
   // It isn't excluded even if the uncertain text beside it applies.
   | certain
-  // It isn't excluded by a certain match, in text that applies whenever its own does.
+  // It isn't excluded by a certain match whose text applies whenever its own does.
   | possible
   // The same, but by an assured match.
   | conceivable
@@ -97,6 +98,7 @@ type Parts { max_words: Int, parts: List<Matcher>, goal: ProofOnly<Goal> }
 type Filter {
   wanted: Choices,
   unwanted: Choices,
+  backlog: Backlog = Backlog(),
   // It looks for the unwanted words. Only the assured standard needs it.
   lookout: Lookout?,
   margin: Int,
@@ -251,7 +253,7 @@ fn compile_exclusion(manual: Manual, exclusion: Exclusion, standard: Standard) -
       and result.looked == no_question()
       and are_new(result.wanted.choices)
       and are_new(result.unwanted.choices)
-      and every index: Index { result.looks_out_from(index, 0) }
+      and every index: Index { result.can_look(index, no_question()) }
   }
 
   if exclusion.margin < 0 { fail Problem.bad_margin }
@@ -741,62 +743,101 @@ fn Filter.find(edit self, stretch: Stretch, from: Position, until: Position) -> 
     proof first_match.wanted_bounds_the_end(@goal, earliest, outcome.least_end())
     :found(span) = outcome else return outcome
     (window, horizon) = (@window(stretch, span), @horizon(stretch, until))
-    proof {
-      first_match.windows_move_forward(@goal, stretch, span, window)
-      first_match.a_clear_window_will_do(@goal, stretch, span, window)
-    }
+    proof first_match.a_clear_match_will_do(@goal, span)
+    unwanted = @find_obstacle(stretch, span, window, horizon) else return outcome
 
-    unwanted = @find_obstacle(stretch, window, horizon) else return outcome
-
-    // Later windows end no sooner, so this excludes each match whose window reaches back to it.
-    next = @out_of_reach(stretch, unwanted.start)
-    proof first_match.excludes_all_in_reach(@goal, stretch, earliest, span.end, unwanted, next)
+    // Later matches end no sooner, so this excludes each one that starts in its reach.
+    next = @out_of_reach(stretch, unwanted)
+    proof first_match.excludes_all_in_reach(@goal, stretch, earliest, span, unwanted, next)
     earliest = next
   }
 }
 
-// Returns an unwanted match in the window, or for the assured standard, an uncertain word that
-// could make way for one.
-fn Filter.find_obstacle(edit self, stretch: Stretch, window: Span, until: Position) -> Span? {
+// Returns an unwanted match that excludes the wanted one at `span`, or for the assured standard, an
+// uncertain word that could make way for one. It's inline to save a recursive call for each match.
+inline fn Filter.find_obstacle(
+  edit self,
+  stretch: Stretch,
+  span: Span,
+  window: Span,
+  until: Position,
+) -> Span? {
   proved require stretch.can_search(window.start, until) and window.end <= until
+  proved require window.holds(span) and is_window(@goal, stretch, span, window)
   decreases (weight(@goal.unwanted().query), 2)
-  claim identical(@wanted, old @wanted) and @looked == ask(stretch, window.start, until)
-  claim if succeeds and result is some(span) { window.holds(span) }
+  claim identical(@wanted, old @wanted)
+  claim if succeeds and result is some(other) {
+    window.holds(other) and reaches(stretch, @standard, @margin, span, other)
+  }
+
   claim every index: Index {
     if is_true_of(index, stretch)
-        and are_ready(old @unwanted.choices, index, ask(stretch, window.start, until))
-        and (old self).looks_out_from(index, stretch.span.start) {
-      succeeds
-        and are_ready(@unwanted.choices, index, @looked)
-        and @looks_out_from(index, stretch.span.start)
-        and match result {
-          some(span) => is_obstacle(index.text, @goal, span)
-          none => is_clear(index.text, @goal, window)
-        }
+        and meets(index.text, @goal.wanted(), span)
+        and (old self).can_look(index, ask(stretch, span.start, until)) {
+      succeeds and @can_look(index, ask(stretch, span.start, until)) and match result {
+        some(other) => is_obstacle(index.text, @goal, other)
+        none => is_clear(index.text, @goal, span)
+      }
     }
   }
 
-  @looked = proof_only(ask(stretch, window.start, until))
+  proof first_match.excludes_from_window(@goal, stretch, span, window)
   if edit @lookout is some(lookout)
       and stretch.uncertain_word_in(window) is some(at)
       and lookout.sees_a_word(stretch) {
     return Span { start: at, end: at + 1 }
   }
 
-  :found(unwanted) = @unwanted.find(stretch, window.start, until) else return none
-  if unwanted.end <= window.end { unwanted } else { none }
+  if @backlog.move_to(stretch, span, window, @goal) is some(passed) { return passed }
+  while @backlog.resume_at < window.end {
+    decreases window.end - @backlog.resume_at
+    invariant identical(@wanted, old @wanted)
+      and @goal == old @goal
+      and window.start <= @backlog.resume_at
+    invariant every index: Index {
+      if is_true_of(index, stretch)
+          and (old self).can_look(index, ask(stretch, span.start, until)) {
+        @can_look(index, ask(stretch, span.start, until))
+          and @backlog.spares(index.text, @goal, span)
+      }
+    }
+
+    proof stay_ready(@unwanted.choices, @looked, ask(stretch, @backlog.resume_at, until))
+    @looked = proof_only(ask(stretch, @backlog.resume_at, until))
+    :found(unwanted) = @unwanted.find(stretch, @backlog.resume_at, until) else return none
+    if unwanted.end > window.end { return none }
+    section = @deciding_section(stretch, unwanted) else return unwanted
+    sure = stretch.certain_around(span)
+    proof margins.has_only_own_sections(stretch, span, sure, unwanted)
+    if sure.start <= unwanted.start and unwanted.end <= sure.end { return unwanted }
+
+    // It has another uncertain section's words, so it doesn't exclude this match. One beyond that
+    // section still might.
+    if section.end >= window.end { return none }
+
+    // If its margin covers the section, the section's other unwanted matches exclude nothing more.
+    next = if @out_of_reach(stretch, unwanted) == section.end {
+      section.end
+    } else {
+      unwanted.start + 1
+    }
+
+    proof backlog.stands_in(@backlog, @goal, stretch, unwanted, section, next)
+    @backlog.add(unwanted, next, @goal)
+  }
+
+  none
 }
 
-// Returns the text in which an unwanted match excludes the one at `span`.
+// Returns the text in which an unwanted match has to lie to exclude the one at `span`.
 fn Filter.window(self, stretch: Stretch, span: Span) -> Span {
   proved require stretch.span.holds(span)
   claim stretch.span.holds(result) and result.holds(span)
   claim is_window(@goal, stretch, span, result)
 
-  bounds = if @standard.is_hopeful() { stretch.certain_around(span) } else { stretch.span }
   Span {
-    start: stretch.gaps.reach_back(span.start, @margin, bounds.start),
-    end: stretch.gaps.reach_ahead(span.end, @margin, bounds.end),
+    start: stretch.gaps.reach_back(span.start, @margin, stretch.span.start),
+    end: stretch.gaps.reach_ahead(span.end, @margin, stretch.span.end),
   }
 }
 
@@ -823,16 +864,22 @@ fn Filter.horizon(self, stretch: Stretch, until: Position) -> Position {
   stretch.gaps.reach_ahead(until, @margin, stretch.span.end)
 }
 
-// Returns the first start whose window doesn't reach back to `position`.
-fn Filter.out_of_reach(self, stretch: Stretch, position: Position) -> Position {
-  proved require stretch.span.start <= position < stretch.span.end
-  claim position < result <= stretch.span.end
+// Returns the first of an unwanted match's uncertain sections, if it only excludes a match that has
+// words of them all.
+fn Filter.deciding_section(self, stretch: Stretch, unwanted: Span) -> Span? {
+  if @standard.is_hopeful() { stretch.first_uncertain_in(unwanted) } else { none }
+}
+
+// Returns the first start that's too late for this unwanted match to exclude.
+fn Filter.out_of_reach(self, stretch: Stretch, unwanted: Span) -> Position {
+  proved require stretch.span.holds(unwanted)
+  claim unwanted.start < result <= stretch.span.end
   claim every start in stretch.span.start..stretch.span.end {
-    reaches_back(stretch, @standard, @margin, start, position) == (start < result)
+    starts_in_reach(@goal, stretch, start, unwanted) == (start < result)
   }
 
-  bound = if @standard.is_hopeful() { stretch.certain_until(position) } else { stretch.span.end }
-  stretch.gaps.reach_ahead(position, @margin, bound - 1) + 1
+  bound = @deciding_section(stretch, unwanted)?.end else stretch.span.end
+  stretch.gaps.reach_ahead(unwanted.start, @margin, bound - 1) + 1
 }
 
 // Adds the positions of the words that make up the match that was found last.

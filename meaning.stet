@@ -28,8 +28,7 @@ pub spec fn matches(text: Contents, query: Query, standard: Standard, span: Span
       and not any other: Span {
         (matches(text, :any_of(exclusion.unwanted), opposite_of(standard), other)
             or (standard is :assured and could_close_up(text, :any_of(exclusion.unwanted), other)))
-          and sees_back(text, standard, exclusion.margin, span.start, other.start)
-          and sees_ahead(text, standard, exclusion.margin, span.end, other.end)
+          and counts_against(text, standard, exclusion.margin, span, other)
       }
   }
 }
@@ -93,31 +92,38 @@ pub spec fn has_in_order(
   }
 }
 
-// Returns whether the margin before a match that starts at `start` reaches back to `at`.
-pub spec fn sees_back(
+// Returns whether an unwanted match at `other` would exclude the match at `span`. To rule out a
+// possible match, its own words have to apply whenever that one does, but those between needn't.
+pub spec fn counts_against(
   text: Contents,
   standard: Standard,
   margin: Int,
-  start: Int,
-  at: Int,
+  span: Span,
+  other: Span,
 ) -> Bool {
+  sees_back(text, margin, span.start, other.start)
+    and sees_ahead(text, margin, span.end, other.end)
+    and (standard is :assured | :certain or applies_with(text, span, other))
+}
+
+// Returns whether the margin before a match that starts at `start` reaches back to `at`.
+pub spec fn sees_back(text: Contents, margin: Int, start: Int, at: Int) -> Bool {
   text.count(at, start) <= margin
-    and every between in at..start { counts_for(text, standard, start, between) }
+    and every between in at..start { text.share_a_task(start, between) }
 }
 
 // Returns whether the margin after a match that ends at `end` reaches up to `to`.
-pub spec fn sees_ahead(text: Contents, standard: Standard, margin: Int, end: Int, to: Int) -> Bool {
-  text.count(end, to) <= margin
-    and every between in end..to { counts_for(text, standard, end - 1, between) }
+pub spec fn sees_ahead(text: Contents, margin: Int, end: Int, to: Int) -> Bool {
+  text.count(end, to) <= margin and every between in end..to { text.share_a_task(end - 1, between) }
 }
 
-// Returns whether the margin of a match that has the word at `own` can take in the word at `other`.
-// To rule out a possible match, an uncertain word has to apply whenever that one does.
-pub spec fn counts_for(text: Contents, standard: Standard, own: Int, other: Int) -> Bool {
-  text.share_a_task(own, other)
-    and (standard is :assured | :certain
-      or not text.is_uncertain(other)
-      or text.section_at(other) == text.section_at(own))
+// Returns whether `span` has words of each uncertain section that `other` does.
+pub spec fn applies_with(text: Contents, span: Span, other: Span) -> Bool {
+  every at in other.start..other.end {
+    if text.is_uncertain(at) {
+      any own in span.start..span.end { text.section_at(own) == text.section_at(at) }
+    }
+  }
 }
 
 // Returns whether the span is a match that contains no other.

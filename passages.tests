@@ -275,7 +275,7 @@ test "another task and inapplicable text exclude nothing" {
 
 test "a passage that uncertain text would exclude is kept and flagged" {
   query = without(word("nut"), word("nose"), 3)
-  expect found("( nose ) nut | nut ( x ) nose", query) == ["1@1 NUT?", "2@2 NUT?"]
+  expect found("( nose ) nut | nut ( x ) nose | nut x ( nose )", query) == ["1@1 NUT?", "3@5 NUT?"]
   expect found("( x ) nut", query) == ["1@1 NUT"]
 
   // Whenever these nuts apply, so does what excludes them.
@@ -313,6 +313,43 @@ test "uncertain text counts toward a margin, and an unwanted match that has some
 test "a nested exclusion also reaches across uncertain text" {
   query = Query.any_of([phrase("axle nut"), without(word("nut"), word("nose"), 5)])
   expect found("nose ( a ) axle nut", query) == ["1@2 AXLE NUT"]
+}
+
+test "an unwanted match that one passage looked past still excludes a later one in its section" {
+  (nut, nose) = (word("nut"), word("nose"))
+  expect found("nut ( nose nut ) x", without(nut, nose, 9)) == ["1@0 NUT?"]
+  expect found("nut ( nose ) ( nut ) ( nut nose ) x", without(nut, nose, 9))
+    == ["1@0 NUT?", "1@2 NUT?"]
+
+  // Only the second nose is near enough to the second nut.
+  unwanted = near(9, [nose, word("wheel")])
+  expect found("nose x nose nut ( wheel nut ) x", without(nut, unwanted, 3)) == ["1@3 NUT?"]
+}
+
+test "an uncertain section's unwanted matches aren't visited one by one" {
+  filler = "nose ".repeat(each(20, 200))
+  (text, margin, size, reads) = each(
+    ("( {filler} ) nose nut", 999, 0, 4),
+    ("nut ( {filler} ) nose", 999, 0, 4),
+    ("nut ( {filler} ) x", 999, 1, 7),
+    ("nut ( {filler} ) x", 15, 1, 6),
+  )
+
+  expect found(text, without(word("nut"), word("nose"), margin)).size == size
+  expect Viewer.advance.calls.size == reads
+}
+
+test "the matches in an unwanted one's margin are jumped over, across uncertain sections" {
+  text = "nose {"nut ( nut ) ".repeat(100)}"
+  expect found(text, without(word("nut"), word("nose"), 199)) == ["1@200 NUT?"]
+  expect Viewer.advance.calls.size == 5
+}
+
+test "exclusions nested to the limit beside uncertain text take a few cursors for each level" {
+  var query = word("a")
+  for _ in 1..max_query_depth { query = without(word("a"), query, 9) }
+  expect found("a ( a ) a ( a ) a", query) succeeds
+  expect Viewer.cursors.size <= 3 * max_query_depth
 }
 
 test "a passage is flagged if it could be excluded once uncertain text is gone" {

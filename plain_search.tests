@@ -81,8 +81,9 @@ pub fn excludes(
   both = Range { start: min(unwanted.start, wanted.start), end: max(unwanted.end, wanted.end) }
   wanted.start - both.start <= margin
     and both.end - wanted.end <= margin
-    and is_in_one_task(words, both)
-    and not (is_hopeful and uncertain_sections(words, both) != uncertain_sections(words, wanted))
+    and words[unwanted.start].task == words[wanted.start].task
+    and (not is_hopeful or uncertain_sections(words, unwanted)
+      .all(section => { uncertain_sections(words, wanted).has(section) }))
 }
 
 pub fn uncertain_sections(words: [Word], range: Range) -> List<Int> {

@@ -225,6 +225,33 @@ test "a long manual gives the plain picks, whole or in pages" (seed: u64) {
   }
 }
 
+// Here an exclusion often has to look past several unwanted matches that later passages need.
+test "exclusions among many short uncertain sections give the plain picks" (seed: u64) {
+  var rng = random.new(seed)
+  for _ in 0..30 {
+    var text = ""
+    for _ in 0..30 {
+      if rng.below(3) == 0 {
+        text.add(if rng.below(3) == 0 { ") " } else { "( " })
+      }
+
+      text.add("{vocabulary[rng.below(vocabulary.size)]} ")
+    }
+
+    words = with_asides(parse_manual(text), edit rng)
+    Viewer.words = words
+    Viewer.cursors = []
+    query = Query.without(Exclusion {
+      wanted: [random_query(edit rng, rng.below(2))],
+      unwanted: [random_query(edit rng, rng.below(3))],
+      margin: rng.below(16),
+    })
+
+    expect search_as_printed(query).map(pick_of) == tightest_picks(printed(words), query)
+    expect search_in_pages(query, edit rng, 3) == search_all(query)
+  }
+}
+
 // Returns whether the text has the words that a match needs, however they're placed.
 fn has_needed_words(text: [Word], query: Query) -> Bool {
   match query {

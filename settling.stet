@@ -5,7 +5,7 @@ import ./contents { Contents }
 import ./goal { opposite_of, weight }
 import ./layout { Span }
 import ./matcher { Standard }
-import ./meaning { could_close_up, has_a_word_of, matches, sees_ahead, sees_back }
+import ./meaning { could_close_up, counts_against, has_a_word_of, matches, sees_ahead, sees_back }
 import ./query { Query, is_well_formed }
 
 // Returns whether `settled` is the same manual, except that each uncertain word has turned out to
@@ -75,36 +75,38 @@ pub proof fn is_foreseen(
         if area.holds(span)
             and matches(text, query, :assured, span)
             and matches(settled, unwanted, opposite_of(standard), other) {
-          not takes_in(settled, standard, margin, span, other)
+          not takes_in(settled, margin, span, other)
         }
       }
     } by {
-      if takes_in(settled, standard, margin, span, other) {
+      if takes_in(settled, margin, span, other) {
         uses_a_word(settled, unwanted, opposite_of(standard), other)
         prove has_a_word_of(text, unwanted, span.start)
         prove is_far_from_doubt(text, margin, span) by {
           no_word_closes_up(text, unwanted, margin, span)
         }
 
-        margins_are_known(text, settled, standard, margin, span, other)
-        margins_stay(text, settled, :assured, standard, margin, span, other)
+        margins_are_known(text, settled, margin, span, other)
+        margins_stay(text, settled, margin, span, other)
         is_foreseen(text, settled, unwanted, opposite_of(standard), hull(span, other))
       }
     }
 
-    // An assured one that's in the margins for sure stays there.
+    // An assured one with no uncertain text stays in the margins, since what's between can only
+    // shrink.
     prove every span: Span {
       every other: Span {
         if area.holds(span)
             and matches(text, unwanted, :assured, other)
-            and takes_in(text, :conceivable, margin, span, other) {
+            and counts_against(text, :conceivable, margin, span, other) {
           matches(settled, unwanted, opposite_of(standard), other)
-            and takes_in(settled, standard, margin, span, other)
+            and counts_against(settled, standard, margin, span, other)
         }
       }
     } by {
-      margins_stay(text, settled, :conceivable, standard, margin, span, other)
-      is_foreseen(text, settled, unwanted, opposite_of(standard), hull(span, other))
+      counts_fall(text, settled, other.start, span.start)
+      counts_fall(text, settled, span.end, other.end)
+      is_foreseen(text, settled, unwanted, opposite_of(standard), other)
     }
   }
 }
@@ -114,24 +116,21 @@ spec fn hull(span: Span, other: Span) -> Span {
 }
 
 // Returns whether the other span is inside this one and its margins.
-spec fn takes_in(text: Contents, standard: Standard, margin: Int, span: Span, other: Span) -> Bool {
-  sees_back(text, standard, margin, span.start, other.start)
-    and sees_ahead(text, standard, margin, span.end, other.end)
+spec fn takes_in(text: Contents, margin: Int, span: Span, other: Span) -> Bool {
+  sees_back(text, margin, span.start, other.start) and sees_ahead(text, margin, span.end, other.end)
 }
 
 // Returns whether the span and its margins have no uncertain word.
 spec fn is_far_from_doubt(text: Contents, margin: Int, span: Span) -> Bool {
   every at in 0..Int.max_value() {
-    if takes_in(text, :assured, margin, span, Span { start: at, end: at + 1 }) {
-      not text.is_uncertain(at)
-    }
+    if takes_in(text, margin, span, Span { start: at, end: at + 1 }) { not text.is_uncertain(at) }
   }
 }
 
 proof fn no_word_closes_up(text: Contents, unwanted: Query, margin: Int, span: Span) {
   require text.is_in_one_task(span.start, span.end), has_a_word_of(text, unwanted, span.start)
   require every other: Span {
-    if takes_in(text, :assured, margin, span, other) { not could_close_up(text, unwanted, other) }
+    if takes_in(text, margin, span, other) { not could_close_up(text, unwanted, other) }
   }
 
   claim is_far_from_doubt(text, margin, span)
@@ -145,19 +144,18 @@ proof fn counts_stay(text: Contents, settled: Contents, start: Int, end: Int) {
   if start < end { counts_stay(text, settled, start, end - 1) }
 }
 
-proof fn margins_stay(
-  text: Contents,
-  settled: Contents,
-  standard: Standard,
-  settled_standard: Standard,
-  margin: Int,
-  span: Span,
-  other: Span,
-) {
+proof fn counts_fall(text: Contents, settled: Contents, start: Int, end: Int) {
+  require can_become(text, settled)
+  decreases max(end - start, 0)
+  claim if start <= end { settled.count(start, end) <= text.count(start, end) }
+
+  if start < end { counts_fall(text, settled, start, end - 1) }
+}
+
+proof fn margins_stay(text: Contents, settled: Contents, margin: Int, span: Span, other: Span) {
   require can_become(text, settled), margin >= 0
   require is_known(text, hull(span, other).start, hull(span, other).end)
-  claim takes_in(text, standard, margin, span, other)
-    == takes_in(settled, settled_standard, margin, span, other)
+  claim takes_in(text, margin, span, other) == takes_in(settled, margin, span, other)
 
   counts_stay(text, settled, other.start, span.start)
   counts_stay(text, settled, span.end, other.end)
@@ -167,7 +165,6 @@ proof fn margins_stay(
 proof fn margins_are_known(
   text: Contents,
   settled: Contents,
-  standard: Standard,
   margin: Int,
   span: Span,
   other: Span,
@@ -176,7 +173,7 @@ proof fn margins_are_known(
     margin >= 0,
     is_far_from_doubt(text, margin, span),
     is_known(text, span.start, span.end)
-  require takes_in(settled, standard, margin, span, other)
+  require takes_in(settled, margin, span, other)
   require settled.is_searchable(other.start), settled.is_searchable(other.end - 1)
   claim is_known(text, hull(span, other).start, hull(span, other).end)
 

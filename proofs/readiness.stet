@@ -80,18 +80,24 @@ spec fn are_ready_in_order(parts: [Matcher], index: Index, question: Ask) -> Boo
   }
 }
 
-// The unwanted parts are asked from where a margin begins, which may be before the question's
-// start, until a margin past its end.
+// The unwanted parts are asked until a margin past the question's end.
 spec fn Filter.is_ready(self, index: Index, question: Ask) -> Bool {
   are_ready(@wanted.choices, index, question)
-    and are_ready(@unwanted.choices, index, @looked)
+    and @can_look(index, Ask { ..question, until: min(@looked.until, question.end) })
+    and (@looked.end <= question.start
+      or is_horizon(index.text, @margin, question.until, question.end, @looked.until))
+}
+
+// Returns whether it can look for obstacles to the wanted matches from the question's start on.
+spec fn Filter.can_look(self, index: Index, question: Ask) -> Bool {
+  are_ready(@unwanted.choices, index, @looked)
+    and @backlog.is_ready(index.text, @goal, question.from)
     and @looks_out_from(index, question.start)
     and (@looked.end <= question.start
       or (@looked.start == question.start
         and @looked.end == question.end
-        and @looked.from <= question.from
-        and is_horizon(index.text, @margin, question.until, question.end, @looked.until)
-        and none_sees_before(index.text, @goal, question.from, question.end, @looked.from)))
+        and @looked.from <= @backlog.resume_at
+        and @looked.until == question.until))
 }
 
 // Returns whether `at` is as far as a margin reaches after `until`, in a stretch with this end.
@@ -108,5 +114,13 @@ spec fn Filter.looks_out_from(self, index: Index, position: Int) -> Bool {
 proof fn stays_ready(rule: Rule, question: Ask, later: Ask) {
   claim every index: Index {
     if rule.is_ready(index, question) and question.precedes(later) { rule.is_ready(index, later) }
+  }
+}
+
+proof fn stay_ready(matchers: [Matcher], question: Ask, later: Ask) {
+  claim every index: Index {
+    if are_ready(matchers, index, question) and question.precedes(later) {
+      are_ready(matchers, index, later)
+    }
   }
 }

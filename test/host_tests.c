@@ -400,6 +400,19 @@ static void *check_deepest_query(void *unused) {
   CHECK(widened.excerpts.size == 100);
   passages_drop_ExcerptPage(&widened);
 
+  // Here the nesting is on the unwanted side, and every level looks across its task's uncertain text.
+  static passages_Query doubts[passages_max_query_depth] = {WORD(0)}, common = WORD(0);
+  for (int i = 1; i < passages_max_query_depth; i++) {
+    passages_Exclusion exclusion = {{&common, 1, 0}, {&doubts[i - 1], 1, 0}, INT64_MAX};
+    doubts[i] = (passages_Query){.kind = passages_Query_without, .without = exclusion};
+  }
+
+  passages_Range range = {0, 10 * task_size};
+  passages_PageOrProblem found =
+      passages_search_in_range(&(View){0}, &doubts[passages_max_query_depth - 1], &range, INT64_MAX, from_the_start);
+  CHECK(found.kind == passages_PageOrProblem_ok);
+  passages_drop_Page(&found.ok);
+
   passages_PageOrProblem result = passages_search(&(View){0}, &levels[passages_max_query_depth], 1, from_the_start);
   CHECK(result.kind == passages_PageOrProblem_failed && result.failed == passages_Problem_query_too_deep);
   return unused;
