@@ -295,12 +295,6 @@ pub proof fn a_clear_match_will_do(goal: Goal, span: Span) {
   require goal.query is :without(_)
   claim every text: Contents {
     if meets(text, goal.wanted(), span) and is_clear(text, goal, span) { meets(text, goal, span) }
-  } by {
-    prove every other: Span {
-      if counts_against(text, goal.standard, goal.margin(), span, other) {
-        excludes(text, goal, span, other)
-      }
-    }
   }
 }
 

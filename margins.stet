@@ -39,6 +39,8 @@ pub proof fn reach_is_the_same(
     == reaches(stretch, standard, margin, span, other)
 
   back_is_the_same(text, stretch, margin, span.start, other.start)
+
+  // The margin after the match is the mirror image.
   ahead_is_the_same(text, stretch, margin, span.end, other.end)
   if stretch.span.holds(other) { sections_are_the_same(text, stretch, span, other) }
 }
@@ -78,6 +80,8 @@ pub proof fn has_only_own_sections(stretch: Stretch, span: Span, sure: Span, oth
   }
 
   prove (sure.start <= other.start) == not stretch.has_uncertain_end(other.start, span.start)
+
+  // The last word settles the other side, as the first does this one.
   spec last = other.end - 1
   prove (last < sure.end) == not stretch.has_uncertain_start(span.end, last + 1)
 }

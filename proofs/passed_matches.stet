@@ -115,10 +115,8 @@ proof fn stays_behind(
 
   if stretch.span.holds(later) {
     reach_is_the_same(text, stretch, goal.standard, goal.margin(), later, other)
-    prove not reaches_back(stretch, goal.margin(), span.start, other.start)
   } else {
     prove stretch.span.end <= later.start
-    prove not text.share_a_task(later.start, window.start)
   }
 }
 
@@ -186,7 +184,6 @@ proof fn first_is_behind(
       } else if stretch.span.holds(later) {
         reach_is_the_same(text, stretch, goal.standard, goal.margin(), later, first)
         prove is_due(text, goal, backlog.resume_at, first)
-        prove stretch.span.holds(first)
         prove any section in stretch.uncertain { section.overlaps(first) }
         has_only_own_sections(stretch, span, sure, first)
       } else {
@@ -232,7 +229,6 @@ pub proof fn stands_in(
       backlog.can_add(text, goal, unwanted, next)
     }
   } by {
-    prove text.is_uncertain(max(section.start, unwanted.start))
     prove every span: Span {
       every other: Span {
         if backlog.resume_at <= other.start < next
@@ -244,7 +240,6 @@ pub proof fn stands_in(
       }
     } by {
       prove text.share_a_task(span.start, other.start)
-      prove stretch.span.holds(span)
       reach_is_the_same(text, stretch, goal.standard, goal.margin(), span, other)
       reach_is_the_same(text, stretch, goal.standard, goal.margin(), span, unwanted)
       prove section.overlaps(other)
