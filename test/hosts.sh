@@ -25,6 +25,10 @@ expect_word() {
   printf 'Wheel\n  *%s*\nexit 0\n' "$2" | expect_demo K200 "$1"
 }
 
+expect_nothing() {
+  printf 'No passages match.\nexit 0\n' | expect_demo K200 "$1"
+}
+
 link demo/main.c demo/index.c -o $out/search
 
 manual=demo/manual.txt
@@ -113,6 +117,15 @@ END
       done
     done
   done
+done
+
+# A form feed, a no-break space, an em space and a zero-width space are all plain spaces.
+for space in '\f' '\302\240' '\342\200\203' '\342\200\213'; do
+  printf "= Wheel\nInstall the nut.\n$space[K100] Torque 400\n$space=\tBrake\nTorque limit 60\302\240Nm\n" >$manual
+  expect_nothing 400
+  expect_nothing '(near 9 nut "torque limit")'
+  printf 'Brake\n  *60*\nexit 0\n' | expect_demo K200 60
+  printf 'Wheel\n  *400*\nexit 0\n' | expect_demo K100 400
 done
 
 printf '= Wheel\nTighten to 4.5 Nm, use a 1/2 socket, leave .5 mm, then go to 45.\n' >$manual
