@@ -246,6 +246,8 @@ expect_excerpt 'Stop: A nut.)\nZero; It' 'Stop: A *nut.)* Zero; It'
 expect_excerpt 'A nut\n[?] dry\n[K100] wet.\n[?] oiled\n[K100] old' 'A *nut* [? dry ?] [...] [? oiled ?]' \
   ' (CHECK APPLICABILITY)'
 
+python3 test/demo_manuals.py $out/search
+
 link test/host_tests.c -o $out/host_tests
 $out/host_tests
 

@@ -1,0 +1,107 @@
+"""Checks that the demo reads a manual as README.md says. test/hosts.sh passes the demo's path."""
+
+import random
+import re
+import subprocess
+import sys
+import unicodedata
+from pathlib import Path
+
+demo = sys.argv[1]
+path = Path(demo).with_name("generated.txt")
+rng = random.Random(1)
+
+characters = [chr(code) for code in range(0x80, 0x110000) if not 0xD800 <= code <= 0xDFFF]
+zero_width_spaces = [
+    unicodedata.lookup(name)
+    for name in ["ZERO WIDTH SPACE", "ZERO WIDTH NO-BREAK SPACE", "WORD JOINER", "MONGOLIAN VOWEL SEPARATOR"]
+]
+spaces = [" ", "\t", "\v", "\f"] + [c for c in characters if c.isspace()] + zero_width_spaces
+space_pattern = re.compile("|".join(spaces))
+
+
+def search(manual, query, aircraft="K200", options=()):
+    """Returns the demo's exit code, its output and its errors."""
+    path.write_bytes(manual)
+    done = subprocess.run([demo, *options, path, aircraft, query, "999999"], capture_output=True)
+    return done.returncode, done.stdout.decode(errors="replace"), done.stderr.decode()
+
+
+def expect(actual, expected, *case):
+    if actual != expected:
+        sys.exit(f"for {case!a}\n  expected {expected!a}\n  but got  {actual!a}")
+
+
+def printed(words):
+    """Returns what a search gives if it finds just these words, each with its heading."""
+    return 0, "".join(f"{heading}\n  *{word}*\n" for heading, word in words) or "No passages match.\n", ""
+
+
+# ---- A plain reader ----
+
+
+def read(manual, aircraft):
+    """Returns each word that the aircraft can find, with its task's title and any flag."""
+    title, found = None, []
+    for raw in manual.split(b"\n"):
+        line = space_pattern.sub(" ", raw.removesuffix(b"\r").decode()).lstrip(" ")
+        if line.startswith("= "):
+            title = line[2:]
+            continue
+
+        names = [aircraft]
+        if listed := re.fullmatch(r"\[(.*?)\](.*)", line):
+            names, line = re.split("[ ,]", listed[1]), listed[2]
+        if title is not None and (aircraft in names or "?" in names):
+            flag = "" if aircraft in names else " (CHECK APPLICABILITY)"
+            found += [(title + flag, word) for word in line.split(" ") if word]
+    return found
+
+
+def expect_read(manual):
+    """A search for all of the manual's words has to give just those that apply."""
+    for aircraft in ["K100", "K200"]:
+        words = read(manual, aircraft)
+        query = "(any nut 400 " + " ".join(word for _, word in words) + ")"
+        expect(search(manual, query, aircraft), printed(words), manual, aircraft)
+
+
+def random_manual():
+    starts = ["", "", "= ", "[K100] ", "[K200]", "[?] ", "[K100 ?] ", "[ K300, K200 ] ", "[CAUTION] ", "[k200] "]
+    lines = [" " * rng.randrange(3) + rng.choice(starts) + rng.choice(["nut", "nut 400 ", "400  [K100] nut"])
+             for _ in range(6)]
+    lines.insert(rng.randrange(2), "= Main wheel")
+    line_end = rng.choice(["\n", "\r\n"])
+    return line_end.join(lines) + rng.choice(["", line_end])
+
+
+def expect_alike(query, alike, shown=lambda character: f"*1{character}2*"):
+    """Of all the characters outside ASCII, just these between a 1 and a 2 have to match the query."""
+    manual = "= Wheel\n" + "\n".join(f"1{character}2" for character in characters)
+    expected = "".join(f"Wheel\n  {shown(character)}\n" for character in sorted(alike) if not character.isascii())
+    expect(search(manual.encode(), query), (0, expected, ""), query)
+
+
+# ---- Spaces ----
+
+
+def test_any_space_in_a_manual():
+    for _ in range(300):
+        expect_read(re.sub(" ", lambda _: rng.choice(spaces), random_manual()).encode())
+
+
+def test_any_space_in_a_query():
+    manual = b"= Wheel\nThe axle nut has a torque limit"
+    query = ' (without 1 (near 9 (any " axle nut " bolt ) (order 2 torque limit) ) nose ) '
+    for space in spaces:
+        result = search(manual, query.replace(" ", space))
+        expect(result, (0, "Wheel\n  *axle* *nut* has a *torque* *limit*\n", ""), space)
+
+
+def test_nothing_else_is_a_space():
+    expect_alike('"1 2"', spaces, lambda _: "*1* *2*")
+
+
+for name, test in list(globals().items()):
+    if name.startswith("test_"):
+        test()
