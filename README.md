@@ -17,6 +17,8 @@ That searches a made-up manual for the aircraft K200, and prints:
 
 In the demo, any marks between two digits, and a point just before a digit, are part of the word, in the manual and in a query. So 45, 4.5, .45 and 4/5 are all different, and 10+/-2 isn't 102. Other punctuation is ignored, so nm finds "Nm," and 5 finds "-5".
 
+A tab, a vertical tab, a form feed and any Unicode space count as a plain space, anywhere in a manual or a query. Those spaces are U+0085, U+00A0, U+1680, U+2000 to U+200A, U+2028, U+2029, U+202F, U+205F and U+3000, and the zero-width U+180E, U+200B, U+2060 and U+FEFF. None of them starts a new line.
+
 For excerpts, begin the arguments with `--excerpts REACH`:
 
     out/search --excerpts 4 demo/manual.txt K200 '(near 8 "axle nut" "torque limit")'

@@ -90,6 +90,56 @@ passages_Advance passages_Viewer_advance(passages_Cursor handle, int64_t target)
 
 void passages_Viewer_close_cursor(passages_Cursor cursor) { free(cursor); }
 
+// ---- Characters ----
+
+// Returns the size of the UTF-8 character that the text starts with, or 0 if that isn't valid.
+static size_t read_character(const char *text, uint32_t *code) {
+  static const uint32_t least_of_size[] = {0, 0, 0x80, 0x800, 0x10000};
+  *code = (unsigned char)text[0];
+  if (*code < 0x80) return 1;
+  if (*code < 0xc0 || *code >= 0xf8) return 0;
+
+  size_t size = *code < 0xe0 ? 2 : *code < 0xf0 ? 3 : 4;
+  *code &= 0x7f >> size;
+  for (size_t i = 1; i < size; i++) {
+    if ((text[i] & 0xc0) != 0x80) return 0;
+    *code = *code << 6 | (text[i] & 0x3f);
+  }
+
+  bool is_surrogate = 0xd800 <= *code && *code <= 0xdfff;
+  return least_of_size[size] <= *code && *code <= 0x10ffff && !is_surrogate ? size : 0;
+}
+
+// Each of these returns what a character is read as, or NULL if it's read as itself. That's never
+// longer than the character, so text can be changed in place.
+static const char *plain_space(uint32_t code) {
+  switch (code) {
+    case '\t': case '\v': case '\f':
+    case 0x85: case 0xa0: case 0x1680: case 0x2028: case 0x2029: case 0x202f: case 0x205f: case 0x3000:
+    case 0x180e: case 0x200b: case 0x2060: case 0xfeff:  // These have no width. The last is also a byte order mark.
+      return " ";
+    default: return 0x2000 <= code && code <= 0x200a ? " " : NULL;
+  }
+}
+
+static void respell(char *text, const char *(*plain_form)(uint32_t)) {
+  char *end = text;
+  while (*text) {
+    uint32_t code;
+    size_t size = read_character(text, &code);
+    const char *plain = size ? plain_form(code) : NULL;
+    if (plain) {
+      text += size;
+      while (*plain) *end++ = *plain++;
+    } else {
+      *end++ = *text++;
+    }
+  }
+  *end = 0;
+}
+
+void make_plain(char *text) { respell(text, plain_space); }
+
 // ---- Building the index ----
 
 static void *or_exit(void *memory) {
@@ -131,7 +181,7 @@ static uint64_t hash_text(uint64_t hash, const char *text) {
 
 static passages_Applicability applicability_of(char *list, const char *aircraft) {
   passages_Applicability applicability = passages_Applicability_inapplicable;
-  for (char *name = strtok(list, " \t,"); name; name = strtok(NULL, " \t,")) {
+  for (char *name = strtok(list, " ,"); name; name = strtok(NULL, " ,")) {
     if (strcmp(name, aircraft) == 0) return passages_Applicability_applies;
     if (strcmp(name, "?") == 0) applicability = passages_Applicability_uncertain;
   }
@@ -149,8 +199,8 @@ static bool ends_sentence(const char *text, const char *next) {
 
 static void add_line(Index *index, char *line, const char *aircraft) {
   line[strcspn(line, "\r\n")] = 0;
-  if (strncmp(line, "\xef\xbb\xbf", 3) == 0) line += 3;  // A byte order mark.
-  line += strspn(line, " \t");
+  respell(line, plain_space);
+  line += strspn(line, " ");
 
   if (strncmp(line, "= ", 2) == 0) {
     end_task(index);
@@ -167,8 +217,8 @@ static void add_line(Index *index, char *line, const char *aircraft) {
     line = bracket + 1;
   }
 
-  for (char *text = strtok(line, " \t"), *next; text; text = next) {
-    next = strtok(NULL, " \t");
+  for (char *text = strtok(line, " "), *next; text; text = next) {
+    next = strtok(NULL, " ");
     if (ends_sentence(text, next)) {
       index->sentence_ends = grow(index->sentence_ends, index->sentence_count, sizeof(int64_t));
       index->sentence_ends[index->sentence_count++] = index->word_count;

@@ -37,6 +37,9 @@ typedef struct {
 bool index_load(Index *index, const char *path, const char *aircraft);
 void index_free(Index *index);
 
+// Changes each kind of space to a plain one. Call it on a query before dividing that into words.
+void make_plain(char *text);
+
 // Returns the number by which queries name this word, or -1 if the manual doesn't have it.
 int64_t index_word_id(const Index *index, const char *text, size_t size);
 

@@ -88,11 +88,11 @@ static passages_Query read_query(const Index *index, const char **text, int dept
     passages_IntList words = {0};
     while (!read_prefix(text, "\"")) {
       words.data = grow(words.data, words.size, sizeof(int64_t));
-      words.data[words.size++] = read_word(index, text, " \t\n\"");
+      words.data[words.size++] = read_word(index, text, " \n\"");
     }
     return (passages_Query){.kind = passages_Query_phrase, .phrase = words};
   } else {
-    return (passages_Query){.kind = passages_Query_word, .word = read_word(index, text, " \t\n\"()")};
+    return (passages_Query){.kind = passages_Query_word, .word = read_word(index, text, " \n\"()")};
   }
 
   while (!read_prefix(text, ")")) read_part(index, text, depth, parts);
@@ -206,9 +206,10 @@ int main(int count, char **args) {
     return 1;
   }
 
+  make_plain(args[3]);
   const char *text = args[3];
   passages_Query query = read_query(&index, &text, 1);
-  if (text[strspn(text, " \t\n")]) refuse("unexpected text after the query");
+  if (text[strspn(text, " \n")]) refuse("unexpected text after the query");
 
   bool succeeded =
       wants_excerpts ? print_excerpt_pages(&index, &query, reach, page_size) : print_pages(&index, &query, page_size);
