@@ -29,6 +29,15 @@ expect_nothing() {
   printf 'No passages match.\nexit 0\n' | expect_demo K200 "$1"
 }
 
+# The manual has to be refused at this line, for this reason, whatever the aircraft and the query.
+expect_refusal() {
+  for aircraft in K100 K200; do
+    for query in nut '(near'; do
+      printf '%s: line %s: %s\nexit 1\n' $manual "$1" "$2" | expect_demo $aircraft "$query"
+    done
+  done
+}
+
 link demo/main.c demo/index.c -o $out/search
 
 manual=demo/manual.txt
@@ -127,6 +136,21 @@ for space in '\f' '\302\240' '\342\200\203' '\342\200\213'; do
   printf 'Brake\n  *60*\nexit 0\n' | expect_demo K200 60
   printf 'Wheel\n  *400*\nexit 0\n' | expect_demo K100 400
 done
+
+for line in '[K200] [?] Torque 430' '[?] [K100] Torque 400' '[K100][K200] Torque 450'; do
+  printf "= Wheel\n$line\n" >$manual
+  expect_refusal 2 'the list of aircraft is followed by another bracket'
+done
+printf '= Wheel\n[K100 Torque 400\n' >$manual
+expect_refusal 2 "the list of aircraft isn't closed"
+printf '= Wheel\n[K100] = Brake\n' >$manual
+expect_refusal 2 'the list of aircraft is followed by a title'
+
+printf '= Wheel\n[K200] Torque 450 [see note]\n' >$manual
+expect_word 450 450
+printf '= Wheel\n[K100 ?] Torque 450\n' >$manual
+printf 'Wheel (CHECK APPLICABILITY)\n  *450*\nexit 0\n' | expect_demo K200 450
+printf 'Wheel\n  *450*\nexit 0\n' | expect_demo K100 450
 
 printf '= Wheel\nTighten to 4.5 Nm, use a 1/2 socket, leave .5 mm, then go to 45.\n' >$manual
 expect_word 45 45.
