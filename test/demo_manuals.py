@@ -1,5 +1,6 @@
 """Checks that the demo reads a manual as README.md says. test/hosts.sh passes the demo's path."""
 
+import itertools
 import random
 import re
 import subprocess
@@ -40,17 +41,24 @@ def printed(words):
 # ---- A plain reader ----
 
 
+class Refused(Exception):
+    """It holds the number of the first bad line."""
+
+
 def read(manual, aircraft):
     """Returns each word that the aircraft can find, with its task's title and any flag."""
     title, found = None, []
-    for raw in manual.split(b"\n"):
+    for number, raw in enumerate(manual.split(b"\n"), 1):
         line = space_pattern.sub(" ", raw.removesuffix(b"\r").decode()).lstrip(" ")
         if line.startswith("= "):
             title = line[2:]
             continue
 
         names = [aircraft]
-        if listed := re.fullmatch(r"\[(.*?)\](.*)", line):
+        if line.startswith("["):
+            listed = re.fullmatch(r"\[(.*?)\] *(.*)", line)
+            if not listed or listed[2].startswith(("[", "= ")):
+                raise Refused(number)
             names, line = re.split("[ ,]", listed[1]), listed[2]
         if title is not None and (aircraft in names or "?" in names):
             flag = "" if aircraft in names else " (CHECK APPLICABILITY)"
@@ -59,9 +67,16 @@ def read(manual, aircraft):
 
 
 def expect_read(manual):
-    """A search for all of the manual's words has to give just those that apply."""
+    """A search for all of the manual's words has to give just those that apply, or else a refusal."""
     for aircraft in ["K100", "K200"]:
-        words = read(manual, aircraft)
+        try:
+            words = read(manual, aircraft)
+        except Refused as refusal:
+            status, output, errors = search(manual, "nut", aircraft)
+            lines = re.findall(r": line (\d+): \w", errors)
+            expect((status, output, lines), (1, "", [str(refusal)]), manual, aircraft)
+            continue
+
         query = "(any nut 400 " + " ".join(word for _, word in words) + ")"
         expect(search(manual, query, aircraft), printed(words), manual, aircraft)
 
@@ -100,6 +115,26 @@ def test_any_space_in_a_query():
 
 def test_nothing_else_is_a_space():
     expect_alike('"1 2"', spaces, lambda _: "*1* *2*")
+
+
+# ---- Lists of aircraft ----
+
+line_pieces = ["[", "]", "K200", "?", "=", " "]
+
+
+def test_every_short_line():
+    for pieces in itertools.product(line_pieces, repeat=3):
+        for start in ["", "[K100]", "[?"]:
+            expect_read(f"= Wheel\nnut\n{start}{''.join(pieces)} 400\nnut]".encode())
+
+
+def test_odd_lines_anywhere():
+    for _ in range(300):
+        lines = random_manual().split("\n")
+        for _ in range(2):
+            pieces = rng.choices(line_pieces + ["[K100]", "= ", rng.choice(spaces)], k=rng.randrange(6))
+            lines.insert(rng.randrange(len(lines) + 1), "".join(pieces))
+        expect_read("\n".join(lines).encode())
 
 
 for name, test in list(globals().items()):
