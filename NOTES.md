@@ -21,6 +21,7 @@
 15. Nothing that I'm given has a word outside my range, in pages or all at once.
 16. A range that covers the whole manual gives the same passages and excerpts as no range.
 17. Within the margin, an unwanted match with no uncertain text excludes a passage, whatever lies between them in the task.
+18. The demo reads all of my manual as README.md says, or refuses it.
 
 Rules 5, 6, 7 and 9 hold for excerpts too.
 

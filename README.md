@@ -15,10 +15,6 @@ That searches a made-up manual for the aircraft K200, and prints:
     32-42-27 Brake installation (CHECK APPLICABILITY)
       *axle* *nut* has a *torque* *limit*
 
-In the demo, any marks between two digits, and a point just before a digit, are part of the word, in the manual and in a query. So 45, 4.5, .45 and 4/5 are all different, and 10+/-2 isn't 102. Other punctuation is ignored, so nm finds "Nm," and 5 finds "-5".
-
-A tab, a vertical tab, a form feed and any Unicode space count as a plain space, anywhere in a manual or a query. Those spaces are U+0085, U+00A0, U+1680, U+2000 to U+200A, U+2028, U+2029, U+202F, U+205F and U+3000, and the zero-width U+180E, U+200B, U+2060 and U+FEFF. None of them starts a new line.
-
 For excerpts, begin the arguments with `--excerpts REACH`:
 
     out/search --excerpts 4 demo/manual.txt K200 '(near 8 "axle nut" "torque limit")'
@@ -35,6 +31,31 @@ The demo prints `...` at a cut end, and `[?` and `?]` around each uncertain rang
 In the demo, a sentence ends at a word whose last character is `.`, `!` or `?`, if that word ends its line or the next begins with A to Z. So "max. 450 Nm" stays in one sentence. The rule has limits:
 - **An abbreviation ends a sentence if it ends a line or comes before a capital,** as in "Ref. Task 12", or "max." with its figure on the next line. The excerpt then stops early, and isn't shown as cut.
 - A sentence runs on into the next if its stop is inside a quote or a bracket, or it has none, as a heading may not. It also does if the next one is on the same line and begins with a digit, a bracket, or a small or accented letter. The excerpt is then longer than it need be.
+
+### The demo's manual
+A manual is a text file such as demo/manual.txt. Any line may be indented.
+
+| A line | What it means |
+|-|-|
+| `= Main wheel` | A title, which starts a task. It needs the space after the sign |
+| `Lock the nut.` | Text for every aircraft |
+| `[K100 K200] Torque 450` | Text for just those aircraft. Spaces or commas divide the names, and the list ends at the first `]` |
+| `[?] Torque 430` | Text that may or may not apply. Each such line is an uncertain section of its own |
+| `[K100 ?] Torque 430` | Text that applies to a K100, and is uncertain for the others |
+
+The format has limits:
+- **Any other `[` at a line's start is a list too.** So a line that begins `[CAUTION]` or `[1]` is for no real aircraft, and is never shown. A bracket later in a line is just text, even after a page break.
+- **A list covers only its own line.** If a paragraph wraps, repeat the list on each line, or the rest applies to every aircraft.
+- **Names match exactly,** so k200 isn't K200, and nor is `K200?`.
+- **A question mark stands for the aircraft that aren't named.** There's no way to say "uncertain for a K200, and for no other".
+- **Titles aren't searched,** so their words neither match nor exclude. Nor is text before the first title, so a file with no title has no matches.
+
+The demo refuses a manual if a line's list isn't closed on that line, or if the next thing after it is another `[` or a title. It then prints no results, gives the first bad line's number and the reason on standard error, and exits with 1, whatever the aircraft and the query.
+
+### The demo's words
+Spaces and line ends divide words. Any marks between two digits, and a point just before a digit, are part of the word, in the manual and in a query. So 45, 4.5, .45 and 4/5 are all different, and 10+/-2 isn't 102. Other punctuation is ignored, so nm finds "Nm," and 5 finds "-5".
+
+A tab, a vertical tab, a form feed and any Unicode space count as a plain space, anywhere in a manual or a query. Those spaces are U+0085, U+00A0, U+1680, U+2000 to U+200A, U+2028, U+2029, U+202F, U+205F and U+3000, and the zero-width U+180E, U+200B, U+2060 and U+FEFF. None of them starts a new line.
 
 ## Calling it
 Number the manual's words from 0, and define these six functions. out/passages.h has the details, and demo/index.c is a viewer to start from.

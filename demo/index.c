@@ -197,24 +197,31 @@ static bool ends_sentence(const char *text, const char *next) {
   return (!next || ('A' <= next[0] && next[0] <= 'Z')) && strchr(".!?", text[strlen(text) - 1]);
 }
 
-static void add_line(Index *index, char *line, const char *aircraft) {
+static bool is_title(const char *text) { return strncmp(text, "= ", 2) == 0; }
+
+// Returns why the line can't be read, or NULL if it was added.
+static const char *add_line(Index *index, char *line, const char *aircraft) {
   line[strcspn(line, "\r\n")] = 0;
   respell(line, plain_space);
   line += strspn(line, " ");
 
-  if (strncmp(line, "= ", 2) == 0) {
+  if (is_title(line)) {
     end_task(index);
     index->tasks = grow(index->tasks, index->task_count, sizeof(Task));
     index->tasks[index->task_count++] = (Task){.title = or_exit(strdup(line + 2)), .start = index->word_count};
-    return;
+    return NULL;
   }
 
   passages_Applicability applicability = passages_Applicability_applies;
-  char *bracket = line[0] == '[' ? strchr(line, ']') : NULL;
-  if (bracket) {
+  if (line[0] == '[') {
+    char *bracket = strchr(line, ']');
+    if (!bracket) return "the list of aircraft isn't closed";
     *bracket = 0;
     applicability = applicability_of(line + 1, aircraft);
-    line = bracket + 1;
+
+    line = bracket + 1 + strspn(bracket + 1, " ");
+    if (line[0] == '[') return "the list of aircraft is followed by another bracket";
+    if (is_title(line)) return "the list of aircraft is followed by a title";
   }
 
   for (char *text = strtok(line, " "), *next; text; text = next) {
@@ -231,6 +238,7 @@ static void add_line(Index *index, char *line, const char *aircraft) {
 
   index->sections = grow(index->sections, index->section_count, sizeof(passages_Section));
   index->sections[index->section_count++] = (passages_Section){.end = index->word_count, .applicability = applicability};
+  return NULL;
 }
 
 static int compare_words(const void *first, const void *second) {
@@ -246,12 +254,13 @@ bool index_load(Index *index, const char *path, const char *aircraft) {
 
   char *line = NULL;
   size_t capacity = 0;
-  while (getline(&line, &capacity, file) >= 0) {
+  while (!index->refusal && getline(&line, &capacity, file) >= 0) {
     index->revision = hash_text(index->revision, line);
-    add_line(index, line, aircraft);
+    index->line_count++;
+    index->refusal = add_line(index, line, aircraft);
   }
 
-  bool is_whole = feof(file);
+  bool is_whole = !index->refusal && feof(file);
   free(line);
   fclose(file);
   end_task(index);

@@ -1,11 +1,5 @@
-// A small manual viewer's index, which is built in memory from a text file.
-//
-// In the file, a line that begins with "= " is the title of a new task. A line that begins with a
-// list such as "[K100 K200]" applies only to those aircraft, and one with "[?]" may or may not apply.
-// Any line may be indented, and a list may have commas.
-//
-// A sentence ends at a word whose last character is ".", "!" or "?", if that word ends its line or the
-// next begins with A to Z.
+// A small manual viewer's index, which is built in memory from a text file. README.md gives the
+// file's format, and says what a word and a sentence are.
 #pragma once
 #include "passages.h"
 
@@ -31,9 +25,12 @@ typedef struct {
   int64_t *sentence_ends;  // The position of each sentence's last word, in order.
   int64_t word_count, task_count, section_count, sentence_count;
   uint64_t revision;
+  int64_t line_count;   // How many lines were read.
+  const char *refusal;  // What's wrong with the last of them, or NULL.
 } Index;
 
-// Returns false, with errno set, if the file can't be read.
+// Returns false if the manual is refused, with `refusal` set, or if it can't be read, with errno set.
+// Then there's nothing to search or to free.
 bool index_load(Index *index, const char *path, const char *aircraft);
 void index_free(Index *index);
 

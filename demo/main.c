@@ -202,7 +202,8 @@ int main(int count, char **args) {
 
   Index index;
   if (!index_load(&index, args[1], args[2])) {
-    perror(args[1]);
+    if (index.refusal) fprintf(stderr, "%s: line %lld: %s\n", args[1], (long long)index.line_count, index.refusal);
+    else perror(args[1]);
     return 1;
   }
 
