@@ -163,6 +163,15 @@ No passages match.
 exit 0
 END
 
+printf '= Wheel\nThe “nose” axle nut is 210 Nm…\nThe pilot’s “torque limit” is 10–12.\n' >$manual
+expect_nothing '(without 2 "axle nut" nose)'
+expect_word '"torque limit"' '“torque* *limit”'
+expect_word '“torque limit”' '“torque* *limit”'
+expect_word "pilot's" 'pilot’s'
+expect_word nm 'Nm…'
+expect_word 10-12 '10–12.'
+expect_nothing 1012
+
 # Figures that differ only in their marks are different words, whatever the marks are. Punctuation
 # around a figure makes no difference, and nor does any inside another word.
 marks=$(awk 'BEGIN { for (c = 33; c < 127; c++) printf "%c\n", c }' | grep -v '[[:alnum:]]')
