@@ -137,6 +137,49 @@ def test_odd_lines_anywhere():
         expect_read("\n".join(lines).encode())
 
 
+# ---- Typeset punctuation ----
+
+typeset_forms = {
+    '"': "“”„‟«»",
+    "'": "‘’‚‛‹›\N{MODIFIER LETTER APOSTROPHE}",
+    "-": "\N{SOFT HYPHEN}\N{HYPHEN}\N{NON-BREAKING HYPHEN}\N{FIGURE DASH}\N{EN DASH}\N{EM DASH}"
+    "\N{HORIZONTAL BAR}\N{MINUS SIGN}",
+    "...": "…",
+}
+to_plain = str.maketrans({form: plain for plain, forms in typeset_forms.items() for form in forms})
+
+
+def typeset(text):
+    return re.sub(r"""["'-]|\.\.\.""", lambda mark: rng.choice([mark[0], *typeset_forms[mark[0]]]), text)
+
+
+def test_typeset_text_gives_what_plain_text_does():
+    def random_word():
+        return "".join(rng.choices(["a", "B", "1", "2", ".", *typeset_forms], k=rng.randint(1, 3)))
+
+    for _ in range(400):
+        words = [random_word() for _ in range(12)]
+        manual = "= Pilot's seat\n" + "".join(word + rng.choice([" ", " ", "\n", "\n[K-2] "]) for word in words)
+        first, second = (word.replace('"', "'") for word in rng.sample(words, 2))
+        query = rng.choice([rng.choice(words), f'(without 2 "{first}" {second})', f"(near 9 {first} {second})"])
+        options = ["--excerpts", "3"]
+        plain = search(manual.encode(), query, "K-2", options)
+
+        manual, query, aircraft = typeset(manual), typeset(query), typeset("K-2")
+        status, output, errors = search(manual.encode(), query, aircraft, options)
+        expect((status, output.translate(to_plain), errors), plain, manual, query, aircraft)
+
+
+def test_typeset_text_is_printed_as_written():
+    marks = "".join(typeset_forms.values())
+    expect(search(f"= {marks}\nnut{marks}".encode(), "nut"), printed([(marks, f"nut{marks}")]), marks)
+
+
+def test_nothing_else_is_punctuation():
+    for plain, forms in typeset_forms.items():
+        expect_alike(f"(any 12 1{plain}2)", forms)
+
+
 for name, test in list(globals().items()):
     if name.startswith("test_"):
         test()
