@@ -46,16 +46,27 @@ A manual is a text file such as demo/manual.txt. Any line may be indented.
 The format has limits:
 - **Any other `[` at a line's start is a list too.** So a line that begins `[CAUTION]` or `[1]` is for no real aircraft, and is never shown. A bracket later in a line is just text, even after a page break.
 - **A list covers only its own line.** If a paragraph wraps, repeat the list on each line, or the rest applies to every aircraft.
-- **Names match exactly,** so k200 isn't K200, and nor is `K200?`.
+- **Names match exactly,** so k200 isn't K200, and nor is `K200?`. A typeset mark still counts as its plain form.
 - **A question mark stands for the aircraft that aren't named.** There's no way to say "uncertain for a K200, and for no other".
 - **Titles aren't searched,** so their words neither match nor exclude. Nor is text before the first title, so a file with no title has no matches.
 
 The demo refuses a manual if a line's list isn't closed on that line, or if the next thing after it is another `[` or a title. It then prints no results, gives the first bad line's number and the reason on standard error, and exits with 1, whatever the aircraft and the query.
 
 ### The demo's words
-Spaces and line ends divide words. Any marks between two digits, and a point just before a digit, are part of the word, in the manual and in a query. So 45, 4.5, .45 and 4/5 are all different, and 10+/-2 isn't 102. Other punctuation is ignored, so nm finds "Nm," and 5 finds "-5".
+Spaces and line ends divide words. Any marks between two digits, and a point just before a digit, are part of the word, in the manual and in a query. So 45, 4.5, .45 and 4/5 are all different, and 10+/-2 isn't 102. Other ASCII punctuation is ignored, so nm finds "Nm," and 5 finds "-5".
 
 A tab, a vertical tab, a form feed and any Unicode space count as a plain space, anywhere in a manual or a query. Those spaces are U+0085, U+00A0, U+1680, U+2000 to U+200A, U+2028, U+2029, U+202F, U+205F and U+3000, and the zero-width U+180E, U+200B, U+2060 and U+FEFF. None of them starts a new line.
+
+Typeset marks are read just as their plain forms, in a manual, a query and an aircraft's name, and are printed as they're written. So 10-12 finds "10–12", typeset quotes make a phrase in a query, and an ellipsis can end a sentence.
+
+| Read as | Typeset marks |
+|-|-|
+| `"` | The quotes “ ” „ ‟ « » (U+201C to U+201F, U+00AB, U+00BB) |
+| `'` | The quotes and apostrophes ‘ ’ ‚ ‛ ‹ › ʼ (U+2018 to U+201B, U+2039, U+203A, U+02BC) |
+| `-` | The hyphens and dashes ‐ ‑ ‒ – — ― (U+2010 to U+2015), the soft hyphen (U+00AD) and the minus sign − (U+2212) |
+| `...` | The ellipsis … (U+2026) |
+
+**Other characters outside ASCII, accented capitals among them, must match exactly.** Only A to Z match their small letters. So écrou neither finds nor excludes "Écrou", and 1/2 doesn't find "1/2″", which ends in a double prime.
 
 ## Calling it
 Number the manual's words from 0, and define these six functions. out/passages.h has the details, and demo/index.c is a viewer to start from.

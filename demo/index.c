@@ -122,6 +122,19 @@ static const char *plain_space(uint32_t code) {
   }
 }
 
+static const char *plain_mark(uint32_t code) {
+  switch (code) {
+    case 0xab: case 0xbb: case 0x201c: case 0x201d: case 0x201e: case 0x201f:
+      return "\"";
+    case 0x2bc: case 0x2018: case 0x2019: case 0x201a: case 0x201b: case 0x2039: case 0x203a:
+      return "'";
+    case 0xad: case 0x2010: case 0x2011: case 0x2012: case 0x2013: case 0x2014: case 0x2015: case 0x2212:
+      return "-";
+    case 0x2026: return "...";
+    default: return NULL;
+  }
+}
+
 static void respell(char *text, const char *(*plain_form)(uint32_t)) {
   char *end = text;
   while (*text) {
@@ -138,7 +151,10 @@ static void respell(char *text, const char *(*plain_form)(uint32_t)) {
   *end = 0;
 }
 
-void make_plain(char *text) { respell(text, plain_space); }
+void make_plain(char *text) {
+  respell(text, plain_space);
+  respell(text, plain_mark);
+}
 
 // ---- Building the index ----
 
@@ -162,8 +178,15 @@ size_t figure_size(const char *text) {
   return size;
 }
 
+static char *plain_copy(const char *text) {
+  char *plain = or_exit(strdup(text));
+  respell(plain, plain_mark);
+  return plain;
+}
+
 static char *key_of(const char *text, size_t size) {
   char *key = or_exit(strndup(text, size)), *end = key;
+  respell(key, plain_mark);
   for (size_t i = 0, figure_end = 0; key[i]; i++) {
     unsigned char byte = key[i];
     if (i >= figure_end) figure_end = i + figure_size(key + i);
@@ -180,6 +203,7 @@ static uint64_t hash_text(uint64_t hash, const char *text) {
 }
 
 static passages_Applicability applicability_of(char *list, const char *aircraft) {
+  respell(list, plain_mark);
   passages_Applicability applicability = passages_Applicability_inapplicable;
   for (char *name = strtok(list, " ,"); name; name = strtok(NULL, " ,")) {
     if (strcmp(name, aircraft) == 0) return passages_Applicability_applies;
@@ -194,7 +218,12 @@ static void end_task(Index *index) {
 
 // `next` is the next word on the same line, or NULL.
 static bool ends_sentence(const char *text, const char *next) {
-  return (!next || ('A' <= next[0] && next[0] <= 'Z')) && strchr(".!?", text[strlen(text) - 1]);
+  if (next && !('A' <= next[0] && next[0] <= 'Z')) return false;
+
+  char *plain = plain_copy(text);
+  bool has_stop = strchr(".!?", plain[strlen(plain) - 1]);
+  free(plain);
+  return has_stop;
 }
 
 static bool is_title(const char *text) { return strncmp(text, "= ", 2) == 0; }
@@ -252,15 +281,16 @@ bool index_load(Index *index, const char *path, const char *aircraft) {
   FILE *file = fopen(path, "r");
   if (!file) return false;
 
-  char *line = NULL;
+  char *plain_aircraft = plain_copy(aircraft), *line = NULL;
   size_t capacity = 0;
   while (!index->refusal && getline(&line, &capacity, file) >= 0) {
     index->revision = hash_text(index->revision, line);
     index->line_count++;
-    index->refusal = add_line(index, line, aircraft);
+    index->refusal = add_line(index, line, plain_aircraft);
   }
 
   bool is_whole = !index->refusal && feof(file);
+  free(plain_aircraft);
   free(line);
   fclose(file);
   end_task(index);

@@ -8,7 +8,7 @@ enum { sentence_mark = -2 };
 
 typedef struct {
   char *text;  // As it's written, with any punctuation.
-  char *key;   // Its letters in lower case, and its figures with their marks.
+  char *key;   // Its letters, with A to Z in lower case, and its figures with their marks made plain.
   int64_t position;
 } Word;
 
@@ -34,7 +34,7 @@ typedef struct {
 bool index_load(Index *index, const char *path, const char *aircraft);
 void index_free(Index *index);
 
-// Changes each kind of space to a plain one. Call it on a query before dividing that into words.
+// Changes each space and typeset mark to its plain form. Call it on a query before parsing that.
 void make_plain(char *text);
 
 // Returns the number by which queries name this word, or -1 if the manual doesn't have it.

@@ -176,7 +176,7 @@ expect_nothing 1012
 # around a figure makes no difference, and nor does any inside another word.
 marks=$(awk 'BEGIN { for (c = 33; c < 127; c++) printf "%c\n", c }' | grep -v '[[:alnum:]]')
 set -f
-figures="12 .12 123 1.23 12.3 1.2.3 m12 m.12 1+/-2 1\"-2 1–2"
+figures="12 .12 123 1.23 12.3 1.2.3 m12 m.12 1+/-2 1\"-2 1±2"
 for mark in $marks; do figures="$figures 1${mark}2 1$mark${mark}2 1$mark.2.3"; done
 for layout in '%s' '%s.' '(%s),' '-%s"'; do
   { echo '= Wheel'; printf " and $layout" $figures; } >$manual
