@@ -279,6 +279,23 @@ expect_excerpt 'Stop: A nut.)\nZero; It' 'Stop: A *nut.)* Zero; It'
 expect_excerpt 'A nut\n[?] dry\n[K100] wet.\n[?] oiled\n[K100] old' 'A *nut* [? dry ?] [...] [? oiled ?]' \
   ' (CHECK APPLICABILITY)'
 
+# ---- Files that aren't plain text ----
+
+options='--excerpts 9'
+iconv -f UTF-8 -t UTF-16 demo/manual.txt >$manual
+expect_refusal 1 "the text isn't valid UTF-8"
+printf '= Wheel\nYou must\0 not\nreuse the nut.\n' >$manual
+expect_refusal 2 'the text has a zero byte'
+printf '= Wheel\nYou must\r not\nreuse the nut.\n' >$manual
+expect_refusal 2 "the text has a carriage return that isn't at the line's end"
+printf '= Wheel\nYou must\240 not\nreuse the nut.\n' >$manual
+expect_refusal 2 "the text isn't valid UTF-8"
+
+printf '= Wheel\r\nYou must not\r\nreuse the nut.\r\n' >$manual
+printf 'Wheel\n  You must not reuse the *nut.*\nexit 0\n' | expect_demo K200 nut
+
+# ---- Other tests ----
+
 python3 test/demo_manuals.py $out/search
 
 link test/host_tests.c -o $out/host_tests
