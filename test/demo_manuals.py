@@ -49,7 +49,14 @@ def read(manual, aircraft):
     """Returns each word that the aircraft can find, with its task's title and any flag."""
     title, found = None, []
     for number, raw in enumerate(manual.split(b"\n"), 1):
-        line = space_pattern.sub(" ", raw.removesuffix(b"\r").decode()).lstrip(" ")
+        try:
+            line = raw.removesuffix(b"\r").decode()
+        except UnicodeDecodeError:
+            raise Refused(number)
+        if "\0" in line or "\r" in line:
+            raise Refused(number)
+
+        line = space_pattern.sub(" ", line).lstrip(" ")
         if line.startswith("= "):
             title = line[2:]
             continue
@@ -178,6 +185,35 @@ def test_typeset_text_is_printed_as_written():
 def test_nothing_else_is_punctuation():
     for plain, forms in typeset_forms.items():
         expect_alike(f"(any 12 1{plain}2)", forms)
+
+
+# ---- Bytes ----
+
+
+def test_every_byte_in_a_line():
+    for byte in set(range(256)) - set(b'"()'):  # A query can't name a word that has one of those.
+        expect_read(b"= Wheel\nYou must%c not\nreuse the nut" % byte)
+
+
+def test_the_edges_of_utf8():
+    for first in b"\xc0\xc1\xc2\xdf\xe0\xe1\xed\xee\xef\xf0\xf1\xf4\xf5\xf8":
+        for second in b"\x7f\x80\x8f\x90\x9f\xa0\xbf\xc0":
+            for rest in [b"", b"\x80", b"\xbf\xbf", b"\x80\x80\x80"]:
+                expect_read(b"= Wheel\nnut " + bytes([first, second]) + rest)
+
+
+def test_damage_anywhere():
+    for _ in range(400):
+        manual = bytearray(random_manual().encode())
+        for _ in range(rng.randint(1, 2)):
+            at = rng.randrange(len(manual) + 1)
+            manual[at:at] = rng.choice([b"\0", b"\r", b"\r\n", b"\n", b"\xa0", b"\xe2\x80", "é".encode(), b"["])
+        expect_read(bytes(manual))
+
+
+def test_other_encodings():
+    for encoding in ["utf-8-sig", "utf-16", "utf-16-le", "utf-16-be", "utf-32", "latin-1"]:
+        expect_read("= Wheel\nÉcrou nut\n".encode(encoding))
 
 
 for name, test in list(globals().items()):
