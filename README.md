@@ -33,7 +33,7 @@ In the demo, a sentence ends at a word whose last character is `.`, `!` or `?`, 
 - A sentence runs on into the next if its stop is inside a quote or a bracket, or it has none, as a heading may not. It also does if the next one is on the same line and begins with a digit, a bracket, or a small or accented letter. The excerpt is then longer than it need be.
 
 ### The demo's manual
-A manual is a text file such as demo/manual.txt. Any line may be indented.
+A manual is a UTF-8 text file such as demo/manual.txt. Any line may be indented, and may end with a carriage return.
 
 | A line | What it means |
 |-|-|
@@ -50,7 +50,7 @@ The format has limits:
 - **A question mark stands for the aircraft that aren't named.** There's no way to say "uncertain for a K200, and for no other".
 - **Titles aren't searched,** so their words neither match nor exclude. Nor is text before the first title, so a file with no title has no matches.
 
-The demo refuses a manual if a line's list isn't closed on that line, or if the next thing after it is another `[` or a title. It then prints no results, gives the first bad line's number and the reason on standard error, and exits with 1, whatever the aircraft and the query.
+The demo refuses a manual that isn't valid UTF-8, or has a zero byte, or a carriage return anywhere but as a line's last character. It also does if a line's list isn't closed on that line, or if the next thing after it is another `[` or a title. It then prints no results, gives the first bad line's number and the reason on standard error, and exits with 1, whatever the aircraft and the query.
 
 ### The demo's words
 Spaces and line ends divide words. Any marks between two digits, and a point just before a digit, are part of the word, in the manual and in a query. So 45, 4.5, .45 and 4/5 are all different, and 10+/-2 isn't 102. Other ASCII punctuation is ignored, so nm finds "Nm," and 5 finds "-5".
@@ -281,7 +281,8 @@ meaning.stet defines a match, widening.stet a widened passage, and contents.stet
 - That a token is refused if it's damaged, or from another query, revision, range, mark, reach or call. It's proved that its check is always compared, but that's a 64-bit hash, so two searches could share one.
 - That each cursor is closed once, even if the search fails.
 - That checking a query and freeing its cursors come to an end.
-- The C side: the demo, the large manual, threads and stack size, in test/.
+- That the demo reads a manual as this page says, or refuses it. Generated and damaged manuals are compared with a plain reader in test/demo_manuals.py, which needs Python 3, and typeset text with plain text.
+- The rest of the C side: the large manual, threads and stack size, in test/.
 
 ## What's checked at run time
 - A task that ends before it starts or is out of order, a section that ends too soon, or a cursor that stops short is returned as a problem. Other false answers, such as a cursor that skips a position, aren't noticed.

@@ -110,6 +110,18 @@ static size_t read_character(const char *text, uint32_t *code) {
   return least_of_size[size] <= *code && *code <= 0x10ffff && !is_surrogate ? size : 0;
 }
 
+// Returns why a line isn't plain text, or NULL if it is. Its size leaves out the line's end.
+static const char *fault_in_text(const char *line, size_t size) {
+  for (size_t at = 0, step; at < size; at += step) {
+    uint32_t code;
+    step = read_character(line + at, &code);
+    if (step == 0) return "the text isn't valid UTF-8";
+    if (code == 0) return "the text has a zero byte";
+    if (code == '\r') return "the text has a carriage return that isn't at the line's end";
+  }
+  return NULL;
+}
+
 // Each of these returns what a character is read as, or NULL if it's read as itself. That's never
 // longer than the character, so text can be changed in place.
 static const char *plain_space(uint32_t code) {
@@ -229,8 +241,12 @@ static bool ends_sentence(const char *text, const char *next) {
 static bool is_title(const char *text) { return strncmp(text, "= ", 2) == 0; }
 
 // Returns why the line can't be read, or NULL if it was added.
-static const char *add_line(Index *index, char *line, const char *aircraft) {
-  line[strcspn(line, "\r\n")] = 0;
+static const char *add_line(Index *index, char *line, size_t size, const char *aircraft) {
+  if (size > 0 && line[size - 1] == '\n') line[--size] = 0;
+  if (size > 0 && line[size - 1] == '\r') line[--size] = 0;
+  const char *fault = fault_in_text(line, size);
+  if (fault) return fault;
+
   respell(line, plain_space);
   line += strspn(line, " ");
 
@@ -283,10 +299,10 @@ bool index_load(Index *index, const char *path, const char *aircraft) {
 
   char *plain_aircraft = plain_copy(aircraft), *line = NULL;
   size_t capacity = 0;
-  while (!index->refusal && getline(&line, &capacity, file) >= 0) {
+  for (ssize_t size; !index->refusal && (size = getline(&line, &capacity, file)) >= 0;) {
     index->revision = hash_text(index->revision, line);
     index->line_count++;
-    index->refusal = add_line(index, line, plain_aircraft);
+    index->refusal = add_line(index, line, size, plain_aircraft);
   }
 
   bool is_whole = !index->refusal && feof(file);
