@@ -1,7 +1,6 @@
 # Notes
 
 ## Open questions for the owner
-- Does "the size of the rest of the manual doesn't matter" cover the rest of a task that a range starts or ends in? Such a task's sections are all read, as they are for any page, since text outside the range can exclude or flag a passage. That's one read for each section, so it only shows in a huge task.
 - Does "names match exactly" rule out reading typeset marks as plain ones in the demo's lists of aircraft? For now it doesn't, so a line for `[K–200]`, with a dash, applies to a K-200. Otherwise it would vanish with no warning.
 
 ## Rules that must always hold
