@@ -150,8 +150,9 @@ static const char *plain_mark(uint32_t code) {
 static void respell(char *text, const char *(*plain_form)(uint32_t)) {
   char *end = text;
   while (*text) {
+    bool is_already_plain = ' ' <= *text && *text <= '~';  // Most text is, so this saves time.
     uint32_t code;
-    size_t size = read_character(text, &code);
+    size_t size = is_already_plain ? 0 : read_character(text, &code);
     const char *plain = size ? plain_form(code) : NULL;
     if (plain) {
       text += size;
