@@ -1,5 +1,5 @@
-import ./fake_viewer { FakeViewer, manual, parse_manual }
 import ./layout { Position, read_next }
+import ./tests/fake_viewer { FakeViewer, manual, parse_manual }
 import ./viewer { Viewer }
 
 with Viewer = FakeViewer {}

@@ -1,6 +1,6 @@
-import ./fake_viewer { FakeViewer, manual, parse_manual, word_id }
 import ./layout { read_next }
 import ./query { Exclusion, Group }
+import ./tests/fake_viewer { FakeViewer, manual, parse_manual, word_id }
 import ./viewer { Viewer }
 
 with Viewer = FakeViewer {}

@@ -1,4 +1,4 @@
-import ./fake_viewer { FakeViewer, manual, parse_manual }
+import ./tests/fake_viewer { FakeViewer, manual, parse_manual }
 import ./viewer { Section }
 
 with Viewer = FakeViewer {}

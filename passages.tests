@@ -1,5 +1,6 @@
-import ./fake_viewer { FakeCursor, FakeViewer, manual, parse_manual, sentence_mark, word_id }
 import ./query { Exclusion, Group, max_query_depth }
+import ./tests/calls { search_all }
+import ./tests/fake_viewer { FakeCursor, FakeViewer, manual, parse_manual, sentence_mark, word_id }
 import ./viewer { Cursor, Task, Viewer }
 
 with Viewer = FakeViewer {}
@@ -11,10 +12,6 @@ fn in_order(max_words: Int, parts: List<Query>) -> Query { :in_order(Group { max
 
 fn without(wanted: Query, unwanted: Query, margin: Int) -> Query {
   :without(Exclusion { wanted: [wanted], unwanted: [unwanted], margin })
-}
-
-fn search_all(query: Query) -> List<Passage> {
-  search(manual(), query, Int.max_value(), none).passages
 }
 
 // Searches a manual, and writes each passage as its task, its start and its words. Highlights are

@@ -1,6 +1,6 @@
-import ./fake_viewer { FakeViewer, manual, parse_manual, positions, sentence_mark }
 import ./layout { read_next }
 import ./range { whole_manual }
+import ./tests/fake_viewer { FakeViewer, manual, parse_manual, positions, sentence_mark }
 import ./viewer { Viewer }
 
 with Viewer = FakeViewer {}

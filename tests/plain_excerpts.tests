@@ -1,11 +1,11 @@
 // A slow and obvious way to make excerpts of a search's passages, a word at a time. It shares no
 // code with the library.
 
-import ./excerpt { Excerpt }
+import ../excerpt { Excerpt }
+import ../finder { Passage }
+import ../layout { Span }
+import ../range { Range, whole_manual }
 import ./fake_viewer { Word, positions }
-import ./finder { Passage }
-import ./layout { Span }
-import ./range { Range, whole_manual }
 
 // Returns the positions of the words that the passage's sentences have, or with a reach, of those
 // that the passage is widened to.

@@ -1,8 +1,8 @@
 // A slow and obvious search, which tries every range of words. It shares no code with the library.
 // It's given a manual as it would be printed for one aircraft, with no inapplicable words.
 
+import ../query { Exclusion, Query }
 import ./fake_viewer { Word, positions, word_id }
-import ./query { Exclusion, Query }
 
 pub data Range { start: Int, end: Int }
 

@@ -1,7 +1,7 @@
 // A viewer for tests, whose manual is written as a line of text.
 
 import fnv
-import ./viewer { Applicability, Cursor, Manual, Section, Task, Viewer }
+import ../viewer { Applicability, Cursor, Manual, Section, Task, Viewer }
 
 // One word of a manual. `task` is none outside any task.
 pub data Word { text: Text, has_mark: Bool, task: Int?, section: Int, applicability: Applicability }

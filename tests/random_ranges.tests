@@ -1,29 +1,22 @@
 // Searches random ranges of random manuals, and compares the results with those for no range.
 
 import random { Rng }
-import ./excerpt { Excerpt }
+import ../excerpt { Excerpt }
+import ../finder { Passage }
+import ../passages { search_excerpts_in_range, search_in_range }
+import ../query { Query }
+import ../range { Range }
+import ../viewer { Viewer }
+import ./calls { all_excerpts, search_all }
 import ./fake_viewer { FakeViewer, Word, manual, sentence_mark }
-import ./finder { Passage }
-import ./passages { search_excerpts_in_range, search_in_range }
+import ./generators {
+  for_random_requests, random_long_manual, random_query, random_range, random_reach, with_marks,
+}
 import ./plain_excerpts { plain_excerpts }
-import ./query { Query }
-import ./random_excerpts { all_excerpts, for_random_requests, random_reach, with_marks }
-import ./random_searches { random_long_manual, random_query, search_all }
-import ./range { Range }
-import ./viewer { Viewer }
 
 with Viewer = FakeViewer {}
 
 const ranges_per_long_manual = 4
-
-// It may be empty, or go past the manual's end.
-fn random_range(words: [Word], edit rng: Rng) -> Range {
-  (one, other) = (rng.below(words.size + 2), rng.below(words.size + 2))
-  Range {
-    start: min(one, other),
-    end: if rng.below(8) == 0 { Int.max_value() } else { max(one, other) },
-  }
-}
 
 fn random_page_size(edit rng: Rng) -> Int { 1 + rng.below(3) }
 

@@ -1,115 +1,23 @@
-// Searches random manuals for random queries. There are few words, so that matches often overlap.
+// Searches random manuals for random queries.
 
 import random { Rng }
-import ./contents { Contents, Index, viewer_shows }
-import ./fake_viewer { FakeCursor, FakeViewer, Word, manual, parse_manual, positions, word_id }
-import ./finder { Passage }
-import ./passages { search }
+import ../contents { Contents, Index, viewer_shows }
+import ../finder { Passage }
+import ../passages { search }
+import ../query { Exclusion, Query }
+import ../viewer { Cursor, Section, Task, Viewer }
+import ./calls { search_all }
+import ./derived_manuals { printed, printed_positions, settled_manuals }
+import ./fake_viewer { FakeCursor, FakeViewer, Word, manual, positions, word_id }
+import ./generators {
+  for_random_searches, random_doubtful_manual, random_long_manual, random_manual, random_query,
+}
 import ./plain_highlights { Pick, tightest_picks }
-import ./plain_search { Range, all_matches, tightest_matches, uncertain_sections }
-import ./query { Exclusion, Group, Query }
-import ./viewer { Applicability, Cursor, Section, Task, Viewer }
+import ./plain_search { Range, all_matches, tightest_matches }
 
 with Viewer = FakeViewer {}
 
-const searches_per_seed = 150
 const searches_per_long_manual = 5
-const vocabulary: [Str; 7] = ["a", "a", "a", "b", "b", "c", "d"]
-const marks: [Str; 9] = ["|", "|", "~", "[", "(", "(", ")", ")", ")"]
-
-fn random_manual(edit rng: Rng) -> List<Word> {
-  var text = ""
-  words_per_mark = 2 + rng.below(10)
-  for _ in 0..rng.below(28) {
-    while rng.below(words_per_mark) == 0 { text.add("{marks[rng.below(marks.size)]} ") }
-    text.add("{vocabulary[rng.below(vocabulary.size)]} ")
-  }
-
-  with_asides(parse_manual(text), edit rng)
-}
-
-// Makes some single words inapplicable, so that many matches have such text inside or beside them.
-// Each divides its section in two.
-fn with_asides(take words: List<Word>, edit rng: Rng) -> List<Word> {
-  if rng.below(2) == 0 { return words }
-  var added_sections = 0
-  for edit word in words {
-    is_aside = rng.below(6) == 0
-    word.section += added_sections + if is_aside { 1 } else { 0 }
-    if is_aside {
-      (word.applicability, added_sections) = (:inapplicable, added_sections + 2)
-    }
-  }
-
-  words
-}
-
-// Returns hundreds of words, in tasks that may be long. Each word comes in runs, and the runs of
-// "x", which no query has, leave gaps to jump over.
-pub fn random_long_manual(edit rng: Rng) -> List<Word> {
-  var text = ""
-  runs_per_mark = 2 + rng.below(60)
-  for _ in 0..60 + rng.below(120) {
-    while rng.below(runs_per_mark) == 0 { text.add("{marks[rng.below(marks.size)]} ") }
-    word = if rng.below(4) == 0 { "x" } else { vocabulary[rng.below(vocabulary.size)] }
-    text.add("{word} ".repeat(if rng.below(8) == 0 { 1 + rng.below(30) } else { 1 }))
-  }
-
-  with_asides(parse_manual(text), edit rng)
-}
-
-fn random_word(edit rng: Rng) -> Int { word_id(vocabulary[rng.below(vocabulary.size)]) }
-
-pub fn random_query(edit rng: Rng, depth: Int) -> Query {
-  if depth <= 0 {
-    if rng.below(3) > 0 { return :word(random_word(edit rng)) }
-    return :phrase(List.filled_by(1 + rng.below(3), _ => random_word(edit rng)))
-  }
-
-  parts = List.filled_by(1 + rng.below(3), _ => random_query(edit rng, rng.below(depth)))
-  max_words = if rng.below(5) == 0 { Int.max_value() } else { 1 + rng.below(9) }
-  match rng.below(4) {
-    0 => :any_of(parts)
-    1 => :near(Group { max_words, parts })
-    2 => :in_order(Group { max_words, parts })
-    else => :without(Exclusion {
-      wanted: parts,
-      unwanted: List.filled_by(1 + rng.below(2), _ => random_query(edit rng, rng.below(depth))),
-      margin: if rng.below(6) == 0 { Int.max_value() } else { rng.below(5) },
-    })
-  }
-}
-
-// Calls `check` with random manuals and queries. The viewer has each manual during its call.
-pub fn for_random_searches(seed: u64, check: fn([Word], Query)) {
-  var rng = random.new(seed)
-  for _ in 0..searches_per_seed {
-    words = random_manual(edit rng)
-    Viewer.words = words
-    Viewer.cursors = []
-    check(words, random_query(edit rng, 1 + rng.below(4)))
-    expect Viewer.cursors.all(cursor => not cursor.is_open)
-  }
-}
-
-pub fn search_all(query: Query) -> List<Passage> {
-  search(manual(), query, Int.max_value(), none).passages
-}
-
-// Returns the manual as it would be printed for this aircraft alone.
-pub fn printed(words: [Word]) -> List<Word> {
-  words.filter(word => word.applicability != :inapplicable)
-}
-
-// Returns what each position, and the manual's end, would be in the printed manual.
-pub fn printed_positions(words: [Word]) -> List<Int> {
-  var numbers: List<Int> = [0]
-  for at, word in words {
-    numbers.push(numbers[at] + if word.applicability == :inapplicable { 0 } else { 1 })
-  }
-
-  numbers
-}
 
 // Searches the viewer's manual, and numbers the passages' words as the printed one does.
 fn search_as_printed(query: Query) -> List<Passage> {
@@ -229,16 +137,7 @@ test "a long manual gives the plain picks, whole or in pages" (seed: u64) {
 test "exclusions among many short uncertain sections give the plain picks" (seed: u64) {
   var rng = random.new(seed)
   for _ in 0..30 {
-    var text = ""
-    for _ in 0..30 {
-      if rng.below(3) == 0 {
-        text.add(if rng.below(3) == 0 { ") " } else { "( " })
-      }
-
-      text.add("{vocabulary[rng.below(vocabulary.size)]} ")
-    }
-
-    words = with_asides(parse_manual(text), edit rng)
+    words = random_doubtful_manual(edit rng)
     Viewer.words = words
     Viewer.cursors = []
     query = Query.without(Exclusion {
@@ -275,22 +174,6 @@ test "after each task, a search jumps until it has met the words that a match ne
       expect has_needed_words(words[tasks[i - 1].end..tasks[i].end], query)
     }
   })
-}
-
-// Returns each manual that this one could turn out to be, once its uncertain sections are settled.
-pub fn settled_manuals(words: [Word]) -> List<List<Word>> {
-  var manuals: List<List<Word>> = [copy words]
-  for section in uncertain_sections(words, Range { start: 0, end: words.size }) {
-    manuals = manuals.flat_map(
-      each_manual => [Applicability.applies, :inapplicable].map(verdict => {
-        each_manual.map(word => {
-          if word.section == section { Word { ..word, applicability: verdict } } else { copy word }
-        })
-      })
-    )
-  }
-
-  manuals
 }
 
 // Puts the inapplicable words outside any task, so that no match closes up over them.

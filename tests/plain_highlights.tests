@@ -2,9 +2,9 @@
 // match to use from every position, so it needs no cursors and makes no jumps. Like the plain
 // search, it's given a manual with no inapplicable words.
 
+import ../query { Query }
 import ./fake_viewer { Word, positions, word_id }
 import ./plain_search { Range, excludes, is_in_one_task }
-import ./query { Query }
 
 // A match, and the positions of the words that make it one.
 pub data Pick { range: Range, highlights: List<Int> }

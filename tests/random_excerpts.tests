@@ -1,45 +1,22 @@
 // Fetches excerpts from random manuals, with random sentence marks and reaches.
 
 import random { Rng }
-import ./excerpt { Excerpt }
-import ./fake_viewer { FakeViewer, Word, manual, positions, sentence_mark }
-import ./layout { Span }
-import ./passages { search_excerpts }
-import ./plain_excerpts { plain_excerpts }
-import ./query { Query }
-import ./random_searches {
-  for_random_searches, printed, printed_positions, random_long_manual, random_query, search_all,
-  settled_manuals,
+import ../excerpt { Excerpt }
+import ../layout { Span }
+import ../passages { search_excerpts }
+import ../query { Query }
+import ../viewer { Viewer }
+import ./calls { all_excerpts, search_all }
+import ./derived_manuals { printed, printed_positions, settled_manuals }
+import ./fake_viewer { FakeViewer, manual, positions, sentence_mark }
+import ./generators {
+  for_random_requests, random_long_manual, random_query, random_reach, with_marks,
 }
-import ./viewer { Viewer }
+import ./plain_excerpts { plain_excerpts }
 
 with Viewer = FakeViewer {}
 
 const requests_per_long_manual = 3
-
-pub fn with_marks(words: [Word], edit rng: Rng) -> List<Word> {
-  words_per_sentence = 1 + rng.below(8)
-  words.map(word => Word { ..word, has_mark: rng.below(words_per_sentence) == 0 })
-}
-
-pub fn random_reach(edit rng: Rng) -> Int {
-  if rng.below(5) == 0 { Int.max_value() } else { rng.below(7) }
-}
-
-// Calls `check` with random manuals, queries and reaches. The viewer has each manual during its
-// call.
-pub fn for_random_requests(seed: u64, check: fn([Word], Query, Int)) {
-  var rng = random.new(~seed)
-  for_random_searches(seed, (unmarked, query) => {
-    words = with_marks(unmarked, edit rng)
-    Viewer.words = words
-    check(words, query, random_reach(edit rng))
-  })
-}
-
-pub fn all_excerpts(query: Query, reach: Int) -> List<Excerpt> {
-  search_excerpts(manual(), query, sentence_mark, reach, Int.max_value(), none).excerpts
-}
 
 fn excerpts_in_pages(query: Query, reach: Int, edit sizes: Rng, max_size: Int) -> List<Excerpt> {
   var page = search_excerpts(manual(), query, sentence_mark, reach, 1, none)
