@@ -1,6 +1,4 @@
-import ./layout { Position }
-
-fn span(start: Position, end: Position) -> Span { Span { start, end } }
+import ./tests/builders { span }
 
 fn passage_at(at: Int) -> Passage {
   Passage { task: 1, start: at, end: at + 1, highlights: [at], is_uncertain: false, left_out: [] }

@@ -1,10 +1,9 @@
-import ./layout { Position, read_next }
+import ./layout { read_next }
+import ./tests/builders { span }
 import ./tests/fake_viewer { FakeViewer, manual, parse_manual }
 import ./viewer { Viewer }
 
 with Viewer = FakeViewer {}
-
-fn span(start: Position, end: Position) -> Span { Span { start, end } }
 
 fn passage(start: Int, end: Int) -> Passage {
   Passage { task: 1, start, end, highlights: [start, end - 1], is_uncertain: false, left_out: [] }

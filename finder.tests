@@ -1,15 +1,9 @@
 import ./layout { read_next }
-import ./query { Exclusion, Group }
-import ./tests/fake_viewer { FakeViewer, manual, parse_manual, word_id }
+import ./tests/builders { near, phrase, without }
+import ./tests/fake_viewer { FakeViewer, manual, parse_manual }
 import ./viewer { Viewer }
 
 with Viewer = FakeViewer {}
-
-fn phrase(text: Str) -> Query { :phrase(text.words().map(word_id)) }
-
-fn without(wanted: Query, unwanted: Query, margin: Int) -> Query {
-  :without(Exclusion { wanted: [wanted], unwanted: [unwanted], margin })
-}
 
 // Returns the starts of the first task's passages that end within its first `size` words.
 fn starts_within(text: Str, query: Query, size: Position) -> List<Int> {
@@ -44,7 +38,7 @@ test "an exclusion still sees its whole margin past that place" {
 test "no kind of query scans the rest of the task" {
   query = each(
     phrase("a b"),
-    :near(Group { max_words: 2, parts: [phrase("a"), phrase("b")] }),
+    near(2, [phrase("a"), phrase("b")]),
     :any_of([phrase("a b"), phrase("b a")]),
     without(phrase("a"), phrase("x"), 1),
     without(phrase("a"), phrase("b a"), 3),

@@ -1,4 +1,4 @@
-fn span(start: Position, end: Position) -> Span { Span { start, end } }
+import ./tests/builders { span }
 
 // Each of these flags says whether its position is in a gap.
 fn gaps_of(flags: [Bool]) -> Gaps {

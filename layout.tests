@@ -1,3 +1,4 @@
+import ./tests/builders { span }
 import ./tests/fake_viewer { FakeViewer, manual, parse_manual }
 import ./viewer { Section }
 
@@ -6,8 +7,6 @@ with Viewer = FakeViewer {}
 fn layout_at(position: Position) -> Layout {
   read_next(manual(), position, 0) else panic("the manual has such a task")
 }
-
-fn span(start: Position, end: Position) -> Span { Span { start, end } }
 
 fn stretch_at(position: Position) -> Stretch {
   layout_at(position).stretch else panic("the task has a word to search")

@@ -1,18 +1,10 @@
-import ./query { Exclusion, Group, max_query_depth }
-import ./tests/calls { search_all }
+import ./query { Exclusion, max_query_depth }
+import ./tests/builders { in_order, near, phrase, range, without, word }
+import ./tests/calls { all_excerpts, excerpt_page, passage_page, search_all }
 import ./tests/fake_viewer { FakeCursor, FakeViewer, manual, parse_manual, sentence_mark, word_id }
 import ./viewer { Cursor, Task, Viewer }
 
 with Viewer = FakeViewer {}
-
-fn word(text: Str) -> Query { :word(word_id(text)) }
-fn phrase(text: Str) -> Query { :phrase(text.words().map(word_id)) }
-fn near(max_words: Int, parts: List<Query>) -> Query { :near(Group { max_words, parts }) }
-fn in_order(max_words: Int, parts: List<Query>) -> Query { :in_order(Group { max_words, parts }) }
-
-fn without(wanted: Query, unwanted: Query, margin: Int) -> Query {
-  :without(Exclusion { wanted: [wanted], unwanted: [unwanted], margin })
-}
 
 // Searches a manual, and writes each passage as its task, its start and its words. Highlights are
 // in capitals, each range to leave out is in brackets, and an uncertain passage ends with a
@@ -471,13 +463,9 @@ test "a page has to have room for a passage" {
 
 // ---- Excerpts ----
 
-fn excerpt_page(query: Query, reach: Int, page_size: Int, token: Token? = none) -> ExcerptPage {
-  search_excerpts(manual(), query, sentence_mark, reach, page_size, token)
-}
-
-fn excerpts_in(text: Str, query: Query, reach: Int) -> List<Excerpt> {
+fn found_excerpts(text: Str, query: Query, reach: Int) -> List<Excerpt> {
   Viewer.words = parse_manual(text)
-  excerpt_page(query, reach, Int.max_value()).excerpts
+  all_excerpts(query, reach)
 }
 
 // Writes an excerpt's range, with a tilde at a cut end. Then come its ranges to leave out in square
@@ -493,7 +481,7 @@ fn outline(excerpt: Excerpt) -> Text {
 }
 
 fn outlines(text: Str, query: Query, reach: Int) -> List<Text> {
-  excerpts_in(text, query, reach).map(outline)
+  found_excerpts(text, query, reach).map(outline)
 }
 
 fn ranges_of(excerpt: Excerpt) -> List<(Int, Int)> {
@@ -503,7 +491,8 @@ fn ranges_of(excerpt: Excerpt) -> List<(Int, Int)> {
 test "an excerpt is a passage's sentence, and is cut where the reach falls short" {
   text = "a b. do not tighten nut to limit 450 nm. c d."
   query = near(3, [word("nut"), word("limit")])
-  [excerpt] = excerpts_in(text, query, each(3, Int.max_value())) else panic("there's one passage")
+  [excerpt] =
+    found_excerpts(text, query, each(3, Int.max_value())) else panic("there's one passage")
   expect outline(excerpt) == "2-10" and excerpt.task == 1
   expect ranges_of(excerpt) == [(5, 8)] and excerpt.highlights == [5, 7]
   expect outlines(text, query, 2) == ["~3-10"]
@@ -519,8 +508,11 @@ test "an excerpt steps over inapplicable words and their marks, and stays in its
 }
 
 test "an excerpt goes on past other uncertain sections' marks, and lists each section" {
-  [excerpt] = excerpts_in("nut limit ( 400 nm. ) ( 450 nm. ) lock it. e.", phrase("nut limit"), 9)
-    else panic("there's one passage")
+  [excerpt] = found_excerpts(
+    "nut limit ( 400 nm. ) ( 450 nm. ) lock it. e.",
+    phrase("nut limit"),
+    9,
+  ) else panic("there's one passage")
   expect outline(excerpt) == "0-8 (2-4) (4-6)?" and not excerpt.passages[0].is_uncertain
 }
 
@@ -534,7 +526,7 @@ test "a flagged passage flags its excerpt" {
 
 test "widened passages that share a word are one excerpt, and those that touch are two" {
   reach = each(1, 9)
-  excerpts = excerpts_in("nut a nut b. nut c.", word("nut"), reach)
+  excerpts = found_excerpts("nut a nut b. nut c.", word("nut"), reach)
   expect excerpts.map(outline) == ["0-4", "4-6"]
   expect ranges_of(excerpts[0]) == [(0, 1), (2, 3)] and excerpts[0].highlights == [0, 2]
 
@@ -545,7 +537,7 @@ test "widened passages that share a word are one excerpt, and those that touch a
 }
 
 test "overlapping passages are one excerpt, which has each highlight once" {
-  [excerpt] = excerpts_in("a. nut limit nut. b.", near(2, [word("nut"), word("limit")]), 0)
+  [excerpt] = found_excerpts("a. nut limit nut. b.", near(2, [word("nut"), word("limit")]), 0)
     else panic("the passages overlap")
   expect outline(excerpt) == "1-4"
   expect ranges_of(excerpt) == [(1, 3), (2, 4)] and excerpt.highlights == [1, 2, 3]
@@ -553,11 +545,11 @@ test "overlapping passages are one excerpt, which has each highlight once" {
 
 test "a later passage may join excerpts that were apart, even in pages of one" {
   text = "a. ( nut b. nut c. ) nut d."
-  whole = excerpts_in(text, word("nut"), 9)
+  whole = found_excerpts(text, word("nut"), 9)
   expect whole.map(outline) == ["1-7 (1-5)?"] and whole[0].passages.size == 3
   expect excerpt_page(word("nut"), 9, 1) == ExcerptPage { excerpts: whole, next: none }
 
-  short = excerpts_in(text, word("nut"), 1)
+  short = found_excerpts(text, word("nut"), 1)
   expect short.map(outline) == ["1-3 (1-3)?", "~3-7 (3-5)?"] and short[1].passages.size == 2
 }
 
@@ -601,7 +593,7 @@ test "a mark's cursor that can't be opened is an error, and the others are close
   Viewer.cursors = [FakeCursor { handle: Cursor(7), word: word_id("nut") }]
   Viewer.open_cursor.answer_next(:opened(Cursor(7)))
   Viewer.open_cursor.answer_next(:unreadable)
-  expect excerpts_in("nut a.", word("nut"), 1) fails Problem.unreadable
+  expect found_excerpts("nut a.", word("nut"), 1) fails Problem.unreadable
   expect Viewer.open_cursor.calls[1].args.word == sentence_mark and not Viewer.cursors[0].is_open
 }
 
@@ -613,14 +605,14 @@ test "a mark's cursor that fails or stops short is an error, and is still closed
   Viewer.advance.answer_next(:at(0))
   Viewer.advance.answer_next(:no_more)
   Viewer.advance.answer_next(answer)
-  expect excerpts_in("nut a.", word("nut"), 1) fails failure and failure == problem
+  expect found_excerpts("nut a.", word("nut"), 1) fails failure and failure == problem
   expect Viewer.cursors.map(cursor => (cursor.word, cursor.is_open))
     == [(word_id("nut"), false), (sentence_mark, false)]
 }
 
 test "the marks of tasks that have no passage aren't read, whatever the reach" {
   filler = "limit. a. nut. b. | ".repeat(each(2, 50))
-  expect excerpts_in(
+  expect found_excerpts(
     "{filler} a. nut limit b. | {filler}",
     phrase("nut limit"),
     Int.max_value(),
@@ -648,15 +640,13 @@ test "a page of excerpts stops once no later passage can join it" {
 
 const three_tasks = "nut a. nut b. | nut c. | nut d."
 
-fn range(start: Int, end: Int) -> Range { Range { start, end } }
-
 fn page_in(
   query: Query,
   part: Range,
   page_size: Int = Int.max_value(),
   token: Token? = none,
 ) -> Page {
-  search_in_range(manual(), query, part, page_size, token)
+  passage_page(query, page_size, token, part)
 }
 
 fn spans_of(page: Page) -> List<(Int, Int)> {
@@ -736,7 +726,7 @@ fn excerpt_page_in(
   page_size: Int = Int.max_value(),
   token: Token? = none,
 ) -> ExcerptPage {
-  search_excerpts_in_range(manual(), query, part, sentence_mark, 9, page_size, token)
+  excerpt_page(query, 9, page_size, token, part)
 }
 
 fn outlines_in(text: Str, query: Query, part: Range) -> List<Text> {
@@ -762,7 +752,8 @@ test "a range's excerpts list their inapplicable and uncertain words" {
 
 test "a passage that's partly outside the range adds nothing to an excerpt" {
   query = near(4, [word("nut"), word("limit")])
-  [whole] = excerpts_in("nut a. b limit c. d nut e.", query, 9) else panic("the passages overlap")
+  [whole] =
+    found_excerpts("nut a. b limit c. d nut e.", query, 9) else panic("the passages overlap")
   expect outline(whole) == "0-8" and whole.passages.size == 2
 
   [front] = excerpt_page_in(query, range(0, 5)).excerpts else panic("there's one passage")

@@ -1,8 +1,9 @@
 // The manuals that another could turn out to be, or be printed as.
 
+import ../range { Range }
 import ../viewer { Applicability }
 import ./fake_viewer { Word }
-import ./plain_search { Range, uncertain_sections }
+import ./plain_search { uncertain_sections }
 
 // Returns the manual as it would be printed for this aircraft alone.
 pub fn printed(words: [Word]) -> List<Word> {

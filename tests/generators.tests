@@ -101,6 +101,11 @@ pub fn random_reach(edit rng: Rng) -> Int {
   if rng.below(5) == 0 { Int.max_value() } else { rng.below(7) }
 }
 
+// The first page has room for just one result, so that most searches need a token.
+pub fn random_page_size(page: Int, max_size: Int, edit rng: Rng) -> Int {
+  if page == 0 { 1 } else { 1 + rng.below(max_size) }
+}
+
 // It may be empty, or go past the manual's end.
 pub fn random_range(words: [Word], edit rng: Rng) -> Range {
   (one, other) = (rng.below(words.size + 2), rng.below(words.size + 2))

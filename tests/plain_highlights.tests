@@ -3,8 +3,9 @@
 // search, it's given a manual with no inapplicable words.
 
 import ../query { Query }
+import ../range { Range }
 import ./fake_viewer { Word, positions, word_id }
-import ./plain_search { Range, excludes, is_in_one_task }
+import ./plain_search { excludes, is_in_one_task }
 
 // A match, and the positions of the words that make it one.
 pub data Pick { range: Range, highlights: List<Int> }

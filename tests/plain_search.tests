@@ -1,12 +1,13 @@
-// A slow and obvious search, which tries every range of words. It shares no code with the library.
-// It's given a manual as it would be printed for one aircraft, with no inapplicable words.
+// A slow and obvious search, which tries every range of words. It shares only data types with the
+// library. It's given a manual as it would be printed for one aircraft, with no inapplicable words.
 
 import ../query { Exclusion, Query }
+import ../range { Range }
 import ./fake_viewer { Word, positions, word_id }
 
-pub data Range { start: Int, end: Int }
-
-pub fn Range.holds(self, inner: Range) -> Bool { @start <= inner.start and inner.end <= @end }
+pub fn lies_inside(inner: Range, outer: Range) -> Bool {
+  outer.start <= inner.start and inner.end <= outer.end
+}
 
 pub fn is_in_one_task(words: [Word], range: Range) -> Bool {
   words[range.start..range.end].all(word => {
@@ -114,6 +115,6 @@ fn join(firsts: [Range], seconds: [Range], is_ordered: Bool) -> List<Range> {
 pub fn tightest_matches(words: [Word], query: Query) -> List<Range> {
   matches = all_matches(words, positions(0, words.size), query, true)
   matches
-    .filter(range => not matches.any(other => other != range and range.holds(other)))
+    .filter(range => not matches.any(other => other != range and lies_inside(other, range)))
     .sorted_by(range => range.start)
 }

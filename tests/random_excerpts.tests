@@ -1,35 +1,22 @@
 // Fetches excerpts from random manuals, with random sentence marks and reaches.
 
-import random { Rng }
+import random
 import ../excerpt { Excerpt }
 import ../layout { Span }
-import ../passages { search_excerpts }
+import ../passages
 import ../query { Query }
 import ../viewer { Viewer }
-import ./calls { all_excerpts, search_all }
+import ./calls { all_excerpts, excerpts_in_pages, search_all }
 import ./derived_manuals { printed, printed_positions, settled_manuals }
 import ./fake_viewer { FakeViewer, manual, positions, sentence_mark }
 import ./generators {
-  for_random_requests, random_long_manual, random_query, random_reach, with_marks,
+  for_random_requests, random_long_manual, random_page_size, random_query, random_reach, with_marks,
 }
 import ./plain_excerpts { plain_excerpts }
 
 with Viewer = FakeViewer {}
 
 const requests_per_long_manual = 3
-
-fn excerpts_in_pages(query: Query, reach: Int, edit sizes: Rng, max_size: Int) -> List<Excerpt> {
-  var page = search_excerpts(manual(), query, sentence_mark, reach, 1, none)
-  var paged = copy page.excerpts
-  while page.next is some(token) {
-    size = 1 + sizes.below(max_size)
-    page = search_excerpts(manual(), query, sentence_mark, reach, size, token)
-    expect 1 <= page.excerpts.size <= size and (page.excerpts.size == size or page.next is none)
-    paged.extend(page.excerpts)
-  }
-
-  paged
-}
 
 fn words_in(ranges: [Span]) -> List<Int> {
   ranges.flat_map(range => positions(range.start, range.end))
@@ -45,7 +32,8 @@ test "the excerpts are the plain ones, whole or in pages" (seed: u64) {
   for_random_requests(seed, (words, query, reach) => {
     expected = plain_excerpts(words, search_all(query), reach)
     expect all_excerpts(query, reach) == expected
-    expect excerpts_in_pages(query, reach, edit sizes, 2) == expected
+    expect excerpts_in_pages(query, reach, none, page => random_page_size(page, 2, edit sizes))
+      == expected
   })
 }
 
@@ -58,7 +46,8 @@ test "a long manual gives the plain excerpts, whole or in pages" (seed: u64) {
     (query, reach) = (random_query(edit rng, rng.below(3)), random_reach(edit rng))
     expected = plain_excerpts(words, search_all(query), reach)
     expect all_excerpts(query, reach) == expected
-    expect excerpts_in_pages(query, reach, edit rng, 10) == expected
+    expect excerpts_in_pages(query, reach, none, page => random_page_size(page, 10, edit rng))
+      == expected
     expect Viewer.cursors.all(cursor => not cursor.is_open)
   }
 }
@@ -67,7 +56,7 @@ test "a long manual gives the plain excerpts, whole or in pages" (seed: u64) {
 test "the excerpts hold just the search's passages, and share no word" (seed: u64) {
   var sizes = random.new(seed)
   for_random_requests(seed, (_, query, reach) => {
-    excerpts = excerpts_in_pages(query, reach, edit sizes, 2)
+    excerpts = excerpts_in_pages(query, reach, none, page => random_page_size(page, 2, edit sizes))
     expect excerpts.flat_map(excerpt => excerpt.passages) == search_all(query)
     for i, excerpt in excerpts {
       expect excerpt.passages.all(passage => {

@@ -1,14 +1,12 @@
 // Searches random ranges of random manuals, and compares the results with those for no range.
 
 import random { Rng }
-import ../excerpt { Excerpt }
-import ../finder { Passage }
-import ../passages { search_excerpts_in_range, search_in_range }
+import ../excerpt
 import ../query { Query }
 import ../range { Range }
 import ../viewer { Viewer }
-import ./calls { all_excerpts, search_all }
-import ./fake_viewer { FakeViewer, Word, manual, sentence_mark }
+import ./calls { all_excerpts, excerpts_in_pages, passages_in_pages, search_all }
+import ./fake_viewer { FakeViewer, Word, manual }
 import ./generators {
   for_random_requests, random_long_manual, random_query, random_range, random_reach, with_marks,
 }
@@ -18,42 +16,14 @@ with Viewer = FakeViewer {}
 
 const ranges_per_long_manual = 4
 
-fn random_page_size(edit rng: Rng) -> Int { 1 + rng.below(3) }
-
-// Fetches pages of this size until there's no token.
-fn passages_in(range: Range, query: Query, size: Int) -> List<Passage> {
-  var page = search_in_range(manual(), query, range, size, none), paged = copy page.passages
-  while page.next is some(token) {
-    expect page.passages.size == size
-    page = search_in_range(manual(), query, range, size, token)
-    expect 1 <= page.passages.size <= size
-    paged.extend(page.passages)
-  }
-
-  paged
-}
-
-fn excerpts_in(range: Range, query: Query, reach: Int, size: Int) -> List<Excerpt> {
-  var page = search_excerpts_in_range(manual(), query, range, sentence_mark, reach, size, none)
-  var paged = copy page.excerpts
-  while page.next is some(token) {
-    expect page.excerpts.size == size
-    page = search_excerpts_in_range(manual(), query, range, sentence_mark, reach, size, token)
-    expect 1 <= page.excerpts.size <= size
-    paged.extend(page.excerpts)
-  }
-
-  paged
-}
-
 fn check_random_range(words: [Word], query: Query, reach: Int, edit rng: Rng) {
-  (range, size) = (random_range(words, edit rng), random_page_size(edit rng))
+  (range, size) = (random_range(words, edit rng), 1 + rng.below(3))
   inside =
     search_all(query).filter(passage => range.start <= passage.start and passage.end <= range.end)
   excerpts = plain_excerpts(words, inside, reach, range)
   for page_size in [size, Int.max_value()] {
-    expect passages_in(range, query, page_size) == inside
-    expect excerpts_in(range, query, reach, page_size) == excerpts
+    expect passages_in_pages(query, range, _ => page_size) == inside
+    expect excerpts_in_pages(query, reach, range, _ => page_size) == excerpts
   }
 }
 
@@ -87,12 +57,12 @@ test "so does a range of a long manual" (seed: u64) {
 test "nothing that's given has a word outside the range" (seed: u64) {
   var rng = random.new(seed +% 1)
   for_random_requests(seed, (words, query, reach) => {
-    (range, size) = (random_range(words, edit rng), random_page_size(edit rng))
-    for passage in passages_in(range, query, size) {
+    (range, size) = (random_range(words, edit rng), 1 + rng.below(3))
+    for passage in passages_in_pages(query, range, _ => size) {
       expect range.start <= passage.start and passage.end <= range.end
     }
 
-    for excerpt in excerpts_in(range, query, reach, size) {
+    for excerpt in excerpts_in_pages(query, reach, range, _ => size) {
       expect range.start <= excerpt.start and excerpt.end <= range.end
     }
   })
@@ -102,8 +72,9 @@ test "a range that covers the whole manual gives what no range does" (seed: u64)
   var rng = random.new(seed +% 1)
   for_random_requests(seed, (words, query, reach) => {
     range = Range { start: 0, end: [words.size, words.size + 1, Int.max_value()][rng.below(3)] }
-    expect passages_in(range, query, Int.max_value()) == search_all(query)
-    expect excerpts_in(range, query, reach, Int.max_value()) == all_excerpts(query, reach)
+    expect passages_in_pages(query, range, _ => Int.max_value()) == search_all(query)
+    expect excerpts_in_pages(query, reach, range, _ => Int.max_value())
+      == all_excerpts(query, reach)
   })
 }
 
@@ -112,8 +83,8 @@ test "only the tasks that the range has words of are read" (seed: u64) {
   words = with_marks(random_long_manual(edit rng), edit rng)
   Viewer.words = words
   (range, query) = (random_range(words, edit rng), random_query(edit rng, rng.below(3)))
-  _ = passages_in(range, query, 9)
-  _ = excerpts_in(range, query, random_reach(edit rng), 9)
+  _ = passages_in_pages(query, range, _ => 9)
+  _ = excerpts_in_pages(query, random_reach(edit rng), range, _ => 9)
 
   inside = words[min(range.start, words.size)..min(range.end, words.size)]
   expect Viewer.next_task.calls.all(call => range.start <= call.args.position < range.end)

@@ -1,19 +1,21 @@
 // Searches random manuals for random queries.
 
-import random { Rng }
+import random
 import ../contents { Contents, Index, viewer_shows }
 import ../finder { Passage }
 import ../passages { search }
 import ../query { Exclusion, Query }
+import ../range { Range }
 import ../viewer { Cursor, Section, Task, Viewer }
-import ./calls { search_all }
+import ./calls { passages_in_pages, search_all }
 import ./derived_manuals { printed, printed_positions, settled_manuals }
 import ./fake_viewer { FakeCursor, FakeViewer, Word, manual, positions, word_id }
 import ./generators {
-  for_random_searches, random_doubtful_manual, random_long_manual, random_manual, random_query,
+  for_random_searches, random_doubtful_manual, random_long_manual, random_manual, random_page_size,
+  random_query,
 }
 import ./plain_highlights { Pick, tightest_picks }
-import ./plain_search { Range, all_matches, tightest_matches }
+import ./plain_search { all_matches, lies_inside, tightest_matches }
 
 with Viewer = FakeViewer {}
 
@@ -77,22 +79,11 @@ test "each part highlights its match that ends first, and the first choice of a 
   })
 }
 
-fn search_in_pages(query: Query, edit sizes: Rng, max_size: Int) -> List<Passage> {
-  var page = search(manual(), query, 1, none), paged = copy page.passages
-  while page.next is some(token) {
-    size = 1 + sizes.below(max_size)
-    page = search(manual(), query, size, token)
-    expect 1 <= page.passages.size <= size and (page.passages.size == size or page.next is none)
-    paged.extend(page.passages)
-  }
-
-  paged
-}
-
 test "pages of any sizes add up to the whole list" (seed: u64) {
   var sizes = random.new(~seed)
   for_random_searches(seed, (_, query) => {
-    expect search_in_pages(query, edit sizes, 3) == search_all(query)
+    expect passages_in_pages(query, none, page => random_page_size(page, 3, edit sizes))
+      == search_all(query)
   })
 }
 
@@ -128,7 +119,8 @@ test "a long manual gives the plain picks, whole or in pages" (seed: u64) {
     Viewer.cursors = []
     query = random_query(edit rng, 1 + rng.below(4))
     expect search_as_printed(query).map(pick_of) == tightest_picks(printed(words), query)
-    expect search_in_pages(query, edit rng, 40) == search_all(query)
+    expect passages_in_pages(query, none, page => random_page_size(page, 40, edit rng))
+      == search_all(query)
     expect Viewer.cursors.all(cursor => not cursor.is_open)
   }
 }
@@ -147,7 +139,8 @@ test "exclusions among many short uncertain sections give the plain picks" (seed
     })
 
     expect search_as_printed(query).map(pick_of) == tightest_picks(printed(words), query)
-    expect search_in_pages(query, edit rng, 3) == search_all(query)
+    expect passages_in_pages(query, none, page => random_page_size(page, 3, edit rng))
+      == search_all(query)
   }
 }
 
@@ -189,7 +182,7 @@ test "however uncertain text turns out, no match was hidden unless it closes up"
   for_printed_searches(seed, (words, query, passages) => {
     for settled in settled_manuals(words) {
       matches = all_matches(walled(settled), positions(0, words.size), query, true)
-      expect matches.all(range => passages.any(passage => range.holds(range_of(passage))))
+      expect matches.all(range => passages.any(passage => lies_inside(range_of(passage), range)))
     }
   })
 }
