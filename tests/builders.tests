@@ -1,9 +1,11 @@
-// Short ways to write queries, ranges and spans.
+// Short ways to write queries, ranges and spans, and a manual to try ranges on.
 
 import ../layout { Position, Span }
 import ../query { Exclusion, Group, Query }
 import ../range { Range }
 import ./fake_viewer { word_id }
+
+pub const three_tasks = "nut a. nut b. | nut c. | nut d."
 
 pub fn word(text: Str) -> Query { :word(word_id(text)) }
 pub fn phrase(text: Str) -> Query { :phrase(text.words().map(word_id)) }
@@ -17,5 +19,5 @@ pub fn without(wanted: Query, unwanted: Query, margin: Int) -> Query {
   :without(Exclusion { wanted: [wanted], unwanted: [unwanted], margin })
 }
 
-pub fn range(start: Int, end: Int) -> Range { Range { start, end } }
+pub fn between(start: Int, end: Int) -> Range { Range { start, end } }
 pub fn span(start: Position, end: Position) -> Span { Span { start, end } }
