@@ -1,12 +1,11 @@
 // How passages are widened, joined and cut.
 
-import ../excerpt
 import ../passages { ExcerptPage, search_excerpts }
 import ../viewer { Viewer }
 import ./builders { near, phrase, without, word }
 import ./calls { excerpt_page }
 import ./fake_viewer { FakeViewer, manual, word_id }
-import ./outlines { found_excerpts, outline, outlines, ranges_of }
+import ./outlines { found_excerpts, outline, outlines, spans_of }
 
 with Viewer = FakeViewer {}
 
@@ -16,7 +15,7 @@ test "an excerpt is a passage's sentence, and is cut where the reach falls short
   [excerpt] =
     found_excerpts(text, query, each(3, Int.max_value())) else panic("there's one passage")
   expect outline(excerpt) == "2-10" and excerpt.task == 1
-  expect ranges_of(excerpt) == [(5, 8)] and excerpt.highlights == [5, 7]
+  expect spans_of(excerpt.passages) == [(5, 8)] and excerpt.highlights == [5, 7]
   expect outlines(text, query, 2) == ["~3-10"]
   expect outlines(text, query, 0) == ["~5-8~"]
   expect search_excerpts(manual(), query, word_id("z"), 9, 1, none).excerpts.map(outline)
@@ -56,7 +55,7 @@ test "widened passages that share a word are one excerpt, and those that touch a
   reach = each(1, 9)
   excerpts = found_excerpts("nut a nut b. nut c.", word("nut"), reach)
   expect excerpts.map(outline) == ["0-4", "4-6"]
-  expect ranges_of(excerpts[0]) == [(0, 1), (2, 3)] and excerpts[0].highlights == [0, 2]
+  expect spans_of(excerpts[0].passages) == [(0, 1), (2, 3)] and excerpts[0].highlights == [0, 2]
 
   first = excerpt_page(word("nut"), reach, 1)
   second = excerpt_page(word("nut"), reach, 1, first.next)
@@ -68,7 +67,7 @@ test "overlapping passages are one excerpt, which has each highlight once" {
   [excerpt] = found_excerpts("a. nut limit nut. b.", near(2, [word("nut"), word("limit")]), 0)
     else panic("the passages overlap")
   expect outline(excerpt) == "1-4"
-  expect ranges_of(excerpt) == [(1, 3), (2, 4)] and excerpt.highlights == [1, 2, 3]
+  expect spans_of(excerpt.passages) == [(1, 3), (2, 4)] and excerpt.highlights == [1, 2, 3]
 }
 
 test "a later passage may join excerpts that were apart, even in pages of one" {

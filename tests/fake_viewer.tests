@@ -42,7 +42,10 @@ pub fn positions(start: Int, end: Int) -> List<Int> {
   List.filled_by(max(end - start, 0), offset => start + offset)
 }
 
-pub fn word_id(text: Str) -> Int { fnv.hash_32(text) }
+// A digit by itself has that number, so that a test can choose a word's id.
+pub fn word_id(text: Str) -> Int {
+  if text.size == 1 and text[0].is_digit() { Int(text[0] - '0') } else { fnv.hash_32(text) }
+}
 
 pub data FakeCursor { handle: Cursor, word: Int, position: Int = -1, is_open: Bool = true }
 

@@ -1,10 +1,10 @@
 // Searches a manual that's given as text, and writes the results in a form that's easy to compare.
 
 import ../excerpt { Excerpt }
+import ../finder { Passage }
 import ../query { Query }
 import ../range { Range }
 import ../viewer { Viewer }
-import ./builders { word }
 import ./calls { all_excerpts, excerpt_page, search_all }
 import ./fake_viewer { FakeViewer, parse_manual }
 
@@ -55,6 +55,6 @@ pub fn outlines_in(text: Str, query: Query, part: Range) -> List<Text> {
   excerpt_page(query, 9, range: part).excerpts.map(outline)
 }
 
-pub fn ranges_of(excerpt: Excerpt) -> List<(Int, Int)> {
-  excerpt.passages.map(passage => (passage.start, passage.end))
+pub fn spans_of(passages: [Passage]) -> List<(Int, Int)> {
+  passages.map(passage => (passage.start, passage.end))
 }

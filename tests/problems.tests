@@ -48,6 +48,26 @@ test "a bad range is refused before the viewer is asked anything" {
   expect Viewer.revision never called
 }
 
+test "a request with several faults is refused for its range, page size, reach, query or token" {
+  Viewer.words = parse_manual("1 2 1 2 1 2")
+  Viewer.edition = 7
+  (empty, nut) = (phrase(""), Query.word(1))
+  token = passage_page(nut, 1).next else panic("there are three passages")
+  (range, page_size, query, problem) = each(
+    (between(5, 4), 0, empty, Problem.bad_range),
+    (between(0, 6), 0, empty, Problem.bad_page_size),
+    (between(0, 6), 1, empty, Problem.empty_query),
+    (between(0, 6), 1, nut, Problem.stale_token),
+    (between(3, 3), 1, empty, Problem.empty_query),
+    (between(3, 3), 1, nut, Problem.stale_token),
+  )
+
+  expect passage_page(query, page_size, token, range) fails failure and failure == problem
+  expect excerpt_page(query, 9, page_size, token, range) fails failure and failure == problem
+  expect excerpt_page(query, -1, page_size, token, range) fails failure
+    and failure == if problem is :bad_range | :bad_page_size { problem } else { :bad_reach }
+}
+
 test "a query may be as deep as the limit, and no deeper" {
   var query = phrase("a b")
   for _ in 1..max_query_depth { query = near(2, [query]) }

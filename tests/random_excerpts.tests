@@ -3,7 +3,6 @@
 import random
 import ../excerpt { Excerpt }
 import ../layout { Span }
-import ../passages
 import ../query { Query }
 import ../viewer { Viewer }
 import ./calls { all_excerpts, excerpts_in_pages, search_all }

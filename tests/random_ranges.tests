@@ -1,7 +1,6 @@
 // Searches random ranges of random manuals, and compares the results with those for no range.
 
 import random { Rng }
-import ../excerpt
 import ../query { Query }
 import ../range { Range }
 import ../viewer { Viewer }

@@ -3,7 +3,6 @@
 import random
 import ../contents { Contents, Index, viewer_shows }
 import ../finder { Passage }
-import ../passages { search }
 import ../query { Exclusion, Query }
 import ../range { Range }
 import ../viewer { Cursor, Section, Task, Viewer }

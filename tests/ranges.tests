@@ -4,20 +4,16 @@ import ../passages { ExcerptPage, Page }
 import ../problem { Problem }
 import ../viewer { Viewer }
 import ./builders { between, near, phrase, three_tasks, without, word }
-import ./calls { excerpt_page, passage_page, search_all }
+import ./calls { excerpt_page, excerpts_in_pages, passage_page, passages_in_pages, search_all }
 import ./fake_viewer { FakeViewer, manual, parse_manual }
-import ./outlines { found_excerpts, outline, outlines_in, ranges_of }
+import ./outlines { found_excerpts, outline, outlines_in, spans_of }
 
 with Viewer = FakeViewer {}
-
-fn spans_of(page: Page) -> List<(Int, Int)> {
-  page.passages.map(passage => (passage.start, passage.end))
-}
 
 test "a range gives its own passages, and a token only if more follow inside it" {
   Viewer.words = parse_manual(three_tasks)
   whole = passage_page(word("nut"), range: between(2, 6))
-  expect spans_of(whole) == [(2, 3), (4, 5)] and whole.next is none
+  expect spans_of(whole.passages) == [(2, 3), (4, 5)] and whole.next is none
 
   first = passage_page(word("nut"), 1, range: between(2, 6))
   second = passage_page(word("nut"), 1, first.next, range: between(2, 6))
@@ -29,10 +25,11 @@ test "a passage has to be wholly inside the range" {
   Viewer.words = parse_manual("nut a limit b nut c limit")
   query = near(3, [word("nut"), word("limit")])
   whole = passage_page(query, range: between(0, Int.max_value()))
-  expect spans_of(whole) == [(0, 3), (2, 5), (4, 7)] and whole.passages == search_all(query)
+  expect spans_of(whole.passages) == [(0, 3), (2, 5), (4, 7)]
+    and whole.passages == search_all(query)
 
   part = passage_page(query, 1, range: each(between(1, 6), between(2, 5)))
-  expect spans_of(part) == [(2, 5)] and part.next is none
+  expect spans_of(part.passages) == [(2, 5)] and part.next is none
   expect passage_page(query, range: between(3, 6)) == Page { passages: [], next: none }
 }
 
@@ -76,9 +73,11 @@ test "a passage that's partly outside the range adds nothing to an excerpt" {
   expect outline(whole) == "0-8" and whole.passages.size == 2
 
   [front] = excerpt_page(query, 9, range: between(0, 5)).excerpts else panic("there's one passage")
-  expect outline(front) == "0-5" and ranges_of(front) == [(0, 4)] and front.highlights == [0, 3]
+  expect outline(front) == "0-5"
+    and spans_of(front.passages) == [(0, 4)]
+    and front.highlights == [0, 3]
   [back] = excerpt_page(query, 9, range: between(2, 8)).excerpts else panic("there's one passage")
-  expect outline(back) == "2-8" and ranges_of(back) == [(3, 7)]
+  expect outline(back) == "2-8" and spans_of(back.passages) == [(3, 7)]
 }
 
 test "an excerpt is cut where the range ends inside its sentence" {
@@ -104,4 +103,17 @@ test "a range that's empty or past the manual's end has no excerpts, and a bad o
     9,
     range: each(between(-1, 4), between(5, 4)),
   ) fails Problem.bad_range
+}
+
+test "an exclusion among uncertain sections gives the same flags in pages and in a range" {
+  Viewer.words = parse_manual("nut ( nose ) ( nut ) ( nut nose ) x")
+  (query, range) = (without(word("nut"), word("nose"), 9), between(1, 4))
+  passages = passages_in_pages(query, none, _ => 1)
+  expect spans_of(passages) == [(0, 1), (2, 3)] and passages.all(passage => passage.is_uncertain)
+  expect passage_page(query, 1, none, range) == Page { passages: passages[1..], next: none }
+
+  [whole] = excerpts_in_pages(query, 1, none, _ => 1) else panic("the passages are joined")
+  expect outline(whole) == "0-4~ (1-2) (2-3) (3-4)?" and whole.highlights == [0, 2]
+  [part] = excerpts_in_pages(query, 1, range, _ => 1) else panic("there's one passage")
+  expect outline(part) == "~1-4~ (1-2) (2-3) (3-4)?" and part.highlights == [2]
 }

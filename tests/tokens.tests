@@ -1,6 +1,6 @@
 // Where a token leads, and which requests take it.
 
-import ../passages { search, search_excerpts }
+import ../passages { search, search_excerpts, search_excerpts_in_range }
 import ../problem { Problem }
 import ../query { Query }
 import ../range { whole_manual }
@@ -9,6 +9,7 @@ import ../viewer { Viewer }
 import ./builders { between, in_order, near, phrase, three_tasks, without, word }
 import ./calls { excerpt_page, passage_page }
 import ./fake_viewer { FakeViewer, manual, parse_manual, word_id }
+import ./outlines { spans_of }
 
 with Viewer = FakeViewer {}
 
@@ -25,6 +26,26 @@ test "an exclusion looks back past the start of its page" {
   query = Query.any_of([word("a"), word("b"), without(word("c"), word("a"), 4)])
   first = search(manual(), query, 1, none)
   expect search(manual(), query, 9, first.next).passages.map(passage => passage.start) == [2, 6]
+}
+
+// A caller may have stored these, so their numbers mustn't change. Word 2 serves as the mark.
+test "a stored token still works, however often it's used" {
+  Viewer.words = parse_manual("1 2 1 2 1 2")
+  Viewer.edition = 7
+  (nut, range) = (Query.word(1), between(0, 6))
+  stored = Token { position: 2, check: 972917683116750881 }
+  expect passage_page(nut, 1).next == stored
+  expect passage_page(nut, 1, none, range).next
+    == Token { position: 2, check: 13093676232702178375 }
+  expect search_excerpts(manual(), nut, 2, 9, 1, none).next
+    == Token { position: 2, check: 16474760631564047978 }
+  expect search_excerpts_in_range(manual(), nut, range, 2, 9, 1, none).next
+    == Token { position: 2, check: 8287937733765890956 }
+
+  for _ in 0..2 {
+    page = passage_page(nut, 9, stored)
+    expect spans_of(page.passages) == [(2, 3), (4, 5)] and page.next is none
+  }
 }
 
 // ---- Stale tokens ----
