@@ -266,7 +266,7 @@ Where passages are said below to be the same, that's proved of their tasks, posi
 - Except beyond a cut end, it shows the whole of each sentence that a passage touches, however the uncertain sections outside that passage turn out.
 - Only tested: that excerpts are joined and cut no more than they have to be, and that they're the same in pages as all at once.
 
-meaning.stet defines a match, widening.stet a widened passage, and contents.stet a true answer.
+spec/meaning.stet defines a match, spec/widening.stet a widened passage, and spec/contents.stet a true answer.
 
 ## What's only tested
 - Which words are highlighted between a passage's first and last, including which of two tied choices is used. Random searches are compared with a plain way to choose them, on manuals of up to hundreds of words.

@@ -6,11 +6,11 @@
 
 part proofs/passed_matches
 
-import ./contents { Contents }
-import ./first_match { excludes, is_window, meets, none_ends_before }
-import ./goal { Goal }
 import ./layout { Position, Span, Stretch }
-import ./margins { has_only_own_sections, reach_is_the_same, reaches_back }
+import ./proofs/first_match { excludes, is_window, meets, none_ends_before }
+import ./proofs/margins { has_only_own_sections, reach_is_the_same, reaches_back }
+import ./spec/contents { Contents }
+import ./spec/goal { Goal }
 
 pub type Backlog {
   // In the order of their ends.

@@ -1,12 +1,12 @@
 // Links a stretch's widened passages where they share a word.
 
-import ./contents { Contents }
 import ./draft { lists_all }
 import ./finder { Passage }
 import ./layout { Span, Stretch }
 import ./query { Query }
 import ./range { Range }
-import ./widening { Widening }
+import ./spec/contents { Contents }
+import ./spec/widening { Widening }
 
 // Passages whose widened spans are linked by shared words, and the span that those add up to.
 pub data Chain { span: Span, passages: List<Passage> }

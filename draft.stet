@@ -1,15 +1,15 @@
 // A page's passages, as they're collected from one task after another.
 
-import ./contents { Contents, Index, viewer_shows }
 import ./finder { Finder, Passage }
-import ./first_match { none_ends_before }
 import ./gaps { covers }
-import ./goal { Goal }
-import ./layout { Position, Span, Stretch, end_of_manual }
-import ./matcher { ask, ask_before, is_true_of }
-import ./meaning { is_tightest }
+import ./layout { Position, Span, Stretch, end_of_manual, is_true_of }
+import ./matcher { ask, ask_before }
+import ./proofs/first_match { none_ends_before }
 import ./query { Query }
 import ./range { Range }
+import ./spec/contents { Contents, Index, viewer_shows }
+import ./spec/goal { Goal }
+import ./spec/meaning { is_tightest }
 import ./viewer { Manual, Viewer, allowed, every_read_worked, gave_task }
 
 pub type Draft {

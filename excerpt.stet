@@ -1,14 +1,14 @@
 // What the viewer is given to show for a chain of widened passages.
 
 import ./chain { Chain }
-import ./contents { Contents }
 import ./finder { Passage }
 import ./gaps { are_apart, covers }
 import ./layout { Span, Stretch, are_in_order, are_uncertain_sections }
 import ./query { Query }
 import ./sentences { Marks }
+import ./spec/contents { Contents }
+import ./spec/widening { Widening }
 import ./viewer { Viewer, allowed, gave_task }
-import ./widening { Widening }
 
 // One or more passages, with the text around them up to their sentences' edges.
 //

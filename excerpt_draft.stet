@@ -4,19 +4,19 @@ import ./chain {
   Chain, are_finished, are_from, are_inside, are_separate, are_widened, finish_by, link,
   passages_in, split_at,
 }
-import ./contents { Contents, Index, viewer_shows }
 import ./draft { are_in_order, has_passage_at, lists_all }
 import ./excerpt { Excerpt }
 import ./finder { Finder, Passage }
-import ./first_match { none_ends_before }
-import ./goal { Goal }
-import ./layout { Position, Stretch, end_of_manual }
-import ./matcher { ask, ask_before, is_true_of }
+import ./layout { Position, Stretch, end_of_manual, is_true_of }
+import ./matcher { ask, ask_before }
+import ./proofs/first_match { none_ends_before }
 import ./query { Query }
 import ./range { Range }
 import ./sentences { Marks }
+import ./spec/contents { Contents, Index, viewer_shows }
+import ./spec/goal { Goal }
+import ./spec/widening { Widening, a_task_is_a_floor }
 import ./viewer { Manual, Viewer, every_read_worked }
-import ./widening { Widening, a_task_is_a_floor }
 import ./word_cursor { WordCursor }
 
 pub type ExcerptDraft {

@@ -1,15 +1,15 @@
 // Turns a query's tightest matches into passages, and decides which of them are uncertain.
 
-import ./certainty { has_an_exclusion }
-import ./contents { Contents, Index, viewer_shows }
-import ./first_match { none_ends_before }
 import ./gaps { are_apart, covers }
-import ./goal { Goal }
-import ./layout { Position, Span, Stretch }
-import ./matcher { Ask, Matcher, ask, ask_before, is_true_of, run_through }
-import ./meaning { is_in_doubt, is_tightest, matches }
+import ./layout { Position, Span, Stretch, is_true_of }
+import ./matcher { Ask, Matcher, ask, ask_before, run_through }
 import ./problem { Problem }
+import ./proofs/certainty { has_an_exclusion }
+import ./proofs/first_match { none_ends_before }
 import ./query { Query, is_well_formed }
+import ./spec/contents { Contents, Index, viewer_shows }
+import ./spec/goal { Goal }
+import ./spec/meaning { is_in_doubt, is_tightest, matches }
 import ./viewer { Manual, every_read_worked }
 
 // A match that has no smaller match inside it.

@@ -1,9 +1,9 @@
 // Reads a manual a task at a time, and notes which of each task's text may not apply.
 
-import ./contents { Contents, Index, viewer_shows }
 import ./gaps { Gaps, covers }
 import ./problem { Problem }
 import ./range { Range }
+import ./spec/contents { Contents, Index, viewer_shows }
 import ./viewer { Manual, Task, Viewer, allowed, every_read_worked, gave_task }
 
 pub type Position = Int where it >= 0
@@ -348,4 +348,9 @@ pub fn Stretch.first_uncertain_in(self, span: Span) -> Span? {
 
 fn Stretch.count_uncertain_before(self, position: Position) -> Size {
   @uncertain.partition_point(section => section.end <= position)
+}
+
+// Returns whether the viewer has answered truly of an index that has this stretch.
+pub spec fn is_true_of(index: Index, stretch: Stretch) -> Bool {
+  viewer_shows(index) and stretch.is_in(index.text)
 }

@@ -1,10 +1,9 @@
 // Tells whether a task has any of the words that could be part of a query's match.
 
-import ./contents { Contents, Index }
-import ./layout { Stretch }
-import ./matcher { is_true_of }
-import ./meaning { can_use, has_a_word_of }
+import ./layout { Stretch, is_true_of }
 import ./query { Query }
+import ./spec/contents { Contents, Index }
+import ./spec/meaning { can_use, has_a_word_of }
 import ./viewer { Manual, every_read_worked }
 import ./word_cursor { WordCursor }
 

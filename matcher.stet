@@ -7,19 +7,20 @@
 part proofs/readiness, proofs/kept_words
 
 import ./backlog { Backlog }
-import ./certainty { has_an_exclusion }
-import ./contents { Contents, Index, viewer_shows }
-import ./first_match {
-  meets, no_parts_end_before, has_parts, has_match_within, is_clear, is_obstacle, is_window,
+import ./layout { Position, Span, Stretch, all_counts_agree, end_of_manual, is_true_of }
+import ./lookout { Lookout }
+import ./problem { Problem }
+import ./proofs/certainty { has_an_exclusion }
+import ./proofs/first_match {
+  has_match_within, has_parts, is_clear, is_obstacle, is_window, meets, no_parts_end_before,
   none_ends_before, none_starts_in, starts_in_reach,
 }
-import ./goal { Goal, parts_weigh_less, weight }
-import ./layout { Position, Span, Stretch, all_counts_agree, end_of_manual }
-import ./lookout { Lookout }
-import ./margins { reaches }
-import ./meaning { is_tightest }
-import ./problem { Problem }
+import ./proofs/margins { reaches }
 import ./query { Exclusion, Group, Query, are_well_formed, is_well_formed, max_query_depth }
+import ./spec/contents { Contents, Index, viewer_shows }
+import ./spec/goal { Goal, parts_weigh_less, weight }
+import ./spec/meaning { is_tightest }
+import ./standard { Standard }
 import ./viewer { Manual, every_read_worked }
 import ./word_cursor { WordCursor }
 
@@ -49,34 +50,16 @@ spec fn Outcome.answers(self, text: Contents, goal: Goal, question: Ask) -> Bool
   }
 }
 
-// Returns whether the viewer has answered truly of an index that has this stretch.
-pub spec fn is_true_of(index: Index, stretch: Stretch) -> Bool {
-  viewer_shows(index) and stretch.is_in(index.text)
-}
-
-// How to treat a match whose exclusion depends on uncertain text. Each standard accepts all that
-// the one before it does. A search gives the possible matches, and flags those that aren't assured.
-pub type Standard =
-  // It's certain, and no uncertain text could exclude it by turning out inapplicable and closing
-  // up.
-  | assured
-  // It isn't excluded even if the uncertain text beside it applies.
-  | certain
-  // It isn't excluded by a certain match whose text applies whenever its own does.
-  | possible
-  // The same, but by an assured match.
-  | conceivable
-
 // Returns the standard for unwanted matches. The less it takes to be wanted, the more it takes to
 // be unwanted.
-table Standard.opposite(self) -> Standard {
+table opposite(standard: Standard) -> Standard {
   :assured     => :conceivable
   :certain     => :possible
   :possible    => :certain
   :conceivable => :assured
 }
 
-fn Standard.is_hopeful(self) -> Bool { self is :possible | :conceivable }
+fn is_hopeful(standard: Standard) -> Bool { standard is :possible | :conceivable }
 
 type Rule = word(WordCursor) | any_of(Choices) | near(Parts) | in_order(Parts) | without(Filter)
 
@@ -259,7 +242,7 @@ fn compile_exclusion(manual: Manual, exclusion: Exclusion, standard: Standard) -
   if exclusion.margin < 0 { fail Problem.bad_margin }
   Filter {
     wanted: compile_choices(manual, exclusion.wanted, standard),
-    unwanted: compile_choices(manual, exclusion.unwanted, standard.opposite()),
+    unwanted: compile_choices(manual, exclusion.unwanted, opposite(standard)),
     lookout: if standard is :assured { Lookout(manual, :any_of(exclusion.unwanted)) } else { none },
     margin: exclusion.margin,
     standard,
@@ -867,7 +850,7 @@ fn Filter.horizon(self, stretch: Stretch, until: Position) -> Position {
 // Returns the first of an unwanted match's uncertain sections, if it only excludes a match that has
 // words of them all.
 fn Filter.deciding_section(self, stretch: Stretch, unwanted: Span) -> Span? {
-  if @standard.is_hopeful() { stretch.first_uncertain_in(unwanted) } else { none }
+  if is_hopeful(@standard) { stretch.first_uncertain_in(unwanted) } else { none }
 }
 
 // Returns the first start that's too late for this unwanted match to exclude.

@@ -3,7 +3,6 @@
 // A panic would end the viewer's process, so each index and sum has to be proved safe.
 must only panic explicitly
 
-import ./contents { Contents, Index, viewer_shows }
 import ./draft { Draft, are_in_order, has_passage_at, is_safe_to_show, lists_all }
 import ./excerpt { Excerpt }
 import ./excerpt_draft { ExcerptDraft, are_right, end_by, passages_of, share_no_word }
@@ -12,9 +11,10 @@ import ./layout { Position, end_of_manual }
 import ./problem { Problem }
 import ./query { Query, is_well_formed }
 import ./range { Range, whole_manual }
+import ./spec/contents { Contents, Index, viewer_shows }
+import ./spec/widening { Widening }
 import ./token { Fingerprint, Token }
 import ./viewer { Manual, Viewer, every_read_worked }
-import ./widening { Widening }
 import ./word_cursor { WordCursor }
 
 // Only `seek` moves a cursor, and it claims to move it forward.

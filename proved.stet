@@ -1,20 +1,19 @@
 // What follows, from the claims in passages.stet, about several calls. A call with no range is
 // one whose range is `whole_manual`.
 
-import ./contents { Contents }
 import ./draft { are_in_order, lists_all }
 import ./excerpt { Excerpt }
 import ./excerpt_draft { passages_of }
 import ./finder { Passage }
 import ./gaps { covers }
 import ./layout { Span, end_of_manual }
-import ./meaning { has_a_tightest, matches }
 import ./passages { ExcerptPage, Page }
+import ./proofs/settling { can_become, is_foreseen, is_known }
 import ./query { Exclusion, Query, is_well_formed }
 import ./range { Range, whole_manual }
-import ./settling { can_become, is_foreseen, is_known }
-import ./token { Token }
-import ./widening { Widening }
+import ./spec/contents { Contents }
+import ./spec/meaning { has_a_tightest, matches }
+import ./spec/widening { Widening }
 
 // Pages of any sizes add up to the passages that one page would have. Highlights aren't compared.
 pub proof fn pages_add_up(text: Contents, query: Query, range: Range, pages: [Page], whole: Page) {

@@ -2,12 +2,11 @@
 
 part proofs/edges
 
-import ./contents { Contents, Index }
-import ./layout { Position, Span, Stretch, all_counts_agree, counts_agree }
-import ./matcher { is_true_of }
+import ./layout { Position, Span, Stretch, all_counts_agree, counts_agree, is_true_of }
 import ./range { Range }
+import ./spec/contents { Contents, Index }
+import ./spec/widening { Widening }
 import ./viewer { every_read_worked }
-import ./widening { Widening }
 import ./word_cursor { WordCursor }
 
 // The marks that have been read in one stretch, in order. They're kept because the cursor can't go

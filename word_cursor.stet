@@ -1,8 +1,8 @@
 // One of the viewer's cursors. This is the only module that opens, moves or closes them.
 
-import ./contents { Index, viewer_shows }
 import ./layout { Position, Stretch, end_of_manual }
 import ./problem { Problem }
+import ./spec/contents { Index, viewer_shows }
 import ./viewer { Cursor, Manual, Viewer, every_read_worked }
 
 unique type OpenCursor { handle: Cursor } cleanup Viewer.close_cursor(handle)

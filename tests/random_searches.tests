@@ -1,10 +1,10 @@
 // Searches random manuals for random queries.
 
 import random
-import ../contents { Contents, Index, viewer_shows }
 import ../finder { Passage }
 import ../query { Exclusion, Query }
 import ../range { Range }
+import ../spec/contents { Contents, Index, viewer_shows }
 import ../viewer { Cursor, Section, Task, Viewer }
 import ./calls { passages_in_pages, search_all }
 import ./derived_manuals { printed, printed_positions, settled_manuals }

@@ -1,7 +1,7 @@
 // What's really in a manual, and what it means for a viewer to answer truly about it. The library
 // never has this, so the claims are made of every manual that fits the viewer's answers.
 
-import ./viewer { Cursor, Section, Task, Viewer }
+import ../viewer { Cursor, Section, Task, Viewer }
 
 // What's at one position. A viewer may index it under several ids, such as its own and its stem's.
 pub spec data Word { ids: List<Int>, task: Task?, section: Section }

@@ -1,11 +1,11 @@
 // How the matches by one standard compare with those by another.
 
-import ./contents { Contents }
-import ./goal { opposite_of, weight }
-import ./layout { Span, Stretch, end_of_manual }
-import ./matcher { Standard }
-import ./meaning { has_in_order, matches }
-import ./query { Query }
+import ../layout { Span, Stretch, end_of_manual }
+import ../query { Query }
+import ../spec/contents { Contents }
+import ../spec/goal { opposite_of, weight }
+import ../spec/meaning { has_in_order, matches }
+import ../standard { Standard }
 
 pub spec fn has_an_exclusion(query: Query) -> Bool {
   match query {

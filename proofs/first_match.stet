@@ -1,10 +1,10 @@
 // Why each kind of query can work out its first match from its parts' first matches.
 
-import ./contents { Contents }
-import ./goal { Goal }
-import ./layout { Span, Stretch, counts_agree }
+import ../layout { Span, Stretch, counts_agree }
+import ../spec/contents { Contents }
+import ../spec/goal { Goal }
+import ../spec/meaning { could_close_up, counts_against, has_in_order, matches, spells }
 import ./margins { reach_is_the_same, reaches, reaches_ahead, reaches_back }
-import ./meaning { could_close_up, counts_against, has_in_order, matches, spells }
 
 pub spec fn meets(text: Contents, goal: Goal, span: Span) -> Bool {
   matches(text, goal.query, goal.standard, span)

@@ -1,7 +1,7 @@
 // What each part of a query is looking for. Only proofs use this.
 
-import ./matcher { Standard }
-import ./query { Query }
+import ../query { Query }
+import ../standard { Standard }
 
 pub spec data Goal { query: Query, standard: Standard }
 

@@ -1,12 +1,12 @@
 // What it means to widen a passage. These definitions are what excerpts are proved against, so they
-// share no code with them. A passage is given here by its `start` and `end`.
+// share only data types with them. A passage is given here by its `start` and `end`.
 
+import ../finder { Passage }
+import ../layout { Span, Stretch }
+import ../query { Query }
+import ../range { Range }
 import ./contents { Contents }
-import ./finder { Passage }
-import ./layout { Span, Stretch }
 import ./meaning { is_tightest }
-import ./query { Query }
-import ./range { Range }
 
 pub spec data Widening { mark: Int, reach: Int, range: Range }
 

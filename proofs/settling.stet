@@ -1,12 +1,14 @@
 // Why an assured match is still a match, however the uncertain text turns out.
 
+import ../layout { Span }
+import ../query { Query, is_well_formed }
+import ../spec/contents { Contents }
+import ../spec/goal { opposite_of, weight }
+import ../spec/meaning {
+  could_close_up, counts_against, has_a_word_of, matches, sees_ahead, sees_back,
+}
+import ../standard { Standard }
 import ./certainty { carries_over, order_carries_over }
-import ./contents { Contents }
-import ./goal { opposite_of, weight }
-import ./layout { Span }
-import ./matcher { Standard }
-import ./meaning { could_close_up, counts_against, has_a_word_of, matches, sees_ahead, sees_back }
-import ./query { Query, is_well_formed }
 
 // Returns whether `settled` is the same manual, except that each uncertain word has turned out to
 // apply or not to.

@@ -1,9 +1,9 @@
 // Proves that an exclusion's margins can be worked out from a stretch alone.
 
-import ./contents { Contents }
-import ./layout { Span, Stretch, counts_agree }
-import ./matcher { Standard }
-import ./meaning { applies_with, counts_against, sees_ahead, sees_back }
+import ../layout { Span, Stretch, counts_agree }
+import ../spec/contents { Contents }
+import ../spec/meaning { applies_with, counts_against, sees_ahead, sees_back }
+import ../standard { Standard }
 
 pub spec fn reaches_back(stretch: Stretch, margin: Int, start: Int, at: Int) -> Bool {
   stretch.span.start <= at and stretch.gaps.count(at, start) <= margin

@@ -1,11 +1,11 @@
-// What a query means. These definitions are what the search is proved against, so they share no
-// code with it.
+// What a query means. These definitions are what the search is proved against, so they share
+// only data types with it.
 
+import ../layout { Span }
+import ../query { Query }
+import ../standard { Standard }
 import ./contents { Contents }
 import ./goal { opposite_of, weight }
-import ./layout { Span }
-import ./matcher { Standard }
-import ./query { Query }
 
 // Returns whether the span is a match, tight or not. A group's may have words to spare at its ends.
 pub spec fn matches(text: Contents, query: Query, standard: Standard, span: Span) -> Bool {
