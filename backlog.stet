@@ -8,7 +8,7 @@ part proofs/passed_matches
 
 import ./layout { Position, Span, Stretch }
 import ./proofs/first_match { excludes, is_window, meets, none_ends_before }
-import ./proofs/margins { has_only_own_sections, reach_is_the_same, reaches_back }
+import ./proofs/margins { counts_against_is_the_same, has_only_own_sections, margin_goes_back_to }
 import ./spec/contents { Contents }
 import ./spec/goal { Goal }
 
@@ -70,18 +70,18 @@ pub inline fn Backlog.move_to(
       }
     }
 
-    sure = stretch.certain_around(span)
-    if unwanted.end > min(window.end, sure.end) {
-      proof all_are_ahead(self, goal, stretch, span, window, sure)
+    bounds = stretch.up_to_other_sections(span)
+    if unwanted.end > min(window.end, bounds.end) {
+      proof all_are_ahead(self, goal, stretch, span, window, bounds)
       return none
     }
 
-    proof if window.holds(unwanted) { has_only_own_sections(stretch, span, sure, unwanted) }
-    if unwanted.start >= max(window.start, sure.start) { return unwanted }
+    proof if window.holds(unwanted) { has_only_own_sections(stretch, span, bounds, unwanted) }
+    if unwanted.start >= max(window.start, bounds.start) { return unwanted }
 
     spec longer = self
     @matches.pop_front()
-    proof first_is_behind(longer, self, goal, stretch, span, window, sure)
+    proof first_is_behind(longer, self, goal, stretch, span, window, bounds)
   }
 
   none

@@ -44,7 +44,7 @@ pub spec fn are_finished(chains: [Chain], text: Contents, rule: Widening, query:
 }
 
 // Returns whether the chains are in order, and share no word.
-pub spec fn are_separate(chains: [Chain]) -> Bool {
+pub spec fn chains_are_separate(chains: [Chain]) -> Bool {
   every j in 0..chains.size {
     every i in 0..j { chains[i].span.end <= chains[j].span.start }
   }
@@ -69,7 +69,7 @@ pub proof fn finish_by(
   until: Int,
   floor: Int,
 ) {
-  require are_from(chains, stretch), are_separate(chains), 0 <= count <= chains.size
+  require are_from(chains, stretch), chains_are_separate(chains), 0 <= count <= chains.size
   require every passage in passages_in(chains) { from <= passage.start }
   require count == 0 or chains[count - 1].span.end <= floor
   claim every text: Contents {
@@ -85,11 +85,11 @@ pub proof fn finish_by(
   }
 }
 
-// Adds the next passage's chain. It may reach back over several others, since a mark that was an
+// Adds the next passage's chain. It may go back over several others, since a mark that was an
 // edge for their passages may not be one for it.
 pub fn link(edit chains: List<Chain>, take next: Chain) {
-  proved require are_separate(chains)
-  claim are_separate(chains)
+  proved require chains_are_separate(chains)
+  claim chains_are_separate(chains)
   claim passages_in(chains) == passages_in(old chains) + (old next).passages
   claim every stretch: Stretch {
     if are_from(old chains, stretch) and (old next).is_from(stretch) { are_from(chains, stretch) }
@@ -111,7 +111,9 @@ pub fn link(edit chains: List<Chain>, take next: Chain) {
   chains.push(next)
   spec all = chains
   for done, later in take chains.split_off(first + 1) {
-    invariant chains.size == first + 1 and chains[..first] == all[..first] and are_separate(chains)
+    invariant chains.size == first + 1
+      and chains[..first] == all[..first]
+      and chains_are_separate(chains)
     invariant passages_in(chains) == passages_in(all[..first + 1 + done])
     invariant every stretch: Stretch {
       if are_from(all, stretch) { chains[first].is_from(stretch) }

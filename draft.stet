@@ -21,7 +21,7 @@ pub type Draft {
 }
   claim @range.is_well_formed() and @range.start <= @first
   claim @passages.size <= @page_size
-  claim are_in_order(@passages)
+  claim starts_rise(@passages)
   claim every passage in @passages {
     @first <= passage.start and passage.end <= @range.end and passage.is_tidy()
   }
@@ -32,7 +32,8 @@ pub type Draft {
     if succeeds { every_read_worked() }
   }
 
-pub spec fn are_in_order(passages: [Passage]) -> Bool {
+// Returns whether each passage starts after the one before it does. They may overlap.
+pub spec fn starts_rise(passages: [Passage]) -> Bool {
   every j in 0..passages.size {
     every i in 0..j { passages[i].start < passages[j].start }
   }

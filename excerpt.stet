@@ -3,7 +3,7 @@
 import ./chain { Chain }
 import ./finder { Passage }
 import ./gaps { are_apart, covers }
-import ./layout { Span, Stretch, are_in_order, are_uncertain_sections }
+import ./layout { Span, Stretch, are_uncertain_sections, spans_are_separate }
 import ./query { Query }
 import ./sentences { Marks }
 import ./spec/contents { Contents }
@@ -51,7 +51,7 @@ pub spec fn Excerpt.is_tidy(self) -> Bool {
     })
     and (every i in 1..@highlights.size { @highlights[i - 1] < @highlights[i] })
     and are_apart(@left_out, @start, @end)
-    and are_in_order(@uncertain)
+    and spans_are_separate(@uncertain)
     and (every range in @uncertain { @start <= range.start and range.end <= @end })
     and @is_uncertain == (@uncertain.size > 0 or any passage in @passages { passage.is_uncertain })
 }

@@ -1,10 +1,10 @@
 // A page's excerpts, as they're collected from one task after another.
 
 import ./chain {
-  Chain, are_finished, are_from, are_inside, are_separate, are_widened, finish_by, link,
+  Chain, are_finished, are_from, are_inside, are_widened, chains_are_separate, finish_by, link,
   passages_in, split_at,
 }
-import ./draft { are_in_order, has_passage_at, lists_all }
+import ./draft { has_passage_at, lists_all, starts_rise }
 import ./excerpt { Excerpt }
 import ./finder { Finder, Passage }
 import ./layout { Position, Stretch, end_of_manual, is_true_of }
@@ -30,8 +30,8 @@ pub type ExcerptDraft {
   claim @range.is_well_formed() and @range.start <= @first
   claim every excerpt in @excerpts { @range.holds(excerpt.start, excerpt.end) }
   claim @reach >= 0 and @excerpts.size <= @page_size
-  claim share_no_word(@excerpts) and every excerpt in @excerpts { excerpt.is_tidy() }
-  claim are_in_order(passages_of(@excerpts))
+  claim excerpts_are_separate(@excerpts) and every excerpt in @excerpts { excerpt.is_tidy() }
+  claim starts_rise(passages_of(@excerpts))
   claim every passage in passages_of(@excerpts) { @first <= passage.start }
   claim every method {
     @range == old @range
@@ -47,8 +47,8 @@ pub spec fn passages_of(excerpts: [Excerpt]) -> [Passage] {
   excerpts.flat_map(excerpt => excerpt.passages)
 }
 
-// Returns whether each excerpt ends before the next one starts.
-pub spec fn share_no_word(excerpts: [Excerpt]) -> Bool {
+// Returns whether the excerpts are in order, and share no word.
+pub spec fn excerpts_are_separate(excerpts: [Excerpt]) -> Bool {
   every j in 0..excerpts.size {
     every i in 0..j { excerpts[i].end <= excerpts[j].start }
   }
@@ -252,8 +252,8 @@ fn ExcerptDraft.find_chains(
       and finder.is_done_by(stretch.span.end)
       and are_from(result, stretch)
       and are_inside(result, @range)
-      and are_separate(result)
-      and are_in_order(passages_in(result))
+      and chains_are_separate(result)
+      and starts_rise(passages_in(result))
       and every passage in passages_in(result) { @first <= passage.start }
   }
 
@@ -283,7 +283,9 @@ fn ExcerptDraft.find_chains(
   until: Position = min(stretch.span.end, @range.end)
   while finder.next_passage(stretch, from, until) is some(passage) {
     decreases stretch.span.end - from
-    invariant are_from(chains, stretch) and are_inside(chains, @range) and are_separate(chains)
+    invariant are_from(chains, stretch)
+      and are_inside(chains, @range)
+      and chains_are_separate(chains)
     invariant @first <= from and stretch.span.start <= from <= stretch.span.end
     invariant every earlier in passages_in(chains) { @first <= earlier.start < from }
     invariant finder.goal() == goal and cursor.word == old cursor.word
@@ -330,10 +332,12 @@ fn ExcerptDraft.find_chains(
 }
 
 fn ExcerptDraft.add_chains(edit self, stretch: Stretch, marks: Marks, take chains: List<Chain>) {
-  proved require marks.are_from(stretch) and are_from(chains, stretch) and are_separate(chains)
+  proved require marks.are_from(stretch)
+    and are_from(chains, stretch)
+    and chains_are_separate(chains)
   proved require end_by(@excerpts, stretch.span.start)
     and @excerpts.size + chains.size <= @page_size
-  proved require are_in_order(passages_in(chains)) and are_inside(chains, @range)
+  proved require starts_rise(passages_in(chains)) and are_inside(chains, @range)
   proved require every passage in passages_in(chains) { @first <= passage.start }
   claim passages_of(@excerpts) == passages_of(old @excerpts) + passages_in(old chains)
   claim @excerpts.size == (old @excerpts).size + (old chains).size

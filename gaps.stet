@@ -122,7 +122,7 @@ pub inline fn Gaps.inside(self, span: Span) -> List<Span> {
 }
 
 // Goes back from `end` as far as it can without passing `limit` or more than this many words.
-pub inline fn Gaps.reach_back(self, end: Position, words: Int, limit: Position) -> Position {
+pub inline fn Gaps.go_back(self, end: Position, words: Int, limit: Position) -> Position {
   proved require words >= 0 and limit <= end
   claim limit <= result <= end
   claim every at: Int { (result <= at) == (limit <= at and @count(at, end) <= words) }
@@ -133,7 +133,7 @@ pub inline fn Gaps.reach_back(self, end: Position, words: Int, limit: Position) 
 }
 
 // Goes on from `start` as far as it can without passing `limit` or more than this many words.
-pub inline fn Gaps.reach_ahead(self, start: Position, words: Int, limit: Position) -> Position {
+pub inline fn Gaps.go_ahead(self, start: Position, words: Int, limit: Position) -> Position {
   proved require words >= 0 and start <= limit
   claim start <= result <= limit
   claim every at: Int {

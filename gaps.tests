@@ -22,7 +22,7 @@ test "a span is trimmed to its first and last words outside the gaps" {
   expect gaps.trim(span(each(0..=2), each(5..=7))) == span(2, 5)
 }
 
-test "a reach goes as far as a plain count of words allows" (flags: [Bool; 10]) {
+test "going back or ahead gets as far as a plain count of words allows" (flags: [Bool; 10]) {
   gaps = gaps_of(flags)
   for end in 0..=flags.size {
     for start in 0..=end {
@@ -36,8 +36,8 @@ test "a reach goes as far as a plain count of words allows" (flags: [Bool; 10]) 
           ahead += 1
         }
 
-        expect gaps.reach_back(end, words, start) == back
-        expect gaps.reach_ahead(start, words, end) == ahead
+        expect gaps.go_back(end, words, start) == back
+        expect gaps.go_ahead(start, words, end) == ahead
       }
     }
   }

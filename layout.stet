@@ -36,7 +36,7 @@ pub type Stretch {
     if @gaps.has(at) { @span.start <= at < @span.end }
   }
   claim every section in @uncertain { @span.holds(section) }
-  claim are_in_order(@uncertain)
+  claim spans_are_separate(@uncertain)
 
 pub spec fn Stretch.doubts(self, position: Int) -> Bool {
   any section in @uncertain { section.start <= position < section.end }
@@ -102,7 +102,8 @@ pub spec fn are_uncertain_sections(spans: [Span], text: Contents, start: Int, en
     }
 }
 
-pub spec fn are_in_order(spans: [Span]) -> Bool {
+// Returns whether the spans are in order, and share no word.
+pub spec fn spans_are_separate(spans: [Span]) -> Bool {
   every i in 0..spans.size {
     every j in i + 1..spans.size { spans[i].end <= spans[j].start }
   }
@@ -119,7 +120,7 @@ pub data Layout {
 
 // Returns whether the manual has this stretch, and no other searchable text from `start` up to
 // where the search resumes.
-pub spec fn Layout.covers(self, text: Contents, start: Int) -> Bool {
+pub spec fn Layout.accounts_for(self, text: Contents, start: Int) -> Bool {
   (if @stretch is some(stretch) { stretch.is_in(text) }) and every at in start..@resume_at {
     if text.is_searchable(at) {
       @stretch is some(stretch) and stretch.span.start <= at < @task_end
@@ -160,7 +161,7 @@ pub fn read_next(
         and index.text.is_task_edge(earliest_start) {
       succeeds and match result {
         some(layout) =>
-          layout.covers(index.text, position) and index.text.is_task_edge(layout.task_end)
+          layout.accounts_for(index.text, position) and index.text.is_task_edge(layout.task_end)
         none => every at in position..until { not index.text.is_searchable(at) }
       }
     }
@@ -188,7 +189,7 @@ fn read_sections(manual: Manual, task: Task) -> Layout {
   claim if succeeds { result.follows(task.start) and result.task_end == task.end }
   claim every index: Index {
     if viewer_shows(index) and index.text.has_task(task) and index.text.is_task_edge(task.start) {
-      succeeds and result.covers(index.text, task.start)
+      succeeds and result.accounts_for(index.text, task.start)
     }
   }
 
@@ -259,7 +260,7 @@ pub fn Stretch.uncertain_word_in(self, span: Span) -> Position? {
 
 // Returns the span's part of each uncertain section that it has words of.
 pub fn Stretch.uncertain_inside(self, span: Span) -> List<Span> {
-  claim are_in_order(result) and every range in result { span.holds(range) }
+  claim spans_are_separate(result) and every range in result { span.holds(range) }
   claim every at in span.start..span.end { covers(result, at) == @doubts(at) }
   claim every text: Contents {
     if @is_in(text) and @span.holds(span) {
@@ -285,18 +286,20 @@ pub spec fn Stretch.has_uncertain_start(self, start: Int, end: Int) -> Bool {
   any section in @uncertain { start <= section.start < end }
 }
 
-// Returns whether `sure` is as far as the span can go without taking in another uncertain section.
-pub spec fn Stretch.is_certain_around(self, sure: Span, span: Span) -> Bool {
-  @span.holds(sure) and sure.holds(span) and every at in @span.start..@span.end {
-    (sure.start <= at) == not @has_uncertain_end(at, span.start)
-      and (at < sure.end) == not @has_uncertain_start(span.end, at + 1)
+// Returns whether `bounds` is as far as the span can go without taking in another uncertain
+// section.
+pub spec fn Stretch.stops_at_other_sections(self, bounds: Span, span: Span) -> Bool {
+  @span.holds(bounds) and bounds.holds(span) and every at in @span.start..@span.end {
+    (bounds.start <= at) == not @has_uncertain_end(at, span.start)
+      and (at < bounds.end) == not @has_uncertain_start(span.end, at + 1)
   }
 }
 
-// Widens the span as far as it can go without taking in another uncertain section.
-pub fn Stretch.certain_around(self, span: Span) -> Span {
+// Widens the span as far as it can go without taking in another uncertain section. The result may
+// have uncertain words, but they apply whenever the span's do.
+pub fn Stretch.up_to_other_sections(self, span: Span) -> Span {
   proved require @span.holds(span)
-  claim @is_certain_around(result, span)
+  claim @stops_at_other_sections(result, span)
 
   before = @uncertain.get(@count_uncertain_before(span.start) - 1)
   after = @uncertain.get(@uncertain.partition_point(section => section.start < span.end))
@@ -328,10 +331,10 @@ pub fn Stretch.within_reach(self, span: Span, reach: Int, range: Range) -> Span 
   claim result.end <= range.end
   claim every at in result.start..range.start { @gaps.has(at) }
 
-  start = @gaps.reach_back(span.start, reach, @span.start)
+  start = @gaps.go_back(span.start, reach, @span.start)
   Span {
-    start: if start < range.start { @gaps.reach_back(range.start, 0, start) } else { start },
-    end: @gaps.reach_ahead(span.end, reach, min(@span.end, range.end)),
+    start: if start < range.start { @gaps.go_back(range.start, 0, start) } else { start },
+    end: @gaps.go_ahead(span.end, reach, min(@span.end, range.end)),
   }
 }
 

@@ -63,9 +63,9 @@ test "a task or a section that can't be read is an error" {
 test "a span widens up to the uncertain sections that it doesn't touch" {
   Viewer.words = parse_manual("a ( b ) c ( d e ) f ( g ) h")
   stretch = stretch_at(0)
-  expect stretch.certain_around(span(2, 3)) == span(2, 3)
-  expect stretch.certain_around(span(4, 5)) == span(2, 6)
-  expect stretch.certain_around(span(1, 7)) == span(0, 8)
+  expect stretch.up_to_other_sections(span(2, 3)) == span(2, 3)
+  expect stretch.up_to_other_sections(span(4, 5)) == span(2, 6)
+  expect stretch.up_to_other_sections(span(1, 7)) == span(0, 8)
 }
 
 test "a span's first uncertain section is given whole" {

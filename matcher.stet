@@ -13,9 +13,9 @@ import ./problem { Problem }
 import ./proofs/certainty { has_an_exclusion }
 import ./proofs/first_match {
   has_match_within, has_parts, is_clear, is_obstacle, is_window, meets, no_parts_end_before,
-  none_ends_before, none_starts_in, starts_in_reach,
+  none_ends_before, none_starts_in, starts_early_enough,
 }
-import ./proofs/margins { reaches }
+import ./proofs/margins { counts_against_in }
 import ./query { Exclusion, Group, Query, are_well_formed, is_well_formed, max_query_depth }
 import ./spec/contents { Contents, Index, viewer_shows }
 import ./spec/goal { Goal, parts_weigh_less, weight }
@@ -371,7 +371,7 @@ pub fn Matcher.skip(edit self, from: Position) -> Position {
     }
   }
 
-  proof stays_ready(@rule, @last.resumption(@asked), ask_before(from))
+  proof rule_stays_ready(@rule, @last.resumption(@asked), ask_before(from))
   @asked = proof_only(ask_before(from))
   @last = :not_before(0)
   position = match edit @rule {
@@ -458,7 +458,7 @@ inline fn Matcher.find(edit self, stretch: Stretch, from: Position, until: Posit
 
   if not still_holds {
     // The parts are about to move on, and a failed read could leave them halfway.
-    proof stays_ready(@rule, @last.resumption(@asked), ask(stretch, from, until))
+    proof rule_stays_ready(@rule, @last.resumption(@asked), ask(stretch, from, until))
     @asked = proof_only(ask(stretch, from, until))
     @last = :not_before(0)
     @last = match edit @rule {
@@ -603,15 +603,15 @@ fn Parts.find_near(edit self, stretch: Stretch, from: Position, until: Position)
       (start, end) = (min(start, span.start), max(end, span.end))
     }
 
-    reach = stretch.gaps.reach_back(end, @max_words, start)
-    if reach == start {
+    least_start = stretch.gaps.go_back(end, @max_words, start)
+    if least_start == start {
       proof first_match.near_parts_will_do(@goal, stretch, Span { start, end })
       return :found(Span { start, end })
     }
 
     // No match ends sooner than this attempt did, so none that's short enough starts before here.
-    proof first_match.the_end_bounds_the_start(@goal, stretch, earliest, end, reach)
-    earliest = reach
+    proof first_match.the_end_bounds_the_start(@goal, stretch, earliest, end, least_start)
+    earliest = least_start
   }
 }
 
@@ -682,14 +682,14 @@ fn Parts.find_in_order(edit self, stretch: Stretch, from: Position, until: Posit
     }
 
     proof first_match.first_parts_bound_the_end(@goal, @parts.size, earliest, end)
-    reach = stretch.gaps.reach_back(end, @max_words, start)
-    if reach == start {
+    least_start = stretch.gaps.go_back(end, @max_words, start)
+    if least_start == start {
       proof first_match.ordered_parts_will_do(@goal, stretch, Span { start, end })
       return :found(Span { start, end })
     }
 
-    proof first_match.the_end_bounds_the_start(@goal, stretch, earliest, end, reach)
-    earliest = reach
+    proof first_match.the_end_bounds_the_start(@goal, stretch, earliest, end, least_start)
+    earliest = least_start
   }
 }
 
@@ -729,9 +729,9 @@ fn Filter.find(edit self, stretch: Stretch, from: Position, until: Position) -> 
     proof first_match.a_clear_match_will_do(@goal, span)
     unwanted = @find_obstacle(stretch, span, window, horizon) else return outcome
 
-    // Later matches end no sooner, so this excludes each one that starts in its reach.
-    next = @out_of_reach(stretch, unwanted)
-    proof first_match.excludes_all_in_reach(@goal, stretch, earliest, span, unwanted, next)
+    // Later matches end no sooner, so this excludes each one that starts early enough.
+    next = @first_start_spared(stretch, unwanted)
+    proof first_match.excludes_all_early_starts(@goal, stretch, earliest, span, unwanted, next)
     earliest = next
   }
 }
@@ -750,7 +750,7 @@ inline fn Filter.find_obstacle(
   decreases (weight(@goal.unwanted().query), 2)
   claim identical(@wanted, old @wanted)
   claim if succeeds and result is some(other) {
-    window.holds(other) and reaches(stretch, @standard, @margin, span, other)
+    window.holds(other) and counts_against_in(stretch, @standard, @margin, span, other)
   }
 
   claim every index: Index {
@@ -785,21 +785,21 @@ inline fn Filter.find_obstacle(
       }
     }
 
-    proof stay_ready(@unwanted.choices, @looked, ask(stretch, @backlog.resume_at, until))
+    proof matchers_stay_ready(@unwanted.choices, @looked, ask(stretch, @backlog.resume_at, until))
     @looked = proof_only(ask(stretch, @backlog.resume_at, until))
     :found(unwanted) = @unwanted.find(stretch, @backlog.resume_at, until) else return none
     if unwanted.end > window.end { return none }
     section = @deciding_section(stretch, unwanted) else return unwanted
-    sure = stretch.certain_around(span)
-    proof margins.has_only_own_sections(stretch, span, sure, unwanted)
-    if sure.start <= unwanted.start and unwanted.end <= sure.end { return unwanted }
+    bounds = stretch.up_to_other_sections(span)
+    proof margins.has_only_own_sections(stretch, span, bounds, unwanted)
+    if bounds.start <= unwanted.start and unwanted.end <= bounds.end { return unwanted }
 
     // It has another uncertain section's words, so it doesn't exclude this match. One beyond that
     // section still might.
     if section.end >= window.end { return none }
 
     // If its margin covers the section, the section's other unwanted matches exclude nothing more.
-    next = if @out_of_reach(stretch, unwanted) == section.end {
+    next = if @first_start_spared(stretch, unwanted) == section.end {
       section.end
     } else {
       unwanted.start + 1
@@ -819,12 +819,12 @@ fn Filter.window(self, stretch: Stretch, span: Span) -> Span {
   claim is_window(@goal, stretch, span, result)
 
   Span {
-    start: stretch.gaps.reach_back(span.start, @margin, stretch.span.start),
-    end: stretch.gaps.reach_ahead(span.end, @margin, stretch.span.end),
+    start: stretch.gaps.go_back(span.start, @margin, stretch.span.start),
+    end: stretch.gaps.go_ahead(span.end, @margin, stretch.span.end),
   }
 }
 
-// Returns how far the window of a match that ends by `until` can reach.
+// Returns how far the window of a match that ends by `until` can go.
 fn Filter.horizon(self, stretch: Stretch, until: Position) -> Position {
   proved require stretch.span.start <= until <= stretch.span.end
   claim until <= result <= stretch.span.end
@@ -844,7 +844,7 @@ fn Filter.horizon(self, stretch: Stretch, until: Position) -> Position {
 
   // Most stretches are searched to their ends, so this saves counting words for each match.
   if until == stretch.span.end { return until }
-  stretch.gaps.reach_ahead(until, @margin, stretch.span.end)
+  stretch.gaps.go_ahead(until, @margin, stretch.span.end)
 }
 
 // Returns the first of an unwanted match's uncertain sections, if it only excludes a match that has
@@ -854,15 +854,15 @@ fn Filter.deciding_section(self, stretch: Stretch, unwanted: Span) -> Span? {
 }
 
 // Returns the first start that's too late for this unwanted match to exclude.
-fn Filter.out_of_reach(self, stretch: Stretch, unwanted: Span) -> Position {
+fn Filter.first_start_spared(self, stretch: Stretch, unwanted: Span) -> Position {
   proved require stretch.span.holds(unwanted)
   claim unwanted.start < result <= stretch.span.end
   claim every start in stretch.span.start..stretch.span.end {
-    starts_in_reach(@goal, stretch, start, unwanted) == (start < result)
+    starts_early_enough(@goal, stretch, start, unwanted) == (start < result)
   }
 
   bound = @deciding_section(stretch, unwanted)?.end else stretch.span.end
-  stretch.gaps.reach_ahead(unwanted.start, @margin, bound - 1) + 1
+  stretch.gaps.go_ahead(unwanted.start, @margin, bound - 1) + 1
 }
 
 // Adds the positions of the words that make up the match that was found last.

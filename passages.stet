@@ -3,9 +3,9 @@
 // A panic would end the viewer's process, so each index and sum has to be proved safe.
 must only panic explicitly
 
-import ./draft { Draft, are_in_order, has_passage_at, is_safe_to_show, lists_all }
+import ./draft { Draft, has_passage_at, is_safe_to_show, lists_all, starts_rise }
 import ./excerpt { Excerpt }
-import ./excerpt_draft { ExcerptDraft, are_right, end_by, passages_of, share_no_word }
+import ./excerpt_draft { ExcerptDraft, are_right, end_by, excerpts_are_separate, passages_of }
 import ./finder { Finder, Passage }
 import ./layout { Position, end_of_manual }
 import ./problem { Problem }
@@ -34,7 +34,7 @@ pub spec fn Page.end(self) -> Int { @next?.position else end_of_manual }
 pub spec fn Page.follows(self, token: Token?) -> Bool {
   start = token?.position else 0
   start <= @end()
-    and are_in_order(@passages)
+    and starts_rise(@passages)
     and every passage in @passages { start <= passage.start < @end() }
 }
 
@@ -56,7 +56,7 @@ spec fn is_current(token: Token?, query: Query, range: Range?) -> Bool {
 // Returns the first `page_size` passages that match the query, or with an earlier page's token, the
 // ones that follow that page. The size may differ from page to page.
 //
-// Each task is searched as if its inapplicable words had been deleted, so a passage may reach
+// Each task is searched as if its inapplicable words had been deleted, so a passage may run
 // across them. YOU MUST LEAVE OUT each passage's `left_out` ranges when you show it.
 export fn search(manual: Manual, query: Query, page_size: Int, token: Token?) -> Page
     fails Problem {
@@ -212,9 +212,9 @@ pub spec fn ExcerptPage.end(self) -> Int { @next?.position else end_of_manual }
 pub spec fn ExcerptPage.follows(self, token: Token?) -> Bool {
   start = token?.position else 0
   start <= @end()
-    and share_no_word(@excerpts)
+    and excerpts_are_separate(@excerpts)
     and end_by(@excerpts, @end())
-    and are_in_order(passages_of(@excerpts))
+    and starts_rise(passages_of(@excerpts))
     and every passage in passages_of(@excerpts) { start <= passage.start < @end() }
 }
 
@@ -252,7 +252,7 @@ spec fn is_current_for_excerpts(
 // at most `reach` words a side, and joins those that then share a word. `mark` is a word under
 // which the viewer also indexes each sentence's last word. `page_size` counts excerpts.
 //
-// An excerpt may reach across inapplicable words. YOU MUST LEAVE OUT each excerpt's `left_out`
+// An excerpt may run across inapplicable words. YOU MUST LEAVE OUT each excerpt's `left_out`
 // ranges when you show it.
 export fn search_excerpts(
   manual: Manual,

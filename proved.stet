@@ -1,7 +1,7 @@
 // What follows, from the claims in passages.stet, about several calls. A call with no range is
 // one whose range is `whole_manual`.
 
-import ./draft { are_in_order, lists_all }
+import ./draft { lists_all, starts_rise }
 import ./excerpt { Excerpt }
 import ./excerpt_draft { passages_of }
 import ./finder { Passage }
@@ -132,7 +132,7 @@ pub proof fn excerpts_have_the_list(
 }
 
 // No word is in two excerpts, even on different pages. `search_excerpts` claims that of one page.
-pub proof fn pages_share_no_word(
+pub proof fn pages_are_separate(
   text: Contents,
   query: Query,
   rule: Widening,
@@ -239,7 +239,7 @@ spec fn is_the_list(
   until: Int,
 ) -> Bool {
   lists_all(passages, text, query, range, 0, until)
-    and are_in_order(passages)
+    and starts_rise(passages)
     and every passage in passages { passage.start < until }
 }
 

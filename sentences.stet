@@ -113,7 +113,7 @@ pub fn Marks.widen(
       succeeds
         and @are_ready(index, stretch, cursor, reach, range, passage.start)
         and every at: Int {
-          rule.takes_in(index.text, passage.start, passage.end, at)
+          rule.widens_to(index.text, passage.start, passage.end, at)
             == (result.start <= at < result.end and not stretch.gaps.has(at))
         }
     }
@@ -206,11 +206,11 @@ fn Marks.edges_around(self, stretch: Stretch, passage: Span) -> Span {
   if stretch.uncertain.is_empty() { return nearest }
 
   // A mark in another uncertain section may not be there, so the sentence may go on.
-  sure = stretch.certain_around(passage)
+  bounds = stretch.up_to_other_sections(passage)
   widest = between(@certain, stretch, passage)
   Span {
-    start: if nearest.start > sure.start { nearest.start } else { widest.start },
-    end: if nearest.end <= sure.end { nearest.end } else { widest.end },
+    start: if nearest.start > bounds.start { nearest.start } else { widest.start },
+    end: if nearest.end <= bounds.end { nearest.end } else { widest.end },
   }
 }
 

@@ -61,7 +61,7 @@ proof fn is_exact(
       if stretch.is_in(text)
           and marks.are_in(text, rule.mark)
           and marks.have_all(text, stretch, rule, passage.start) {
-        rule.takes_in(text, passage.start, passage.end, at)
+        rule.widens_to(text, passage.start, passage.end, at)
           == (max(sentences.start, limits.start) <= at < min(sentences.end, limits.end)
             and not stretch.gaps.has(at))
       }

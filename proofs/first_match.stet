@@ -4,7 +4,9 @@ import ../layout { Span, Stretch, counts_agree }
 import ../spec/contents { Contents }
 import ../spec/goal { Goal }
 import ../spec/meaning { could_close_up, counts_against, has_in_order, matches, spells }
-import ./margins { reach_is_the_same, reaches, reaches_ahead, reaches_back }
+import ./margins {
+  counts_against_in, counts_against_is_the_same, margin_goes_back_to, margin_goes_on_to,
+}
 
 pub spec fn meets(text: Contents, goal: Goal, span: Span) -> Bool {
   matches(text, goal.query, goal.standard, span)
@@ -108,17 +110,17 @@ pub proof fn the_end_bounds_the_start(
   stretch: Stretch,
   from: Int,
   end: Int,
-  reach: Int,
+  least_start: Int,
 ) {
   require goal.query is :near(_) | :in_order(_) | :phrase(_)
-  require stretch.span.start < reach <= end <= stretch.span.end
-  require stretch.gaps.count(reach - 1, end) > goal.max_words()
+  require stretch.span.start < least_start <= end <= stretch.span.end
+  require stretch.gaps.count(least_start - 1, end) > goal.max_words()
   claim every text: Contents {
     if stretch.is_in(text) and none_ends_before(text, goal, from, end) {
-      none_starts_in(text, goal, from, reach)
+      none_starts_in(text, goal, from, least_start)
     }
   } by {
-    counts_agree(text, stretch, reach - 1, end)
+    counts_agree(text, stretch, least_start - 1, end)
   }
 }
 
@@ -255,11 +257,11 @@ proof fn phrase_is_in_order(
 
 // ---- Exclusions ----
 
-// Returns whether the window has just the text that the margins of a match at `span` reach.
+// Returns whether the window has just the text within the margins of a match at `span`.
 pub spec fn is_window(goal: Goal, stretch: Stretch, span: Span, window: Span) -> Bool {
   every at: Int {
-    reaches_back(stretch, goal.margin(), span.start, at) == (window.start <= at)
-      and reaches_ahead(stretch, goal.margin(), span.end, at) == (at <= window.end)
+    margin_goes_back_to(stretch, goal.margin(), span.start, at) == (window.start <= at)
+      and margin_goes_on_to(stretch, goal.margin(), span.end, at) == (at <= window.end)
   }
 }
 
@@ -309,20 +311,20 @@ pub proof fn excludes_from_window(goal: Goal, stretch: Stretch, span: Span, wind
       }
     }
   } by {
-    reach_is_the_same(text, stretch, goal.standard, goal.margin(), span, other)
+    counts_against_is_the_same(text, stretch, goal.standard, goal.margin(), span, other)
   }
 }
 
 // Returns whether a match that starts here is early enough for the unwanted one to exclude it.
-pub spec fn starts_in_reach(goal: Goal, stretch: Stretch, start: Int, unwanted: Span) -> Bool {
-  reaches_back(stretch, goal.margin(), start, unwanted.start)
+pub spec fn starts_early_enough(goal: Goal, stretch: Stretch, start: Int, unwanted: Span) -> Bool {
+  margin_goes_back_to(stretch, goal.margin(), start, unwanted.start)
     and (goal.standard is :assured | :certain or every section in stretch.uncertain {
       if section.overlaps(unwanted) { start < section.end }
     })
 }
 
-// An obstacle to the first wanted match excludes each that starts in its reach.
-pub proof fn excludes_all_in_reach(
+// An obstacle to the first wanted match excludes each that starts early enough.
+pub proof fn excludes_all_early_starts(
   goal: Goal,
   stretch: Stretch,
   from: Int,
@@ -334,8 +336,8 @@ pub proof fn excludes_all_in_reach(
     goal.margin() >= 0,
     stretch.span.start <= from,
     until <= stretch.span.end
-  require reaches(stretch, goal.standard, goal.margin(), first, unwanted)
-  require every start in from..until { starts_in_reach(goal, stretch, start, unwanted) }
+  require counts_against_in(stretch, goal.standard, goal.margin(), first, unwanted)
+  require every start in from..until { starts_early_enough(goal, stretch, start, unwanted) }
 
   claim every text: Contents {
     if stretch.is_in(text)
@@ -349,8 +351,8 @@ pub proof fn excludes_all_in_reach(
         counts_against(text, goal.standard, goal.margin(), span, unwanted)
       }
     } by {
-      prove starts_in_reach(goal, stretch, span.start, unwanted)
-      reach_is_the_same(text, stretch, goal.standard, goal.margin(), span, unwanted)
+      prove starts_early_enough(goal, stretch, span.start, unwanted)
+      counts_against_is_the_same(text, stretch, goal.standard, goal.margin(), span, unwanted)
     }
   }
 }

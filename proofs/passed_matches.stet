@@ -114,7 +114,7 @@ proof fn stays_behind(
   claim not excludes(text, goal, later, other)
 
   if stretch.span.holds(later) {
-    reach_is_the_same(text, stretch, goal.standard, goal.margin(), later, other)
+    counts_against_is_the_same(text, stretch, goal.standard, goal.margin(), later, other)
   } else {
     prove stretch.span.end <= later.start
   }
@@ -127,23 +127,30 @@ proof fn all_are_ahead(
   stretch: Stretch,
   span: Span,
   window: Span,
-  sure: Span,
+  bounds: Span,
 ) {
   require stretch.span.holds(window),
     window.holds(span),
     goal.margin() >= 0,
     is_window(goal, stretch, span, window)
-  require stretch.is_certain_around(sure, span)
-  require backlog.matches.size > 0, backlog.matches[0].end > min(window.end, sure.end)
+  require stretch.stops_at_other_sections(bounds, span)
+  require backlog.matches.size > 0, backlog.matches[0].end > min(window.end, bounds.end)
   claim every text: Contents {
     if stretch.is_in(text) and backlog.is_sound(text, goal) { backlog.spares(text, goal, span) }
   } by {
     prove every i in 0..backlog.matches.size {
       not excludes(text, goal, span, backlog.matches[i])
     } by {
-      reach_is_the_same(text, stretch, goal.standard, goal.margin(), span, backlog.matches[i])
+      counts_against_is_the_same(
+        text,
+        stretch,
+        goal.standard,
+        goal.margin(),
+        span,
+        backlog.matches[i],
+      )
       if window.holds(backlog.matches[i]) {
-        has_only_own_sections(stretch, span, sure, backlog.matches[i])
+        has_only_own_sections(stretch, span, bounds, backlog.matches[i])
       }
     }
   }
@@ -157,14 +164,14 @@ proof fn first_is_behind(
   stretch: Stretch,
   span: Span,
   window: Span,
-  sure: Span,
+  bounds: Span,
 ) {
   require stretch.span.holds(window),
     window.holds(span),
     goal.margin() >= 0,
     is_window(goal, stretch, span, window)
-  require stretch.is_certain_around(sure, span)
-  require backlog.matches.size > 0, backlog.matches[0].start < max(window.start, sure.start)
+  require stretch.stops_at_other_sections(bounds, span)
+  require backlog.matches.size > 0, backlog.matches[0].start < max(window.start, bounds.start)
   require rest.matches.size == backlog.matches.size - 1
   require every i in 0..rest.matches.size { rest.matches[i] == backlog.matches[i + 1] }
   require rest.resume_at == backlog.resume_at,
@@ -182,10 +189,10 @@ proof fn first_is_behind(
       if first.start < window.start {
         stays_behind(text, goal, stretch, span, window, later, first)
       } else if stretch.span.holds(later) {
-        reach_is_the_same(text, stretch, goal.standard, goal.margin(), later, first)
+        counts_against_is_the_same(text, stretch, goal.standard, goal.margin(), later, first)
         prove is_due(text, goal, backlog.resume_at, first)
         prove any section in stretch.uncertain { section.overlaps(first) }
-        has_only_own_sections(stretch, span, sure, first)
+        has_only_own_sections(stretch, span, bounds, first)
       } else {
         prove not text.share_a_task(later.start, first.start)
       }
@@ -203,8 +210,8 @@ proof fn first_is_behind(
   }
 }
 
-// The next unwanted match excludes all that any does which starts no later, or in its reach and
-// before the end of its first uncertain section.
+// The next unwanted match excludes all that any does which starts no later, or within its margin
+// and before the end of its first uncertain section.
 pub proof fn stands_in(
   backlog: Backlog,
   goal: Goal,
@@ -221,7 +228,8 @@ pub proof fn stands_in(
   }
 
   require next == unwanted.start + 1
-    or (next == section.end and reaches_back(stretch, goal.margin(), next - 1, unwanted.start))
+    or (next == section.end
+      and margin_goes_back_to(stretch, goal.margin(), next - 1, unwanted.start))
   claim every text: Contents {
     if stretch.is_in(text)
         and meets(text, goal.unwanted(), unwanted)
@@ -240,8 +248,8 @@ pub proof fn stands_in(
       }
     } by {
       prove text.share_a_task(span.start, other.start)
-      reach_is_the_same(text, stretch, goal.standard, goal.margin(), span, other)
-      reach_is_the_same(text, stretch, goal.standard, goal.margin(), span, unwanted)
+      counts_against_is_the_same(text, stretch, goal.standard, goal.margin(), span, other)
+      counts_against_is_the_same(text, stretch, goal.standard, goal.margin(), span, unwanted)
       prove section.overlaps(other)
     }
   }

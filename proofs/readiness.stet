@@ -100,7 +100,7 @@ spec fn Filter.can_look(self, index: Index, question: Ask) -> Bool {
         and @looked.until == question.until))
 }
 
-// Returns whether `at` is as far as a margin reaches after `until`, in a stretch with this end.
+// Returns whether `at` is as far as a margin goes after `until`, in a stretch with this end.
 spec fn is_horizon(text: Contents, margin: Int, until: Int, end: Int, at: Int) -> Bool {
   until <= at <= end
     and text.count(until, at) <= margin
@@ -111,13 +111,13 @@ spec fn Filter.looks_out_from(self, index: Index, position: Int) -> Bool {
   if @lookout is some(lookout) { lookout.is_ready(index, position) } else { true }
 }
 
-proof fn stays_ready(rule: Rule, question: Ask, later: Ask) {
+proof fn rule_stays_ready(rule: Rule, question: Ask, later: Ask) {
   claim every index: Index {
     if rule.is_ready(index, question) and question.precedes(later) { rule.is_ready(index, later) }
   }
 }
 
-proof fn stay_ready(matchers: [Matcher], question: Ask, later: Ask) {
+proof fn matchers_stay_ready(matchers: [Matcher], question: Ask, later: Ask) {
   claim every index: Index {
     if are_ready(matchers, index, question) and question.precedes(later) {
       are_ready(matchers, index, later)

@@ -77,11 +77,11 @@ pub proof fn is_foreseen(
         if area.holds(span)
             and matches(text, query, :assured, span)
             and matches(settled, unwanted, opposite_of(standard), other) {
-          not takes_in(settled, margin, span, other)
+          not is_within_margins(settled, margin, span, other)
         }
       }
     } by {
-      if takes_in(settled, margin, span, other) {
+      if is_within_margins(settled, margin, span, other) {
         uses_a_word(settled, unwanted, opposite_of(standard), other)
         prove has_a_word_of(text, unwanted, span.start)
         prove is_far_from_doubt(text, margin, span) by {
@@ -118,21 +118,23 @@ spec fn hull(span: Span, other: Span) -> Span {
 }
 
 // Returns whether the other span is inside this one and its margins.
-spec fn takes_in(text: Contents, margin: Int, span: Span, other: Span) -> Bool {
+spec fn is_within_margins(text: Contents, margin: Int, span: Span, other: Span) -> Bool {
   sees_back(text, margin, span.start, other.start) and sees_ahead(text, margin, span.end, other.end)
 }
 
 // Returns whether the span and its margins have no uncertain word.
 spec fn is_far_from_doubt(text: Contents, margin: Int, span: Span) -> Bool {
   every at in 0..Int.max_value() {
-    if takes_in(text, margin, span, Span { start: at, end: at + 1 }) { not text.is_uncertain(at) }
+    if is_within_margins(text, margin, span, Span { start: at, end: at + 1 }) {
+      not text.is_uncertain(at)
+    }
   }
 }
 
 proof fn no_word_closes_up(text: Contents, unwanted: Query, margin: Int, span: Span) {
   require text.is_in_one_task(span.start, span.end), has_a_word_of(text, unwanted, span.start)
   require every other: Span {
-    if takes_in(text, margin, span, other) { not could_close_up(text, unwanted, other) }
+    if is_within_margins(text, margin, span, other) { not could_close_up(text, unwanted, other) }
   }
 
   claim is_far_from_doubt(text, margin, span)
@@ -157,13 +159,14 @@ proof fn counts_fall(text: Contents, settled: Contents, start: Int, end: Int) {
 proof fn margins_stay(text: Contents, settled: Contents, margin: Int, span: Span, other: Span) {
   require can_become(text, settled), margin >= 0
   require is_known(text, hull(span, other).start, hull(span, other).end)
-  claim takes_in(text, margin, span, other) == takes_in(settled, margin, span, other)
+  claim is_within_margins(text, margin, span, other)
+    == is_within_margins(settled, margin, span, other)
 
   counts_stay(text, settled, other.start, span.start)
   counts_stay(text, settled, span.end, other.end)
 }
 
-// A margin with no uncertain word reaches no further once the manual is settled.
+// A margin with no uncertain word goes no further once the manual is settled.
 proof fn margins_are_known(
   text: Contents,
   settled: Contents,
@@ -175,7 +178,7 @@ proof fn margins_are_known(
     margin >= 0,
     is_far_from_doubt(text, margin, span),
     is_known(text, span.start, span.end)
-  require takes_in(settled, margin, span, other)
+  require is_within_margins(settled, margin, span, other)
   require settled.is_searchable(other.start), settled.is_searchable(other.end - 1)
   claim is_known(text, hull(span, other).start, hull(span, other).end)
 

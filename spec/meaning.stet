@@ -106,13 +106,13 @@ pub spec fn counts_against(
     and (standard is :assured | :certain or applies_with(text, span, other))
 }
 
-// Returns whether the margin before a match that starts at `start` reaches back to `at`.
+// Returns whether the margin before a match that starts at `start` goes back to `at`.
 pub spec fn sees_back(text: Contents, margin: Int, start: Int, at: Int) -> Bool {
   text.count(at, start) <= margin
     and every between in at..start { text.share_a_task(start, between) }
 }
 
-// Returns whether the margin after a match that ends at `end` reaches up to `to`.
+// Returns whether the margin after a match that ends at `end` goes on to `to`.
 pub spec fn sees_ahead(text: Contents, margin: Int, end: Int, to: Int) -> Bool {
   text.count(end, to) <= margin and every between in end..to { text.share_a_task(end - 1, between) }
 }

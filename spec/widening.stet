@@ -29,7 +29,7 @@ pub spec fn Widening.is_in_sentences(self, text: Contents, start: Int, end: Int,
 }
 
 // Returns whether the widened passage has this word.
-pub spec fn Widening.takes_in(self, text: Contents, start: Int, end: Int, at: Int) -> Bool {
+pub spec fn Widening.widens_to(self, text: Contents, start: Int, end: Int, at: Int) -> Bool {
   opaque
 
   @is_in_sentences(text, start, end, at)
@@ -48,18 +48,18 @@ pub spec fn Widening.spans(
 ) -> Bool {
   (every passage in passages {
     every at: Int {
-      if @takes_in(text, passage.start, passage.end, at) { start <= at < end }
+      if @widens_to(text, passage.start, passage.end, at) { start <= at < end }
     }
   })
-    and (any passage in passages { @takes_in(text, passage.start, passage.end, start) })
-    and (any passage in passages { @takes_in(text, passage.start, passage.end, end - 1) })
+    and (any passage in passages { @widens_to(text, passage.start, passage.end, start) })
+    and (any passage in passages { @widens_to(text, passage.start, passage.end, end - 1) })
 }
 
 // Returns whether nothing that starts at or after `from` is widened to a word before `floor`.
 pub spec fn Widening.has_floor(self, text: Contents, from: Int, floor: Int) -> Bool {
   every later: Span {
     every at: Int {
-      if from <= later.start and @takes_in(text, later.start, later.end, at) { floor <= at }
+      if from <= later.start and @widens_to(text, later.start, later.end, at) { floor <= at }
     }
   }
 }
@@ -79,7 +79,7 @@ pub spec fn Widening.divides_at(self, text: Contents, query: Query, position: In
       if position <= later.start
           and @range.holds(later.start, later.end)
           and is_tightest(text, query, later)
-          and @takes_in(text, later.start, later.end, at) {
+          and @widens_to(text, later.start, later.end, at) {
         position <= at
       }
     }

@@ -106,7 +106,7 @@ test "that flag needs uncertain text in a margin, and an unwanted word that's in
 
 // ---- Nested exclusions ----
 
-test "a nested exclusion also reaches across uncertain text" {
+test "a nested exclusion also works across uncertain text" {
   query = Query.any_of([phrase("axle nut"), without(word("nut"), word("nose"), 5)])
   expect found("nose ( a ) axle nut", query) == ["1@2 AXLE NUT"]
 }
