@@ -1,4 +1,5 @@
 // The unwanted matches that an exclusion's cursors have passed, and that it may still need.
+// matcher/exclusion.stet says how it's used.
 //
 // An unwanted match with uncertain text only excludes a match that has words of the same sections.
 // For any other, the cursors have to go on to what's beyond it, and they can't come back. A second

@@ -1,4 +1,5 @@
 // Tells whether a task has any of the words that could be part of a query's match.
+// matcher/exclusion.stet says why an exclusion needs to know.
 
 import ./layout { Stretch, is_true_of }
 import ./query { Query }
