@@ -13,6 +13,19 @@ import ./proofs/margins { counts_against_is_the_same, has_only_own_sections, mar
 import ./spec/contents { Contents }
 import ./spec/goal { Goal }
 
+pub type Place = behind | excluding | ahead
+
+// Says where an unwanted match with uncertain text lies. To exclude the wanted match at `span`, it
+// has to be inside the window, and stop short of any uncertain section that isn't that match's own.
+pub inline fn place_of(unwanted: Span, stretch: Stretch, span: Span, window: Span) -> Place {
+  proved require stretch.span.holds(window) and window.holds(span)
+
+  bounds = stretch.up_to_other_sections(span)
+  proof if window.holds(unwanted) { has_only_own_sections(stretch, span, bounds, unwanted) }
+  if unwanted.end > min(window.end, bounds.end) { return :ahead }
+  if unwanted.start < max(window.start, bounds.start) { :behind } else { :excluding }
+}
+
 pub type Backlog {
   // In the order of their ends.
   matches: Deque<Span> = Deque(),
@@ -71,18 +84,19 @@ pub inline fn Backlog.move_to(
       }
     }
 
-    bounds = stretch.up_to_other_sections(span)
-    if unwanted.end > min(window.end, bounds.end) {
-      proof all_are_ahead(self, goal, stretch, span, window, bounds)
-      return none
+    spec bounds = stretch.up_to_other_sections(span)
+    match place_of(unwanted, stretch, span, window) {
+      :excluding => return unwanted
+      :ahead => {
+        proof all_are_ahead(self, goal, stretch, span, window, bounds)
+        return none
+      }
+      :behind => {
+        spec longer = self
+        @matches.pop_front()
+        proof first_is_behind(longer, self, goal, stretch, span, window, bounds)
+      }
     }
-
-    proof if window.holds(unwanted) { has_only_own_sections(stretch, span, bounds, unwanted) }
-    if unwanted.start >= max(window.start, bounds.start) { return unwanted }
-
-    spec longer = self
-    @matches.pop_front()
-    proof first_is_behind(longer, self, goal, stretch, span, window, bounds)
   }
 
   none

@@ -9,7 +9,7 @@
 part matcher/compiling, matcher/skipping, matcher/choices, matcher/groups, matcher/exclusion
 part matcher/highlights, proofs/readiness, proofs/kept_words
 
-import ./backlog { Backlog }
+import ./backlog { Backlog, none_excludes_before, place_of }
 import ./layout { Position, Span, Stretch, all_counts_agree, end_of_manual, is_true_of }
 import ./lookout { Lookout }
 import ./problem { Problem }

@@ -82,7 +82,8 @@ fn Filter.find(edit self, stretch: Stretch, from: Position, until: Position) -> 
 }
 
 // Returns an unwanted match that excludes the wanted one at `span`, or for the assured standard, an
-// uncertain word that could make way for one. It's inline to save a recursive call for each match.
+// uncertain word that could make way for one. It and its helpers are inline, to save a recursive
+// call for each match.
 inline fn Filter.find_obstacle(
   edit self,
   stretch: Stretch,
@@ -110,13 +111,49 @@ inline fn Filter.find_obstacle(
   }
 
   proof first_match.excludes_from_window(@goal, stretch, span, window)
-  if edit @lookout is some(lookout)
-      and stretch.uncertain_word_in(window) is some(at)
-      and lookout.sees_a_word(stretch) {
-    return Span { start: at, end: at + 1 }
+  if @word_that_could_close_up(stretch, window) is some(word) { return word }
+  if @backlog.move_to(stretch, span, window, @goal) is some(passed) { return passed }
+  @read_unwanted(stretch, span, window, until)
+}
+
+// For the assured standard, returns one of the window's uncertain words, if the task has a word
+// that an unwanted match could use.
+inline fn Filter.word_that_could_close_up(edit self, stretch: Stretch, window: Span) -> Span? {
+  edit lookout = @lookout else return none
+  at = try stretch.uncertain_word_in(window)
+  if lookout.sees_a_word(stretch) { Span { start: at, end: at + 1 } } else { none }
+}
+
+// Reads on through the window, until an unwanted match excludes the wanted one at `span`.
+inline fn Filter.read_unwanted(
+  edit self,
+  stretch: Stretch,
+  span: Span,
+  window: Span,
+  until: Position,
+) -> Span? {
+  proved require stretch.can_search(window.start, until) and window.end <= until
+  proved require window.holds(span) and is_window(@goal, stretch, span, window)
+  proved require window.start <= @backlog.resume_at
+  decreases (weight(@goal.unwanted().query), 1)
+  claim identical(@wanted, old @wanted)
+  claim if succeeds and result is some(other) {
+    window.holds(other) and counts_against_in(stretch, @standard, @margin, span, other)
   }
 
-  if @backlog.move_to(stretch, span, window, @goal) is some(passed) { return passed }
+  claim every index: Index {
+    if is_true_of(index, stretch)
+        and meets(index.text, @goal.wanted(), span)
+        and (old self).can_look(index, ask(stretch, span.start, until))
+        and (old @backlog).spares(index.text, @goal, span) {
+      succeeds and @can_look(index, ask(stretch, span.start, until)) and match result {
+        some(other) => meets(index.text, @goal.unwanted(), other)
+        none => none_excludes_before(index.text, @goal, span, window.end)
+      }
+    }
+  }
+
+  proof first_match.excludes_from_window(@goal, stretch, span, window)
   while @backlog.resume_at < window.end {
     decreases window.end - @backlog.resume_at
     invariant identical(@wanted, old @wanted)
@@ -124,7 +161,8 @@ inline fn Filter.find_obstacle(
       and window.start <= @backlog.resume_at
     invariant every index: Index {
       if is_true_of(index, stretch)
-          and (old self).can_look(index, ask(stretch, span.start, until)) {
+          and (old self).can_look(index, ask(stretch, span.start, until))
+          and (old @backlog).spares(index.text, @goal, span) {
         @can_look(index, ask(stretch, span.start, until))
           and @backlog.spares(index.text, @goal, span)
       }
@@ -135,9 +173,7 @@ inline fn Filter.find_obstacle(
     :found(unwanted) = @unwanted.find(stretch, @backlog.resume_at, until) else return none
     if unwanted.end > window.end { return none }
     section = @deciding_section(stretch, unwanted) else return unwanted
-    bounds = stretch.up_to_other_sections(span)
-    proof margins.has_only_own_sections(stretch, span, bounds, unwanted)
-    if bounds.start <= unwanted.start and unwanted.end <= bounds.end { return unwanted }
+    if place_of(unwanted, stretch, span, window) is :excluding { return unwanted }
 
     // It has another uncertain section's words, so it doesn't exclude this match. One beyond that
     // section still might.
