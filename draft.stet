@@ -4,6 +4,7 @@ import ./finder { Finder, Passage }
 import ./gaps { covers }
 import ./layout { Position, Span, Stretch, end_of_manual, is_true_of }
 import ./matcher { ask, ask_before }
+import ./paging { Paging }
 import ./proofs/first_match { none_ends_before }
 import ./query { Query }
 import ./range { Range }
@@ -12,22 +13,13 @@ import ./spec/goal { Goal }
 import ./spec/meaning { is_tightest }
 import ./viewer { Manual, Viewer, allowed, every_read_worked, gave_task }
 
-pub type Draft {
-  pub readonly range: Range,
-  // No passage that starts before this position belongs on the page.
-  pub readonly first: Position,
-  pub readonly page_size: Int,
-  pub readonly passages: List<Passage> = [],
-}
-  claim @range.is_well_formed() and @range.start <= @first
-  claim @passages.size <= @page_size
+pub type Draft { pub readonly paging: Paging, pub readonly passages: List<Passage> = [] }
+  claim @passages.size <= @paging.page_size
   claim starts_rise(@passages)
   claim every passage in @passages {
-    @first <= passage.start and passage.end <= @range.end and passage.is_tidy()
+    @paging.first <= passage.start and passage.end <= @paging.range.end and passage.is_tidy()
   }
-  claim every method {
-    @range == old @range and @first == old @first and @page_size == old @page_size
-  }
+  claim every method { identical(@paging, old @paging) }
   claim every method {
     if succeeds { every_read_worked() }
   }
@@ -87,24 +79,19 @@ pub spec fn has_passage_at(text: Contents, query: Query, range: Range, start: In
 }
 
 spec fn Draft.is_full_before(self, position: Int) -> Bool {
-  @passages.size == @page_size and start_before(@passages, position)
+  @passages.size == @paging.page_size and start_before(@passages, position)
 }
 
 spec fn Draft.is_right_until(self, text: Contents, goal: Goal, position: Int) -> Bool {
-  lists_all(@passages, text, goal.query, @range, @first, position)
+  lists_all(@passages, text, goal.query, @paging.range, @paging.first, position)
 }
 
 // Returns whether the page has each passage before the one that starts at `next`.
 spec fn Draft.stops_at(self, text: Contents, goal: Goal, next: Int) -> Bool {
-  @is_right_until(text, goal, next) and has_passage_at(text, goal.query, @range, next)
+  @is_right_until(text, goal, next) and has_passage_at(text, goal.query, @paging.range, next)
 }
 
-// Begins a page at `from`, or at the range's start if that's later.
-pub fn Draft.new(range: Range, from: Position, page_size: Int) -> Draft {
-  require page_size >= 1 and 0 <= range.start <= range.end
-
-  Draft { range, first: max(from, range.start), page_size }
-}
+pub fn Draft.new(paging: Paging) -> Draft { Draft { paging } }
 
 // Collects the page. Like `add_stretch`, it returns the start of the first passage that doesn't
 // fit, if there is one.
@@ -129,12 +116,12 @@ pub fn Draft.fill(edit self, manual: Manual, edit finder: Finder) -> Position? {
     }
   }
 
-  var position = @first, last_task_end: Position = 0
-  while position < @range.end {
+  var position = @paging.first, last_task_end: Position = 0
+  while position < @paging.range.end {
     invariant start_before(@passages, last_task_end) and every_read_worked()
     invariant finder.goal() == goal
       and finder.is_done_by(last_task_end)
-      and @first <= position
+      and @paging.first <= position
       and last_task_end <= position
     invariant every passage in @passages {
       is_safe_to_show(passage, Viewer.next_task.calls, Viewer.section_at.calls)
@@ -145,11 +132,11 @@ pub fn Draft.fill(edit self, manual: Manual, edit finder: Finder) -> Position? {
         finder.is_ready(index, ask_before(last_task_end))
           and index.text.is_task_edge(last_task_end)
           and @is_right_until(index.text, goal, last_task_end)
-          and none_ends_before(index.text, goal, max(@first, last_task_end), position + 1)
+          and none_ends_before(index.text, goal, max(@paging.first, last_task_end), position + 1)
       }
     }
 
-    task = layout.read_next(manual, position, last_task_end, @range.end) else break
+    task = layout.read_next(manual, position, last_task_end, @paging.range.end) else break
     if task.stretch is some(stretch) and @add_stretch(stretch, edit finder) is some(next) {
       return next
     }
@@ -159,7 +146,7 @@ pub fn Draft.fill(edit self, manual: Manual, edit finder: Finder) -> Position? {
       is_safe_to_show(passage, Viewer.next_task.calls, Viewer.section_at.calls)
     }
 
-    if task.resume_at >= @range.end { break }
+    if task.resume_at >= @paging.range.end { break }
     last_task_end = task.task_end
     position = max(task.resume_at, finder.skip(task.task_end))
   }
@@ -170,8 +157,8 @@ pub fn Draft.fill(edit self, manual: Manual, edit finder: Finder) -> Position? {
 fn Draft.add_stretch(edit self, stretch: Stretch, edit finder: Finder) -> Position? {
   spec goal = (old finder).goal()
 
-  proved require start_before(@passages, stretch.span.start) and @first < stretch.span.end
-  proved require finder.is_done_by(stretch.span.start) and stretch.span.start < @range.end
+  proved require start_before(@passages, stretch.span.start) and @paging.first < stretch.span.end
+  proved require finder.is_done_by(stretch.span.start) and stretch.span.start < @paging.range.end
   claim finder.goal() == goal
   claim if succeeds and result is none { finder.is_done_by(stretch.span.end) }
   claim every passage in @passages { (old @passages).has(passage) or passage.is_from(stretch) }
@@ -188,10 +175,10 @@ fn Draft.add_stretch(edit self, stretch: Stretch, edit finder: Finder) -> Positi
     }
   }
 
-  var from: Position = max(stretch.span.start, @first)
-  until: Position = min(stretch.span.end, @range.end)
+  var from: Position = max(stretch.span.start, @paging.first)
+  until: Position = min(stretch.span.end, @paging.range.end)
   while finder.next_passage(stretch, from, until) is some(passage) {
-    invariant start_before(@passages, from) and @first <= from and finder.goal() == goal
+    invariant start_before(@passages, from) and @paging.first <= from and finder.goal() == goal
     invariant finder.keeps_to(stretch)
     invariant every index: Index {
       if is_true_of(index, stretch)
@@ -203,11 +190,11 @@ fn Draft.add_stretch(edit self, stretch: Stretch, edit finder: Finder) -> Positi
     }
 
     // The token leads straight to a passage, so the last page is never an empty one.
-    if @passages.size == @page_size { return Position(passage.start) }
+    if @passages.size == @paging.page_size { return Position(passage.start) }
     from = passage.start + 1
     @passages.push(passage)
   }
 
-  proof first_match.none_is_left(goal, stretch, from, @range.end)
+  proof first_match.none_is_left(goal, stretch, from, @paging.range.end)
   none
 }

@@ -9,9 +9,9 @@ import ./excerpt { Excerpt }
 import ./finder { Finder, Passage }
 import ./layout { Position, Stretch, end_of_manual, is_true_of }
 import ./matcher { ask, ask_before }
+import ./paging { Paging }
 import ./proofs/first_match { none_ends_before }
 import ./query { Query }
-import ./range { Range }
 import ./sentences { Marks }
 import ./spec/contents { Contents, Index, viewer_shows }
 import ./spec/goal { Goal }
@@ -20,25 +20,16 @@ import ./viewer { Manual, Viewer, every_read_worked }
 import ./word_cursor { WordCursor }
 
 pub type ExcerptDraft {
-  pub readonly range: Range,
-  // No passage that starts before this position belongs on the page.
-  pub readonly first: Position,
-  pub readonly page_size: Int,
+  pub readonly paging: Paging,
   pub readonly reach: Int,
   pub readonly excerpts: List<Excerpt> = [],
 }
-  claim @range.is_well_formed() and @range.start <= @first
-  claim every excerpt in @excerpts { @range.holds(excerpt.start, excerpt.end) }
-  claim @reach >= 0 and @excerpts.size <= @page_size
+  claim every excerpt in @excerpts { @paging.range.holds(excerpt.start, excerpt.end) }
+  claim @reach >= 0 and @excerpts.size <= @paging.page_size
   claim excerpts_are_separate(@excerpts) and every excerpt in @excerpts { excerpt.is_tidy() }
   claim starts_rise(passages_of(@excerpts))
-  claim every passage in passages_of(@excerpts) { @first <= passage.start }
-  claim every method {
-    @range == old @range
-      and @first == old @first
-      and @page_size == old @page_size
-      and @reach == old @reach
-  }
+  claim every passage in passages_of(@excerpts) { @paging.first <= passage.start }
+  claim every method { identical(@paging, old @paging) and @reach == old @reach }
   claim every method {
     if succeeds { every_read_worked() }
   }
@@ -63,7 +54,7 @@ pub spec fn are_right(excerpts: [Excerpt], text: Contents, query: Query, rule: W
 }
 
 spec fn ExcerptDraft.is_full_before(self, position: Int) -> Bool {
-  @excerpts.size == @page_size and end_by(@excerpts, position) and @first <= position
+  @excerpts.size == @paging.page_size and end_by(@excerpts, position) and @paging.first <= position
 }
 
 spec fn ExcerptDraft.is_right_until(
@@ -73,20 +64,19 @@ spec fn ExcerptDraft.is_right_until(
   rule: Widening,
   position: Int,
 ) -> Bool {
-  lists_all(passages_of(@excerpts), text, goal.query, @range, @first, position)
+  lists_all(passages_of(@excerpts), text, goal.query, @paging.range, @paging.first, position)
     and are_right(@excerpts, text, goal.query, rule)
 }
 
 // Returns whether the page has each passage before the one that starts at `next`.
 spec fn ExcerptDraft.stops_at(self, text: Contents, goal: Goal, rule: Widening, next: Int) -> Bool {
-  @is_right_until(text, goal, rule, next) and has_passage_at(text, goal.query, @range, next)
+  @is_right_until(text, goal, rule, next) and has_passage_at(text, goal.query, @paging.range, next)
 }
 
-// Begins a page at `from`, or at the range's start if that's later.
-pub fn ExcerptDraft.new(range: Range, from: Position, page_size: Int, reach: Int) -> ExcerptDraft {
-  require page_size >= 1 and reach >= 0 and 0 <= range.start <= range.end
+pub fn ExcerptDraft.new(paging: Paging, reach: Int) -> ExcerptDraft {
+  require reach >= 0
 
-  ExcerptDraft { range, first: max(from, range.start), page_size, reach }
+  ExcerptDraft { paging, reach }
 }
 
 // Collects the page, with a cursor on the sentence mark. Like `add_stretch`, it returns the start
@@ -98,7 +88,7 @@ pub fn ExcerptDraft.fill(
   edit cursor: WordCursor,
 ) -> Position? {
   spec goal = (old finder).goal()
-  spec rule = Widening { mark: old cursor.word, reach: old @reach, range: old @range }
+  spec rule = Widening { mark: old cursor.word, reach: old @reach, range: old @paging.range }
 
   proved require @excerpts.is_empty() and finder.is_done_by(0)
   claim terminates
@@ -120,11 +110,13 @@ pub fn ExcerptDraft.fill(
     }
   }
 
-  var position = @first, last_task_end: Position = 0
-  while position < @range.end {
+  var position = @paging.first, last_task_end: Position = 0
+  while position < @paging.range.end {
     invariant every_read_worked()
     invariant end_by(@excerpts, last_task_end)
-    invariant finder.is_done_by(last_task_end) and @first <= position and last_task_end <= position
+    invariant finder.is_done_by(last_task_end)
+      and @paging.first <= position
+      and last_task_end <= position
     invariant every excerpt in @excerpts {
       excerpt.is_safe_to_show(Viewer.next_task.calls, Viewer.section_at.calls)
     }
@@ -138,11 +130,11 @@ pub fn ExcerptDraft.fill(
           and cursor.is_ready(index, last_task_end)
           and index.text.is_task_edge(last_task_end)
           and @is_right_until(index.text, goal, rule, last_task_end)
-          and none_ends_before(index.text, goal, max(@first, last_task_end), position + 1)
+          and none_ends_before(index.text, goal, max(@paging.first, last_task_end), position + 1)
       }
     }
 
-    task = layout.read_next(manual, position, last_task_end, @range.end) else break
+    task = layout.read_next(manual, position, last_task_end, @paging.range.end) else break
     if task.stretch is some(stretch)
         and @add_stretch(stretch, edit finder, edit cursor) is some(next) {
       return next
@@ -154,7 +146,7 @@ pub fn ExcerptDraft.fill(
       excerpt.is_safe_to_show(Viewer.next_task.calls, Viewer.section_at.calls)
     }
 
-    if task.resume_at >= @range.end { break }
+    if task.resume_at >= @paging.range.end { break }
     last_task_end = task.task_end
     position = max(task.resume_at, finder.skip(task.task_end))
   }
@@ -169,10 +161,10 @@ fn ExcerptDraft.add_stretch(
   edit cursor: WordCursor,
 ) -> Position? {
   spec goal = (old finder).goal()
-  spec rule = Widening { mark: old cursor.word, reach: old @reach, range: old @range }
+  spec rule = Widening { mark: old cursor.word, reach: old @reach, range: old @paging.range }
 
-  proved require end_by(@excerpts, stretch.span.start) and @first < stretch.span.end
-  proved require finder.is_done_by(stretch.span.start) and stretch.span.start < @range.end
+  proved require end_by(@excerpts, stretch.span.start) and @paging.first < stretch.span.end
+  proved require finder.is_done_by(stretch.span.start) and stretch.span.start < @paging.range.end
   claim terminates
   claim if succeeds and result is none {
     finder.is_done_by(stretch.span.end) and end_by(@excerpts, stretch.span.end)
@@ -195,7 +187,7 @@ fn ExcerptDraft.add_stretch(
     }
   }
 
-  room = @page_size - @excerpts.size
+  room = @paging.page_size - @excerpts.size
   var marks = Marks()
   var chains = @find_chains(stretch, room, edit finder, edit cursor, edit marks)
   next = chains.get(room).map(chain => Position(chain.passages[0].start))
@@ -210,16 +202,16 @@ fn ExcerptDraft.add_stretch(
       passages_in(all),
       text,
       goal.query,
-      @range,
-      max(stretch.span.start, @first),
+      @paging.range,
+      max(stretch.span.start, @paging.first),
       until,
     ) {
       lists_all(
         passages_in(chains),
         text,
         goal.query,
-        @range,
-        max(stretch.span.start, @first),
+        @paging.range,
+        max(stretch.span.start, @paging.first),
         until,
       )
     }
@@ -240,28 +232,28 @@ fn ExcerptDraft.find_chains(
   edit marks: Marks,
 ) -> List<Chain> {
   spec goal = (old finder).goal()
-  spec rule = Widening { mark: old cursor.word, reach: @reach, range: @range }
-  spec start = max(stretch.span.start, @first)
+  spec rule = Widening { mark: old cursor.word, reach: @reach, range: @paging.range }
+  spec start = max(stretch.span.start, @paging.first)
 
-  proved require @first < stretch.span.end and finder.is_done_by(stretch.span.start)
-  proved require marks.are_from(stretch) and room >= 0 and stretch.span.start < @range.end
+  proved require @paging.first < stretch.span.end and finder.is_done_by(stretch.span.start)
+  proved require marks.are_from(stretch) and room >= 0 and stretch.span.start < @paging.range.end
   claim terminates
   claim if succeeds {
     every_read_worked()
       and marks.are_from(stretch)
       and finder.is_done_by(stretch.span.end)
       and are_from(result, stretch)
-      and are_inside(result, @range)
+      and are_inside(result, @paging.range)
       and chains_are_separate(result)
       and starts_rise(passages_in(result))
-      and every passage in passages_in(result) { @first <= passage.start }
+      and every passage in passages_in(result) { @paging.first <= passage.start }
   }
 
   claim finder.goal() == goal and cursor.word == old cursor.word
   claim every index: Index {
     if is_true_of(index, stretch)
         and (old finder).is_ready(index, ask_before(stretch.span.start))
-        and (old marks).are_ready(index, stretch, old cursor, @reach, @range, start) {
+        and (old marks).are_ready(index, stretch, old cursor, @reach, @paging.range, start) {
       succeeds
         and marks.are_in(index.text, rule.mark)
         and cursor.is_ready(index, stretch.span.end)
@@ -272,43 +264,43 @@ fn ExcerptDraft.find_chains(
           passages_in(result),
           index.text,
           goal.query,
-          @range,
+          @paging.range,
           start,
           if room < result.size { result[room].passages[0].start } else { stretch.span.end },
         )
     }
   }
 
-  var chains = List<Chain>(), from: Position = max(stretch.span.start, @first)
-  until: Position = min(stretch.span.end, @range.end)
+  var chains = List<Chain>(), from: Position = max(stretch.span.start, @paging.first)
+  until: Position = min(stretch.span.end, @paging.range.end)
   while finder.next_passage(stretch, from, until) is some(passage) {
     decreases stretch.span.end - from
     invariant are_from(chains, stretch)
-      and are_inside(chains, @range)
+      and are_inside(chains, @paging.range)
       and chains_are_separate(chains)
-    invariant @first <= from and stretch.span.start <= from <= stretch.span.end
-    invariant every earlier in passages_in(chains) { @first <= earlier.start < from }
+    invariant @paging.first <= from and stretch.span.start <= from <= stretch.span.end
+    invariant every earlier in passages_in(chains) { @paging.first <= earlier.start < from }
     invariant finder.goal() == goal and cursor.word == old cursor.word
     invariant every index: Index {
       if is_true_of(index, stretch)
           and (old finder).is_ready(index, ask_before(stretch.span.start))
-          and (old marks).are_ready(index, stretch, old cursor, @reach, @range, start) {
-        lists_all(passages_in(chains), index.text, goal.query, @range, start, from)
+          and (old marks).are_ready(index, stretch, old cursor, @reach, @paging.range, start) {
+        lists_all(passages_in(chains), index.text, goal.query, @paging.range, start, from)
           and finder.is_ready(index, ask(stretch, from, until))
-          and marks.are_ready(index, stretch, cursor, @reach, @range, from)
+          and marks.are_ready(index, stretch, cursor, @reach, @paging.range, from)
           and are_widened(chains, index.text, rule)
       }
     }
 
     span = passage.span()
     from = span.start + 1
-    widened = marks.widen(edit cursor, stretch, span, @reach, @range)
+    widened = marks.widen(edit cursor, stretch, span, @reach, @paging.range)
     link(edit chains, Chain { span: widened, passages: [passage] })
     if chains.size <= room { continue }
 
     // One chain too many isn't enough to end the page, since a later passage may still link it to
     // the last one that fits.
-    floor = marks.floor(stretch, span, @reach, @range)
+    floor = marks.floor(stretch, span, @reach, @paging.range)
     if room == 0 or chains[room - 1].span.end <= floor {
       prove passages_in(chains).has(chains[room].passages[0])
       proof finish_by(chains, room, stretch, rule, goal.query, start, from, floor)
@@ -316,7 +308,7 @@ fn ExcerptDraft.find_chains(
     }
   }
 
-  proof first_match.none_is_left(goal, stretch, from, @range.end)
+  proof first_match.none_is_left(goal, stretch, from, @paging.range.end)
   proof a_task_is_a_floor(rule, stretch)
   proof finish_by(
     chains,
@@ -336,9 +328,9 @@ fn ExcerptDraft.add_chains(edit self, stretch: Stretch, marks: Marks, take chain
     and are_from(chains, stretch)
     and chains_are_separate(chains)
   proved require end_by(@excerpts, stretch.span.start)
-    and @excerpts.size + chains.size <= @page_size
-  proved require starts_rise(passages_in(chains)) and are_inside(chains, @range)
-  proved require every passage in passages_in(chains) { @first <= passage.start }
+    and @excerpts.size + chains.size <= @paging.page_size
+  proved require starts_rise(passages_in(chains)) and are_inside(chains, @paging.range)
+  proved require every passage in passages_in(chains) { @paging.first <= passage.start }
   claim passages_of(@excerpts) == passages_of(old @excerpts) + passages_in(old chains)
   claim @excerpts.size == (old @excerpts).size + (old chains).size
   claim (old @excerpts).is_prefix_of(@excerpts) and every i in 0..(old chains).size {

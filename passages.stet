@@ -6,8 +6,9 @@ must only panic explicitly
 import ./draft { Draft, has_passage_at, is_safe_to_show, lists_all, starts_rise }
 import ./excerpt { Excerpt }
 import ./excerpt_draft { ExcerptDraft, are_right, end_by, excerpts_are_separate, passages_of }
-import ./finder { Finder, Passage }
-import ./layout { Position, end_of_manual }
+import ./finder { Passage }
+import ./layout { end_of_manual }
+import ./paging { ExcerptOptions, check_request }
 import ./problem { Problem }
 import ./query { Query, is_well_formed }
 import ./range { Range, whole_manual }
@@ -173,28 +174,12 @@ export fn search_in_range(
   fetch_page(manual, query, range, page_size, token)
 }
 
-fn range_to_search(given: Range?) -> Range {
-  range = given else return whole_manual
-  if not 0 <= range.start <= range.end { fail Problem.bad_range }
-  range
-}
-
-fn fetch_page(
-  manual: Manual,
-  query: Query,
-  given_range: Range?,
-  page_size: Int,
-  token: Token?,
-) -> Page {
-  range = range_to_search(given_range)
-  if page_size < 1 { fail Problem.bad_page_size }
-  var finder = Finder(manual, query)
-  fingerprint = Fingerprint(Viewer.revision(manual), query).in_range(given_range)
-  from: Position = if token is some(given) { fingerprint.position_of(given) } else { 0 }
-
-  var page = Draft(range, from, page_size)
+// `search` passes no range, and not `whole_manual`, since the two have different tokens.
+fn fetch_page(manual: Manual, query: Query, range: Range?, page_size: Int, token: Token?) -> Page {
+  var (paging, finder) = check_request(manual, query, range, none, page_size, token)
+  var page = Draft(paging)
   next = page.fill(manual, edit finder)
-  Page { passages: page.passages, next: next.map(start => fingerprint.token_at(start)) }
+  Page { passages: page.passages, next: paging.token_for(next) }
 }
 
 pub data ExcerptPage {
@@ -308,7 +293,7 @@ export fn search_excerpts(
   // A read that fails is never passed over.
   claim if succeeds { every_read_worked() }
 
-  fetch_excerpts(manual, query, none, mark, reach, page_size, token)
+  fetch_excerpts(manual, query, none, ExcerptOptions { mark, reach }, page_size, token)
 }
 
 // This is like `search_excerpts`, but uses only the passages that `search_in_range` gives, and
@@ -371,27 +356,19 @@ export fn search_excerpts_in_range(
 
   claim if succeeds { every_read_worked() }
 
-  fetch_excerpts(manual, query, range, mark, reach, page_size, token)
+  fetch_excerpts(manual, query, range, ExcerptOptions { mark, reach }, page_size, token)
 }
 
 fn fetch_excerpts(
   manual: Manual,
   query: Query,
-  given_range: Range?,
-  mark: Int,
-  reach: Int,
+  range: Range?,
+  options: ExcerptOptions,
   page_size: Int,
   token: Token?,
 ) -> ExcerptPage {
-  range = range_to_search(given_range)
-  if page_size < 1 { fail Problem.bad_page_size }
-  if reach < 0 { fail Problem.bad_reach }
-  var finder = Finder(manual, query), cursor = WordCursor(manual, mark)
-  fingerprint =
-    Fingerprint(Viewer.revision(manual), query).in_range(given_range).for_excerpts(mark, reach)
-  from: Position = if token is some(given) { fingerprint.position_of(given) } else { 0 }
-
-  var page = ExcerptDraft(range, from, page_size, reach)
+  var (paging, finder) = check_request(manual, query, range, options, page_size, token)
+  var page = ExcerptDraft(paging, options.reach), cursor = WordCursor(manual, options.mark)
   next = page.fill(manual, edit finder, edit cursor)
-  ExcerptPage { excerpts: page.excerpts, next: next.map(start => fingerprint.token_at(start)) }
+  ExcerptPage { excerpts: page.excerpts, next: paging.token_for(next) }
 }
