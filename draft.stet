@@ -5,13 +5,14 @@ import ./gaps { covers }
 import ./layout { Position, Span, Stretch, end_of_manual, is_true_of }
 import ./matcher { ask, ask_before }
 import ./paging { Paging }
-import ./proofs/first_match { none_ends_before }
+import ./proofs/first_match
 import ./query { Query }
 import ./range { Range }
 import ./spec/contents { Contents, Index, viewer_shows }
 import ./spec/goal { Goal }
 import ./spec/meaning { is_tightest }
 import ./viewer { Manual, Viewer, allowed, every_read_worked, gave_task }
+import ./walk { Walk }
 
 pub type Draft { pub readonly paging: Paging, pub readonly passages: List<Passage> = [] }
   claim @passages.size <= @paging.page_size
@@ -79,7 +80,9 @@ pub spec fn has_passage_at(text: Contents, query: Query, range: Range, start: In
 }
 
 spec fn Draft.is_full_before(self, position: Int) -> Bool {
-  @passages.size == @paging.page_size and start_before(@passages, position)
+  @passages.size == @paging.page_size
+    and start_before(@passages, position)
+    and @paging.first <= position
 }
 
 spec fn Draft.is_right_until(self, text: Contents, goal: Goal, position: Int) -> Bool {
@@ -116,42 +119,32 @@ pub fn Draft.fill(edit self, manual: Manual, edit finder: Finder) -> Position? {
     }
   }
 
-  var position = @paging.first, last_task_end: Position = 0
-  while position < @paging.range.end {
-    invariant start_before(@passages, last_task_end) and every_read_worked()
-    invariant finder.goal() == goal
-      and finder.is_done_by(last_task_end)
-      and @paging.first <= position
-      and last_task_end <= position
+  var walk = Walk(@paging)
+  loop {
+    decreases end_of_manual - walk.last_task_end
+    invariant identical(walk.paging, @paging) and every_read_worked()
+    invariant start_before(@passages, walk.last_task_end)
+    invariant finder.goal() == goal and finder.is_done_by(walk.last_task_end)
     invariant every passage in @passages {
       is_safe_to_show(passage, Viewer.next_task.calls, Viewer.section_at.calls)
     }
 
     invariant every index: Index {
       if viewer_shows(index) and (old finder).is_ready(index, ask_before(0)) {
-        finder.is_ready(index, ask_before(last_task_end))
-          and index.text.is_task_edge(last_task_end)
-          and @is_right_until(index.text, goal, last_task_end)
-          and none_ends_before(index.text, goal, max(@paging.first, last_task_end), position + 1)
+        walk.is_ready(index.text)
+          and finder.is_ready(index, ask_before(walk.last_task_end))
+          and @is_right_until(index.text, goal, walk.last_task_end)
       }
     }
 
-    task = layout.read_next(manual, position, last_task_end, @paging.range.end) else break
-    if task.stretch is some(stretch) and @add_stretch(stretch, edit finder) is some(next) {
-      return next
-    }
+    stretch = walk.next_stretch(manual, edit finder) else return none
+    if @add_stretch(stretch, edit finder) is some(next) { return next }
 
     // The prover finds this by itself, but takes three times as long.
     prove every passage in @passages {
       is_safe_to_show(passage, Viewer.next_task.calls, Viewer.section_at.calls)
     }
-
-    if task.resume_at >= @paging.range.end { break }
-    last_task_end = task.task_end
-    position = max(task.resume_at, finder.skip(task.task_end))
   }
-
-  none
 }
 
 fn Draft.add_stretch(edit self, stretch: Stretch, edit finder: Finder) -> Position? {

@@ -10,13 +10,14 @@ import ./finder { Finder, Passage }
 import ./layout { Position, Stretch, end_of_manual, is_true_of }
 import ./matcher { ask, ask_before }
 import ./paging { Paging }
-import ./proofs/first_match { none_ends_before }
+import ./proofs/first_match
 import ./query { Query }
 import ./sentences { Marks }
 import ./spec/contents { Contents, Index, viewer_shows }
 import ./spec/goal { Goal }
 import ./spec/widening { Widening, a_task_is_a_floor }
 import ./viewer { Manual, Viewer, every_read_worked }
+import ./walk { Walk }
 import ./word_cursor { WordCursor }
 
 pub type ExcerptDraft {
@@ -110,13 +111,11 @@ pub fn ExcerptDraft.fill(
     }
   }
 
-  var position = @paging.first, last_task_end: Position = 0
-  while position < @paging.range.end {
-    invariant every_read_worked()
-    invariant end_by(@excerpts, last_task_end)
-    invariant finder.is_done_by(last_task_end)
-      and @paging.first <= position
-      and last_task_end <= position
+  var walk = Walk(@paging)
+  loop {
+    decreases end_of_manual - walk.last_task_end
+    invariant identical(walk.paging, @paging) and every_read_worked()
+    invariant end_by(@excerpts, walk.last_task_end) and finder.is_done_by(walk.last_task_end)
     invariant every excerpt in @excerpts {
       excerpt.is_safe_to_show(Viewer.next_task.calls, Viewer.section_at.calls)
     }
@@ -126,32 +125,22 @@ pub fn ExcerptDraft.fill(
       if viewer_shows(index)
           and (old finder).is_ready(index, ask_before(0))
           and (old cursor).is_ready(index, 0) {
-        finder.is_ready(index, ask_before(last_task_end))
-          and cursor.is_ready(index, last_task_end)
-          and index.text.is_task_edge(last_task_end)
-          and @is_right_until(index.text, goal, rule, last_task_end)
-          and none_ends_before(index.text, goal, max(@paging.first, last_task_end), position + 1)
+        walk.is_ready(index.text)
+          and finder.is_ready(index, ask_before(walk.last_task_end))
+          and cursor.is_ready(index, walk.last_task_end)
+          and @is_right_until(index.text, goal, rule, walk.last_task_end)
       }
     }
 
-    task = layout.read_next(manual, position, last_task_end, @paging.range.end) else break
-    if task.stretch is some(stretch)
-        and @add_stretch(stretch, edit finder, edit cursor) is some(next) {
-      return next
-    }
+    stretch = walk.next_stretch(manual, edit finder) else return none
+    if @add_stretch(stretch, edit finder, edit cursor) is some(next) { return next }
 
     prove every_read_worked()
-    prove end_by(@excerpts, task.task_end)
+    prove end_by(@excerpts, walk.last_task_end)
     prove every excerpt in @excerpts {
       excerpt.is_safe_to_show(Viewer.next_task.calls, Viewer.section_at.calls)
     }
-
-    if task.resume_at >= @paging.range.end { break }
-    last_task_end = task.task_end
-    position = max(task.resume_at, finder.skip(task.task_end))
   }
-
-  none
 }
 
 fn ExcerptDraft.add_stretch(

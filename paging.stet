@@ -26,7 +26,9 @@ pub type Paging {
 //
 // With no range, the search goes through `whole_manual`, but its tokens differ from those for that
 // range, and callers may have stored them. So only the fingerprint is told that none was given.
-pub fn check_request(
+//
+// It's inline to save copying the Finder for each page.
+pub inline fn check_request(
   manual: Manual,
   query: Query,
   given_range: Range?,
