@@ -1,15 +1,13 @@
-"""Checks that the demo reads a manual as README.md says. test/hosts.sh passes the demo's path."""
+"""Checks that the demo reads a manual as README.md says."""
 
 import itertools
 import random
 import re
-import subprocess
-import sys
 import unicodedata
-from pathlib import Path
 
-demo = sys.argv[1]
-path = Path(demo).with_name("generated.txt")
+import demo_runner
+from demo_runner import expect, run_tests
+
 rng = random.Random(1)
 
 characters = [chr(code) for code in range(0x80, 0x110000) if not 0xD800 <= code <= 0xDFFF]
@@ -21,16 +19,8 @@ spaces = [" ", "\t", "\v", "\f"] + [c for c in characters if c.isspace()] + zero
 space_pattern = re.compile("|".join(spaces))
 
 
-def search(manual, query, aircraft="K200", options=()):
-    """Returns the demo's exit code, its output and its errors."""
-    path.write_bytes(manual)
-    done = subprocess.run([demo, *options, path, aircraft, query, "999999"], capture_output=True)
-    return done.returncode, done.stdout.decode(errors="replace"), done.stderr.decode()
-
-
-def expect(actual, expected, *case):
-    if actual != expected:
-        sys.exit(f"for {case!a}\n  expected {expected!a}\n  but got  {actual!a}")
+def search(manual, query, aircraft="K200", reach=None):
+    return demo_runner.search(manual, query, aircraft, reach, page_size=999999)
 
 
 def printed(words):
@@ -169,11 +159,10 @@ def test_typeset_text_gives_what_plain_text_does():
         manual = "= Pilot's seat\n" + "".join(word + rng.choice([" ", " ", "\n", "\n[K-2] "]) for word in words)
         first, second = (word.replace('"', "'") for word in rng.sample(words, 2))
         query = rng.choice([rng.choice(words), f'(without 2 "{first}" {second})', f"(near 9 {first} {second})"])
-        options = ["--excerpts", "3"]
-        plain = search(manual.encode(), query, "K-2", options)
+        plain = search(manual.encode(), query, "K-2", reach=3)
 
         manual, query, aircraft = typeset(manual), typeset(query), typeset("K-2")
-        status, output, errors = search(manual.encode(), query, aircraft, options)
+        status, output, errors = search(manual.encode(), query, aircraft, reach=3)
         expect((status, output.translate(to_plain), errors), plain, manual, query, aircraft)
 
 
@@ -216,6 +205,4 @@ def test_other_encodings():
         expect_read("= Wheel\nÉcrou nut\n".encode(encoding))
 
 
-for name, test in list(globals().items()):
-    if name.startswith("test_"):
-        test()
+run_tests(globals())
