@@ -1,5 +1,6 @@
 """The demo's written-out cases. Each gives its own manual and options."""
 
+import errno
 import itertools
 import os
 import string
@@ -125,6 +126,20 @@ def test_a_question_mark_is_for_the_aircraft_that_arent_named():
     expect_word(manual, "450", "450", aircraft="K100")
 
 
+def test_a_typeset_mark_in_an_aircrafts_name_is_a_plain_one():
+    manual = "= Wheel\n[K–200] Torque 450\n"
+    expect_word(manual, "450", "450", aircraft="K-200")
+    expect_lines(manual, "450", nothing, aircraft="K200")
+
+
+def test_a_formulas_line_is_a_title():
+    expect_lines("= Wheel\nTorque\n  = 450 Nm\nLock the nut.\n", "(any 450 nut)", ["450 Nm", "  *nut.*"])
+
+
+def test_an_empty_file_has_no_passages():
+    expect_lines("", "nut", nothing)
+
+
 def test_a_file_that_isnt_plain_text_is_refused():
     expect_refusal(sample.encode("utf-16"), 1, "the text isn't valid UTF-8", reach=9)
     for byte, reason in [
@@ -246,12 +261,47 @@ def test_where_a_sentence_ends():
                    " (CHECK APPLICABILITY)")
 
 
+# ---- Limits that README.md warns of ----
+
+
+def test_a_steps_number_can_end_a_sentence():
+    expect_lines("= Wheel\nDo not:\n1. Reuse the nut.\n", "nut", ["Wheel", "  Reuse the *nut.*"], reach=9)
+
+
+def test_a_later_bracket_can_close_a_list():
+    expect_lines("= Wheel\n[K200 Torque 450 [see note]\n", "450", nothing)
+
+
+def test_a_slash_joins_words_and_a_dash_breaks_a_phrase():
+    expect_lines("= Wheel\nnut/bolt\n", "nut", nothing)
+    expect_lines("= Wheel\ntorque - limit\n", '"torque limit"', nothing)
+
+
+def test_two_inch_marks_make_a_phrase():
+    expect_lines('= Wheel\nUse a 1/2" socket and a 3/8" drive.\n', '(order 9 1/2" socket 3/8" drive)', nothing)
+
+
+def test_a_count_may_be_taken_from_the_front_of_a_word():
+    manual = "= Wheel\nUse a 10mm socket.\n= Brake\nLeave 3 mm under the socket.\n"
+    expect_lines(manual, "(near 10mm socket)", ["Brake", "  *mm* under the *socket.*"])
+
+
 # ---- Errors ----
 
 
 def test_the_librarys_problems_are_reported():
     expect(search(sample, "(near 0 axle nut)"), (1, "", "the query has a max_words that's less than 1\n"))
     expect(search(wheel_and_brake, "nut", reach=-1), (1, "", "the reach is negative\n"))
+
+
+def test_a_missing_manual_is_reported():
+    path = manual_path.with_name("missing.txt")
+    expect(run(path, "K200", "nut"), (1, "", f"{path}: {os.strerror(errno.ENOENT)}\n"))
+
+
+def test_a_bad_query_is_refused():
+    expect_usage(search(sample, "(near 5 nut"), "expected a word")
+    expect_usage(search(sample, "nut bolt"), "unexpected text after the query")
 
 
 def test_a_figure_isnt_split_into_a_count_and_a_word():
