@@ -3,7 +3,7 @@ A library that a C manual viewer calls to search for phrases, nearby words and e
 
 ## Try it
     stet release passages.stet --lib c -o out
-    cc -O2 -iquote out demo/main.c demo/index.c out/passages_rt.c out/libpassages.a -pthread -o out/search
+    cc -O2 -iquote out demo/*.c out/passages_rt.c out/libpassages.a -pthread -o out/search
     out/search demo/manual.txt K200 '(near 8 "axle nut" "torque limit")'
 
 That searches a made-up manual for the aircraft K200, and prints:
@@ -69,7 +69,7 @@ Typeset marks are read just as their plain forms, in a manual, a query and an ai
 **Other characters outside ASCII, accented capitals among them, must match exactly.** Only A to Z match their small letters. So écrou neither finds nor excludes "Écrou", and 1/2 doesn't find "1/2″", which ends in a double prime.
 
 ## Calling it
-Number the manual's words from 0, and define these six functions. out/passages.h has the details, and demo/index.c is a viewer to start from.
+Number the manual's words from 0, and define these six functions. out/passages.h has the details, and demo/viewer.c is a viewer to start from.
 
 | `passages_Viewer_…` | What it does |
 |-|-|

@@ -5,90 +5,66 @@
 #include <stdlib.h>
 #include <string.h>
 
-// ---- What the library asks of a viewer ----
+// ---- Looking things up ----
 
-typedef struct {
-  const Index *index;
-  int64_t word;   // Where the word's entries begin in sorted_words, or -1, or sentence_mark.
-  int64_t entry;  // The entry that the cursor has reached.
-} Cursor;
-
-// Returns the first of sorted_words, from `low` on, that isn't before this key and position.
-static int64_t find_entry(const Index *index, int64_t low, const char *key, int64_t position) {
-  int64_t high = index->word_count;
+// Returns the first of the items from `low` up to `high` that isn't before the target, or else `high`.
+static inline int64_t bisect(const void *items, size_t item_size, int64_t low, int64_t high, const void *target,
+                             bool (*is_before)(const void *item, const void *target)) {
   while (low < high) {
     int64_t middle = low + (high - low) / 2;
-    int order = strcmp(index->sorted_words[middle].key, key);
-    if (order < 0 || (order == 0 && index->sorted_words[middle].position < position)) low = middle + 1;
+    if (is_before((const char *)items + middle * item_size, target)) low = middle + 1;
     else high = middle;
   }
   return low;
 }
 
-static bool entry_has_key(const Index *index, int64_t entry, const char *key) {
-  return entry < index->word_count && strcmp(index->sorted_words[entry].key, key) == 0;
+static bool task_ends_by(const void *task, const void *position) {
+  return ((const Task *)task)->end <= *(const int64_t *)position;
 }
 
-uint64_t passages_Viewer_revision(passages_Manual manual) { return ((const Index *)manual)->revision; }
-
-passages_NextTask passages_Viewer_next_task(passages_Manual manual, int64_t position) {
-  const Index *index = manual;
-  int64_t low = 0, high = index->task_count;
-  while (low < high) {
-    int64_t middle = low + (high - low) / 2;
-    if (index->tasks[middle].end <= position) low = middle + 1;
-    else high = middle;
-  }
-
-  if (low == index->task_count) return (passages_NextTask){.kind = passages_NextTask_no_more};
-  passages_Task task = {.id = low, .start = index->tasks[low].start, .end = index->tasks[low].end};
-  return (passages_NextTask){.kind = passages_NextTask_task, .task = task};
+int64_t index_next_task(const Index *index, int64_t position) {
+  int64_t found = bisect(index->tasks, sizeof(Task), 0, index->task_count, &position, task_ends_by);
+  return found < index->task_count ? found : not_found;
 }
 
-passages_SectionAt passages_Viewer_section_at(passages_Manual manual, int64_t position) {
-  const Index *index = manual;
-  int64_t low = 0, high = index->section_count;
-  while (low < high) {
-    int64_t middle = low + (high - low) / 2;
-    if (index->sections[middle].end <= position) low = middle + 1;
-    else high = middle;
-  }
-
-  return (passages_SectionAt){.kind = passages_SectionAt_section, .section = index->sections[low]};
+static bool section_ends_by(const void *section, const void *position) {
+  return ((const passages_Section *)section)->end <= *(const int64_t *)position;
 }
 
-passages_OpenCursor passages_Viewer_open_cursor(passages_Manual manual, int64_t word) {
-  Cursor *cursor = malloc(sizeof *cursor);
-  if (!cursor) return (passages_OpenCursor){.kind = passages_OpenCursor_unreadable};
-  *cursor = (Cursor){.index = manual, .word = word, .entry = word};
-  return (passages_OpenCursor){.kind = passages_OpenCursor_opened, .opened = cursor};
+passages_Section index_section_at(const Index *index, int64_t position) {
+  int64_t found = bisect(index->sections, sizeof(passages_Section), 0, index->section_count, &position, section_ends_by);
+  return index->sections[found];
 }
 
-static passages_Advance next_sentence_end(const Index *index, int64_t target) {
-  int64_t low = 0, high = index->sentence_count;
-  while (low < high) {
-    int64_t middle = low + (high - low) / 2;
-    if (index->sentence_ends[middle] < target) low = middle + 1;
-    else high = middle;
-  }
+static bool is_less(const void *first, const void *second) { return *(const int64_t *)first < *(const int64_t *)second; }
 
-  if (low == index->sentence_count) return (passages_Advance){.kind = passages_Advance_no_more};
-  return (passages_Advance){.kind = passages_Advance_at, .at = index->sentence_ends[low]};
+int64_t index_next_sentence_end(const Index *index, int64_t target) {
+  int64_t found = bisect(index->sentence_ends, sizeof(int64_t), 0, index->sentence_count, &target, is_less);
+  return found < index->sentence_count ? index->sentence_ends[found] : not_found;
 }
 
-passages_Advance passages_Viewer_advance(passages_Cursor handle, int64_t target) {
-  Cursor *cursor = handle;
-  const Index *index = cursor->index;
-  if (cursor->word == sentence_mark) return next_sentence_end(index, target);
-  if (cursor->word < 0) return (passages_Advance){.kind = passages_Advance_no_more};
-
-  const char *key = index->sorted_words[cursor->word].key;
-  cursor->entry = find_entry(index, cursor->entry, key, target);
-  if (!entry_has_key(index, cursor->entry, key)) return (passages_Advance){.kind = passages_Advance_no_more};
-  return (passages_Advance){.kind = passages_Advance_at, .at = index->sorted_words[cursor->entry].position};
+static int compare_words(const void *first, const void *second) {
+  const Word *a = first, *b = second;
+  int order = strcmp(a->key, b->key);
+  return order ? order : (a->position > b->position) - (a->position < b->position);
 }
 
-void passages_Viewer_close_cursor(passages_Cursor cursor) { free(cursor); }
+static bool sorts_before(const void *first, const void *second) { return compare_words(first, second) < 0; }
+
+// Returns the first of sorted_words, from `low` on, that has this key and isn't before this position.
+static int64_t find_entry(const Index *index, int64_t low, char *key, int64_t position) {
+  Word target = {.key = key, .position = position};
+  int64_t found = bisect(index->sorted_words, sizeof(Word), low, index->word_count, &target, sorts_before);
+  return found < index->word_count && strcmp(index->sorted_words[found].key, key) == 0 ? found : not_found;
+}
+
+int64_t index_next_position(const Index *index, int64_t word, int64_t target, int64_t *entry) {
+  if (word == not_found) return not_found;
+  int64_t found = find_entry(index, *entry, index->sorted_words[word].key, target);
+  if (found == not_found) return not_found;
+  *entry = found;
+  return index->sorted_words[found].position;
+}
 
 // ---- Characters ----
 
@@ -287,12 +263,6 @@ static const char *add_line(Index *index, char *line, size_t size, const char *a
   return NULL;
 }
 
-static int compare_words(const void *first, const void *second) {
-  const Word *a = first, *b = second;
-  int order = strcmp(a->key, b->key);
-  return order ? order : (a->position > b->position) - (a->position < b->position);
-}
-
 bool index_load(Index *index, const char *path, const char *aircraft) {
   *index = (Index){.revision = hash_text(0xcbf29ce484222325, aircraft)};
   FILE *file = fopen(path, "r");
@@ -335,7 +305,6 @@ void index_free(Index *index) {
 int64_t index_word_id(const Index *index, const char *text, size_t size) {
   char *key = key_of(text, size);
   int64_t entry = find_entry(index, 0, key, 0);
-  bool is_known = entry_has_key(index, entry, key);
   free(key);
-  return is_known ? entry : -1;
+  return entry;
 }

@@ -6,6 +6,9 @@
 // The word number under which each sentence's last word is also indexed. No other word has it.
 enum { sentence_mark = -2 };
 
+// What a lookup returns if there's no such word, task or position. As a word's number, it has no positions.
+enum { not_found = -1 };
+
 typedef struct {
   char *text;  // As it's written, with any punctuation.
   char *key;   // Its letters, with A to Z in lower case, and its figures with their marks made plain.
@@ -37,8 +40,19 @@ void index_free(Index *index);
 // Changes each space and typeset mark to its plain form. Call it on a query before parsing that.
 void make_plain(char *text);
 
-// Returns the number by which queries name this word, or -1 if the manual doesn't have it.
+// Returns the number by which queries name this word, which is that of its first entry in sorted_words.
 int64_t index_word_id(const Index *index, const char *text, size_t size);
+
+// Returns the number of the first task that ends after the position.
+int64_t index_next_task(const Index *index, int64_t position);
+
+// Returns the section of a position that the manual has.
+passages_Section index_section_at(const Index *index, int64_t position);
+
+// Each of these returns its first position at or after the target. A word is sought from `*entry`, which
+// starts as the word's number and is moved on to what's found.
+int64_t index_next_position(const Index *index, int64_t word, int64_t target, int64_t *entry);
+int64_t index_next_sentence_end(const Index *index, int64_t target);
 
 // Returns the size of the figure that the text starts with, such as 4.5, 1/2, .5 or 10+/-2, or else 0.
 size_t figure_size(const char *text);
