@@ -1,5 +1,4 @@
-// A small manual viewer's index, which is built in memory from a text file. README.md gives the
-// file's format, and says what a word and a sentence are.
+// A small manual viewer's index, which is kept in memory.
 #pragma once
 #include "passages.h"
 
@@ -11,7 +10,7 @@ enum { not_found = -1 };
 
 typedef struct {
   char *text;  // As it's written, with any punctuation.
-  char *key;   // Its letters, with A to Z in lower case, and its figures with their marks made plain.
+  char *key;   // What it's looked up by, from `key_of`.
   int64_t position;
 } Word;
 
@@ -28,20 +27,12 @@ typedef struct {
   int64_t *sentence_ends;  // The position of each sentence's last word, in order.
   int64_t word_count, task_count, section_count, sentence_count;
   uint64_t revision;
-  int64_t line_count;   // How many lines were read.
-  const char *refusal;  // What's wrong with the last of them, or NULL.
 } Index;
 
-// Returns false if the manual is refused, with `refusal` set, or if it can't be read, with errno set.
-// Then there's nothing to search or to free.
-bool index_load(Index *index, const char *path, const char *aircraft);
-void index_free(Index *index);
+// ---- Looking things up ----
 
-// Changes each space and typeset mark to its plain form. Call it on a query before parsing that.
-void make_plain(char *text);
-
-// Returns the number by which queries name this word, which is that of its first entry in sorted_words.
-int64_t index_word_id(const Index *index, const char *text, size_t size);
+// Returns the number by which queries name this plain word, which is that of its first entry in sorted_words.
+int64_t index_word_id(const Index *index, const char *plain, size_t size);
 
 // Returns the number of the first task that ends after the position.
 int64_t index_next_task(const Index *index, int64_t position);
@@ -54,8 +45,13 @@ passages_Section index_section_at(const Index *index, int64_t position);
 int64_t index_next_position(const Index *index, int64_t word, int64_t target, int64_t *entry);
 int64_t index_next_sentence_end(const Index *index, int64_t target);
 
-// Returns the size of the figure that the text starts with, such as 4.5, 1/2, .5 or 10+/-2, or else 0.
-size_t figure_size(const char *text);
+// ---- Building the index ----
 
-// Makes room for one more item in an array that has `count`, or exits.
-void *grow(void *items, size_t count, size_t item_size);
+// Start from an Index of zeros, add the manual in order, and finish it before looking anything up. A task
+// runs until the next one is added, and a section has the words since the last one ended.
+void index_add_task(Index *index, const char *title);
+void index_add_word(Index *index, const char *written, const char *plain, bool ends_sentence);
+void index_end_section(Index *index, passages_Applicability applicability);
+void index_finish(Index *index);
+
+void index_free(Index *index);

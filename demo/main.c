@@ -5,7 +5,10 @@
 #include <stdlib.h>
 #include <string.h>
 
+#include "allocate.h"
 #include "index.h"
+#include "manual_file.h"
+#include "text.h"
 
 static const char usage[] =
     "usage: search [--excerpts REACH] MANUAL AIRCRAFT QUERY [PAGE_SIZE]\n"
@@ -201,16 +204,18 @@ int main(int count, char **args) {
   int64_t page_size = count == 5 ? number_argument(args[4]) : 10;
 
   Index index;
-  if (!index_load(&index, args[1], args[2])) {
-    if (index.refusal) fprintf(stderr, "%s: line %lld: %s\n", args[1], (long long)index.line_count, index.refusal);
+  Refusal refusal;
+  if (!load_manual(&index, args[1], args[2], &refusal)) {
+    if (refusal.reason) fprintf(stderr, "%s: line %lld: %s\n", args[1], (long long)refusal.line_number, refusal.reason);
     else perror(args[1]);
     return 1;
   }
 
-  make_plain(args[3]);
-  const char *text = args[3];
+  char *plain_query = plain_copy(args[3]);
+  const char *text = plain_query;
   passages_Query query = read_query(&index, &text, 1);
   if (text[strspn(text, " \n")]) refuse("unexpected text after the query");
+  free(plain_query);
 
   bool succeeded =
       wants_excerpts ? print_excerpt_pages(&index, &query, reach, page_size) : print_pages(&index, &query, page_size);
