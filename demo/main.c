@@ -37,7 +37,11 @@ static int64_t read_number(const char **text) {
   char *end;
   errno = 0;
   int64_t number = strtoll(*text, &end, 10);
-  if (end == *text || errno || figure_size(end - 1) > 1) refuse("expected a number");
+  if (end == *text || errno) refuse("expected a number");
+
+  // If a figure goes on from the last digit, as in 4.5 or 1/2, it's a word. Otherwise (near 4.5 mm) would be
+  // read as a count of 4 and the words .5 and mm.
+  if (figure_size(end - 1) > 1) refuse("expected a number");
   *text = end;
   return number;
 }
@@ -154,56 +158,71 @@ static void print_passage(const Index *index, const passages_Passage *passage) {
                                            .is_uncertain = passage->is_uncertain});
 }
 
-static bool report(passages_Problem problem) {
-  passages_Str message = passages_Problem_message(problem);
-  fprintf(stderr, "%.*s\n", (int)message.size, message.data);
-  return false;
+typedef struct {
+  Index *index;
+  passages_Query query;
+  bool wants_excerpts;
+  int64_t reach, page_size;
+} Request;
+
+// What's left to know of a page once it has been printed.
+typedef struct {
+  bool has_failed;
+  passages_Problem problem;
+  size_t size;
+  passages_TokenOrNone next;
+} Printed;
+
+static Printed print_passages(const Request *request, passages_TokenOrNone token) {
+  passages_PageOrProblem result = passages_search(request->index, &request->query, request->page_size, token);
+  if (result.kind == passages_PageOrProblem_failed) return (Printed){.has_failed = true, .problem = result.failed};
+
+  Printed printed = {.size = result.ok.passages.size, .next = result.ok.next};
+  for (size_t i = 0; i < printed.size; i++) print_passage(request->index, &result.ok.passages.data[i]);
+  passages_drop_Page(&result.ok);
+  return printed;
 }
 
-static bool print_pages(Index *index, const passages_Query *query, int64_t page_size) {
-  passages_TokenOrNone token = {.is_some = false};
-  do {
-    passages_PageOrProblem result = passages_search(index, query, page_size, token);
-    if (result.kind == passages_PageOrProblem_failed) return report(result.failed);
+static Printed print_excerpts(const Request *request, passages_TokenOrNone token) {
+  passages_ExcerptPageOrProblem result =
+      passages_search_excerpts(request->index, &request->query, sentence_mark, request->reach, request->page_size, token);
+  if (result.kind == passages_ExcerptPageOrProblem_failed) return (Printed){.has_failed = true, .problem = result.failed};
 
-    passages_PassageList found = result.ok.passages;
-    if (found.size == 0) puts("No passages match.");
-    for (size_t i = 0; i < found.size; i++) print_passage(index, &found.data[i]);
-    token = result.ok.next;
-    passages_drop_Page(&result.ok);
-    if (token.is_some) puts("-- next page --");
-  } while (token.is_some);
-  return true;
+  Printed printed = {.size = result.ok.excerpts.size, .next = result.ok.next};
+  for (size_t i = 0; i < printed.size; i++) print_excerpt(request->index, &result.ok.excerpts.data[i]);
+  passages_drop_ExcerptPage(&result.ok);
+  return printed;
 }
 
-static bool print_excerpt_pages(Index *index, const passages_Query *query, int64_t reach, int64_t page_size) {
+// Returns false if the library reports a problem.
+static bool print_pages(const Request *request) {
   passages_TokenOrNone token = {.is_some = false};
-  do {
-    passages_ExcerptPageOrProblem result = passages_search_excerpts(index, query, sentence_mark, reach, page_size, token);
-    if (result.kind == passages_ExcerptPageOrProblem_failed) return report(result.failed);
+  for (;;) {
+    Printed page = request->wants_excerpts ? print_excerpts(request, token) : print_passages(request, token);
+    if (page.has_failed) {
+      passages_Str message = passages_Problem_message(page.problem);
+      fprintf(stderr, "%.*s\n", (int)message.size, message.data);
+      return false;
+    }
 
-    passages_ExcerptList found = result.ok.excerpts;
-    if (found.size == 0) puts("No passages match.");
-    for (size_t i = 0; i < found.size; i++) print_excerpt(index, &found.data[i]);
-    token = result.ok.next;
-    passages_drop_ExcerptPage(&result.ok);
-    if (token.is_some) puts("-- next page --");
-  } while (token.is_some);
-  return true;
+    if (page.size == 0) puts("No passages match.");
+    if (!page.next.is_some) return true;
+    puts("-- next page --");
+    token = page.next;
+  }
 }
 
 int main(int count, char **args) {
-  bool wants_excerpts = count > 1 && strcmp(args[1], "--excerpts") == 0;
-  int64_t reach = 0;
-  if (wants_excerpts) {
-    reach = number_argument(count > 2 ? args[2] : "");
+  Index index;
+  Request request = {.index = &index, .wants_excerpts = count > 1 && strcmp(args[1], "--excerpts") == 0};
+  if (request.wants_excerpts) {
+    request.reach = number_argument(count > 2 ? args[2] : "");
     count -= 2, args += 2;
   }
 
   if (count < 4 || count > 5) refuse("expected three or four arguments");
-  int64_t page_size = count == 5 ? number_argument(args[4]) : 10;
+  request.page_size = count == 5 ? number_argument(args[4]) : 10;
 
-  Index index;
   Refusal refusal;
   if (!load_manual(&index, args[1], args[2], &refusal)) {
     if (refusal.reason) fprintf(stderr, "%s: line %lld: %s\n", args[1], (long long)refusal.line_number, refusal.reason);
@@ -213,18 +232,17 @@ int main(int count, char **args) {
 
   char *plain_query = plain_copy(args[3]);
   const char *text = plain_query;
-  passages_Query query = read_query(&index, &text, 1);
+  request.query = read_query(&index, &text, 1);
   if (text[strspn(text, " \n")]) refuse("unexpected text after the query");
   free(plain_query);
 
-  bool succeeded =
-      wants_excerpts ? print_excerpt_pages(&index, &query, reach, page_size) : print_pages(&index, &query, page_size);
+  bool succeeded = print_pages(&request);
   if (fflush(stdout) != 0 || ferror(stdout)) {
     fputs("couldn't write the passages\n", stderr);
     succeeded = false;
   }
 
-  free_query(query);
+  free_query(request.query);
   index_free(&index);
   return succeeded ? 0 : 1;
 }
