@@ -70,12 +70,15 @@ static const char *plain_space_or_mark(uint32_t code) {
   return space ? space : plain_mark(code);
 }
 
+// Most text is, so testing for that first saves time.
+static bool is_already_plain(char byte) { return ' ' <= byte && byte <= '~'; }
+
 static void respell(char *text, const char *(*plain_form)(uint32_t)) {
+  while (is_already_plain(*text)) text++;
   char *end = text;
   while (*text) {
-    bool is_already_plain = ' ' <= *text && *text <= '~';  // Most text is, so this saves time.
     uint32_t code;
-    size_t size = is_already_plain ? 0 : read_character(text, &code);
+    size_t size = is_already_plain(*text) ? 0 : read_character(text, &code);
     const char *plain = size ? plain_form(code) : NULL;
     if (plain) {
       text += size;
