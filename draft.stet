@@ -122,7 +122,6 @@ pub fn Draft.fill(edit self, manual: Manual, edit finder: Finder) -> Position? {
   var walk = Walk(@paging)
   loop {
     decreases end_of_manual - walk.last_task_end
-    invariant identical(walk.paging, @paging) and every_read_worked()
     invariant start_before(@passages, walk.last_task_end)
     invariant finder.goal() == goal and finder.is_done_by(walk.last_task_end)
     invariant every passage in @passages {

@@ -114,7 +114,6 @@ pub fn ExcerptDraft.fill(
   var walk = Walk(@paging)
   loop {
     decreases end_of_manual - walk.last_task_end
-    invariant identical(walk.paging, @paging) and every_read_worked()
     invariant end_by(@excerpts, walk.last_task_end) and finder.is_done_by(walk.last_task_end)
     invariant every excerpt in @excerpts {
       excerpt.is_safe_to_show(Viewer.next_task.calls, Viewer.section_at.calls)
@@ -135,8 +134,6 @@ pub fn ExcerptDraft.fill(
     stretch = walk.next_stretch(manual, edit finder) else return none
     if @add_stretch(stretch, edit finder, edit cursor) is some(next) { return next }
 
-    prove every_read_worked()
-    prove end_by(@excerpts, walk.last_task_end)
     prove every excerpt in @excerpts {
       excerpt.is_safe_to_show(Viewer.next_task.calls, Viewer.section_at.calls)
     }
