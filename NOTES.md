@@ -19,10 +19,14 @@ A result is a passage or an excerpt.
 14. The demo reads all of my manual as README.md says, or refuses it.
 
 ## Other rules
-- The flag for text that may close up looks for any word that an unwanted match could use. So a word that only an exclusion inside the unwanted query names doesn't count.
+- A passage is flagged for text that may close up if a margin has uncertain text, and the task has a word that an unwanted match could use, outside its inapplicable text. A word that only an exclusion inside the unwanted query names doesn't count.
 - Where an exclusion is inside another query, a flag errs toward being set, and a flagged passage may be one that wouldn't match however the uncertain text turned out.
+- A passage that runs across an uncertain section which has an unwanted match isn't given. Nor is one that's excluded only because uncertain words keep an exclusion inside the unwanted query out of range.
 - Highlights are the words of one match, and not every query word in the passage. Each part uses its match that ends first, and of choices that tie, the first listed.
 - Passages may overlap, though none contains another.
 - An excerpt that starts or ends just at a sentence's edge isn't cut there, even if that took all of the reach. Nor is one that gets to a passage's edge only because another passage was widened that far.
+- A result's `left_out` ranges never touch each other or its ends.
+- Marks are only asked for within a passage's reach, and at the word before that. Outside a range, a search reads only an exclusion's margins, the mark on the word before, the sections of the tasks at its ends, and whether those tasks have an unwanted word.
 - For a token, no range and a range that covers the whole manual are different ranges.
 - A request with several faults is refused for the first of these: its range, its page size, its reach, its query and its token.
+- The demo takes guillemets for quotes and a soft hyphen for a hyphen, but a prime isn't a quote. Unicode's line and paragraph separators are spaces.

@@ -1,4 +1,4 @@
-// How the demo reads characters and spells words. README.md lists the spaces and typeset marks.
+// How the demo reads characters and spells words. README.md gives the rules.
 #pragma once
 #include <stddef.h>
 
